@@ -1,0 +1,178 @@
+// Runs the child on a pseudo-terminal, and carries bytes and signals between it and the user.
+import exec
+import io
+import net
+import sockets
+import system
+import tasks
+import unix
+
+const chunk_bytes = 64 << 10
+
+// Far more than a pseudo-terminal holds. It only stops a process that the child left behind, and
+// that prints without end, from keeping the wrapper alive.
+const max_last_output_bytes = 1 << 20
+
+// How long the child has to clean up once the user's terminal has gone.
+const hang_up_grace = 5s
+
+const forwarded_signals: List<unix.SignalKind> = [:hup, :int, :quit, :term, :usr1, :usr2]
+
+pub type Ending = exited(Int) | killed(Int)
+pub data NotStarted { reason: system.FsError }
+pub data TerminalError { reason: system.FsError }
+
+pub TerminalError is Shown {
+  fn text(self) -> LogLine { "a terminal can't be used: {@reason}" }
+}
+
+type Wrapper {
+  child: exec.Child,
+  pty: net.ConnId,
+  has_output_ended: Bool = false,
+  // Input that the child's terminal has had no room for. Waiting for room would deadlock with a
+  // child that is itself waiting for its output to be read.
+  unsent: List<u8> = [],
+}
+
+pub fn run(command: exec.Command) -> Ending {
+  sockets.receive_signals(forwarded_signals + [:winch, :cont], signals => {
+    var wrapper = Wrapper.start(command)
+    if Terminal.set_input_mode(:raw) is :failed(reason) { fail TerminalError { reason } }
+    ending = wrapper.relay(signals)
+
+    // This fails if the terminal has gone, and then there's nothing to restore.
+    _ = Terminal.set_input_mode(:normal)
+    ending
+  })
+}
+
+fn modes_of(terminal: net.Conn) -> exec.TerminalModes {
+  match Exec.modes(terminal) {
+    :ok(modes) => modes
+    :failed(reason) => fail TerminalError { reason }
+  }
+}
+
+// Returns columns and rows. A serial line may report no size.
+fn window_size() -> (Int, Int) {
+  if Terminal.size(:output) is :ok(columns, rows) { (columns, rows) } else { (80, 24) }
+}
+
+fn Wrapper.start(command: exec.Command) -> Wrapper {
+  keyboard = match Exec.standard_stream(:input) {
+    :ok(stream) => stream
+    :failed(reason) => fail TerminalError { reason }
+  }
+
+  (columns, rows) = window_size()
+  options = exec.Start {
+    input: :terminal,
+    output: :terminal,
+    error: if Terminal.is_terminal(:error) { :terminal } else { :inherit },
+    passes_inherited_fds: true,
+    parent_death_signal: :hup,
+    rows,
+    columns,
+    terminal_modes: modes_of(keyboard),
+  }
+
+  child = match exec.start(command, options) {
+    :started(started) => started
+    :not_runnable => fail NotStarted { reason: :invalid }
+    :failed(reason) => fail NotStarted { reason }
+  }
+
+  pty = Exec.stream(child, :input) else panic("the child's input is a terminal")
+  Wrapper { child, pty }
+}
+
+fn Wrapper.relay(edit self, signals: sockets.SignalQueue) -> Ending {
+  loop {
+    (_, typed, signal, status) = tasks.race(
+      () => @wait_for_pty(),
+      () => Stdin.read(chunk_bytes),
+      () => signals.next(),
+      () => Exec.wait(@child),
+    )
+
+    match status {
+      :exited(code) => return @finish(:exited(code))
+      :killed(number) => return @finish(:killed(number))
+      :stopped(_) | :timed_out | :canceled => {}
+      :closed | :malformed => panic("the child is only waited for here")
+    }
+
+    if signal is some(kind) { @handle_signal(kind) }
+    io.write_stdout(@read_output()) catch _ { return @hang_up() }
+    match typed {
+      :ok(keys) => @unsent.extend(keys)
+      :timed_out | :canceled => {}
+      :closed | :failed(_) | :malformed => return @hang_up()
+    }
+
+    @send()
+  }
+}
+
+fn Wrapper.wait_for_pty(self) {
+  to_read: List<net.ConnId> = if @has_output_ended { [] } else { [@pty] }
+  to_write: List<net.ConnId> = if @unsent.is_empty() { [] } else { [@pty] }
+  if to_read.is_empty() and to_write.is_empty() {
+    _ = tasks.sleep(forever)
+  } else {
+    _ = Net.wait_for_any(to_read, to_write)
+  }
+}
+
+fn Wrapper.read_output(edit self) -> List<u8> {
+  var output = List<u8>()
+  if Net.read_some(@pty, edit output, chunk_bytes) is not :ok(_) { @has_output_ended = true }
+  output
+}
+
+fn Wrapper.send(edit self) {
+  if @unsent.is_empty() { return }
+  match Net.write_some(@pty, @unsent) {
+    :sent(count) => @unsent.remove_range(0, count)
+    :closed => @unsent.clear()  // Nobody is left to read it.
+    :secured => panic("a terminal has no TLS")
+  }
+}
+
+// A signal or a new size can only fail to reach a child that has ended, which the next round sees.
+fn Wrapper.handle_signal(edit self, kind: unix.SignalKind) {
+  if forwarded_signals.has(kind) {
+    _ = Exec.signal(@child, kind, false)
+    return
+  }
+
+  // While the wrapper was stopped, the shell had the terminal, and its size may have changed.
+  // A hang-up sends :cont too. Setting the mode then fails, and so does the next read of a key.
+  if kind == :cont { _ = Terminal.set_input_mode(:raw) }
+  (columns, rows) = window_size()
+  _ = Exec.resize(@pty, rows, columns)
+}
+
+// Shows what the child printed just before it ended.
+fn Wrapper.finish(edit self, ending: Ending) -> Ending {
+  var total = 0
+  while total < max_last_output_bytes {
+    output = @read_output()
+    if output.is_empty() { break }
+    io.write_stdout(output) catch _ { break }  // The terminal has gone.
+    total += output.size
+  }
+
+  ending
+}
+
+// The user's terminal has gone, so the child's goes too.
+fn Wrapper.hang_up(edit self) -> Ending {
+  Net.close(@pty)
+  match exec.stop(@child, :hup, hang_up_grace) {
+    :exited(code) => :exited(code)
+    :killed(number) => :killed(number)
+    :gone | :timed_out => :killed(unix.SignalKind.kill.number)
+  }
+}

@@ -1,0 +1,75 @@
+"""Runs the built program on a real pseudo-terminal, as a user's terminal would."""
+import fcntl, os, select, struct, subprocess, sys, tempfile, termios, time
+
+PROGRAM = os.environ["PROGRAM"]
+PATIENCE = 30  # seconds
+
+
+def python(source):
+    return [sys.executable, "-u", "-c", source]
+
+
+class Terminal:
+    def __init__(self, *arguments, state=None, **options):
+        self.master, self.slave = os.openpty()
+        os.set_blocking(self.master, False)
+        self.resize(24, 80)
+        self.first_modes = termios.tcgetattr(self.slave)
+        self.state = state or tempfile.mkdtemp(dir=os.getcwd())
+        self.output = bytearray()
+        self.matched = 0
+        streams = {"stdin": self.slave, "stdout": self.slave, "stderr": self.slave}
+        self.process = subprocess.Popen(
+            [PROGRAM, *arguments],
+            env={**os.environ, "TERM": "xterm", "XDG_STATE_HOME": self.state},
+            start_new_session=True,
+            preexec_fn=lambda: fcntl.ioctl(0, termios.TIOCSCTTY, 0),
+            **{**streams, **options},
+        )
+
+    def resize(self, rows, columns):
+        fcntl.ioctl(self.master, termios.TIOCSWINSZ, struct.pack("HHHH", rows, columns, 0, 0))
+
+    def read(self, seconds):
+        if not select.select([self.master], [], [], seconds)[0]:
+            return False
+        self.output += os.read(self.master, 1 << 16)
+        return True
+
+    def until(self, condition, what):
+        deadline = time.monotonic() + PATIENCE
+        while not condition():
+            assert time.monotonic() < deadline, f"no {what} in {bytes(self.output[-600:])}"
+            self.read(0.01)
+
+    def type(self, keys):
+        keys = memoryview(keys.encode() if isinstance(keys, str) else keys)
+        while keys:
+            readable, writable, _ = select.select([self.master], [self.master], [], PATIENCE)
+            assert readable or writable, "the program has stopped reading"
+            if readable:
+                self.read(0)
+            if writable:
+                keys = keys[os.write(self.master, keys[:4096]):]
+
+    def expect(self, text):
+        """Waits for the text to be printed, after what the last call matched."""
+        text = text.encode() if isinstance(text, str) else text
+        self.until(lambda: self.output.find(text, self.matched) >= 0, text)
+        self.matched = self.output.find(text, self.matched) + len(text)
+
+    def finish(self, code=0):
+        """Waits for the program to exit with this code, and to leave the terminal as it was."""
+        self.until(lambda: self.process.poll() is not None, "exit")
+        while self.read(0):
+            pass
+        assert self.process.returncode == code, (self.process.returncode, self.output[-600:])
+        assert termios.tcgetattr(self.slave) == self.first_modes
+
+
+def run_tests(names):
+    for name, test in list(names.items()):
+        if name.startswith("test_"):
+            start = time.monotonic()
+            test()
+            print(f"ok {name} ({time.monotonic() - start:.1f}s)", flush=True)

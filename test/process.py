@@ -1,0 +1,92 @@
+#!/usr/bin/env python3
+"""Wrapping a program doesn't change how it starts, runs or ends."""
+import os, signal, subprocess
+from harness import PROGRAM, Terminal, python, run_tests
+
+
+def test_exit_code():
+    Terminal("sh", "-c", "exit 7").finish(7)
+    Terminal("sh", "-c", "kill -KILL $$").finish(137)
+
+
+def test_programs_that_cannot_start():
+    open("plain", "w").close()
+    for program, code in [("no-such-program", 127), ("./plain", 126)]:
+        terminal = Terminal(program)
+        terminal.expect(program)
+        terminal.finish(code)
+        assert subprocess.run([PROGRAM, program], capture_output=True).returncode == code
+
+
+def test_arguments_are_unchanged():
+    terminal = Terminal("printf", "[%s]", "--help", "", "a b", b"\xff")
+    terminal.expect(b"[--help][][a b][\xff]")
+    terminal.finish()
+
+
+def test_output_is_unchanged_to_its_last_byte():
+    terminal = Terminal(*python(
+        "import sys; sys.stdout.buffer.write(bytes(range(256)) * 999 + b'\\xe2\\x82')"))
+    terminal.finish()
+    assert bytes(range(256)).replace(b"\n", b"\r\n") * 999 + b"\xe2\x82" in terminal.output
+
+
+def test_single_keys_are_unchanged():
+    terminal = Terminal(*python("""
+import os, tty
+tty.setraw(0)
+print("ready")
+for _ in range(256): print(f"<{os.read(0, 1)[0]}>")
+"""))
+    terminal.expect("ready")
+    for byte in range(256):
+        terminal.type(bytes([byte]))
+        terminal.expect(f"<{byte}>")
+    terminal.finish()
+
+
+def test_window_size():
+    terminal = Terminal("sh", "-c", "trap 'stty size; exit' WINCH; stty size; while :; do sleep 0.05; done")
+    terminal.expect("24 80")
+    terminal.resize(30, 100)
+    terminal.expect("30 100")
+    terminal.finish()
+
+
+def test_signals_reach_the_child():
+    terminal = Terminal("sh", "-c", "trap 'exit 9' TERM; echo ready; while :; do sleep 0.05; done")
+    terminal.expect("ready")
+    terminal.process.send_signal(signal.SIGTERM)
+    terminal.finish(9)
+
+
+def test_closing_the_terminal_hangs_up_the_child():
+    terminal = Terminal("sh", "-c", "trap 'exit 9' HUP; echo ready; while :; do sleep 0.05; done")
+    terminal.expect("ready")
+    os.close(terminal.master)
+    assert terminal.process.wait(30) == 9
+
+
+def test_a_child_that_closes_its_terminal():
+    terminal = Terminal("sh", "-c", "echo bye; exec <&- >&- 2>&-; sleep 0.5; exit 3")
+    terminal.expect("bye")
+    terminal.type("unread\r")
+    terminal.finish(3)
+
+
+def test_a_process_left_behind_does_not_delay_the_exit():
+    terminal = Terminal("sh", "-c", "trap '' HUP; (sleep 2; touch survived) & exit 4")
+    terminal.finish(4)
+    assert not os.path.exists("survived")
+    terminal.until(lambda: os.path.exists("survived"), "survivor")
+
+
+def test_redirected_streams():
+    result = subprocess.run([PROGRAM, "cat"], input=b"a\x7f\x1b[D\n", capture_output=True)
+    assert (result.returncode, result.stdout) == (0, b"a\x7f\x1b[D\n")
+    terminal = Terminal("sh", "-c", "echo oops >&2", stderr=subprocess.PIPE)
+    terminal.finish()
+    assert terminal.process.stderr.read() == b"oops\n"
+
+
+run_tests(globals())
