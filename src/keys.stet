@@ -1,0 +1,63 @@
+// Turns the bytes that a terminal sends into editing keys.
+
+pub const escape: u8 = 0x1b
+
+pub type Motion = left | right | word_left | word_right | start | end
+
+pub type Key = text(Text) | move(Motion) | erase(Motion) | enter | unbound
+
+// Returns the first key and how many bytes it takes, or none if its last byte hasn't arrived. There
+// is no timeout, so a slow link can't turn an arrow key into garbage. Esc is only a prefix.
+pub fn decode(bytes: [u8]) -> (Key, Size)? {
+  claim if result is some((_, size)) { 1 <= size <= bytes.size }
+
+  first = try bytes.first()
+  if first == escape or is_control(Char(first)) and first < 0x80 {
+    size = if first == escape { try sequence_size(bytes) } else { 1 }
+    return (binding(bytes[..size].utf8_lossy()), size)
+  }
+
+  var text = "", size = 0
+  while bytes.decode_char(size) is some((character, width)) and not is_control(character) {
+    text.push_char(character)
+    size += width
+  }
+
+  if size > 0 { return (:text(text), size) }
+  if bytes.trim_partial_char().is_empty() { none } else { (:unbound, 1) }
+}
+
+pub fn is_control(character: Char) -> Bool { character is '\u{0}'..='\u{1f}' | '\u{7f}'..='\u{9f}' }
+
+fn sequence_size(bytes: [u8]) -> Size? {
+  claim if result is some(size) { 1 <= size <= bytes.size }
+
+  second = try bytes.get(1)
+  if second is not '[' | 'O' {
+    return if second is 0x08 | 0x20..=0x7f { 2 } else { 1 }
+  }
+
+  // The Linux console's function keys have a second bracket.
+  var at = if bytes.get(2) == '[' { 3 } else { 2 }
+  while (try bytes.get(at)) is 0x20..=0x3f { at += 1 }
+  if bytes[at] is 0x40..=0x7e { at + 1 } else { at }
+}
+
+fn binding(sequence: Str) -> Key {
+  match sequence {
+    "\r" | "\n" => :enter
+    "\u{2}" | "\u{1b}[D" | "\u{1b}OD" => :move(:left)   // Ctrl-B
+    "\u{6}" | "\u{1b}[C" | "\u{1b}OC" => :move(:right)  // Ctrl-F
+    "\u{1b}b" | "\u{1b}[1;5D" | "\u{1b}[1;3D" => :move(:word_left)
+    "\u{1b}f" | "\u{1b}[1;5C" | "\u{1b}[1;3C" => :move(:word_right)
+    "\u{1}" | "\u{1b}[H" | "\u{1b}OH" | "\u{1b}[1~" | "\u{1b}[7~" => :move(:start)  // Ctrl-A
+    "\u{5}" | "\u{1b}[F" | "\u{1b}OF" | "\u{1b}[4~" | "\u{1b}[8~" => :move(:end)    // Ctrl-E
+    "\u{7f}" | "\u{8}" => :erase(:left)                                             // Backspace
+    "\u{4}" | "\u{1b}[3~" => :erase(:right)                                         // Ctrl-D
+    "\u{17}" | "\u{1b}\u{7f}" | "\u{1b}\u{8}" => :erase(:word_left)                 // Ctrl-W
+    "\u{1b}d" | "\u{1b}[3;5~" => :erase(:word_right)
+    "\u{15}" => :erase(:start)  // Ctrl-U
+    "\u{b}" => :erase(:end)     // Ctrl-K
+    else => :unbound
+  }
+}
