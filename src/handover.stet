@@ -1,0 +1,94 @@
+// Works out what the child wants from its terminal's modes, and how to get a finished line through
+// that terminal unchanged. The wrapper only reads the modes. Changing them, even for a moment,
+// would race with the child's own changes.
+import exec { ControlCharacter, TerminalModes }
+import ./kernel_model
+
+// Linux drops whatever is typed beyond this on one line.
+const max_piece_bytes = 4095
+
+// The kernel acts on these before it looks for a quote or the end of a line.
+const editing_characters: List<ControlCharacter> = [
+  :start,
+  :stop,
+  :intr,
+  :quit,
+  :susp,
+  :erase,
+  :kill,
+  :werase,
+]
+
+const line_characters: List<ControlCharacter> = [:lnext, :rprnt, :eof, :eol, :eol2]
+
+pub type Demand = lines | secret | keys
+
+pub fn demand(modes: TerminalModes) -> Demand {
+  claim if result == :lines { modes.has(:icanon) and modes.has(:echo) }
+
+  if not modes.has(:icanon) { return :keys }
+  if not modes.has(:echo) { return :secret }
+  if rewrites_input(modes) { :keys } else { :lines }
+}
+
+// No line can be sure to get through a terminal that's set up like this.
+fn rewrites_input(modes: TerminalModes) -> Bool {
+  lowers_case = (modes.input & 0x200) != 0  // iuclc, which has no TerminalFlag
+  modes.has(:istrip) or modes.has(:inlcr) or modes.has(:parmrk) or lowers_case
+}
+
+// A control character of 0 is turned off.
+pub fn is_one_of(modes: TerminalModes, byte: u8, characters: [ControlCharacter]) -> Bool {
+  byte != 0 and characters.any(which => modes.character(which) == byte)
+}
+
+fn is_taken_first(modes: TerminalModes, byte: u8) -> Bool {
+  byte == '\r' or is_one_of(modes, byte, editing_characters)
+}
+
+fn needs_quote(modes: TerminalModes, byte: u8) -> Bool {
+  byte == '\n' or is_taken_first(modes, byte) or is_one_of(modes, byte, line_characters)
+}
+
+// The byte, usually Ctrl-V, after which the next one stands for itself.
+fn quote_byte(modes: TerminalModes) -> u8? {
+  byte = modes.character(:lnext)
+  if byte != 0 and modes.has(:iexten) and not is_taken_first(modes, byte) { byte } else { none }
+}
+
+fn is_free(modes: TerminalModes, byte: u8) -> Bool {
+  not is_taken_first(modes, byte) and not is_one_of(modes, byte, [:lnext, :rprnt])
+}
+
+// The byte, usually Ctrl-D, that passes an unfinished line to the reader without adding to it.
+fn push_byte(modes: TerminalModes) -> u8? {
+  byte = modes.character(:eof)
+  if byte != 0 and byte != '\n' and is_free(modes, byte) { byte } else { none }
+}
+
+// Returns what to write to the terminal so that the child reads this line and a line feed. Returns
+// none if the child has turned off a control character that this line would need.
+pub fn encode(line: [u8], modes: TerminalModes) -> List<u8>? {
+  claim if result is some(bytes) { kernel_model.reads_exactly(modes, bytes, line + ['\n']) }
+  claim if modes == TerminalModes {} { result is not none }
+
+  if not is_free(modes, '\n') { return none }
+  var bytes = List<u8>(), piece_size = 0
+  for at, byte in line {
+    invariant 0 <= piece_size <= max_piece_bytes and piece_size <= at
+    invariant kernel_model.after(modes, bytes)
+      == kernel_model.Terminal { stored: line[..at], waiting: piece_size }
+
+    if piece_size == max_piece_bytes {
+      bytes.push(try push_byte(modes))
+      piece_size = 0
+    }
+
+    if needs_quote(modes, byte) { bytes.push(try quote_byte(modes)) }
+    bytes.push(byte)
+    piece_size += 1
+  }
+
+  bytes.push('\n')
+  bytes
+}
