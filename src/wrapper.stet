@@ -6,6 +6,8 @@ import sockets
 import system
 import tasks
 import unix
+import ./layout { Window }
+import ./session { Round, Session }
 
 const chunk_bytes = 64 << 10
 
@@ -29,6 +31,7 @@ pub TerminalError is Shown {
 type Wrapper {
   child: exec.Child,
   pty: net.ConnId,
+  session: Session,
   has_output_ended: Bool = false,
   // Input that the child's terminal has had no room for. Waiting for room would deadlock with a
   // child that is itself waiting for its output to be read.
@@ -54,9 +57,13 @@ fn modes_of(terminal: net.Conn) -> exec.TerminalModes {
   }
 }
 
-// Returns columns and rows. A serial line may report no size.
-fn window_size() -> (Int, Int) {
-  if Terminal.size(:output) is :ok(columns, rows) { (columns, rows) } else { (80, 24) }
+// A serial line may report no size.
+fn window_size() -> Window {
+  if Terminal.size(:output) is :ok(columns, rows) and columns > 0 and rows > 0 {
+    Window { columns, rows }
+  } else {
+    Window { columns: 80, rows: 24 }
+  }
 }
 
 fn Wrapper.start(command: exec.Command) -> Wrapper {
@@ -65,15 +72,15 @@ fn Wrapper.start(command: exec.Command) -> Wrapper {
     :failed(reason) => fail TerminalError { reason }
   }
 
-  (columns, rows) = window_size()
+  window = window_size()
   options = exec.Start {
     input: :terminal,
     output: :terminal,
     error: if Terminal.is_terminal(:error) { :terminal } else { :inherit },
     passes_inherited_fds: true,
     parent_death_signal: :hup,
-    rows,
-    columns,
+    rows: window.rows,
+    columns: window.columns,
     terminal_modes: modes_of(keyboard),
   }
 
@@ -84,13 +91,13 @@ fn Wrapper.start(command: exec.Command) -> Wrapper {
   }
 
   pty = Exec.stream(child, :input) else panic("the child's input is a terminal")
-  Wrapper { child, pty }
+  Wrapper { child, pty, session: Session.new(window) }
 }
 
 fn Wrapper.relay(edit self, signals: sockets.SignalQueue) -> Ending {
   loop {
-    (_, typed, signal, status) = tasks.race(
-      () => @wait_for_pty(),
+    (_, input, signal, status) = tasks.race(
+      () => tasks.limit_waits(@session.patience(), () => @wait_for_pty()),
       () => Stdin.read(chunk_bytes),
       () => signals.next(),
       () => Exec.wait(@child),
@@ -104,14 +111,18 @@ fn Wrapper.relay(edit self, signals: sockets.SignalQueue) -> Ending {
     }
 
     if signal is some(kind) { @handle_signal(kind) }
-    io.write_stdout(@read_output()) catch _ { return @hang_up() }
-    match typed {
-      :ok(keys) => @unsent.extend(keys)
-      :timed_out | :canceled => {}
+    typed: List<u8> = match input {
+      :ok(bytes) => bytes
+      :timed_out | :canceled => []
       :closed | :failed(_) | :malformed => return @hang_up()
     }
 
+    printed = @read_output()
+    @session.advance(Round { printed, typed, modes: modes_of(@pty) })
+
+    // The child's input goes first, while the modes that it was encoded for are fresh.
     @send()
+    io.write_stdout(@session.take_for_screen()) catch _ { return @hang_up() }
   }
 }
 
@@ -132,6 +143,7 @@ fn Wrapper.read_output(edit self) -> List<u8> {
 }
 
 fn Wrapper.send(edit self) {
+  @unsent.append(@session.take_for_child())
   if @unsent.is_empty() { return }
   match Net.write_some(@pty, @unsent) {
     :sent(count) => @unsent.remove_range(0, count)
@@ -150,20 +162,22 @@ fn Wrapper.handle_signal(edit self, kind: unix.SignalKind) {
   // While the wrapper was stopped, the shell had the terminal, and its size may have changed.
   // A hang-up sends :cont too. Setting the mode then fails, and so does the next read of a key.
   if kind == :cont { _ = Terminal.set_input_mode(:raw) }
-  (columns, rows) = window_size()
-  _ = Exec.resize(@pty, rows, columns)
+  window = window_size()
+  _ = Exec.resize(@pty, window.rows, window.columns)
+  @session.resize(window)
 }
 
 // Shows what the child printed just before it ended.
 fn Wrapper.finish(edit self, ending: Ending) -> Ending {
-  var total = 0
-  while total < max_last_output_bytes {
-    output = @read_output()
-    if output.is_empty() { break }
-    io.write_stdout(output) catch _ { break }  // The terminal has gone.
-    total += output.size
+  var printed = List<u8>()
+  while printed.size < max_last_output_bytes {
+    more = @read_output()
+    if more.is_empty() { break }
+    printed.append(more)
   }
 
+  @session.finish(printed)
+  io.write_stdout(@session.take_for_screen()) catch _ {}  // The terminal has gone.
   ending
 }
 

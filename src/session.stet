@@ -1,0 +1,106 @@
+// Decides what each key and each piece of output leads to. It uses no port: the wrapper tells it
+// what has happened, and then writes what it has queued for the screen and for the child.
+import exec { TerminalModes }
+import ./handover
+import ./keys { Key }
+import ./layout { Window }
+import ./line { Line }
+import ./screen { Screen }
+
+// Nothing announces a change of modes, so they're read this often while a line is unfinished.
+const poll_interval = 50ms
+
+pub type Session {
+  screen: Screen,
+  line: Line = Line {},
+  is_editing: Bool = false,    // a key has been pressed since the last line was handed over
+  is_set_aside: Bool = false,  // the line was taken off the screen, and isn't back yet
+  backlog: List<u8> = [],      // typed, and not yet acted on
+  for_child: List<u8> = [],
+}
+
+// What has happened since the last round. The modes are read last, so they're the newest.
+pub data Round { printed: List<u8> = [], typed: List<u8> = [], modes: TerminalModes }
+
+pub fn Session.new(window: Window) -> Session { Session { screen: Screen.new(window) } }
+
+pub fn Session.take_for_child(edit self) -> List<u8> { replace(edit @for_child, []) }
+
+pub fn Session.take_for_screen(edit self) -> List<u8> { @screen.take_unwritten() }
+
+// How long the wrapper may wait for something to happen before it starts a round anyway.
+pub fn Session.patience(self) -> Duration {
+  if @line.is_empty() { forever } else { poll_interval }
+}
+
+pub fn Session.resize(edit self, window: Window) { @screen.resize(window) }
+
+// Shows output that came after the child ended.
+pub fn Session.finish(edit self, printed: [u8]) {
+  @screen.print(printed)
+  @screen.step_aside()
+}
+
+pub fn Session.advance(edit self, round: Round) {
+  if not round.printed.is_empty() { @screen.print(round.printed) }
+  @backlog.extend(round.typed)
+  if handover.demand(round.modes) == :lines { @edit_lines(round.modes) } else { @step_aside() }
+}
+
+// An unfinished line wasn't meant for whatever the child wants now, so it's kept for later.
+fn Session.step_aside(edit self) {
+  @screen.step_aside()
+  @is_set_aside = not @line.is_empty()
+  @is_editing = @is_set_aside
+  @for_child.append(replace(edit @backlog, []))
+}
+
+fn Session.edit_lines(edit self, modes: TerminalModes) {
+  var at = 0
+  while keys.decode(@backlog[at..]) is some((key, size)) {
+    is_for_terminal = key is not :text(_) and size == 1 and @pass_on_control(@backlog[at], modes)
+    if not is_for_terminal { @press(key, modes) }
+    at += size
+  }
+
+  @backlog.remove_range(0, at)
+  if @is_editing { @screen.draw(@line) }
+  @is_set_aside = false
+}
+
+// Passes on a byte that the child's terminal gives a meaning to, and returns whether it is one.
+fn Session.pass_on_control(edit self, byte: u8, modes: TerminalModes) -> Bool {
+  is_signal = modes.has(:isig) and handover.is_one_of(modes, byte, [:intr, :quit, :susp])
+  is_end = @line.is_empty() and handover.is_one_of(modes, byte, [:eof])
+  is_flow = modes.has(:ixon) and handover.is_one_of(modes, byte, [:start, :stop])
+  if not (is_signal or is_end or is_flow) { return false }
+  if is_signal or is_end { @end_line() }
+  @for_child.push(byte)
+  true
+}
+
+fn Session.press(edit self, key: Key, modes: TerminalModes) {
+  @is_editing = true
+  match key {
+    :text(text) => @line.insert(text)
+    :move(motion) => @line.move(motion)
+    :erase(motion) => _ = @line.erase(motion)
+    :enter => @enter(modes)
+    :unbound => {}
+  }
+}
+
+fn Session.enter(edit self, modes: TerminalModes) {
+  // The user can't have meant to send a line that they couldn't see.
+  if @is_set_aside { return @screen.ring_bell() }
+  bytes = handover.encode(@line.text(), modes) else return @screen.ring_bell()
+  @for_child.append(bytes)
+  @end_line()
+}
+
+fn Session.end_line(edit self) {
+  @screen.hand_over()
+  @line = Line {}
+  @is_editing = false
+  @is_set_aside = false
+}
