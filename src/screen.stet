@@ -3,10 +3,12 @@
 import ./layout { Layout, Window }
 import ./line { Line }
 import ./output
+import ./prompts
 import ./tail { Prompt, Spot, Tail }
 
 const erase_row = "\u{1b}[K"
 const erase_below = "\u{1b}[J"
+const plain_style = "\u{1b}[0m"
 
 // What the wrapper has added to the screen.
 type Drawing { line: Line, cursor: Spot, has_more_rows: Bool }
@@ -14,7 +16,10 @@ type Drawing { line: Line, cursor: Spot, has_more_rows: Bool }
 pub type Screen {
   window: Window,
   tail: Tail = Tail {},
-  saved_tail: Tail = Tail {},  // where the child last told the terminal to save its cursor
+  saved_tail: Tail = Tail {},   // where the child last told the terminal to save its cursor
+  is_paused: Bool = false,      // the child has been seen to stop where the tail ends
+  open_prompt: Prompt? = none,  // not answered yet, though output may have come since
+  answered: Set<Text> = Set(),  // the names of the prompts at which a line has been entered
   drawing: Drawing? = none,
   // The start of a character or a sequence. Drawing in the middle of one would break it, so while
   // lines are edited it's held back until the rest comes.
@@ -28,14 +33,47 @@ pub fn Screen.new(window: Window) -> Screen { Screen { window } }
 // Returns what has to be written to the terminal since the last call.
 pub fn Screen.take_unwritten(edit self) -> List<u8> { replace(edit @unwritten, []) }
 
-pub fn Screen.prompt(self) -> Prompt? { @tail.prompt() }
+// The prompt that a line would be typed at now.
+pub fn Screen.prompt(self) -> Prompt? { @tail.prompt() else @open_prompt }
+
+// The prompt that has to be drawn again, because output has come after it.
+fn Screen.displaced_prompt(self) -> Prompt? {
+  if @tail.prompt() is none { @open_prompt } else { none }
+}
+
+fn Screen.is_sure_of(self, prompt: Prompt) -> Bool {
+  prompts.is_unmistakable(prompt.plain) or @answered.has(prompts.name(prompt.plain))
+}
+
+pub fn Screen.is_watching_for_pause(self) -> Bool { not @is_paused and @tail.prompt() is not none }
+
+// Until the child stops printing, what looks like a prompt may be just where a read ended.
+pub fn Screen.notice_pause(edit self) {
+  prompt = @tail.prompt() else return
+  @is_paused = true
+  if @open_prompt is some(open) and @is_sure_of(open) and not @is_sure_of(prompt) { return }
+  @open_prompt = prompt
+}
 
 // Shows the child's output.
 pub fn Screen.print(edit self, bytes: [u8]) {
+  was_editing = @drawing is not none
   @erase()
+
+  // Output that starts its own line has allowed for the prompt already.
+  if was_editing and @is_paused and bytes.first() is not some('\r' | '\n') { @lift_prompt() }
+  @is_paused = false
   @unfinished.extend(bytes)
+  at = @follow(copy @unfinished)
+  @unwritten.extend(@unfinished[min(@unfinished_shown, at)..at])
+  @unfinished.remove_range(0, at)
+  @unfinished_shown = max(@unfinished_shown - at, 0)
+}
+
+// Moves the tail past these bytes, and returns how many of them made whole pieces.
+fn Screen.follow(edit self, bytes: [u8]) -> Size {
   var at = 0
-  while output.scan(@unfinished[at..]) is some((piece, size)) {
+  while output.scan(bytes[at..]) is some((piece, size)) {
     match piece {
       :short_command('7') | :command("", 's') | :command("?1049", 'h') => @saved_tail = @tail
       :short_command('8') | :command("", 'u') | :command("?1049", 'l') => @tail = @saved_tail
@@ -45,9 +83,16 @@ pub fn Screen.print(edit self, bytes: [u8]) {
     at += size
   }
 
-  @unwritten.extend(@unfinished[min(@unfinished_shown, at)..at])
-  @unfinished.remove_range(0, at)
-  @unfinished_shown = max(@unfinished_shown - at, 0)
+  at
+}
+
+// Erases the prompt, so that output can take its place. One that might be the start of a line of
+// output stays where it is, since erasing that would lose it.
+fn Screen.lift_prompt(edit self) {
+  if @tail.prompt() is not some(prompt) or not @is_sure_of(prompt) { return }
+  @move_up(@tail.end.row, 0)
+  @unwritten.extend(if @tail.end.row > 0 { erase_below } else { erase_row })
+  @tail.jump(0)
 }
 
 // Leaves the screen as the child alone would have made it.
@@ -55,6 +100,7 @@ pub fn Screen.step_aside(edit self) {
   @erase()
   @unwritten.extend(@unfinished[@unfinished_shown..])
   @unfinished_shown = @unfinished.size
+  @open_prompt = none
 }
 
 pub fn Screen.ring_bell(edit self) { @unwritten.push(0x07) }
@@ -71,9 +117,10 @@ pub fn Screen.draw(edit self, line: Line) {
   }
 
   start = @line_start()
-  if start.row > @tail.end.row { @unwritten.extend("\r\n") }
   shown = @lay_out(line, start)
+  @unwritten.extend(@lead_in())
   @unwritten.extend(shown.rows.join(""))
+  if @displaced_prompt() is not none { @unwritten.extend(plain_style + @tail.pen) }
 
   // An empty last row only holds the cursor, and takes a character to get the terminal there.
   if shown.rows.size > 1 and shown.rows.last() == "" { @unwritten.push(' ') }
@@ -83,11 +130,24 @@ pub fn Screen.draw(edit self, line: Line) {
   @drawing = Drawing { line, cursor, has_more_rows: last_row > @tail.end.row }
 }
 
+// Whether the tail's row has no place for the line.
+fn Screen.starts_below(self) -> Bool {
+  if @tail.prompt() is not none { return false }
+  if @open_prompt is none { @tail.is_over_text } else { not @tail.is_blank() }
+}
+
+// What's drawn between the tail and the line.
+fn Screen.lead_in(self) -> Text {
+  prompt = @displaced_prompt().map(prompt => plain_style + prompt.styled) else ""
+  if @starts_below() { "\r\n{prompt}" } else { prompt }
+}
+
 fn Screen.line_start(self) -> Spot {
-  if @tail.is_over_text and @tail.prompt() is none {
-    Spot { row: @tail.end.row + 1 }
+  start = if @starts_below() { Spot { row: @tail.end.row + 1 } } else { @tail.end }
+  if @displaced_prompt() is some(prompt) {
+    start.after(prompt.plain, @window.columns)
   } else {
-    @tail.end
+    start
   }
 }
 
@@ -100,7 +160,7 @@ fn Screen.lay_out(self, line: Line, start: Spot) -> Layout {
 pub fn Screen.erase(edit self) {
   drawing = @drawing.take() else return
   rows_down = drawing.cursor.row - @tail.end.row
-  if @line_start().row > @tail.end.row {
+  if @starts_below() {
     @move_up(rows_down - 1, 0)
     @unwritten.extend(erase_below)
     @move_up(1, @tail.end.column)
@@ -116,10 +176,20 @@ fn Screen.move_up(edit self, rows: Int, column: Int) {
   if column > 0 { @unwritten.extend("\u{1b}[{column}C") }
 }
 
-// Erases the line, which the child's terminal is about to echo in the same place.
+// Erases the line and leaves its prompt, after which the child's terminal is about to echo.
 pub fn Screen.hand_over(edit self) {
   @erase()
+  lead_in = @lead_in()
+  @unwritten.extend(lead_in)
+  _ = @follow(lead_in)
   @tail.line = none
+}
+
+// Like `hand_over`, for a line that answers the prompt.
+pub fn Screen.answer(edit self) {
+  if @prompt() is some(prompt) { @answered.add(prompts.name(prompt.plain)) }
+  @hand_over()
+  @open_prompt = none
 }
 
 // Assumes that the terminal has wrapped its lines again for the new width, as most do.

@@ -10,17 +10,26 @@ import ./screen { Screen }
 // Nothing announces a change of modes, so they're read this often while a line is unfinished.
 const poll_interval = 50ms
 
+// The child counts as waiting once it has printed nothing for this long.
+const pause = 50ms
+
 pub type Session {
   screen: Screen,
   line: Line = Line {},
   is_editing: Bool = false,    // a key has been pressed since the last line was handed over
   is_set_aside: Bool = false,  // the line was taken off the screen, and isn't back yet
-  backlog: List<u8> = [],      // typed, and not yet acted on
+  last_printed: Duration = 0s,
+  backlog: List<u8> = [],  // typed, and not yet acted on
   for_child: List<u8> = [],
 }
 
 // What has happened since the last round. The modes are read last, so they're the newest.
-pub data Round { printed: List<u8> = [], typed: List<u8> = [], modes: TerminalModes }
+pub data Round {
+  now: Duration,  // since the session began
+  printed: List<u8> = [],
+  typed: List<u8> = [],
+  modes: TerminalModes,
+}
 
 pub fn Session.new(window: Window) -> Session { Session { screen: Screen.new(window) } }
 
@@ -30,7 +39,8 @@ pub fn Session.take_for_screen(edit self) -> List<u8> { @screen.take_unwritten()
 
 // How long the wrapper may wait for something to happen before it starts a round anyway.
 pub fn Session.patience(self) -> Duration {
-  if @line.is_empty() { forever } else { poll_interval }
+  if not @line.is_empty() { return poll_interval }
+  if @screen.is_watching_for_pause() { pause } else { forever }
 }
 
 pub fn Session.resize(edit self, window: Window) { @screen.resize(window) }
@@ -42,7 +52,13 @@ pub fn Session.finish(edit self, printed: [u8]) {
 }
 
 pub fn Session.advance(edit self, round: Round) {
-  if not round.printed.is_empty() { @screen.print(round.printed) }
+  if not round.printed.is_empty() {
+    @screen.print(round.printed)
+    @last_printed = round.now
+  } else if not round.typed.is_empty() or round.now - @last_printed >= pause {
+    @screen.notice_pause()
+  }
+
   @backlog.extend(round.typed)
   if handover.demand(round.modes) == :lines { @edit_lines(round.modes) } else { @step_aside() }
 }
@@ -74,7 +90,11 @@ fn Session.pass_on_control(edit self, byte: u8, modes: TerminalModes) -> Bool {
   is_end = @line.is_empty() and handover.is_one_of(modes, byte, [:eof])
   is_flow = modes.has(:ixon) and handover.is_one_of(modes, byte, [:start, :stop])
   if not (is_signal or is_end or is_flow) { return false }
-  if is_signal or is_end { @end_line() }
+  if is_signal or is_end {
+    @screen.hand_over()
+    @end_line()
+  }
+
   @for_child.push(byte)
   true
 }
@@ -95,11 +115,11 @@ fn Session.enter(edit self, modes: TerminalModes) {
   if @is_set_aside { return @screen.ring_bell() }
   bytes = handover.encode(@line.text(), modes) else return @screen.ring_bell()
   @for_child.append(bytes)
+  @screen.answer()
   @end_line()
 }
 
 fn Session.end_line(edit self) {
-  @screen.hand_over()
   @line = Line {}
   @is_editing = false
   @is_set_aside = false

@@ -7,6 +7,7 @@ type Rig {
   pane: tui.Pane,
   modes: TerminalModes = TerminalModes {},
   received: Text = "",
+  now: Duration = 0s,
 }
 
 fn Rig.new(printed: Str = "> ") -> Rig {
@@ -20,7 +21,7 @@ fn Rig.new(printed: Str = "> ") -> Rig {
 }
 
 fn Rig.round(edit self, printed: [u8], typed: [u8]) {
-  @session.advance(Round { printed, typed, modes: @modes })
+  @session.advance(Round { now: @now, printed, typed, modes: @modes })
   _ = @pane.push(@session.take_for_screen())
   sent = @session.take_for_child().utf8_lossy()
   @received.add(sent)
@@ -30,6 +31,11 @@ fn Rig.round(edit self, printed: [u8], typed: [u8]) {
 fn Rig.print(edit self, text: Str) { @round(text.replace("\n", "\r\n"), []) }
 
 fn Rig.press(edit self, typed: Str) { @round([], typed) }
+
+fn Rig.wait(edit self) {
+  @now += 1s
+  @round([], [])
+}
 
 fn Rig.picture(self) -> Text { terminals.picture(@pane) }
 
@@ -86,4 +92,77 @@ test "a line that can't be handed over exactly stays in the editor" {
   rig.modes.set([:iexten], false)
   rig.press("a@b\r")
   expect (rig.received, rig.picture()) == ("", "> a@b|")
+}
+
+test "output in the middle of editing goes above the prompt and the line" {
+  var rig = Rig("\u{1b}[1mdb>\u{1b}[0m ")
+  rig.press("select{left}")
+  rig.print("disk is full\n")
+  expect rig.picture() == "disk is full\ndb> selec|t"
+  expect rig.pane.row(1)[0] == tui.Run { text: "db>", style: tui.Style { bold: true } }
+  rig.print("again")
+  expect rig.picture() == "disk is full\nagain\ndb> selec|t"
+  rig.print(": ")
+  rig.wait()
+  rig.print("and again\n")
+  rig.press("\r")
+  expect rig.picture() == "disk is full\nagain: and again\ndb> select\n|"
+}
+
+test "a prompt that the child prints again isn't doubled" {
+  var rig = Rig("db> ")
+  rig.press("sel")
+  rig.print("one\ndb> ")
+  rig.wait()
+  rig.print("\ntwo\ndb> ")
+  expect rig.picture() == "one\ndb>\ntwo\ndb> sel|"
+}
+
+test "what only might be a prompt is never erased" {
+  var rig = Rig("Total: ")
+  rig.press("x")
+  rig.print("42\n")
+  expect rig.picture() == "Total: 42\nTotal: x|"
+  rig.print("db> ")
+  expect rig.picture() == "Total: 42\ndb> x|"
+}
+
+test "any prompt makes way for output once it has been answered" {
+  var rig = Rig("Name: ")
+  rig.press("a\r")
+  rig.print("Name: ")
+  rig.press("b")
+  rig.print("hello\n")
+  expect rig.picture() == "Name: a\nhello\nName: b|"
+}
+
+test "output is left alone until a key is pressed, and then the prompt comes back" {
+  var rig = Rig("db> ")
+  rig.wait()
+  rig.print("alert\n")
+  expect rig.picture() == "db> alert\n|"
+  rig.press("x")
+  expect rig.picture() == "db> alert\ndb> x|"
+}
+
+type Length = Int where 0 <= it <= 90
+
+test "however output is split, it's all shown above the line" (
+  steps: List<(Length, Length, Bool)>,
+) {
+  output = "né: 語 \u{1b}[32mok\u{1b}[0m\r\n".repeat(8)
+  var rig = Rig("db> "), at = 0, line = "x"
+  rig.press(line)
+  for (size, length, waits) in steps.first_items(6) {
+    piece = output.bytes[at..].first_items(size % 30)
+    rig.round(piece, [])
+    at += piece.size
+    if waits { rig.wait() }
+    line = "y".repeat(length) + "x"
+    rig.press("\u{15}{line}")
+  }
+
+  rig.round(output.bytes[at..], [])
+  expect rig.picture().replace("\n", "") == "{"né: 語 ok".repeat(8)}db> {line}|"
+  expect rig.picture().starts_with("{"né: 語 ok\n".repeat(8)}db> ")
 }

@@ -95,6 +95,7 @@ fn Wrapper.start(command: exec.Command) -> Wrapper {
 }
 
 fn Wrapper.relay(edit self, signals: sockets.SignalQueue) -> Ending {
+  start = Clock.monotonic()
   loop {
     (_, input, signal, status) = tasks.race(
       () => tasks.limit_waits(@session.patience(), () => @wait_for_pty()),
@@ -118,7 +119,12 @@ fn Wrapper.relay(edit self, signals: sockets.SignalQueue) -> Ending {
     }
 
     printed = @read_output()
-    @session.advance(Round { printed, typed, modes: modes_of(@pty) })
+    @session.advance(Round {
+      now: Clock.monotonic() - start,
+      printed,
+      typed,
+      modes: modes_of(@pty),
+    })
 
     // The child's input goes first, while the modes that it was encoded for are fresh.
     @send()

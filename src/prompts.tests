@@ -1,0 +1,8 @@
+expect name("In [9]: ") == name("In [10]: ")
+expect name("12:59:59 db>") == name("1:00:00 db> ")
+expect name("node12> ") != name("node13> ")
+expect name("db> ") != name("db# ")
+
+expect is_unmistakable("db> ")
+expect not is_unmistakable("Total: ")
+expect not is_unmistakable("<td>")
