@@ -4,7 +4,7 @@ pub const escape: u8 = 0x1b
 
 pub type Motion = left | right | word_left | word_right | start | end
 
-pub type Key = text(Text) | move(Motion) | erase(Motion) | enter | unbound
+pub type Key = text(Text) | move(Motion) | erase(Motion) | undo | enter | unbound
 
 // Returns the first key and how many bytes it takes, or none if its last byte hasn't arrived. There
 // is no timeout, so a slow link can't turn an arrow key into garbage. Esc is only a prefix.
@@ -58,6 +58,7 @@ fn binding(sequence: Str) -> Key {
     "\u{1b}d" | "\u{1b}[3;5~" => :erase(:word_right)
     "\u{15}" => :erase(:start)  // Ctrl-U
     "\u{b}" => :erase(:end)     // Ctrl-K
+    "\u{1f}" => :undo           // Ctrl-_ or Ctrl-/
     else => :unbound
   }
 }

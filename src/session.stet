@@ -1,10 +1,10 @@
 // Decides what each key and each piece of output leads to. It uses no port: the wrapper tells it
 // what has happened, and then writes what it has queued for the screen and for the child.
 import exec { TerminalModes }
+import ./editor { Editor }
 import ./handover
 import ./keys { Key }
 import ./layout { Window }
-import ./line { Line }
 import ./screen { Screen }
 
 // Nothing announces a change of modes, so they're read this often while a line is unfinished.
@@ -15,7 +15,7 @@ const pause = 50ms
 
 pub type Session {
   screen: Screen,
-  line: Line = Line {},
+  editor: Editor = Editor.new(),
   is_editing: Bool = false,    // a key has been pressed since the last line was handed over
   is_set_aside: Bool = false,  // the line was taken off the screen, and isn't back yet
   last_printed: Duration = 0s,
@@ -39,7 +39,7 @@ pub fn Session.take_for_screen(edit self) -> List<u8> { @screen.take_unwritten()
 
 // How long the wrapper may wait for something to happen before it starts a round anyway.
 pub fn Session.patience(self) -> Duration {
-  if not @line.is_empty() { return poll_interval }
+  if not @editor.line.is_empty() { return poll_interval }
   if @screen.is_watching_for_pause() { pause } else { forever }
 }
 
@@ -66,7 +66,7 @@ pub fn Session.advance(edit self, round: Round) {
 // An unfinished line wasn't meant for whatever the child wants now, so it's kept for later.
 fn Session.step_aside(edit self) {
   @screen.step_aside()
-  @is_set_aside = not @line.is_empty()
+  @is_set_aside = not @editor.line.is_empty()
   @is_editing = @is_set_aside
   @for_child.append(replace(edit @backlog, []))
 }
@@ -80,14 +80,14 @@ fn Session.edit_lines(edit self, modes: TerminalModes) {
   }
 
   @backlog.remove_range(0, at)
-  if @is_editing { @screen.draw(@line) }
+  if @is_editing { @screen.draw(@editor.line) }
   @is_set_aside = false
 }
 
 // Passes on a byte that the child's terminal gives a meaning to, and returns whether it is one.
 fn Session.pass_on_control(edit self, byte: u8, modes: TerminalModes) -> Bool {
   is_signal = modes.has(:isig) and handover.is_one_of(modes, byte, [:intr, :quit, :susp])
-  is_end = @line.is_empty() and handover.is_one_of(modes, byte, [:eof])
+  is_end = @editor.line.is_empty() and handover.is_one_of(modes, byte, [:eof])
   is_flow = modes.has(:ixon) and handover.is_one_of(modes, byte, [:start, :stop])
   if not (is_signal or is_end or is_flow) { return false }
   if is_signal or is_end {
@@ -101,26 +101,20 @@ fn Session.pass_on_control(edit self, byte: u8, modes: TerminalModes) -> Bool {
 
 fn Session.press(edit self, key: Key, modes: TerminalModes) {
   @is_editing = true
-  match key {
-    :text(text) => @line.insert(text)
-    :move(motion) => @line.move(motion)
-    :erase(motion) => _ = @line.erase(motion)
-    :enter => @enter(modes)
-    :unbound => {}
-  }
+  if key == :enter { @enter(modes) } else { @editor.press(key) }
 }
 
 fn Session.enter(edit self, modes: TerminalModes) {
   // The user can't have meant to send a line that they couldn't see.
   if @is_set_aside { return @screen.ring_bell() }
-  bytes = handover.encode(@line.text(), modes) else return @screen.ring_bell()
+  bytes = handover.encode(@editor.line.text(), modes) else return @screen.ring_bell()
   @for_child.append(bytes)
   @screen.answer()
   @end_line()
 }
 
 fn Session.end_line(edit self) {
-  @line = Line {}
+  @editor = Editor.new()
   @is_editing = false
   @is_set_aside = false
 }

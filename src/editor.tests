@@ -1,0 +1,38 @@
+const left = "\u{1b}[D"
+const undo = "\u{1f}"
+
+// Returns the line after these keys, with a bar at the cursor.
+fn after(typed: Str) -> Text {
+  var editor = Editor.new(), at = 0
+  while keys.decode(typed.bytes[at..]) is some((key, size)) {
+    editor.press(key)
+    at += size
+  }
+
+  "{editor.line.before}|{editor.line.after}"
+}
+
+expect after(undo) == "|"
+expect after("abc{left}x{undo}") == "ab|c"
+expect after("abc{left}x{undo}{undo}") == "|"
+expect after("abcd\u{7f}\u{7f}{undo}") == "abcd|"
+expect after("a b c\u{17}\u{17}{undo}") == "a b |"
+expect after("a b{left}\u{15}{undo}") == "a |b"
+expect after("ab\u{b}{undo}") == "|"
+
+test "undo only goes back through lines that there were, and ends at the first" (
+  pressed: List<Key>,
+) {
+  var editor = Editor.new(), seen: List<Line> = [Line {}]
+  for key in pressed {
+    editor.press(key)
+    seen.push(editor.line)
+  }
+
+  for _ in pressed {
+    editor.press(:undo)
+    expect seen.has(editor.line)
+  }
+
+  expect editor.line.is_empty()
+}
