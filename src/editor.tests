@@ -1,11 +1,14 @@
 const left = "\u{1b}[D"
+const up = "\u{1b}[A"
+const down = "\u{1b}[B"
+const history: List<Text> = ["show users", "drop é", "show jobs"]
 const undo = "\u{1f}"
 
 // Returns the line after these keys, with a bar at the cursor.
 fn after(typed: Str) -> Text {
   var editor = Editor.new(), at = 0
   while keys.decode(typed.bytes[at..]) is some((key, size)) {
-    editor.press(key)
+    editor.press(key, history)
     at += size
   }
 
@@ -20,17 +23,24 @@ expect after("a b c\u{17}\u{17}{undo}") == "a b |"
 expect after("a b{left}\u{15}{undo}") == "a |b"
 expect after("ab\u{b}{undo}") == "|"
 
+expect after(up) == "show jobs|"
+expect after(up.repeat(9)) == "show users|"
+expect after("{up}{up}{down}") == "show jobs|"
+expect after("ab{left}{up}{up}{down.repeat(9)}") == "a|b"
+expect after("ab{up}{up}{undo}") == "ab|"
+expect after("ab{up}{up}{undo}{up}") == "show jobs|"
+
 test "undo only goes back through lines that there were, and ends at the first" (
   pressed: List<Key>,
 ) {
   var editor = Editor.new(), seen: List<Line> = [Line {}]
   for key in pressed {
-    editor.press(key)
+    editor.press(key, history)
     seen.push(editor.line)
   }
 
   for _ in pressed {
-    editor.press(:undo)
+    editor.press(:undo, history)
     expect seen.has(editor.line)
   }
 

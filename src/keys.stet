@@ -4,7 +4,7 @@ pub const escape: u8 = 0x1b
 
 pub type Motion = left | right | word_left | word_right | start | end
 
-pub type Key = text(Text) | move(Motion) | erase(Motion) | undo | enter | unbound
+pub type Key = text(Text) | move(Motion) | erase(Motion) | undo | older | newer | enter | unbound
 
 // Returns the first key and how many bytes it takes, or none if its last byte hasn't arrived. There
 // is no timeout, so a slow link can't turn an arrow key into garbage. Esc is only a prefix.
@@ -56,9 +56,11 @@ fn binding(sequence: Str) -> Key {
     "\u{4}" | "\u{1b}[3~" => :erase(:right)                                         // Ctrl-D
     "\u{17}" | "\u{1b}\u{7f}" | "\u{1b}\u{8}" => :erase(:word_left)                 // Ctrl-W
     "\u{1b}d" | "\u{1b}[3;5~" => :erase(:word_right)
-    "\u{15}" => :erase(:start)  // Ctrl-U
-    "\u{b}" => :erase(:end)     // Ctrl-K
-    "\u{1f}" => :undo           // Ctrl-_ or Ctrl-/
+    "\u{15}" => :erase(:start)                    // Ctrl-U
+    "\u{b}" => :erase(:end)                       // Ctrl-K
+    "\u{1f}" => :undo                             // Ctrl-_ or Ctrl-/
+    "\u{10}" | "\u{1b}[A" | "\u{1b}OA" => :older  // Ctrl-P
+    "\u{e}" | "\u{1b}[B" | "\u{1b}OB" => :newer   // Ctrl-N
     else => :unbound
   }
 }

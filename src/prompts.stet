@@ -1,11 +1,19 @@
 // Tells prompts apart.
+import codec
+import sha256
 import unicode
 
 const max_unmistakable_width = 40
 
+// A hash of a prompt's name, since a prompt's own text may have something private in it.
+pub type PromptId = distinct Text
+
+// Lines that are entered where there's no prompt have the id of "".
+pub fn id(prompt: Str) -> PromptId { PromptId(codec.hex(sha256.sha256(name(prompt))[..8])) }
+
 // Prompts with the same name are one prompt. A number that stands alone is usually a counter or a
 // time, as in "In [7]: ", while one that follows a letter is part of a name, as in "node7> ".
-pub fn name(prompt: Str) -> Text {
+fn name(prompt: Str) -> Text {
   var name = "", is_in_name = false, is_in_number = false
   for character in prompt.trim().chars {
     is_counter = character.is_digit() and not is_in_name

@@ -3,7 +3,7 @@
 import ./layout { Layout, Window }
 import ./line { Line }
 import ./output
-import ./prompts
+import ./prompts { PromptId }
 import ./tail { Prompt, Spot, Tail }
 
 const erase_row = "\u{1b}[K"
@@ -16,10 +16,10 @@ type Drawing { line: Line, cursor: Spot, has_more_rows: Bool }
 pub type Screen {
   window: Window,
   tail: Tail = Tail {},
-  saved_tail: Tail = Tail {},   // where the child last told the terminal to save its cursor
-  is_paused: Bool = false,      // the child has been seen to stop where the tail ends
-  open_prompt: Prompt? = none,  // not answered yet, though output may have come since
-  answered: Set<Text> = Set(),  // the names of the prompts at which a line has been entered
+  saved_tail: Tail = Tail {},       // where the child last told the terminal to save its cursor
+  is_paused: Bool = false,          // the child has been seen to stop where the tail ends
+  open_prompt: Prompt? = none,      // not answered yet, though output may have come since
+  answered: Set<PromptId> = Set(),  // the prompts at which a line has been entered
   drawing: Drawing? = none,
   // The start of a character or a sequence. Drawing in the middle of one would break it, so while
   // lines are edited it's held back until the rest comes.
@@ -36,13 +36,19 @@ pub fn Screen.take_unwritten(edit self) -> List<u8> { replace(edit @unwritten, [
 // The prompt that a line would be typed at now.
 pub fn Screen.prompt(self) -> Prompt? { @tail.prompt() else @open_prompt }
 
+pub fn Screen.prompt_id(self) -> PromptId { prompts.id(@prompt()?.plain else "") }
+
+pub fn Screen.is_at_answered_prompt(self) -> Bool {
+  @tail.prompt() is some(prompt) and @answered.has(prompts.id(prompt.plain))
+}
+
 // The prompt that has to be drawn again, because output has come after it.
 fn Screen.displaced_prompt(self) -> Prompt? {
   if @tail.prompt() is none { @open_prompt } else { none }
 }
 
 fn Screen.is_sure_of(self, prompt: Prompt) -> Bool {
-  prompts.is_unmistakable(prompt.plain) or @answered.has(prompts.name(prompt.plain))
+  prompts.is_unmistakable(prompt.plain) or @answered.has(prompts.id(prompt.plain))
 }
 
 pub fn Screen.is_watching_for_pause(self) -> Bool { not @is_paused and @tail.prompt() is not none }
@@ -187,7 +193,7 @@ pub fn Screen.hand_over(edit self) {
 
 // Like `hand_over`, for a line that answers the prompt.
 pub fn Screen.answer(edit self) {
-  if @prompt() is some(prompt) { @answered.add(prompts.name(prompt.plain)) }
+  if @prompt() is some(prompt) { @answered.add(prompts.id(prompt.plain)) }
   @hand_over()
   @open_prompt = none
 }

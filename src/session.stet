@@ -3,6 +3,7 @@
 import exec { TerminalModes }
 import ./editor { Editor }
 import ./handover
+import ./history { History }
 import ./keys { Key }
 import ./layout { Window }
 import ./screen { Screen }
@@ -15,6 +16,7 @@ const pause = 50ms
 
 pub type Session {
   screen: Screen,
+  history: History = History.new(),
   editor: Editor = Editor.new(),
   is_editing: Bool = false,    // a key has been pressed since the last line was handed over
   is_set_aside: Bool = false,  // the line was taken off the screen, and isn't back yet
@@ -101,14 +103,16 @@ fn Session.pass_on_control(edit self, byte: u8, modes: TerminalModes) -> Bool {
 
 fn Session.press(edit self, key: Key, modes: TerminalModes) {
   @is_editing = true
-  if key == :enter { @enter(modes) } else { @editor.press(key) }
+  if key == :enter { @enter(modes) } else { @editor.press(key, @history.at(@screen.prompt_id())) }
 }
 
 fn Session.enter(edit self, modes: TerminalModes) {
   // The user can't have meant to send a line that they couldn't see.
   if @is_set_aside { return @screen.ring_bell() }
-  bytes = handover.encode(@editor.line.text(), modes) else return @screen.ring_bell()
+  line = @editor.line.text()
+  bytes = handover.encode(line, modes) else return @screen.ring_bell()
   @for_child.append(bytes)
+  _ = @history.add(@screen.prompt_id(), line)
   @screen.answer()
   @end_line()
 }

@@ -1,4 +1,5 @@
 import extra/tui
+import ./prompts
 import ./terminals
 
 // A session between a user's terminal and a child's, which echoes as the kernel would.
@@ -39,6 +40,7 @@ fn Rig.wait(edit self) {
 
 fn Rig.picture(self) -> Text { terminals.picture(@pane) }
 
+const up = "\u{1b}[A"
 const left = "\u{1b}[D"
 
 test "the child gets nothing until Enter, and then the edited line" {
@@ -165,4 +167,41 @@ test "however output is split, it's all shown above the line" (
   rig.round(output.bytes[at..], [])
   expect rig.picture().replace("\n", "") == "{"né: 語 ok".repeat(8)}db> {line}|"
   expect rig.picture().starts_with("{"né: 語 ok\n".repeat(8)}db> ")
+}
+
+// Enters a line, after which the child prints this.
+fn Rig.enter(edit self, line: Str, answer: Str) {
+  @press("{line}\r")
+  @print(answer)
+}
+
+fn Rig.line(self) -> Text { @session.editor.line.text() }
+
+test "each prompt has its own history" {
+  var rig = Rig("db[1]> ")
+  rig.enter("add user", "Name: ")
+  rig.press(up)
+  expect rig.line() == ""
+  rig.enter("ann", "db[2]> ")
+  rig.press("{up}{up}")
+  expect rig.line() == "add user"
+  rig.enter("", "Name: ")
+  rig.press(up)
+  expect rig.line() == "ann"
+}
+
+test "a prompt keeps its history when output comes after it" {
+  var rig = Rig("db> ")
+  rig.enter("one", "db> ")
+  rig.wait()
+  rig.print("alert\n")
+  rig.enter("two", "db> ")
+  expect rig.picture() == "db> one\ndb> alert\ndb> two\ndb> |"
+  expect rig.session.history.at(prompts.id("db> ")) == ["one", "two"]
+}
+
+test "a child with no prompt has a history too, without blank lines or repeats" {
+  var rig = Rig("")
+  rig.press("one\rtwo\r \rtwo\r{up}{up}")
+  expect rig.line() == "one"
 }
