@@ -1,9 +1,13 @@
 // Applies editing keys to one line.
+import unicode
 import ./keys { Key }
+import ./layout { Hint }
 import ./line { Line }
 
 // Changes of one kind in a row are undone together.
 type Change = typing | erasing | recalling | single
+
+type Search { query: Text = "", is_failing: Bool = false, first_line: Line, first_depth: Size }
 
 pub type Editor {
   pub readonly line: Line = Line {},
@@ -11,13 +15,26 @@ pub type Editor {
   last_change: Change = :single,
   depth: Size = 0,        // how many lines back in the history the editor is
   draft: Line = Line {},  // what was being typed before it went there
+  search: Search? = none,
 }
 
 pub fn Editor.new() -> Editor { Editor {} }
 
+// What to show beneath the line.
+pub fn Editor.hint(self) -> Hint? {
+  search = try @search
+  Hint {
+    items: [if search.is_failing { "no match: {search.query}" } else { "search: {search.query}" }],
+  }
+}
+
 // `history` has the lines that were entered at this prompt, oldest first.
 pub fn Editor.press(edit self, key: Key, history: [Text]) {
   before = copy @line
+  if @search.take() is some(search) and @continue_search(search, key, history) {
+    return @note_change(before, :recalling)
+  }
+
   var change = Change.single
   match key {
     :text(text) => {
@@ -33,8 +50,9 @@ pub fn Editor.press(edit self, key: Key, history: [Text]) {
       @recall(if key == :older { @depth + 1 } else { min(@depth - 1, history.size) }, history)
       change = :recalling
     }
+    :search => @search = Search { first_line: @line, first_depth: @depth }
     :undo => return @undo()
-    :enter | :unbound => {}
+    :cancel | :enter | :unbound => {}
   }
 
   @note_change(before, change)
@@ -47,9 +65,49 @@ fn Editor.recall(edit self, depth: Int, history: [Text]) {
   @depth = depth
 }
 
+// Returns false for a key that ends the search, and is then applied to the line that was found.
+fn Editor.continue_search(edit self, take search: Search, key: Key, history: [Text]) -> Bool {
+  var from_depth = @depth
+  match key {
+    :text(text) => search.query.add(text)
+    :erase(:left) => {
+      search.query.truncate(unicode.grapheme_start(search.query, search.query.size - 1))
+      from_depth = search.first_depth
+    }
+    :search => {
+      from_depth += 1
+      while history.get(history.size - from_depth) == @line.text() { from_depth += 1 }
+    }
+    :cancel => {
+      @line = search.first_line
+      @depth = search.first_depth
+      return true
+    }
+    else => return false
+  }
+
+  search.is_failing = not @find(search.query, from_depth, history)
+  @search = search
+  true
+}
+
+// Recalls the newest line that has the query and is at least this far back, if there is one.
+fn Editor.find(edit self, query: Str, from_depth: Int, history: [Text]) -> Bool {
+  for depth in max(from_depth, 1)..=history.size {
+    entry = history[history.size - depth]
+    found = entry.bytes.find_bytes(query) else continue
+    @recall(depth, history)
+    at = unicode.grapheme_start(entry, found)
+    @line = Line { before: entry[..at], after: entry[at..] }
+    return true
+  }
+
+  false
+}
+
 fn Editor.note_change(edit self, take before: Line, change: Change) {
   if before.text() == @line.text() {
-    @last_change = :single
+    if change != @last_change { @last_change = :single }
     return
   }
 

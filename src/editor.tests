@@ -1,6 +1,8 @@
 const left = "\u{1b}[D"
 const up = "\u{1b}[A"
 const down = "\u{1b}[B"
+const search = "\u{12}"
+const cancel = "\u{7}"
 const history: List<Text> = ["show users", "drop é", "show jobs"]
 const undo = "\u{1f}"
 
@@ -29,6 +31,17 @@ expect after("{up}{up}{down}") == "show jobs|"
 expect after("ab{left}{up}{up}{down.repeat(9)}") == "a|b"
 expect after("ab{up}{up}{undo}") == "ab|"
 expect after("ab{up}{up}{undo}{up}") == "show jobs|"
+
+expect after("{search}show") == "|show jobs"
+expect after("{search}show{search}") == "|show users"
+expect after("{search}show{search}{search}") == "|show users"
+expect after("{search}é") == "drop |é"
+expect after("{search}é\u{7f}job") == "show |jobs"
+expect after("{search}users{left}x") == "showx| users"
+expect after("{search}drop{up}") == "show users|"
+expect after("ab{search}show{search}{cancel}") == "ab|"
+expect after("ab{search}show{search}{undo}") == "ab|"
+expect after("ab{search}zzz") == "ab|"
 
 test "undo only goes back through lines that there were, and ends at the first" (
   pressed: List<Key>,

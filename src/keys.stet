@@ -4,7 +4,17 @@ pub const escape: u8 = 0x1b
 
 pub type Motion = left | right | word_left | word_right | start | end
 
-pub type Key = text(Text) | move(Motion) | erase(Motion) | undo | older | newer | enter | unbound
+pub type Key =
+  | text(Text)
+  | move(Motion)
+  | erase(Motion)
+  | undo
+  | older
+  | newer
+  | search
+  | cancel
+  | enter
+  | unbound
 
 // Returns the first key and how many bytes it takes, or none if its last byte hasn't arrived. There
 // is no timeout, so a slow link can't turn an arrow key into garbage. Esc is only a prefix.
@@ -61,6 +71,8 @@ fn binding(sequence: Str) -> Key {
     "\u{1f}" => :undo                             // Ctrl-_ or Ctrl-/
     "\u{10}" | "\u{1b}[A" | "\u{1b}OA" => :older  // Ctrl-P
     "\u{e}" | "\u{1b}[B" | "\u{1b}OB" => :newer   // Ctrl-N
+    "\u{12}" => :search                           // Ctrl-R
+    "\u{7}" => :cancel                            // Ctrl-G
     else => :unbound
   }
 }

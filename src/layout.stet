@@ -9,6 +9,15 @@ pub data Window { columns: Columns, rows: Int }
 // that they're one line. The cursor's row is an index into `rows`.
 pub data Layout { rows: List<Text>, cursor: Spot }
 
+// A row beneath the line.
+pub data Hint { items: List<Text> }
+
+// Leaves the last column free, so that the row can't wrap.
+pub fn Hint.row(self, columns: Columns) -> Text {
+  text = unicode.truncate(@items.join("  ").replace("\t", " "), columns - 1)
+  "\u{1b}[0;2m{text}"
+}
+
 type Typesetter { columns: Columns, column: Int, done: List<Text> = [], row: Text = "" }
 
 // Lays out a line that starts at this column.

@@ -1,6 +1,6 @@
 // Shares the user's screen between the child's output and the line being edited. The line is drawn
 // after the output, and is erased again before any more output is shown.
-import ./layout { Layout, Window }
+import ./layout { Hint, Layout, Window }
 import ./line { Line }
 import ./output
 import ./prompts { PromptId }
@@ -11,7 +11,7 @@ const erase_below = "\u{1b}[J"
 const plain_style = "\u{1b}[0m"
 
 // What the wrapper has added to the screen.
-type Drawing { line: Line, cursor: Spot, has_more_rows: Bool }
+type Drawing { line: Line, hint: Hint?, cursor: Spot, has_more_rows: Bool }
 
 pub type Screen {
   window: Window,
@@ -112,8 +112,8 @@ pub fn Screen.step_aside(edit self) {
 pub fn Screen.ring_bell(edit self) { @unwritten.push(0x07) }
 
 // Shows the line, in place of the one that was shown before.
-pub fn Screen.draw(edit self, line: Line) {
-  if @drawing is some(drawing) and drawing.line == line { return }
+pub fn Screen.draw(edit self, line: Line, hint: Hint? = none) {
+  if @drawing is some(drawing) and drawing.line == line and drawing.hint == hint { return }
   @erase()
 
   // The cursor can't be moved back to just past the end of a row, so start the next one.
@@ -123,17 +123,25 @@ pub fn Screen.draw(edit self, line: Line) {
   }
 
   start = @line_start()
-  shown = @lay_out(line, start)
+  shown = @lay_out(line, hint, start)
   @unwritten.extend(@lead_in())
   @unwritten.extend(shown.rows.join(""))
-  if @displaced_prompt() is not none { @unwritten.extend(plain_style + @tail.pen) }
 
   // An empty last row only holds the cursor, and takes a character to get the terminal there.
   if shown.rows.size > 1 and shown.rows.last() == "" { @unwritten.push(' ') }
-  last_row = start.row + shown.rows.size - 1
+  var last_row = start.row + shown.rows.size - 1
+  if hint is some(beneath) {
+    @unwritten.extend("\r\n{beneath.row(@window.columns)}")
+    last_row += 1
+  }
+
+  if hint is not none or @displaced_prompt() is not none {
+    @unwritten.extend(plain_style + @tail.pen)
+  }
+
   cursor = Spot { row: start.row + shown.cursor.row, column: shown.cursor.column }
   @move_up(last_row - cursor.row, cursor.column)
-  @drawing = Drawing { line, cursor, has_more_rows: last_row > @tail.end.row }
+  @drawing = Drawing { line, hint, cursor, has_more_rows: last_row > @tail.end.row }
 }
 
 // Whether the tail's row has no place for the line.
@@ -157,8 +165,8 @@ fn Screen.line_start(self) -> Spot {
   }
 }
 
-fn Screen.lay_out(self, line: Line, start: Spot) -> Layout {
-  height = max(@window.rows - start.row, 2)
+fn Screen.lay_out(self, line: Line, hint: Hint?, start: Spot) -> Layout {
+  height = max(@window.rows - start.row - if hint is none { 0 } else { 1 }, 2)
   layout.wrap(line, start.column, @window.columns).fit(height, @window.columns - start.column)
 }
 
@@ -205,7 +213,7 @@ pub fn Screen.resize(edit self, window: Window) {
   @tail.resize(window.columns)
   drawing = @drawing.take() else return
   start = @line_start()
-  cursor = @lay_out(drawing.line, start).cursor
+  cursor = @lay_out(drawing.line, drawing.hint, start).cursor
   @drawing = Drawing {
     ..drawing,
     cursor: Spot { row: start.row + cursor.row, column: cursor.column },

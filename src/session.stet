@@ -82,7 +82,7 @@ fn Session.edit_lines(edit self, modes: TerminalModes) {
   }
 
   @backlog.remove_range(0, at)
-  if @is_editing { @screen.draw(@editor.line) }
+  if @is_editing { @screen.draw(@editor.line, @editor.hint()) }
   @is_set_aside = false
 }
 

@@ -205,3 +205,17 @@ test "a child with no prompt has a history too, without blank lines or repeats" 
   rig.press("one\rtwo\r \rtwo\r{up}{up}")
   expect rig.line() == "one"
 }
+
+test "a search is shown beneath the line that it has found, and Enter sends that line" {
+  var rig = Rig()
+  rig.enter("show users", "> ")
+  rig.enter("quit", "> ")
+  rig.press("\u{12}use")
+  rig.print("alert\n")
+  expect rig.picture() == "> show users\n> quit\nalert\n> show |users\nsearch: use"
+  rig.press("z")
+  expect rig.picture().ends_with("> show |users\nno match: usez")
+  rig.press("\r")
+  expect rig.picture().ends_with("alert\n> show users\n|")
+  expect rig.received == "show users\nquit\nshow users\n"
+}
