@@ -1,6 +1,8 @@
 // The lines that have been entered, kept apart by the prompt that they were entered at.
 import ./prompts { PromptId }
 
+pub data Entry { prompt: PromptId, line: Text }
+
 pub type History { lines: Map<PromptId, List<Text>> = Map() }
 
 pub fn History.new() -> History { History {} }

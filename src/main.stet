@@ -3,10 +3,16 @@ import exec
 import io
 import system
 import unix
+import ./history { Entry }
+import ./history_file { HistoryFile }
 import ./wrapper
 
 // Runs a program, and adds line editing to its prompts.
-data Options { program: cli.Setting, arguments: cli.Rest }
+data Options {
+  no_save: Bool,  // don't read or save history files
+  program: cli.Setting,
+  arguments: cli.Rest,
+}
 
 Options is cli.Cli { program as "PROGRAM", arguments as "ARGUMENT" }
 
@@ -17,6 +23,7 @@ fn is_interactive() -> Bool {
 }
 
 fn main() -> u8 {
+  system.private_file_modes()
   options = cli.read<Options>("bareline") catch e { return cli.report(e) }
   command = exec.any_program(options.program.setting(), options.arguments.texts())
   name = options.program.text()
@@ -26,17 +33,35 @@ fn main() -> u8 {
     }))
   }
 
-  ending = wrapper.run(command) catch e {
+  (opened, saved) = if options.no_save { (none, []) } else { open_history(name) }
+  var file = opened
+  ending = wrapper.run(command, saved, edit file) catch e {
     return match e {
       wrapper.NotStarted(failure) => report_not_started(name, failure.reason)
       else => io.report(125, "bareline: {e}")
     }
   }
 
+  if edit file is some(open) { close_history(edit open) }
   match ending {
     :exited(code) => u8(code)
     :killed(signal) => u8(128 + signal)
   }
+}
+
+// The console is still worth running without its history.
+fn open_history(program: Str) -> (HistoryFile?, List<Entry>) {
+  (file, saved) = history_file.open(program) catch e {
+    Log.line("bareline: history won't be saved: {e}")
+    return (none, [])
+  }
+
+  (file, saved)
+}
+
+fn close_history(edit file: HistoryFile) {
+  file.save([])
+  if file.failure is some(failure) { Log.line("bareline: some history wasn't saved: {failure}") }
 }
 
 // The exit codes are a shell's.

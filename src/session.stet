@@ -3,7 +3,7 @@
 import exec { TerminalModes }
 import ./editor { Editor }
 import ./handover
-import ./history { History }
+import ./history { Entry, History }
 import ./keys { Key }
 import ./layout { Window }
 import ./screen { Screen }
@@ -23,6 +23,7 @@ pub type Session {
   last_printed: Duration = 0s,
   backlog: List<u8> = [],  // typed, and not yet acted on
   for_child: List<u8> = [],
+  for_history_file: List<Entry> = [],
 }
 
 // What has happened since the last round. The modes are read last, so they're the newest.
@@ -33,7 +34,15 @@ pub data Round {
   modes: TerminalModes,
 }
 
-pub fn Session.new(window: Window) -> Session { Session { screen: Screen.new(window) } }
+pub fn Session.new(window: Window, saved: [Entry] = []) -> Session {
+  var session = Session { screen: Screen.new(window) }
+  for entry in saved { _ = session.history.add(entry.prompt, entry.line) }
+  session
+}
+
+pub fn Session.take_for_history_file(edit self) -> List<Entry> {
+  replace(edit @for_history_file, [])
+}
 
 pub fn Session.take_for_child(edit self) -> List<u8> { replace(edit @for_child, []) }
 
@@ -112,7 +121,8 @@ fn Session.enter(edit self, modes: TerminalModes) {
   line = @editor.line.text()
   bytes = handover.encode(line, modes) else return @screen.ring_bell()
   @for_child.append(bytes)
-  _ = @history.add(@screen.prompt_id(), line)
+  prompt = @screen.prompt_id()
+  if @history.add(prompt, line) { @for_history_file.push(Entry { prompt, line }) }
   @screen.answer()
   @end_line()
 }

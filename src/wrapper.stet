@@ -6,6 +6,8 @@ import sockets
 import system
 import tasks
 import unix
+import ./history { Entry }
+import ./history_file { HistoryFile }
 import ./layout { Window }
 import ./session { Round, Session }
 
@@ -38,11 +40,11 @@ type Wrapper {
   unsent: List<u8> = [],
 }
 
-pub fn run(command: exec.Command) -> Ending {
+pub fn run(command: exec.Command, saved: [Entry], edit file: HistoryFile?) -> Ending {
   sockets.receive_signals(forwarded_signals + [:winch, :cont], signals => {
-    var wrapper = Wrapper.start(command)
+    var wrapper = Wrapper.start(command, saved)
     if Terminal.set_input_mode(:raw) is :failed(reason) { fail TerminalError { reason } }
-    ending = wrapper.relay(signals)
+    ending = wrapper.relay(signals, edit file)
 
     // This fails if the terminal has gone, and then there's nothing to restore.
     _ = Terminal.set_input_mode(:normal)
@@ -66,7 +68,7 @@ fn window_size() -> Window {
   }
 }
 
-fn Wrapper.start(command: exec.Command) -> Wrapper {
+fn Wrapper.start(command: exec.Command, saved: [Entry]) -> Wrapper {
   keyboard = match Exec.standard_stream(:input) {
     :ok(stream) => stream
     :failed(reason) => fail TerminalError { reason }
@@ -91,10 +93,10 @@ fn Wrapper.start(command: exec.Command) -> Wrapper {
   }
 
   pty = Exec.stream(child, :input) else panic("the child's input is a terminal")
-  Wrapper { child, pty, session: Session.new(window) }
+  Wrapper { child, pty, session: Session.new(window, saved) }
 }
 
-fn Wrapper.relay(edit self, signals: sockets.SignalQueue) -> Ending {
+fn Wrapper.relay(edit self, signals: sockets.SignalQueue, edit file: HistoryFile?) -> Ending {
   start = Clock.monotonic()
   loop {
     (_, input, signal, status) = tasks.race(
@@ -128,6 +130,8 @@ fn Wrapper.relay(edit self, signals: sockets.SignalQueue) -> Ending {
 
     // The child's input goes first, while the modes that it was encoded for are fresh.
     @send()
+    entries = @session.take_for_history_file()
+    if not entries.is_empty() and edit file is some(open) { open.save(entries) }
     io.write_stdout(@session.take_for_screen()) catch _ { return @hang_up() }
   }
 }

@@ -1,9 +1,9 @@
 #!/usr/bin/env python3
 """Edited lines get through a real kernel's terminal exactly."""
-import hashlib
+import glob, hashlib, os
 from harness import Terminal, python, run_tests
 
-LEFT, HOME = "\x1b[D", "\x1b[H"
+LEFT, HOME, UP = "\x1b[D", "\x1b[H", "\x1b[A"
 
 CONSOLE = """
 import hashlib, sys
@@ -73,6 +73,54 @@ def test_many_lines_for_a_child_that_is_slow_to_read():
     terminal.type(lines.replace("\n", "\r") + "\x04")
     terminal.expect(hashlib.md5(lines.encode()).hexdigest())
     terminal.finish()
+
+
+def enter(terminal, keys, line):
+    terminal.type(keys + "\r")
+    terminal.expect(got(line))
+    terminal.expect("db> ")
+
+
+def leave(terminal):
+    terminal.type("\x04")
+    terminal.finish(5)
+
+
+def test_history_outlives_a_run_and_is_private():
+    first = console()
+    enter(first, "one", "one")
+    leave(first)
+    [path] = glob.glob(first.state + "/bareline/*")
+    assert os.stat(path).st_mode & 0o777 == 0o600
+
+    unsaved = console("", "--no-save", state=first.state)
+    enter(unsaved, UP + "two", "two")
+    leave(unsaved)
+
+    last = console(state=first.state)
+    enter(last, UP, "one")
+    leave(last)
+
+
+def test_runs_at_the_same_time_share_a_history_file():
+    first = console()
+    terminals = [first] + [console(state=first.state) for _ in range(3)]
+    lines = [f"run {run} line {number}" for number in range(20) for run in range(4)]
+    for index, line in enumerate(lines):
+        terminals[index % 4].type(line + "\r")
+    for terminal, line in zip(terminals, lines[-4:]):
+        terminal.expect(got(line))
+        leave(terminal)
+    [path] = glob.glob(first.state + "/bareline/*")
+    assert sorted(saved.split(" ", 1)[1] for saved in open(path).read().splitlines()) == sorted(lines)
+
+
+def test_a_history_file_that_cannot_be_used():
+    terminal = console(state="/dev/null")
+    assert b"history won't be saved" in terminal.output
+    enter(terminal, "one", "one")
+    enter(terminal, UP, "one")
+    leave(terminal)
 
 
 run_tests(globals())

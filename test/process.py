@@ -45,6 +45,12 @@ for _ in range(256): print(f"<{os.read(0, 1)[0]}>")
     terminal.finish()
 
 
+def test_the_umask_is_unchanged():
+    terminal = Terminal("sh", "-c", "umask", umask=0o027)
+    terminal.expect("0027")
+    terminal.finish()
+
+
 def test_window_size():
     terminal = Terminal("sh", "-c", "trap 'stty size; exit' WINCH; stty size; while :; do sleep 0.05; done")
     terminal.expect("24 80")
