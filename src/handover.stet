@@ -42,6 +42,18 @@ pub fn is_one_of(modes: TerminalModes, byte: u8, characters: [ControlCharacter])
   byte != 0 and characters.any(which => modes.character(which) == byte)
 }
 
+pub fn is_signal(modes: TerminalModes, byte: u8) -> Bool {
+  modes.has(:isig) and is_one_of(modes, byte, [:intr, :quit, :susp])
+}
+
+pub fn is_flow_control(modes: TerminalModes, byte: u8) -> Bool {
+  modes.has(:ixon) and is_one_of(modes, byte, [:start, :stop])
+}
+
+pub fn ends_line(modes: TerminalModes, byte: u8) -> Bool {
+  byte is '\r' | '\n' or is_one_of(modes, byte, [:eof, :eol, :eol2]) or is_signal(modes, byte)
+}
+
 fn is_taken_first(modes: TerminalModes, byte: u8) -> Bool {
   byte == '\r' or is_one_of(modes, byte, editing_characters)
 }

@@ -7,6 +7,7 @@ import ./history { Entry, History }
 import ./keys { Key }
 import ./layout { Window }
 import ./screen { Screen }
+import ./secrets { Secrets }
 
 // Nothing announces a change of modes, so they're read this often while a line is unfinished.
 const poll_interval = 50ms
@@ -21,7 +22,9 @@ pub type Session {
   is_editing: Bool = false,    // a key has been pressed since the last line was handed over
   is_set_aside: Bool = false,  // the line was taken off the screen, and isn't back yet
   last_printed: Duration = 0s,
-  backlog: List<u8> = [],  // typed, and not yet acted on
+  backlog: List<u8> = [],      // typed, and not yet acted on
+  secret_line: List<u8> = [],  // typed while echo was off, and not yet ended
+  secrets: Secrets = Secrets.new(),
   for_child: List<u8> = [],
   for_history_file: List<Entry> = [],
 }
@@ -63,6 +66,19 @@ pub fn Session.finish(edit self, printed: [u8]) {
 }
 
 pub fn Session.advance(edit self, round: Round) {
+  // What's typed while echo is off isn't edited or recorded, and isn't left for a round that does.
+  claim if not round.modes.has(:echo) {
+    identical(@editor, old @editor)
+      and identical(@history, old @history)
+      and @for_history_file == old @for_history_file
+      and @backlog.is_empty()
+  }
+
+  // A child that wants single keys gets all that has been typed, at once and unchanged.
+  claim if not round.modes.has(:icanon) {
+    @for_child == old @for_child + old @secret_line + old @backlog + round.typed
+  }
+
   if not round.printed.is_empty() {
     @screen.print(round.printed)
     @last_printed = round.now
@@ -71,7 +87,22 @@ pub fn Session.advance(edit self, round: Round) {
   }
 
   @backlog.extend(round.typed)
-  if handover.demand(round.modes) == :lines { @edit_lines(round.modes) } else { @step_aside() }
+  if round.modes.has(:echo) { @secrets.finish() } else { @secrets.add(@backlog) }
+  match handover.demand(round.modes) {
+    :lines => {
+      @secret_line.clear()
+      @edit_lines(round.modes)
+    }
+    :secret => {
+      @step_aside()
+      @pass_on_secret(round.modes)
+    }
+    :keys => {
+      @step_aside()
+      @for_child.append(replace(edit @secret_line, []))
+      @for_child.append(replace(edit @backlog, []))
+    }
+  }
 }
 
 // An unfinished line wasn't meant for whatever the child wants now, so it's kept for later.
@@ -79,7 +110,20 @@ fn Session.step_aside(edit self) {
   @screen.step_aside()
   @is_set_aside = not @editor.line.is_empty()
   @is_editing = @is_set_aside
-  @for_child.append(replace(edit @backlog, []))
+}
+
+// The child can't read a line until it ends, so it waits here and not in the kernel. If the child
+// gives up on it, half of a secret would otherwise go in front of the next line that's edited.
+fn Session.pass_on_secret(edit self, modes: TerminalModes) {
+  for byte in replace(edit @backlog, []) {
+    if handover.is_flow_control(modes, byte) {
+      @for_child.push(byte)
+      continue
+    }
+
+    @secret_line.push(byte)
+    if handover.ends_line(modes, byte) { @for_child.append(replace(edit @secret_line, [])) }
+  }
 }
 
 fn Session.edit_lines(edit self, modes: TerminalModes) {
@@ -97,10 +141,9 @@ fn Session.edit_lines(edit self, modes: TerminalModes) {
 
 // Passes on a byte that the child's terminal gives a meaning to, and returns whether it is one.
 fn Session.pass_on_control(edit self, byte: u8, modes: TerminalModes) -> Bool {
-  is_signal = modes.has(:isig) and handover.is_one_of(modes, byte, [:intr, :quit, :susp])
+  is_signal = handover.is_signal(modes, byte)
   is_end = @editor.line.is_empty() and handover.is_one_of(modes, byte, [:eof])
-  is_flow = modes.has(:ixon) and handover.is_one_of(modes, byte, [:start, :stop])
-  if not (is_signal or is_end or is_flow) { return false }
+  if not (is_signal or is_end or handover.is_flow_control(modes, byte)) { return false }
   if is_signal or is_end {
     @screen.hand_over()
     @end_line()

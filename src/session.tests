@@ -219,3 +219,26 @@ test "a search is shown beneath the line that it has found, and Enter sends that
   expect rig.picture().ends_with("alert\n> show users\n|")
   expect rig.received == "show users\nquit\nshow users\n"
 }
+
+test "a secret isn't shown or remembered" {
+  var rig = Rig("Password: ")
+  rig.modes.set([:echo], false)
+  rig.modes.set([:icanon], each(true, false))
+  rig.press("hunx\u{7f}ter2\r")
+  expect rig.received == "hunx\u{7f}ter2\r"
+  rig.modes = TerminalModes {}
+  rig.print("\nPassword: ")
+  rig.press("{up}\u{1f}\u{12}h")
+  expect rig.picture() == "Password:\nPassword: |\nno match: h"
+  expect rig.session.take_for_history_file() == []
+}
+
+test "a secret that the child gave up on doesn't join the next line" {
+  var rig = Rig("Password: ")
+  rig.modes.set([:echo], false)
+  rig.press("hunt")
+  rig.modes = TerminalModes {}
+  rig.print("too slow\n> ")
+  rig.press("help\r")
+  expect rig.received == "help\n"
+}

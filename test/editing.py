@@ -123,4 +123,16 @@ def test_a_history_file_that_cannot_be_used():
     leave(terminal)
 
 
+def test_a_password():
+    terminal = Terminal(*python("import getpass; print(len(getpass.getpass()), 'letters')" + CONSOLE))
+    terminal.expect("Password: ")
+    terminal.type("hunx\x7fter2\r")
+    terminal.expect("7 letters")
+    terminal.expect("db> ")
+    enter(terminal, UP + "one", "one")
+    leave(terminal)
+    [path] = glob.glob(terminal.state + "/bareline/*")
+    assert b"hun" not in terminal.output + open(path, "rb").read()
+
+
 run_tests(globals())

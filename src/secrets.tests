@@ -1,0 +1,15 @@
+fn after_typing(typed: Str) -> Secrets {
+  var secrets = Secrets.new()
+  for byte in typed.bytes { secrets.add([byte]) }
+  secrets.finish()
+  secrets
+}
+
+test "a secret is withheld however it was typed" {
+  typed = each("hünter2\r", "hünter2", "hünx\u{7f}ter2\r", "oops\u{15}hünter2\r", "my hünter2!\r")
+  expect after_typing(typed).withhold(each("hünter2", "ter2", "token-hünter2"))
+}
+
+expect after_typing("hunter2{"\u{7f}".repeat(7)}x\r").withhold("hunter2")
+expect not after_typing("hunter2\r").withhold("hungry")
+expect not after_typing("q").withhold("quit")
