@@ -3,11 +3,15 @@ import unicode
 import ./keys { Key }
 import ./layout { Hint }
 import ./line { Line }
+import ./words
 
 // Changes of one kind in a row are undone together.
-type Change = typing | erasing | recalling | single
+type Change = typing | erasing | recalling | completing | single
 
 type Search { query: Text = "", is_failing: Bool = false, first_line: Line, first_depth: Size }
+
+// `chosen` is none when the offers have gone round, and the line is back to what was typed.
+type Completion { head: Text, stem: Text, offers: List<Text>, chosen: Size? = none }
 
 pub type Editor {
   pub readonly line: Line = Line {},
@@ -16,25 +20,33 @@ pub type Editor {
   depth: Size = 0,        // how many lines back in the history the editor is
   draft: Line = Line {},  // what was being typed before it went there
   search: Search? = none,
+  completion: Completion? = none,
 }
 
 pub fn Editor.new() -> Editor { Editor {} }
 
 // What to show beneath the line.
 pub fn Editor.hint(self) -> Hint? {
+  if @completion is some(completion) {
+    if completion.offers.is_empty() { return Hint { items: ["no completions"] } }
+    return Hint { items: completion.offers, chosen: completion.chosen }
+  }
+
   search = try @search
   Hint {
     items: [if search.is_failing { "no match: {search.query}" } else { "search: {search.query}" }],
   }
 }
 
-// `history` has the lines that were entered at this prompt, oldest first.
-pub fn Editor.press(edit self, key: Key, history: [Text]) {
+// `history` has the lines that were entered at this prompt, oldest first, and `offers` gives the
+// words that could finish a stem, best first.
+pub fn Editor.press(edit self, key: Key, history: [Text], offers: fn(Str) -> List<Text>) {
   before = copy @line
   if @search.take() is some(search) and @continue_search(search, key, history) {
     return @note_change(before, :recalling)
   }
 
+  completion = @completion.take()
   var change = Change.single
   match key {
     :text(text) => {
@@ -51,6 +63,12 @@ pub fn Editor.press(edit self, key: Key, history: [Text]) {
       change = :recalling
     }
     :search => @search = Search { first_line: @line, first_depth: @depth }
+    // There's nothing to complete at the start of a line, where a tab indents.
+    :next_offer if completion is none and @line.before.is_blank() => @line.insert("\t")
+    :next_offer | :previous_offer => {
+      @step_through(completion else @start_completion(offers), is_forward: key == :next_offer)
+      change = :completing
+    }
     :undo => return @undo()
     :cancel | :enter | :unbound => {}
   }
@@ -63,6 +81,19 @@ fn Editor.recall(edit self, depth: Int, history: [Text]) {
   if @depth == 0 { @draft = @line }
   @line = if depth == 0 { @draft } else { Line { before: history[history.size - depth] } }
   @depth = depth
+}
+
+fn Editor.start_completion(self, offers: fn(Str) -> List<Text>) -> Completion {
+  stem = words.stem(@line.before)
+  Completion { head: @line.before.trim_suffix(stem), stem, offers: offers(stem) }
+}
+
+fn Editor.step_through(edit self, take completion: Completion, is_forward: Bool) {
+  count = completion.offers.size
+  next = ((completion.chosen else count) + if is_forward { 1 } else { -1 }).floor_mod(count + 1)
+  completion.chosen = if next < count { next } else { none }
+  @line.before = completion.head + (completion.offers.get(next) else completion.stem)
+  @completion = completion
 }
 
 // Returns false for a key that ends the search, and is then applied to the line that was found.
@@ -83,6 +114,7 @@ fn Editor.continue_search(edit self, take search: Search, key: Key, history: [Te
       @depth = search.first_depth
       return true
     }
+    :next_offer => return true  // Tab only keeps what was found.
     else => return false
   }
 

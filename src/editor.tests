@@ -6,11 +6,16 @@ const cancel = "\u{7}"
 const history: List<Text> = ["show users", "drop é", "show jobs"]
 const undo = "\u{1f}"
 
+fn offers(stem: Str) -> List<Text> {
+  known: List<Text> = ["status", "stop", "über"]
+  known.filter(word => word.starts_with(stem))
+}
+
 // Returns the line after these keys, with a bar at the cursor.
 fn after(typed: Str) -> Text {
   var editor = Editor.new(), at = 0
   while keys.decode(typed.bytes[at..]) is some((key, size)) {
-    editor.press(key, history)
+    editor.press(key, history, offers)
     at += size
   }
 
@@ -43,17 +48,28 @@ expect after("ab{search}show{search}{cancel}") == "ab|"
 expect after("ab{search}show{search}{undo}") == "ab|"
 expect after("ab{search}zzz") == "ab|"
 
+expect after("do st\t") == "do status|"
+expect after("st\t\t") == "stop|"
+expect after("st\t\t\t") == "st|"
+expect after("st\u{1b}[Z") == "stop|"
+expect after("f(ü){left}\t") == "f(über|)"
+expect after("st\t \t") == "status status|"
+expect after("st\t\t{undo}") == "st|"
+expect after("{search}show\tx") == "x|show jobs"
+expect after("x\t") == "x|"
+expect after("\t\tx") == "\t\tx|"
+
 test "undo only goes back through lines that there were, and ends at the first" (
   pressed: List<Key>,
 ) {
   var editor = Editor.new(), seen: List<Line> = [Line {}]
   for key in pressed {
-    editor.press(key, history)
+    editor.press(key, history, offers)
     seen.push(editor.line)
   }
 
   for _ in pressed {
-    editor.press(:undo, history)
+    editor.press(:undo, history, offers)
     expect seen.has(editor.line)
   }
 

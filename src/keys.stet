@@ -13,6 +13,8 @@ pub type Key =
   | newer
   | search
   | cancel
+  | next_offer
+  | previous_offer
   | enter
   | unbound
 
@@ -73,6 +75,8 @@ fn binding(sequence: Str) -> Key {
     "\u{e}" | "\u{1b}[B" | "\u{1b}OB" => :newer   // Ctrl-N
     "\u{12}" => :search                           // Ctrl-R
     "\u{7}" => :cancel                            // Ctrl-G
+    "\t" => :next_offer
+    "\u{1b}[Z" => :previous_offer  // Shift-Tab
     else => :unbound
   }
 }

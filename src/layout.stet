@@ -10,12 +10,31 @@ pub data Window { columns: Columns, rows: Int }
 pub data Layout { rows: List<Text>, cursor: Spot }
 
 // A row beneath the line.
-pub data Hint { items: List<Text> }
+pub data Hint { items: List<Text>, chosen: Size? = none }
 
-// Leaves the last column free, so that the row can't wrap.
+const dim = "\u{1b}[0;2m"
+const highlighted = "\u{1b}[0;7m"
+const gap = "  "
+
+// Shows as many items as fit, always with the chosen one. The last column is left free, so that the
+// row can't wrap.
 pub fn Hint.row(self, columns: Columns) -> Text {
-  text = unicode.truncate(@items.join("  ").replace("\t", " "), columns - 1)
-  "\u{1b}[0;2m{text}"
+  var row = "", room = columns - 1
+  for index, item in @items {
+    if unicode.display_width(item) > room and not row.is_empty() {
+      if @chosen is not some(chosen) or chosen < index { break }
+      row.clear()
+      room = columns - 1
+    }
+
+    text = unicode.truncate(item.replace("\t", " "), room)
+    if not row.is_empty() { row.add(dim + gap) }
+    row.add(if @chosen == index { highlighted } else { dim })
+    row.add(text)
+    room -= unicode.display_width(text) + gap.size
+  }
+
+  row
 }
 
 type Typesetter { columns: Columns, column: Int, done: List<Text> = [], row: Text = "" }

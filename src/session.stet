@@ -8,6 +8,7 @@ import ./keys { Key }
 import ./layout { Window }
 import ./screen { Screen }
 import ./secrets { Secrets }
+import ./vocabulary { Vocabulary }
 
 // Nothing announces a change of modes, so they're read this often while a line is unfinished.
 const poll_interval = 50ms
@@ -25,6 +26,8 @@ pub type Session {
   backlog: List<u8> = [],      // typed, and not yet acted on
   secret_line: List<u8> = [],  // typed while echo was off, and not yet ended
   secrets: Secrets = Secrets.new(),
+  has_typed_unseen: Bool = false,  // a key has been pressed since echo went off
+  vocabulary: Vocabulary = Vocabulary.new(),
   for_child: List<u8> = [],
   for_history_file: List<Entry> = [],
 }
@@ -39,7 +42,11 @@ pub data Round {
 
 pub fn Session.new(window: Window, saved: [Entry] = []) -> Session {
   var session = Session { screen: Screen.new(window) }
-  for entry in saved { _ = session.history.add(entry.prompt, entry.line) }
+  for entry in saved {
+    _ = session.history.add(entry.prompt, entry.line)
+    session.vocabulary.note_use(entry.line)
+  }
+
   session
 }
 
@@ -79,15 +86,22 @@ pub fn Session.advance(edit self, round: Round) {
     @for_child == old @for_child + old @secret_line + old @backlog + round.typed
   }
 
+  if round.modes.has(:echo) { @has_typed_unseen = false }
   if not round.printed.is_empty() {
-    @screen.print(round.printed)
+    @print(round.printed)
     @last_printed = round.now
   } else if not round.typed.is_empty() or round.now - @last_printed >= pause {
     @screen.notice_pause()
   }
 
   @backlog.extend(round.typed)
-  if round.modes.has(:echo) { @secrets.finish() } else { @secrets.add(@backlog) }
+  if round.modes.has(:echo) {
+    @secrets.finish()
+  } else if not @backlog.is_empty() {
+    @secrets.add(@backlog)
+    @has_typed_unseen = true
+  }
+
   match handover.demand(round.modes) {
     :lines => {
       @secret_line.clear()
@@ -103,6 +117,13 @@ pub fn Session.advance(edit self, round: Round) {
       @for_child.append(replace(edit @backlog, []))
     }
   }
+}
+
+fn Session.print(edit self, printed: [u8]) {
+  @screen.print(printed)
+
+  // A child that has turned echo off may be echoing the keys itself, in any form.
+  if @has_typed_unseen { @vocabulary.skip(printed) } else { @vocabulary.read(printed) }
 }
 
 // An unfinished line wasn't meant for whatever the child wants now, so it's kept for later.
@@ -155,7 +176,8 @@ fn Session.pass_on_control(edit self, byte: u8, modes: TerminalModes) -> Bool {
 
 fn Session.press(edit self, key: Key, modes: TerminalModes) {
   @is_editing = true
-  if key == :enter { @enter(modes) } else { @editor.press(key, @history.at(@screen.prompt_id())) }
+  if key == :enter { return @enter(modes) }
+  @editor.press(key, @history.at(@screen.prompt_id()), stem => @vocabulary.offers(stem, @secrets))
 }
 
 fn Session.enter(edit self, modes: TerminalModes) {
@@ -166,6 +188,8 @@ fn Session.enter(edit self, modes: TerminalModes) {
   @for_child.append(bytes)
   prompt = @screen.prompt_id()
   if @history.add(prompt, line) { @for_history_file.push(Entry { prompt, line }) }
+  @vocabulary.note_use(line)
+  @vocabulary.expect_echo(line)
   @screen.answer()
   @end_line()
 }

@@ -242,3 +242,33 @@ test "a secret that the child gave up on doesn't join the next line" {
   rig.press("help\r")
   expect rig.received == "help\n"
 }
+
+test "Tab offers the child's words, with the most used first" {
+  var rig = Rig("commands: start status stop\n> ")
+  rig.enter("stop stpo", "> ")
+  rig.press("st\t")
+  expect rig.picture().ends_with("> stop|\nstop  start  status")
+  rig.press("\t\r")
+  expect rig.picture().ends_with("> start\n|")
+  expect rig.received == "stop stpo\nstart\n"
+}
+
+test "the chosen offer is always in view" {
+  var rig = Rig("word_number_one word_number_three word_number_two\n> ")
+  rig.press("w\t\t")
+  expect rig.picture().ends_with("three|\nword_number_one  word_number_three")
+  rig.press("\t")
+  expect rig.picture().ends_with("two|\nword_number_two")
+}
+
+test "a secret that the child prints back isn't offered" {
+  var rig = Rig("hungry\nPassword: ")
+  rig.modes.set([:echo], false)
+  rig.modes.set([:icanon], each(true, false))
+  rig.press("hunter2\r")
+  if each(true, false) { rig.print("hun\u{1b}[1mTER2 hunter2\n") }
+  rig.modes = TerminalModes {}
+  rig.print("hunter2 is wrong, and so is hunter2-x. hunk\n> ")
+  rig.press("hu\t")
+  expect rig.picture().ends_with("> hungry|\nhungry  hunk")
+}

@@ -42,9 +42,9 @@ pub fn Vocabulary.read(edit self, printed: [u8]) {
 }
 
 // Call this in place of `read` for output that mustn't be learned from.
-pub fn Vocabulary.skip(edit self) {
+pub fn Vocabulary.skip(edit self, printed: [u8]) {
   @unfinished_piece.clear()
-  @unfinished_word = none
+  @unfinished_word = if printed.ends_with("\n") { "" } else { none }
 }
 
 fn Vocabulary.read_text(edit self, text: Str) {

@@ -29,7 +29,7 @@ test "no part of an overlong or a skipped word is kept" {
   var vocabulary = Vocabulary.new()
   vocabulary.read("x".repeat(300))
   vocabulary.read("yz one ab")
-  vocabulary.skip()
+  vocabulary.skip("x")
   vocabulary.read("cd two ")
   expect vocabulary.all() == ["one", "two"]
 }

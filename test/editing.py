@@ -135,4 +135,11 @@ def test_a_password():
     assert b"hun" not in terminal.output + open(path, "rb").read()
 
 
+def test_completion():
+    terminal = console("print('commands: restart resume')")
+    enter(terminal, "resume resumr", "resume resumr")
+    enter(terminal, "re\t re\t\t re\t\t\t", "resume restart re")
+    leave(terminal)
+
+
 run_tests(globals())
