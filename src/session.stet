@@ -16,6 +16,9 @@ const poll_interval = 50ms
 // The child counts as waiting once it has printed nothing for this long.
 const pause = 50ms
 
+// How long the rest of a paste waits for the child's next prompt.
+const prompt_wait = 500ms
+
 pub type Session {
   screen: Screen,
   history: History = History.new(),
@@ -23,8 +26,9 @@ pub type Session {
   is_editing: Bool = false,    // a key has been pressed since the last line was handed over
   is_set_aside: Bool = false,  // the line was taken off the screen, and isn't back yet
   last_printed: Duration = 0s,
-  backlog: List<u8> = [],      // typed, and not yet acted on
-  secret_line: List<u8> = [],  // typed while echo was off, and not yet ended
+  backlog: List<u8> = [],        // typed, and not yet acted on
+  held_until: Duration? = none,  // when the backlog stops waiting for a prompt
+  secret_line: List<u8> = [],    // typed while echo was off, and not yet ended
   secrets: Secrets = Secrets.new(),
   has_typed_unseen: Bool = false,  // a key has been pressed since echo went off
   vocabulary: Vocabulary = Vocabulary.new(),
@@ -60,7 +64,7 @@ pub fn Session.take_for_screen(edit self) -> List<u8> { @screen.take_unwritten()
 
 // How long the wrapper may wait for something to happen before it starts a round anyway.
 pub fn Session.patience(self) -> Duration {
-  if not @editor.line.is_empty() { return poll_interval }
+  if not @editor.line.is_empty() or @held_until is not none { return poll_interval }
   if @screen.is_watching_for_pause() { pause } else { forever }
 }
 
@@ -105,7 +109,7 @@ pub fn Session.advance(edit self, round: Round) {
   match handover.demand(round.modes) {
     :lines => {
       @secret_line.clear()
-      @edit_lines(round.modes)
+      @edit_lines(round)
     }
     :secret => {
       @step_aside()
@@ -131,6 +135,7 @@ fn Session.step_aside(edit self) {
   @screen.step_aside()
   @is_set_aside = not @editor.line.is_empty()
   @is_editing = @is_set_aside
+  @held_until = none
 }
 
 // The child can't read a line until it ends, so it waits here and not in the kernel. If the child
@@ -147,17 +152,34 @@ fn Session.pass_on_secret(edit self, modes: TerminalModes) {
   }
 }
 
-fn Session.edit_lines(edit self, modes: TerminalModes) {
+// Keys that arrive along with an Enter were typed before the child could answer it. They wait for
+// its next prompt, so that a pasted line gets the right history, and a pasted password gets none.
+fn Session.edit_lines(edit self, round: Round) {
+  if @held_until is some(deadline) { @release_backlog(deadline, round) }
   var at = 0
-  while keys.decode(@backlog[at..]) is some((key, size)) {
-    is_for_terminal = key is not :text(_) and size == 1 and @pass_on_control(@backlog[at], modes)
-    if not is_for_terminal { @press(key, modes) }
+  while @held_until is none and keys.decode(@backlog[at..]) is some((key, size)) {
+    expects_prompt = key == :enter and @screen.prompt() is not none
+    is_control = key is not :text(_) and size == 1
+    if not (is_control and @pass_on_control(@backlog[at], round.modes)) { @press(key, round.modes) }
     at += size
+    if expects_prompt and not @is_editing and at < @backlog.size {
+      @held_until = round.now + prompt_wait
+    }
   }
 
   @backlog.remove_range(0, at)
   if @is_editing { @screen.draw(@editor.line, @editor.hint()) }
   @is_set_aside = false
+}
+
+fn Session.release_backlog(edit self, deadline: Duration, round: Round) {
+  // As on a bare terminal, Ctrl-C drops whatever was typed ahead.
+  if round.typed.find_where(byte => handover.is_signal(round.modes, byte)) is some(at) {
+    @backlog = copy round.typed[at..]
+    @held_until = none
+  }
+
+  if round.now >= deadline or @screen.is_at_answered_prompt() { @held_until = none }
 }
 
 // Passes on a byte that the child's terminal gives a meaning to, and returns whether it is one.

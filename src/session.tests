@@ -272,3 +272,31 @@ test "a secret that the child prints back isn't offered" {
   rig.press("hu\t")
   expect rig.picture().ends_with("> hungry|\nhungry  hunk")
 }
+
+test "pasted lines wait for their prompts, so a pasted password stays out of history" {
+  var rig = Rig()
+  rig.press("one\rlogin\rhunter2\r")
+  expect rig.received == "one\n"
+  rig.print("> ")
+  expect rig.received == "one\nlogin\n"
+  rig.print("Password: ")
+  rig.modes.set([:echo], false)
+  rig.print("")
+  expect rig.received == "one\nlogin\nhunter2\r"
+  expect rig.session.take_for_history_file().map(entry => entry.line) == ["one", "login"]
+}
+
+test "pasted lines go on if no prompt comes" {
+  var rig = Rig()
+  rig.press("one\rtwo\rthree\r")
+  rig.wait()
+  expect rig.received == "one\ntwo\nthree\n"
+}
+
+test "Ctrl-C drops pasted lines that are waiting" {
+  var rig = Rig()
+  rig.press("one\rtwo\r")
+  rig.press("\u{3}")
+  rig.wait()
+  expect rig.received == "one\n\u{3}"
+}
