@@ -2,6 +2,10 @@
 
 pub const escape: u8 = 0x1b
 
+// A terminal that has been asked to puts these around a paste.
+const paste_start = "\u{1b}[200~"
+const paste_end = "\u{1b}[201~"
+
 pub type Motion = left | right | word_left | word_right | start | end
 
 pub type Key =
@@ -15,6 +19,8 @@ pub type Key =
   | cancel
   | next_offer
   | previous_offer
+  | start_paste
+  | end_paste
   | enter
   | unbound
 
@@ -41,6 +47,25 @@ pub fn decode(bytes: [u8]) -> (Key, Size)? {
 
 pub fn is_control(character: Char) -> Bool { character is '\u{0}'..='\u{1f}' | '\u{7f}'..='\u{9f}' }
 
+// What a key means inside a paste, which is text and never a command.
+pub fn Key.as_pasted(self) -> Key {
+  match self {
+    :text(_) | :enter | :end_paste => self
+    :next_offer => :text("\t")
+    else => :unbound
+  }
+}
+
+pub fn has_paste_mark(bytes: [u8]) -> Bool {
+  bytes.contains(paste_start) or bytes.contains(paste_end)
+}
+
+pub fn without_paste_marks(take bytes: List<u8>) -> List<u8> {
+  claim if not has_paste_mark(bytes) { result == bytes }
+
+  if has_paste_mark(bytes) { bytes.replace(paste_start, "").replace(paste_end, "") } else { bytes }
+}
+
 fn sequence_size(bytes: [u8]) -> Size? {
   claim if result is some(size) { 1 <= size <= bytes.size }
 
@@ -56,6 +81,8 @@ fn sequence_size(bytes: [u8]) -> Size? {
 }
 
 fn binding(sequence: Str) -> Key {
+  if sequence == paste_start { return :start_paste }
+  if sequence == paste_end { return :end_paste }
   match sequence {
     "\r" | "\n" => :enter
     "\u{2}" | "\u{1b}[D" | "\u{1b}OD" => :move(:left)   // Ctrl-B

@@ -25,6 +25,8 @@ pub type Screen {
   // lines are edited it's held back until the rest comes.
   unfinished: List<u8> = [],
   unfinished_shown: Size = 0,
+  marks_pastes: Bool = false,  // the terminal is in bracketed paste mode
+  child_wants_marks: Bool = false,
   unwritten: List<u8> = [],
 }
 
@@ -83,6 +85,10 @@ fn Screen.follow(edit self, bytes: [u8]) -> Size {
     match piece {
       :short_command('7') | :command("", 's') | :command("?1049", 'h') => @saved_tail = @tail
       :short_command('8') | :command("", 'u') | :command("?1049", 'l') => @tail = @saved_tail
+      :command("?2004", 'h' | 'l') => {
+        @child_wants_marks = piece is :command(_, 'h')
+        @marks_pastes = @child_wants_marks
+      }
       else => @tail.add(piece, @window.columns)
     }
 
@@ -108,6 +114,16 @@ pub fn Screen.step_aside(edit self) {
   @unfinished_shown = @unfinished.size
   @open_prompt = none
 }
+
+// Has the terminal mark pastes for as long as either the wrapper or the child wants that.
+pub fn Screen.mark_pastes(edit self, is_wanted: Bool) {
+  if @marks_pastes == (is_wanted or @child_wants_marks) { return }
+  @marks_pastes = not @marks_pastes
+  @unwritten.extend(if @marks_pastes { "\u{1b}[?2004h" } else { "\u{1b}[?2004l" })
+}
+
+// Whether a paste would come with marks that the child didn't ask for.
+pub fn Screen.has_own_marks(self) -> Bool { @marks_pastes and not @child_wants_marks }
 
 pub fn Screen.ring_bell(edit self) { @unwritten.push(0x07) }
 

@@ -25,6 +25,7 @@ pub type Session {
   editor: Editor = Editor.new(),
   is_editing: Bool = false,    // a key has been pressed since the last line was handed over
   is_set_aside: Bool = false,  // the line was taken off the screen, and isn't back yet
+  is_pasting: Bool = false,
   last_printed: Duration = 0s,
   backlog: List<u8> = [],        // typed, and not yet acted on
   held_until: Duration? = none,  // when the backlog stops waiting for a prompt
@@ -46,6 +47,7 @@ pub data Round {
 
 pub fn Session.new(window: Window, saved: [Entry] = []) -> Session {
   var session = Session { screen: Screen.new(window) }
+  session.screen.mark_pastes(true)
   for entry in saved {
     _ = session.history.add(entry.prompt, entry.line)
     session.vocabulary.note_use(entry.line)
@@ -74,6 +76,7 @@ pub fn Session.resize(edit self, window: Window) { @screen.resize(window) }
 pub fn Session.finish(edit self, printed: [u8]) {
   @screen.print(printed)
   @screen.step_aside()
+  @screen.mark_pastes(false)
 }
 
 pub fn Session.advance(edit self, round: Round) {
@@ -85,11 +88,15 @@ pub fn Session.advance(edit self, round: Round) {
       and @backlog.is_empty()
   }
 
-  // A child that wants single keys gets all that has been typed, at once and unchanged.
+  // A child that wants single keys gets all that has been typed, at once and unchanged, apart from
+  // the marks on a paste if it was the wrapper that asked for them.
   claim if not round.modes.has(:icanon) {
-    @for_child == old @for_child + old @secret_line + old @backlog + round.typed
+    if not old @screen.has_own_marks() or not keys.has_paste_mark(old @backlog + round.typed) {
+      @for_child == old @for_child + old @secret_line + old @backlog + round.typed
+    }
   }
 
+  had_own_marks = @screen.has_own_marks()
   if round.modes.has(:echo) { @has_typed_unseen = false }
   if not round.printed.is_empty() {
     @print(round.printed)
@@ -109,6 +116,7 @@ pub fn Session.advance(edit self, round: Round) {
   match handover.demand(round.modes) {
     :lines => {
       @secret_line.clear()
+      @screen.mark_pastes(true)
       @edit_lines(round)
     }
     :secret => {
@@ -118,7 +126,8 @@ pub fn Session.advance(edit self, round: Round) {
     :keys => {
       @step_aside()
       @for_child.append(replace(edit @secret_line, []))
-      @for_child.append(replace(edit @backlog, []))
+      typed = replace(edit @backlog, [])
+      @for_child.append(if had_own_marks { keys.without_paste_marks(typed) } else { typed })
     }
   }
 }
@@ -132,7 +141,9 @@ fn Session.print(edit self, printed: [u8]) {
 
 // An unfinished line wasn't meant for whatever the child wants now, so it's kept for later.
 fn Session.step_aside(edit self) {
+  @screen.mark_pastes(false)
   @screen.step_aside()
+  @is_pasting = false
   @is_set_aside = not @editor.line.is_empty()
   @is_editing = @is_set_aside
   @held_until = none
@@ -148,7 +159,9 @@ fn Session.pass_on_secret(edit self, modes: TerminalModes) {
     }
 
     @secret_line.push(byte)
-    if handover.ends_line(modes, byte) { @for_child.append(replace(edit @secret_line, [])) }
+    if handover.ends_line(modes, byte) {
+      @for_child.append(keys.without_paste_marks(replace(edit @secret_line, [])))
+    }
   }
 }
 
@@ -187,6 +200,7 @@ fn Session.pass_on_control(edit self, byte: u8, modes: TerminalModes) -> Bool {
   is_signal = handover.is_signal(modes, byte)
   is_end = @editor.line.is_empty() and handover.is_one_of(modes, byte, [:eof])
   if not (is_signal or is_end or handover.is_flow_control(modes, byte)) { return false }
+  if is_signal { @is_pasting = false }  // A way out, should a paste's end mark be lost.
   if is_signal or is_end {
     @screen.hand_over()
     @end_line()
@@ -197,9 +211,15 @@ fn Session.pass_on_control(edit self, byte: u8, modes: TerminalModes) -> Bool {
 }
 
 fn Session.press(edit self, key: Key, modes: TerminalModes) {
+  meant = if @is_pasting { key.as_pasted() } else { key }
+  if meant is :start_paste | :end_paste {
+    @is_pasting = meant == :start_paste
+    return
+  }
+
   @is_editing = true
-  if key == :enter { return @enter(modes) }
-  @editor.press(key, @history.at(@screen.prompt_id()), stem => @vocabulary.offers(stem, @secrets))
+  if meant == :enter { return @enter(modes) }
+  @editor.press(meant, @history.at(@screen.prompt_id()), stem => @vocabulary.offers(stem, @secrets))
 }
 
 fn Session.enter(edit self, modes: TerminalModes) {

@@ -300,3 +300,37 @@ test "Ctrl-C drops pasted lines that are waiting" {
   rig.wait()
   expect rig.received == "one\n\u{3}"
 }
+
+// Pastes as the user's terminal would, with marks if they have been asked for.
+fn Rig.paste(edit self, text: Str) { @round([], @pane.encode_event(:paste(text), 0, 0)) }
+
+test "a pasted tab isn't a request to complete" {
+  var rig = Rig("alpha\n> ")
+  rig.paste("a\tb")
+  rig.press(" a\t\r")
+  expect rig.received == "a\tb alpha\n"
+}
+
+test "a child that didn't ask for marks on a paste never gets them" {
+  var rig = Rig("Password: ")
+  rig.modes.set([each(:echo, :icanon)], false)
+  if each(true, false) { rig.print("") }
+  rig.paste("hunter2")
+  rig.press("\r")
+  expect rig.received == "hunter2\r"
+}
+
+test "a child that asked for marks gets them" {
+  var rig = Rig("\u{1b}[?2004h")
+  rig.modes.set([:echo, :icanon], false)
+  rig.print("")
+  rig.paste("a")
+  expect rig.received == "\u{1b}[200~a\u{1b}[201~"
+}
+
+test "the terminal stops marking pastes at the end" {
+  var rig = Rig()
+  rig.session.finish("")
+  _ = rig.pane.push(rig.session.take_for_screen())
+  expect rig.pane.encode_event(:paste("a"), 0, 0) == "a".bytes
+}
