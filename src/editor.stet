@@ -70,7 +70,7 @@ pub fn Editor.press(edit self, key: Key, history: [Text], offers: fn(Str) -> Lis
       change = :completing
     }
     :undo => return @undo()
-    :cancel | :enter | :start_paste | :end_paste | :unbound => {}
+    :cancel | :clear_screen | :enter | :start_paste | :end_paste | :unbound => {}
   }
 
   @note_change(before, change)

@@ -19,6 +19,7 @@ pub type Key =
   | cancel
   | next_offer
   | previous_offer
+  | clear_screen
   | start_paste
   | end_paste
   | enter
@@ -102,6 +103,7 @@ fn binding(sequence: Str) -> Key {
     "\u{e}" | "\u{1b}[B" | "\u{1b}OB" => :newer   // Ctrl-N
     "\u{12}" => :search                           // Ctrl-R
     "\u{7}" => :cancel                            // Ctrl-G
+    "\u{c}" => :clear_screen                      // Ctrl-L
     "\t" => :next_offer
     "\u{1b}[Z" => :previous_offer  // Shift-Tab
     else => :unbound

@@ -222,6 +222,31 @@ pub fn Screen.answer(edit self) {
   @open_prompt = none
 }
 
+pub fn Screen.clear(edit self) {
+  @unwritten.extend("\u{1b}[H\u{1b}[2J")
+  @start_again()
+}
+
+// Leaves the terminal fit for the shell, before the wrapper is stopped.
+pub fn Screen.suspend(edit self) {
+  @erase()
+  @mark_pastes(false)
+}
+
+// The shell has had the terminal, and has left the cursor on a new row.
+pub fn Screen.resume(edit self) {
+  @unwritten.extend("\r{erase_row}")
+  @marks_pastes = false
+  @start_again()
+}
+
+// The prompt and the line have gone from the screen, so the next draw has to bring back both.
+fn Screen.start_again(edit self) {
+  @open_prompt = @prompt()
+  @drawing = none
+  @tail.jump(0)
+}
+
 // Assumes that the terminal has wrapped its lines again for the new width, as most do.
 pub fn Screen.resize(edit self, window: Window) {
   if window == @window { return }

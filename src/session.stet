@@ -34,6 +34,7 @@ pub type Session {
   has_typed_unseen: Bool = false,  // a key has been pressed since echo went off
   vocabulary: Vocabulary = Vocabulary.new(),
   for_child: List<u8> = [],
+  suspend_key: u8? = none,
   for_history_file: List<Entry> = [],
 }
 
@@ -62,6 +63,9 @@ pub fn Session.take_for_history_file(edit self) -> List<Entry> {
 
 pub fn Session.take_for_child(edit self) -> List<u8> { replace(edit @for_child, []) }
 
+// Returns the key, usually Ctrl-Z, with which the user has asked to suspend the child.
+pub fn Session.take_suspend_key(edit self) -> u8? { @suspend_key.take() }
+
 pub fn Session.take_for_screen(edit self) -> List<u8> { @screen.take_unwritten() }
 
 // How long the wrapper may wait for something to happen before it starts a round anyway.
@@ -71,6 +75,13 @@ pub fn Session.patience(self) -> Duration {
 }
 
 pub fn Session.resize(edit self, window: Window) { @screen.resize(window) }
+
+pub fn Session.suspend(edit self) { @screen.suspend() }
+
+pub fn Session.resume(edit self) {
+  @screen.resume()
+  @is_editing = true
+}
 
 // Shows output that came after the child ended.
 pub fn Session.finish(edit self, printed: [u8]) {
@@ -198,6 +209,11 @@ fn Session.release_backlog(edit self, deadline: Duration, round: Round) {
 // Passes on a byte that the child's terminal gives a meaning to, and returns whether it is one.
 fn Session.pass_on_control(edit self, byte: u8, modes: TerminalModes) -> Bool {
   is_signal = handover.is_signal(modes, byte)
+  if is_signal and handover.is_one_of(modes, byte, [:susp]) {
+    @suspend_key = byte
+    return true
+  }
+
   is_end = @editor.line.is_empty() and handover.is_one_of(modes, byte, [:eof])
   if not (is_signal or is_end or handover.is_flow_control(modes, byte)) { return false }
   if is_signal { @is_pasting = false }  // A way out, should a paste's end mark be lost.
@@ -219,6 +235,7 @@ fn Session.press(edit self, key: Key, modes: TerminalModes) {
 
   @is_editing = true
   if meant == :enter { return @enter(modes) }
+  if meant == :clear_screen { return @screen.clear() }
   @editor.press(meant, @history.at(@screen.prompt_id()), stem => @vocabulary.offers(stem, @secrets))
 }
 

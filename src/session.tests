@@ -334,3 +334,11 @@ test "the terminal stops marking pastes at the end" {
   _ = rig.pane.push(rig.session.take_for_screen())
   expect rig.pane.encode_event(:paste("a"), 0, 0) == "a".bytes
 }
+
+test "Ctrl-L clears the screen, and keeps the prompt and the line" {
+  var rig = Rig("hello\ndb> ")
+  rig.press("sel\u{c}")
+  expect rig.picture() == "db> sel|"
+  rig.press("\r")
+  expect rig.picture() == "db> sel\n|"
+}

@@ -17,8 +17,8 @@ const chunk_bytes = 64 << 10
 // that prints without end, from keeping the wrapper alive.
 const max_last_output_bytes = 1 << 20
 
-// How long the child has to clean up once the user's terminal has gone.
-const hang_up_grace = 5s
+// How long the child has to clean up once the wrapper can no longer use the user's terminal.
+const stop_grace = 5s
 
 const forwarded_signals: List<unix.SignalKind> = [:hup, :int, :quit, :term, :usr1, :usr2]
 
@@ -109,7 +109,8 @@ fn Wrapper.relay(edit self, signals: sockets.SignalQueue, edit file: HistoryFile
     match status {
       :exited(code) => return @finish(:exited(code))
       :killed(number) => return @finish(:killed(number))
-      :stopped(_) | :timed_out | :canceled => {}
+      :stopped(_) => if @suspend(signals) is some(ending) { return ending }
+      :timed_out | :canceled => {}
       :closed | :malformed => panic("the child is only waited for here")
     }
 
@@ -130,6 +131,7 @@ fn Wrapper.relay(edit self, signals: sockets.SignalQueue, edit file: HistoryFile
 
     // The child's input goes first, while the modes that it was encoded for are fresh.
     @send()
+    if @session.take_suspend_key() is some(key) { @stop_foreground_job(key) }
     entries = @session.take_for_history_file()
     if not entries.is_empty() and edit file is some(open) { open.save(entries) }
     io.write_stdout(@session.take_for_screen()) catch _ { return @hang_up() }
@@ -170,11 +172,45 @@ fn Wrapper.handle_signal(edit self, kind: unix.SignalKind) {
   }
 
   // While the wrapper was stopped, the shell had the terminal, and its size may have changed.
-  // A hang-up sends :cont too. Setting the mode then fails, and so does the next read of a key.
-  if kind == :cont { _ = Terminal.set_input_mode(:raw) }
+  if kind == :cont { @resume() }
   window = window_size()
   _ = Exec.resize(@pty, window.rows, window.columns)
   @session.resize(window)
+}
+
+// The child leads a session of its own, so no shell is there to continue it, and the kernel ignores
+// Ctrl-Z for it. A job that the child has put in the foreground gets the key as usual.
+fn Wrapper.stop_foreground_job(edit self, key: u8) {
+  if Exec.foreground(@pty) == :ok(Exec.pid(@child)) {
+    _ = Exec.signal(@child, :stop, true)
+  } else {
+    @unsent.push(key)
+  }
+}
+
+// The child has stopped, so the wrapper stops too, which gives the user their shell back. Returns
+// how the child ended, if the job was killed meanwhile.
+fn Wrapper.suspend(edit self, signals: sockets.SignalQueue) -> Ending? {
+  @session.suspend()
+  io.write_stdout(@session.take_for_screen()) catch _ { return @hang_up() }
+
+  // This returns once the wrapper is continued, or at once if there's no shell to do that.
+  _ = Terminal.set_input_mode(:stopped)
+  _ = Exec.signal(@child, :cont, true)
+  while signals.next(wait: 0s) is some(kind) {
+    // `kill %1` continues the job in the background, where using the terminal would stop it again.
+    if kind is :term | :hup { return @stop_child(kind) }
+    if forwarded_signals.has(kind) { @handle_signal(kind) }
+  }
+
+  @handle_signal(:cont)
+  none
+}
+
+fn Wrapper.resume(edit self) {
+  // A hang-up sends :cont too. Setting the mode then fails, and so does the next read of a key.
+  _ = Terminal.set_input_mode(:raw)
+  @session.resume()
 }
 
 // Shows what the child printed just before it ended.
@@ -194,7 +230,11 @@ fn Wrapper.finish(edit self, ending: Ending) -> Ending {
 // The user's terminal has gone, so the child's goes too.
 fn Wrapper.hang_up(edit self) -> Ending {
   Net.close(@pty)
-  match exec.stop(@child, :hup, hang_up_grace) {
+  @stop_child(:hup)
+}
+
+fn Wrapper.stop_child(self, signal: unix.SignalKind) -> Ending {
+  match exec.stop(@child, signal, stop_grace) {
     :exited(code) => :exited(code)
     :killed(number) => :killed(number)
     :gone | :timed_out => :killed(unix.SignalKind.kill.number)

@@ -10,7 +10,7 @@ def python(source):
 
 
 class Terminal:
-    def __init__(self, *arguments, state=None, **options):
+    def __init__(self, *arguments, state=None, program=PROGRAM, **options):
         self.master, self.slave = os.openpty()
         os.set_blocking(self.master, False)
         self.resize(24, 80)
@@ -20,7 +20,7 @@ class Terminal:
         self.matched = 0
         streams = {"stdin": self.slave, "stdout": self.slave, "stderr": self.slave}
         self.process = subprocess.Popen(
-            [PROGRAM, *arguments],
+            [program, *arguments],
             env={**os.environ, "TERM": "xterm", "XDG_STATE_HOME": self.state},
             start_new_session=True,
             preexec_fn=lambda: fcntl.ioctl(0, termios.TIOCSCTTY, 0),

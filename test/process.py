@@ -1,6 +1,6 @@
 #!/usr/bin/env python3
 """Wrapping a program doesn't change how it starts, runs or ends."""
-import os, signal, subprocess
+import os, signal, subprocess, termios
 from harness import PROGRAM, Terminal, python, run_tests
 
 
@@ -93,6 +93,49 @@ def test_redirected_streams():
     terminal = Terminal("sh", "-c", "echo oops >&2", stderr=subprocess.PIPE)
     terminal.finish()
     assert terminal.process.stderr.read() == b"oops\n"
+
+
+def suspended_job():
+    """Returns a shell in which a wrapped console has been suspended in the middle of a line."""
+    with open("console", "w") as script:
+        script.write('printf "db> "; read -r line; echo "got $line"')
+    shell = Terminal("--norc", "--noediting", "-b", "+o", "history", program="bash")
+    shell.type('PS1="shell$((6*7)) "; "$PROGRAM" sh console\n')
+    shell.expect("db> ")
+    shell.type("hal\x1a")
+    shell.expect("Stopped")
+    shell.expect("shell42 ")
+    assert termios.tcgetattr(shell.slave) == shell.first_modes
+    return shell
+
+
+def test_suspend_and_resume():
+    shell = suspended_job()
+    shell.type("fg\n")
+    shell.expect("db> hal")
+    shell.type("f\r")
+    shell.expect("got half")
+    shell.expect("shell42 ")
+    shell.type("exit\n")
+    shell.finish()
+
+
+def test_killing_a_suspended_job():
+    shell = suspended_job()
+    shell.type("kill %1\n")
+    shell.expect("Exit 143")
+    shell.type("exit 0\n")
+    shell.finish()
+
+
+def test_suspending_with_no_shell_to_return_to():
+    terminal = Terminal("sh", "-c", 'printf "db> "; read -r line; echo "got $line"')
+    terminal.expect("db> ")
+    terminal.type("hal\x1a")
+    terminal.expect("db> hal")
+    terminal.type("f\r")
+    terminal.expect("got half")
+    terminal.finish()
 
 
 run_tests(globals())
