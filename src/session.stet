@@ -4,6 +4,7 @@ import exec { TerminalModes }
 import ./editor { Editor }
 import ./handover
 import ./history { Entry, History }
+import ./kernel_model
 import ./keys { Key }
 import ./layout { Window }
 import ./screen { Screen }
@@ -227,6 +228,8 @@ fn Session.pass_on_control(edit self, byte: u8, modes: TerminalModes) -> Bool {
 }
 
 fn Session.press(edit self, key: Key, modes: TerminalModes) {
+  claim if key != :enter { @for_child == old @for_child }
+
   meant = if @is_pasting { key.as_pasted() } else { key }
   if meant is :start_paste | :end_paste {
     @is_pasting = meant == :start_paste
@@ -240,6 +243,20 @@ fn Session.press(edit self, key: Key, modes: TerminalModes) {
 }
 
 fn Session.enter(edit self, modes: TerminalModes) {
+  // The child reads exactly the editor's line, or else gets nothing while the line stays.
+  claim @for_child.starts_with(old @for_child)
+  claim if @for_child == old @for_child {
+    identical(@editor, old @editor)
+  } else {
+    kernel_model.reads_exactly(
+      modes,
+      @for_child[(old @for_child).size..],
+      (old @editor).line.text().bytes + ['\n'],
+    )
+  }
+
+  claim if modes == TerminalModes {} and not old @is_set_aside { @for_child != old @for_child }
+
   // The user can't have meant to send a line that they couldn't see.
   if @is_set_aside { return @screen.ring_bell() }
   line = @editor.line.text()

@@ -342,3 +342,98 @@ test "Ctrl-L clears the screen, and keeps the prompt and the line" {
   rig.press("\r")
   expect rig.picture() == "db> sel\n|"
 }
+
+table Stroke | bytes: Str {
+  letter     | "s"
+  accented   | "é"
+  wide       | "語"
+  combining  | "o\u{301}"
+  space      | " "
+  phrase     | "a phrase that's long enough to wrap"
+  left       | "\u{1b}[D"
+  right      | "\u{1b}[C"
+  word_left  | "\u{1b}b"
+  home       | "\u{1}"
+  backspace  | "\u{7f}"
+  delete     | "\u{1b}[3~"
+  erase_word | "\u{17}"
+  undo       | "\u{1f}"
+  up         | "\u{1b}[A"
+  down       | "\u{1b}[B"
+  search     | "\u{12}"
+  cancel     | "\u{7}"
+  complete   | "\u{1b}[Z"
+  clear      | "\u{c}"
+}
+
+type Action = press(Stroke) | alert | enter
+
+// The text after the last prompt, without the hint's row. Spaces are left out, since a picture
+// doesn't show those at the end of a row.
+fn Rig.line_on_screen(self) -> Text {
+  var rows = @picture().cut_last_text("db>").1?.lines() else panic("no prompt is shown")
+  if @session.editor.hint() is not none { _ = rows.pop() }
+  rows.join("").replace("|", "").replace(" ", "")
+}
+
+test "the child gets the line that was on the screen" (actions: List<Action>) {
+  var rig = Rig("status stop\ndb> ")
+  rig.wait()
+  for action in actions.first_items(8) + [:enter] {
+    match action {
+      :press(stroke) => rig.press(stroke.bytes)
+      :alert => {
+        rig.print("alert\n")
+        rig.press("\u{0}")
+      }
+      :enter => {
+        shown = rig.line_on_screen()
+        expect rig.received == ""
+        rig.enter("", "db> ")
+        rig.wait()
+        expect replace(edit rig.received, "").replace(" ", "") == "{shown}\n"
+      }
+    }
+  }
+}
+
+type Extent = Int where 1 <= it <= 12
+
+type Mishap =
+  | print(List<u8>)
+  | print_prompt
+  | type_bytes(List<u8>)
+  | press(Stroke)
+  | resize(Extent, Extent)
+  | set_modes(Bool, Bool)
+  | resume
+
+test "no output, keys or window can crash a session" (first: Extent, mishaps: List<Mishap>) {
+  var session = Session.new(Window { columns: first, rows: first }), modes = TerminalModes {}
+  for index, mishap in mishaps {
+    var round = Round { now: 30ms * index, modes }
+    match mishap {
+      :print(bytes) => round.printed = bytes
+      :print_prompt => round.printed = copy "\r\n>\t語❯".bytes
+      :type_bytes(bytes) => round.typed = bytes
+      :press(stroke) => round.typed = copy stroke.bytes.bytes
+      :resize(columns, rows) => session.resize(Window { columns, rows })
+      :set_modes(is_canonical, echoes) => {
+        modes.set([:icanon], is_canonical)
+        modes.set([:echo], echoes)
+      }
+      :resume => session.resume()
+    }
+
+    session.advance(round)
+  }
+}
+
+test "a window of one column can't crash a session" {
+  var session = Session.new(Window { columns: 1, rows: 1 }), modes = TerminalModes {}
+  session.advance(Round { now: 0s, printed: copy "語＞".bytes, modes })
+  session.advance(Round { now: 0s, typed: copy "語\u{c}\u{12}".bytes, modes })
+  session.advance(Round { now: 0s, printed: copy "語\t\u{8}x".bytes, modes })
+  session.advance(Round { now: 0s, typed: ['\r'], modes })
+  expect session.take_for_child() == "語\n".bytes
+}

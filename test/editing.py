@@ -1,6 +1,6 @@
 #!/usr/bin/env python3
 """Edited lines get through a real kernel's terminal exactly."""
-import glob, hashlib, os
+import glob, hashlib, os, signal
 from harness import Terminal, python, run_tests
 
 LEFT, HOME, UP = "\x1b[D", "\x1b[H", "\x1b[A"
@@ -140,6 +140,40 @@ def test_completion():
     enter(terminal, "resume resumr", "resume resumr")
     enter(terminal, "re\t re\t\t re\t\t\t", "resume restart re")
     leave(terminal)
+
+
+def test_output_in_the_middle_of_editing():
+    terminal = console("import signal; signal.signal(signal.SIGUSR1, lambda *_: print('alert'))")
+    terminal.type("sel")
+    terminal.expect("sel")
+    terminal.process.send_signal(signal.SIGUSR1)
+    terminal.expect("alert")
+    terminal.expect("\r\n")
+    terminal.expect("db> sel")
+    enter(terminal, "ect", "select")
+    leave(terminal)
+
+
+def test_editing_during_a_flood_of_output():
+    terminal = Terminal("sh", "-c", 'seq 300000 & read -r line; wait; echo "got $line."')
+    terminal.expect("1\r\n")
+    for key in ["b", "é", LEFT, "c", HOME, "a"] * 20:
+        terminal.type(key)
+        terminal.read(0.002)
+    terminal.type("\r")
+    terminal.expect("got a" + "abcé" * 19 + "bcé.")
+    terminal.finish()
+
+
+def test_a_pasted_password():
+    terminal = Terminal(*python(
+        "import getpass; input('user: '); print(len(getpass.getpass()), 'letters')"))
+    terminal.expect("user: ")
+    terminal.type("\x1b[200~ann\rhunter2\r\x1b[201~")
+    terminal.expect("7 letters")
+    terminal.finish()
+    [path] = glob.glob(terminal.state + "/bareline/*")
+    assert b"hun" not in terminal.output + open(path, "rb").read()
 
 
 run_tests(globals())
