@@ -1,11 +1,14 @@
 # Notes
 
 ## Open questions about the spec
-- **What is "use", when completions are ranked?** Taken as how often the user has entered the word.
-  Ties go to the word that the child has printed more often.
+- **What is "use", when completions are ranked?** Taken as how often the user has entered the word,
+  saved history included. Ties go to the word that the child has printed more often.
 - **What is a prompt that the wrapper "recognizes"?** Taken as the unfinished last line of the
   child's output, if it ends in a space or a symbol, and not in a full stop.
 - **Does history outlive a run?** Taken as yes, with a switch to turn that off.
+- **Is a password that's typed before the child turns echo off a secret?** Taken as no: it's shown,
+  as on a bare terminal, and Enter records it. A pasted one is safe if echo goes off within half a
+  second of the line before it, and that line was entered at a prompt.
 
 ## Rules that must always hold
 1. The child gets exactly the line that I saw when I pressed Enter, and nothing of it before then.
@@ -15,3 +18,47 @@
 5. Output that arrives while I type is shown, and my prompt and line are still there beneath it.
 6. One prompt never shows me another prompt's history.
 7. However the child ends, I get its exit code, and my terminal back as it was.
+
+## Other rules
+Stepping aside
+- If input or output isn't a terminal, or TERM is `dumb`, the program runs with no wrapper.
+- There's no editing on a terminal that rewrites its input (istrip, inlcr, parmrk or iuclc).
+- Whether echo is off is judged just after a key is read, since the kernel doesn't announce changes.
+- An unfinished line is put away while the child wants keys or a secret, and comes back afterward.
+  An Enter that comes before it's back only rings the bell.
+- A secret that has no Enter yet is dropped if the child turns echo back on.
+- Single keys that the child was given and hasn't read stay in its terminal, ahead of the next line.
+
+Editing
+- A line that can't get through exactly, because the child has turned off Ctrl-V or Ctrl-D, rings
+  the bell and stays. One of over 4,095 bytes takes the child several reads.
+- Unbound keys, other control characters and bytes that aren't UTF-8 are ignored. Esc is only a
+  prefix, so Esc and then b is Alt-B.
+- A run of typing, of Backspace and Delete, of recalls or of completions is undone as one.
+- Tab inserts a tab in a paste, or if only blanks are before the cursor.
+- A line break in a paste is Enter. The rest waits up to half a second for the next prompt, and
+  Ctrl-C drops it.
+- A line that's taller than the screen is shown around its cursor.
+
+Prompts and history
+- Output takes the place of the prompt if a line has been entered there in this run, or if it's
+  short and ends in `>`, `$`, `#`, `❯` or `»`. Any other might be output, so it stays and is copied.
+- Until a key is pressed, output is left as the child wrote it.
+- Prompts that differ only in color, or in numbers that don't follow a letter, are one prompt.
+- Lines that are entered where there's no prompt share a history of their own.
+- Blank lines and immediate repeats aren't recorded. Search is case-sensitive.
+- Programs with the same file name share a history file. It's read once, at the start, and is never
+  trimmed. Damaged lines in it are ignored. If it can't be used, the session runs with a warning.
+
+Completion
+- A word is letters, digits and `_-./@`, up to 256 bytes. The echo of what the user entered doesn't
+  count as printed. Tab offers the best 100.
+- Beyond 200,000 words, those that were printed longest ago are forgotten, unless they've been used.
+- A word is withheld for the rest of the run if it's part of one typed with echo off, or contains
+  such a word of 3 bytes or more. Nothing is learned from the first such key until echo is back on.
+
+The process
+- HUP, INT, QUIT, TERM, USR1 and USR2 are passed to the child. If the user's terminal goes, or a
+  suspended job is killed, the child has 5 seconds to end.
+- Ctrl-Z suspends only at a prompt. At other times it's passed on, and the kernel ignores it unless
+  the child catches it or runs jobs of its own.
