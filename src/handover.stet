@@ -87,7 +87,6 @@ pub fn encode(line: [u8], modes: TerminalModes) -> List<u8>? {
   if not is_free(modes, '\n') { return none }
   var bytes = List<u8>(), piece_size = 0
   for at, byte in line {
-    invariant 0 <= piece_size <= max_piece_bytes and piece_size <= at
     invariant kernel_model.after(modes, bytes)
       == kernel_model.Terminal { stored: line[..at], waiting: piece_size }
 

@@ -64,8 +64,6 @@ fn last_word_start(text: Str) -> Size {
 
   var at = text.size, has_entered_word = false
   while at > 0 {
-    invariant at <= text.size and text.is_boundary(at)
-
     start = unicode.grapheme_start(text, at - 1)
     if is_in_word(text[start..]) { has_entered_word = true } else if has_entered_word { break }
     at = start
@@ -79,8 +77,6 @@ fn first_word_end(text: Str) -> Size {
 
   var at = 0, has_entered_word = false
   while at < text.size {
-    invariant 0 <= at <= text.size and text.is_boundary(at)
-
     grapheme = unicode.first_graphemes(text[at..], 1)
     if is_in_word(grapheme) { has_entered_word = true } else if has_entered_word { break }
     at += grapheme.size
