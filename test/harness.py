@@ -1,8 +1,12 @@
 """Runs the built program on a real pseudo-terminal, as a user's terminal would."""
-import fcntl, os, select, struct, subprocess, sys, tempfile, termios, time
+import fcntl, os, re, select, struct, subprocess, sys, tempfile, termios, time
 
 PROGRAM = os.environ["PROGRAM"]
 PATIENCE = 30  # seconds
+
+# The program switches this when the child's modes change, which may be between any two of the
+# child's writes. A terminal shows nothing for it.
+PASTE_MODE = re.compile(rb"\x1b\[\?2004([hl])")
 
 
 def python(source):
@@ -18,6 +22,7 @@ class Terminal:
         self.state = state or tempfile.mkdtemp(dir=os.getcwd())
         self.output = bytearray()
         self.matched = 0
+        self.marks_pastes = False
         streams = {"stdin": self.slave, "stdout": self.slave, "stderr": self.slave}
         self.process = subprocess.Popen(
             [program, *arguments],
@@ -33,7 +38,11 @@ class Terminal:
     def read(self, seconds):
         if not select.select([self.master], [], [], seconds)[0]:
             return False
+        start = max(len(self.output) - 7, 0)
         self.output += os.read(self.master, 1 << 16)
+        for switch in PASTE_MODE.findall(self.output[start:]):
+            self.marks_pastes = switch == b"h"
+        self.output[start:] = PASTE_MODE.sub(b"", self.output[start:])
         return True
 
     def until(self, condition, what):
@@ -65,6 +74,7 @@ class Terminal:
             pass
         assert self.process.returncode == code, (self.process.returncode, self.output[-600:])
         assert termios.tcgetattr(self.slave) == self.first_modes
+        assert not self.marks_pastes
 
 
 def run_tests(names):
