@@ -6,9 +6,11 @@ import sockets
 import system
 import tasks
 import unix
+import ./handover
 import ./history { Entry }
 import ./history_file { HistoryFile }
 import ./layout { Window }
+import ./outbox { Outbox }
 import ./session { Round, Session }
 
 const chunk_bytes = 64 << 10
@@ -35,9 +37,7 @@ type Wrapper {
   pty: net.ConnId,
   session: Session,
   has_output_ended: Bool = false,
-  // Input that the child's terminal has had no room for. Waiting for room would deadlock with a
-  // child that is itself waiting for its output to be read.
-  unsent: List<u8> = [],
+  outbox: Outbox = Outbox.new(),
 }
 
 pub fn run(command: exec.Command, saved: [Entry], edit file: HistoryFile?) -> Ending {
@@ -100,7 +100,7 @@ fn Wrapper.relay(edit self, signals: sockets.SignalQueue, edit file: HistoryFile
   start = Clock.monotonic()
   loop {
     (_, input, signal, status) = tasks.race(
-      () => tasks.limit_waits(@session.patience(), () => @wait_for_pty()),
+      () => tasks.limit_waits(min(@session.patience(), @outbox.patience()), () => @wait_for_pty()),
       () => Stdin.read(chunk_bytes),
       () => signals.next(),
       () => Exec.wait(@child),
@@ -122,15 +122,11 @@ fn Wrapper.relay(edit self, signals: sockets.SignalQueue, edit file: HistoryFile
     }
 
     printed = @read_output()
-    @session.advance(Round {
-      now: Clock.monotonic() - start,
-      printed,
-      typed,
-      modes: modes_of(@pty),
-    })
+    round = Round { now: Clock.monotonic() - start, printed, typed, modes: modes_of(@pty) }
+    @session.advance(round)
 
     // The child's input goes first, while the modes that it was encoded for are fresh.
-    @send()
+    @send(round)
     if @session.take_suspend_key() is some(key) { @stop_foreground_job(key) }
     entries = @session.take_for_history_file()
     if not entries.is_empty() and edit file is some(open) { open.save(entries) }
@@ -140,7 +136,7 @@ fn Wrapper.relay(edit self, signals: sockets.SignalQueue, edit file: HistoryFile
 
 fn Wrapper.wait_for_pty(self) {
   to_read: List<net.ConnId> = if @has_output_ended { [] } else { [@pty] }
-  to_write: List<net.ConnId> = if @unsent.is_empty() { [] } else { [@pty] }
+  to_write: List<net.ConnId> = if @outbox.ready().is_empty() { [] } else { [@pty] }
   if to_read.is_empty() and to_write.is_empty() {
     _ = tasks.sleep(forever)
   } else {
@@ -154,12 +150,13 @@ fn Wrapper.read_output(edit self) -> List<u8> {
   output
 }
 
-fn Wrapper.send(edit self) {
-  @unsent.append(@session.take_for_child())
-  if @unsent.is_empty() { return }
-  match Net.write_some(@pty, @unsent) {
-    :sent(count) => @unsent.remove_range(0, count)
-    :closed => @unsent.clear()  // Nobody is left to read it.
+fn Wrapper.send(edit self, round: Round) {
+  @outbox.note_printed(round.printed.size, handover.demand(round.modes) == :lines, round.now)
+  @outbox.add(@session.take_for_child())
+  if @outbox.ready().is_empty() { return }
+  match Net.write_some(@pty, @outbox.ready()) {
+    :sent(count) => @outbox.note_sent(count, round.now)
+    :closed => @outbox.clear()  // Nobody is left to read it.
     :secured => panic("a terminal has no TLS")
   }
 }
@@ -184,7 +181,7 @@ fn Wrapper.stop_foreground_job(edit self, key: u8) {
   if Exec.foreground(@pty) == :ok(Exec.pid(@child)) {
     _ = Exec.signal(@child, :stop, true)
   } else {
-    @unsent.push(key)
+    @outbox.add([key])
   }
 }
 

@@ -143,7 +143,11 @@ def test_completion():
 
 
 def test_output_in_the_middle_of_editing():
-    terminal = console("import signal; signal.signal(signal.SIGUSR1, lambda *_: print('alert'))")
+    terminal = console("""
+import signal, threading
+signal.pthread_sigmask(signal.SIG_BLOCK, [signal.SIGUSR1])
+threading.Thread(target=lambda: signal.sigwait([signal.SIGUSR1]) and print("alert")).start()
+""")
     terminal.type("sel")
     terminal.expect("sel")
     terminal.process.send_signal(signal.SIGUSR1)
