@@ -34,7 +34,7 @@ pub type Session {
   secrets: Secrets = Secrets.new(),
   has_typed_unseen: Bool = false,  // a key has been pressed since echo went off
   vocabulary: Vocabulary = Vocabulary.new(),
-  for_child: List<u8> = [],
+  pub readonly for_child: List<u8> = [],
   suspend_key: u8? = none,
   for_history_file: List<Entry> = [],
 }

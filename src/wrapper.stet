@@ -41,6 +41,9 @@ type Wrapper {
 }
 
 pub fn run(command: exec.Command, saved: [Entry], edit file: HistoryFile?) -> Ending {
+  // Nothing else writes to the child.
+  claim never uses Net.write except [Wrapper.send]
+
   sockets.receive_signals(forwarded_signals + [:winch, :cont], signals => {
     var wrapper = Wrapper.start(command, saved)
     if Terminal.set_input_mode(:raw) is :failed(reason) { fail TerminalError { reason } }
@@ -151,6 +154,18 @@ fn Wrapper.read_output(edit self) -> List<u8> {
 }
 
 fn Wrapper.send(edit self, round: Round) {
+  // What the session has queued is written once and in order. Whatever the terminal doesn't take
+  // stays in the outbox, unless the terminal has closed.
+  spec owed = old @outbox.unsent + old @session.for_child
+  claim @session.for_child.is_empty()
+  claim Net.write_some.calls.size <= 1
+  claim before Net.write_some(to, bytes) { to == old @pty and bytes.is_prefix_of(owed) }
+  claim every Net.write_some(_, _) returned answer {
+    if answer is :sent(count) { @outbox.unsent == owed[count..] }
+  }
+
+  claim if Net.write_some never called { @outbox.unsent == owed and @outbox.ready().is_empty() }
+
   @outbox.note_printed(round.printed.size, handover.demand(round.modes) == :lines, round.now)
   @outbox.add(@session.take_for_child())
   if @outbox.ready().is_empty() { return }
