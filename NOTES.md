@@ -22,7 +22,8 @@
 ## Other rules
 Stepping aside
 - If input or output isn't a terminal, or TERM is `dumb`, the program runs with no wrapper.
-- There's no editing on a terminal that rewrites its input (istrip, inlcr, parmrk or iuclc).
+- There's no editing on a terminal that rewrites its input (istrip, inlcr, parmrk or iuclc), or
+  that leaves it all to another program (extproc).
 - Whether echo is off is judged just after a key is read, since the kernel doesn't announce changes.
 - An unfinished line is put away while the child wants keys or a secret, and comes back afterward.
   An Enter that comes before it's back only rings the bell.
@@ -30,8 +31,8 @@ Stepping aside
 - Single keys that the child was given and hasn't read stay in its terminal, ahead of the next line.
 
 Editing
-- A line that can't get through exactly, because the child has turned off Ctrl-V or Ctrl-D, rings
-  the bell and stays. One of over 4,095 bytes takes the child several reads.
+- A line that can't get through exactly, because the child has turned off Ctrl-V, Ctrl-D or Ctrl-Q,
+  rings the bell and stays. One of over 4,095 bytes takes the child several reads.
 - Unbound keys, other control characters and bytes that aren't UTF-8 are ignored. Esc is only a
   prefix, so Esc and then b is Alt-B.
 - A run of typing, of Backspace and Delete, of recalls or of completions is undone as one.

@@ -24,7 +24,8 @@ const line_characters: List<ControlCharacter> = [:lnext, :rprnt, :eof, :eol, :eo
 pub type Demand = lines | secret | keys
 
 pub fn demand(modes: TerminalModes) -> Demand {
-  claim if result == :lines { modes.has(:icanon) and modes.has(:echo) }
+  claim (result == :lines) == (modes.has(:echo) and kernel_model.covers(modes))
+  claim (result == :secret) == (modes.has(:icanon) and not modes.has(:echo))
 
   if not modes.has(:icanon) { return :keys }
   if not modes.has(:echo) { return :secret }
@@ -33,8 +34,9 @@ pub fn demand(modes: TerminalModes) -> Demand {
 
 // No line can be sure to get through a terminal that's set up like this.
 fn rewrites_input(modes: TerminalModes) -> Bool {
-  lowers_case = (modes.input & 0x200) != 0  // iuclc, which has no TerminalFlag
-  modes.has(:istrip) or modes.has(:inlcr) or modes.has(:parmrk) or lowers_case
+  lowers_case = (modes.input & 0x200) != 0     // iuclc, which has no TerminalFlag
+  keeps_quotes = (modes.local & 0x10000) != 0  // extproc, which has none either
+  modes.has(:istrip) or modes.has(:inlcr) or modes.has(:parmrk) or lowers_case or keeps_quotes
 }
 
 // A control character of 0 is turned off.
@@ -78,6 +80,12 @@ fn push_byte(modes: TerminalModes) -> u8? {
   if byte != 0 and byte != '\n' and is_free(modes, byte) { byte } else { none }
 }
 
+// The byte, usually Ctrl-Q, that lets output go on.
+fn start_byte(modes: TerminalModes) -> u8? {
+  byte = modes.character(:start)
+  if byte != 0 { byte } else { none }
+}
+
 // Returns what to write to the terminal so that the child reads this line and a line feed. Returns
 // none if the child has turned off a control character that this line would need.
 pub fn encode(line: [u8], modes: TerminalModes) -> List<u8>? {
@@ -87,8 +95,10 @@ pub fn encode(line: [u8], modes: TerminalModes) -> List<u8>? {
   if not is_free(modes, '\n') { return none }
   var bytes = List<u8>(), piece_size = 0
   for at, byte in line {
-    invariant kernel_model.after(modes, bytes)
-      == kernel_model.Terminal { stored: line[..at], waiting: piece_size }
+    invariant kernel_model.after(modes, bytes) == kernel_model.Outcome {
+      stored: line[..at],
+      terminal: kernel_model.Terminal { waiting: piece_size },
+    }
 
     if piece_size == max_piece_bytes {
       bytes.push(try push_byte(modes))
@@ -98,6 +108,9 @@ pub fn encode(line: [u8], modes: TerminalModes) -> List<u8>? {
     if needs_quote(modes, byte) { bytes.push(try quote_byte(modes)) }
     bytes.push(byte)
     piece_size += 1
+
+    // A terminal that's full looks ahead for the stop character, and doesn't notice its quote.
+    if modes.has(:ixon) and modes.character(:stop) == byte { bytes.push(try start_byte(modes)) }
   }
 
   bytes.push('\n')

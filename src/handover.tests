@@ -15,6 +15,8 @@ test "a terminal that rewrites its input gets no editing" {
   expect demand(modes) == :keys
 }
 
+expect demand(TerminalModes { local: TerminalModes {}.local | 0x10000 }) == :keys  // extproc
+
 expect encode("é\tx", TerminalModes {}) == "é\tx\n".bytes
 
 test "a character that the terminal would act on is quoted, or else the line is refused" {
@@ -33,4 +35,12 @@ test "a long line goes in pieces, or else is refused" {
   expect encode("{full}y", modes) == "{full}\u{4}y\n".bytes
   modes.set_character(:eof, 0)
   expect encode("{full}y", modes) is none
+}
+
+test "output is started again after a stop character in a line" {
+  var modes = TerminalModes {}
+  modes.set_character(:stop, '#')
+  expect encode("a#b", modes) == "a\u{16}#\u{11}b\n".bytes
+  modes.set_character(:start, 0)
+  expect encode("a#b", modes) is none
 }
