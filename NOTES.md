@@ -39,6 +39,7 @@ Editing
 - Tab inserts a tab in a paste, or if only blanks are before the cursor.
 - A line break in a paste is Enter. The rest waits up to half a second for the next prompt, and
   Ctrl-C drops it.
+- An accent with no letter, or another character with no width, is shown on a blank of its own.
 - A line that's taller than the screen is shown around its cursor.
 
 Prompts and history

@@ -55,10 +55,12 @@ fn Typesetter.add(edit self, text: Str) {
       @make_room(1)
       @pad_to(min(@column + 8 - @column % 8, @columns))
     } else {
+      // An accent with no letter gets a blank of its own. On the prompt, it couldn't be erased.
       width = unicode.display_width(grapheme)
-      @make_room(width)
+      @make_room(max(width, 1))
+      if width == 0 { @row.push(' ') }
       @row.add(grapheme)
-      @column += width
+      @column += max(width, 1)
     }
   }
 }

@@ -29,6 +29,12 @@ test "a line wraps, and shrinks again" {
   expect bench.draw("") == "hi\n> |"
 }
 
+test "an accent with no letter leaves no mark on the prompt" {
+  var bench = Bench("> ")
+  expect bench.draw("\u{301}") == ">  \u{301}|"
+  expect bench.draw("a") == "> a|"
+}
+
 test "a prompt may fill its row" {
   var bench = Bench("12345678> ")
   expect bench.draw("a") == "12345678>\na|"

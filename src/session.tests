@@ -1,3 +1,4 @@
+import unicode
 import extra/tui
 import ./prompts
 import ./terminals
@@ -11,10 +12,10 @@ type Rig {
   now: Duration = 0s,
 }
 
-fn Rig.new(printed: Str = "> ") -> Rig {
+fn Rig.new(printed: Str = "> ", rows: Int = 12) -> Rig {
   var rig = Rig {
-    session: Session.new(Window { columns: 40, rows: 12 }),
-    pane: terminals.new_pane(40, 12),
+    session: Session.new(Window { columns: 40, rows }),
+    pane: terminals.new_pane(40, rows),
   }
 
   rig.print(printed)
@@ -362,38 +363,77 @@ table Stroke | bytes: Str {
   down       | "\u{1b}[B"
   search     | "\u{12}"
   cancel     | "\u{7}"
-  complete   | "\u{1b}[Z"
+  tab        | "\t"
+  back_tab   | "\u{1b}[Z"
   clear      | "\u{c}"
 }
 
-type Action = press(Stroke) | alert | enter
+table Clip | text: Str {
+  blanks   | "  two  blanks "
+  tabs     | "\ta\tb\t"
+  wide     | "é\t語語語語語語語語語語語語語語語語語"
+  accent   | "\u{301}"
+}
 
-// The text after the last prompt, without the hint's row. Spaces are left out, since a picture
-// doesn't show those at the end of a row.
+type Action = press(Stroke) | paste(Clip) | alert | enter
+type Actions = List<Action> where it.size <= 48
+
+// The emulator, like a real terminal, only has room for so many accents on one letter.
+const cell_bytes = 32
+
+// How the prompt and a line ought to look, with a bar at the cursor.
+fn picture_of(before: Str, after: Str) -> Text {
+  shown = unicode.graphemes(before).list()
+  var rows: List<Text> = ["db> "], column = 4
+  for index, grapheme in shown + unicode.graphemes(after).list() + [" "] {
+    cell = match grapheme {
+      "\t" => " "
+      else => if unicode.display_width(grapheme) == 0 { " {grapheme}" } else { grapheme }
+    }
+
+    if column + unicode.display_width(cell) > 40 {
+      rows.push("")
+      column = 0
+    }
+
+    drawn = cell.first_bytes(cell_bytes).repeat(if grapheme == "\t" { 8 - column % 8 } else { 1 })
+    rows[rows.size - 1].add(if index == shown.size { "|{drawn}" } else { drawn })
+    column += unicode.display_width(drawn)
+  }
+
+  rows.map(row => row.trim_end()).join("\n").trim_end()
+}
+
+// The screen from the last prompt on, without the hint's row.
 fn Rig.line_on_screen(self) -> Text {
   var rows = @picture().cut_last_text("db>").1?.lines() else panic("no prompt is shown")
   if @session.editor.hint() is not none { _ = rows.pop() }
-  rows.join("").replace("|", "").replace(" ", "")
+  "db>{rows.join("\n")}".trim_end()
 }
 
-test "the child gets the line that was on the screen" (actions: List<Action>) {
-  var rig = Rig("status stop\ndb> ")
+test "the child gets the line that was on the screen" (actions: Actions) {
+  // No action adds more than a row and a bit, so the whole line always fits.
+  var rig = Rig("status stop\ndb> ", rows: 4 + actions.size * 5 / 4)
   rig.wait()
-  for action in actions.first_items(8) + [:enter] {
+  for action in actions + [:enter] {
     match action {
       :press(stroke) => rig.press(stroke.bytes)
+      :paste(clip) => rig.paste(clip.text)
       :alert => {
         rig.print("alert\n")
         rig.press("\u{0}")
       }
       :enter => {
-        shown = rig.line_on_screen()
-        expect rig.received == ""
+        shown = rig.line()
         rig.enter("", "db> ")
         rig.wait()
-        expect replace(edit rig.received, "").replace(" ", "") == "{shown}\n"
+        expect replace(edit rig.received, "") == "{shown}\n"
       }
     }
+
+    line = rig.session.editor.line
+    expect rig.line_on_screen() == picture_of(line.before, line.after)
+    expect rig.received == ""
   }
 }
 
