@@ -100,11 +100,15 @@ pub fn Session.advance(edit self, round: Round) {
       and @backlog.is_empty()
   }
 
+  // Half of a secret never reaches a terminal that would show it.
+  claim if round.modes.has(:echo) { @secret_line.is_empty() }
+
   // A child that wants single keys gets all that has been typed, at once and unchanged, apart from
   // the marks on a paste if it was the wrapper that asked for them.
   claim if not round.modes.has(:icanon) {
     if not old @screen.has_own_marks() or not keys.has_paste_mark(old @backlog + round.typed) {
-      @for_child == old @for_child + old @secret_line + old @backlog + round.typed
+      unended = if round.modes.has(:echo) { [] } else { old @secret_line }
+      @for_child == old @for_child + unended + old @backlog + round.typed
     }
   }
 
@@ -119,6 +123,7 @@ pub fn Session.advance(edit self, round: Round) {
 
   @backlog.extend(round.typed)
   if round.modes.has(:echo) {
+    @secret_line.clear()
     @secrets.finish()
   } else if not @backlog.is_empty() {
     @secrets.add(@backlog)
@@ -127,7 +132,6 @@ pub fn Session.advance(edit self, round: Round) {
 
   match handover.demand(round.modes) {
     :lines => {
-      @secret_line.clear()
       @screen.mark_pastes(true)
       @edit_lines(round)
     }
@@ -175,6 +179,8 @@ fn Session.pass_on_secret(edit self, modes: TerminalModes) {
       @for_child.append(keys.without_paste_marks(replace(edit @secret_line, [])))
     }
   }
+
+  @secret_line = keys.without_paste_marks(replace(edit @secret_line, []))
 }
 
 // Keys that arrive along with an Enter were typed before the child could answer it. They wait for

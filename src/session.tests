@@ -244,6 +244,17 @@ test "a secret that the child gave up on doesn't join the next line" {
   expect rig.received == "help\n"
 }
 
+test "a secret that the child gave up on isn't shown when it wants single keys with echo" {
+  var rig = Rig("Password: ")
+  rig.modes.set([:echo], false)
+  rig.press("hunt")
+  rig.modes.set([:echo], true)
+  rig.modes.set([:icanon], false)
+  rig.print("\nAgain? ")
+  rig.press("y")
+  expect (rig.received, rig.picture()) == ("y", "Password:\nAgain? y|")
+}
+
 test "Tab offers the child's words, with the most used first" {
   var rig = Rig("commands: start status stop\n> ")
   rig.enter("stop stpo", "> ")
@@ -318,6 +329,15 @@ test "a child that didn't ask for marks on a paste never gets them" {
   if each(true, false) { rig.print("") }
   rig.paste("hunter2")
   rig.press("\r")
+  expect rig.received == "hunter2\r"
+}
+
+test "the mark after a pasted password doesn't reach a child that then wants single keys" {
+  var rig = Rig("Password: ")
+  rig.modes.set([:echo], false)
+  rig.paste("hunter2\n")
+  rig.modes.set([:icanon], false)
+  rig.print("")
   expect rig.received == "hunter2\r"
 }
 
