@@ -8,7 +8,8 @@
 - **Does history outlive a run?** Taken as yes, with a switch to turn that off.
 - **Is a password that's typed before the child turns echo off a secret?** Taken as no: it's shown,
   as on a bare terminal, and Enter records it. A pasted one is safe if echo goes off within half a
-  second of the line before it, and that line was entered at a prompt.
+  second of the line before it, that line was entered at a prompt, and the password's prompt isn't
+  one that has been answered with echo on.
 
 ## Rules that must always hold
 1. The child gets exactly the line that I saw when I pressed Enter, and nothing of it before then.
@@ -38,7 +39,10 @@ Editing
 - A run of typing, of Backspace and Delete, of recalls or of completions is undone as one.
 - Tab inserts a tab in a paste, or if only blanks are before the cursor.
 - A line break in a paste is Enter. The rest waits up to half a second for the next prompt, and
-  Ctrl-C drops it.
+  Ctrl-C drops it. After a password it waits up to 5 seconds, and then all goes as part of that
+  secret if echo is still off.
+- Nothing waits while the child wants single keys, or once a key comes while echo is off. So the
+  lines that are pasted at a password's own prompt all go at once, unseen and unrecorded.
 - An accent with no letter, or another character with no width, is shown on a blank of its own.
 - A line that's taller than the screen is shown around its cursor.
 

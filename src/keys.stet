@@ -61,6 +61,17 @@ pub fn has_paste_mark(bytes: [u8]) -> Bool {
   bytes.contains(paste_start) or bytes.contains(paste_end)
 }
 
+// Whether a paste is still going on after these keys.
+pub fn is_pasting_after(bytes: [u8], was_pasting: Bool) -> Bool {
+  var is_pasting = was_pasting, at = 0
+  while decode(bytes[at..]) is some((key, size)) {
+    if key is :start_paste | :end_paste { is_pasting = key == :start_paste }
+    at += size
+  }
+
+  is_pasting
+}
+
 pub fn without_paste_marks(take bytes: List<u8>) -> List<u8> {
   claim if not has_paste_mark(bytes) { result == bytes }
 

@@ -1,5 +1,6 @@
 // Shares the user's screen between the child's output and the line being edited. The line is drawn
 // after the output, and is erased again before any more output is shown.
+import ./hold { Ending }
 import ./layout { Hint, Layout, Window }
 import ./line { Line }
 import ./output
@@ -40,8 +41,9 @@ pub fn Screen.prompt(self) -> Prompt? { @tail.prompt() else @open_prompt }
 
 pub fn Screen.prompt_id(self) -> PromptId { prompts.id(@prompt()?.plain else "") }
 
-pub fn Screen.is_at_answered_prompt(self) -> Bool {
-  @tail.prompt() is some(prompt) and @answered.has(prompts.id(prompt.plain))
+pub fn Screen.ending(self) -> Ending {
+  prompt = @tail.prompt() else return :no_prompt
+  if @answered.has(prompts.id(prompt.plain)) { :answered_prompt } else { :new_prompt }
 }
 
 // The prompt that has to be drawn again, because output has come after it.

@@ -4,6 +4,7 @@ import exec { TerminalModes }
 import ./editor { Editor }
 import ./handover
 import ./history { Entry, History }
+import ./hold { Hold, pause }
 import ./kernel_model
 import ./keys { Key }
 import ./layout { Window }
@@ -14,12 +15,6 @@ import ./vocabulary { Vocabulary }
 // Nothing announces a change of modes, so they're read this often while a line is unfinished.
 const poll_interval = 50ms
 
-// The child counts as waiting once it has printed nothing for this long.
-const pause = 50ms
-
-// How long the rest of a paste waits for the child's next prompt.
-const prompt_wait = 500ms
-
 pub type Session {
   screen: Screen,
   history: History = History.new(),
@@ -28,9 +23,9 @@ pub type Session {
   is_set_aside: Bool = false,  // the line was taken off the screen, and isn't back yet
   is_pasting: Bool = false,
   last_printed: Duration = 0s,
-  backlog: List<u8> = [],        // typed, and not yet acted on
-  held_until: Duration? = none,  // when the backlog stops waiting for a prompt
-  secret_line: List<u8> = [],    // typed while echo was off, and not yet ended
+  backlog: List<u8> = [],      // typed, and not yet acted on
+  hold: Hold? = none,          // the backlog is waiting for a prompt
+  secret_line: List<u8> = [],  // typed while echo was off, and not yet ended
   secrets: Secrets = Secrets.new(),
   has_typed_unseen: Bool = false,  // a key has been pressed since echo went off
   vocabulary: Vocabulary = Vocabulary.new(),
@@ -71,7 +66,7 @@ pub fn Session.take_for_screen(edit self) -> List<u8> { @screen.take_unwritten()
 
 // How long the wrapper may wait for something to happen before it starts a round anyway.
 pub fn Session.patience(self) -> Duration {
-  if not @editor.line.is_empty() or @held_until is not none { return poll_interval }
+  if not @editor.line.is_empty() or @hold is not none { return poll_interval }
   if @screen.is_watching_for_pause() { pause } else { forever }
 }
 
@@ -93,11 +88,13 @@ pub fn Session.finish(edit self, printed: [u8]) {
 
 pub fn Session.advance(edit self, round: Round) {
   // What's typed while echo is off isn't edited or recorded, and isn't left for a round that does.
+  // Only the rest of an earlier paste may go on waiting.
   claim if not round.modes.has(:echo) {
     identical(@editor, old @editor)
       and identical(@history, old @history)
       and @for_history_file == old @for_history_file
-      and @backlog.is_empty()
+      and (old @backlog).ends_with(@backlog)
+      and (@backlog.is_empty() or round.typed.is_empty() and old @hold is not none)
   }
 
   // Half of a secret never reaches a terminal that would show it.
@@ -125,9 +122,6 @@ pub fn Session.advance(edit self, round: Round) {
   if round.modes.has(:echo) {
     @secret_line.clear()
     @secrets.finish()
-  } else if not @backlog.is_empty() {
-    @secrets.add(@backlog)
-    @has_typed_unseen = true
   }
 
   match handover.demand(round.modes) {
@@ -137,12 +131,20 @@ pub fn Session.advance(edit self, round: Round) {
     }
     :secret => {
       @step_aside()
-      @pass_on_secret(round.modes)
+      if @hold is some(waiting) and round.typed.is_empty() {
+        if @is_over(waiting, round) { @pass_on_pasted_secret(waiting, round) }
+      } else {
+        @pass_on_typed_secret(round)
+      }
+
+      if @hold is none { @end_paste() }
     }
     :keys => {
       @step_aside()
+      @end_paste()
       @for_child.append(replace(edit @secret_line, []))
       typed = replace(edit @backlog, [])
+      if not round.modes.has(:echo) { @note_unseen(typed) }
       @for_child.append(if had_own_marks { keys.without_paste_marks(typed) } else { typed })
     }
   }
@@ -150,6 +152,7 @@ pub fn Session.advance(edit self, round: Round) {
 
 fn Session.print(edit self, printed: [u8]) {
   @screen.print(printed)
+  if edit @hold is some(waiting) { waiting.has_output = true }
 
   // A child that has turned echo off may be echoing the keys itself, in any form.
   if @has_typed_unseen { @vocabulary.skip(printed) } else { @vocabulary.read(printed) }
@@ -157,18 +160,53 @@ fn Session.print(edit self, printed: [u8]) {
 
 // An unfinished line wasn't meant for whatever the child wants now, so it's kept for later.
 fn Session.step_aside(edit self) {
-  @screen.mark_pastes(false)
   @screen.step_aside()
-  @is_pasting = false
   @is_set_aside = not @editor.line.is_empty()
   @is_editing = @is_set_aside
-  @held_until = none
+}
+
+fn Session.end_paste(edit self) {
+  @screen.mark_pastes(false)
+  @is_pasting = false
+  @hold = none
+}
+
+fn Session.note_unseen(edit self, typed: [u8]) {
+  if typed.is_empty() { return }
+  @secrets.add(typed)
+  @has_typed_unseen = true
+}
+
+// Keys that come while echo is off mustn't wait for the editor, so neither can those ahead of them.
+fn Session.pass_on_typed_secret(edit self, round: Round) {
+  @note_unseen(@backlog)
+  if @hold is not none { @drop_backlog_at_signal(round) }
+  @hold = none
+  @pass_on_secret(replace(edit @backlog, []), round.modes)
+}
+
+// One line of a paste answers a password's prompt, and the rest waits for the prompt after that. If
+// none comes and echo stays off, the secret has several lines.
+fn Session.pass_on_pasted_secret(edit self, waiting: Hold, round: Round) {
+  var size = @backlog.size
+  if @backlog.find_where(byte => handover.ends_line(round.modes, byte)) is some(end)
+      and not keys.without_paste_marks(@backlog[end + 1..]).is_empty()
+      and not (waiting.follows_secret and waiting.has_run_out(round.now)) {
+    size = end + 1
+  }
+
+  secret = copy @backlog[..size]
+  @backlog.remove_range(0, size)
+  @hold = if @backlog.is_empty() { none } else { Hold { since: round.now, follows_secret: true } }
+  @is_pasting = keys.is_pasting_after(secret, @is_pasting)
+  @note_unseen(secret)
+  @pass_on_secret(secret, round.modes)
 }
 
 // The child can't read a line until it ends, so it waits here and not in the kernel. If the child
 // gives up on it, half of a secret would otherwise go in front of the next line that's edited.
-fn Session.pass_on_secret(edit self, modes: TerminalModes) {
-  for byte in replace(edit @backlog, []) {
+fn Session.pass_on_secret(edit self, typed: [u8], modes: TerminalModes) {
+  for byte in typed {
     if handover.is_flow_control(modes, byte) {
       @for_child.push(byte)
       continue
@@ -186,15 +224,16 @@ fn Session.pass_on_secret(edit self, modes: TerminalModes) {
 // Keys that arrive along with an Enter were typed before the child could answer it. They wait for
 // its next prompt, so that a pasted line gets the right history, and a pasted password gets none.
 fn Session.edit_lines(edit self, round: Round) {
-  if @held_until is some(deadline) { @release_backlog(deadline, round) }
+  if @hold is not none { @drop_backlog_at_signal(round) }
+  if @hold is some(waiting) and @is_over(waiting, round) { @hold = none }
   var at = 0
-  while @held_until is none and keys.decode(@backlog[at..]) is some((key, size)) {
+  while @hold is none and keys.decode(@backlog[at..]) is some((key, size)) {
     expects_prompt = key == :enter and @screen.prompt() is not none
     is_control = key is not :text(_) and size == 1
     if not (is_control and @pass_on_control(@backlog[at], round.modes)) { @press(key, round.modes) }
     at += size
     if expects_prompt and not @is_editing and at < @backlog.size {
-      @held_until = round.now + prompt_wait
+      @hold = Hold { since: round.now }
     }
   }
 
@@ -203,14 +242,17 @@ fn Session.edit_lines(edit self, round: Round) {
   @is_set_aside = false
 }
 
-fn Session.release_backlog(edit self, deadline: Duration, round: Round) {
-  // As on a bare terminal, Ctrl-C drops whatever was typed ahead.
-  if round.typed.find_where(byte => handover.is_signal(round.modes, byte)) is some(at) {
-    @backlog = copy round.typed[at..]
-    @held_until = none
-  }
+// As on a bare terminal, Ctrl-C drops whatever was typed ahead.
+fn Session.drop_backlog_at_signal(edit self, round: Round) {
+  at = round.typed.find_where(byte => handover.is_signal(round.modes, byte)) else return
+  @backlog = copy round.typed[at..]
+  @hold = none
+}
 
-  if round.now >= deadline or @screen.is_at_answered_prompt() { @held_until = none }
+fn Session.is_over(self, waiting: Hold, round: Round) -> Bool {
+  echoes = round.modes.has(:echo)
+  child = hold.Child { ending: @screen.ending(), echoes, last_printed: @last_printed }
+  waiting.is_over(child, round.now)
 }
 
 // Passes on a byte that the child's terminal gives a meaning to, and returns whether it is one.

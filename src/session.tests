@@ -34,8 +34,8 @@ fn Rig.print(edit self, text: Str) { @round(text.replace("\n", "\r\n"), []) }
 
 fn Rig.press(edit self, typed: Str) { @round([], typed) }
 
-fn Rig.wait(edit self) {
-  @now += 1s
+fn Rig.wait(edit self, time: Duration = 1s) {
+  @now += time
   @round([], [])
 }
 
@@ -293,7 +293,7 @@ test "pasted lines wait for their prompts, so a pasted password stays out of his
   expect rig.received == "one\nlogin\n"
   rig.print("Password: ")
   rig.modes.set([:echo], false)
-  rig.print("")
+  rig.wait(pause)
   expect rig.received == "one\nlogin\nhunter2\r"
   expect rig.session.take_for_history_file().map(entry => entry.line) == ["one", "login"]
 }
@@ -315,6 +315,127 @@ test "Ctrl-C drops pasted lines that are waiting" {
 
 // Pastes as the user's terminal would, with marks if they have been asked for.
 fn Rig.paste(edit self, text: Str) { @round([], @pane.encode_event(:paste(text), 0, 0)) }
+
+// Has the child turn echo on or off, print this and wait.
+fn Rig.ask(edit self, prompt: Str, echoes: Bool) {
+  @modes.set([:echo], echoes)
+  @print(prompt)
+  @wait(pause)
+}
+
+fn Rig.recorded(self) -> List<Text> { @session.for_history_file.map(entry => entry.line) }
+
+// A paste whose first line has led to a password, and whose second line has answered that.
+fn logged_in_by_paste(rest: Str) -> Rig {
+  var rig = Rig()
+  rig.paste("login\nhunter2\n{rest}")
+  rig.ask("Password: ", echoes: false)
+  expect replace(edit rig.received, "") == "login\nhunter2\r"
+  rig
+}
+
+test "the rest of a paste waits for the prompt after a password" {
+  var rig = logged_in_by_paste("list\tusers\n")
+  rig.modes.set([:echo], each(true, false))
+  rig.wait(3s)
+  expect rig.received == ""
+  rig.ask("\n> ", echoes: true)
+  expect (rig.received, rig.recorded()) == ("list\tusers\n", ["login", "list\tusers"])
+  expect rig.picture() == "> login\nPassword:\n> list  users\n|"
+}
+
+test "after a password, a prompt that's new has half a second to turn echo off" {
+  var rig = logged_in_by_paste("next\n")
+  rig.wait(3s)
+  rig.ask("\nNew: ", echoes: true)
+  expect rig.received == ""
+  echoes = each(true, false)
+  rig.modes.set([:echo], echoes)
+  rig.wait(500ms)
+  expect (rig.received, rig.recorded())
+    == if echoes { ("next\n", ["login", "next"]) } else { ("next\r", ["login"]) }
+}
+
+test "the rest of a paste goes on if no prompt comes after a password" {
+  var rig = logged_in_by_paste("a\nb\n")
+  echoes = each(true, false)
+  rig.modes.set([:echo], echoes)
+  rig.print("\n")
+  rig.wait(5s)
+  expect rig.received == if echoes { "a\nb\n" } else { "a\rb\r" }
+}
+
+test "Ctrl-C drops the rest of a paste while a password is checked" {
+  var rig = logged_in_by_paste("drop all\n")
+  rig.press("\u{3}")
+  rig.ask("\n> ", echoes: true)
+  expect rig.received == "\u{3}"
+}
+
+test "keys that are typed with echo off don't wait behind a paste for the editor" {
+  var rig = logged_in_by_paste("one\n")
+  rig.press("hunter3\r")
+  rig.ask("\n> ", echoes: true)
+  expect (rig.received, rig.recorded()) == ("one\rhunter3\r", ["login"])
+}
+
+test "the rest of a paste goes at once, without its mark, to a child that wants single keys" {
+  var rig = logged_in_by_paste("one\n")
+  rig.modes.set([:icanon], false)
+  rig.print("")
+  expect rig.received == "one\r"
+}
+
+test "keys are commands again after a paste that ended inside a password" {
+  var rig = Rig()
+  rig.paste("login\nhunter2")
+  rig.press("\rab{left}c\r")
+  rig.ask("Password: ", echoes: false)
+  rig.ask("\n> ", echoes: true)
+  expect rig.received == "login\nhunter2\racb\n"
+}
+
+type Delay = Int where 0 <= it <= 8  // in twentieths of a second
+data Question { is_secret: Bool, is_familiar: Bool, prompts_first: Bool, delay: Delay }
+type Questions = List<Question> where it.size <= 10
+
+test "each pasted line answers its own prompt, and only those with echo on are recorded" (
+  questions: Questions,
+  has_marks: Bool,
+) {
+  var rig = Rig(), recorded: List<Text> = ["start"]
+  lines = List.filled_by(questions.size, index => "line {index}")
+  text = "start\r{lines.map(line => "{line}\r").join("")}"
+  if has_marks { rig.paste(text) } else { rig.press(text) }
+  expect replace(edit rig.received, "") == "start\n"
+  for index, question in questions {
+    for _ in 0..question.delay { rig.wait(50ms) }
+    if not rig.modes.has(:echo) { rig.print("\n") }
+    rig.modes.set([:echo], not question.is_secret or question.prompts_first)
+    rig.print("")
+
+    // The child may throw away whatever has come before it has finished asking.
+    expect rig.received == ""
+    if question.is_secret {
+      rig.print("[sudo] ")
+      rig.modes.set([:echo], false)
+      rig.print("password: ")
+      expect rig.received == ""
+    } else {
+      rig.print(if question.is_familiar { "> " } else { "step{index}: " })
+      recorded.push(lines[index])
+    }
+
+    for _ in 0..10 {
+      if rig.received == "" { rig.wait(50ms) }
+    }
+
+    expect replace(edit rig.received, "")
+      == lines[index] + if question.is_secret { "\r" } else { "\n" }
+  }
+
+  expect rig.recorded() == recorded
+}
 
 test "a pasted tab isn't a request to complete" {
   var rig = Rig("alpha\n> ")

@@ -180,4 +180,26 @@ def test_a_pasted_password():
     assert b"hun" not in terminal.output + open(path, "rb").read()
 
 
+def test_a_paste_goes_on_after_a_password():
+    """getpass throws away unread input, both as it turns echo off and as it turns it on again."""
+    for start, end in [("", ""), ("\x1b[200~", "\x1b[201~")]:
+        terminal = Terminal(*python("""
+import getpass, time
+input("db> ")
+old = getpass.getpass()
+time.sleep(0.7)
+print(len(old), "and", len(getpass.getpass("New: ")), "letters")
+""" + CONSOLE))
+        terminal.expect("db> ")
+        terminal.type(f"{start}login\rhunter2\rhunter33\rlist users\r{end}")
+        terminal.expect("7 and 8 letters")
+        terminal.expect("list users")
+        terminal.expect(got("list users"))
+        leave(terminal)
+        [path] = glob.glob(terminal.state + "/bareline/*")
+        saved = open(path).read().splitlines()
+        assert [entry.split(" ", 1)[1] for entry in saved] == ["login", "list users"]
+        assert b"hun" not in terminal.output
+
+
 run_tests(globals())
