@@ -7,6 +7,7 @@ import ./words
 const min_contained_bytes = 3
 
 pub type Secrets {
+  pub readonly typed: List<u8> = [],  // every byte, as it came
   pub readonly known: Set<Text> = Set(),
   line: Text = "",
   is_erasing: Bool = false,
@@ -16,9 +17,10 @@ pub type Secrets {
 pub fn Secrets.new() -> Secrets { Secrets {} }
 
 pub fn Secrets.withhold(self, word: Str) -> Bool {
-  claim if @known.has(word) { result }
+  claim if @known.has(word) or @typed.contains(word) { result }
 
   @known.has(word)
+    or @typed.contains(word)
     or @known.any(
       secret => secret.contains(word)
         or secret.size >= min_contained_bytes and word.contains(secret)
@@ -27,8 +29,10 @@ pub fn Secrets.withhold(self, word: Str) -> Bool {
 
 // A correction may or may not be applied by the child, so the text counts both before and after it.
 pub fn Secrets.add(edit self, typed: [u8]) {
+  claim @typed == old @typed + typed
   claim every secret in old @known { @known.has(secret) }
 
+  @typed.extend(typed)
   @unfinished_key.extend(typed)
   var at = 0
   while keys.decode(@unfinished_key[at..]) is some((key, size)) {
@@ -53,6 +57,7 @@ pub fn Secrets.add(edit self, typed: [u8]) {
 
 // Call this when echo is back on, to count what was typed without an Enter.
 pub fn Secrets.finish(edit self) {
+  claim @typed == old @typed
   claim every secret in old @known { @known.has(secret) }
 
   @note_line()

@@ -13,3 +13,4 @@ test "a secret is withheld however it was typed" {
 expect after_typing("hunter2{"\u{7f}".repeat(7)}x\r").withhold("hunter2")
 expect not after_typing("hunter2\r").withhold("hungry")
 expect not after_typing("q").withhold("quit")
+expect after_typing("\u{1b}[123456\r").withhold("123456")

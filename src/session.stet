@@ -97,6 +97,15 @@ pub fn Session.advance(edit self, round: Round) {
       and (@backlog.is_empty() or round.typed.is_empty() and old @hold is not none)
   }
 
+  // It's all remembered, in order and for good, and no completion is a part of what's remembered.
+  claim @secrets.typed.starts_with(old @secrets.typed)
+  claim if not round.modes.has(:echo) {
+    @secrets.typed
+      == old @secrets.typed + (old @backlog)[..(old @backlog).size - @backlog.size] + round.typed
+  }
+
+  claim before Vocabulary.offers(_, _, secrets) { secrets.typed == old @secrets.typed }
+
   // Half of a secret never reaches a terminal that would show it.
   claim if round.modes.has(:echo) { @secret_line.is_empty() }
 

@@ -285,6 +285,20 @@ test "a secret that the child prints back isn't offered" {
   expect rig.picture().ends_with("> hungry|\nhungry  hunk")
 }
 
+test "a secret isn't offered if echo came on between its keys, as in a loop of bash's read -sn1" {
+  var rig = Rig("hungry\nPassword: ")
+  for byte in "hunter2\r".bytes {
+    rig.modes.set([:echo, :icanon], false)
+    rig.round([], [byte])
+    rig.modes = TerminalModes {}
+    rig.print("*")
+  }
+
+  rig.print("\nhunter2 is wrong\n> ")
+  rig.press("hu\t")
+  expect rig.picture().ends_with("> hungry|\nhungry")
+}
+
 test "pasted lines wait for their prompts, so a pasted password stays out of history" {
   var rig = Rig()
   rig.press("one\rlogin\rhunter2\r")

@@ -92,7 +92,9 @@ fn Vocabulary.use_count(self, word: Str) -> Int { @uses.get(word) else 0 }
 // Returns the words that could finish the stem, best first.
 pub fn Vocabulary.offers(self, stem: Str, secrets: Secrets) -> List<Text> {
   claim every word in result { @printed.has(word) and word.starts_with(stem) }
-  claim every word in result { not secrets.known.has(word) }
+  claim every word in result {
+    not secrets.known.has(word) and not secrets.typed.contains(word)
+  }
 
   var candidates = List<(Int, Int, Text)>()
   for word, sightings in @printed {
