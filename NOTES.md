@@ -61,7 +61,9 @@ Completion
   count as printed. Tab offers the best 100.
 - Beyond 200,000 words, those that were printed longest ago are forgotten, unless they've been used.
 - A word is withheld for the rest of the run if it's part of one typed with echo off, or contains
-  such a word of 3 bytes or more. Nothing is learned from the first such key until echo is back on.
+  such a word of 3 bytes or more. That word counts before and after each correction, as the terminal
+  or a child that edits as bareline does would make it.
+- No word is learned from the first key that's typed with echo off until echo is back on.
 
 The process
 - HUP, INT, QUIT, TERM, USR1 and USR2 are passed to the child. If the user's terminal goes, or a

@@ -1,6 +1,7 @@
 // Remembers the words that were typed while echo was off. They never reach the editor, but the
 // child may print one back, and it mustn't become a completion that way. They're only in memory.
-import ./keys
+import exec { TerminalModes }
+import ./corrections
 import ./words
 
 // Hiding every word that contains something shorter would let a pager's "q" hide half of them.
@@ -9,10 +10,11 @@ const min_contained_bytes = 3
 pub type Secrets {
   pub readonly typed: List<u8> = [],  // every byte, as it came
   pub readonly known: Set<Text> = Set(),
-  line: Text = "",
-  is_erasing: Bool = false,
-  unfinished_key: List<u8> = [],
+  modes: TerminalModes = TerminalModes {},
+  paused_at: Size = 0,
+  finished_at: Size = 0,
 }
+  claim @finished_at <= @paused_at <= @typed.size
 
 pub fn Secrets.new() -> Secrets { Secrets {} }
 
@@ -27,44 +29,38 @@ pub fn Secrets.withhold(self, word: Str) -> Bool {
     )
 }
 
-// A correction may or may not be applied by the child, so the text counts both before and after it.
-pub fn Secrets.add(edit self, typed: [u8]) {
+pub fn Secrets.add(edit self, typed: [u8], modes: TerminalModes) {
   claim @typed == old @typed + typed
   claim every secret in old @known { @known.has(secret) }
 
+  if modes != @modes { @pause() }
+  @modes = modes
   @typed.extend(typed)
-  @unfinished_key.extend(typed)
-  var at = 0
-  while keys.decode(@unfinished_key[at..]) is some((key, size)) {
-    match key {
-      :text(text) => @line.add(text)
-      :erase(:left) => {
-        if not @is_erasing { @note_line() }
-        _ = @line.pop()
-      }
-      else => {
-        @note_line()
-        @line.clear()
-      }
-    }
-
-    @is_erasing = key == :erase(:left)
-    at += size
-  }
-
-  @unfinished_key.remove_range(0, at)
 }
 
-// Call this when echo is back on, to count what was typed without an Enter.
+// Call this when echo is back on. The secret may have ended without an Enter, or it may go on,
+// since some children turn echo off anew for each key.
+pub fn Secrets.pause(edit self) {
+  claim @typed == old @typed
+  claim every secret in old @known { @known.has(secret) }
+
+  @note_words_from(@paused_at)
+  @paused_at = @typed.size
+}
+
+// Call this before acting on a key that was typed with echo on, which ends any secret.
 pub fn Secrets.finish(edit self) {
   claim @typed == old @typed
   claim every secret in old @known { @known.has(secret) }
 
-  @note_line()
-  @line.clear()
-  @unfinished_key.clear()
+  @pause()
+  @note_words_from(@finished_at)
+  @finished_at = @typed.size
 }
 
-fn Secrets.note_line(edit self) {
-  for word in words.split(@line) { @known.add(word) }
+fn Secrets.note_words_from(edit self, start: Size) {
+  if start == @typed.size { return }
+  for version in corrections.versions(@typed[start..], @modes) {
+    for word in words.split(version) { @known.add(word) }
+  }
 }

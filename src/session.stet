@@ -130,7 +130,7 @@ pub fn Session.advance(edit self, round: Round) {
   @backlog.extend(round.typed)
   if round.modes.has(:echo) {
     @secret_line.clear()
-    @secrets.finish()
+    if @backlog.is_empty() { @secrets.pause() } else { @secrets.finish() }
   }
 
   match handover.demand(round.modes) {
@@ -153,7 +153,7 @@ pub fn Session.advance(edit self, round: Round) {
       @end_paste()
       @for_child.append(replace(edit @secret_line, []))
       typed = replace(edit @backlog, [])
-      if not round.modes.has(:echo) { @note_unseen(typed) }
+      if not round.modes.has(:echo) { @note_unseen(typed, round.modes) }
       @for_child.append(if had_own_marks { keys.without_paste_marks(typed) } else { typed })
     }
   }
@@ -180,15 +180,15 @@ fn Session.end_paste(edit self) {
   @hold = none
 }
 
-fn Session.note_unseen(edit self, typed: [u8]) {
+fn Session.note_unseen(edit self, typed: [u8], modes: TerminalModes) {
   if typed.is_empty() { return }
-  @secrets.add(typed)
+  @secrets.add(typed, modes)
   @has_typed_unseen = true
 }
 
 // Keys that come while echo is off mustn't wait for the editor, so neither can those ahead of them.
 fn Session.pass_on_typed_secret(edit self, round: Round) {
-  @note_unseen(@backlog)
+  @note_unseen(@backlog, round.modes)
   if @hold is not none { @drop_backlog_at_signal(round) }
   @hold = none
   @pass_on_secret(replace(edit @backlog, []), round.modes)
@@ -208,7 +208,7 @@ fn Session.pass_on_pasted_secret(edit self, waiting: Hold, round: Round) {
   @backlog.remove_range(0, size)
   @hold = if @backlog.is_empty() { none } else { Hold { since: round.now, follows_secret: true } }
   @is_pasting = keys.is_pasting_after(secret, @is_pasting)
-  @note_unseen(secret)
+  @note_unseen(secret, round.modes)
   @pass_on_secret(secret, round.modes)
 }
 

@@ -1,3 +1,5 @@
+import exec
+
 fn Vocabulary.all(self, stem: Str = "") -> List<Text> { @offers(stem, Secrets.new()) }
 
 test "words are ranked by use, then by how often they were printed, then by name" {
@@ -54,7 +56,10 @@ test "offers match a plain model" (steps: List<Step>) {
     match step {
       :print(word) => vocabulary.read("{word.name} ")
       :use(word) => vocabulary.note_use(word.name)
-      :hide(word) => secrets.add("{word.name}\r")
+      :hide(word) => {
+        secrets.add("{word.name}\r", exec.TerminalModes {})
+        secrets.finish()
+      }
     }
   }
 

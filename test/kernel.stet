@@ -4,6 +4,7 @@ import codec
 import exec { ControlCharacter, TerminalModes }
 import net
 import random
+import /src/corrections
 import /src/handover
 import /src/kernel_model
 
@@ -12,6 +13,25 @@ const draws = 5000
 // There are few of these, so that a line's bytes and the control characters often overlap.
 const odd_bytes: [u8] = [
   'a', 'A', '#', ' ', '\t', '\n', '\r', 0, 3, 4, 0x13, 0x16, 0x7f, 0xc3, 0xff,
+]
+
+const secret_keys: List<Text> = [
+  "ab",
+  "_7",
+  " ",
+  "-",
+  "#",
+  "é",
+  "語",
+  "א",
+  "\u{1b}[D",
+  "\u{7f}",
+  "\u{8}",
+  "\u{11}",
+  "\u{12}",
+  "\u{15}",
+  "\u{16}",
+  "\u{17}",
 ]
 
 // Flags go by number, so that those with no name are tried too.
@@ -138,6 +158,23 @@ fn send_drawn_line(edit rng: random.Rng) -> Bool {
   send(draw_modes(edit rng), line)
 }
 
+// What a child reads with echo off has to be a version of the secret that completion withholds.
+fn correct_drawn_secret(edit rng: random.Rng) -> Bool {
+  var modes = TerminalModes {}, typed = List<u8>()
+  modes.set([:echo], false)
+  for flag in [exec.TerminalFlag.iutf8, :iexten, :ixon] { modes.set([flag], rng.chance(0.7)) }
+  if rng.chance(0.3) { modes.set_character(:erase, '#') }
+  for _ in 0..rng.below(16) { typed.extend(secret_keys[rng.below(secret_keys.size)]) }
+  typed.extend("z\r")
+  observed = type_at_real_terminal(modes, typed)
+  line = observed.read.utf8_lossy().trim_suffix("\n")
+  if not corrections.by_terminal(typed, modes).has(line) {
+    report_mismatch(modes, typed, Observed {}, observed)
+  }
+
+  true
+}
+
 // A check that skips its cases would pass too, so each has to have tried enough of them.
 fn report(what: Str, outcomes: [Bool], at_least: Int) {
   tried = outcomes.count(was_tried => was_tried)
@@ -163,4 +200,5 @@ fn main() {
   var rng = random.new(1)
   report("drawn keys", List.filled_by(draws, _ => compare_drawn_keys(edit rng)), draws / 10)
   report("drawn lines", List.filled_by(draws, _ => send_drawn_line(edit rng)), draws / 2)
+  report("drawn secrets", List.filled_by(draws, _ => correct_drawn_secret(edit rng)), draws)
 }
