@@ -38,6 +38,8 @@ pub fn Editor.hint(self) -> Hint? {
   }
 }
 
+pub fn Editor.drop_offers(edit self) { @completion = none }
+
 // `history` has the lines that were entered at this prompt, oldest first, and `offers` gives the
 // words that could finish a stem, best first.
 pub fn Editor.press(edit self, key: Key, history: [Text], offers: fn(Str) -> List<Text>) {

@@ -119,7 +119,11 @@ pub fn Session.advance(edit self, round: Round) {
   }
 
   had_own_marks = @screen.has_own_marks()
-  if round.modes.has(:echo) { @has_typed_unseen = false }
+  if round.modes.has(:echo) and @has_typed_unseen {
+    @has_typed_unseen = false
+    @editor.drop_offers()  // They were chosen before the secret was known.
+  }
+
   if not round.printed.is_empty() {
     @print(round.printed)
     @last_printed = round.now

@@ -1,5 +1,8 @@
+import io
+import system { FakeDisk, FakeEnv }
 import unicode
 import extra/tui
+import ./history_file
 import ./prompts
 import ./terminals
 
@@ -297,6 +300,17 @@ test "a secret isn't offered if echo came on between its keys, as in a loop of b
   rig.print("\nhunter2 is wrong\n> ")
   rig.press("hu\t")
   expect rig.picture().ends_with("> hungry|\nhungry")
+}
+
+test "a secret isn't offered by a completion that was open before it was typed" {
+  var rig = Rig("hungry hunter2\n> ")
+  rig.press("hu\t")
+  rig.ask("\nPassword: ", echoes: false)
+  rig.press("hunter2\r")
+  rig.ask("\n> ", echoes: true)
+  expect rig.picture().ends_with("> hungry|")
+  rig.press("\t")
+  expect rig.line() == "hungry"
 }
 
 test "pasted lines wait for their prompts, so a pasted password stays out of history" {
@@ -631,4 +645,118 @@ test "a window of one column can't crash a session" {
   session.advance(Round { now: 0s, printed: copy "語\t\u{8}x".bytes, modes })
   session.advance(Round { now: 0s, typed: ['\r'], modes })
   expect session.take_for_child() == "語\n".bytes
+}
+
+// Nothing but a secret has these letters, so any of them in a completion is a leak.
+table Glyph | text: Str | is_letter: Bool {
+  letter    | "q"       | true
+  other     | "z"       | true
+  digit     | "7"       | true
+  accented  | "é"       | true
+  wide      | "語"      | true
+  hyphen    | "-"       | false
+  full_stop | "."       | false
+  bang      | "!"       | false
+  space     | " "       | false
+}
+
+// Who reads a secret, and so who applies its corrections.
+type Reader = terminal | own_editor | key_by_key
+
+type Detour = direct | typo | extra_word | arrow | start_again | pasted | paused
+
+data Attempt {
+  parts: List<(Glyph, Detour)>,
+  reader: Reader,
+  read_size: Extent,
+  has_enter: Bool,
+  has_unfinished_line: Bool,
+  is_repeated_unseen: Bool,  // the child prints it back before it turns echo on, as well as after
+} where parts.size <= 10
+
+// The keys that leave the reader with the attempt's glyphs, whatever detours they take.
+fn Attempt.keys(self) -> Text {
+  var typed = "", secret = ""
+  for (glyph, detour) in @parts {
+    secret.add(glyph.text)
+    typed.add(match detour {
+      :direct => glyph.text
+      :typo => "語\u{7f}{glyph.text}"
+      :extra_word => " zz\u{17}\u{7f}{glyph.text}"
+      :arrow if @reader == :terminal => "{left}\u{7f}\u{7f}\u{7f}{glyph.text}"
+      :arrow => "7{left}{glyph.text}\u{1b}[3~"
+      :start_again => "q\u{15}{secret}"
+      :pasted => "\u{1b}[200~{glyph.text}\u{1b}[201~"
+      :paused => "\u{13}\u{11}{glyph.text}"
+    })
+  }
+
+  if @has_enter { typed + "\r" } else { typed }
+}
+
+fn Rig.type_secret(edit self, attempt: Attempt) {
+  for piece in attempt.keys().bytes.chunks(attempt.read_size) {
+    @modes.set([:echo], false)
+    @modes.set([:icanon], attempt.reader == :terminal)
+    @round([], piece)
+    if attempt.reader == :key_by_key {
+      @modes = TerminalModes {}
+      @print("*")
+    }
+  }
+}
+
+// Prints the secret alone, and inside a longer word if it's long enough to be withheld there too.
+fn Rig.print_back(edit self, attempt: Attempt) {
+  secret = attempt.parts.map(((glyph, _)) => glyph.text).join("")
+  is_long_word = secret.size >= 3 and attempt.parts.all(((glyph, _)) => glyph.is_letter)
+  printed = "\r\n[{secret}] {if is_long_word { "key-{secret}" } else { "" }}\r\n"
+  for piece in printed.bytes.chunks(attempt.read_size) { @round(piece, []) }
+}
+
+type Attempts = List<Attempt> where it.size <= 4
+
+test "a secret that's printed back is in no history, file or completion" (attempts: Attempts)
+    with Fs, Disk, FileInfo, FileControl = FakeDisk.new(),
+      Env = FakeEnv { vars: Map.of_pairs([("HOME", "/home")]) } {
+  var rig = Rig(), entered = List<Text>()
+  var file = history_file.open("console").0
+  for index, attempt in attempts {
+    entered.push("login{"s".repeat(index)}")
+    rig.enter(entered[index], "Password: ")
+    if attempt.has_unfinished_line { rig.press("draft") }
+    rig.type_secret(attempt)
+    if attempt.is_repeated_unseen { rig.print_back(attempt) }
+    rig.modes = TerminalModes {}
+    rig.print_back(attempt)
+    rig.print("denied\n> ")
+
+    rig.press("\u{15}\u{1b}[Z")
+    offers = rig.session.editor.hint()?.items else panic("nothing was offered")
+    expect offers.has("denied")
+    expect offers.all(
+      offer => Glyph.all.all(glyph => not (glyph.is_letter and offer.contains(glyph.text)))
+    )
+
+    // Undo only goes back through what was typed with echo on.
+    for _ in 0..3 {
+      rig.press("\u{1f}")
+      expect rig.line() is "" | "draft"
+    }
+
+    rig.press("\u{3}")
+    rig.print("\n> ")
+    file.save(rig.session.take_for_history_file())
+  }
+
+  expect rig.session.history.at(prompts.id("> ")) == entered
+  expect rig.session.history.at(prompts.id("Password: ")).is_empty()
+  id = Text(prompts.id("> "))
+  saved = io.read_text(
+    "/home/.local/state/bareline/console.history"
+  ) catch io.Error { reason: :missing, .. } {
+    ""
+  }
+
+  expect saved == entered.map(line => "{id} {line}\n").join("")
 }
