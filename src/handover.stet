@@ -74,8 +74,9 @@ fn is_free(modes: TerminalModes, byte: u8) -> Bool {
   not is_taken_first(modes, byte) and not is_one_of(modes, byte, [:lnext, :rprnt])
 }
 
-// The byte, usually Ctrl-D, that passes an unfinished line to the reader without adding to it.
-fn push_byte(modes: TerminalModes) -> u8? {
+// The byte, usually Ctrl-D, that passes an unfinished line to the reader without adding to it. With
+// no such line, it ends the input.
+pub fn push_byte(modes: TerminalModes) -> u8? {
   byte = modes.character(:eof)
   if byte != 0 and byte != '\n' and is_free(modes, byte) { byte } else { none }
 }

@@ -85,6 +85,17 @@ pub spec fn reads_exactly(modes: TerminalModes, typed: [u8], wanted: [u8]) -> Bo
   after(modes, typed) == Outcome { stored: wanted }
 }
 
+// Whether this byte, typed between lines, is a signal, flow control or the end of the input, and
+// leaves nothing behind that could become part of the next line.
+pub spec fn is_command(modes: TerminalModes, byte: u8) -> Bool {
+  (terminal, is_stored) = receive(modes, Terminal {}, byte)
+  is_signal = modes.has(:isig) and (means(modes, byte, :intr) or means(modes, byte, :quit))
+  is_flow_control = modes.has(:ixon) and (means(modes, byte, :start) or means(modes, byte, :stop))
+  (is_signal or is_flow_control or means(modes, byte, :eof))
+    and not is_stored
+    and not terminal.is_quoting
+}
+
 // Works out `after` for a test, which can't call a spec function.
 pub fn predict(modes: TerminalModes, typed: [u8]) -> (List<u8>, Terminal) {
   claim after(modes, typed) == Outcome { stored: result.0, terminal: result.1 }

@@ -29,8 +29,11 @@ pub type Key =
 // is no timeout, so a slow link can't turn an arrow key into garbage. Esc is only a prefix.
 pub fn decode(bytes: [u8]) -> (Key, Size)? {
   claim if result is some((_, size)) { 1 <= size <= bytes.size }
+  claim if result is some((:enter, size)) { size == 1 and bytes[0] is '\r' | '\n' }
+  claim if bytes.first() == '\r' { result == (:enter, 1) }
 
   first = try bytes.first()
+  if first is '\r' | '\n' { return (:enter, 1) }
   if first == escape or is_control(Char(first)) and first < 0x80 {
     size = if first == escape { try sequence_size(bytes) } else { 1 }
     return (binding(bytes[..size].utf8_lossy()), size)
@@ -96,7 +99,6 @@ fn binding(sequence: Str) -> Key {
   if sequence == paste_start { return :start_paste }
   if sequence == paste_end { return :end_paste }
   match sequence {
-    "\r" | "\n" => :enter
     "\u{2}" | "\u{1b}[D" | "\u{1b}OD" => :move(:left)   // Ctrl-B
     "\u{6}" | "\u{1b}[C" | "\u{1b}OC" => :move(:right)  // Ctrl-F
     "\u{1b}b" | "\u{1b}[1;5D" | "\u{1b}[1;3D" => :move(:word_left)

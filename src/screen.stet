@@ -129,8 +129,15 @@ pub fn Screen.has_own_marks(self) -> Bool { @marks_pastes and not @child_wants_m
 
 pub fn Screen.ring_bell(edit self) { @unwritten.push(0x07) }
 
+// Whether this is the line that was drawn last, and it hasn't been erased since.
+pub spec fn Screen.shows(self, line: Line) -> Bool {
+  @drawing is some(drawing) and drawing.line == line
+}
+
 // Shows the line, in place of the one that was shown before.
 pub fn Screen.draw(edit self, line: Line, hint: Hint? = none) {
+  claim @shows(line)
+
   if @drawing is some(drawing) and drawing.line == line and drawing.hint == hint { return }
   @erase()
 

@@ -8,12 +8,36 @@ import ./hold { Hold, pause }
 import ./kernel_model
 import ./keys { Key }
 import ./layout { Window }
+import ./line { Line }
 import ./screen { Screen }
 import ./secrets { Secrets }
 import ./vocabulary { Vocabulary }
 
 // Nothing announces a change of modes, so they're read this often while a line is unfinished.
 const poll_interval = 50ms
+
+// Bytes that were queued at a line prompt, and the editor's line if they were queued by Enter.
+spec data Handed { bytes: List<u8>, line: List<u8>? = none }
+
+// Each piece is a line that the child reads exactly, or a key such as Ctrl-C that the user typed.
+spec fn is_faithful(handed: Handed, modes: TerminalModes, typed: [u8]) -> Bool {
+  match handed.line {
+    some(line) => kernel_model.reads_exactly(modes, handed.bytes, line + ['\n'])
+    none => handed.bytes is [byte] and typed.has(byte) and kernel_model.is_command(modes, byte)
+  }
+}
+
+spec fn sends_only(handed: [Handed], line: Line) -> Bool {
+  every piece in handed {
+    piece.line is none or piece.line == line.before.bytes + line.after.bytes
+  }
+}
+
+spec fn bytes_of(handed: [Handed]) -> [u8] { handed.flat_map(piece => piece.bytes) }
+
+spec fn line_count(handed: [Handed]) -> Int { handed.count(piece => piece.line is not none) }
+
+spec fn enter_count(typed: [u8]) -> Int { typed.count(byte => byte is '\r' | '\n') }
 
 pub type Session {
   screen: Screen,
@@ -32,7 +56,9 @@ pub type Session {
   pub readonly for_child: List<u8> = [],
   suspend_key: u8? = none,
   for_history_file: List<Entry> = [],
+  handed: ProofOnly<List<Handed>> = proof_only([]),  // in the last round at a line prompt
 }
+  claim @is_editing or @editor.line.is_empty()
 
 // What has happened since the last round. The modes are read last, so they're the newest.
 pub data Round {
@@ -87,6 +113,25 @@ pub fn Session.finish(edit self, printed: [u8]) {
 }
 
 pub fn Session.advance(edit self, round: Round) {
+  // At a line prompt, nothing is queued but whole lines, one at most for each Enter, and keys that
+  // the terminal acts on. What's left of the line is on the screen when the round ends.
+  claim if handover.demand(round.modes) == :lines {
+    @for_child == old @for_child + bytes_of(@handed)
+      and every piece in @handed { is_faithful(piece, round.modes, old @backlog + round.typed) }
+      and line_count(@handed) <= enter_count(old @backlog + round.typed)
+      and (@editor.line.is_empty() or @screen.shows(@editor.line))
+  }
+
+  // So an Enter on its own sends the line that the round before it showed, or else nothing.
+  claim if handover.demand(round.modes) == :lines and old @backlog + round.typed == ['\r'] {
+    sends_only(@handed, (old @editor).line)
+  }
+
+  // With the usual modes it isn't refused, unless it has to wait or the line was off the screen.
+  claim if round.modes == TerminalModes {} and old @backlog + round.typed == ['\r'] {
+    old @hold is not none or old @is_set_aside or line_count(@handed) == 1
+  }
+
   // What's typed while echo is off isn't edited or recorded, and isn't left for a round that does.
   // Only the rest of an earlier paste may go on waiting.
   claim if not round.modes.has(:echo) {
@@ -140,7 +185,9 @@ pub fn Session.advance(edit self, round: Round) {
   match handover.demand(round.modes) {
     :lines => {
       @screen.mark_pastes(true)
-      @edit_lines(round)
+      if @hold is not none { @drop_backlog_at_signal(round) }
+      if @hold is some(waiting) and @is_over(waiting, round) { @hold = none }
+      @edit_lines(round.modes, round.now)
     }
     :secret => {
       @step_aside()
@@ -236,18 +283,43 @@ fn Session.pass_on_secret(edit self, typed: [u8], modes: TerminalModes) {
 
 // Keys that arrive along with an Enter were typed before the child could answer it. They wait for
 // its next prompt, so that a pasted line gets the right history, and a pasted password gets none.
-fn Session.edit_lines(edit self, round: Round) {
-  if @hold is not none { @drop_backlog_at_signal(round) }
-  if @hold is some(waiting) and @is_over(waiting, round) { @hold = none }
+fn Session.edit_lines(edit self, modes: TerminalModes, now: Duration) {
+  claim @for_child == old @for_child + bytes_of(@handed)
+  claim every piece in @handed { is_faithful(piece, modes, old @backlog) }
+  claim line_count(@handed) <= enter_count(old @backlog)
+  claim @editor.line.is_empty() or @screen.shows(@editor.line)
+  claim if old @backlog == ['\r'] and old @hold is none {
+    sends_only(@handed, (old @editor).line)
+      and (modes != TerminalModes {} or old @is_set_aside or line_count(@handed) == 1)
+  }
+
+  claim if old @hold is not none { @handed.is_empty() }
+
+  @handed = proof_only([])
   var at = 0
   while @hold is none and keys.decode(@backlog[at..]) is some((key, size)) {
+    invariant @for_child == old @for_child + bytes_of(@handed)
+    invariant every piece in @handed { is_faithful(piece, modes, @backlog) }
+    invariant line_count(@handed) <= enter_count(@backlog[..at])
+    invariant if at == 0 {
+      @handed.is_empty()
+        and @editor.line == (old @editor).line
+        and @is_set_aside == old @is_set_aside
+        and @hold == old @hold
+    } else {
+      old @hold is none
+    }
+
+    invariant if @backlog == ['\r'] and at > 0 {
+      sends_only(@handed, (old @editor).line)
+        and (modes != TerminalModes {} or old @is_set_aside or line_count(@handed) == 1)
+    }
+
     expects_prompt = key == :enter and @screen.prompt() is not none
     is_control = key is not :text(_) and size == 1
-    if not (is_control and @pass_on_control(@backlog[at], round.modes)) { @press(key, round.modes) }
+    if not (is_control and @pass_on_control(@backlog[at], modes)) { @press(key, modes) }
     at += size
-    if expects_prompt and not @is_editing and at < @backlog.size {
-      @hold = Hold { since: round.now }
-    }
+    if expects_prompt and not @is_editing and at < @backlog.size { @hold = Hold { since: now } }
   }
 
   @backlog.remove_range(0, at)
@@ -270,13 +342,26 @@ fn Session.is_over(self, waiting: Hold, round: Round) -> Bool {
 
 // Passes on a byte that the child's terminal gives a meaning to, and returns whether it is one.
 fn Session.pass_on_control(edit self, byte: u8, modes: TerminalModes) -> Bool {
+  // Either the byte alone is queued, or nothing is. It never takes any of the line with it.
+  claim @for_child == old @for_child and @handed == old @handed
+    or result
+      and kernel_model.is_command(modes, byte)
+      and @for_child == old @for_child + [byte]
+      and @handed == old @handed + [Handed { bytes: [byte] }]
+
+  claim if not result { identical(self, old self) }
+  claim if modes == TerminalModes {} and byte == '\r' { not result }
+
+  // Only a signal loses what has been typed.
+  claim @editor.line == (old @editor).line or handover.is_signal(modes, byte)
+
   is_signal = handover.is_signal(modes, byte)
   if is_signal and handover.is_one_of(modes, byte, [:susp]) {
     @suspend_key = byte
     return true
   }
 
-  is_end = @editor.line.is_empty() and handover.is_one_of(modes, byte, [:eof])
+  is_end = @editor.line.is_empty() and handover.push_byte(modes) == byte
   if not (is_signal or is_end or handover.is_flow_control(modes, byte)) { return false }
   if is_signal { @is_pasting = false }  // A way out, should a paste's end mark be lost.
   if is_signal or is_end {
@@ -285,11 +370,12 @@ fn Session.pass_on_control(edit self, byte: u8, modes: TerminalModes) -> Bool {
   }
 
   @for_child.push(byte)
+  @handed = proof_only(@handed + [Handed { bytes: [byte] }])
   true
 }
 
 fn Session.press(edit self, key: Key, modes: TerminalModes) {
-  claim if key != :enter { @for_child == old @for_child }
+  claim if key != :enter { @for_child == old @for_child and @handed == old @handed }
 
   meant = if @is_pasting { key.as_pasted() } else { key }
   if meant is :start_paste | :end_paste {
@@ -307,13 +393,12 @@ fn Session.enter(edit self, modes: TerminalModes) {
   // The child reads exactly the editor's line, or else gets nothing while the line stays.
   claim @for_child.starts_with(old @for_child)
   claim if @for_child == old @for_child {
-    identical(@editor, old @editor)
+    identical(@editor, old @editor) and @handed == old @handed
   } else {
-    kernel_model.reads_exactly(
-      modes,
-      @for_child[(old @for_child).size..],
-      (old @editor).line.text().bytes + ['\n'],
-    )
+    bytes = @for_child[(old @for_child).size..]
+    line = (old @editor).line.text().bytes
+    kernel_model.reads_exactly(modes, bytes, line + ['\n'])
+      and @handed == old @handed + [Handed { bytes, line }]
   }
 
   claim if modes == TerminalModes {} and not old @is_set_aside { @for_child != old @for_child }
@@ -322,6 +407,7 @@ fn Session.enter(edit self, modes: TerminalModes) {
   if @is_set_aside { return @screen.ring_bell() }
   line = @editor.line.text()
   bytes = handover.encode(line, modes) else return @screen.ring_bell()
+  @handed = proof_only(@handed + [Handed { bytes, line: line.bytes }])
   @for_child.append(bytes)
   prompt = @screen.prompt_id()
   if @history.add(prompt, line) { @for_history_file.push(Entry { prompt, line }) }

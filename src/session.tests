@@ -69,6 +69,20 @@ test "Ctrl-C drops the line, and Ctrl-D ends the input only if the line is empty
   expect rig.received == "\u{3}\u{4}"
 }
 
+test "Ctrl-S and Ctrl-Q go at once, Ctrl-Z is left to the wrapper, and none of them sends the line" {
+  var rig = Rig()
+  rig.press("a\u{13}b\u{11}\u{1a}c")
+  expect (rig.received, rig.line()) == ("\u{13}\u{11}", "abc")
+  expect rig.session.take_suspend_key() == 0x1a
+}
+
+test "Ctrl-D isn't passed on if the terminal would take it to quote the next line" {
+  var rig = Rig()
+  rig.modes.set_character(:lnext, 4)
+  rig.press("\u{4}")
+  expect rig.received == ""
+}
+
 test "an unfinished line is kept while the child wants single keys or a secret" {
   var rig = Rig()
   rig.press("abc")

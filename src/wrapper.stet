@@ -41,8 +41,9 @@ type Wrapper {
 }
 
 pub fn run(command: exec.Command, saved: [Entry], edit file: HistoryFile?) -> Ending {
-  // Nothing else writes to the child.
+  // Nothing else writes to the child, and only Ctrl-Z joins what the session has queued for it.
   claim never uses Net.write except [Wrapper.send]
+  claim never uses Outbox.add except [Wrapper.send, Wrapper.stop_foreground_job]
 
   sockets.receive_signals(forwarded_signals + [:winch, :cont], signals => {
     var wrapper = Wrapper.start(command, saved)
