@@ -9,6 +9,7 @@ import ./kernel_model
 import ./keys { Key }
 import ./layout { Window }
 import ./line { Line }
+import ./prompts { PromptId }
 import ./screen { Screen }
 import ./secrets { Secrets }
 import ./vocabulary { Vocabulary }
@@ -377,6 +378,11 @@ fn Session.pass_on_control(edit self, byte: u8, modes: TerminalModes) -> Bool {
 fn Session.press(edit self, key: Key, modes: TerminalModes) {
   claim if key != :enter { @for_child == old @for_child and @handed == old @handed }
 
+  // The editor is only given the history of the prompt that it's at.
+  claim before Editor.press(_, _, lines, _) {
+    lines == (old @history).at((old @screen).prompt_id())
+  }
+
   meant = if @is_pasting { key.as_pasted() } else { key }
   if meant is :start_paste | :end_paste {
     @is_pasting = meant == :start_paste
@@ -402,6 +408,16 @@ fn Session.enter(edit self, modes: TerminalModes) {
   }
 
   claim if modes == TerminalModes {} and not old @is_set_aside { @for_child != old @for_child }
+
+  // The line is recorded, if at all, under the prompt that it answered.
+  claim every other: PromptId {
+    if other != (old @screen).prompt_id() { @history.at(other) == (old @history).at(other) }
+  }
+
+  claim @for_history_file == old @for_history_file
+    or @for_history_file
+      == old @for_history_file
+        + [Entry { prompt: (old @screen).prompt_id(), line: (old @editor).line.text() }]
 
   // The user can't have meant to send a line that they couldn't see.
   if @is_set_aside { return @screen.ring_bell() }

@@ -208,6 +208,42 @@ test "each prompt has its own history" {
   expect rig.line() == "ann"
 }
 
+table Asker  | prompt: Str {
+  user       | "db> "
+  root       | "db# "
+  name       | "Name: "
+  node       | "node1> "
+  other_node | "node2> "
+}
+
+type Visits = List<(Asker, Bool, Bool)> where it.size <= 16
+
+test "each prompt recalls just its own lines, in this run and the next" (visits: Visits) {
+  var rig = Rig(""), saved = List<Entry>()
+  for index, (asker, is_interrupted, restarts) in visits {
+    if restarts {
+      saved.append(rig.session.take_for_history_file())
+      rig = Rig("")
+      rig.session = Session.new(Window { columns: 40, rows: 12 }, saved)
+    }
+
+    rig.print(asker.prompt)
+    rig.wait()
+    if is_interrupted { rig.print("alert\n") }
+    var recalled = ""
+    for earlier in reverse 0..index {
+      if visits[earlier].0 != asker { continue }
+      rig.press(up)
+      recalled = "line {earlier}"
+      expect rig.line() == recalled
+    }
+
+    rig.press(up)
+    expect rig.line() == recalled
+    rig.press("\u{15}line {index}\r")
+  }
+}
+
 test "a prompt keeps its history when output comes after it" {
   var rig = Rig("db> ")
   rig.enter("one", "db> ")
