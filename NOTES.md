@@ -10,6 +10,8 @@
   as on a bare terminal, and Enter records it. A pasted one is safe if echo goes off within half a
   second of the line before it, that line was entered at a prompt, and the password's prompt isn't
   one that has been answered with echo on.
+- **Should keys that the child never read be thrown away before the next line?** Taken as no, though
+  the child then reads more than the line that was shown. They may be answers that were typed ahead.
 
 ## Rules that must always hold
 1. The child gets exactly the line that I saw when I pressed Enter, and nothing of it before then.
@@ -59,6 +61,7 @@ Prompts and history
 Completion
 - A word is letters, digits and `_-./@`, up to 256 bytes. The echo of what the user entered doesn't
   count as printed. Tab offers the best 100.
+- Typing with echo off closes a completion that was open.
 - Beyond 200,000 words, those that were printed longest ago are forgotten, unless they've been used.
 - A word is withheld for the rest of the run if it's part of one typed with echo off, or contains
   such a word of 3 bytes or more. That word counts before and after each correction, as the terminal

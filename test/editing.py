@@ -20,9 +20,9 @@ def got(line):
     return "got " + hashlib.md5(line.encode() + b"\n").hexdigest()
 
 
-def console(setup="", *options, **more):
+def console(setup="", *options, prompt="db> ", **more):
     terminal = Terminal(*options, *python(setup + CONSOLE), **more)
-    terminal.expect("db> ")
+    terminal.expect(prompt)
     return terminal
 
 
@@ -48,6 +48,17 @@ def test_lines_longer_than_the_kernel_holds():
         terminal.expect(got(line))
     terminal.type("\x04")
     terminal.finish(5)
+
+
+def test_single_keys_that_were_not_read_stay_ahead_of_the_next_line():
+    """This is the limit on the exact line that README.md gives. A bare terminal does the same."""
+    terminal = Terminal("bash", "-c", 'read -rsn1 -p "key: "; read -rp "db> " line; echo "got $line."')
+    terminal.expect("key: ")
+    terminal.type("\x1b[B")
+    terminal.expect("db> ")
+    terminal.type("abc\r")
+    terminal.expect("got [Babc.")
+    terminal.finish()
 
 
 def test_a_long_line_that_is_read_a_byte_at_a_time():
@@ -133,6 +144,15 @@ def test_a_password():
     leave(terminal)
     [path] = glob.glob(terminal.state + "/bareline/*")
     assert b"hun" not in terminal.output + open(path, "rb").read()
+
+
+def test_a_corrected_password_that_is_printed_back():
+    terminal = console("import getpass; print('hungry', getpass.getpass())", prompt="Password: ")
+    terminal.type("hunter3 x\x17\x7f\x7f2\r")
+    terminal.expect("hungry hunter2")
+    terminal.expect("db> ")
+    enter(terminal, "hu\t\t", "hu")
+    leave(terminal)
 
 
 def test_completion():
