@@ -9,8 +9,14 @@ const max_unechoed_bytes = 4096
 // Some input is never echoed, as when the child discards it.
 const echo_wait = 250ms
 
-pub type Outbox { pub readonly unsent: List<u8> = [], unechoed: Int = 0, last_sent: Duration = 0s }
+pub type Outbox {
+  pub readonly unsent: List<u8> = [],
+  expects_echo: Bool = true,
+  unechoed: Int = 0,
+  last_sent: Duration = 0s,
+}
   claim 0 <= @unechoed <= max_unechoed_bytes
+  claim @expects_echo or @unechoed == 0
 
 pub fn Outbox.new() -> Outbox { Outbox {} }
 
@@ -41,7 +47,7 @@ pub fn Outbox.note_sent(edit self, count: Size, now: Duration) {
   claim @unsent == (old @unsent)[count..]
 
   @unsent.remove_range(0, count)
-  @unechoed += count
+  if @expects_echo { @unechoed += count }
   if count > 0 { @last_sent = now }
 }
 
@@ -54,4 +60,5 @@ pub fn Outbox.note_printed(edit self, count: Size, expects_echo: Bool, now: Dura
 
   is_waiting = expects_echo and now - @last_sent < echo_wait
   @unechoed = if is_waiting { max(@unechoed - count, 0) } else { 0 }
+  @expects_echo = expects_echo
 }

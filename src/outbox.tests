@@ -19,6 +19,13 @@ test "input doesn't wait for an echo that isn't coming" {
   expect outbox.ready().size == 4096
 }
 
+test "input that isn't echoed goes as fast as the terminal takes it" {
+  var outbox = waiting_for_echo()
+  outbox.note_printed(0, expects_echo: false, now: 1s)
+  outbox.note_sent(outbox.ready().size, now: 1s)
+  expect outbox.ready().size == 10_000 - 2 * 4096
+}
+
 type Amount = Int where 0 <= it <= 6000
 type Step = add(Amount) | write(Amount) | echo(Amount) | wait
 

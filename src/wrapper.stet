@@ -167,6 +167,11 @@ fn Wrapper.send(edit self, round: Round) {
 
   claim if Net.write_some never called { @outbox.unsent == owed and @outbox.ready().is_empty() }
 
+  // Single keys and secrets only ever wait for room in the terminal.
+  claim if handover.demand(round.modes) != :lines {
+    @outbox.unsent.is_empty() or not @outbox.ready().is_empty()
+  }
+
   @outbox.note_printed(round.printed.size, handover.demand(round.modes) == :lines, round.now)
   @outbox.add(@session.take_for_child())
   if @outbox.ready().is_empty() { return }

@@ -1,6 +1,6 @@
 #!/usr/bin/env python3
 """Wrapping a program doesn't change how it starts, runs or ends."""
-import os, signal, subprocess, termios
+import hashlib, os, signal, subprocess, termios
 from harness import PROGRAM, Terminal, python, run_tests
 
 
@@ -42,6 +42,15 @@ for _ in range(256): print(f"<{os.read(0, 1)[0]}>")
     for byte in range(256):
         terminal.type(bytes([byte]))
         terminal.expect(f"<{byte}>")
+    terminal.finish()
+
+
+def test_a_large_paste_reaches_a_quiet_child_in_order():
+    pasted = b"".join(b"%d " % number for number in range(300_000))
+    terminal = Terminal("sh", "-c", f"stty raw -echo; echo ready; head -c {len(pasted)} | md5sum")
+    terminal.expect("ready")
+    terminal.type(pasted)
+    terminal.expect(hashlib.md5(pasted).hexdigest())
     terminal.finish()
 
 
