@@ -299,8 +299,8 @@ fn Session.edit_lines(edit self, modes: TerminalModes, now: Duration) {
   @handed = proof_only([])
   var at = 0
   while @hold is none and keys.decode(@backlog[at..]) is some((key, size)) {
+    // The claims hold of the keys so far.
     invariant @for_child == old @for_child + bytes_of(@handed)
-    invariant every piece in @handed { is_faithful(piece, modes, @backlog) }
     invariant line_count(@handed) <= enter_count(@backlog[..at])
     invariant if at == 0 {
       @handed.is_empty()

@@ -45,6 +45,11 @@ pub fn run(command: exec.Command, saved: [Entry], edit file: HistoryFile?) -> En
   claim never uses Net.write except [Wrapper.send]
   claim never uses Outbox.add except [Wrapper.send, Wrapper.stop_foreground_job]
 
+  // Nor does anything else take bytes out of either queue.
+  claim never uses Session.take_for_child except [Wrapper.send]
+  claim never uses Outbox.note_sent except [Wrapper.send]
+  claim never uses Outbox.clear except [Wrapper.send]
+
   sockets.receive_signals(forwarded_signals + [:winch, :cont], signals => {
     var wrapper = Wrapper.start(command, saved)
     if Terminal.set_input_mode(:raw) is :failed(reason) { fail TerminalError { reason } }
