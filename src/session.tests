@@ -548,6 +548,14 @@ test "a child that asked for marks gets them" {
   expect rig.received == "\u{1b}[200~a\u{1b}[201~"
 }
 
+test "a character isn't split when the child goes to single keys" {
+  var rig = Rig("")
+  rig.modes.set([:echo, :icanon], false)
+  rig.round("a─b".bytes[..2], [])
+  rig.round("a─b".bytes[2..], [])
+  expect rig.picture() == "a─b|"
+}
+
 test "the terminal stops marking pastes at the end" {
   var rig = Rig()
   rig.session.finish("")
