@@ -556,6 +556,40 @@ test "a character isn't split when the child goes to single keys" {
   expect rig.picture() == "a─b|"
 }
 
+type Ink = letters | box | color | title | image | new_line
+type Inks = List<Ink> where it.size <= 12
+
+fn Ink.text(self) -> Text {
+  match self {
+    :letters => "abc"
+    :box => "─語"
+    :color => "\u{1b}[32m"
+    :title => "\u{1b}]0;title\u{7}"
+    :image => "\u{1b}Pq{"~".repeat(9000)}\u{1b}\\"
+    :new_line => "\r\n"
+  }
+}
+
+test "with no key pressed, output looks as on a bare terminal, whatever the modes do" (
+  inks: Inks,
+  reads: List<(Length, Bool, Bool, Bool)>,
+) {
+  printed = inks.map(ink => ink.text()).join("")
+  var rig = Rig(""), at = 0
+  for (size, is_large, is_canonical, echoes) in reads {
+    piece = printed.bytes[at..].first_items(if is_large { 4096 - size } else { size % 8 })
+    rig.modes.set([:icanon], is_canonical)
+    rig.modes.set([:echo], echoes)
+    rig.round(piece, [])
+    at += piece.size
+  }
+
+  rig.round(printed.bytes[at..], [])
+  var bare = terminals.new_pane(40, 12)
+  _ = bare.push(printed)
+  expect rig.picture() == terminals.picture(bare)
+}
+
 test "the terminal stops marking pastes at the end" {
   var rig = Rig()
   rig.session.finish("")
