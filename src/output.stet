@@ -1,7 +1,7 @@
 // Splits the child's output into text, control characters and escape sequences.
 import ./keys { escape, is_control }
 
-// A sequence that's still unfinished at this size is let through, so that it can't hold up output.
+// A sequence that's still unfinished at this size, such as an image, isn't kept whole.
 const max_unfinished_bytes = 4096
 
 pub type Piece =
@@ -16,11 +16,7 @@ pub fn scan(bytes: [u8]) -> (Piece, Size)? {
   claim if result is some((_, size)) { 1 <= size <= bytes.size }
 
   first = try bytes.first()
-  if first == escape {
-    if scan_sequence(bytes) is some(found) { return found }
-    return if bytes.size < max_unfinished_bytes { none } else { (:other, bytes.size) }
-  }
-
+  if first == escape { return scan_sequence(bytes) }
   if first < 0x20 or first == 0x7f { return (:control(first), 1) }
   var size = 0
   while bytes.decode_char(size) is some((character, width)) and not is_control(character) {
@@ -32,6 +28,14 @@ pub fn scan(bytes: [u8]) -> (Piece, Size)? {
   }
 
   if bytes.trim_partial_char().is_empty() { none } else { (:other, 1) }
+}
+
+// If an unfinished sequence is too long to keep, returns a short one that will end where it does.
+pub fn abridge(unfinished: [u8]) -> List<u8>? {
+  if unfinished.size < max_unfinished_bytes { return none }
+  var start = copy unfinished[..2]
+  if unfinished.last() == escape { start.push(escape) }
+  start
 }
 
 fn scan_sequence(bytes: [u8]) -> (Piece, Size)? {

@@ -12,5 +12,6 @@ test "a sequence or a character is one piece, and waits for its last byte" {
 
 test "a sequence that never ends doesn't hold up what follows" {
   expect scan("\u{1b}]0;title\r\n") == (:other, 9)
-  expect scan("\u{1b}]{"x".repeat(5000)}") == (:other, 5002)
+  expect abridge("\u{1b}]{"x".repeat(5000)}") == "\u{1b}]".bytes
+  expect abridge("\u{1b}]{"x".repeat(5000)}\u{1b}") == "\u{1b}]\u{1b}".bytes
 }

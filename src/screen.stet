@@ -78,6 +78,16 @@ pub fn Screen.print(edit self, bytes: [u8]) {
   @unwritten.extend(@unfinished[min(@unfinished_shown, at)..at])
   @unfinished.remove_range(0, at)
   @unfinished_shown = max(@unfinished_shown - at, 0)
+  if output.abridge(@unfinished) is some(start) {
+    @show_unfinished()
+    @unfinished_shown = start.size
+    @unfinished = start
+  }
+}
+
+fn Screen.show_unfinished(edit self) {
+  @unwritten.extend(@unfinished[@unfinished_shown..])
+  @unfinished_shown = @unfinished.size
 }
 
 // Moves the tail past these bytes, and returns how many of them made whole pieces.
@@ -112,13 +122,17 @@ fn Screen.lift_prompt(edit self) {
 // Leaves the screen as the child alone would have made it.
 pub fn Screen.step_aside(edit self) {
   @erase()
-  @unwritten.extend(@unfinished[@unfinished_shown..])
-  @unfinished_shown = @unfinished.size
+  @show_unfinished()
   @open_prompt = none
 }
 
-// Has the terminal mark pastes for as long as either the wrapper or the child wants that.
+// Has the terminal mark pastes for as long as either the wrapper or the child wants that. Call this
+// in every round, since the switch has to wait while the terminal has half of a piece of output.
 pub fn Screen.mark_pastes(edit self, is_wanted: Bool) {
+  if @unfinished_shown == 0 { @switch_marks(is_wanted) }
+}
+
+fn Screen.switch_marks(edit self, is_wanted: Bool) {
   if @marks_pastes == (is_wanted or @child_wants_marks) { return }
   @marks_pastes = not @marks_pastes
   @unwritten.extend(if @marks_pastes { "\u{1b}[?2004h" } else { "\u{1b}[?2004l" })
@@ -236,10 +250,10 @@ pub fn Screen.clear(edit self) {
   @start_again()
 }
 
-// Leaves the terminal fit for the shell, before the wrapper is stopped.
-pub fn Screen.suspend(edit self) {
+// Leaves the terminal fit for the shell, before the wrapper stops or ends.
+pub fn Screen.leave(edit self) {
   @erase()
-  @mark_pastes(false)
+  @switch_marks(false)
 }
 
 // The shell has had the terminal, and has left the cursor on a new row.

@@ -67,6 +67,13 @@ test "a resized line is drawn once" {
   expect bench.draw("ab") == "hi\n> ab|"
 }
 
+test "a sequence that's too long to keep doesn't hold up output" {
+  var screen = Screen.new(Window { columns: 10, rows: 5 })
+  printed = "\u{1b}]{"x".repeat(5000)}"
+  screen.print(printed)
+  expect screen.take_unwritten() == printed.bytes
+}
+
 table Fragment | text: Str {
   word         | "abc"
   wide         | "語"

@@ -99,7 +99,7 @@ pub fn Session.patience(self) -> Duration {
 
 pub fn Session.resize(edit self, window: Window) { @screen.resize(window) }
 
-pub fn Session.suspend(edit self) { @screen.suspend() }
+pub fn Session.suspend(edit self) { @screen.leave() }
 
 pub fn Session.resume(edit self) {
   @screen.resume()
@@ -110,7 +110,7 @@ pub fn Session.resume(edit self) {
 pub fn Session.finish(edit self, printed: [u8]) {
   @screen.print(printed)
   @screen.step_aside()
-  @screen.mark_pastes(false)
+  @screen.leave()
 }
 
 pub fn Session.advance(edit self, round: Round) {

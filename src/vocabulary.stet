@@ -38,7 +38,7 @@ pub fn Vocabulary.read(edit self, printed: [u8]) {
     at += size
   }
 
-  @unfinished_piece = copy bytes[at..]
+  @unfinished_piece = output.abridge(bytes[at..]) else copy bytes[at..]
 }
 
 // Call this in place of `read` for output that mustn't be learned from.
