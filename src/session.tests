@@ -473,6 +473,14 @@ test "keys are commands again after a paste that ended inside a password" {
   expect rig.received == "login\nhunter2\racb\n"
 }
 
+test "keys are commands again after Ctrl-Z has dropped the rest of a paste" {
+  var rig = Rig()
+  rig.paste("slow\ndropped\n")
+  rig.press("\u{1a}")
+  rig.press("abx\u{7f}c\r")
+  expect rig.received == "slow\nabc\n"
+}
+
 type Delay = Int where 0 <= it <= 8  // in twentieths of a second
 data Question { is_secret: Bool, is_familiar: Bool, prompts_first: Bool, delay: Delay }
 type Questions = List<Question> where it.size <= 10
