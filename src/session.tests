@@ -481,6 +481,27 @@ test "keys are commands again after Ctrl-Z has dropped the rest of a paste" {
   expect rig.received == "slow\nabc\n"
 }
 
+table Interruption | bytes: Str {
+  nothing          | ""
+  interrupt        | "\u{3}"
+  suspend          | "\u{1a}"
+  quit             | "\u{1c}"
+  end_of_input     | "\u{4}"
+  enter            | "\r"
+}
+
+test "whatever comes between a paste and its prompts, keys are commands afterward" {
+  var rig = Rig()
+  rig.paste("line\n".repeat(each(1..=4)))
+  rig.modes.set([:icanon], each(true, false))
+  rig.ask(each("", "\n> "), echoes: each(true, false))
+  rig.press(each(Interruption.all).bytes)
+  rig.modes = TerminalModes {}
+  rig.wait(5s)
+  rig.press("abx\u{7f}c")
+  expect rig.line() == "abc"
+}
+
 type Delay = Int where 0 <= it <= 8  // in twentieths of a second
 data Question { is_secret: Bool, is_familiar: Bool, prompts_first: Bool, delay: Delay }
 type Questions = List<Question> where it.size <= 10
