@@ -357,6 +357,7 @@ fn Session.pass_on_control(edit self, byte: u8, modes: TerminalModes) -> Bool {
   claim @editor.line == (old @editor).line or handover.is_signal(modes, byte)
 
   is_signal = handover.is_signal(modes, byte)
+  if is_signal { @is_pasting = false }  // The paste's end mark may have been dropped or lost.
   if is_signal and handover.is_one_of(modes, byte, [:susp]) {
     @suspend_key = byte
     return true
@@ -364,7 +365,6 @@ fn Session.pass_on_control(edit self, byte: u8, modes: TerminalModes) -> Bool {
 
   is_end = @editor.line.is_empty() and handover.push_byte(modes) == byte
   if not (is_signal or is_end or handover.is_flow_control(modes, byte)) { return false }
-  if is_signal { @is_pasting = false }  // A way out, should a paste's end mark be lost.
   if is_signal or is_end {
     @screen.hand_over()
     @end_line()

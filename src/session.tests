@@ -497,7 +497,7 @@ test "whatever comes between a paste and its prompts, keys are commands afterwar
   rig.ask(each("", "\n> "), echoes: each(true, false))
   rig.press(each(Interruption.all).bytes)
   rig.modes = TerminalModes {}
-  rig.wait(5s)
+  for _ in 0..4 { rig.wait(5s) }  // Each line may wait for a prompt.
   rig.press("abx\u{7f}c")
   expect rig.line() == "abc"
 }
