@@ -391,6 +391,12 @@ test "Ctrl-C drops pasted lines that are waiting" {
   expect rig.received == "one\n\u{3}"
 }
 
+test "Ctrl-C drops pasted lines that arrive along with it" {
+  var rig = Rig()
+  rig.press("one\rtwo\r\u{3}")
+  expect rig.received == "one\n\u{3}"
+}
+
 // Pastes as the user's terminal would, with marks if they have been asked for.
 fn Rig.paste(edit self, text: Str) { @round([], @pane.encode_event(:paste(text), 0, 0)) }
 
