@@ -397,6 +397,20 @@ test "Ctrl-C drops pasted lines that arrive along with it" {
   expect rig.received == "one\n\u{3}"
 }
 
+test "a signal stops the rest of a paste at once, wherever the reads end" {
+  key = each(Interruption.interrupt, Interruption.quit, Interruption.suspend)
+  typed = "\u{1b}[200~one\rtwo\rthree\r\u{1b}[201~{key.bytes}"
+  at = each(0..typed.size)
+  if typed[..at].ends_with("one\r") { return }
+  var rig = Rig()
+  rig.press(typed[..at])
+  rig.press(typed[at..])
+  expected = if key == :suspend { "one\n" } else { "one\n{key.bytes}" }
+  expect (rig.received, rig.session.take_suspend_key() is not none) == (expected, key == :suspend)
+  rig.wait(5s)
+  expect rig.received == expected
+}
+
 // Pastes as the user's terminal would, with marks if they have been asked for.
 fn Rig.paste(edit self, text: Str) { @round([], @pane.encode_event(:paste(text), 0, 0)) }
 
