@@ -48,6 +48,10 @@ pub fn is_signal(modes: TerminalModes, byte: u8) -> Bool {
   modes.has(:isig) and is_one_of(modes, byte, [:intr, :quit, :susp])
 }
 
+pub fn find_signal(modes: TerminalModes, typed: [u8]) -> Size? {
+  typed.find_where(byte => is_signal(modes, byte))
+}
+
 pub fn is_flow_control(modes: TerminalModes, byte: u8) -> Bool {
   modes.has(:ixon) and is_one_of(modes, byte, [:start, :stop])
 }

@@ -188,7 +188,7 @@ pub fn Session.advance(edit self, round: Round) {
       @screen.mark_pastes(true)
       if @hold is not none { @drop_backlog_at_signal(round) }
       if @hold is some(waiting) and @is_over(waiting, round) { @hold = none }
-      @edit_lines(round.modes, round.now)
+      @edit_lines(round.modes, round.now, round.typed.size)
     }
     :secret => {
       @step_aside()
@@ -284,7 +284,8 @@ fn Session.pass_on_secret(edit self, typed: [u8], modes: TerminalModes) {
 
 // Keys that arrive along with an Enter were typed before the child could answer it. They wait for
 // its next prompt, so that a pasted line gets the right history, and a pasted password gets none.
-fn Session.edit_lines(edit self, modes: TerminalModes, now: Duration) {
+// The last `new_size` bytes of the backlog came in this round.
+fn Session.edit_lines(edit self, modes: TerminalModes, now: Duration, new_size: Size) {
   claim @for_child == old @for_child + bytes_of(@handed)
   claim every piece in @handed { is_faithful(piece, modes, old @backlog) }
   claim line_count(@handed) <= enter_count(old @backlog)
@@ -320,7 +321,14 @@ fn Session.edit_lines(edit self, modes: TerminalModes, now: Duration) {
     is_control = key is not :text(_) and size == 1
     if not (is_control and @pass_on_control(@backlog[at], modes)) { @press(key, modes) }
     at += size
-    if expects_prompt and not @is_editing and at < @backlog.size { @hold = Hold { since: now } }
+    if not expects_prompt or @is_editing or at == @backlog.size { continue }
+
+    // A signal never waits, and drops the keys that would have.
+    from = max(at, @backlog.size - new_size)
+    match handover.find_signal(modes, @backlog[from..]) {
+      some(offset) => at = from + offset
+      none => @hold = Hold { since: now }
+    }
   }
 
   @backlog.remove_range(0, at)
@@ -330,7 +338,7 @@ fn Session.edit_lines(edit self, modes: TerminalModes, now: Duration) {
 
 // As on a bare terminal, Ctrl-C drops whatever was typed ahead.
 fn Session.drop_backlog_at_signal(edit self, round: Round) {
-  at = round.typed.find_where(byte => handover.is_signal(round.modes, byte)) else return
+  at = handover.find_signal(round.modes, round.typed) else return
   @backlog = copy round.typed[at..]
   @hold = none
 }
