@@ -54,6 +54,19 @@ def test_a_large_paste_reaches_a_quiet_child_in_order():
     terminal.finish()
 
 
+def test_a_large_paste_has_no_marks_for_a_child_that_went_raw_quietly():
+    for size in [9000, *range(4083, 4090)]:  # The end mark is past the first read, or across its end.
+        script = f"echo ready; until [ -e go ]; do sleep 0.01; done; stty raw -echo; rm go; head -c {size + 1} | md5sum"
+        terminal = Terminal("sh", "-c", script)
+        terminal.expect("ready\r\n")
+        terminal.until(lambda: terminal.marks_pastes, "request for marks")
+        open("go", "w").close()
+        terminal.until(lambda: not os.path.exists("go"), "raw mode")
+        terminal.type("\x1b[200~" + "x" * size + "\x1b[201~!")
+        terminal.expect(hashlib.md5(b"x" * size + b"!").hexdigest())
+        terminal.finish()
+
+
 def test_the_umask_is_unchanged():
     terminal = Terminal("sh", "-c", "umask", umask=0o027)
     terminal.expect("0027")
