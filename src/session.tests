@@ -589,6 +589,45 @@ test "the mark after a pasted password doesn't reach a child that then wants sin
   expect rig.received == "hunter2\r"
 }
 
+// Has the child want this, without printing anything.
+fn Rig.want(edit self, demand: handover.Demand) {
+  @modes.set([:icanon], demand != :keys)
+  @modes.set([:echo], demand == :lines)
+}
+
+type Reads = List<(Extent, handover.Demand)> where it.size <= 8
+
+test "no part of a mark is taken for text, however a paste is split and the modes change" (
+  first: handover.Demand,
+  reads: Reads,
+  last: handover.Demand,
+) {
+  var rig = Rig()
+  rig.want(first)
+  rig.press("\u{1b}[200~x")
+  rest = "xxxxxxxx\u{1b}[201~"
+  var at = 0
+  for (size, demand) in reads {
+    piece = rest.bytes[at..].first_items(size)
+    rig.want(demand)
+    rig.round([], piece)
+    at += piece.size
+  }
+
+  rig.want(last)
+  rig.press(rest[at..])
+  rig.want(:keys)
+  rig.wait()
+  expect rig.pane.encode_event(:paste("a"), 0, 0) == "a".bytes
+  rig.want(:lines)
+  rig.press("y\u{7f}")
+
+  // Half of a secret may be dropped.
+  text = rig.received + rig.line()
+  may_drop = first == :secret or last == :secret or reads.any(((_, demand)) => demand == :secret)
+  expect text == "x".repeat(if may_drop { min(text.size, 9) } else { 9 })
+}
+
 test "a child that asked for marks gets them" {
   var rig = Rig("\u{1b}[?2004h")
   rig.modes.set([:echo, :icanon], false)
