@@ -4,7 +4,7 @@ pub const escape: u8 = 0x1b
 
 // A terminal that has been asked to puts these around a paste.
 const paste_start = "\u{1b}[200~"
-const paste_end = "\u{1b}[201~"
+pub const paste_end = "\u{1b}[201~"
 
 pub type Motion = left | right | word_left | word_right | start | end
 

@@ -46,7 +46,7 @@ pub type Session {
   editor: Editor = Editor.new(),
   is_editing: Bool = false,    // a key has been pressed since the last line was handed over
   is_set_aside: Bool = false,  // the line was taken off the screen, and isn't back yet
-  is_pasting: Bool = false,
+  is_pasting: Bool = false,    // a paste's start mark has been taken out, and its end mark hasn't
   last_printed: Duration = 0s,
   backlog: List<u8> = [],      // typed, and not yet acted on
   hold: Hold? = none,          // the backlog is waiting for a prompt
@@ -158,13 +158,13 @@ pub fn Session.advance(edit self, round: Round) {
   // A child that wants single keys gets all that has been typed, at once and unchanged, apart from
   // the marks on a paste if it was the wrapper that asked for them.
   claim if not round.modes.has(:icanon) {
-    if not old @screen.has_own_marks() or not keys.has_paste_mark(old @backlog + round.typed) {
+    if not old @takes_marks_out() or not keys.has_paste_mark(old @backlog + round.typed) {
       unended = if round.modes.has(:echo) { [] } else { old @secret_line }
       @for_child == old @for_child + unended + old @backlog + round.typed
     }
   }
 
-  had_own_marks = @screen.has_own_marks()
+  takes_marks_out = @takes_marks_out()
   if round.modes.has(:echo) and @has_typed_unseen {
     @has_typed_unseen = false
     @editor.drop_offers()  // They were chosen before the secret was known.
@@ -198,15 +198,17 @@ pub fn Session.advance(edit self, round: Round) {
         @pass_on_typed_secret(round)
       }
 
-      if @hold is none { @end_paste() }
+      if @hold is none { @screen.mark_pastes(@is_pasting) }
     }
     :keys => {
       @step_aside()
-      @end_paste()
+      @hold = none
       @for_child.append(replace(edit @secret_line, []))
       typed = replace(edit @backlog, [])
       if not round.modes.has(:echo) { @note_unseen(typed, round.modes) }
-      @for_child.append(if had_own_marks { keys.without_paste_marks(typed) } else { typed })
+      if takes_marks_out { @is_pasting = keys.is_pasting_after(typed, @is_pasting) }
+      @for_child.append(if takes_marks_out { keys.without_paste_marks(typed) } else { typed })
+      @screen.mark_pastes(@is_pasting)
     }
   }
 }
@@ -226,11 +228,9 @@ fn Session.step_aside(edit self) {
   @is_editing = @is_set_aside
 }
 
-fn Session.end_paste(edit self) {
-  @screen.mark_pastes(false)
-  @is_pasting = false
-  @hold = none
-}
+// Whether the marks that come next are the wrapper's own. It leaves them on until a paste has
+// ended, since a terminal such as tmux would otherwise never send the end mark.
+fn Session.takes_marks_out(self) -> Bool { @is_pasting or @screen.has_own_marks() }
 
 fn Session.note_unseen(edit self, typed: [u8], modes: TerminalModes) {
   if typed.is_empty() { return }
@@ -259,7 +259,6 @@ fn Session.pass_on_pasted_secret(edit self, waiting: Hold, round: Round) {
   secret = copy @backlog[..size]
   @backlog.remove_range(0, size)
   @hold = if @backlog.is_empty() { none } else { Hold { since: round.now, follows_secret: true } }
-  @is_pasting = keys.is_pasting_after(secret, @is_pasting)
   @note_unseen(secret, round.modes)
   @pass_on_secret(secret, round.modes)
 }
@@ -267,6 +266,7 @@ fn Session.pass_on_pasted_secret(edit self, waiting: Hold, round: Round) {
 // The child can't read a line until it ends, so it waits here and not in the kernel. If the child
 // gives up on it, half of a secret would otherwise go in front of the next line that's edited.
 fn Session.pass_on_secret(edit self, typed: [u8], modes: TerminalModes) {
+  @is_pasting = keys.is_pasting_after(typed, @is_pasting)
   for byte in typed {
     if handover.is_flow_control(modes, byte) {
       @for_child.push(byte)
@@ -340,6 +340,7 @@ fn Session.edit_lines(edit self, modes: TerminalModes, now: Duration, new_size: 
 fn Session.drop_backlog_at_signal(edit self, round: Round) {
   at = handover.find_signal(round.modes, round.typed) else return
   @backlog = copy round.typed[at..]
+  @is_pasting = false
   @hold = none
 }
 
@@ -365,7 +366,7 @@ fn Session.pass_on_control(edit self, byte: u8, modes: TerminalModes) -> Bool {
   claim @editor.line == (old @editor).line or handover.is_signal(modes, byte)
 
   is_signal = handover.is_signal(modes, byte)
-  if is_signal { @is_pasting = false }  // The paste's end mark may have been dropped or lost.
+  if is_signal { @is_pasting = false }  // A way out, should a paste's end mark be dropped or lost.
   if is_signal and handover.is_one_of(modes, byte, [:susp]) {
     @suspend_key = byte
     return true

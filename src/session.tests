@@ -3,6 +3,7 @@ import system { FakeDisk, FakeEnv }
 import unicode
 import extra/tui
 import ./history_file
+import ./keyboard { Keyboard }
 import ./prompts
 import ./terminals
 
@@ -10,6 +11,7 @@ import ./terminals
 type Rig {
   session: Session,
   pane: tui.Pane,
+  keyboard: Keyboard = Keyboard.new(),
   modes: TerminalModes = TerminalModes {},
   received: Text = "",
   now: Duration = 0s,
@@ -25,7 +27,8 @@ fn Rig.new(printed: Str = "> ", rows: Int = 12) -> Rig {
   rig
 }
 
-fn Rig.round(edit self, printed: [u8], typed: [u8]) {
+fn Rig.round(edit self, printed: [u8], read: [u8]) {
+  typed = @keyboard.push(read, @now)
   @session.advance(Round { now: @now, printed, typed, modes: @modes })
   _ = @pane.push(@session.take_for_screen())
   sent = @session.take_for_child().utf8_lossy()

@@ -9,6 +9,7 @@ import unix
 import ./handover
 import ./history { Entry }
 import ./history_file { HistoryFile }
+import ./keyboard { Keyboard }
 import ./layout { Window }
 import ./outbox { Outbox }
 import ./session { Round, Session }
@@ -37,6 +38,7 @@ type Wrapper {
   pty: net.ConnId,
   session: Session,
   has_output_ended: Bool = false,
+  keyboard: Keyboard = Keyboard.new(),
   outbox: Outbox = Outbox.new(),
 }
 
@@ -78,7 +80,7 @@ fn window_size() -> Window {
 }
 
 fn Wrapper.start(command: exec.Command, saved: [Entry]) -> Wrapper {
-  keyboard = match Exec.standard_stream(:input) {
+  own_terminal = match Exec.standard_stream(:input) {
     :ok(stream) => stream
     :failed(reason) => fail TerminalError { reason }
   }
@@ -92,7 +94,7 @@ fn Wrapper.start(command: exec.Command, saved: [Entry]) -> Wrapper {
     parent_death_signal: :hup,
     rows: window.rows,
     columns: window.columns,
-    terminal_modes: modes_of(keyboard),
+    terminal_modes: modes_of(own_terminal),
   }
 
   child = match exec.start(command, options) {
@@ -108,8 +110,9 @@ fn Wrapper.start(command: exec.Command, saved: [Entry]) -> Wrapper {
 fn Wrapper.relay(edit self, signals: sockets.SignalQueue, edit file: HistoryFile?) -> Ending {
   start = Clock.monotonic()
   loop {
+    patience = min(@session.patience(), min(@keyboard.patience(), @outbox.patience()))
     (_, input, signal, status) = tasks.race(
-      () => tasks.limit_waits(min(@session.patience(), @outbox.patience()), () => @wait_for_pty()),
+      () => tasks.limit_waits(patience, () => @wait_for_pty()),
       () => Stdin.read(chunk_bytes),
       () => signals.next(),
       () => Exec.wait(@child),
@@ -124,14 +127,16 @@ fn Wrapper.relay(edit self, signals: sockets.SignalQueue, edit file: HistoryFile
     }
 
     if signal is some(kind) { @handle_signal(kind) }
-    typed: List<u8> = match input {
+    read: List<u8> = match input {
       :ok(bytes) => bytes
       :timed_out | :canceled => []
       :closed | :failed(_) | :malformed => return @hang_up()
     }
 
+    now = Clock.monotonic() - start
+    typed = @keyboard.push(read, now)
     printed = @read_output()
-    round = Round { now: Clock.monotonic() - start, printed, typed, modes: modes_of(@pty) }
+    round = Round { now, printed, typed, modes: modes_of(@pty) }
     @session.advance(round)
 
     // The child's input goes first, while the modes that it was encoded for are fresh.
