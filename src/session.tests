@@ -435,6 +435,14 @@ fn logged_in_by_paste(rest: Str) -> Rig {
   rig
 }
 
+test "a pasted password stays out of history if it comes in a read of its own" {
+  var rig = Rig()
+  rig.press("\u{1b}[200~login\r")
+  rig.press("hunter2\r\u{1b}[201~")
+  rig.ask("Password: ", echoes: false)
+  expect (rig.received, rig.recorded()) == ("login\nhunter2\r", ["login"])
+}
+
 test "the rest of a paste waits for the prompt after a password" {
   var rig = logged_in_by_paste("list\tusers\n")
   rig.modes.set([:echo], each(true, false))
