@@ -575,6 +575,40 @@ test "each pasted line answers its own prompt, and only those with echo on are r
   expect rig.recorded() == recorded
 }
 
+// When a line of a paste arrives, if it didn't come along with the one before it.
+type Arrival = with_last | before_prompt | after_prompt
+type Answers = List<(Bool, Arrival)> where it.size <= 8
+
+test "however a paste is split into reads, no line that answers a secret is shown or recorded" (
+  answers: Answers,
+) {
+  // Lines that come together while echo is off all go at once, as one secret.
+  for index in 1..answers.size {
+    if answers[index - 1] == (true, :after_prompt) and answers[index].1 == :with_last { return }
+  }
+
+  var reads: List<Text> = ["\u{1b}[200~start\r"]
+  for index, (is_secret, arrival) in answers {
+    if arrival != :with_last { reads.push("") }
+    reads[reads.size - 1].add(if is_secret { "hunter{index}\r" } else { "line{index}\r" })
+  }
+
+  reads[reads.size - 1].add("\u{1b}[201~")
+  var rig = Rig()
+  rig.press(reads.remove(0))
+  for (is_secret, arrival) in answers {
+    rig.want(:lines)
+    rig.print("\n")
+    if arrival == :before_prompt { rig.press(reads.remove(0)) }
+    rig.ask(if is_secret { "Password: " } else { "> " }, echoes: not is_secret)
+    if arrival == :after_prompt { rig.press(reads.remove(0)) }
+  }
+
+  expect rig.received.replace("\r", "\n").lines().size == 1 + answers.size
+  expect not rig.picture().contains("hunter")
+  expect rig.recorded().all(line => not line.contains("hunter"))
+}
+
 test "a pasted tab isn't a request to complete" {
   var rig = Rig("alpha\n> ")
   rig.paste("a\tb")
