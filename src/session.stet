@@ -242,8 +242,8 @@ fn Session.note_unseen(edit self, typed: [u8], modes: TerminalModes) {
 fn Session.pass_on_typed_secret(edit self, round: Round) {
   @note_unseen(@backlog, round.modes)
   if @hold is not none { @drop_backlog_at_signal(round) }
-  @hold = none
   @pass_on_secret(replace(edit @backlog, []), round.modes)
+  @hold_rest_of_paste(round.now)
 }
 
 // One line of a paste answers a password's prompt, and the rest waits for the prompt after that. If
@@ -258,9 +258,15 @@ fn Session.pass_on_pasted_secret(edit self, waiting: Hold, round: Round) {
 
   secret = copy @backlog[..size]
   @backlog.remove_range(0, size)
-  @hold = if @backlog.is_empty() { none } else { Hold { since: round.now, follows_secret: true } }
   @note_unseen(secret, round.modes)
   @pass_on_secret(secret, round.modes)
+  @hold_rest_of_paste(round.now)
+}
+
+// What follows a secret in a paste waits for the next prompt, even if it has yet to arrive.
+fn Session.hold_rest_of_paste(edit self, now: Duration) {
+  has_more = not @backlog.is_empty() or @is_pasting
+  @hold = if has_more { Hold { since: now, follows_secret: true } } else { none }
 }
 
 // The child can't read a line until it ends, so it waits here and not in the kernel. If the child
@@ -282,8 +288,9 @@ fn Session.pass_on_secret(edit self, typed: [u8], modes: TerminalModes) {
   @secret_line = keys.without_paste_marks(replace(edit @secret_line, []))
 }
 
-// Keys that arrive along with an Enter were typed before the child could answer it. They wait for
-// its next prompt, so that a pasted line gets the right history, and a pasted password gets none.
+// Keys that arrive along with an Enter, or in the same paste, were typed before the child could
+// answer it. They wait for its next prompt, so that a pasted line gets the right history, and a
+// pasted password gets none.
 // The last `new_size` bytes of the backlog came in this round.
 fn Session.edit_lines(edit self, modes: TerminalModes, now: Duration, new_size: Size) {
   claim @for_child == old @for_child + bytes_of(@handed)
@@ -321,7 +328,8 @@ fn Session.edit_lines(edit self, modes: TerminalModes, now: Duration, new_size: 
     is_control = key is not :text(_) and size == 1
     if not (is_control and @pass_on_control(@backlog[at], modes)) { @press(key, modes) }
     at += size
-    if not expects_prompt or @is_editing or at == @backlog.size { continue }
+    has_more = at < @backlog.size or @is_pasting
+    if not expects_prompt or @is_editing or not has_more { continue }
 
     // A signal never waits, and drops the keys that would have.
     from = max(at, @backlog.size - new_size)

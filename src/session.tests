@@ -404,7 +404,6 @@ test "a signal stops the rest of a paste at once, wherever the reads end" {
   key = each(Interruption.interrupt, Interruption.quit, Interruption.suspend)
   typed = "\u{1b}[200~one\rtwo\rthree\r\u{1b}[201~{key.bytes}"
   at = each(0..typed.size)
-  if typed[..at].ends_with("one\r") { return }
   var rig = Rig()
   rig.press(typed[..at])
   rig.press(typed[at..])
