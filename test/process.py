@@ -102,6 +102,21 @@ def test_a_child_that_closes_its_terminal():
     terminal.finish(3)
 
 
+def test_a_child_that_opens_its_terminal_again():
+    """ssh and sudo ask on /dev/tty when all of their streams are redirected."""
+    terminal = Terminal("sh", "-c", """
+exec </dev/null >/dev/null 2>&1
+for question in first second; do
+  sleep 0.3; printf "$question: " >/dev/tty; read -r line </dev/tty
+  sleep 0.3; echo "got $line" >/dev/tty
+done""")
+    for question in ["first", "second"]:
+        terminal.expect(question + ": ")
+        terminal.type(question + " answer\r")
+        terminal.expect(f"got {question} answer")
+    terminal.finish()
+
+
 def test_a_process_left_behind_does_not_delay_the_exit():
     terminal = Terminal("sh", "-c", "trap '' HUP; (sleep 2; touch survived) & exit 4")
     terminal.finish(4)
