@@ -110,9 +110,8 @@ fn Wrapper.start(command: exec.Command, saved: [Entry]) -> Wrapper {
 fn Wrapper.relay(edit self, signals: sockets.SignalQueue, edit file: HistoryFile?) -> Ending {
   start = Clock.monotonic()
   loop {
-    patience = min(@session.patience(), min(@keyboard.patience(), @outbox.patience()))
     (_, input, signal, status) = tasks.race(
-      () => tasks.limit_waits(patience, () => @wait_for_pty()),
+      () => tasks.limit_waits(@patience(), () => @wait_for_pty()),
       () => Stdin.read(chunk_bytes),
       () => signals.next(),
       () => Exec.wait(@child),
@@ -148,7 +147,18 @@ fn Wrapper.relay(edit self, signals: sockets.SignalQueue, edit file: HistoryFile
   }
 }
 
+// How long to wait for something to happen before starting a round anyway.
+fn Wrapper.patience(self) -> Duration {
+  claim if @has_output_ended { result <= 100ms }
+
+  min(@session.patience(), min(@keyboard.patience(), @outbox.patience()))
+}
+
 fn Wrapper.wait_for_pty(self) {
+  // Output never goes unnoticed. It's either watched for here, or `patience` is short.
+  claim before Net.wait_for_any(watched, _) { watched == [@pty] }
+  claim Net.wait_for_any called or @has_output_ended
+
   to_read: List<net.ConnId> = if @has_output_ended { [] } else { [@pty] }
   to_write: List<net.ConnId> = if @outbox.ready().is_empty() { [] } else { [@pty] }
   if to_read.is_empty() and to_write.is_empty() {
