@@ -20,6 +20,9 @@ const chunk_bytes = 64 << 10
 // that prints without end, from keeping the wrapper alive.
 const max_last_output_bytes = 1 << 20
 
+// A child that has closed its terminal may open /dev/tty again, and nothing announces that.
+const reopen_interval = 100ms
+
 // How long the child has to clean up once the wrapper can no longer use the user's terminal.
 const stop_grace = 5s
 
@@ -37,7 +40,7 @@ type Wrapper {
   child: exec.Child,
   pty: net.ConnId,
   session: Session,
-  has_output_ended: Bool = false,
+  is_pty_closed: Bool = false,  // nobody had its other side open at the last read
   keyboard: Keyboard = Keyboard.new(),
   outbox: Outbox = Outbox.new(),
 }
@@ -149,28 +152,28 @@ fn Wrapper.relay(edit self, signals: sockets.SignalQueue, edit file: HistoryFile
 
 // How long to wait for something to happen before starting a round anyway.
 fn Wrapper.patience(self) -> Duration {
-  claim if @has_output_ended { result <= 100ms }
+  claim if @is_pty_closed { result <= 100ms }
 
-  min(@session.patience(), min(@keyboard.patience(), @outbox.patience()))
+  patience = min(@session.patience(), min(@keyboard.patience(), @outbox.patience()))
+  if @is_pty_closed { min(patience, reopen_interval) } else { patience }
 }
 
 fn Wrapper.wait_for_pty(self) {
   // Output never goes unnoticed. It's either watched for here, or `patience` is short.
   claim before Net.wait_for_any(watched, _) { watched == [@pty] }
-  claim Net.wait_for_any called or @has_output_ended
+  claim Net.wait_for_any called or @is_pty_closed
 
-  to_read: List<net.ConnId> = if @has_output_ended { [] } else { [@pty] }
-  to_write: List<net.ConnId> = if @outbox.ready().is_empty() { [] } else { [@pty] }
-  if to_read.is_empty() and to_write.is_empty() {
+  if @is_pty_closed {
     _ = tasks.sleep(forever)
   } else {
-    _ = Net.wait_for_any(to_read, to_write)
+    to_write: List<net.ConnId> = if @outbox.ready().is_empty() { [] } else { [@pty] }
+    _ = Net.wait_for_any([@pty], to_write)
   }
 }
 
 fn Wrapper.read_output(edit self) -> List<u8> {
   var output = List<u8>()
-  if Net.read_some(@pty, edit output, chunk_bytes) is not :ok(_) { @has_output_ended = true }
+  @is_pty_closed = Net.read_some(@pty, edit output, chunk_bytes) is not :ok(_)
   output
 }
 
