@@ -341,6 +341,16 @@ test "a secret that the child prints back isn't offered" {
   expect rig.picture().ends_with("> hungry|\nhungry  hunk")
 }
 
+test "a secret isn't offered if the child shows it in capitals as it turns echo on" {
+  var rig = Rig("HUNGRY\nLicense key: ")
+  rig.modes.set([:echo, :icanon], false)
+  rig.press("hunter2\r")
+  rig.modes = TerminalModes {}
+  rig.print("HUNTER2\n> ")
+  rig.press("HU\t")
+  expect rig.picture().ends_with("> HUNGRY|\nHUNGRY")
+}
+
 test "a secret isn't offered if echo came on between its keys, as in a loop of bash's read -sn1" {
   var rig = Rig("hungry\nPassword: ")
   for byte in "hunter2\r".bytes {
