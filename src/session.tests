@@ -885,6 +885,7 @@ test "a window of one column can't crash a session" {
 table Glyph | text: Str | is_letter: Bool {
   letter    | "q"       | true
   other     | "z"       | true
+  capital   | "Q"       | true
   digit     | "7"       | true
   accented  | "é"       | true
   wide      | "語"      | true
@@ -940,11 +941,13 @@ fn Rig.type_secret(edit self, attempt: Attempt) {
   }
 }
 
-// Prints the secret alone, and inside a longer word if it's long enough to be withheld there too.
+// Prints the secret in each case, alone and inside a longer word if it's long enough to be withheld
+// there too.
 fn Rig.print_back(edit self, attempt: Attempt) {
   secret = attempt.parts.map(((glyph, _)) => glyph.text).join("")
   is_long_word = secret.size >= 3 and attempt.parts.all(((glyph, _)) => glyph.is_letter)
-  printed = "\r\n[{secret}] {if is_long_word { "key-{secret}" } else { "" }}\r\n"
+  as_typed = "\r\n[{secret}] {if is_long_word { "key-{secret}" } else { "" }}\r\n"
+  printed = as_typed + unicode.upper(as_typed) + unicode.lower(as_typed)
   for piece in printed.bytes.chunks(attempt.read_size) { @round(piece, []) }
 }
 
@@ -968,9 +971,9 @@ test "a secret that's printed back is in no history, file or completion" (attemp
     rig.press("\u{15}\u{1b}[Z")
     offers = rig.session.editor.hint()?.items else panic("nothing was offered")
     expect offers.has("denied")
-    expect offers.all(
-      offer => Glyph.all.all(glyph => not (glyph.is_letter and offer.contains(glyph.text)))
-    )
+    for glyph in Glyph.all.filter(glyph => glyph.is_letter) {
+      expect offers.all(offer => not unicode.upper(offer).contains(unicode.upper(glyph.text)))
+    }
 
     // Undo only goes back through what was typed with echo on.
     for _ in 0..3 {
