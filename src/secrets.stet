@@ -1,6 +1,7 @@
 // Remembers the words that were typed while echo was off. They never reach the editor, but the
 // child may print one back, and it mustn't become a completion that way. They're only in memory.
 import exec { TerminalModes }
+import unicode
 import ./corrections
 import ./words
 
@@ -8,8 +9,8 @@ import ./words
 const min_contained_bytes = 3
 
 pub type Secrets {
-  pub readonly typed: List<u8> = [],  // every byte, as it came
-  pub readonly known: Set<Text> = Set(),
+  pub readonly typed: List<u8> = [],      // every byte, as it came
+  pub readonly known: Set<Text> = Set(),  // each word, as `without_case` has it
   modes: TerminalModes = TerminalModes {},
   paused_at: Size = 0,
   finished_at: Size = 0,
@@ -18,14 +19,18 @@ pub type Secrets {
 
 pub fn Secrets.new() -> Secrets { Secrets {} }
 
-pub fn Secrets.withhold(self, word: Str) -> Bool {
-  claim if @known.has(word) or @typed.contains(word) { result }
+// A child may show a secret in capitals. Going through them also pairs ß with SS, and ı with I.
+pub fn without_case(word: Str) -> Text { unicode.fold_full(unicode.upper(word)) }
 
-  @known.has(word)
+pub fn Secrets.withhold(self, word: Str) -> Bool {
+  claim if @known.has(without_case(word)) or @typed.contains(word) { result }
+
+  folded = without_case(word)
+  @known.has(folded)
     or @typed.contains(word)
     or @known.any(
-      secret => secret.contains(word)
-        or secret.size >= min_contained_bytes and word.contains(secret)
+      secret => secret.contains(folded)
+        or secret.size >= min_contained_bytes and folded.contains(secret)
     )
 }
 
@@ -61,6 +66,6 @@ pub fn Secrets.finish(edit self) {
 fn Secrets.note_words_from(edit self, start: Size) {
   if start == @typed.size { return }
   for version in corrections.versions(@typed[start..], @modes) {
-    for word in words.split(version) { @known.add(word) }
+    for word in words.split(version) { @known.add(without_case(word)) }
   }
 }

@@ -22,6 +22,8 @@ test "a secret is withheld whoever corrects it" {
 }
 
 expect after_typing("hunter2{"\u{7f}".repeat(7)}x\r").withhold("hunter2")
+expect after_typing("straße\r").withhold("STRASSE")
+expect after_typing("ışık\r").withhold("IŞIK")
 expect not after_typing("hunter2\r").withhold("hungry")
 expect not after_typing("q").withhold("quit")
 expect after_typing("\u{1b}[123456\r").withhold("123456")

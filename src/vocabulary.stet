@@ -1,7 +1,7 @@
 // The words that the child has printed, and how much each has been used.
 import unicode
 import ./output
-import ./secrets { Secrets }
+import ./secrets { Secrets, without_case }
 import ./words
 
 // These keep a child that prints without end from using up memory.
@@ -93,7 +93,7 @@ fn Vocabulary.use_count(self, word: Str) -> Int { @uses.get(word) else 0 }
 pub fn Vocabulary.offers(self, stem: Str, secrets: Secrets) -> List<Text> {
   claim every word in result { @printed.has(word) and word.starts_with(stem) }
   claim every word in result {
-    not secrets.known.has(word) and not secrets.typed.contains(word)
+    not secrets.known.has(without_case(word)) and not secrets.typed.contains(word)
   }
 
   var candidates = List<(Int, Int, Text)>()
