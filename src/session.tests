@@ -625,6 +625,13 @@ test "a pasted tab isn't a request to complete" {
   expect rig.received == "a\tb alpha\n"
 }
 
+test "a pasted tab is still a tab after the child has reset the terminal" {
+  var rig = Rig("")
+  rig.print("\u{1b}calpha\n> ")
+  rig.paste("a\tb\n")
+  expect rig.received == "a\tb\n"
+}
+
 test "a child that didn't ask for marks on a paste never gets them" {
   var rig = Rig("Password: ")
   rig.modes.set([each(:echo, :icanon)], false)
