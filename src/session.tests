@@ -632,6 +632,34 @@ test "a pasted tab is still a tab after the child has reset the terminal" {
   expect rig.received == "a\tb\n"
 }
 
+table Switch | text: Str {
+  on         | "\u{1b}[?2004h"
+  off        | "\u{1b}[?2004l"
+  on_with    | "\u{1b}[?25;2004h"
+  off_with   | "\u{1b}[?2004;1000l"
+  other      | "\u{1b}[?20040h"
+  reset      | "\u{1b}c"
+}
+
+type Switches = List<(Switch, Bool)> where it.size <= 8
+
+test "pastes are marked at a line prompt, and otherwise as on a bare terminal" (
+  switches: Switches,
+) {
+  var rig = Rig(), bare = terminals.new_pane(40, 12)
+  for (switch, wants_lines) in switches {
+    rig.want(if wants_lines { :lines } else { :keys })
+    rig.print(switch.text)
+    _ = bare.push(switch.text)
+    expect rig.pane.encode_event(:paste("a"), 0, 0)
+      == if wants_lines {
+        copy "\u{1b}[200~a\u{1b}[201~".bytes
+      } else {
+        bare.encode_event(:paste("a"), 0, 0)
+      }
+  }
+}
+
 test "a child that didn't ask for marks on a paste never gets them" {
   var rig = Rig("Password: ")
   rig.modes.set([each(:echo, :icanon)], false)
