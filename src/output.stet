@@ -11,6 +11,18 @@ pub type Piece =
   | short_command(u8)                   // ESC name
   | other
 
+// Whether a terminal marks pastes after this piece, if it has a say in that.
+pub fn Piece.paste_mode(self) -> Bool? {
+  match self {
+    :short_command('c') => false  // a reset
+    :command(parameters, 'h' | 'l') => {
+      modes = try parameters.strip_prefix("?")
+      if modes.split(';').has("2004") { self is :command(_, 'h') } else { none }
+    }
+    else => none
+  }
+}
+
 // Returns the first piece and how many bytes it takes, or none if its last byte hasn't arrived.
 pub fn scan(bytes: [u8]) -> (Piece, Size)? {
   claim if result is some((_, size)) { 1 <= size <= bytes.size }

@@ -94,13 +94,14 @@ fn Screen.show_unfinished(edit self) {
 fn Screen.follow(edit self, bytes: [u8]) -> Size {
   var at = 0
   while output.scan(bytes[at..]) is some((piece, size)) {
+    if piece.paste_mode() is some(is_on) {
+      @child_wants_marks = is_on
+      @marks_pastes = is_on
+    }
+
     match piece {
       :short_command('7') | :command("", 's') | :command("?1049", 'h') => @saved_tail = @tail
       :short_command('8') | :command("", 'u') | :command("?1049", 'l') => @tail = @saved_tail
-      :command("?2004", 'h' | 'l') => {
-        @child_wants_marks = piece is :command(_, 'h')
-        @marks_pastes = @child_wants_marks
-      }
       else => @tail.add(piece, @window.columns)
     }
 
