@@ -158,13 +158,15 @@ pub fn Session.advance(edit self, round: Round) {
   // A child that wants single keys gets all that has been typed, at once and unchanged, apart from
   // the marks on a paste if it was the wrapper that asked for them.
   claim if not round.modes.has(:icanon) {
-    if not old @takes_marks_out() or not keys.has_paste_mark(old @backlog + round.typed) {
+    if not (old @is_pasting or old @screen.has_own_marks())
+        or not keys.has_paste_mark(old @backlog + round.typed) {
       unended = if round.modes.has(:echo) { [] } else { old @secret_line }
       @for_child == old @for_child + unended + old @backlog + round.typed
     }
   }
 
-  takes_marks_out = @takes_marks_out()
+  // The marks stay on until a paste has ended, or a terminal such as tmux would never end it.
+  takes_marks_out = @is_pasting or @screen.has_own_marks()
   if round.modes.has(:echo) and @has_typed_unseen {
     @has_typed_unseen = false
     @editor.drop_offers()  // They were chosen before the secret was known.
@@ -228,10 +230,6 @@ fn Session.step_aside(edit self) {
   @is_editing = @is_set_aside
 }
 
-// Whether the marks that come next are the wrapper's own. It leaves them on until a paste has
-// ended, since a terminal such as tmux would otherwise never send the end mark.
-fn Session.takes_marks_out(self) -> Bool { @is_pasting or @screen.has_own_marks() }
-
 fn Session.note_unseen(edit self, typed: [u8], modes: TerminalModes) {
   if typed.is_empty() { return }
   @secrets.add(typed, modes)
@@ -290,8 +288,7 @@ fn Session.pass_on_secret(edit self, typed: [u8], modes: TerminalModes) {
 
 // Keys that arrive along with an Enter, or in the same paste, were typed before the child could
 // answer it. They wait for its next prompt, so that a pasted line gets the right history, and a
-// pasted password gets none.
-// The last `new_size` bytes of the backlog came in this round.
+// pasted password gets none. The last `new_size` bytes of the backlog came in this round.
 fn Session.edit_lines(edit self, modes: TerminalModes, now: Duration, new_size: Size) {
   claim @for_child == old @for_child + bytes_of(@handed)
   claim every piece in @handed { is_faithful(piece, modes, old @backlog) }
