@@ -39,6 +39,11 @@ fn rewrites_input(modes: TerminalModes) -> Bool {
   modes.has(:istrip) or modes.has(:inlcr) or modes.has(:parmrk) or lowers_case or keeps_quotes
 }
 
+// The control characters are the usual ones, and Ctrl-V works. The other flags may be anything.
+pub spec fn has_usual_keys(modes: TerminalModes) -> Bool {
+  modes.characters == (TerminalModes {}).characters and modes.has(:iexten)
+}
+
 // A control character of 0 is turned off.
 pub fn is_one_of(modes: TerminalModes, byte: u8, characters: [ControlCharacter]) -> Bool {
   byte != 0 and characters.any(which => modes.character(which) == byte)
@@ -95,7 +100,7 @@ fn start_byte(modes: TerminalModes) -> u8? {
 // none if the child has turned off a control character that this line would need.
 pub fn encode(line: [u8], modes: TerminalModes) -> List<u8>? {
   claim if result is some(bytes) { kernel_model.reads_exactly(modes, bytes, line + ['\n']) }
-  claim if modes == TerminalModes {} { result is not none }
+  claim if has_usual_keys(modes) { result is not none }
 
   if not is_free(modes, '\n') { return none }
   var bytes = List<u8>(), piece_size = 0

@@ -128,8 +128,10 @@ pub fn Session.advance(edit self, round: Round) {
     sends_only(@handed, (old @editor).line)
   }
 
-  // With the usual modes it isn't refused, unless it has to wait or the line was off the screen.
-  claim if round.modes == TerminalModes {} and old @backlog + round.typed == ['\r'] {
+  // With the usual control keys it isn't refused, unless it has to wait or the line was put away.
+  claim if handover.demand(round.modes) == :lines
+      and handover.has_usual_keys(round.modes)
+      and old @backlog + round.typed == ['\r'] {
     old @hold is not none or old @is_set_aside or line_count(@handed) == 1
   }
 
@@ -296,7 +298,7 @@ fn Session.edit_lines(edit self, modes: TerminalModes, now: Duration, new_size: 
   claim @editor.line.is_empty() or @screen.shows(@editor.line)
   claim if old @backlog == ['\r'] and old @hold is none {
     sends_only(@handed, (old @editor).line)
-      and (modes != TerminalModes {} or old @is_set_aside or line_count(@handed) == 1)
+      and (not handover.has_usual_keys(modes) or old @is_set_aside or line_count(@handed) == 1)
   }
 
   claim if old @hold is not none { @handed.is_empty() }
@@ -318,7 +320,7 @@ fn Session.edit_lines(edit self, modes: TerminalModes, now: Duration, new_size: 
 
     invariant if @backlog == ['\r'] and at > 0 {
       sends_only(@handed, (old @editor).line)
-        and (modes != TerminalModes {} or old @is_set_aside or line_count(@handed) == 1)
+        and (not handover.has_usual_keys(modes) or old @is_set_aside or line_count(@handed) == 1)
     }
 
     expects_prompt = key == :enter and @screen.prompt() is not none
@@ -365,7 +367,7 @@ fn Session.pass_on_control(edit self, byte: u8, modes: TerminalModes) -> Bool {
       and @handed == old @handed + [Handed { bytes: [byte] }]
 
   claim if not result { identical(self, old self) }
-  claim if modes == TerminalModes {} and byte == '\r' { not result }
+  claim if handover.has_usual_keys(modes) and byte == '\r' { not result }
 
   // Only a signal loses what has been typed.
   claim @editor.line == (old @editor).line or handover.is_signal(modes, byte)
@@ -421,7 +423,7 @@ fn Session.enter(edit self, modes: TerminalModes) {
       and @handed == old @handed + [Handed { bytes, line }]
   }
 
-  claim if modes == TerminalModes {} and not old @is_set_aside { @for_child != old @for_child }
+  claim if handover.has_usual_keys(modes) and not old @is_set_aside { @for_child != old @for_child }
 
   // The line is recorded, if at all, under the prompt that it answered.
   claim every other: PromptId {
