@@ -4,12 +4,23 @@
 - **What is "use", when completions are ranked?** Taken as how often the user has entered the word,
   saved history included. Ties go to the word that the child has printed more often.
 - **What is a prompt that the wrapper "recognizes"?** Taken as the unfinished last line of the
-  child's output, if it ends in a space or a symbol, and not in a full stop.
+  child's output, if it ends in a space or a symbol, and not in a full stop. So Python's `... ` isn't
+  one, and isn't drawn again after output. And a progress bar such as `Copying ###` is one, so if
+  you type during it, the next output erases it. Moving only answered prompts would keep it.
+- **Are `db-1> ` and `db-2> ` one prompt?** Taken as yes, like `In [1]: ` and `In [2]: `, so they
+  share a history. So do two IP addresses.
 - **Does history outlive a run?** Taken as yes, with a switch to turn that off.
 - **Is a password that's typed before the child turns echo off a secret?** Taken as no: it's shown,
   as on a bare terminal, and Enter records it. A pasted one is safe if echo goes off within half a
   second of the line before it, that line was entered at a prompt, and the password's prompt isn't
-  one that has been answered with echo on.
+  one that has been answered with echo on. So after a login that takes a second, it's saved. A longer
+  wait would prevent that, but would slow a paste into a child that stops prompting.
+- **Should lines that are pasted at a password's own prompt wait for the prompts after it?** Taken as
+  no, since they were typed with echo off. They all go at once, and getpass drops the extra ones.
+- **Should keys that are typed ahead go to a child that then wants single keys?** Taken as no: they're
+  an unfinished line, and are put away. On a bare terminal, an early `y` would answer a question.
+- **Should Ctrl-Z stop a child that ignores or catches it?** Taken as yes, while it reads lines. With
+  no shell on the child's terminal, the kernel would drop the usual signal, so STOP is sent.
 - **Should keys that the child never read be thrown away before the next line?** Taken as no, though
   the child then reads more than the line that was shown. They may be answers that were typed ahead.
 
@@ -27,7 +38,9 @@ Stepping aside
 - If input or output isn't a terminal, or TERM is `dumb`, the program runs with no wrapper.
 - There's no editing on a terminal that rewrites its input (istrip, inlcr, parmrk or iuclc), or
   that leaves it all to another program (extproc).
-- Whether echo is off is judged just after a key is read, since the kernel doesn't announce changes.
+- Whether echo is off is judged just after a key or output is read, since the kernel doesn't announce
+  changes.
+- What may be half of a paste's end mark waits up to half a second for the rest.
 - An unfinished line is put away while the child wants keys or a secret, and comes back afterward.
   An Enter that comes before it's back only rings the bell.
 - A secret that has no Enter yet is dropped if the child turns echo back on.
@@ -42,7 +55,7 @@ Editing
 - Tab inserts a tab in a paste, or if only blanks are before the cursor.
 - A line break in a paste is Enter. The rest waits up to half a second for the next prompt, and
   Ctrl-C drops it. After a password it waits up to 5 seconds, and then all goes as part of that
-  secret if echo is still off.
+  secret if echo is still off. Unless the terminal marks pastes, a paste is what comes in one read.
 - Nothing waits while the child wants single keys, or once a key comes while echo is off. So the
   lines that are pasted at a password's own prompt all go at once, unseen and unrecorded.
 - An accent with no letter, or another character with no width, is shown on a blank of its own.
@@ -64,12 +77,14 @@ Completion
 - Typing with echo off closes a completion that was open.
 - Beyond 200,000 words, those that were printed longest ago are forgotten, unless they've been used.
 - A word is withheld for the rest of the run if it's part of one typed with echo off, or contains
-  such a word of 3 bytes or more. That word counts before and after each correction, as the terminal
-  or a child that edits as bareline does would make it.
-- No word is learned from the first key that's typed with echo off until echo is back on.
+  such a word of 3 bytes or more, in either case. That word counts before and after each correction,
+  as the terminal or a child that edits as bareline does would make it.
+- No word is learned from the first key that's typed with echo off until echo is back on. Output
+  from just before then may be read after it, and is learned.
 
 The process
 - HUP, INT, QUIT, TERM, USR1 and USR2 are passed to the child. If the user's terminal goes, or a
   suspended job is killed, the child has 5 seconds to end.
-- Ctrl-Z suspends only at a prompt. At other times it's passed on, and the kernel ignores it unless
-  the child catches it or runs jobs of its own.
+- Ctrl-Z suspends only while the child reads lines with echo on. At other times it's passed on, and
+  doesn't stop the child unless that catches it or runs jobs of its own. It drops half of a secret.
+- A wrapped child doesn't inherit ignored signals, and no child gets variables that begin with STET_.
