@@ -618,6 +618,70 @@ test "however a paste is split into reads, no line that answers a secret is show
   expect rig.recorded().all(line => not line.contains("hunter"))
 }
 
+fn Rig.paste_lines(edit self, lines: [Text], has_marks: Bool) {
+  text = lines.map(line => "{line}\r").join("")
+  if has_marks { @paste(text) } else { @press(text) }
+}
+
+fn Rig.type_slowly(edit self, typed: Str) {
+  for byte in typed.bytes { @round([], [byte]) }
+}
+
+test "a pasted password waits for a slow command, and for its own slow prompt" {
+  var rig = Rig("db> ")
+  rig.paste_lines(["slow 1", "login 2 0", "hunter22", "two"], has_marks: each(true, false))
+  rig.wait(1s)
+  rig.print("db> ")
+  rig.wait(2s)
+  rig.ask("Password: ", echoes: false)
+  rig.ask("\ndb> ", echoes: true)
+  expect rig.received == "slow 1\nlogin 2 0\nhunter22\rtwo\n"
+  expect rig.picture() == "db> slow 1\ndb> login 2 0\nPassword:\ndb> two\n|"
+  expect rig.recorded() == ["slow 1", "login 2 0", "two"]
+  expect rig.session.history.at(prompts.id("db> ")) == rig.recorded()
+}
+
+test "a pasted password waits while an earlier one is slowly checked" {
+  var rig = Rig("db> ")
+  rig.paste_lines(["login 0 6", "hunter22", "login 0 0", "swordfish", "two"], each(true, false))
+  for check in [6s, 0s] {
+    rig.ask("Password: ", echoes: false)
+    rig.ask("\n", echoes: true)
+    rig.wait(check)
+    rig.print("db> ")
+  }
+
+  expect rig.received == "login 0 6\nhunter22\rlogin 0 0\nswordfish\rtwo\n"
+  expect rig.picture() == "db> login 0 6\nPassword:\ndb> login 0 0\nPassword:\ndb> two\n|"
+  expect rig.recorded() == ["login 0 6", "login 0 0", "two"]
+}
+
+test "pasted lines that give up after 10 seconds are sent, and not recorded" {
+  var rig = Rig("db> ")
+  rig.paste_lines(["slow 12", "two", "three"], has_marks: each(true, false))
+  rig.wait(9999ms)
+  expect (rig.received, rig.picture()) == ("slow 12\n", "db> slow 12\n|")
+  rig.wait(1ms)
+  expect rig.received == "slow 12\ntwo\nthree\n"
+  rig.press(up)
+  expect rig.line() == ""
+  rig.wait(2s)
+  rig.print("db> db> db> ")
+  rig.press("four\r")
+  expect rig.recorded() == ["slow 12", "four"]
+}
+
+test "keys show at once when nothing of a paste is left" {
+  var rig = Rig("db> ")
+  rig.paste_lines(["slow 5"], has_marks: each(true, false))
+  rig.wait(each(0s, 1s))
+  rig.press("ab")
+  expect rig.picture() == "db> slow 5\nab|"
+  rig.wait(4s)
+  rig.print("db> ")
+  expect rig.picture() == "db> slow 5\ndb> ab|"
+}
+
 test "a pasted tab isn't a request to complete" {
   var rig = Rig("alpha\n> ")
   rig.paste("a\tb")
