@@ -682,6 +682,91 @@ test "keys show at once when nothing of a paste is left" {
   expect rig.picture() == "db> slow 5\ndb> ab|"
 }
 
+table Lag  | time: Duration {
+  instant  | 0s
+  brief    | 450ms
+  slow     | 2s
+  slower   | 6s
+  just_in  | 9999ms
+  too_late | 10s
+}
+
+data Turn { lag: Lag, shows_progress: Bool, is_secret: Bool, is_familiar: Bool }
+type Turns = List<Turn> where it.size <= 6
+
+// Has the child work for this long without prompting.
+fn Rig.work(edit self, time: Duration, shows_progress: Bool) {
+  end = @now + time
+  while @now < end {
+    if shows_progress { @print("#") }
+    @wait(min(end - @now, 400ms))
+  }
+}
+
+test "however slow the child, a pasted line answers its own prompt or is in no history" (
+  turns: Turns,
+  has_marks: Bool,
+  types_behind: Bool,
+) {
+  var rig = Rig(rows: 40), recorded: List<Text> = ["start"]
+  lines = List.filled_by(turns.size, index => "line {index}")
+  rig.paste_lines(recorded + lines, has_marks)
+  expect replace(edit rig.received, "") == "start\n"
+  if types_behind { rig.type_slowly("typed\r") }
+  typed = if types_behind { "typed\n" } else { "" }
+  for index, turn in turns {
+    rig.want(:lines)
+    rig.work(turn.lag.time, turn.shows_progress)
+    if turn.lag == :too_late {
+      expect rig.received == lines[index..].join("\n") + "\n" + typed
+      break
+    }
+
+    expect rig.received == "" and not rig.picture().contains(lines[index])
+    rig.modes.set([:echo], not turn.is_secret)
+    if turn.is_secret {
+      rig.print("\nPassword: ")
+      rig.wait(50ms)
+      expect replace(edit rig.received, "") == "{lines[index]}\r"
+      expect not rig.picture().contains(lines[index])
+    } else {
+      rig.print(if turn.is_familiar { "\n> " } else { "\nstep{index}: " })
+      if not turn.is_familiar { rig.wait(500ms) }
+      behind = if index == turns.size - 1 { typed } else { "" }
+      expect replace(edit rig.received, "") == "{lines[index]}\n{behind}"
+      recorded.push(lines[index])
+    }
+  }
+
+  // Nothing of the paste is left, so keys neither wait nor stay out of the history.
+  rig.want(:lines)
+  rig.type_slowly("after")
+  expect rig.picture().ends_with("after|")
+  rig.press("\r")
+  if types_behind { recorded.push("typed") }
+  expect rig.recorded() == recorded + ["after"]
+  var history = History.new()
+  for entry in rig.session.for_history_file { _ = history.add(entry.prompt, entry.line) }
+  expect rig.session.history == history
+}
+
+test "no whole line of a paste that gave up is recorded, however late it arrives" {
+  rest = "two\rthree\rfo\u{1b}[201~"
+  at = each(0..=rest.size)
+  var rig = Rig()
+  rig.press("\u{1b}[200~one\r{rest[..at]}")
+
+  // Only half a second is allowed for the rest of a mark.
+  is_in_mark = rest[..at].contains("\u{1b}")
+  if is_in_mark { rig.press(rest[at..]) }
+  rig.wait(10s)
+  rig.print(each("", "> "))
+  if not is_in_mark { rig.press(rest[at..]) }
+  for _ in 0..2 { rig.print("\n> ") }
+  rig.press("ur\r")
+  expect (rig.received, rig.recorded()) == ("one\ntwo\nthree\nfour\n", ["one", "four"])
+}
+
 test "a pasted tab isn't a request to complete" {
   var rig = Rig("alpha\n> ")
   rig.paste("a\tb")
