@@ -11,10 +11,8 @@
   share a history. So do two IP addresses.
 - **Does history outlive a run?** Taken as yes, with a switch to turn that off.
 - **Is a password that's typed before the child turns echo off a secret?** Taken as no: it's shown,
-  as on a bare terminal, and Enter records it. A pasted one is safe if echo goes off within half a
-  second of the line before it, that line was entered at a prompt, and the password's prompt isn't
-  one that has been answered with echo on. So after a login that takes a second, it's saved. A longer
-  wait would prevent that, but would slow a paste into a child that stops prompting.
+  as on a bare terminal, and Enter records it. A pasted one is safe if the line before it was entered
+  at a prompt, and the password's prompt isn't one that has been answered with echo on.
 - **Should lines that are pasted at a password's own prompt wait for the prompts after it?** Taken as
   no, since they were typed with echo off. They all go at once, and getpass drops the extra ones.
 - **Should keys that are typed ahead go to a child that then wants single keys?** Taken as no: they're
@@ -32,6 +30,7 @@
 5. Output that arrives while I type is shown, and my prompt and line are still there beneath it.
 6. One prompt never shows me another prompt's history.
 7. However the child ends, I get its exit code, and my terminal back as it was.
+8. A pasted line that gave up waiting for its prompt is never in my history.
 
 ## Other rules
 Stepping aside
@@ -53,13 +52,20 @@ Editing
   prefix, so Esc and then b is Alt-B.
 - A run of typing, of Backspace and Delete, of recalls or of completions is undone as one.
 - Tab inserts a tab in a paste, or if only blanks are before the cursor.
-- A line break in a paste is Enter. The rest waits up to half a second for the next prompt, and
-  Ctrl-C drops it. After a password it waits up to 5 seconds, and then all goes as part of that
-  secret if echo is still off. Unless the terminal marks pastes, a paste is what comes in one read.
-- Nothing waits while the child wants single keys, or once a key comes while echo is off. So the
-  lines that are pasted at a password's own prompt all go at once, unseen and unrecorded.
 - An accent with no letter, or another character with no width, is shown on a blank of its own.
 - A line that's taller than the screen is shown around its cursor.
+
+Pastes
+- A paste is what the terminal marks as one, or a read that has an Enter among other keys.
+- A line break in a paste is Enter. If that answers a prompt, the rest waits up to 10 seconds for the
+  next one, after a password too, and Ctrl-C drops it. A prompt that hasn't been answered in this run
+  then has half a second to turn echo off.
+- If the wait runs out, the rest goes, and none of its whole lines is recorded. If echo is off by
+  then, one line goes as a secret and the rest waits again, but after a password it all goes.
+- Keys that are typed meanwhile wait behind the paste, and a second paste joins it. When nothing of
+  the paste is left, nothing waits, and typed lines are recorded as usual.
+- Nothing waits while the child wants single keys, or once a key comes while echo is off. So the
+  lines that are pasted at a password's own prompt all go at once, unseen and unrecorded.
 
 Prompts and history
 - Output takes the place of the prompt if a line has been entered there in this run, or if it's

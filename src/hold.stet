@@ -3,11 +3,11 @@
 // The child counts as waiting once it has printed nothing for this long.
 pub const pause = 50ms
 
-// How long the child has to show its next prompt, or to turn echo off at one that's new.
-const prompt_wait = 500ms
+// How long the child has to show its next prompt.
+const prompt_wait = 10s
 
-// Checking a password is slow on purpose, and the next line may be another password.
-const check_wait = 5s
+// How long it then has to turn echo off, if the prompt is new.
+const echo_off_wait = 500ms
 
 pub data Hold { since: Duration, follows_secret: Bool = false, has_output: Bool = false }
 
@@ -16,17 +16,16 @@ pub type Ending = no_prompt | new_prompt | answered_prompt
 
 pub data Child { ending: Ending, echoes: Bool, last_printed: Duration }
 
-pub fn Hold.has_run_out(self, now: Duration) -> Bool {
-  now - @since >= if @follows_secret { check_wait } else { prompt_wait }
-}
+pub type Outcome = waiting | prompted | run_out
 
-// Whether the next line may go.
-pub fn Hold.is_over(self, child: Child, now: Duration) -> Bool {
-  if @has_run_out(now) { return true }
-  if not @has_output or child.ending == :no_prompt { return false }
+pub fn Hold.outcome(self, child: Child, now: Duration) -> Outcome {
+  deadline = @since + prompt_wait
+  if @has_output and child.ending == :answered_prompt and child.echoes { return :prompted }
+  if not @has_output or child.ending == :no_prompt or child.last_printed >= deadline {
+    return if now >= deadline { :run_out } else { :waiting }
+  }
 
   // A password's prompt may come in pieces, and before or after echo goes off.
-  quiet = now - child.last_printed
-  if not child.echoes { return quiet >= pause }
-  child.ending == :answered_prompt or quiet >= prompt_wait
+  needed = if child.echoes { echo_off_wait } else { pause }
+  if now - child.last_printed >= needed { :prompted } else { :waiting }
 }

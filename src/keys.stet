@@ -75,6 +75,19 @@ pub fn is_pasting_after(bytes: [u8], was_pasting: Bool) -> Bool {
   is_pasting
 }
 
+pub fn has_enter(bytes: [u8]) -> Bool { bytes.any(byte => byte is '\r' | '\n') }
+
+// Where the last sign of a paste in one read ends. That's a mark, or an Enter among other keys.
+pub fn find_end_of_pasted(read: [u8]) -> Size? {
+  end = max(end_of_last(read, paste_start), end_of_last(read, paste_end))
+  if read.size - end > 1 and has_enter(read[end..]) { return read.size }
+  if end > 0 { end } else { none }
+}
+
+fn end_of_last(read: [u8], mark: Str) -> Size {
+  if read.find_last_bytes(mark) is some(at) { at + mark.size } else { 0 }
+}
+
 pub fn without_paste_marks(take bytes: List<u8>) -> List<u8> {
   claim if not has_paste_mark(bytes) { result == bytes }
 

@@ -246,6 +246,13 @@ pub fn Screen.answer(edit self) {
   @open_prompt = none
 }
 
+// Takes what looked like a prompt for output, so that the next line doesn't answer it.
+pub fn Screen.forget_prompt(edit self) {
+  @erase()
+  @open_prompt = none
+  @tail.line = none
+}
+
 pub fn Screen.clear(edit self) {
   @unwritten.extend("\u{1b}[H\u{1b}[2J")
   @start_again()

@@ -48,9 +48,11 @@ pub type Session {
   is_set_aside: Bool = false,  // the line was taken off the screen, and isn't back yet
   is_pasting: Bool = false,    // a paste's start mark has been taken out, and its end mark hasn't
   last_printed: Duration = 0s,
-  backlog: List<u8> = [],      // typed, and not yet acted on
-  hold: Hold? = none,          // the backlog is waiting for a prompt
-  secret_line: List<u8> = [],  // typed while echo was off, and not yet ended
+  backlog: List<u8> = [],            // typed, and not yet acted on
+  hold: Hold? = none,                // the backlog is waiting for a prompt
+  typed_since_paste: Int = 0,        // in bytes, which are the backlog's last
+  has_paste_given_up: Bool = false,  // a wait has run out, and some of that paste is left
+  secret_line: List<u8> = [],        // typed while echo was off, and not yet ended
   secrets: Secrets = Secrets.new(),
   has_typed_unseen: Bool = false,  // a key has been pressed since echo went off
   vocabulary: Vocabulary = Vocabulary.new(),
@@ -182,6 +184,11 @@ pub fn Session.advance(edit self, round: Round) {
   }
 
   @backlog.extend(round.typed)
+  @typed_since_paste = match keys.find_end_of_pasted(round.typed) {
+    some(end) => round.typed.size - end
+    none => @typed_since_paste + round.typed.size
+  }
+
   if round.modes.has(:echo) {
     @secret_line.clear()
     if @backlog.is_empty() { @secrets.pause() } else { @secrets.finish() }
@@ -191,13 +198,14 @@ pub fn Session.advance(edit self, round: Round) {
     :lines => {
       @screen.mark_pastes(true)
       if @hold is not none { @drop_backlog_at_signal(round) }
-      if @hold is some(waiting) and @is_over(waiting, round) { @hold = none }
+      if not @has_paste_left() { @hold = none }
+      if @hold is some(waiting) { @wait_for_prompt(waiting, round) }
       @edit_lines(round.modes, round.now, round.typed.size)
     }
     :secret => {
       @step_aside()
       if @hold is some(waiting) and round.typed.is_empty() {
-        if @is_over(waiting, round) { @pass_on_pasted_secret(waiting, round) }
+        @pass_on_pasted_secret(waiting, round)
       } else {
         @pass_on_typed_secret(round)
       }
@@ -215,6 +223,15 @@ pub fn Session.advance(edit self, round: Round) {
       @screen.mark_pastes(@is_pasting)
     }
   }
+
+  if not @has_paste_left() { @has_paste_given_up = false }
+}
+
+// Whether any of a paste is in the backlog from here on, or has yet to arrive.
+fn Session.has_paste_left(self, at: Size = 0) -> Bool {
+  pasted_size = @backlog.size - @typed_since_paste - at
+  if @backlog[at..].starts_with(keys.paste_end) { return pasted_size > keys.paste_end.size }
+  @is_pasting or pasted_size > 0
 }
 
 fn Session.print(edit self, printed: [u8]) {
@@ -249,10 +266,13 @@ fn Session.pass_on_typed_secret(edit self, round: Round) {
 // One line of a paste answers a password's prompt, and the rest waits for the prompt after that. If
 // none comes and echo stays off, the secret has several lines.
 fn Session.pass_on_pasted_secret(edit self, waiting: Hold, round: Round) {
+  outcome = @outcome(waiting, round)
+  if outcome == :waiting { return }
+  if outcome == :run_out { @has_paste_given_up = true }
   var size = @backlog.size
   if @backlog.find_where(byte => handover.ends_line(round.modes, byte)) is some(end)
       and not keys.without_paste_marks(@backlog[end + 1..]).is_empty()
-      and not (waiting.follows_secret and waiting.has_run_out(round.now)) {
+      and not (waiting.follows_secret and outcome == :run_out) {
     size = end + 1
   }
 
@@ -327,7 +347,8 @@ fn Session.edit_lines(edit self, modes: TerminalModes, now: Duration, new_size: 
     is_control = key is not :text(_) and size == 1
     if not (is_control and @pass_on_control(@backlog[at], modes)) { @press(key, modes) }
     at += size
-    has_more = at < @backlog.size or @is_pasting
+    has_more = @has_paste_left(at)
+    if key == :enter and not has_more { @has_paste_given_up = false }
     if not expects_prompt or @is_editing or not has_more { continue }
 
     // A signal never waits, and drops the keys that would have.
@@ -351,10 +372,22 @@ fn Session.drop_backlog_at_signal(edit self, round: Round) {
   @hold = none
 }
 
-fn Session.is_over(self, waiting: Hold, round: Round) -> Bool {
+fn Session.wait_for_prompt(edit self, waiting: Hold, round: Round) {
+  match @outcome(waiting, round) {
+    :waiting => {}
+    :prompted => @hold = none
+    :run_out => {
+      @hold = none
+      @has_paste_given_up = true
+      if keys.has_enter(@backlog) { @screen.forget_prompt() }
+    }
+  }
+}
+
+fn Session.outcome(self, waiting: Hold, round: Round) -> hold.Outcome {
   echoes = round.modes.has(:echo)
   child = hold.Child { ending: @screen.ending(), echoes, last_printed: @last_printed }
-  waiting.is_over(child, round.now)
+  waiting.outcome(child, round.now)
 }
 
 // Passes on a byte that the child's terminal gives a meaning to, and returns whether it is one.
@@ -441,8 +474,13 @@ fn Session.enter(edit self, modes: TerminalModes) {
   bytes = handover.encode(line, modes) else return @screen.ring_bell()
   @handed = proof_only(@handed + [Handed { bytes, line: line.bytes }])
   @for_child.append(bytes)
+
+  // A line that gave up on its prompt may have been meant for a password's.
   prompt = @screen.prompt_id()
-  if @history.add(prompt, line) { @for_history_file.push(Entry { prompt, line }) }
+  if not @has_paste_given_up and @history.add(prompt, line) {
+    @for_history_file.push(Entry { prompt, line })
+  }
+
   @vocabulary.note_use(line)
   @vocabulary.expect_echo(line)
   @screen.answer()

@@ -392,7 +392,7 @@ test "pasted lines wait for their prompts, so a pasted password stays out of his
 test "pasted lines go on if no prompt comes" {
   var rig = Rig()
   rig.press("one\rtwo\rthree\r")
-  rig.wait()
+  rig.wait(10s)
   expect rig.received == "one\ntwo\nthree\n"
 }
 
@@ -419,7 +419,7 @@ test "a signal stops the rest of a paste at once, wherever the reads end" {
   rig.press(typed[at..])
   expected = if key == :suspend { "one\n" } else { "one\n{key.bytes}" }
   expect (rig.received, rig.session.take_suspend_key() is not none) == (expected, key == :suspend)
-  rig.wait(5s)
+  rig.wait(10s)
   expect rig.received == expected
 }
 
@@ -479,8 +479,9 @@ test "the rest of a paste goes on if no prompt comes after a password" {
   echoes = each(true, false)
   rig.modes.set([:echo], echoes)
   rig.print("\n")
-  rig.wait(5s)
+  rig.wait(10s)
   expect rig.received == if echoes { "a\nb\n" } else { "a\rb\r" }
+  expect rig.recorded() == ["login"]
 }
 
 test "Ctrl-C drops the rest of a paste while a password is checked" {
@@ -537,7 +538,7 @@ test "whatever comes between a paste and its prompts, keys are commands afterwar
   rig.ask(each("", "\n> "), echoes: each(true, false))
   rig.press(each(Interruption.all).bytes)
   rig.modes = TerminalModes {}
-  for _ in 0..4 { rig.wait(5s) }  // Each line may wait for a prompt.
+  for _ in 0..4 { rig.wait(10s) }  // Each line may wait for a prompt.
   rig.press("abx\u{7f}c")
   expect rig.line() == "abc"
 }
@@ -682,13 +683,32 @@ test "keys show at once when nothing of a paste is left" {
   expect rig.picture() == "db> slow 5\ndb> ab|"
 }
 
+test "a paste that gave up while echo was off goes on by prompts, and isn't recorded" {
+  var rig = Rig()
+  rig.paste_lines(["login", "hunter2", "su", "hunter3", "two"], has_marks: each(true, false))
+  rig.want(:secret)
+  rig.wait(10s)
+  rig.ask("\n> ", echoes: true)
+  rig.ask("Password: ", echoes: false)
+  rig.ask("\n> ", echoes: true)
+  expect (rig.received, rig.recorded()) == ("login\nhunter2\rsu\nhunter3\rtwo\n", ["login"])
+}
+
+test "a pasted line that gave up isn't recorded if its Enter was typed while it waited" {
+  var rig = Rig()
+  if each(true, false) { rig.paste("login\nhunter2") } else { rig.press("login\rhunter2") }
+  rig.press("\r")
+  rig.wait(10s)
+  expect (rig.received, rig.recorded()) == ("login\nhunter2\n", ["login"])
+}
+
 table Lag  | time: Duration {
   instant  | 0s
   brief    | 450ms
   slow     | 2s
   slower   | 6s
   just_in  | 9999ms
-  too_late | 10s
+  too_late | 11s
 }
 
 data Turn { lag: Lag, shows_progress: Bool, is_secret: Bool, is_familiar: Bool }
