@@ -150,6 +150,20 @@ test "what only might be a prompt is never erased" {
   expect rig.picture() == "Total: 42\ndb> x|"
 }
 
+test "typing doesn't erase a progress bar" {
+  var rig = Rig("db> ")
+  rig.enter("copy", "Copying ")
+  for count in 1..=8 {
+    rig.wait(250ms)
+    rig.print("#")
+    if count == 3 { rig.press("ab") }
+  }
+
+  rig.print(" done\n")
+  rig.print("db> ")
+  expect rig.picture() == "db> copy\nCopying ######## done\ndb> ab|"
+}
+
 test "any prompt makes way for output once it has been answered" {
   var rig = Rig("Name: ")
   rig.press("a\r")
