@@ -204,6 +204,53 @@ test "however output is split, it's all shown above the line" (
   expect rig.picture().starts_with("{"né: 語 ok\n".repeat(8)}db> ")
 }
 
+table Scrap | text: Str {
+  word      | "Copying"
+  blank     | " "
+  hash      | "#"
+  angle     | ">"
+  dollar    | "$"
+  chevron   | "❯"
+  quote     | "»"
+  colon     | ": "
+  dots      | "..."
+  new_line  | "\r\n"
+}
+
+type Scraps = List<(Scrap, Bool)> where it.size <= 12
+
+test "typing leaves output as on a bare terminal, wherever the child pauses" (scraps: Scraps) {
+  var rig = Rig("db> ", rows: 20), bare = terminals.new_pane(40, 20)
+  rig.press("go\r")
+  _ = bare.push("db> go\r\n")
+  for index, (scrap, is_typed_at) in scraps {
+    // No row is filled, which is the one case where drawing shows.
+    printed = if index % 5 == 4 { "\r\n{scrap.text}" } else { scrap.text }
+    rig.round(printed, [])
+    _ = bare.push(printed)
+    if is_typed_at { rig.press("x") } else { rig.wait() }
+  }
+
+  rig.want(:keys)
+  rig.wait()
+  expect rig.picture() == terminals.picture(bare)
+}
+
+test "my prompt is drawn again beneath a progress bar, and only moves if I've answered it" {
+  is_answered = each(true, false)
+  bar = each("Copying ### ", "### ", "[==>", "Total: $")
+  var rig = Rig("db> ")
+  if is_answered { rig.enter("go", "db> ") }
+  rig.press("ab")
+  for character in bar.chars {
+    rig.print("{character}")
+    rig.wait()
+  }
+
+  rig.print("5\n")
+  expect rig.picture() == "db> {if is_answered { "go\n" } else { "" }}{bar}5\ndb> ab|"
+}
+
 // Enters a line, after which the child prints this.
 fn Rig.enter(edit self, line: Str, answer: Str) {
   @press("{line}\r")
