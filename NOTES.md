@@ -5,8 +5,7 @@
   saved history included. Ties go to the word that the child has printed more often.
 - **What is a prompt that the wrapper "recognizes"?** Taken as the unfinished last line of the
   child's output, if it ends in a space or a symbol, and not in a full stop. So Python's `... ` isn't
-  one, and isn't drawn again after output. And a progress bar such as `Copying ###` is one, so if
-  you type during it, the next output erases it. Moving only answered prompts would keep it.
+  one, and isn't drawn again after output.
 - **Are `db-1> ` and `db-2> ` one prompt?** Taken as yes, like `In [1]: ` and `In [2]: `, so they
   share a history. So do two IP addresses.
 - **Does history outlive a run?** Taken as yes, with a switch to turn that off.
@@ -31,6 +30,8 @@
 6. One prompt never shows me another prompt's history.
 7. However the child ends, I get its exit code, and my terminal back as it was.
 8. A pasted line that gave up waiting for its prompt is never in my history.
+9. Typing never erases what the child printed, except a prompt that I've answered in this run, which
+   is drawn again.
 
 ## Other rules
 Stepping aside
@@ -68,8 +69,11 @@ Pastes
   lines that are pasted at a password's own prompt all go at once, unseen and unrecorded.
 
 Prompts and history
-- Output takes the place of the prompt if a line has been entered there in this run, or if it's
-  short and ends in `>`, `$`, `#`, `❯` or `»`. Any other might be output, so it stays and is copied.
+- Output takes a prompt's place only if a line has been entered at that prompt in this run. Any other
+  might be output, so it stays, and is copied beneath the output with the line.
+- If output after a prompt pauses on what looks like another, that becomes the one to draw again. But
+  a prompt that has been answered, or is short and ends in `>`, `$`, `#`, `❯` or `»`, only gives way
+  to another such, and not to a progress bar.
 - Until a key is pressed, output is left as the child wrote it.
 - Prompts that differ only in color, or in numbers that don't follow a letter, are one prompt.
 - Lines that are entered where there's no prompt share a history of their own.

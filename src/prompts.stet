@@ -25,10 +25,21 @@ fn name(prompt: Str) -> Text {
   name
 }
 
-// Whether this looks so much like a prompt that it's safe to move before anyone has answered it.
+// Whether this looks so much like a prompt that, even before anyone has answered it, it's the one
+// to draw again beneath later output.
 pub fn is_unmistakable(prompt: Str) -> Bool {
   var rest = prompt.trim_end()
   rest.next_back() is some('>' | '$' | '#' | '❯' | '»')
     and not prompt.has('<')
+    and not may_be_progress(prompt)
     and unicode.display_width(prompt) <= max_unmistakable_width
+}
+
+// A prompt's sign has a space after it or a name before it, unlike those of "Copying #" and "[==>".
+fn may_be_progress(prompt: Str) -> Bool {
+  if prompt.contains("##") { return true }
+  var rest = prompt
+  if rest.next_back() == ' ' { return false }
+  before = rest.next_back() else return prompt == "#"
+  not (unicode.is_letter(before) or before.is_digit() or before is ')' | ']')
 }

@@ -6,3 +6,5 @@ expect name("db> ") != name("db# ")
 expect is_unmistakable("db> ")
 expect not is_unmistakable("Total: ")
 expect not is_unmistakable("<td>")
+expect is_unmistakable("router(config)#")
+expect not is_unmistakable("Copying #")

@@ -43,7 +43,7 @@ pub fn Screen.prompt_id(self) -> PromptId { prompts.id(@prompt()?.plain else "")
 
 pub fn Screen.ending(self) -> Ending {
   prompt = @tail.prompt() else return :no_prompt
-  if @answered.has(prompts.id(prompt.plain)) { :answered_prompt } else { :new_prompt }
+  if @is_answered(prompt) { :answered_prompt } else { :new_prompt }
 }
 
 // The prompt that has to be drawn again, because output has come after it.
@@ -51,8 +51,10 @@ fn Screen.displaced_prompt(self) -> Prompt? {
   if @tail.prompt() is none { @open_prompt } else { none }
 }
 
+fn Screen.is_answered(self, prompt: Prompt) -> Bool { @answered.has(prompts.id(prompt.plain)) }
+
 fn Screen.is_sure_of(self, prompt: Prompt) -> Bool {
-  prompts.is_unmistakable(prompt.plain) or @answered.has(prompts.id(prompt.plain))
+  prompts.is_unmistakable(prompt.plain) or @is_answered(prompt)
 }
 
 pub fn Screen.is_watching_for_pause(self) -> Bool { not @is_paused and @tail.prompt() is not none }
@@ -111,10 +113,10 @@ fn Screen.follow(edit self, bytes: [u8]) -> Size {
   at
 }
 
-// Erases the prompt, so that output can take its place. One that might be the start of a line of
-// output stays where it is, since erasing that would lose it.
+// Erases the prompt, so that output can take its place. One that has never been answered may be the
+// start of a line of output, however it looks, so it stays where it is.
 fn Screen.lift_prompt(edit self) {
-  if @tail.prompt() is not some(prompt) or not @is_sure_of(prompt) { return }
+  if @tail.prompt() is not some(prompt) or not @is_answered(prompt) { return }
   @move_up(@tail.end.row, 0)
   @unwritten.extend(if @tail.end.row > 0 { erase_below } else { erase_row })
   @tail.jump(0)

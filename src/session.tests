@@ -27,6 +27,13 @@ fn Rig.new(printed: Str = "> ", rows: Int = 12) -> Rig {
   rig
 }
 
+// Starts at a prompt that has been answered before, on a screen that has nothing else.
+fn Rig.at_answered(prompt: Str) -> Rig {
+  var rig = Rig(prompt)
+  rig.enter("", "\u{1b}[H\u{1b}[2J{prompt}")
+  rig
+}
+
 fn Rig.round(edit self, printed: [u8], read: [u8]) {
   typed = @keyboard.push(read, @now)
   @session.advance(Round { now: @now, printed, typed, modes: @modes })
@@ -118,7 +125,7 @@ test "a line that can't be handed over exactly stays in the editor" {
 }
 
 test "output in the middle of editing goes above the prompt and the line" {
-  var rig = Rig("\u{1b}[1mdb>\u{1b}[0m ")
+  var rig = Rig.at_answered("\u{1b}[1mdb>\u{1b}[0m ")
   rig.press("select{left}")
   rig.print("disk is full\n")
   expect rig.picture() == "disk is full\ndb> selec|t"
@@ -133,7 +140,7 @@ test "output in the middle of editing goes above the prompt and the line" {
 }
 
 test "a prompt that the child prints again isn't doubled" {
-  var rig = Rig("db> ")
+  var rig = Rig.at_answered("db> ")
   rig.press("sel")
   rig.print("one\ndb> ")
   rig.wait()
@@ -186,9 +193,10 @@ type Length = Int where 0 <= it <= 90
 
 test "however output is split, it's all shown above the line" (
   steps: List<(Length, Length, Bool)>,
+  is_answered: Bool,
 ) {
   output = "né: 語 \u{1b}[32mok\u{1b}[0m\r\n".repeat(8)
-  var rig = Rig("db> "), at = 0, line = "x"
+  var rig = if is_answered { Rig.at_answered("db> ") } else { Rig("db> ") }, at = 0, line = "x"
   rig.press(line)
   for (size, length, waits) in steps.first_items(6) {
     piece = output.bytes[at..].first_items(size % 30)
@@ -200,8 +208,9 @@ test "however output is split, it's all shown above the line" (
   }
 
   rig.round(output.bytes[at..], [])
-  expect rig.picture().replace("\n", "") == "{"né: 語 ok".repeat(8)}db> {line}|"
-  expect rig.picture().starts_with("{"né: 語 ok\n".repeat(8)}db> ")
+  kept = if is_answered { "" } else { "db> " }
+  expect rig.picture().replace("\n", "") == "{kept}{"né: 語 ok".repeat(8)}db> {line}|"
+  expect rig.picture().starts_with("{kept}{"né: 語 ok\n".repeat(8)}db> ")
 }
 
 table Scrap | text: Str {
