@@ -171,6 +171,13 @@ test "typing doesn't erase a progress bar" {
   expect rig.picture() == "db> copy\nCopying ######## done\ndb> ab|"
 }
 
+test "typing doesn't erase the frame of a bar that's being filled in" {
+  var rig = Rig("[    ] 2 GB\r[#")
+  rig.press("ab")
+  rig.print("###\ndb> ")
+  expect rig.picture() == "[####] 2 GB\ndb> ab|"
+}
+
 test "any prompt makes way for output once it has been answered" {
   var rig = Rig("Name: ")
   rig.press("a\r")
