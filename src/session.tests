@@ -220,17 +220,25 @@ test "however output is split, it's all shown above the line" (
   expect rig.picture().starts_with("{kept}{"né: 語 ok\n".repeat(8)}db> ")
 }
 
-table Scrap | text: Str {
-  word      | "Copying"
-  blank     | " "
-  hash      | "#"
-  angle     | ">"
-  dollar    | "$"
-  chevron   | "❯"
-  quote     | "»"
-  colon     | ": "
-  dots      | "..."
-  new_line  | "\r\n"
+table Scrap   | text: Str {
+  word        | "Copying"
+  blank       | " "
+  hash        | "#"
+  angle       | ">"
+  dollar      | "$"
+  chevron     | "❯"
+  quote       | "»"
+  colon       | ": "
+  dots        | "..."
+  new_line    | "\r\n"
+  to_start    | "\r"
+  back        | "\u{8}"
+  tab         | "\t"
+  left        | "\u{1b}[3D"
+  right       | "\u{1b}[2C"
+  to_column   | "\u{1b}[3G"
+  erase_right | "\u{1b}[K"
+  erase_left  | "\u{1b}[1K"
 }
 
 type Scraps = List<(Scrap, Bool)> where it.size <= 12
@@ -241,7 +249,7 @@ test "typing leaves output as on a bare terminal, wherever the child pauses" (sc
   _ = bare.push("db> go\r\n")
   for index, (scrap, is_typed_at) in scraps {
     // No row is filled, which is the one case where drawing shows.
-    printed = if index % 5 == 4 { "\r\n{scrap.text}" } else { scrap.text }
+    printed = if index is 4 | 8 { "\r\n{scrap.text}" } else { scrap.text }
     rig.round(printed, [])
     _ = bare.push(printed)
     if is_typed_at { rig.press("x") } else { rig.wait() }
