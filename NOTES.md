@@ -74,6 +74,7 @@ Prompts and history
 - If output after a prompt pauses on what looks like another, that becomes the one to draw again. But
   a prompt that has been answered, or is short and ends in `>`, `$`, `#`, `❯` or `»`, only gives way
   to another such, and not to a progress bar.
+- If the child has left text to the right of its cursor, the prompt and the line go on the next row.
 - Until a key is pressed, output is left as the child wrote it.
 - Prompts that differ only in color, or in numbers that don't follow a letter, are one prompt.
 - Lines that are entered where there's no prompt share a history of their own.

@@ -5,7 +5,7 @@ import ./layout { Hint, Layout, Window }
 import ./line { Line }
 import ./output
 import ./prompts { PromptId }
-import ./tail { Prompt, Spot, Tail }
+import ./tail { Ink, Prompt, Spot, Tail }
 
 const erase_row = "\u{1b}[K"
 const erase_below = "\u{1b}[J"
@@ -46,9 +46,9 @@ pub fn Screen.ending(self) -> Ending {
   if @is_answered(prompt) { :answered_prompt } else { :new_prompt }
 }
 
-// The prompt that has to be drawn again, because output has come after it.
+// The prompt that has to be drawn again, because there's output after it.
 fn Screen.displaced_prompt(self) -> Prompt? {
-  if @tail.prompt() is none { @open_prompt } else { none }
+  if @tail.prompt() is none or @tail.is_over_text() { @prompt() } else { none }
 }
 
 fn Screen.is_answered(self, prompt: Prompt) -> Bool { @answered.has(prompts.id(prompt.plain)) }
@@ -116,6 +116,7 @@ fn Screen.follow(edit self, bytes: [u8]) -> Size {
 // Erases the prompt, so that output can take its place. One that has never been answered may be the
 // start of a line of output, however it looks, so it stays where it is.
 fn Screen.lift_prompt(edit self) {
+  if @tail.is_over_text() { return }
   if @tail.prompt() is not some(prompt) or not @is_answered(prompt) { return }
   @move_up(@tail.end.row, 0)
   @unwritten.extend(if @tail.end.row > 0 { erase_below } else { erase_row })
@@ -162,6 +163,7 @@ pub fn Screen.draw(edit self, line: Line, hint: Hint? = none) {
   if @tail.end.column >= @window.columns {
     @unwritten.extend(" \r")
     @tail.end = Spot { row: @tail.end.row + 1 }
+    @tail.ink = Ink {}
   }
 
   start = @line_start()
@@ -188,8 +190,7 @@ pub fn Screen.draw(edit self, line: Line, hint: Hint? = none) {
 
 // Whether the tail's row has no place for the line.
 fn Screen.starts_below(self) -> Bool {
-  if @tail.prompt() is not none { return false }
-  if @open_prompt is none { @tail.is_over_text } else { not @tail.is_blank() }
+  @tail.is_over_text() or @displaced_prompt() is not none and not @tail.is_blank()
 }
 
 // What's drawn between the tail and the line.

@@ -35,11 +35,24 @@ pub fn Spot.tab_width(self, columns: Columns) -> Int { min(8 - @column % 8, colu
 // `styled` is `plain` with its colors. It has no other sequence, so it's safe to print again.
 pub data Prompt { plain: Text = "", styled: Text = "" }
 
+// The columns of a row outside which it's blank.
+pub data Ink { from: Int = 0, to: Int = 0 }
+
+fn Ink.add(edit self, from: Int, to: Int) {
+  if from >= to { return }
+  self = if @to == 0 { Ink { from, to } } else { Ink { from: min(@from, from), to: max(@to, to) } }
+}
+
+fn Ink.erase(edit self, from: Int, to: Int) {
+  if from <= @from { @from = max(@from, to) } else if to >= @to { @to = min(@to, from) }
+  if @from >= @to { self = Ink {} }
+}
+
 pub data Tail {
   end: Spot = Spot {},
-  line: Prompt? = Prompt {},   // none once it's not known in full, or has been answered
-  is_over_text: Bool = false,  // the cursor has gone back over text that's still on the screen
-  pen: Text = "",              // the sequences that have set the current colors
+  line: Prompt? = Prompt {},  // none once it's not known in full, or has been answered
+  ink: Ink = Ink {},          // of the cursor's row
+  pen: Text = "",             // the sequences that have set the current colors
 }
 
 // A prompt ends in a space or a symbol. A full stop is a sentence or a sign of progress.
@@ -51,24 +64,28 @@ pub fn Tail.prompt(self) -> Prompt? {
   if line.plain.ends_with(" ") or unicode.is_punctuation_or_symbol(last) { line } else { none }
 }
 
-pub fn Tail.is_blank(self) -> Bool { @end.column == 0 and not @is_over_text }
+// Whether the cursor has gone back over text that's still on the screen.
+pub fn Tail.is_over_text(self) -> Bool { @end.column < @ink.to }
+
+pub fn Tail.is_blank(self) -> Bool { @end.column == 0 and not @is_over_text() }
 
 pub fn Tail.add(edit self, piece: Piece, columns: Columns) {
   column = min(@end.column, columns - 1)
   match piece {
     :text(text) => @add_text(text, columns)
-    :control('\t') =>
-      @add_text(" ".repeat(max(min(8 - column % 8, columns - 1 - column), 0)), columns)
-    :control('\r') => @jump(0, is_over_text: not @is_blank())
+    :control('\t') => @pass(" ".repeat(max(min(8 - column % 8, columns - 1 - column), 0)), columns)
+    :control('\r') => @move_along(0)
     :control('\n' | 0x0b | 0x0c) => @jump(column)
     :control(0x08) => @back_up()
     :command(parameters, 'm') => @set_style(parameters)
-    :command(_, 'J' | 'K') => @is_over_text = false
+    :command("" | "0", 'J' | 'K') => @ink.erase(column, columns)
+    :command("1", 'J' | 'K') => @ink.erase(0, column + 1)
+    :command("2", 'J' | 'K') => @ink = Ink {}
     :command(_, 'A' | 'B' | 'd') => @jump(column)
     :command(_, 'E' | 'F') | :short_command('c' | 'E') => @jump(0)
-    :command(count, 'C') => @jump(min(column + distance(count), columns - 1))
-    :command(count, 'D') => @jump(max(column - distance(count), 0), is_over_text: not @is_blank())
-    :command(place, 'G') => @jump(min(distance(place), columns) - 1, is_over_text: not @is_blank())
+    :command(count, 'C') => @move_along(min(column + distance(count), columns - 1))
+    :command(count, 'D') => @move_along(max(column - distance(count), 0))
+    :command(place, 'G') => @move_along(min(distance(place), columns) - 1)
     :command(place, 'H' | 'f') => @jump(min(distance(place.cut(';').1 else ""), columns) - 1)
     :control(_) | :command(_, _) | :short_command(_) | :other => {}
   }
@@ -77,16 +94,28 @@ pub fn Tail.add(edit self, piece: Piece, columns: Columns) {
 // As on a terminal, a number that's missing or 0 means 1.
 fn distance(parameter: Str) -> Int { max(Int(u16.of(parameter.to_int() else 1) else 0xffff), 1) }
 
-// Starts a new tail at this column.
-pub fn Tail.jump(edit self, column: Int, is_over_text: Bool = false) {
+// Starts a new tail at this column of a row that's taken to be blank.
+pub fn Tail.jump(edit self, column: Int) {
+  @move_along(column)
+  @ink = Ink {}
+}
+
+fn Tail.move_along(edit self, column: Int) {
   @end = Spot { column }
   @line = if column == 0 { Prompt { styled: @pen } } else { none }
-  @is_over_text = is_over_text
 }
 
 fn Tail.add_text(edit self, text: Str, columns: Columns) {
+  start = @end
+  @pass(text, columns)
+  if @end.row > start.row { @ink = Ink {} }
+  from = if @end.row > start.row { 0 } else { start.column }
+  @ink.erase(from, @end.column)
+  @ink.add(from, @end.column - (text.size - text.trim_end().size))
+}
+
+fn Tail.pass(edit self, text: Str, columns: Columns) {
   @end = @end.after(text, columns)
-  @is_over_text = false
   @keep(text, text)
 }
 
@@ -103,7 +132,6 @@ fn Tail.keep(edit self, plain: Str, styled: Str) {
 fn Tail.back_up(edit self) {
   if @end.column == 0 { return }
   @end.column -= 1
-  @is_over_text = true
   edit line = @line else return
   if line.plain.pop() is not some(last)
       or line.styled.pop() != last
@@ -125,9 +153,12 @@ fn Tail.set_style(edit self, parameters: Str) {
 
 // Terminals wrap their lines again when their width changes.
 pub fn Tail.resize(edit self, columns: Columns) {
+  was_over_text = @is_over_text()
   @end = if @line is some(line) {
     Spot {}.after(line.plain, columns)
   } else {
     Spot { column: min(@end.column, columns) }
   }
+
+  @ink = Ink { to: if was_over_text { columns } else { @end.column } }
 }

@@ -25,6 +25,11 @@ test "other output isn't taken for a prompt" {
 expect prompt_of("50%\r\u{1b}[K> ") == "> "
 expect prompt_of("|\u{8}/\u{8}db> ") == "db> "
 
+test "a row that has been wiped has room for the line" {
+  wipe = each("\r\u{1b}[K", "\u{1b}[2K\r", "\r   \u{1b}[m    \r", "\u{8} \u{8}".repeat(7))
+  expect not tail_of("Loading{wipe}> ").is_over_text()
+}
+
 test "a prompt keeps its colors, and nothing else" {
   expect tail_of("\u{1b}[1mhi\r\n\u{1b}]0;title\u{7}db\u{1b}[0m\u{1b}[6n> ").prompt()
     == Prompt { plain: "db> ", styled: "\u{1b}[1mdb\u{1b}[0m> " }
