@@ -787,6 +787,22 @@ test "a pasted line that gave up isn't recorded if its Enter was typed while it 
   expect (rig.received, rig.recorded()) == ("login\nhunter2\n", ["login"])
 }
 
+test "pasted lines wait their turn at a continuation prompt, which has its own history" {
+  var rig = Rig(">>> ")
+  rig.paste_lines(["if x:", "a", "b", "", "go"], has_marks: each(true, false))
+  rig.print("... ")
+  rig.wait(500ms)
+  for prompt in ["... ", "... ", ">>> ", ">>> "] { rig.print(prompt) }
+  expect rig.picture() == ">>> if x:\n... a\n... b\n...\n>>> go\n>>> |"
+  rig.press(up)
+  expect rig.line() == "go"
+  rig.press(up)
+  expect rig.line() == "if x:"
+  rig.enter("", "... ")
+  rig.press(up)
+  expect rig.line() == "b"
+}
+
 table Lag  | time: Duration {
   instant  | 0s
   brief    | 450ms
