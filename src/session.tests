@@ -302,6 +302,8 @@ table Asker  | prompt: Str {
   name       | "Name: "
   node       | "node1> "
   other_node | "node2> "
+  python     | ">>> "
+  continued  | "... "
 }
 
 type Visits = List<(Asker, Bool, Bool)> where it.size <= 16
@@ -330,6 +332,20 @@ test "each prompt recalls just its own lines, in this run and the next" (visits:
     expect rig.line() == recalled
     rig.press("\u{15}line {index}\r")
   }
+}
+
+test "every prompt gets its pasted line, and is drawn again after output" {
+  first = each(Asker.all).prompt
+  second = each(Asker.all).prompt
+  var rig = Rig(first)
+  rig.paste("one\ntwo\n")
+  expect rig.received == "one\n"
+  rig.print(second)
+  rig.wait(500ms)
+  rig.print(second)
+  rig.press("x")
+  rig.print("alert\n")
+  expect rig.picture() == "{first}one\n{second}two\nalert\n{second}x|"
 }
 
 test "a prompt keeps its history when output comes after it" {
