@@ -3,9 +3,6 @@
 ## Open questions about the spec
 - **What is "use", when completions are ranked?** Taken as how often the user has entered the word,
   saved history included. Ties go to the word that the child has printed more often.
-- **What is a prompt that the wrapper "recognizes"?** Taken as the unfinished last line of the
-  child's output, if it ends in a space or a symbol, and not in a full stop. So Python's `... ` isn't
-  one, and isn't drawn again after output.
 - **Are `db-1> ` and `db-2> ` one prompt?** Taken as yes, like `In [1]: ` and `In [2]: `, so they
   share a history. So do two IP addresses.
 - **Does history outlive a run?** Taken as yes, with a switch to turn that off.
@@ -69,6 +66,8 @@ Pastes
   lines that are pasted at a password's own prompt all go at once, unseen and unrecorded.
 
 Prompts and history
+- A prompt is the unfinished last line of the child's output, if it ends in a space or a symbol, and
+  not in a full stop. Exactly `... ` is one too, but `Loading... ` isn't.
 - Output takes a prompt's place only if a line has been entered at that prompt in this run. Any other
   might be output, so it stays, and is copied beneath the output with the line.
 - If output after a prompt pauses on what looks like another, that becomes the one to draw again. But

@@ -55,9 +55,11 @@ pub data Tail {
   pen: Text = "",             // the sequences that have set the current colors
 }
 
-// A prompt ends in a space or a symbol. A full stop is a sentence or a sign of progress.
+// A prompt ends in a space or a symbol. A full stop is a sentence or a sign of progress, except
+// in the prompt for a line that's continued.
 pub fn Tail.prompt(self) -> Prompt? {
   line = try @line
+  if line.plain == "... " { return line }
   var rest = line.plain.trim_end()
   last = try rest.next_back()
   if last is '.' | '…' { return none }

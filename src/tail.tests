@@ -13,13 +13,17 @@ fn tail_of(printed: Str, columns: Columns = 10) -> Tail {
 fn prompt_of(printed: Str) -> Text? { tail_of(printed).prompt().map(prompt => prompt.plain) }
 
 test "prompts are recognized" {
-  prompt = each("db> ", ">", "Name: ", "(gdb) ", "ok ", "λ❯", "Go on? [y/n]")
+  prompt = each("db> ", ">", "Name: ", "(gdb) ", "ok ", "λ❯", "Go on? [y/n]", "... ")
   expect prompt_of("hello\r\n{prompt}") == prompt
 }
 
 test "other output isn't taken for a prompt" {
   expect prompt_of(each("", "  ", "db> \r\n", "Loading... ", "Compiling x", "> ".repeat(9999)))
     is none
+}
+
+test "only three full stops and a space continue a line" {
+  expect prompt_of(each("...", ".. ", ".... ", " ... ", "...  ", "… ")) is none
 }
 
 expect prompt_of("50%\r\u{1b}[K> ") == "> "
