@@ -41,6 +41,38 @@ test "a line that was cut short isn't offered, even after more have been added" 
   expect run_entering([]) == [entry("one"), entry("two")]
 }
 
+type Loss = Int where 1 <= it <= 40  // in bytes
+type Event = enter(is_first_run: Bool) | cut(Loss)
+type Events = List<Event> where it.size <= 12
+
+test "wherever the file is cut, just the whole lines that are left are offered" (events: Events) {
+  var runs: List<HistoryFile> = [open("console").0, open("console").0]
+  var whole = List<(Entry, Size)>()  // each with where it ends
+  for index, event in [Event.enter(true)] + events {
+    match event {
+      :enter(is_first_run) => {
+        entered = entry("drop 語 {index}00")
+        runs[if is_first_run { 0 } else { 1 }].save([entered])
+        whole.push((entered, io.read(saved_path).size))
+      }
+      :cut(loss) => {
+        contents = io.read(saved_path)
+        size = max(contents.size - loss, 0)
+        io.save(saved_path, contents[..size])
+        whole.retain(((_, end)) => end <= size)
+      }
+    }
+
+    expect open("console").1 == whole.map(((entered, _)) => entered)
+  }
+}
+
+test "a file from an earlier release is still read" {
+  io.make_folders("/state/bareline")
+  io.save(saved_path, "62b67e1f685b7fef one\n62b67e1f685b7fef two\n")
+  expect run_entering([]) == [entry("one"), entry("two")]
+}
+
 expect parse("nospace") is none
 expect parse("id \u{1b}[2J") is none
 expect parse(['i', ' ', 0xff]) is none
