@@ -29,6 +29,7 @@
 8. A pasted line that gave up waiting for its prompt is never in my history.
 9. Typing never erases what the child printed, except a prompt that I've answered in this run, which
    is drawn again.
+10. Wherever the history file is cut, I'm only offered whole lines that I entered.
 
 ## Other rules
 Stepping aside
@@ -80,6 +81,7 @@ Prompts and history
 - Blank lines and immediate repeats aren't recorded. Search is case-sensitive.
 - Programs with the same file name share a history file. It's read once, at the start, and is never
   trimmed. Damaged lines in it are ignored. If it can't be used, the session runs with a warning.
+- A last line with no line break was cut short. It's ignored, and the next save marks it as damaged.
 
 Completion
 - A word is letters, digits and `_-./@`, up to 256 bytes. The echo of what the user entered doesn't

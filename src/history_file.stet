@@ -8,6 +8,9 @@ import ./prompts { PromptId }
 // Keys aren't handled while another run has the file, so give up soon, and try with the next line.
 const lock_wait = 250ms
 
+// Ends a line that was cut short. `parse` refuses it for the control character, which is Cancel.
+const cut_mark = "\u{18}\n"
+
 pub type HistoryFile { path: Path, unsaved: Text = "", pub readonly failure: io.Error? = none }
 
 // Returns the file for the program with this name or path, and what's in it.
@@ -19,7 +22,8 @@ pub fn open(program: Str) -> (HistoryFile, List<Entry>) {
   name = program.cut_last('/').1 else program
   path: Path = "{folder}/{name}.history"
   contents = io.read(path) catch io.Error { reason: :missing, .. } { [] }
-  (HistoryFile { path }, contents.split('\n').filter_map(parse))
+  whole_lines = contents[..contents.find_last('\n') else 0]
+  (HistoryFile { path }, whole_lines.split('\n').filter_map(parse))
 }
 
 // Returns none for a damaged line, which stays in the file. The editor can't have made one with a
@@ -35,11 +39,20 @@ fn parse(saved: [u8]) -> Entry? {
 pub fn HistoryFile.save(edit self, entries: [Entry]) {
   for entry in entries { @unsaved.add("{Text(entry.prompt)} {entry.line}\n") }
   if @unsaved.is_empty() { return }
-  io.append_lines(@path, @unsaved, wait: lock_wait) catch e {
+  append(@path, @unsaved) catch e {
     @failure = e
     return
   }
 
   @unsaved.clear()
   @failure = none
+}
+
+// A line break alone, as `io.append_lines` would add, makes a line that was cut short look whole.
+fn append(path: Path, lines: Str) {
+  var log = io.open_appender(path, wait: lock_wait)
+  is_cut = log.size > 0 and log.file.read_exact(log.size - 1, 1) is not some(['\n'])
+  if is_cut { log.add(cut_mark) }
+  log.add(lines)
+  log.sync()
 }
