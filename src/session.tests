@@ -412,6 +412,15 @@ test "a secret that the child gave up on isn't shown when it wants single keys w
   expect (rig.received, rig.picture()) == ("y", "Password:\nAgain? y|")
 }
 
+test "an Esc from before a password's prompt isn't part of the password" {
+  var rig = Rig("db> ")
+  rig.press("login 1 0\r")
+  rig.press("\u{1b}")
+  rig.ask("Password: ", echoes: false)
+  rig.type_slowly("hunter22\r")
+  expect rig.received == "login 1 0\nhunter22\r"
+}
+
 test "Tab offers the child's words, with the most used first" {
   var rig = Rig("commands: start status stop\n> ")
   rig.enter("stop stpo", "> ")
