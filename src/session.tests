@@ -421,6 +421,49 @@ test "an Esc from before a password's prompt isn't part of the password" {
   expect rig.received == "login 1 0\nhunter22\r"
 }
 
+const half_keys: List<Text> = ["\u{1b}", "\u{1b}[", "\u{1b}O", "\u{1b}[1;"]
+
+test "a typed password is read exactly, whatever half of a key came before its prompt" {
+  password = each("hunter22", "[Abc", "Open", "[200", "é語", "\u{1b}x", "")
+  var rig = Rig()
+  pasted = each("login\n", "login\nold\n", "login\nbegun")
+  rig.paste(pasted)
+  rig.type_slowly(each(half_keys).repeat(each(1, 2)))
+  rig.want(:secret)
+  if each(true, false) { rig.ask("Password: ", echoes: false) }
+  if each(true, false) { rig.type_slowly("{password}\r") } else { rig.paste("{password}\n") }
+  expect rig.received.replace("\r", "\n") == "{pasted}{password}\n"
+}
+
+test "a pasted password is read exactly if Esc is pressed while it waits" {
+  var rig = Rig()
+  rig.paste("login\nhunter22")
+  rig.type_slowly("\u{1b}\r")
+  rig.ask("Password: ", echoes: false)
+  expect rig.received == "login\nhunter22\r"
+}
+
+test "a character or a paste's mark isn't split by echo going off" {
+  (first, rest) = each(("語", "\r"), ("\u{1b}[200~", "語\r\u{1b}[201~"))
+  typed = first + rest
+  at = each(1..first.size)
+  var rig = Rig("")
+  rig.round([], typed.bytes[..at])
+  rig.ask("Password: ", echoes: false)
+  rig.round([], typed.bytes[at..])
+  expect rig.received == "語\r"
+}
+
+test "a child that wants single keys still gets half of a key from before" {
+  half = each(half_keys)
+  var rig = Rig()
+  rig.press(half)
+  if each(true, false) { rig.ask("", echoes: false) }
+  rig.want(:keys)
+  rig.press("q")
+  expect rig.received == "{half}q"
+}
+
 test "Tab offers the child's words, with the most used first" {
   var rig = Rig("commands: start status stop\n> ")
   rig.enter("stop stpo", "> ")
