@@ -41,6 +41,8 @@ Stepping aside
 - What may be half of a paste's end mark waits up to half a second for the rest.
 - An unfinished line is put away while the child wants keys or a secret, and comes back afterward.
   An Enter that comes before it's back only rings the bell.
+- An Esc, or another half of a key, from before echo went off is no part of a secret that's read as a
+  line. A child that wants single keys still gets it.
 - A secret that has no Enter yet is dropped if the child turns echo back on.
 - Single keys that the child was given and hasn't read stay in its terminal, ahead of the next line.
 

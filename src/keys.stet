@@ -94,6 +94,24 @@ pub fn without_paste_marks(take bytes: List<u8>) -> List<u8> {
   if has_paste_mark(bytes) { bytes.replace(paste_start, "").replace(paste_end, "") } else { bytes }
 }
 
+// Takes out each Esc, or longer start of a sequence, that never became a key. One at the end stays
+// if nothing has come `next` yet, or if that makes it a paste's start mark.
+pub fn without_half_keys(bytes: [u8], next: [u8] = []) -> List<u8> {
+  var kept = List<u8>(), at = 0
+  while decode(bytes[at..]) is some((_, size)) {
+    key = bytes[at..at + size]
+    if key[0] != escape or sequence_size(key) is not none { kept.extend(key) }
+    at += size
+  }
+
+  end = bytes[at..]
+  if end.first() != escape or next.is_empty() or concat([end, next]).starts_with(paste_start) {
+    kept.extend(end)
+  }
+
+  kept
+}
+
 fn sequence_size(bytes: [u8]) -> Size? {
   claim if result is some(size) { 1 <= size <= bytes.size }
 

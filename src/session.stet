@@ -53,6 +53,7 @@ pub type Session {
   typed_since_paste: Int = 0,        // in bytes, which are the backlog's last
   has_paste_given_up: Bool = false,  // a wait has run out, and some of that paste is left
   secret_line: List<u8> = [],        // typed while echo was off, and not yet ended
+  has_begun_secret: Bool = false,    // with a key that was read since echo went off
   secrets: Secrets = Secrets.new(),
   has_typed_unseen: Bool = false,  // a key has been pressed since echo went off
   vocabulary: Vocabulary = Vocabulary.new(),
@@ -191,6 +192,7 @@ pub fn Session.advance(edit self, round: Round) {
 
   if round.modes.has(:echo) {
     @secret_line.clear()
+    @has_begun_secret = false
     if @backlog.is_empty() { @secrets.pause() } else { @secrets.finish() }
   }
 
@@ -258,9 +260,18 @@ fn Session.note_unseen(edit self, typed: [u8], modes: TerminalModes) {
 // Keys that come while echo is off mustn't wait for the editor, so neither can those ahead of them.
 fn Session.pass_on_typed_secret(edit self, round: Round) {
   @note_unseen(@backlog, round.modes)
+  if not @has_begun_secret and not round.typed.is_empty() { @begin_secret(round.typed) }
   if @hold is not none { @drop_backlog_at_signal(round) }
   @pass_on_secret(replace(edit @backlog, []), round.modes)
   @hold_rest_of_paste(round.now)
+}
+
+// An Esc from before echo went off isn't part of the secret. It's kept until these keys, which end
+// the backlog, since the child might have been on its way to wanting single keys.
+fn Session.begin_secret(edit self, typed: [u8]) {
+  earlier = concat([replace(edit @secret_line, []), @backlog[..@backlog.size - typed.size]])
+  @backlog = concat([keys.without_half_keys(earlier, next: typed), typed])
+  @has_begun_secret = true
 }
 
 // One line of a paste answers a password's prompt, and the rest waits for the prompt after that. If
@@ -279,7 +290,7 @@ fn Session.pass_on_pasted_secret(edit self, waiting: Hold, round: Round) {
   secret = copy @backlog[..size]
   @backlog.remove_range(0, size)
   @note_unseen(secret, round.modes)
-  @pass_on_secret(secret, round.modes)
+  @pass_on_secret(keys.without_half_keys(secret), round.modes)
   @hold_rest_of_paste(round.now)
 }
 

@@ -431,7 +431,8 @@ test "a typed password is read exactly, whatever half of a key came before its p
   rig.type_slowly(each(half_keys).repeat(each(1, 2)))
   rig.want(:secret)
   if each(true, false) { rig.ask("Password: ", echoes: false) }
-  if each(true, false) { rig.type_slowly("{password}\r") } else { rig.paste("{password}\n") }
+  typed = each("{password}\r", "\u{1b}[200~{password}\r\u{1b}[201~")
+  if each(true, false) { rig.type_slowly(typed) } else { rig.press(typed) }
   expect rig.received.replace("\r", "\n") == "{pasted}{password}\n"
 }
 
