@@ -19,6 +19,12 @@ pub data Child { ending: Ending, echoes: Bool, last_printed: Duration }
 pub type Outcome = waiting | prompted | run_out
 
 pub fn Hold.outcome(self, child: Child, now: Duration) -> Outcome {
+  // The child has its full 10 seconds, and with no prompt it has no more.
+  claim if result == :run_out { now >= @since + 10s }
+  claim if child.ending == :no_prompt or not @has_output {
+    result == if now >= @since + 10s { :run_out } else { :waiting }
+  }
+
   deadline = @since + prompt_wait
   if @has_output and child.ending == :answered_prompt and child.echoes { return :prompted }
   if not @has_output or child.ending == :no_prompt or child.last_printed >= deadline {

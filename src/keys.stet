@@ -79,6 +79,8 @@ pub fn has_enter(bytes: [u8]) -> Bool { bytes.any(byte => byte is '\r' | '\n') }
 
 // Where the last sign of a paste in one read ends. That's a mark, or an Enter among other keys.
 pub fn find_end_of_pasted(read: [u8]) -> Size? {
+  claim if result is some(end) { 1 <= end <= read.size }
+
   end = max(end_of_last(read, paste_start), end_of_last(read, paste_end))
   if read.size - end > 1 and has_enter(read[end..]) { return read.size }
   if end > 0 { end } else { none }

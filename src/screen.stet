@@ -61,6 +61,8 @@ pub fn Screen.is_watching_for_pause(self) -> Bool { not @is_paused and @tail.pro
 
 // Until the child stops printing, what looks like a prompt may be just where a read ended.
 pub fn Screen.notice_pause(edit self) {
+  claim @ending() == (old self).ending()
+
   prompt = @tail.prompt() else return
   @is_paused = true
   if @open_prompt is some(open) and @is_sure_of(open) and not @is_sure_of(prompt) { return }
@@ -133,6 +135,8 @@ pub fn Screen.step_aside(edit self) {
 // Has the terminal mark pastes for as long as either the wrapper or the child wants that. Call this
 // in every round, since the switch has to wait while the terminal has half of a piece of output.
 pub fn Screen.mark_pastes(edit self, is_wanted: Bool) {
+  claim @ending() == (old self).ending()
+
   if @unfinished_shown == 0 { @switch_marks(is_wanted) }
 }
 

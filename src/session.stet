@@ -138,6 +138,20 @@ pub fn Session.advance(edit self, round: Round) {
     old @hold is not none or old @is_set_aside or line_count(@handed) == 1
   }
 
+  // While a paste waits at a child that has printed no prompt, none of it is sent for 10 seconds,
+  // and none of it is recorded even then.
+  claim if old @hold is some(waiting)
+      and (old @screen).ending() == :no_prompt
+      and round.printed.is_empty()
+      and round.typed.is_empty()
+      and old @typed_since_paste == 0
+      and (old self).has_paste_left()
+      and handover.demand(round.modes) == :lines {
+    (round.now >= waiting.since + 10s or @for_child == old @for_child)
+      and identical(@history, old @history)
+      and @for_history_file == old @for_history_file
+  }
+
   // What's typed while echo is off isn't edited or recorded, and isn't left for a round that does.
   // Only the rest of an earlier paste may go on waiting.
   claim if not round.modes.has(:echo) {
@@ -333,6 +347,9 @@ fn Session.edit_lines(edit self, modes: TerminalModes, now: Duration, new_size: 
   }
 
   claim if old @hold is not none { @handed.is_empty() }
+  claim if old @hold is not none or old @has_paste_given_up and old @typed_since_paste == 0 {
+    identical(@history, old @history) and @for_history_file == old @for_history_file
+  }
 
   @handed = proof_only([])
   var at = 0
@@ -352,6 +369,12 @@ fn Session.edit_lines(edit self, modes: TerminalModes, now: Duration, new_size: 
     invariant if @backlog == ['\r'] and at > 0 {
       sends_only(@handed, (old @editor).line)
         and (not handover.has_usual_keys(modes) or old @is_set_aside or line_count(@handed) == 1)
+    }
+
+    invariant if old @hold is not none or old @has_paste_given_up and old @typed_since_paste == 0 {
+      identical(@history, old @history)
+        and @for_history_file == old @for_history_file
+        and (old @hold is not none or @has_paste_given_up or enter_count(@backlog[at..]) == 0)
     }
 
     expects_prompt = key == :enter and @screen.prompt() is not none
@@ -468,6 +491,10 @@ fn Session.enter(edit self, modes: TerminalModes) {
   }
 
   claim if handover.has_usual_keys(modes) and not old @is_set_aside { @for_child != old @for_child }
+
+  claim if old @has_paste_given_up {
+    identical(@history, old @history) and @for_history_file == old @for_history_file
+  }
 
   // The line is recorded, if at all, under the prompt that it answered.
   claim every other: PromptId {
