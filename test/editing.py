@@ -126,6 +126,26 @@ def test_runs_at_the_same_time_share_a_history_file():
     assert sorted(saved.split(" ", 1)[1] for saved in open(path).read().splitlines()) == sorted(lines)
 
 
+def test_a_history_line_that_was_cut_short():
+    first = console()
+    enter(first, "one", "one")
+    enter(first, "delete from t where id = 17", "delete from t where id = 17")
+    leave(first)
+    [path] = glob.glob(first.state + "/bareline/*")
+    os.truncate(path, open(path, "rb").read().index(b" where"))
+
+    second = console(state=first.state)
+    enter(second, UP, "one")
+    enter(second, "two", "two")
+    leave(second)
+
+    third = console(state=first.state)
+    third.type("\x12delete")
+    third.expect("no match: delete")
+    enter(third, "\x07" + UP + UP, "one")
+    leave(third)
+
+
 def test_a_history_file_that_cannot_be_used():
     terminal = console(state="/dev/null")
     assert b"history won't be saved" in terminal.output
