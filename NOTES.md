@@ -1,22 +1,14 @@
 # Notes
 
 ## Open questions about the spec
-- **What is "use", when completions are ranked?** Taken as how often the user has entered the word,
-  saved history included. Ties go to the word that the child has printed more often.
-- **Are `db-1> ` and `db-2> ` one prompt?** Taken as yes, like `In [1]: ` and `In [2]: `, so they
-  share a history. So do two IP addresses.
-- **Does history outlive a run?** Taken as yes, with a switch to turn that off.
-- **Is a password that's typed before the child turns echo off a secret?** Taken as no: it's shown,
-  as on a bare terminal, and Enter records it. A pasted one is safe if the line before it was entered
-  at a prompt, and the password's prompt isn't one that has been answered with echo on.
-- **Should lines that are pasted at a password's own prompt wait for the prompts after it?** Taken as
-  no, since they were typed with echo off. They all go at once, and getpass drops the extra ones.
-- **Should keys that are typed ahead go to a child that then wants single keys?** Taken as no: they're
-  an unfinished line, and are put away. On a bare terminal, an early `y` would answer a question.
-- **Should Ctrl-Z stop a child that ignores or catches it?** Taken as yes, while it reads lines. With
-  no shell on the child's terminal, the kernel would drop the usual signal, so STOP is sent.
-- **Should keys that the child never read be thrown away before the next line?** Taken as no, though
-  the child then reads more than the line that was shown. They may be answers that were typed ahead.
+- **Is a slow `Connecting: ` a prompt, for a paste?** Taken as yes, once it has stood for half a
+  second, since it can't be told from `Name: `. So a password that's next in the paste is shown and
+  saved.
+- **Is turning echo off a prompt in itself?** Taken as no. If the child prints nothing, or ends its
+  question with a letter or a line break, a pasted password waits the whole 10 seconds.
+- **Does rule 9 cover a child that leaves its cursor on an earlier row, or jumps to a saved or
+  numbered place?** Taken as no, since that needs a copy of the whole screen. The line is drawn at
+  the cursor, and erases what's there.
 
 ## Rules that must always hold
 1. The child gets exactly the line that I saw when I pressed Enter, and nothing of it before then.
@@ -38,9 +30,13 @@ Stepping aside
   that leaves it all to another program (extproc).
 - Whether echo is off is judged just after a key or output is read, since the kernel doesn't announce
   changes.
+- A password that's typed before the child turns echo off isn't a secret. It's shown, as on a bare
+  terminal, and Enter records it. A pasted one is safe if the line before it was entered at a prompt,
+  and the password's prompt isn't one that has been answered with echo on.
 - What may be half of a paste's end mark waits up to half a second for the rest.
 - An unfinished line is put away while the child wants keys or a secret, and comes back afterward.
-  An Enter that comes before it's back only rings the bell.
+  An Enter that comes before it's back only rings the bell. Keys that are typed ahead are such a
+  line, so an early `y` doesn't answer a question that takes a single key.
 - An Esc, or another half of a key, from before echo went off is no part of a secret that's read as a
   line. A child that wants single keys still gets it.
 - A secret that has no Enter yet is dropped if the child turns echo back on.
@@ -78,16 +74,21 @@ Prompts and history
   to another such, and not to a progress bar.
 - If the child has left text to the right of its cursor, the prompt and the line go on the next row.
 - Until a key is pressed, output is left as the child wrote it.
-- Prompts that differ only in color, or in numbers that don't follow a letter, are one prompt.
+- Prompts that differ only in color, or in numbers that don't follow a letter, are one prompt. So
+  `db-1> ` and `db-2> ` share a history, and so do two IP addresses.
 - Lines that are entered where there's no prompt share a history of their own.
 - Blank lines and immediate repeats aren't recorded. Search is case-sensitive.
+- History outlives a run, unless `--no-save` is given.
 - Programs with the same file name share a history file. It's read once, at the start, and is never
   trimmed. Damaged lines in it are ignored. If it can't be used, the session runs with a warning.
 - A last line with no line break was cut short. It's ignored, and the next save marks it as damaged.
+  One that an earlier release has already ended with a line break can't be told from a whole one.
 
 Completion
 - A word is letters, digits and `_-./@`, up to 256 bytes. The echo of what the user entered doesn't
   count as printed. Tab offers the best 100.
+- A word's use is how often the user has entered it, saved history included. Ties go to the word that
+  the child has printed more often.
 - Typing with echo off closes a completion that was open.
 - Beyond 200,000 words, those that were printed longest ago are forgotten, unless they've been used.
 - A word is withheld for the rest of the run if it's part of one typed with echo off, or contains
@@ -99,6 +100,7 @@ Completion
 The process
 - HUP, INT, QUIT, TERM, USR1 and USR2 are passed to the child. If the user's terminal goes, or a
   suspended job is killed, the child has 5 seconds to end.
-- Ctrl-Z suspends only while the child reads lines with echo on. At other times it's passed on, and
-  doesn't stop the child unless that catches it or runs jobs of its own. It drops half of a secret.
+- Ctrl-Z suspends only while the child reads lines with echo on, and then even if the child ignores
+  or catches it. At other times it's passed on, and doesn't stop the child unless that catches it or
+  runs jobs of its own. It drops half of a secret.
 - A wrapped child doesn't inherit ignored signals, and no child gets variables that begin with STET_.
