@@ -50,7 +50,7 @@ pub type Session {
   last_printed: Duration = 0s,
   backlog: List<u8> = [],            // typed, and not yet acted on
   hold: Hold? = none,                // the backlog is waiting for a prompt
-  typed_since_paste: Int = 0,        // in bytes, which are the backlog's last
+  typed_since_paste: Int = 0,        // how many bytes have come since the last pasted one
   has_paste_given_up: Bool = false,  // a wait has run out, and some of that paste is left
   secret_line: List<u8> = [],        // typed while echo was off, and not yet ended
   has_begun_secret: Bool = false,    // with a key that was read since echo went off
