@@ -1,14 +1,11 @@
 # Notes
 
 ## Open questions about the spec
-- **Is a slow `Connecting: ` a prompt, for a paste?** Taken as yes, once it has stood for half a
-  second, since it can't be told from `Name: `. So a password that's next in the paste is shown and
-  saved.
-- **Is turning echo off a prompt in itself?** Taken as no. If the child prints nothing, or ends its
-  question with a letter or a line break, a pasted password waits the whole 10 seconds.
-- **Does rule 9 cover a child that leaves its cursor on an earlier row, or jumps to a saved or
-  numbered place?** Taken as no, since that needs a copy of the whole screen. The line is drawn at
-  the cursor, and erases what's there.
+- **What does Ctrl-X say while another run has lines that it couldn't save?** One of them might be the
+  forgotten line. Taken as: wait 2 seconds for that run to save them, and otherwise change the file
+  but say `forgotten for this run only`. That goes for a run of any history in the folder.
+- **What does it say if this run has no copy, and the file can't be read?** Taken as `nothing to
+  forget`, since no copy was found.
 
 ## Rules that must always hold
 1. The child gets exactly the line that I saw when I pressed Enter, and nothing of it before then.
@@ -20,8 +17,15 @@
 7. However the child ends, I get its exit code, and my terminal back as it was.
 8. A pasted line that gave up waiting for its prompt is never in my history.
 9. Typing never erases what the child printed, except a prompt that I've answered in this run, which
-   is drawn again.
+   is drawn again. This doesn't cover a child that leaves its cursor on an earlier row, or jumps to
+   a saved or numbered place. The line is drawn at the cursor, and erases what's there.
 10. Wherever the history file is cut, I'm only offered whole lines that I entered.
+11. Once I'm told just `forgotten`, no file kept for this history has that line, and no later run
+    offers it unless I enter it again. With `--no-save`, that covers this run alone.
+12. Forgetting and trimming never lose or reorder any other whole line, or move it to another prompt,
+    even if several runs share the history or one is killed halfway.
+13. A line that `--never` keeps out is never written to disk.
+14. With `--no-save`, no history file is read or changed.
 
 ## Other rules
 Stepping aside
@@ -35,8 +39,8 @@ Stepping aside
   and the password's prompt isn't one that has been answered with echo on.
 - What may be half of a paste's end mark waits up to half a second for the rest.
 - An unfinished line is put away while the child wants keys or a secret, and comes back afterward.
-  An Enter that comes before it's back only rings the bell. Keys that are typed ahead are such a
-  line, so an early `y` doesn't answer a question that takes a single key.
+  An Enter or a Ctrl-X that comes before it's back only rings the bell. Keys that are typed ahead are
+  such a line, so an early `y` doesn't answer a question that takes a single key.
 - An Esc, or another half of a key, from before echo went off is no part of a secret that's read as a
   line. A child that wants single keys still gets it.
 - A secret that has no Enter yet is dropped if the child turns echo back on.
@@ -57,6 +61,11 @@ Pastes
 - A line break in a paste is Enter. If that answers a prompt, the rest waits up to 10 seconds for the
   next one, after a password too, and Ctrl-C drops it. A prompt that hasn't been answered in this run
   then has half a second to turn echo off.
+- Slow output that looks like a prompt for half a second, such as `Connecting: `, is one for a paste.
+  So a password that's next in the paste is shown and saved.
+- A child that reads lines, has turned echo off since the last pasted line went, and is then quiet for
+  half a second with it off, gets the next line as a secret, prompt or no prompt. That isn't giving
+  up. After a password, echo has to be seen on first, and it's looked at every 50 ms.
 - If the wait runs out, the rest goes, and none of its whole lines is recorded. If echo is off by
   then, one line goes as a secret and the rest waits again, but after a password it all goes.
 - Keys that are typed meanwhile wait behind the paste, and a second paste joins it. When nothing of
@@ -79,10 +88,24 @@ Prompts and history
 - Lines that are entered where there's no prompt share a history of their own.
 - Blank lines and immediate repeats aren't recorded. Search is case-sensitive.
 - History outlives a run, unless `--no-save` is given.
-- Programs with the same file name share a history file. It's read once, at the start, and is never
-  trimmed. Damaged lines in it are ignored. If it can't be used, the session runs with a warning.
+- Programs with the same file name share a history file, as does a `--name` that's the same. Its lines
+  are loaded once, at the start. Damaged ones are ignored, and go whenever a line is forgotten or
+  trimmed. If it can't be used, the session runs with a warning.
+- Lines that couldn't be saved are tried again four times a second. At its end, a run waits up to 10
+  seconds for its turn to save them.
 - A last line with no line break was cut short. It's ignored, and the next save marks it as damaged.
   One that an earlier release has already ended with a line break can't be told from a whole one.
+
+Forgetting and trimming
+- Ctrl-X on an empty line means the last line entered even if that wasn't recorded, or is already
+  forgotten. It never goes on to the line before.
+- A forgotten line's immediate repeats stop counting as uses too.
+- Ctrl-X ends a search or a completion. It's ignored in a paste with or without marks, and between two
+  pastes that have joined. If the child has made it a signal, flow control or end-of-input key, it
+  stays that.
+- Forgetting and trimming wait up to 2 seconds for their turn at the file. Neither is tried again
+  later, and a run whose trimming failed offers the whole history.
+- `--keep` trims nothing when the program runs with no wrapper.
 
 Completion
 - A word is letters, digits and `_-./@`, up to 256 bytes. The echo of what the user entered doesn't
