@@ -210,6 +210,7 @@ pub fn Session.advance(edit self, round: Round) {
     if @backlog.is_empty() { @secrets.pause() } else { @secrets.finish() }
   }
 
+  if edit @hold is some(waiting) { waiting.note_echo(round.modes.has(:echo), round.now) }
   match handover.demand(round.modes) {
     :lines => {
       @screen.mark_pastes(true)
@@ -311,7 +312,7 @@ fn Session.pass_on_pasted_secret(edit self, waiting: Hold, round: Round) {
 // What follows a secret in a paste waits for the next prompt, even if it has yet to arrive.
 fn Session.hold_rest_of_paste(edit self, now: Duration) {
   has_more = not @backlog.is_empty() or @is_pasting
-  @hold = if has_more { Hold { since: now, follows_secret: true } } else { none }
+  @hold = if has_more { Hold { since: now, follows_secret: true, echo: :still_off } } else { none }
 }
 
 // The child can't read a line until it ends, so it waits here and not in the kernel. If the child

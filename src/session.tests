@@ -848,6 +848,51 @@ test "a paste that gave up while echo was off goes on by prompts, and isn't reco
   expect (rig.received, rig.recorded()) == ("login\nhunter2\rsu\nhunter3\rtwo\n", ["login"])
 }
 
+test "a pasted PIN needs no prompt, and the lines after it are recorded" {
+  var rig = Rig("db> ")
+  rig.paste_lines(["pin", "4711", "two"], has_marks: each(true, false))
+  rig.want(:secret)
+  rig.print(each("Enter your PIN\n", "PIN", ""))
+  rig.wait(499ms)
+  expect rig.received == "pin\n"
+  rig.wait(1ms)
+  expect rig.received == "pin\n4711\r"
+  rig.ask("\ndb> ", echoes: true)
+  expect (rig.received, rig.recorded()) == ("pin\n4711\rtwo\n", ["pin", "two"])
+  expect not rig.picture().contains("4711")
+}
+
+test "output, or echo coming back on, starts a PIN's half second again" {
+  var rig = Rig()
+  rig.paste("pin\n4711\n")
+  rig.wait(3s)
+  rig.ask("", echoes: false)
+  rig.wait(400ms)
+  if each(true, false) {
+    rig.print("wait\n")
+  } else {
+    rig.ask("", echoes: true)
+    rig.want(:secret)
+    rig.print("")
+  }
+
+  rig.wait(499ms)
+  expect rig.received == "pin\n"
+  rig.wait(1ms)
+  expect rig.received == "pin\n4711\r"
+}
+
+test "after a password, a PIN only goes once echo has been turned off anew" {
+  var rig = logged_in_by_paste("4711\ntwo\n")
+  rig.print("\nchecking\n")
+  rig.work(3s, shows_progress: false)
+  expect rig.received == ""
+  rig.ask("Enter your PIN\n", echoes: true)
+  rig.want(:secret)
+  rig.work(3s, shows_progress: false)
+  expect rig.received == "4711\r"
+}
+
 test "a pasted line that gave up isn't recorded if its Enter was typed while it waited" {
   var rig = Rig()
   if each(true, false) { rig.paste("login\nhunter2") } else { rig.press("login\rhunter2") }
