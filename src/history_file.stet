@@ -11,15 +11,26 @@ const lock_wait = 250ms
 // Ends a line that was cut short. `parse` refuses it for the control character, which is Cancel.
 const cut_mark = "\u{18}\n"
 
+// What the user may call a history.
+pub type Name = Text
+  where is_name(it),
+    "has to be 1 to 64 ASCII letters, digits, -, _ and ., beginning with a letter or digit"
+
+fn is_name(text: Str) -> Bool {
+  1 <= text.size <= 64
+    and (text[0].is_letter() or text[0].is_digit())
+    and text.bytes.all(byte => byte.is_letter() or byte.is_digit() or byte is '-' | '_' | '.')
+}
+
 pub type HistoryFile { path: Path, unsaved: Text = "", pub readonly failure: io.Error? = none }
 
-// Returns the file for the program with this name or path, and what's in it.
-pub fn open(program: Str) -> (HistoryFile, List<Entry>) {
+// Returns the file of the history with this name, or of the program at this path, and what's in it.
+pub fn open(name_or_path: Str) -> (HistoryFile, List<Entry>) {
   folder = settings.path("XDG_STATE_HOME/bareline")
     else settings.path("HOME/.local/state/bareline")
     else fail settings.invalid("HOME", "it isn't set")
   io.make_private_folders(folder)
-  name = program.cut_last('/').1 else program
+  name = name_or_path.cut_last('/').1 else name_or_path
   path: Path = "{folder}/{name}.history"
   contents = io.read(path) catch io.Error { reason: :missing, .. } { [] }
   whole_lines = contents[..contents.find_last('\n') else 0]

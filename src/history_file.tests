@@ -76,3 +76,9 @@ test "a file from an earlier release is still read" {
 expect parse("nospace") is none
 expect parse("id \u{1b}[2J") is none
 expect parse(['i', ' ', 0xff]) is none
+
+expect ["a", "7", "db-1_live.EU", "a".repeat(64)].all(name => is_name(name))
+
+expect not ["", "../x", ".x", "-x", "_x", "a/b", "a b", "é", "a".repeat(65)].any(
+  name => is_name(name)
+)

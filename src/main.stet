@@ -9,12 +9,15 @@ import ./wrapper
 
 // Runs a program, and adds line editing to its prompts.
 data Options {
-  no_save: Bool,  // don't read or save history files
+  no_save: Bool,             // don't read or save history files
+  name: history_file.Name?,  // use the history NAME, in place of the one named after the program
   program: cli.Setting,
   arguments: cli.Rest,
 }
 
-Options is cli.Cli { program as "PROGRAM", arguments as "ARGUMENT" }
+Options is cli.Cli {
+  name as "--name NAME", program as "PROGRAM", arguments as "ARGUMENT"
+}
 
 // Whether someone is typing at a terminal on which a line can be redrawn.
 fn is_interactive() -> Bool {
@@ -33,7 +36,7 @@ fn main() -> u8 {
     }))
   }
 
-  (opened, saved) = if options.no_save { (none, []) } else { open_history(name) }
+  (opened, saved) = if options.no_save { (none, []) } else { open_history(options.name else name) }
   var file = opened
   ending = wrapper.run(command, saved, edit file) catch e {
     return match e {
@@ -50,8 +53,8 @@ fn main() -> u8 {
 }
 
 // The console is still worth running without its history.
-fn open_history(program: Str) -> (HistoryFile?, List<Entry>) {
-  (file, saved) = history_file.open(program) catch e {
+fn open_history(name: Str) -> (HistoryFile?, List<Entry>) {
+  (file, saved) = history_file.open(name) catch e {
     Log.line("bareline: history won't be saved: {e}")
     return (none, [])
   }
