@@ -3,6 +3,13 @@ import ./prompts { PromptId }
 
 pub data Entry { prompt: PromptId, line: Text }
 
+// A line that contains any of these texts isn't recorded.
+pub data Filter { texts: List<List<u8>> = [] }
+
+pub fn Filter.keeps_out(self, line: Str) -> Bool {
+  @texts.any(text => line.bytes.lower_ascii().contains(text.lower_ascii()))
+}
+
 pub type History { lines: Map<PromptId, List<Text>> = Map() }
 
 pub fn History.new() -> History { History {} }

@@ -3,20 +3,21 @@ import exec
 import io
 import system
 import unix
-import ./history { Entry }
+import ./history { Entry, Filter }
 import ./history_file { HistoryFile }
 import ./wrapper
 
 // Runs a program, and adds line editing to its prompts.
 data Options {
-  no_save: Bool,             // don't read or save history files
-  name: history_file.Name?,  // use the history NAME, in place of the one named after the program
+  no_save: Bool,                // don't read or save history files
+  name: history_file.Name?,     // use the history NAME, in place of the one named after the program
+  kept_out: List<cli.AnyText>,  // don't record lines that contain TEXT, ignoring ASCII case
   program: cli.Setting,
   arguments: cli.Rest,
-}
+} where kept_out.all(text => not text.text().is_empty()), "--never can't be empty"
 
 Options is cli.Cli {
-  name as "--name NAME", program as "PROGRAM", arguments as "ARGUMENT"
+  name as "--name NAME", kept_out as "--never TEXT", program as "PROGRAM", arguments as "ARGUMENT"
 }
 
 // Whether someone is typing at a terminal on which a line can be redrawn.
@@ -38,7 +39,8 @@ fn main() -> u8 {
 
   (opened, saved) = if options.no_save { (none, []) } else { open_history(options.name else name) }
   var file = opened
-  ending = wrapper.run(command, saved, edit file) catch e {
+  filter = Filter { texts: options.kept_out.map(text => system.raw_name_bytes(text.text())) }
+  ending = wrapper.run(command, saved, filter, edit file) catch e {
     return match e {
       wrapper.NotStarted(failure) => report_not_started(name, failure.reason)
       else => io.report(125, "bareline: {e}")

@@ -3,7 +3,7 @@
 import exec { TerminalModes }
 import ./editor { Editor }
 import ./handover
-import ./history { Entry, History }
+import ./history { Entry, Filter, History }
 import ./hold { Hold, pause }
 import ./kernel_model
 import ./keys { Key }
@@ -43,6 +43,7 @@ spec fn enter_count(typed: [u8]) -> Int { typed.count(byte => byte is '\r' | '\n
 pub type Session {
   screen: Screen,
   history: History = History.new(),
+  filter: Filter,
   editor: Editor = Editor.new(),
   is_editing: Bool = false,    // a key has been pressed since the last line was handed over
   is_set_aside: Bool = false,  // the line was taken off the screen, and isn't back yet
@@ -72,8 +73,8 @@ pub data Round {
   modes: TerminalModes,
 }
 
-pub fn Session.new(window: Window, saved: [Entry] = []) -> Session {
-  var session = Session { screen: Screen.new(window) }
+pub fn Session.new(window: Window, saved: [Entry] = [], filter: Filter = Filter {}) -> Session {
+  var session = Session { screen: Screen.new(window), filter }
   session.screen.mark_pastes(true)
   for entry in saved {
     _ = session.history.add(entry.prompt, entry.line)
@@ -514,16 +515,19 @@ fn Session.enter(edit self, modes: TerminalModes) {
   @handed = proof_only(@handed + [Handed { bytes, line: line.bytes }])
   @for_child.append(bytes)
 
-  // A line that gave up on its prompt may have been meant for a password's.
-  prompt = @screen.prompt_id()
-  if not @has_paste_given_up and @history.add(prompt, line) {
-    @for_history_file.push(Entry { prompt, line })
-  }
-
-  @vocabulary.note_use(line)
+  if not @filter.keeps_out(line) { @record(line) }
   @vocabulary.expect_echo(line)
   @screen.answer()
   @end_line()
+}
+
+fn Session.record(edit self, line: Str) {
+  @vocabulary.note_use(line)
+
+  // A line that gave up on its prompt may have been meant for a password's.
+  if @has_paste_given_up { return }
+  prompt = @screen.prompt_id()
+  if @history.add(prompt, line) { @for_history_file.push(Entry { prompt, line }) }
 }
 
 fn Session.end_line(edit self) {

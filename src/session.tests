@@ -17,9 +17,10 @@ type Rig {
   now: Duration = 0s,
 }
 
-fn Rig.new(printed: Str = "> ", rows: Int = 12) -> Rig {
+fn Rig.new(printed: Str = "> ", rows: Int = 12, saved: [Entry] = [], kept_out: [Text] = []) -> Rig {
+  filter = Filter { texts: kept_out.map(text => copy text.bytes) }
   var rig = Rig {
-    session: Session.new(Window { columns: 40, rows }),
+    session: Session.new(Window { columns: 40, rows }, saved, filter),
     pane: terminals.new_pane(40, rows),
   }
 
@@ -1415,4 +1416,45 @@ test "a secret that's printed back is in no history, file or completion" (attemp
   }
 
   expect saved == entered.map(line => "{id} {line}\n").join("")
+}
+
+// What Up gives, each time until it goes no further.
+fn Rig.recallable(edit self) -> List<Text> {
+  var lines = List<Text>()
+  loop {
+    @press(up)
+    if @line() == (lines.last() else "") { break }
+    lines.push(@line())
+  }
+
+  @press("\u{1b}[B".repeat(lines.size))
+  lines
+}
+
+test "lines that are kept out are sent, and not recorded" {
+  var rig = Rig("db> ", kept_out: ["password", "token "])
+  rig.paste_lines(["one", "SET PASSWORD x", "tokens", "token abc"], has_marks: each(true, false))
+  for _ in 0..4 { rig.print("db> ") }
+  expect rig.received == "one\nSET PASSWORD x\ntokens\ntoken abc\n"
+  expect rig.recallable() == ["tokens", "one"]
+  expect rig.recorded() == ["one", "tokens"]
+}
+
+test "only the case of ASCII letters is ignored in keeping lines out" {
+  var rig = Rig(kept_out: ["CLé"])
+  for line in ["la clé", "LA CLÉ"] { rig.enter(line, "> ") }
+  expect rig.recorded() == ["LA CLÉ"]
+}
+
+test "the words of a line that's kept out are neither used nor printed" {
+  var rig = Rig("start stop\n> ", kept_out: ["token"])
+  rig.enter("stop token stuff", "> ")
+  rig.press("st\t")
+  expect rig.picture().ends_with("> start|\nstart  stop")
+}
+
+test "a line that was saved before it was kept out stays" {
+  var rig = Rig(saved: [Entry { prompt: prompts.id("> "), line: "token a" }], kept_out: ["token"])
+  rig.enter("token b", "> ")
+  expect rig.recallable() == ["token a"]
 }

@@ -7,7 +7,7 @@ import system
 import tasks
 import unix
 import ./handover
-import ./history { Entry }
+import ./history { Entry, Filter }
 import ./history_file { HistoryFile }
 import ./keyboard { Keyboard }
 import ./layout { Window }
@@ -45,7 +45,12 @@ type Wrapper {
   outbox: Outbox = Outbox.new(),
 }
 
-pub fn run(command: exec.Command, saved: [Entry], edit file: HistoryFile?) -> Ending {
+pub fn run(
+  command: exec.Command,
+  saved: [Entry],
+  filter: Filter,
+  edit file: HistoryFile?,
+) -> Ending {
   // Nothing else writes to the child, and only Ctrl-Z joins what the session has queued for it.
   claim never uses Net.write except [Wrapper.send]
   claim never uses Outbox.add except [Wrapper.send, Wrapper.stop_foreground_job]
@@ -56,7 +61,7 @@ pub fn run(command: exec.Command, saved: [Entry], edit file: HistoryFile?) -> En
   claim never uses Outbox.clear except [Wrapper.send]
 
   sockets.receive_signals(forwarded_signals + [:winch, :cont], signals => {
-    var wrapper = Wrapper.start(command, saved)
+    var wrapper = Wrapper.start(command, saved, filter)
     if Terminal.set_input_mode(:raw) is :failed(reason) { fail TerminalError { reason } }
     ending = wrapper.relay(signals, edit file)
 
@@ -82,7 +87,7 @@ fn window_size() -> Window {
   }
 }
 
-fn Wrapper.start(command: exec.Command, saved: [Entry]) -> Wrapper {
+fn Wrapper.start(command: exec.Command, saved: [Entry], filter: Filter) -> Wrapper {
   own_terminal = match Exec.standard_stream(:input) {
     :ok(stream) => stream
     :failed(reason) => fail TerminalError { reason }
@@ -107,7 +112,7 @@ fn Wrapper.start(command: exec.Command, saved: [Entry]) -> Wrapper {
   }
 
   pty = Exec.stream(child, :input) else panic("the child's input is a terminal")
-  Wrapper { child, pty, session: Session.new(window, saved) }
+  Wrapper { child, pty, session: Session.new(window, saved, filter) }
 }
 
 fn Wrapper.relay(edit self, signals: sockets.SignalQueue, edit file: HistoryFile?) -> Ending {

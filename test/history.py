@@ -88,6 +88,7 @@ def test_a_named_history():
 def test_bad_values():
     for option, value in [
         ("--name", "../x"), ("--name", ".x"), ("--name", "x" * 65), ("--name", ""), ("--name", "-x"),
+        ("--never", ""),
     ]:
         terminal = Terminal(option, value, "touch", "started")
         terminal.finish(2)
@@ -99,6 +100,15 @@ def test_options_after_the_program_are_its_own():
     terminal = Terminal("echo", "--name", "../x")
     terminal.expect("--name ../x")
     terminal.finish()
+
+
+def test_lines_that_are_kept_out():
+    terminal = console("--never", "password", "--never", "token ", "--never", "--key")
+    lines = ["one", "SET PASSWORD x", "tokens", "get --key=1", "token abc"]
+    paste(terminal, *lines)
+    expect_read(terminal, *lines)
+    leave(terminal)
+    assert saved(terminal) == ["one", "tokens"]
 
 
 def test_a_pasted_pin_with_no_prompt():
