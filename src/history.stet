@@ -3,6 +3,20 @@ import ./prompts { PromptId }
 
 pub data Entry { prompt: PromptId, line: Text }
 
+pub type Limit = Int where 1 <= it <= 1_000_000
+
+// Returns each prompt's newest lines, in the order that they came.
+pub fn newest(entries: [Entry], limit: Limit) -> List<Entry> {
+  var counts = Map<PromptId, Int>(), kept = List<Entry>()
+  for entry in reverse entries {
+    counts.increment(entry.prompt)
+    if counts[entry.prompt] <= limit { kept.push(entry) }
+  }
+
+  kept.reverse()
+  kept
+}
+
 // A line that contains any of these texts isn't recorded.
 pub data Filter { texts: List<List<u8>> = [] }
 

@@ -1,12 +1,20 @@
 // Saves a program's history between runs. Each line of the file is a prompt's id, a space and a
-// line that was entered. Runs only append, so several can share the file.
+// line that was entered. Several runs can share the file, since they take turns to append to it
+// or to replace it.
+import file_changes
 import io
 import settings
-import ./history { Entry }
+import ./history { Entry, Limit }
 import ./prompts { PromptId }
 
 // Keys aren't handled while another run has the file, so give up soon, and try with the next line.
 const lock_wait = 250ms
+
+// Removing lines is only tried once, so it waits long enough for another run to rewrite the file.
+const rewrite_wait = 2s
+
+// Nothing is left to try again once a run has ended.
+const last_wait = 10s
 
 // Ends a line that was cut short. `parse` refuses it for the control character, which is Cancel.
 const cut_mark = "\u{18}\n"
@@ -22,7 +30,12 @@ fn is_name(text: Str) -> Bool {
     and text.bytes.all(byte => byte.is_letter() or byte.is_digit() or byte is '-' | '_' | '.')
 }
 
-pub type HistoryFile { path: Path, unsaved: Text = "", pub readonly failure: io.Error? = none }
+pub type HistoryFile {
+  folder: Path,
+  path: Path,
+  unsaved: List<Entry> = [],
+  pub readonly failure: io.Error? = none,
+}
 
 // Returns the file of the history with this name, or of the program at this path, and what's in it.
 pub fn open(name_or_path: Str) -> (HistoryFile, List<Entry>) {
@@ -32,25 +45,44 @@ pub fn open(name_or_path: Str) -> (HistoryFile, List<Entry>) {
   io.make_private_folders(folder)
   name = name_or_path.cut_last('/').1 else name_or_path
   path: Path = "{folder}/{name}.history"
-  contents = io.read(path) catch io.Error { reason: :missing, .. } { [] }
-  whole_lines = contents[..contents.find_last('\n') else 0]
-  (HistoryFile { path }, whole_lines.split('\n').filter_map(parse))
+  (HistoryFile { folder, path }, read(path))
 }
 
-// Returns none for a damaged line, which stays in the file. The editor can't have made one with a
-// control character, and drawing that would send it to the terminal.
+fn read(path: Path) -> List<Entry> {
+  entries_in(io.read(path) catch io.Error { reason: :missing, .. } { [] })
+}
+
+fn entries_in(contents: [u8]) -> List<Entry> {
+  whole_lines = contents[..contents.find_last('\n') else 0]
+  whole_lines.split('\n').filter_map(parse)
+}
+
+fn text_of(entries: [Entry]) -> Text {
+  var text = ""
+  for entry in entries { text.add("{Text(entry.prompt)} {entry.line}\n") }
+  text
+}
+
+// Returns none for a damaged line. The editor can't have made one with a control character, and
+// drawing that would send it to the terminal.
 fn parse(saved: [u8]) -> Entry? {
-  (prompt, rest) = (try saved.utf8()).cut(' ')
-  line = try rest
-  if line.split('\t').any(part => part.has_controls()) { return none }
-  Entry { prompt: PromptId(prompt), line }
+  text = try saved.utf8()
+  if text.split('\t').any(part => part.has_controls()) { return none }
+  (prompt, line) = text.cut(' ')
+  Entry { prompt: PromptId(prompt), line: try line }
 }
 
 // A failure doesn't stop the session. It's kept in `failure` until a later call catches up.
 pub fn HistoryFile.save(edit self, entries: [Entry]) {
-  for entry in entries { @unsaved.add("{Text(entry.prompt)} {entry.line}\n") }
+  @unsaved.extend(entries)
+  @catch_up(lock_wait)
+}
+
+pub fn HistoryFile.close(edit self) { @catch_up(last_wait) }
+
+fn HistoryFile.catch_up(edit self, wait: Duration) {
   if @unsaved.is_empty() { return }
-  append(@path, @unsaved) catch e {
+  append(@path, text_of(@unsaved), wait) catch e {
     @failure = e
     return
   }
@@ -60,10 +92,28 @@ pub fn HistoryFile.save(edit self, entries: [Entry]) {
 }
 
 // A line break alone, as `io.append_lines` would add, makes a line that was cut short look whole.
-fn append(path: Path, lines: Str) {
-  var log = io.open_appender(path, wait: lock_wait)
+fn append(path: Path, lines: Str, wait: Duration) {
+  var log = io.open_appender(path, wait: wait)
   is_cut = log.size > 0 and log.file.read_exact(log.size - 1, 1) is not some(['\n'])
   if is_cut { log.add(cut_mark) }
   log.add(lines)
   log.sync()
+}
+
+// Cuts each prompt's saved lines to its newest, and returns those that are left.
+pub fn HistoryFile.trim(self, limit: Limit) -> List<Entry> {
+  @rewrite(entries => history.newest(entries, limit))
+}
+
+// Replaces the file in one step, so that a kill leaves the old one or the new. A run that's waiting
+// for its turn then gets it at the new one.
+fn HistoryFile.rewrite(self, choose: fn([Entry]) -> List<Entry>) -> List<Entry> {
+  turn = io.open_appender(@path, wait: rewrite_wait)
+  kept = choose(entries_in(turn.file.read_all()))
+
+  // A run that was killed here has left a copy of the lines. The save makes its removal durable.
+  _ = file_changes.remove_temps(@folder)
+  io.save_private(@path, text_of(kept))
+  _ = take turn
+  kept
 }

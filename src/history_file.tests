@@ -7,13 +7,13 @@ fn entry(line: Str) -> Entry { Entry { prompt: prompts.id("> "), line } }
 
 test "lines are read back as they were entered" {
   entries = [entry(" a  b "), entry("\té語")]
-  var file = HistoryFile { path: "history" }
+  var file = HistoryFile { folder: ".", path: "history" }
   file.save(entries)
   expect io.read("history").split('\n').filter_map(parse) == entries
 }
 
 test "lines that couldn't be saved go with the next" {
-  var file = HistoryFile { path: "history" }
+  var file = HistoryFile { folder: ".", path: "history" }
   Fs.denied = ["history"]
   file.save([entry("one")])
   expect file.failure is not none
@@ -82,3 +82,43 @@ expect ["a", "7", "db-1_live.EU", "a".repeat(64)].all(name => is_name(name))
 expect not ["", "../x", ".x", "-x", "_x", "a/b", "a b", "é", "a".repeat(65)].any(
   name => is_name(name)
 )
+
+fn at_cfg(line: Str) -> Entry { Entry { prompt: prompts.id("cfg> "), line } }
+
+type Few = Int where 1 <= it <= 3
+
+test "trimming keeps a line unless its prompt has enough newer ones" (
+  drawn: List<(Few, Few)>,
+  limit: Few,
+) {
+  entries =
+    drawn.map(((node, line)) => Entry { prompt: prompts.id("node{node}> "), line: "{line}" })
+  var expected = List<Entry>()
+  for index, entered in entries {
+    newer = entries[index + 1..].count(other => other.prompt == entered.prompt)
+    if newer < limit { expected.push(entered) }
+  }
+
+  _ = run_entering(entries)
+  expect open("console").0.trim(limit) == expected
+  expect run_entering([]) == expected
+}
+
+test "damaged lines go with trimmed ones, and don't count as kept" {
+  io.make_folders("/state/bareline")
+  id = Text(prompts.id("> "))
+  io.save(saved_path, "{id} a\n{id} b\n{id} c{cut_mark}nospace\n\u{0}\u{0}{id} d\n{id} e")
+  _ = open("console").0.trim(1)
+  expect io.read_text(saved_path) == "{id} b\n"
+}
+
+test "a power cut in the middle of trimming leaves the old lines or the new" {
+  entries: List<Entry> = [entry("a"), at_cfg("x"), entry("b")]
+  _ = run_entering(entries)
+  (file, _) = open("console")
+  Disk.power_loss_after = each(0..12)
+  kept = file.trim(1) catch _ { [] }
+  Disk.restart(each(0..5))
+  offered = run_entering([])
+  expect offered == entries[1..] or kept.is_empty() and offered == entries
+}

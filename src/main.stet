@@ -3,7 +3,7 @@ import exec
 import io
 import system
 import unix
-import ./history { Entry, Filter }
+import ./history { Entry, Filter, Limit }
 import ./history_file { HistoryFile }
 import ./wrapper
 
@@ -12,12 +12,17 @@ data Options {
   no_save: Bool,                // don't read or save history files
   name: history_file.Name?,     // use the history NAME, in place of the one named after the program
   kept_out: List<cli.AnyText>,  // don't record lines that contain TEXT, ignoring ASCII case
+  keep: Limit?,                 // first cut each prompt's saved history to its newest N lines
   program: cli.Setting,
   arguments: cli.Rest,
 } where kept_out.all(text => not text.text().is_empty()), "--never can't be empty"
 
 Options is cli.Cli {
-  name as "--name NAME", kept_out as "--never TEXT", program as "PROGRAM", arguments as "ARGUMENT"
+  name as "--name NAME",
+  kept_out as "--never TEXT",
+  keep as "--keep N",
+  program as "PROGRAM",
+  arguments as "ARGUMENT"
 }
 
 // Whether someone is typing at a terminal on which a line can be redrawn.
@@ -37,7 +42,12 @@ fn main() -> u8 {
     }))
   }
 
-  (opened, saved) = if options.no_save { (none, []) } else { open_history(options.name else name) }
+  (opened, saved) = if options.no_save {
+    (none, [])
+  } else {
+    open_history(options.name else name, options.keep)
+  }
+
   var file = opened
   filter = Filter { texts: options.kept_out.map(text => system.raw_name_bytes(text.text())) }
   ending = wrapper.run(command, saved, filter, edit file) catch e {
@@ -55,17 +65,24 @@ fn main() -> u8 {
 }
 
 // The console is still worth running without its history.
-fn open_history(name: Str) -> (HistoryFile?, List<Entry>) {
+fn open_history(name: Str, keep: Limit?) -> (HistoryFile?, List<Entry>) {
   (file, saved) = history_file.open(name) catch e {
     Log.line("bareline: history won't be saved: {e}")
     return (none, [])
   }
 
-  (file, saved)
+  limit = keep else return (file, saved)
+  if history.newest(saved, limit).size == saved.size { return (file, saved) }
+  kept = file.trim(limit) catch e {
+    Log.line("bareline: history wasn't trimmed: {e}")
+    saved
+  }
+
+  (file, kept)
 }
 
 fn close_history(edit file: HistoryFile) {
-  file.save([])
+  file.close()
   if file.failure is some(failure) { Log.line("bareline: some history wasn't saved: {failure}") }
 }
 

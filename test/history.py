@@ -1,6 +1,6 @@
 #!/usr/bin/env python3
 """The user is in charge of what a history holds, with real runs and real files."""
-import os, time
+import fcntl, os, time
 from harness import Terminal, python, run_tests
 
 UP = "\x1b[A"
@@ -88,7 +88,7 @@ def test_a_named_history():
 def test_bad_values():
     for option, value in [
         ("--name", "../x"), ("--name", ".x"), ("--name", "x" * 65), ("--name", ""), ("--name", "-x"),
-        ("--never", ""),
+        ("--never", ""), ("--keep", "0"), ("--keep", "1000001"), ("--keep", "ten"),
     ]:
         terminal = Terminal(option, value, "touch", "started")
         terminal.finish(2)
@@ -109,6 +109,50 @@ def test_lines_that_are_kept_out():
     expect_read(terminal, *lines)
     leave(terminal)
     assert saved(terminal) == ["one", "tokens"]
+
+
+def test_trimming():
+    first = console("--keep", "1")
+    assert files(first) == []
+    enter(first, "a", "b", "c", "use cfg", "x")
+    leave(first)
+    leave(console("--no-save", "--keep", "1", state=first.state))
+    assert saved(first) == ["a", "b", "c", "use cfg", "x"]
+
+    os.chmod(files(first)[0], 0o644)
+    second = console("--keep", "2", state=first.state)
+    assert saved(second) == ["c", "use cfg", "x"]
+    enter(second, "d")
+    for line in ["d", "use cfg"]:
+        second.type(UP)
+        second.expect(line)
+    recall(second, 2, "c")
+    leave(second)
+
+
+def test_trimming_that_fails():
+    first = console()
+    enter(first, "a", "b")
+    leave(first)
+    with open(files(first)[0]) as file:
+        fcntl.flock(file, fcntl.LOCK_EX)
+        second = console("--keep", "1", state=first.state)
+    assert b"history wasn't trimmed" in second.output
+    recall(second, 2, "a")
+    leave(second)
+    assert saved(second) == ["a", "b", "a"]
+
+
+def test_a_run_that_ends_during_a_slow_rewrite_loses_nothing():
+    terminal = console()
+    enter(terminal, "a")
+    with open(files(terminal)[0]) as file:
+        fcntl.flock(file, fcntl.LOCK_EX)
+        enter(terminal, "b")
+        terminal.type("\x04")
+        time.sleep(1)
+    terminal.finish()
+    assert saved(terminal) == ["a", "b"]
 
 
 def test_a_pasted_pin_with_no_prompt():
