@@ -17,6 +17,17 @@ pub fn newest(entries: [Entry], limit: Limit) -> List<Entry> {
   kept
 }
 
+// What came of asking to forget a line.
+pub table Forgetting | message: Str {
+  everywhere         | "forgotten"
+  this_run_only      | "forgotten for this run only"
+  no_copy            | "nothing to forget"
+}
+
+pub fn without(entries: [Entry], line: Str) -> List<Entry> {
+  entries.filter(entry => entry.line != line)
+}
+
 // A line that contains any of these texts isn't recorded.
 pub data Filter { texts: List<List<u8>> = [] }
 

@@ -4,7 +4,7 @@
 import file_changes
 import io
 import settings
-import ./history { Entry, Limit }
+import ./history { Entry, Forgetting, Limit }
 import ./prompts { PromptId }
 
 // Keys aren't handled while another run has the file, so give up soon, and try with the next line.
@@ -103,6 +103,19 @@ fn append(path: Path, lines: Str, wait: Duration) {
 // Cuts each prompt's saved lines to its newest, and returns those that are left.
 pub fn HistoryFile.trim(self, limit: Limit) -> List<Entry> {
   @rewrite(entries => history.newest(entries, limit))
+}
+
+// Removes every copy of the line, whichever run saved it. If this run remembers one, the file is
+// rewritten even if it has none, since a damaged line or a leftover file may have the text.
+pub fn HistoryFile.forget(edit self, line: Str, is_in_memory: Bool) -> Forgetting {
+  if not is_in_memory {
+    saved = read(@path) catch _ { return :no_copy }  // None is known of.
+    if saved.all(entry => entry.line != line) { return :no_copy }
+  }
+
+  @unsaved = history.without(@unsaved, line)
+  _ = @rewrite(entries => history.without(entries, line)) catch _ { return :this_run_only }
+  :everywhere
 }
 
 // Replaces the file in one step, so that a kill leaves the old one or the new. A run that's waiting

@@ -1,4 +1,6 @@
+import sim
 import system { FakeDisk, FakeEnv }
+import tasks
 
 with Fs, Disk, FileInfo, FileControl = FakeDisk.new(),
   Env = FakeEnv { vars: Map.of_pairs([("XDG_STATE_HOME", "/state")]) }
@@ -121,4 +123,82 @@ test "a power cut in the middle of trimming leaves the old lines or the new" {
   Disk.restart(each(0..5))
   offered = run_entering([])
   expect offered == entries[1..] or kept.is_empty() and offered == entries
+}
+
+fn is_on_disk(text: Str) -> Bool {
+  io.list_names("/state/bareline").any(name => io.read("/state/bareline/{name}").contains(text))
+}
+
+fn run_forgetting(line: Str, is_in_memory: Bool = true) -> Forgetting {
+  var file = open("console").0
+  file.forget(line, is_in_memory)
+}
+
+test "every exact copy is forgotten, whichever run saved it and under whichever prompt" {
+  var first = open("console").0, second = open("console").0
+  second.save([entry("oops"), entry("oops "), at_cfg("oops"), at_cfg("Oops")])
+  expect first.forget("oops", is_in_memory: each(true, false)) == :everywhere
+  second.save([entry("three")])
+  expect run_entering([]) == [entry("oops "), at_cfg("Oops"), entry("three")]
+}
+
+test "with no copy to forget, no file is made or changed" {
+  expect run_forgetting("on", is_in_memory: false) == :no_copy and Fs.files.is_empty()
+  io.save(saved_path, "id one\ndamaged\n")
+  expect run_forgetting("on", is_in_memory: false) == :no_copy
+  expect io.read_text(saved_path) == "id one\ndamaged\n"
+}
+
+test "a copy that was cut short is forgotten too" {
+  _ = run_entering([entry("one"), entry("oops")])
+  io.save(saved_path, io.read(saved_path).trim_end())
+  if each(true, false) { _ = run_entering([entry("two")]) }
+  expect run_forgetting("oops") == :everywhere and not is_on_disk("oops")
+}
+
+test "a line that's forgotten before it could be saved is never saved" {
+  var file = open("console").0
+  file.save([entry("one")])
+  Fs.free_bytes = 0
+  file.save([entry("oops"), entry("two")])
+  expect file.forget("oops", is_in_memory: true) == :this_run_only
+  Fs.free_bytes = 1 << 20
+  file.close()
+  expect run_entering([]) == [entry("one"), entry("two")]
+}
+
+test "whatever fails in forgetting, other lines stay, and a line that's said to be gone is gone" {
+  entries: List<Entry> = [entry("oops"), at_cfg("token"), entry("two")]
+  _ = run_entering(entries)
+  var file = open("console").0
+  loses_power = each(true, false)
+  if loses_power { Disk.power_loss_after = each(0..12) } else { Fs.failing_changes = [each(0..12)] }
+  outcome = file.forget("oops", is_in_memory: true)
+  Disk.restart(each(0..5))
+  (Disk.power_loss_after, Fs.failing_changes) = (-1, [])
+  offered = run_entering([])
+  expect offered == entries[1..] or outcome == :this_run_only and offered == entries
+  expect outcome == :this_run_only or not is_on_disk("oops")
+
+  // What was left halfway has this line too.
+  expect run_forgetting("token") == :everywhere and not is_on_disk("token")
+}
+
+test "runs that forget and trim, and may be killed, lose nothing that another is saving" {
+  entered = List.filled_by(4, index => entry("line {index}"))
+  _ = run_entering([entry("oops")] + List.filled(5, at_cfg("x")))
+  simulate(only: [:crash], () => {
+    _ = tasks.all(
+      () => {
+        var file = open("console").0
+        for line in entered { file.save([line]) }
+        file.close()
+      },
+      () => sim.with_crashes(() => run_forgetting("oops") catch e { panic("{e}") }),
+      () => sim.with_crashes(() => open("console").0.trim(4) catch e { panic("{e}") }),
+    )
+  })
+
+  expect run_entering([]) == List.filled(4, at_cfg("x")) + entered
+  expect not is_on_disk("oops")
 }
