@@ -72,7 +72,7 @@ pub fn Editor.press(edit self, key: Key, history: [Text], offers: fn(Str) -> Lis
       change = :completing
     }
     :undo => return @undo()
-    :cancel | :clear_screen | :enter | :start_paste | :end_paste | :unbound => {}
+    :cancel | :forget | :clear_screen | :enter | :start_paste | :end_paste | :unbound => {}
   }
 
   @note_change(before, change)

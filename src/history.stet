@@ -56,3 +56,12 @@ pub fn History.add(edit self, prompt: PromptId, line: Str) -> Bool {
   @lines.get_or_insert(prompt, []).push(line)
   true
 }
+
+// How many copies of the line there are, under all prompts.
+pub fn History.count(self, line: Str) -> Int {
+  @lines.map((_, lines) => lines.count(other => other == line)).sum()
+}
+
+pub fn History.forget(edit self, line: Str) {
+  for _, edit lines in @lines { lines.retain(other => other != line) }
+}

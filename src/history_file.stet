@@ -37,6 +37,18 @@ pub type HistoryFile {
   pub readonly failure: io.Error? = none,
 }
 
+// Where a run's history is saved. A file that's `unusable` may still have lines in it.
+pub type Store = open(HistoryFile) | unwanted | unusable
+
+pub fn Store.forget(edit self, line: Str, is_in_memory: Bool) -> Forgetting {
+  match edit self {
+    :open(file) => file.forget(line, is_in_memory)
+    :unwanted | :unusable if not is_in_memory => :no_copy
+    :unwanted => :everywhere
+    :unusable => :this_run_only
+  }
+}
+
 // Returns the file of the history with this name, or of the program at this path, and what's in it.
 pub fn open(name_or_path: Str) -> (HistoryFile, List<Entry>) {
   folder = settings.path("XDG_STATE_HOME/bareline")
@@ -107,7 +119,7 @@ pub fn HistoryFile.trim(self, limit: Limit) -> List<Entry> {
 
 // Removes every copy of the line, whichever run saved it. If this run remembers one, the file is
 // rewritten even if it has none, since a damaged line or a leftover file may have the text.
-pub fn HistoryFile.forget(edit self, line: Str, is_in_memory: Bool) -> Forgetting {
+fn HistoryFile.forget(edit self, line: Str, is_in_memory: Bool) -> Forgetting {
   if not is_in_memory {
     saved = read(@path) catch _ { return :no_copy }  // None is known of.
     if saved.all(entry => entry.line != line) { return :no_copy }

@@ -17,6 +17,7 @@ pub type Key =
   | newer
   | search
   | cancel
+  | forget
   | next_offer
   | previous_offer
   | clear_screen
@@ -149,6 +150,7 @@ fn binding(sequence: Str) -> Key {
     "\u{e}" | "\u{1b}[B" | "\u{1b}OB" => :newer   // Ctrl-N
     "\u{12}" => :search                           // Ctrl-R
     "\u{7}" => :cancel                            // Ctrl-G
+    "\u{18}" => :forget                           // Ctrl-X
     "\u{c}" => :clear_screen                      // Ctrl-L
     "\t" => :next_offer
     "\u{1b}[Z" => :previous_offer  // Shift-Tab

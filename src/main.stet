@@ -4,7 +4,7 @@ import io
 import system
 import unix
 import ./history { Entry, Filter, Limit }
-import ./history_file { HistoryFile }
+import ./history_file { HistoryFile, Store }
 import ./wrapper
 
 // Runs a program, and adds line editing to its prompts.
@@ -43,21 +43,21 @@ fn main() -> u8 {
   }
 
   (opened, saved) = if options.no_save {
-    (none, [])
+    (Store.unwanted, [])
   } else {
     open_history(options.name else name, options.keep)
   }
 
-  var file = opened
+  var store = opened
   filter = Filter { texts: options.kept_out.map(text => system.raw_name_bytes(text.text())) }
-  ending = wrapper.run(command, saved, filter, edit file) catch e {
+  ending = wrapper.run(command, saved, filter, edit store) catch e {
     return match e {
       wrapper.NotStarted(failure) => report_not_started(name, failure.reason)
       else => io.report(125, "bareline: {e}")
     }
   }
 
-  if edit file is some(open) { close_history(edit open) }
+  if edit store is :open(file) { close_history(edit file) }
   match ending {
     :exited(code) => u8(code)
     :killed(signal) => u8(128 + signal)
@@ -65,20 +65,20 @@ fn main() -> u8 {
 }
 
 // The console is still worth running without its history.
-fn open_history(name: Str, keep: Limit?) -> (HistoryFile?, List<Entry>) {
+fn open_history(name: Str, keep: Limit?) -> (Store, List<Entry>) {
   (file, saved) = history_file.open(name) catch e {
     Log.line("bareline: history won't be saved: {e}")
-    return (none, [])
+    return (:unusable, [])
   }
 
-  limit = keep else return (file, saved)
-  if history.newest(saved, limit).size == saved.size { return (file, saved) }
+  limit = keep else return (:open(file), saved)
+  if history.newest(saved, limit).size == saved.size { return (:open(file), saved) }
   kept = file.trim(limit) catch e {
     Log.line("bareline: history wasn't trimmed: {e}")
     saved
   }
 
-  (file, kept)
+  (:open(file), kept)
 }
 
 fn close_history(edit file: HistoryFile) {

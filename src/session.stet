@@ -3,11 +3,11 @@
 import exec { TerminalModes }
 import ./editor { Editor }
 import ./handover
-import ./history { Entry, Filter, History }
+import ./history { Entry, Filter, Forgetting, History }
 import ./hold { Hold, pause }
 import ./kernel_model
 import ./keys { Key }
-import ./layout { Window }
+import ./layout { Hint, Window }
 import ./line { Line }
 import ./prompts { PromptId }
 import ./screen { Screen }
@@ -43,7 +43,12 @@ spec fn enter_count(typed: [u8]) -> Int { typed.count(byte => byte is '\r' | '\n
 pub type Session {
   screen: Screen,
   history: History = History.new(),
+  // uses of each line that weren't recorded, being immediate repeats
+  repeats: Map<Text, Int> = Map(),
   filter: Filter,
+  last_entered: Text? = none,  // the last line that wasn't blank, even if it wasn't recorded
+  to_forget: Text? = none,
+  notice: Forgetting? = none,  // what came of the last key, if that was Ctrl-X
   editor: Editor = Editor.new(),
   is_editing: Bool = false,    // a key has been pressed since the last line was handed over
   is_set_aside: Bool = false,  // the line was taken off the screen, and isn't back yet
@@ -77,7 +82,7 @@ pub fn Session.new(window: Window, saved: [Entry] = [], filter: Filter = Filter 
   var session = Session { screen: Screen.new(window), filter }
   session.screen.mark_pastes(true)
   for entry in saved {
-    _ = session.history.add(entry.prompt, entry.line)
+    if not session.history.add(entry.prompt, entry.line) { session.repeats.increment(entry.line) }
     session.vocabulary.note_use(entry.line)
   }
 
@@ -86,6 +91,27 @@ pub fn Session.new(window: Window, saved: [Entry] = [], filter: Filter = Filter 
 
 pub fn Session.take_for_history_file(edit self) -> List<Entry> {
   replace(edit @for_history_file, [])
+}
+
+// Returns the line that Ctrl-X was pressed for. Only the file knows if another run has saved a
+// copy, so the round ends at that key. Call `finish_forgetting` before the next one.
+pub fn Session.take_line_to_forget(edit self) -> Text? { @to_forget.take() }
+
+pub fn Session.remembers(self, line: Str) -> Bool { @history.count(line) > 0 }
+
+pub fn Session.finish_forgetting(edit self, line: Str, outcome: Forgetting) {
+  if outcome != :no_copy {
+    @vocabulary.forget_uses(line, @history.count(line) + (@repeats.swap_remove(line) else 0))
+    @history.forget(line)
+    @editor = Editor.new()
+  }
+
+  @notice = outcome
+  @screen.draw(@editor.line, @hint())
+}
+
+fn Session.hint(self) -> Hint? {
+  if @notice is some(notice) { Hint { items: [notice.message] } } else { @editor.hint() }
 }
 
 pub fn Session.take_for_child(edit self) -> List<u8> { replace(edit @for_child, []) }
@@ -97,6 +123,7 @@ pub fn Session.take_for_screen(edit self) -> List<u8> { @screen.take_unwritten()
 
 // How long the wrapper may wait for something to happen before it starts a round anyway.
 pub fn Session.patience(self) -> Duration {
+  if @hold is none and keys.decode(@backlog) is not none { return 0s }  // It came behind a Ctrl-X.
   if not @editor.line.is_empty() or @hold is not none { return poll_interval }
   if @screen.is_watching_for_pause() { pause } else { forever }
 }
@@ -263,6 +290,7 @@ fn Session.print(edit self, printed: [u8]) {
 // An unfinished line wasn't meant for whatever the child wants now, so it's kept for later.
 fn Session.step_aside(edit self) {
   @screen.step_aside()
+  if not @backlog.is_empty() { @notice = none }
   @is_set_aside = not @editor.line.is_empty()
   @is_editing = @is_set_aside
 }
@@ -381,8 +409,14 @@ fn Session.edit_lines(edit self, modes: TerminalModes, now: Duration, new_size: 
 
     expects_prompt = key == :enter and @screen.prompt() is not none
     is_control = key is not :text(_) and size == 1
-    if not (is_control and @pass_on_control(@backlog[at], modes)) { @press(key, modes) }
+    follows_forget = @notice.take() is not none
+    if not (is_control and @pass_on_control(@backlog[at], modes)) {
+      @press(key, modes)
+      if key == :forget and not @has_paste_left(at) { @ask_to_forget(follows_forget) }
+    }
+
     at += size
+    if @to_forget is not none { break }
     has_more = @has_paste_left(at)
     if key == :enter and not has_more { @has_paste_given_up = false }
     if not expects_prompt or @is_editing or not has_more { continue }
@@ -396,7 +430,7 @@ fn Session.edit_lines(edit self, modes: TerminalModes, now: Duration, new_size: 
   }
 
   @backlog.remove_range(0, at)
-  if @is_editing { @screen.draw(@editor.line, @editor.hint()) }
+  if @is_editing { @screen.draw(@editor.line, @hint()) }
   @is_set_aside = false
 }
 
@@ -480,6 +514,13 @@ fn Session.press(edit self, key: Key, modes: TerminalModes) {
   @editor.press(meant, @history.at(@screen.prompt_id()), stem => @vocabulary.offers(stem, @secrets))
 }
 
+fn Session.ask_to_forget(edit self, follows_forget: Bool) {
+  // The screen shows an empty line and the editor has another, so either might be meant.
+  if @is_set_aside { return @screen.ring_bell() }
+  line = if @editor.line.is_empty() { @last_entered } else { @editor.line.text() }
+  if follows_forget or line is none { @notice = :no_copy } else { @to_forget = line }
+}
+
 fn Session.enter(edit self, modes: TerminalModes) {
   // The child reads exactly the editor's line, or else gets nothing while the line stays.
   claim @for_child.starts_with(old @for_child)
@@ -515,6 +556,7 @@ fn Session.enter(edit self, modes: TerminalModes) {
   @handed = proof_only(@handed + [Handed { bytes, line: line.bytes }])
   @for_child.append(bytes)
 
+  if not line.is_blank() { @last_entered = line }
   if not @filter.keeps_out(line) { @record(line) }
   @vocabulary.expect_echo(line)
   @screen.answer()
@@ -527,7 +569,11 @@ fn Session.record(edit self, line: Str) {
   // A line that gave up on its prompt may have been meant for a password's.
   if @has_paste_given_up { return }
   prompt = @screen.prompt_id()
-  if @history.add(prompt, line) { @for_history_file.push(Entry { prompt, line }) }
+  if @history.add(prompt, line) {
+    @for_history_file.push(Entry { prompt, line })
+  } else {
+    @repeats.increment(line)
+  }
 }
 
 fn Session.end_line(edit self) {

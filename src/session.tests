@@ -6,11 +6,16 @@ import ./history_file
 import ./keyboard { Keyboard }
 import ./prompts
 import ./terminals
+import ./wrapper
+
+with Fs, Disk, FileInfo, FileControl = FakeDisk.new(),
+  Env = FakeEnv { vars: Map.of_pairs([("HOME", "/home")]) }
 
 // A session between a user's terminal and a child's, which echoes as the kernel would.
 type Rig {
   session: Session,
   pane: tui.Pane,
+  store: history_file.Store = :unwanted,
   keyboard: Keyboard = Keyboard.new(),
   modes: TerminalModes = TerminalModes {},
   received: Text = "",
@@ -38,10 +43,12 @@ fn Rig.at_answered(prompt: Str) -> Rig {
 fn Rig.round(edit self, printed: [u8], read: [u8]) {
   typed = @keyboard.push(read, @now)
   @session.advance(Round { now: @now, printed, typed, modes: @modes })
+  if @session.to_forget is not none { wrapper.update_history(edit @session, edit @store) }
   _ = @pane.push(@session.take_for_screen())
   sent = @session.take_for_child().utf8_lossy()
   @received.add(sent)
   if @modes.has(:echo) and not sent.is_empty() { @print(sent.replace("\u{3}", "^C")) }
+  if @session.patience() == 0s { @round([], []) }
 }
 
 fn Rig.print(edit self, text: Str) { @round(text.replace("\n", "\r\n"), []) }
@@ -1373,9 +1380,7 @@ fn Rig.print_back(edit self, attempt: Attempt) {
 
 type Attempts = List<Attempt> where it.size <= 4
 
-test "a secret that's printed back is in no history, file or completion" (attempts: Attempts)
-    with Fs, Disk, FileInfo, FileControl = FakeDisk.new(),
-      Env = FakeEnv { vars: Map.of_pairs([("HOME", "/home")]) } {
+test "a secret that's printed back is in no history, file or completion" (attempts: Attempts) {
   var rig = Rig(), entered = List<Text>()
   var file = history_file.open("console").0
   for index, attempt in attempts {
@@ -1433,11 +1438,13 @@ fn Rig.recallable(edit self) -> List<Text> {
 
 test "lines that are kept out are sent, and not recorded" {
   var rig = Rig("db> ", kept_out: ["password", "token "])
+  rig.open_file()
   rig.paste_lines(["one", "SET PASSWORD x", "tokens", "token abc"], has_marks: each(true, false))
   for _ in 0..4 { rig.print("db> ") }
   expect rig.received == "one\nSET PASSWORD x\ntokens\ntoken abc\n"
+  expect rig.forget() == "nothing to forget"
   expect rig.recallable() == ["tokens", "one"]
-  expect rig.recorded() == ["one", "tokens"]
+  expect rig.saved() == ["one", "tokens"]
 }
 
 test "only the case of ASCII letters is ignored in keeping lines out" {
@@ -1457,4 +1464,127 @@ test "a line that was saved before it was kept out stays" {
   var rig = Rig(saved: [Entry { prompt: prompts.id("> "), line: "token a" }], kept_out: ["token"])
   rig.enter("token b", "> ")
   expect rig.recallable() == ["token a"]
+}
+
+const ctrl_x = "\u{18}"
+
+// Presses Ctrl-X, and returns what's shown beneath the line.
+fn Rig.forget(edit self) -> Text {
+  @press(ctrl_x)
+  @picture().cut_last('\n').1 else panic("nothing is shown")
+}
+
+fn Rig.open_file(edit self) { @store = :open(history_file.open("console").0) }
+
+fn Rig.saved(edit self) -> List<Text> {
+  wrapper.update_history(edit @session, edit @store)
+  history_file.open("console").1.map(entry => entry.line)
+}
+
+test "Ctrl-X forgets the line that's shown, under every prompt" {
+  var rig = Rig("db> ")
+  rig.open_file()
+  for line in ["token abc", "one", "token abc"] { rig.enter(line, "db> ") }
+  for line in ["use cfg", "token abc", "token abcd"] { rig.enter(line, "cfg> ") }
+  rig.received = ""
+  rig.press(each("{up}{up}", "\u{12}abc\u{12}", "token abc{left}"))
+  rig.press(ctrl_x)
+  expect rig.picture().ends_with("abcd\ncfg> |\nforgotten") and rig.received == ""
+  expect rig.saved() == ["one", "use cfg", "token abcd"]
+  rig.press(each("\u{1f}", "\u{7}", "\u{1b}[B"))
+  expect rig.picture().ends_with("abcd\ncfg> |")
+  expect rig.recallable() == ["token abcd"]
+  rig.enter("", "db> ")
+  expect rig.recallable() == ["use cfg", "one"]
+}
+
+test "on an empty line, Ctrl-X forgets the last one that was entered, and no other" {
+  var rig = Rig("db> ")
+  rig.open_file()
+  expect rig.forget() == "nothing to forget"
+  rig.enter("one", "db> ")
+  rig.enter("slow 2", "")
+  rig.enter("hunter22", "db> ")
+  if each(true, false) { rig.enter(" ", "db> ") }
+  shown = rig.picture()
+  rig.press(ctrl_x)
+  expect rig.picture() == "{shown}\nforgotten"
+  expect rig.forget() == "nothing to forget"
+  rig.press(left)
+  expect rig.forget() == "nothing to forget"
+  rig.press("on")
+  expect (rig.forget(), rig.line()) == ("nothing to forget", "on")
+  expect rig.saved() == ["one", "slow 2"]
+}
+
+test "Ctrl-X finds a copy that only another run has, but not straight after Ctrl-X" {
+  var rig = Rig(), other = Rig()
+  rig.open_file()
+  other.open_file()
+  rig.enter("oops", "> ")
+  expect rig.forget() == "forgotten"
+  other.enter("oops", "> ")
+  expect other.saved() == ["oops"]
+  expect rig.forget() == "nothing to forget"
+  rig.press(each("oops", "\u{11}"))
+  expect (rig.forget(), rig.saved()) == ("forgotten", [])
+}
+
+test "with no file, Ctrl-X says whether there might be one" {
+  var rig = Rig()
+  is_wanted = each(true, false)
+  if is_wanted { rig.store = :unusable }
+  rig.enter("oops", "> ")
+  expect rig.forget() == if is_wanted { "forgotten for this run only" } else { "forgotten" }
+  expect rig.recallable() == [] and Fs.files.is_empty()
+}
+
+test "what Ctrl-X said stays beneath the line when output arrives" {
+  var rig = Rig()
+  rig.enter("oops", "> ")
+  rig.press(ctrl_x)
+  rig.print("alert\n")
+  expect rig.picture() == "> oops\nalert\n> |\nforgotten"
+}
+
+test "keys that come along with Ctrl-X act on the line that it leaves" {
+  var rig = Rig()
+  rig.enter("oops", "> ")
+  rig.press("{up}{ctrl_x}a{ctrl_x}b")
+  expect rig.picture() == "> oops\n> ab|"
+}
+
+test "Ctrl-X is ignored in a paste, and waits behind one" {
+  var rig = Rig()
+  rig.paste_lines(["one", "{ctrl_x}one{ctrl_x}s", "oops"], has_marks: each(true, false))
+  rig.press(ctrl_x)
+  for _ in 0..3 { rig.print("> ") }
+  expect (rig.recallable(), rig.received) == (["ones", "one"], "one\nones\noops\n")
+}
+
+test "Ctrl-X goes to a child that wants single keys or a secret" {
+  var rig = Rig()
+  rig.enter("one", "> ")
+  rig.want(each(:keys, :secret))
+  rig.type_slowly("{ctrl_x}\r")
+  expect (rig.received, rig.recorded()) == ("one\n{ctrl_x}\r", ["one"])
+}
+
+test "Ctrl-X forgets nothing while the line isn't back on the screen" {
+  var rig = Rig()
+  rig.enter("one", "> ")
+  rig.press(up)
+  rig.ask("", echoes: false)
+  rig.want(:lines)
+  rig.press(ctrl_x)
+  expect (rig.picture(), rig.recorded()) == ("> one\n> one|", ["one"])
+}
+
+test "a forgotten line's words are no longer used, however often it was repeated" {
+  saved = List.filled(each(0..3), Entry { prompt: prompts.id("> "), line: "stop stop stay" })
+  var rig = Rig("start stay stop\n> ", saved: saved)
+  for _ in 0..each(1..=3) { rig.enter("stop stop stay", "> ") }
+  rig.enter("stay", "> ")
+  rig.press("{up}{up}{ctrl_x}st\t")
+  expect rig.picture().ends_with("> stay|\nstay  start  stop")
 }

@@ -81,6 +81,16 @@ pub fn Vocabulary.note_use(edit self, line: Str) {
   for word in words.split(line) { @uses.increment(word) }
 }
 
+// Takes back this many of the line's uses.
+pub fn Vocabulary.forget_uses(edit self, line: Str, times: Int) {
+  if times == 0 { return }
+  for word in words.split(line) {
+    edit count = @uses.get(word) else panic("each use was noted")
+    count -= times
+    if count == 0 { _ = @uses.swap_remove(word) }
+  }
+}
+
 // The line will come back as output. It wasn't the child that printed it, and it may have typos.
 pub fn Vocabulary.expect_echo(edit self, line: Str) {
   @end_word()

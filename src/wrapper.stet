@@ -8,7 +8,7 @@ import tasks
 import unix
 import ./handover
 import ./history { Entry, Filter }
-import ./history_file { HistoryFile }
+import ./history_file { Store }
 import ./keyboard { Keyboard }
 import ./layout { Window }
 import ./outbox { Outbox }
@@ -45,12 +45,7 @@ type Wrapper {
   outbox: Outbox = Outbox.new(),
 }
 
-pub fn run(
-  command: exec.Command,
-  saved: [Entry],
-  filter: Filter,
-  edit file: HistoryFile?,
-) -> Ending {
+pub fn run(command: exec.Command, saved: [Entry], filter: Filter, edit store: Store) -> Ending {
   // Nothing else writes to the child, and only Ctrl-Z joins what the session has queued for it.
   claim never uses Net.write except [Wrapper.send]
   claim never uses Outbox.add except [Wrapper.send, Wrapper.stop_foreground_job]
@@ -63,7 +58,7 @@ pub fn run(
   sockets.receive_signals(forwarded_signals + [:winch, :cont], signals => {
     var wrapper = Wrapper.start(command, saved, filter)
     if Terminal.set_input_mode(:raw) is :failed(reason) { fail TerminalError { reason } }
-    ending = wrapper.relay(signals, edit file)
+    ending = wrapper.relay(signals, edit store)
 
     // This fails if the terminal has gone, and then there's nothing to restore.
     _ = Terminal.set_input_mode(:normal)
@@ -115,7 +110,7 @@ fn Wrapper.start(command: exec.Command, saved: [Entry], filter: Filter) -> Wrapp
   Wrapper { child, pty, session: Session.new(window, saved, filter) }
 }
 
-fn Wrapper.relay(edit self, signals: sockets.SignalQueue, edit file: HistoryFile?) -> Ending {
+fn Wrapper.relay(edit self, signals: sockets.SignalQueue, edit store: Store) -> Ending {
   start = Clock.monotonic()
   loop {
     (_, input, signal, status) = tasks.race(
@@ -149,10 +144,17 @@ fn Wrapper.relay(edit self, signals: sockets.SignalQueue, edit file: HistoryFile
     // The child's input goes first, while the modes that it was encoded for are fresh.
     @send(round)
     if @session.take_suspend_key() is some(key) { @stop_foreground_job(key) }
-    entries = @session.take_for_history_file()
-    if not entries.is_empty() and edit file is some(open) { open.save(entries) }
+    update_history(edit @session, edit store)
     io.write_stdout(@session.take_for_screen()) catch _ { return @hang_up() }
   }
+}
+
+// Saves first, so that no copy of a line is still on its way to the file once that's forgotten.
+pub fn update_history(edit session: Session, edit store: Store) {
+  entries = session.take_for_history_file()
+  if not entries.is_empty() and edit store is :open(file) { file.save(entries) }
+  line = session.take_line_to_forget() else return
+  session.finish_forgetting(line, store.forget(line, is_in_memory: session.remembers(line)))
 }
 
 // How long to wait for something to happen before starting a round anyway.

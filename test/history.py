@@ -3,7 +3,7 @@
 import fcntl, os, time
 from harness import Terminal, python, run_tests
 
-UP = "\x1b[A"
+UP, FORGET = "\x1b[A", "\x18"
 
 CONSOLE = """
 import sys, termios, time
@@ -49,6 +49,11 @@ def recall(terminal, depth, line):
 
 def paste(terminal, *lines):
     terminal.type("\x1b[200~" + "".join(line + "\r" for line in lines) + "\x1b[201~")
+
+
+def forget(terminal, keys="", answer="forgotten"):
+    terminal.type(keys + FORGET)
+    terminal.expect(answer + "\x1b")
 
 
 def leave(terminal):
@@ -153,6 +158,34 @@ def test_a_run_that_ends_during_a_slow_rewrite_loses_nothing():
         time.sleep(1)
     terminal.finish()
     assert saved(terminal) == ["a", "b"]
+
+
+def test_forgetting_while_another_run_is_open():
+    first = console()
+    enter(first, "one", "oops")
+    second = console(state=first.state)
+    enter(second, "two", "oops")
+    forget(first)
+    enter(second, "three")
+    enter(first, "four")
+    leave(first)
+    leave(second)
+    assert saved(first) == ["one", "two", "three", "four"]
+
+
+def test_forgetting_with_no_save():
+    first = console()
+    enter(first, "oops")
+    leave(first)
+    second = console("--no-save", state=first.state)
+    forget(second, "oops", "nothing to forget")
+    recall(second, 0, "oops")
+    forget(second)
+    forget(second, "a" + FORGET + "b", "nothing to forget")
+    second.expect("ab")
+    recall(second, 1, "ab")
+    leave(second)
+    assert saved(first) == ["oops"]
 
 
 def test_a_pasted_pin_with_no_prompt():
