@@ -7,8 +7,9 @@ import settings
 import ./history { Entry, Forgetting, Limit }
 import ./prompts { PromptId }
 
-// Keys aren't handled while another run has the file, so give up soon, and try with the next line.
+// Keys aren't handled while another run has the file, so give up soon, and try again later.
 const lock_wait = 250ms
+const retry_interval = 250ms
 
 // Removing lines is only tried once, so it waits long enough for another run to rewrite the file.
 const rewrite_wait = 2s
@@ -34,11 +35,18 @@ pub type HistoryFile {
   folder: Path,
   path: Path,
   unsaved: List<Entry> = [],
+  retry_at: MonotonicTime? = none,
+  behind: io.Lock? = none,  // a shared lock on the folder, which tells other runs of unsaved lines
   pub readonly failure: io.Error? = none,
 }
 
 // Where a run's history is saved. A file that's `unusable` may still have lines in it.
 pub type Store = open(HistoryFile) | unwanted | unusable
+
+// How long until `save` should be called, even with no new lines.
+pub fn Store.patience(self) -> Duration {
+  if self is :open(file) and not file.unsaved.is_empty() { retry_interval } else { forever }
+}
 
 pub fn Store.forget(edit self, line: Str, is_in_memory: Bool) -> Forgetting {
   match edit self {
@@ -87,24 +95,37 @@ fn parse(saved: [u8]) -> Entry? {
 // A failure doesn't stop the session. It's kept in `failure` until a later call catches up.
 pub fn HistoryFile.save(edit self, entries: [Entry]) {
   @unsaved.extend(entries)
-  @catch_up(lock_wait)
+  if not entries.is_empty() {
+    @catch_up(lock_wait)
+  } else if @retry_at is some(due) and Clock.monotonic() >= due {
+    @catch_up(0s)
+  }
 }
 
 pub fn HistoryFile.close(edit self) { @catch_up(last_wait) }
 
 fn HistoryFile.catch_up(edit self, wait: Duration) {
-  if @unsaved.is_empty() { return }
   append(@path, text_of(@unsaved), wait) catch e {
     @failure = e
+    @retry_at = Clock.monotonic() + retry_interval
+
+    // If this fails too, it's tried again along with the lines.
+    if @behind is none {
+      @behind = io.lock("{@folder}/", wait, shared: true) catch _ { return }
+    }
+
     return
   }
 
   @unsaved.clear()
   @failure = none
+  @retry_at = none
+  @behind = none
 }
 
 // A line break alone, as `io.append_lines` would add, makes a line that was cut short look whole.
 fn append(path: Path, lines: Str, wait: Duration) {
+  if lines.is_empty() { return }
   var log = io.open_appender(path, wait: wait)
   is_cut = log.size > 0 and log.file.read_exact(log.size - 1, 1) is not some(['\n'])
   if is_cut { log.add(cut_mark) }
@@ -126,8 +147,17 @@ fn HistoryFile.forget(edit self, line: Str, is_in_memory: Bool) -> Forgetting {
   }
 
   @unsaved = history.without(@unsaved, line)
+  is_all_saved = @wait_for_unsaved_lines()
   _ = @rewrite(entries => history.without(entries, line)) catch _ { return :this_run_only }
-  :everywhere
+  if is_all_saved { :everywhere } else { :this_run_only }
+}
+
+// Returns false if some run still has lines to save, since it might bring a forgotten one back.
+fn HistoryFile.wait_for_unsaved_lines(edit self) -> Bool {
+  @catch_up(rewrite_wait)
+  if @behind is not none { return false }  // This run's lock would hide another's.
+  _lock = io.lock("{@folder}/", rewrite_wait) catch _ { return false }
+  true
 }
 
 // Replaces the file in one step, so that a kill leaves the old one or the new. A run that's waiting

@@ -202,3 +202,25 @@ test "runs that forget and trim, and may be killed, lose nothing that another is
   expect run_entering([]) == List.filled(4, at_cfg("x")) + entered
   expect not is_on_disk("oops")
 }
+
+test "a line isn't said to be gone while another run has yet to save it" {
+  _ = run_entering([entry("oops")])
+  var other = open("console").0
+  Fs.free_bytes = 0
+  other.save([entry("oops"), entry("two")])
+  Fs.free_bytes = 1 << 20
+  expect run_forgetting("oops") == :this_run_only and not is_on_disk("oops")
+  other.save([])
+  expect run_forgetting("oops", is_in_memory: false) == :everywhere
+  other.close()
+  expect run_entering([]) == [entry("two")]
+}
+
+test "a run that forgets its only unsaved line has nothing left to save" {
+  var file = open("console").0
+  Fs.free_bytes = 0
+  file.save([entry("oops")])
+  Fs.free_bytes = 1 << 20
+  expect file.forget("oops", is_in_memory: true) == :everywhere
+  expect run_forgetting("other") == :everywhere and file.failure is none
+}

@@ -113,8 +113,9 @@ fn Wrapper.start(command: exec.Command, saved: [Entry], filter: Filter) -> Wrapp
 fn Wrapper.relay(edit self, signals: sockets.SignalQueue, edit store: Store) -> Ending {
   start = Clock.monotonic()
   loop {
+    patience = min(@patience(), store.patience())
     (_, input, signal, status) = tasks.race(
-      () => tasks.limit_waits(@patience(), () => @wait_for_pty()),
+      () => tasks.limit_waits(patience, () => @wait_for_pty()),
       () => Stdin.read(chunk_bytes),
       () => signals.next(),
       () => Exec.wait(@child),
@@ -152,7 +153,7 @@ fn Wrapper.relay(edit self, signals: sockets.SignalQueue, edit store: Store) -> 
 // Saves first, so that no copy of a line is still on its way to the file once that's forgotten.
 pub fn update_history(edit session: Session, edit store: Store) {
   entries = session.take_for_history_file()
-  if not entries.is_empty() and edit store is :open(file) { file.save(entries) }
+  if edit store is :open(file) { file.save(entries) }
   line = session.take_line_to_forget() else return
   session.finish_forgetting(line, store.forget(line, is_in_memory: session.remembers(line)))
 }

@@ -173,6 +173,46 @@ def test_forgetting_while_another_run_is_open():
     assert saved(first) == ["one", "two", "three", "four"]
 
 
+def test_a_run_that_was_kept_from_saving_a_line_does_not_bring_it_back():
+    first = console()
+    enter(first, "oops")
+    second = console(state=first.state)
+    with open(files(first)[0]) as file:
+        fcntl.flock(file, fcntl.LOCK_EX)
+        enter(second, "oops", "two")
+        forget(first, answer="forgotten for this run only")
+    forget(first, "oops")
+    enter(second, "three")
+    leave(first)
+    leave(second)
+    assert saved(first) == ["two", "three"]
+
+
+def test_a_run_that_is_killed_as_it_rewrites_the_largest_history():
+    first = console()
+    enter(first, "one", "oops", "token")
+    [path] = files(first)
+    lines = [f"line {number}" for number in range(999_998)]
+    prompt = open(path).read().split()[0]
+    with open(path, "a") as file:
+        file.writelines(f"{prompt} {line}\n" for line in lines)
+
+    killed = console("--keep", "1000000", state=first.state)
+    killed.type("oops" + FORGET)
+    while len(files(first)) == 1 and b"forg" not in killed.output and killed.process.poll() is None:
+        killed.read(0)
+    killed.process.kill()
+    killed.process.wait()
+
+    second = console(state=first.state)
+    first.type(FORGET)
+    enter(second, "two", "three")
+    leave(second)
+    first.expect("forgotten\x1b")
+    leave(first)
+    assert [line for line in saved(first) if line != "oops"] == lines + ["two", "three"]
+
+
 def test_forgetting_with_no_save():
     first = console()
     enter(first, "oops")
