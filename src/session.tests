@@ -1196,6 +1196,7 @@ table Stroke | bytes: Str {
   tab        | "\t"
   back_tab   | "\u{1b}[Z"
   clear      | "\u{c}"
+  forget     | "\u{18}"
 }
 
 table Clip | text: Str {
@@ -1237,7 +1238,7 @@ fn picture_of(before: Str, after: Str) -> Text {
 // The screen from the last prompt on, without the hint's row.
 fn Rig.line_on_screen(self) -> Text {
   var rows = @picture().cut_last_text("db>").1?.lines() else panic("no prompt is shown")
-  if @session.editor.hint() is not none { _ = rows.pop() }
+  if @session.hint() is not none { _ = rows.pop() }
   "db>{rows.join("\n")}".trim_end()
 }
 
@@ -1587,4 +1588,54 @@ test "a forgotten line's words are no longer used, however often it was repeated
   rig.enter("stay", "> ")
   rig.press("{up}{up}{ctrl_x}st\t")
   expect rig.picture().ends_with("> stay|\nstay  start  stop")
+}
+
+type Command = one | ones | two | token
+type Deed = enter(Command) | forget(Command) | forget_last | switch_prompt
+type Deeds = List<(Bool, Deed)> where it.size <= 24
+
+// What one run ought to know.
+data Memory { prompt: Text = "db> ", entries: List<Entry> = [], last: Text = "" }
+
+fn Memory.lines(self) -> List<Text> {
+  @entries.filter(entry => entry.prompt == prompts.id(@prompt)).map(entry => entry.line)
+}
+
+test "two runs that enter, keep out and forget lines match a plain model" (deeds: Deeds) {
+  var rigs = List.filled_by(2, _ => Rig("db> ", kept_out: ["OKE"]))
+  var memories = List.filled(2, Memory {}), file = List<Entry>()
+  for edit rig in rigs { rig.open_file() }
+  for (is_first, deed) in deeds {
+    run = if is_first { 0 } else { 1 }
+    edit rig = rigs[run]
+    edit memory = memories[run]
+    match deed {
+      :enter(command) => {
+        rig.enter(command.name, memory.prompt)
+        memory.last = "{command.name}"
+        if command != :token and memory.lines().last() != memory.last {
+          entry = Entry { prompt: prompts.id(memory.prompt), line: memory.last }
+          memory.entries.push(entry)
+          file.push(entry)
+        }
+      }
+      :forget(_) | :forget_last => {
+        line = if deed is :forget(command) { "{command.name}" } else { memory.last }
+        if deed is :forget(_) { rig.press(line) }
+        has_copy = (memory.entries + file).any(entry => entry.line == line)
+        expect rig.forget() == if has_copy { "forgotten" } else { "nothing to forget" }
+        rig.press("\u{15}")
+        memory.entries.retain(entry => entry.line != line)
+        file.retain(entry => entry.line != line)
+      }
+      :switch_prompt => {
+        memory.prompt = if memory.prompt == "db> " { "cfg> " } else { "db> " }
+        rig.enter("", memory.prompt)
+      }
+    }
+
+    wrapper.update_history(edit rig.session, edit rig.store)
+    expect history_file.open("console").1 == file
+    expect rig.session.history.at(prompts.id(memory.prompt)) == memory.lines()
+  }
 }
