@@ -25,6 +25,9 @@ pub table Forgetting | message: Str {
 }
 
 pub fn without(entries: [Entry], line: Str) -> List<Entry> {
+  claim every entry in result { entry.line != line }
+  claim every entry in entries { entry.line == line or result.has(entry) }
+
   entries.filter(entry => entry.line != line)
 }
 
@@ -63,5 +66,9 @@ pub fn History.count(self, line: Str) -> Int {
 }
 
 pub fn History.forget(edit self, line: Str) {
+  claim every prompt: PromptId {
+    @at(prompt) == (old self).at(prompt).filter(other => other != line)
+  }
+
   for _, edit lines in @lines { lines.retain(other => other != line) }
 }

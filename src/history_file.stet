@@ -141,6 +141,13 @@ pub fn HistoryFile.trim(self, limit: Limit) -> List<Entry> {
 // Removes every copy of the line, whichever run saved it. If this run remembers one, the file is
 // rewritten even if it has none, since a damaged line or a leftover file may have the text.
 fn HistoryFile.forget(edit self, line: Str, is_in_memory: Bool) -> Forgetting {
+  // A line is only said to be gone once the file has been replaced, and it isn't saved afterward.
+  claim if result == :everywhere {
+    file_changes.remove_temps returned _ and io.save_private returned _
+  }
+
+  claim result == :no_copy and not is_in_memory or every entry in @unsaved { entry.line != line }
+
   if not is_in_memory {
     saved = read(@path) catch _ { return :no_copy }  // None is known of.
     if saved.all(entry => entry.line != line) { return :no_copy }

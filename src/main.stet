@@ -32,6 +32,11 @@ fn is_interactive() -> Bool {
 }
 
 fn main() -> u8 {
+  // With --no-save, no history file is opened.
+  claim before history_file.open(_) {
+    any cli.read<Options>(_, _, _, _, _) returned given { not given.no_save }
+  }
+
   system.private_file_modes()
   options = cli.read<Options>("bareline") catch e { return cli.report(e) }
   command = exec.any_program(options.program.setting(), options.arguments.texts())

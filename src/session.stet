@@ -70,6 +70,9 @@ pub type Session {
 }
   claim @is_editing or @editor.line.is_empty()
 
+  // A line that's kept out is never on its way to the disk.
+  claim every entry in @for_history_file { not @filter.keeps_out(entry.line) }
+
 // What has happened since the last round. The modes are read last, so they're the newest.
 pub data Round {
   now: Duration,  // since the session began
@@ -100,6 +103,18 @@ pub fn Session.take_line_to_forget(edit self) -> Text? { @to_forget.take() }
 pub fn Session.remembers(self, line: Str) -> Bool { @history.count(line) > 0 }
 
 pub fn Session.finish_forgetting(edit self, line: Str, outcome: Forgetting) {
+  // The child gets nothing, and the line that's left is on the screen.
+  claim @for_child == old @for_child and @screen.shows(@editor.line)
+
+  // Every copy goes and nothing else does, and the editor has nothing left to undo.
+  claim if outcome == :no_copy {
+    identical(@history, old @history) and identical(@editor, old @editor)
+  } else {
+    identical(@editor, Editor.new()) and every prompt: PromptId {
+      @history.at(prompt) == (old @history).at(prompt).filter(other => other != line)
+    }
+  }
+
   if outcome != :no_copy {
     @vocabulary.forget_uses(line, @history.count(line) + (@repeats.swap_remove(line) else 0))
     @history.forget(line)
@@ -535,7 +550,7 @@ fn Session.enter(edit self, modes: TerminalModes) {
 
   claim if handover.has_usual_keys(modes) and not old @is_set_aside { @for_child != old @for_child }
 
-  claim if old @has_paste_given_up {
+  claim if old @has_paste_given_up or @filter.keeps_out((old @editor).line.text()) {
     identical(@history, old @history) and @for_history_file == old @for_history_file
   }
 
@@ -557,13 +572,14 @@ fn Session.enter(edit self, modes: TerminalModes) {
   @for_child.append(bytes)
 
   if not line.is_blank() { @last_entered = line }
-  if not @filter.keeps_out(line) { @record(line) }
+  @record(line)
   @vocabulary.expect_echo(line)
   @screen.answer()
   @end_line()
 }
 
 fn Session.record(edit self, line: Str) {
+  if @filter.keeps_out(line) { return }
   @vocabulary.note_use(line)
 
   // A line that gave up on its prompt may have been meant for a password's.
