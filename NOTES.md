@@ -106,6 +106,7 @@ Forgetting and trimming
 - Forgetting and trimming wait up to 2 seconds for their turn at the file. Neither is tried again
   later, and a run whose trimming failed offers the whole history.
 - `--keep` trims nothing when the program runs with no wrapper.
+- A history file that is a symbolic link counts as one that can't be changed.
 
 Completion
 - A word is letters, digits and `_-./@`, up to 256 bytes. The echo of what the user entered doesn't
