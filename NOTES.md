@@ -1,11 +1,9 @@
 # Notes
 
 ## Open questions about the spec
-- **What does Ctrl-X say while another run has lines that it couldn't save?** One of them might be the
-  forgotten line. Taken as: wait 2 seconds for that run to save them, and otherwise change the file
-  but say `forgotten for this run only`. That goes for a run of any history in the folder.
-- **What does it say if this run has no copy, and the file can't be read?** Taken as `nothing to
-  forget`, since no copy was found.
+- **Does Tab offer the words of another prompt's history?** The ticket says "my history", and rule 6
+  says that one prompt never shows another's. Taken as no: Tab has the words of this prompt's lines,
+  beside all the printed ones.
 
 ## Rules that must always hold
 1. The child gets exactly the line that I saw when I pressed Enter, and nothing of it before then.
@@ -26,6 +24,10 @@
     even if several runs share the history or one is killed halfway.
 13. A line that `--never` keeps out is never written to disk.
 14. With `--no-save`, no history file is read or changed.
+15. Every word that Tab offers was printed by the program in this run, or is in a line that's still in
+    my history.
+16. Words from my history never keep Tab from offering a printed one, unless 100 better ones come
+    first.
 
 ## Other rules
 Stepping aside
@@ -100,6 +102,11 @@ Forgetting and trimming
 - Ctrl-X on an empty line means the last line entered even if that wasn't recorded, or is already
   forgotten. It never goes on to the line before.
 - A forgotten line's immediate repeats stop counting as uses too.
+- If a run of any history in the folder has lines that it couldn't save, Ctrl-X waits 2 seconds for it
+  to save them. Otherwise it changes the file, but says `forgotten for this run only`.
+- With no copy in memory, Ctrl-X goes by the file, even if the run began without it. If that can't be
+  read, or there's no HOME to find it by, it says `can't read the history file`, and the line stays.
+  A file that doesn't exist has no copy.
 - Ctrl-X ends a search or a completion. It's ignored in a paste with or without marks, and between two
   pastes that have joined. If the child has made it a signal, flow control or end-of-input key, it
   stays that.
@@ -110,15 +117,20 @@ Forgetting and trimming
 
 Completion
 - A word is letters, digits and `_-./@`, up to 256 bytes. The echo of what the user entered doesn't
-  count as printed. Tab offers the best 100.
-- A word's use is how often the user has entered it, saved history included. Ties go to the word that
-  the child has printed more often.
-- Typing with echo off closes a completion that was open.
-- Beyond 200,000 words, those that were printed longest ago are forgotten, unless they've been used.
+  count as printed. Tab offers the best 100 of the printed words and the history's, each once.
+- A word's use is how often the user has entered it at any prompt, saved history included. Ties go to
+  the word that the child has printed more often, and then by bytes.
+- A pasted line that gave up waiting counts as a use of its words, but doesn't put them on offer.
+- A run offers a line's words for as long as it can recall the line, even if another run has
+  forgotten or trimmed it.
+- Typing with echo off closes a completion that was open. If the prompt changes under one, it loses
+  the words that only the earlier prompt's history has.
+- Beyond 200,000 printed words, those from longest ago are forgotten, unless they've been used.
 - A word is withheld for the rest of the run if it's part of one typed with echo off, or contains
   such a word of 3 bytes or more, in either case. That word counts before and after each correction,
-  as the terminal or a child that edits as bareline does would make it.
-- No word is learned from the first key that's typed with echo off until echo is back on. Output
+  as the terminal or a child that edits as bareline does would make it. Words from the history are
+  withheld too.
+- No output is learned from the first key that's typed with echo off until echo is back on. Output
   from just before then may be read after it, and is learned.
 
 The process
