@@ -18,10 +18,11 @@ pub fn newest(entries: [Entry], limit: Limit) -> List<Entry> {
 }
 
 // What came of asking to forget a line.
-pub table Forgetting | message: Str {
-  everywhere         | "forgotten"
-  this_run_only      | "forgotten for this run only"
-  no_copy            | "nothing to forget"
+pub table Forgetting | has_found_copy: Bool | message: Str {
+  everywhere         | true                 | "forgotten"
+  this_run_only      | true                 | "forgotten for this run only"
+  no_copy            | false                | "nothing to forget"
+  unreadable         | false                | "can't read the history file"
 }
 
 pub fn without(entries: [Entry], line: Str) -> List<Entry> {

@@ -40,8 +40,8 @@ pub type HistoryFile {
   pub readonly failure: io.Error? = none,
 }
 
-// Where a run's history is saved. A file that's `unusable` may still have lines in it.
-pub type Store = open(HistoryFile) | unwanted | unusable
+// Where a run's history is saved. A file that was `unusable` as the run began may still have lines.
+pub type Store = open(HistoryFile) | unwanted | unusable(name_or_path: Text)
 
 // How long until `save` should be called, even with no new lines.
 pub fn Store.patience(self) -> Duration {
@@ -51,21 +51,28 @@ pub fn Store.patience(self) -> Duration {
 pub fn Store.forget(edit self, line: Str, is_in_memory: Bool) -> Forgetting {
   match edit self {
     :open(file) => file.forget(line, is_in_memory)
-    :unwanted | :unusable if not is_in_memory => :no_copy
-    :unwanted => :everywhere
-    :unusable => :this_run_only
+    :unwanted => if is_in_memory { :everywhere } else { :no_copy }
+    :unusable(_) if is_in_memory => :this_run_only
+    :unusable(name_or_path) => {
+      var file = locate(name_or_path) catch _ { return :unreadable }
+      file.forget(line, is_in_memory)
+    }
   }
 }
 
 // Returns the file of the history with this name, or of the program at this path, and what's in it.
 pub fn open(name_or_path: Str) -> (HistoryFile, List<Entry>) {
+  file = locate(name_or_path)
+  io.make_private_folders(file.folder)
+  (file, read(file.path))
+}
+
+fn locate(name_or_path: Str) -> HistoryFile {
   folder = settings.path("XDG_STATE_HOME/bareline")
     else settings.path("HOME/.local/state/bareline")
     else fail settings.invalid("HOME", "it isn't set")
-  io.make_private_folders(folder)
   name = name_or_path.cut_last('/').1 else name_or_path
-  path: Path = "{folder}/{name}.history"
-  (HistoryFile { folder, path }, read(path))
+  HistoryFile { folder, path: "{folder}/{name}.history" }
 }
 
 fn read(path: Path) -> List<Entry> {
@@ -146,10 +153,18 @@ fn HistoryFile.forget(edit self, line: Str, is_in_memory: Bool) -> Forgetting {
     file_changes.remove_temps returned _ and io.save_private returned _
   }
 
-  claim result == :no_copy and not is_in_memory or every entry in @unsaved { entry.line != line }
+  claim result is :no_copy | :unreadable and not is_in_memory
+    or every entry in @unsaved { entry.line != line }
+
+  // It's never said that there's no copy in a file that couldn't be read, or that has one.
+  claim if result == :no_copy {
+    any read(_) returned entries {
+      every entry in entries { entry.line != line }
+    }
+  }
 
   if not is_in_memory {
-    saved = read(@path) catch _ { return :no_copy }  // None is known of.
+    saved = read(@path) catch _ { return :unreadable }
     if saved.all(entry => entry.line != line) { return :no_copy }
   }
 

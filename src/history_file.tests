@@ -149,6 +149,24 @@ test "with no copy to forget, no file is made or changed" {
   expect io.read_text(saved_path) == "id one\ndamaged\n"
 }
 
+test "a run that began without its file still looks there for a line to forget" {
+  var store = Store.unusable("console")
+  expect store.forget("oops", is_in_memory: false) == :no_copy and not io.exists("/state")
+  _ = run_entering([entry("one"), entry("oops")])
+  Fs.denied = ["/state/bareline/console.history"]
+  expect store.forget("oops", is_in_memory: false) == :unreadable
+  Fs.denied = []
+  expect store.forget("other", is_in_memory: false) == :no_copy
+  expect store.forget("oops", is_in_memory: false) == :everywhere
+  expect run_entering([]) == [entry("one")]
+}
+
+test "a file that there's no HOME to find can't be read" {
+  Env.vars.clear()
+  var store = Store.unusable("console")
+  expect store.forget("oops", is_in_memory: false) == :unreadable
+}
+
 test "a copy that was cut short is forgotten too" {
   _ = run_entering([entry("one"), entry("oops")])
   io.save(saved_path, io.read(saved_path).trim_end())

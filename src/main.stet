@@ -73,7 +73,7 @@ fn main() -> u8 {
 fn open_history(name: Str, keep: Limit?) -> (Store, List<Entry>) {
   (file, saved) = history_file.open(name) catch e {
     Log.line("bareline: history won't be saved: {e}")
-    return (:unusable, [])
+    return (:unusable(name), [])
   }
 
   limit = keep else return (:open(file), saved)

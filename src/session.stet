@@ -107,7 +107,7 @@ pub fn Session.finish_forgetting(edit self, line: Str, outcome: Forgetting) {
   claim @for_child == old @for_child and @screen.shows(@editor.line)
 
   // Every copy goes and nothing else does, and the editor has nothing left to undo.
-  claim if outcome == :no_copy {
+  claim if outcome is :no_copy | :unreadable {
     identical(@history, old @history) and identical(@editor, old @editor)
   } else {
     identical(@editor, Editor.new()) and every prompt: PromptId {
@@ -115,7 +115,7 @@ pub fn Session.finish_forgetting(edit self, line: Str, outcome: Forgetting) {
     }
   }
 
-  if outcome != :no_copy {
+  if outcome.has_found_copy {
     @vocabulary.forget_uses(line, @history.count(line) + (@repeats.swap_remove(line) else 0))
     @history.forget(line)
     @editor = Editor.new()

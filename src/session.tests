@@ -1534,10 +1534,29 @@ test "Ctrl-X finds a copy that only another run has, but not straight after Ctrl
 test "with no file, Ctrl-X says whether there might be one" {
   var rig = Rig()
   is_wanted = each(true, false)
-  if is_wanted { rig.store = :unusable }
+  if is_wanted { rig.store = :unusable("console") }
   rig.enter("oops", "> ")
   expect rig.forget() == if is_wanted { "forgotten for this run only" } else { "forgotten" }
   expect rig.recallable() == [] and Fs.files.is_empty()
+}
+
+test "Ctrl-X says when it can't read the file, and the line stays" {
+  var rig = Rig("db> ")
+  rig.open_file()
+  for line in ["one", "token abc"] { rig.enter(line, "db> ") }
+  expect rig.saved() == ["one", "token abc"]
+  path: Path = "/home/.local/state/bareline/console.history"
+  io.rename(path, "/home/moved")
+  io.make_folders(path)
+  expect rig.forget() == "forgotten for this run only"
+  rig.press("token abc")
+  expect (rig.forget(), rig.line()) == ("can't read the history file", "token abc")
+  io.remove(path)
+  rig.press(left)
+  expect (rig.forget(), rig.line()) == ("nothing to forget", "token abc")
+  io.rename("/home/moved", path)
+  rig.press(left)
+  expect (rig.forget(), rig.line(), rig.saved()) == ("forgotten", "", ["one"])
 }
 
 test "what Ctrl-X said stays beneath the line when output arrives" {

@@ -3,7 +3,7 @@
 import fcntl, os, time
 from harness import Terminal, python, run_tests
 
-UP, FORGET = "\x1b[A", "\x18"
+UP, LEFT, FORGET = "\x1b[A", "\x1b[D", "\x18"
 
 CONSOLE = """
 import sys, termios, time
@@ -211,6 +211,27 @@ def test_a_run_that_is_killed_as_it_rewrites_the_largest_history():
     first.expect("forgotten\x1b")
     leave(first)
     assert [line for line in saved(first) if line != "oops"] == lines + ["two", "three"]
+
+
+def test_forgetting_while_the_file_cannot_be_read():
+    first = console()
+    enter(first, "one", "token abc")
+    [path] = files(first)
+    os.rename(path, first.state + "/moved")
+    os.mkdir(path)
+    forget(first, answer="forgotten for this run only")
+    forget(first, "token abc", "can't read the history file")
+
+    second = console(state=first.state)
+    forget(second, "token abc", "can't read the history file")
+    recall(second, 0, "token abc")
+    leave(second)
+
+    os.rmdir(path)
+    os.rename(first.state + "/moved", path)
+    forget(first, LEFT)
+    leave(first)
+    assert saved(first) == ["one"]
 
 
 def test_forgetting_with_no_save():
