@@ -1,5 +1,8 @@
 // The lines that have been entered, kept apart by the prompt that they were entered at.
 import ./prompts { PromptId }
+import ./tally { Tally }
+
+const no_words = Tally.new()
 
 pub data Entry { prompt: PromptId, line: Text }
 
@@ -39,13 +42,32 @@ pub fn Filter.keeps_out(self, line: Str) -> Bool {
   @texts.any(text => line.bytes.lower_ascii().contains(text.lower_ascii()))
 }
 
-pub type History { lines: Map<PromptId, List<Text>> = Map() }
+// One prompt's history. Its words are counted as they come, so that Tab needn't split every line.
+type Log { lines: List<Text> = [], words: Tally = Tally.new() }
+
+fn Log.add(edit self, line: Str) {
+  @lines.push(line)
+  @words.add(line)
+}
+
+fn Log.count(self, line: Str) -> Int { @lines.count(other => other == line) }
+
+fn Log.forget(edit self, line: Str) {
+  @words.remove(line, @count(line))
+  @lines.retain(other => other != line)
+}
+
+pub type History { logs: Map<PromptId, Log> = Map() }
 
 pub fn History.new() -> History { History {} }
 
 // Oldest first.
 pub fn History.at(self, prompt: PromptId) -> [Text] {
-  if @lines.get(prompt) is some(lines) { lines } else { [] }
+  if @logs.get(prompt) is some(log) { log.lines } else { [] }
+}
+
+pub fn History.words_at(self, prompt: PromptId) -> read Tally {
+  if @logs.get(prompt) is some(log) { log.words } else { no_words }
 }
 
 // Adds a line unless it's blank or repeats the last one, and returns whether it did.
@@ -57,19 +79,17 @@ pub fn History.add(edit self, prompt: PromptId, line: Str) -> Bool {
   }
 
   if line.is_blank() or @at(prompt).last() == line { return false }
-  @lines.get_or_insert(prompt, []).push(line)
+  @logs.get_or_insert(prompt, Log {}).add(line)
   true
 }
 
 // How many copies of the line there are, under all prompts.
-pub fn History.count(self, line: Str) -> Int {
-  @lines.map((_, lines) => lines.count(other => other == line)).sum()
-}
+pub fn History.count(self, line: Str) -> Int { @logs.map((_, log) => log.count(line)).sum() }
 
 pub fn History.forget(edit self, line: Str) {
   claim every prompt: PromptId {
     @at(prompt) == (old self).at(prompt).filter(other => other != line)
   }
 
-  for _, edit lines in @lines { lines.retain(other => other != line) }
+  for _, edit log in @logs { log.forget(line) }
 }

@@ -212,7 +212,7 @@ pub fn Session.advance(edit self, round: Round) {
       == old @secrets.typed + (old @backlog)[..(old @backlog).size - @backlog.size] + round.typed
   }
 
-  claim before Vocabulary.offers(_, _, secrets) { secrets.typed == old @secrets.typed }
+  claim before Vocabulary.offers(_, _, _, secrets) { secrets.typed == old @secrets.typed }
 
   // Half of a secret never reaches a terminal that would show it.
   claim if round.modes.has(:echo) { @secret_line.is_empty() }
@@ -526,7 +526,12 @@ fn Session.press(edit self, key: Key, modes: TerminalModes) {
   @is_editing = true
   if meant == :enter { return @enter(modes) }
   if meant == :clear_screen { return @screen.clear() }
-  @editor.press(meant, @history.at(@screen.prompt_id()), stem => @vocabulary.offers(stem, @secrets))
+  prompt = @screen.prompt_id()
+  @editor.press(
+    meant,
+    @history.at(prompt),
+    stem => @vocabulary.offers(stem, @history.words_at(prompt), @secrets),
+  )
 }
 
 fn Session.ask_to_forget(edit self, follows_forget: Bool) {

@@ -473,12 +473,12 @@ test "a child that wants single keys still gets half of a key from before" {
   expect rig.received == "{half}q"
 }
 
-test "Tab offers the child's words, with the most used first" {
+test "Tab offers the child's words and mine, with the most used first" {
   var rig = Rig("commands: start status stop\n> ")
   rig.enter("stop stpo", "> ")
   rig.press("st\t")
-  expect rig.picture().ends_with("> stop|\nstop  start  status")
-  rig.press("\t\r")
+  expect rig.picture().ends_with("> stop|\nstop  stpo  start  status")
+  rig.press("\t\t\r")
   expect rig.picture().ends_with("> start\n|")
   expect rig.received == "stop stpo\nstart\n"
 }
@@ -1609,6 +1609,112 @@ test "a forgotten line's words are no longer used, however often it was repeated
   expect rig.picture().ends_with("> stay|\nstay  start  stop")
 }
 
+// Types the stem and Tab on an empty line, and returns what's listed beneath it.
+fn Rig.complete(edit self, stem: Str) -> List<Text> {
+  @press("\u{15}{stem}\t")
+  @session.hint()?.items else panic("nothing is listed")
+}
+
+// What the line is after each of this many Tabs.
+fn Rig.tab_through(edit self, stem: Str, count: Size) -> List<Text> {
+  @press("\u{15}{stem}")
+  List.filled_by(count, _ => {
+    @press("\t")
+    @line()
+  })
+}
+
+fn after_entering(lines: [Text]) -> Rig {
+  var rig = Rig("db> ")
+  rig.open_file()
+  for line in lines { rig.enter(line, "db> ") }
+  expect rig.saved() == lines
+  rig
+}
+
+test "Tab offers a word that I've entered, in this run or an earlier one" {
+  var rig = after_entering(["select customer_id from t"])
+  expect rig.tab_through("cu", 1) == ["customer_id"]
+
+  rig = Rig("db> ", saved: history_file.open("console").1)
+  rig.type_slowly("select cu\t\r")
+  expect rig.received == "select customer_id\n"
+
+  rig = Rig("db> ")
+  expect rig.complete("cu") == ["no completions"]
+  rig.enter("\u{15}cursor", "db> ")
+  expect rig.tab_through("cu", 1) == ["cursor"]
+}
+
+test "my words and the printed ones are ranked together" {
+  var rig = Rig("db> ")
+  rig.enter("tables", "orders order_items users\ndb> ")
+  for line in ["show orbit", "count orbit", "show oracle", "show orders"] {
+    rig.enter(line, "db> ")
+  }
+
+  expect rig.tab_through("or", 5) == ["orbit", "orders", "oracle", "order_items", "or"]
+}
+
+test "my words are split and matched as printed ones are" {
+  var rig = after_entering(["load /var/log/app.log, café."])
+  expect rig.tab_through("/v", 1) == ["/var/log/app.log"]
+  expect rig.tab_through("ca", 1) == ["café"]
+  rig.press("\u{1f}")
+  expect rig.line() == "ca"
+  expect rig.complete("CA") == ["no completions"]
+}
+
+test "a forgotten line's typo is no longer offered" {
+  var rig = after_entering(["show custmer_id", "show customer_id"])
+  rig.press("{up}{up}{ctrl_x}")
+  expect rig.tab_through("cu", 2) == ["customer_id", "cu"]
+  expect rig.tab_through("sh", 1) == ["show"]
+}
+
+test "a forgotten line's typo is still offered if the child has printed it" {
+  var rig = Rig("db> ")
+  rig.enter("show custmer_id", "no custmer_id\ndb> ")
+  expect rig.forget() == "forgotten"
+  expect rig.complete("cu") == ["custmer_id"]
+}
+
+test "a trimmed line's words aren't offered" {
+  _ = after_entering(["alpha", "alps", "albedo"])
+  var rig = Rig("db> ", saved: history_file.open("console").0.trim(2))
+  expect rig.tab_through("al", 3) == ["albedo", "alps", "al"]
+}
+
+test "my words are offered up to 256 bytes" {
+  var rig = after_entering(["{"x".repeat(256)} {"y".repeat(257)}", "é".repeat(129)])
+  expect rig.tab_through("x", 1) == ["x".repeat(256)]
+  expect rig.complete(each("y", "é")) == ["no completions"]
+}
+
+test "the words of a pasted line that gave up are used, but not offered" {
+  var rig = Rig("hum hut\n> ")
+  rig.paste_lines(["login", "hunter2 hut"], has_marks: each(true, false))
+  rig.wait(10s)
+  rig.print(each("> ", ""))
+  expect rig.complete("hu") == ["hut", "hum"]
+}
+
+test "a word of my history is withheld once it has been typed as a secret" {
+  var rig = after_entering(["hunter2 hungry hunter2-x"])
+  rig.ask("\nPassword: ", echoes: false)
+  rig.press("hunter2\r")
+  rig.ask("\ndb> ", echoes: true)
+  expect rig.complete("hu") == ["hungry"]
+}
+
+test "the words of another prompt's history are used, but not offered" {
+  var rig = Rig("start stop\ndb> ")
+  rig.enter("stop stuff", "cfg> ")
+  expect rig.complete("st") == ["stop", "start"]
+  rig.enter("\u{15}", "db> ")
+  expect rig.complete("st") == ["stop", "stuff", "start"]
+}
+
 type Command = one | ones | two | token
 type Deed = enter(Command) | forget(Command) | forget_last | switch_prompt
 type Deeds = List<(Bool, Deed)> where it.size <= 24
@@ -1656,5 +1762,78 @@ test "two runs that enter, keep out and forget lines match a plain model" (deeds
     wrapper.update_history(edit rig.session, edit rig.store)
     expect history_file.open("console").1 == file
     expect rig.session.history.at(prompts.id(memory.prompt)) == memory.lines()
+
+    // Each line is one word, and the child prints only its prompts.
+    expect Set.of(rig.complete("x ").filter(word => word is not "db" | "cfg"))
+      == Set.of(memory.lines())
+    rig.press("\u{15}")
+  }
+}
+
+type Phrase = List<Command> where 1 <= it.size <= 3
+
+type Move =
+  | enter(Phrase)
+  | give_up(Phrase)
+  | print(Phrase)
+  | forget(Extent)
+  | switch_prompt
+  | restart
+
+type Moves = List<Move> where it.size <= 20
+
+fn line_of(phrase: Phrase) -> Text { phrase.map(word => word.name).join(" ") }
+
+fn count_in(lines: [Text], word: Str) -> Int {
+  lines.sum(line => line.split(' ').list().count(other => other == word))
+}
+
+test "Tab's offers match a plain model" (moves: Moves) {
+  var rig = Rig("> ", kept_out: ["token"]), memory = Memory { prompt: "> " }
+  var printed = List<Text>(), repeated = List<Text>(), given_up = List<Text>()
+  for move in moves {
+    match move {
+      :enter(phrase) => {
+        line = line_of(phrase)
+        rig.enter(line, memory.prompt)
+        if memory.lines().last() == line {
+          repeated.push(line)
+        } else if not phrase.has(:token) {
+          memory.entries.push(Entry { prompt: prompts.id(memory.prompt), line })
+        }
+      }
+      :give_up(phrase) => {
+        rig.paste("\n{line_of(phrase)}\n")
+        rig.wait(10s)
+        rig.print(memory.prompt)
+        if not phrase.has(:token) { given_up.push(line_of(phrase)) }
+      }
+      :print(phrase) => {
+        rig.enter("", "{line_of(phrase)}\n{memory.prompt}")
+        printed.push(line_of(phrase))
+      }
+      :forget(number) => if not memory.entries.is_empty() {
+        line = memory.entries[number % memory.entries.size].line
+        rig.press("{line}{ctrl_x}")
+        memory.entries.retain(entry => entry.line != line)
+        repeated.retain(other => other != line)
+      }
+      :switch_prompt => {
+        memory.prompt = if memory.prompt == "> " { "$ " } else { "> " }
+        rig.enter("", memory.prompt)
+      }
+      :restart => {
+        rig = Rig(memory.prompt, saved: memory.entries, kept_out: ["token"])
+        (printed, repeated, given_up) = ([], [], [])
+      }
+    }
+
+    used = memory.entries.map(entry => entry.line) + repeated + given_up
+    expected = Command.all
+      .map(word => "{word.name}")
+      .filter(word => count_in(printed + memory.lines(), word) > 0)
+      .sorted_by(word => (-count_in(used, word), -count_in(printed, word), word[..]))
+    expect rig.complete("x ") == if expected.is_empty() { ["no completions"] } else { expected }
+    rig.press("\u{15}")
   }
 }

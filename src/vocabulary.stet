@@ -1,7 +1,8 @@
-// The words that the child has printed, and how much each has been used.
+// The words that the child has printed, how much each word has been used, and which to offer.
 import unicode
 import ./output
 import ./secrets { Secrets, without_case }
+import ./tally { Tally }
 import ./words
 
 // These keep a child that prints without end from using up memory.
@@ -15,7 +16,7 @@ data Sightings { count: Int = 0, last: Int = 0 }
 
 pub type Vocabulary {
   printed: Map<Text, Sightings> = Map(),
-  uses: Map<Text, Int> = Map(),    // how often the user has entered each word
+  uses: Tally = Tally.new(),       // how often the user has entered each word
   echoes: Map<Text, Int> = Map(),  // entered words that the terminal has yet to echo
   words_read: Int = 0,
   capacity: Size = max_words,
@@ -67,29 +68,20 @@ fn Vocabulary.end_word(edit self) {
   @words_read += 1
   edit sightings = @printed.get_or_insert(word, Sightings {})
   sightings = Sightings { count: sightings.count + 1, last: @words_read }
-  if @printed.size > @capacity + @uses.size { @forget_stale_words() }
+  if @printed.size > @capacity + @uses.counts.size { @forget_stale_words() }
 }
 
 // Keeps the words that were printed last, and any that has been used.
 fn Vocabulary.forget_stale_words(edit self) {
   times = @printed.map((_, sightings) => sightings.last).sorted()
   cutoff = times[times.size - 1 - @capacity / 2]
-  @printed.retain((word, sightings) => sightings.last > cutoff or @uses.has(word))
+  @printed.retain((word, sightings) => sightings.last > cutoff or @uses.counts.has(word))
 }
 
-pub fn Vocabulary.note_use(edit self, line: Str) {
-  for word in words.split(line) { @uses.increment(word) }
-}
+pub fn Vocabulary.note_use(edit self, line: Str) { @uses.add(line) }
 
 // Takes back this many of the line's uses.
-pub fn Vocabulary.forget_uses(edit self, line: Str, times: Int) {
-  if times == 0 { return }
-  for word in words.split(line) {
-    edit count = @uses.get(word) else panic("each use was noted")
-    count -= times
-    if count == 0 { _ = @uses.swap_remove(word) }
-  }
-}
+pub fn Vocabulary.forget_uses(edit self, line: Str, times: Int) { @uses.remove(line, times) }
 
 // The line will come back as output. It wasn't the child that printed it, and it may have typos.
 pub fn Vocabulary.expect_echo(edit self, line: Str) {
@@ -97,28 +89,51 @@ pub fn Vocabulary.expect_echo(edit self, line: Str) {
   for word in words.split(line) { @echoes.increment(word) }
 }
 
-fn Vocabulary.use_count(self, word: Str) -> Int { @uses.get(word) else 0 }
+fn finishes(word: Str, stem: Str) -> Bool {
+  stem.size < word.size <= max_word_bytes and word.starts_with(stem)
+}
 
-// Returns the words that could finish the stem, best first.
-pub fn Vocabulary.offers(self, stem: Str, secrets: Secrets) -> List<Text> {
-  claim every word in result { @printed.has(word) and word.starts_with(stem) }
+// Returns the printed and the recorded words that could finish the stem, best first. Use alone
+// doesn't put a word on offer, since its line may be another prompt's, or in no history at all.
+pub fn Vocabulary.offers(self, stem: Str, recorded: Tally, secrets: Secrets) -> List<Text> {
+  claim every word in result {
+    (@printed.has(word) or recorded.counts.has(word)) and word.starts_with(stem)
+  }
+
   claim every word in result {
     not secrets.known.has(without_case(word)) and not secrets.typed.contains(word)
   }
 
-  var candidates = List<(Int, Int, Text)>()
+  // A long history has too many words to sort for each Tab, so only the best so far are kept.
+  var best = List<Candidate>()
   for word, sightings in @printed {
-    if word.size > stem.size and word.starts_with(stem) {
-      candidates.push((-@use_count(word), -sightings.count, word))
+    if not finishes(word, stem) { continue }
+    candidate: Candidate = (-@uses.count(word), -sightings.count, word)
+    if has_place(best, candidate) and not secrets.withhold(word) { place(edit best, candidate) }
+  }
+
+  // Each recorded word has been used. Going by use rules most of them out without a lookup.
+  for word, use_count in @uses.counts {
+    candidate: Candidate = (-use_count, 0, word)
+    if not (finishes(word, stem) and has_place(best, candidate)) { continue }
+    if recorded.counts.has(word) and not @printed.has(word) and not secrets.withhold(word) {
+      place(edit best, candidate)
     }
   }
 
-  candidates.sort()
-  var offers = List<Text>()
-  for (_, _, word) in candidates {
-    if offers.size == max_offers { break }
-    if not secrets.withhold(word) { offers.push(word) }
-  }
+  best.map(((_, _, word)) => "{word}")
+}
 
-  offers
+// A word's uses and sightings, negated so that the best sorts first, and then the word.
+type Candidate = (Int, Int, Str)
+
+fn has_place(best: [Candidate], candidate: Candidate) -> Bool {
+  best.size < max_offers or candidate < best[max_offers - 1]
+}
+
+fn place(edit best: List<Candidate>, candidate: Candidate) {
+  from candidate
+
+  best.insert(best.partition_point(other => other < candidate), candidate)
+  best.truncate(max_offers)
 }

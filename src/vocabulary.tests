@@ -1,6 +1,6 @@
 import exec
 
-fn Vocabulary.all(self, stem: Str = "") -> List<Text> { @offers(stem, Secrets.new()) }
+fn Vocabulary.all(self, stem: Str = "") -> List<Text> { @offers(stem, Tally.new(), Secrets.new()) }
 
 test "words are ranked by use, then by how often they were printed, then by name" {
   var vocabulary = Vocabulary.new()
@@ -47,15 +47,30 @@ test "endless output pushes out only words that were never used" {
     and not vocabulary.all().has("lost")
 }
 
+test "printed and recorded words make one list of the best 100, which withheld ones don't shorten" {
+  var vocabulary = Vocabulary.new(), recorded = Tally.new(), secrets = Secrets.new()
+  names = List.filled_by(150, number => "w{number.zero_pad(3)}")
+  vocabulary.read("{names[..100].join(" ")} ")
+  vocabulary.note_use(names[80..].join(" "))
+  recorded.add(names[80..].join(" "))
+  secrets.add("w149\r", exec.TerminalModes {})
+  secrets.finish()
+  expect vocabulary.offers("w", recorded, secrets) == names[80..149] + names[..31]
+}
+
 type Word = aa | ab | abc | b
-type Step = print(Word) | use(Word) | hide(Word)
+type Step = print(Word) | use(Word) | record(Word) | hide(Word)
 
 test "offers match a plain model" (steps: List<Step>) {
-  var vocabulary = Vocabulary.new(), secrets = Secrets.new()
+  var vocabulary = Vocabulary.new(), recorded = Tally.new(), secrets = Secrets.new()
   for step in steps {
     match step {
       :print(word) => vocabulary.read("{word.name} ")
       :use(word) => vocabulary.note_use(word.name)
+      :record(word) => {
+        vocabulary.note_use(word.name)
+        recorded.add(word.name)
+      }
       :hide(word) => {
         secrets.add("{word.name}\r", exec.TerminalModes {})
         secrets.finish()
@@ -70,9 +85,14 @@ test "offers match a plain model" (steps: List<Step>) {
     true,
   ]
   expected = Word.all
-    .filter(word => steps.has(:print(word)) and not is_hidden[Int(word)])
-    .sorted_by(
-      word => (-steps.count(step => step == :use(word)), -steps.count(step => step == :print(word)))
+    .filter(
+      word => (steps.has(:print(word)) or steps.has(:record(word))) and not is_hidden[Int(word)]
     )
-  expect vocabulary.offers("a", secrets) == expected.map(word => "{word.name}")
+    .sorted_by(
+      word => (
+        -steps.count(step => step == :use(word) or step == :record(word)),
+        -steps.count(step => step == :print(word)),
+      )
+    )
+  expect vocabulary.offers("a", recorded, secrets) == expected.map(word => "{word.name}")
 }
