@@ -123,8 +123,8 @@ Completion
 - A pasted line that gave up waiting counts as a use of its words, but doesn't put them on offer.
 - A run offers a line's words for as long as it can recall the line, even if another run has
   forgotten or trimmed it.
-- Typing with echo off closes a completion that was open. If the prompt changes under one, it loses
-  the words that only the earlier prompt's history has.
+- Typing with echo off closes a completion that was open. If the prompt changes under one, its
+  words are looked up again for the new prompt, and the line stays.
 - Beyond 200,000 printed words, those from longest ago are forgotten, unless they've been used.
 - A word is withheld for the rest of the run if it's part of one typed with echo off, or contains
   such a word of 3 bytes or more, in either case. That word counts before and after each correction,

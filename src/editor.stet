@@ -10,7 +10,7 @@ type Change = typing | erasing | recalling | completing | single
 
 type Search { query: Text = "", is_failing: Bool = false, first_line: Line, first_depth: Size }
 
-// `chosen` is none when the offers have gone round, and the line is back to what was typed.
+// `chosen` is none when the line has none of the offers, as when they've gone round.
 type Completion { head: Text, stem: Text, offers: List<Text>, chosen: Size? = none }
 
 pub type Editor {
@@ -38,7 +38,16 @@ pub fn Editor.hint(self) -> Hint? {
   }
 }
 
+pub fn Editor.is_completing(self) -> Bool { @completion is not none }
+
 pub fn Editor.drop_offers(edit self) { @completion = none }
+
+// Looks up an open completion's stem again. The line stays, even if its word is no longer offered.
+pub fn Editor.renew_offers(edit self, offers: fn(Str) -> List<Text>) {
+  edit completion = @completion else return
+  completion.offers = offers(completion.stem)
+  completion.chosen = completion.offers.find(@line.before.trim_prefix(completion.head))
+}
 
 // `history` has the lines that were entered at this prompt, oldest first, and `offers` gives the
 // words that could finish a stem, best first.

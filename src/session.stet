@@ -63,6 +63,7 @@ pub type Session {
   secrets: Secrets = Secrets.new(),
   has_typed_unseen: Bool = false,  // a key has been pressed since echo went off
   vocabulary: Vocabulary = Vocabulary.new(),
+  offered_at: PromptId? = none,  // the prompt that an open completion's words are for
   pub readonly for_child: List<u8> = [],
   suspend_key: u8? = none,
   for_history_file: List<Entry> = [],
@@ -260,6 +261,7 @@ pub fn Session.advance(edit self, round: Round) {
       if @hold is not none { @drop_backlog_at_signal(round) }
       if not @has_paste_left() { @hold = none }
       if @hold is some(waiting) { @wait_for_prompt(waiting, round) }
+      @renew_offers()
       @edit_lines(round.modes, round.now, round.typed.size)
     }
     :secret => {
@@ -527,11 +529,21 @@ fn Session.press(edit self, key: Key, modes: TerminalModes) {
   if meant == :enter { return @enter(modes) }
   if meant == :clear_screen { return @screen.clear() }
   prompt = @screen.prompt_id()
+  @offered_at = prompt
   @editor.press(
     meant,
     @history.at(prompt),
     stem => @vocabulary.offers(stem, @history.words_at(prompt), @secrets),
   )
+}
+
+// A completion that's open as the prompt changes mustn't go on showing the earlier one's history.
+fn Session.renew_offers(edit self) {
+  if not @editor.is_completing() { return }
+  prompt = @screen.prompt_id()
+  if @offered_at == prompt { return }
+  @offered_at = prompt
+  @editor.renew_offers(stem => @vocabulary.offers(stem, @history.words_at(prompt), @secrets))
 }
 
 fn Session.ask_to_forget(edit self, follows_forget: Bool) {

@@ -1715,6 +1715,28 @@ test "the words of another prompt's history are used, but not offered" {
   expect rig.complete("st") == ["stop", "stuff", "start"]
 }
 
+test "a completion that's open as the prompt changes offers the new prompt's words" {
+  var rig = Rig("start\ncfg> ")
+  rig.enter("style", "db> ")
+  rig.enter("stop stuff", "db> ")
+  expect rig.complete("st") == ["stop", "stuff", "start"]
+  rig.print("\ncfg> ")
+  expect rig.picture().ends_with("cfg> stop|\nstyle  start")
+  rig.press("\t")
+  expect rig.line() == "style"
+  rig.press("\t")
+  rig.round("\r\ndb> ", "\u{1b}[Z")
+  expect rig.picture().ends_with("db> stuff|\nstop  stuff  start")
+}
+
+test "output leaves an open completion as it is, if the prompt is the same" {
+  var rig = after_entering(["stop stuff"])
+  rig.press("st\t")
+  rig.print("stalled\n{each("", "db> ")}")
+  rig.press("\t")
+  expect rig.picture().ends_with("db> stuff|\nstop  stuff")
+}
+
 type Command = one | ones | two | token
 type Deed = enter(Command) | forget(Command) | forget_last | switch_prompt
 type Deeds = List<(Bool, Deed)> where it.size <= 24
