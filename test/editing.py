@@ -1,6 +1,6 @@
 #!/usr/bin/env python3
 """Edited lines get through a real kernel's terminal exactly."""
-import glob, hashlib, os, signal
+import glob, hashlib, os, signal, time
 from harness import Terminal, python, run_tests
 
 LEFT, HOME, UP = "\x1b[D", "\x1b[H", "\x1b[A"
@@ -178,8 +178,50 @@ def test_a_corrected_password_that_is_printed_back():
 def test_completion():
     terminal = console("print('commands: restart resume')")
     enter(terminal, "resume resumr", "resume resumr")
-    enter(terminal, "re\t re\t\t re\t\t\t", "resume restart re")
+    enter(terminal, "re\t re\t\t re\t\t\t re\t\t\t\t", "resume resumr restart re")
     leave(terminal)
+
+
+def test_completion_from_history():
+    first = console()
+    for line in ["trimmed", "select customer_id from t", "show custmer_id"]:
+        enter(first, line, line)
+    first.type("\x18")
+    first.expect("forgotten")
+    enter(first, "cu\t cu\t\t", "customer_id cu")
+    leave(first)
+
+    second = console("", "--keep", "2", state=first.state)
+    enter(second, "select cu\t", "select customer_id")
+    enter(second, "tr\t", "tr")
+    leave(second)
+
+    third = console("", "--no-save", state=first.state)
+    third.type("cu\t")
+    third.expect("no completions")
+    enter(third, "rsor", "cursor")
+    enter(third, "cu\t", "cursor")
+    leave(third)
+
+
+def test_completion_is_quick_with_a_long_history():
+    first = console()
+    enter(first, "select column_77777", "select column_77777")
+    leave(first)
+    [path] = glob.glob(first.state + "/bareline/*")
+    prompt = open(path).read().split()[0]
+    with open(path, "a") as file:
+        for row in range(100_000):
+            file.write(f"{prompt} select column_{row} from city_{100_000 - row} where id = {row}\n")
+
+    second = console(state=first.state)
+    for typed, line in [("x ", "x select"), ("c", "column_77777"), ("ci", "city_1")]:
+        start = time.monotonic()
+        second.type(typed + "\t")
+        second.expect(line)
+        assert time.monotonic() - start < 0.25
+        enter(second, "", line)
+    leave(second)
 
 
 def test_output_in_the_middle_of_editing():
