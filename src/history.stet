@@ -44,6 +44,9 @@ pub fn Filter.keeps_out(self, line: Str) -> Bool {
 
 // One prompt's history. Its words are counted as they come, so that Tab needn't split every line.
 type Log { lines: List<Text> = [], words: Tally = Tally.new() }
+  claim every word: Text {
+    @words.count(word) == @lines.sum(line => tally.count_in(line, word))
+  }
 
 fn Log.add(edit self, line: Str) {
   @lines.push(line)
@@ -53,8 +56,19 @@ fn Log.add(edit self, line: Str) {
 fn Log.count(self, line: Str) -> Int { @lines.count(other => other == line) }
 
 fn Log.forget(edit self, line: Str) {
+  proof count_without(@lines, line)
   @words.remove(line, @count(line))
   @lines.retain(other => other != line)
+}
+
+proof fn count_without(lines: [Text], line: Str) {
+  claim every word: Text {
+    lines.filter(other => other != line).sum(other => tally.count_in(other, word))
+      == lines.sum(other => tally.count_in(other, word))
+        - lines.count(other => other == line) * tally.count_in(line, word)
+  }
+
+  if not lines.is_empty() { count_without(lines[..lines.size - 1], line) }
 }
 
 pub type History { logs: Map<PromptId, Log> = Map() }
@@ -67,6 +81,11 @@ pub fn History.at(self, prompt: PromptId) -> [Text] {
 }
 
 pub fn History.words_at(self, prompt: PromptId) -> read Tally {
+  // They're the words of the lines that this prompt has now, and no others.
+  claim every word: Text {
+    result.counts.has(word) == any line in @at(prompt) { tally.count_in(line, word) > 0 }
+  }
+
   if @logs.get(prompt) is some(log) { log.words } else { no_words }
 }
 

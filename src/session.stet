@@ -519,6 +519,10 @@ fn Session.press(edit self, key: Key, modes: TerminalModes) {
     lines == (old @history).at((old @screen).prompt_id())
   }
 
+  claim before Vocabulary.offers(_, _, recorded, _) {
+    identical(recorded, (old @history).words_at((old @screen).prompt_id()))
+  }
+
   meant = if @is_pasting { key.as_pasted() } else { key }
   if meant is :start_paste | :end_paste {
     @is_pasting = meant == :start_paste
@@ -539,6 +543,12 @@ fn Session.press(edit self, key: Key, modes: TerminalModes) {
 
 // A completion that's open as the prompt changes mustn't go on showing the earlier one's history.
 fn Session.renew_offers(edit self) {
+  claim before Vocabulary.offers(_, _, recorded, _) {
+    identical(recorded, (old @history).words_at((old @screen).prompt_id()))
+  }
+
+  claim before Vocabulary.offers(_, _, _, secrets) { secrets.typed == old @secrets.typed }
+
   if not @editor.is_completing() { return }
   prompt = @screen.prompt_id()
   if @offered_at == prompt { return }

@@ -93,6 +93,19 @@ fn finishes(word: Str, stem: Str) -> Bool {
   stem.size < word.size <= max_word_bytes and word.starts_with(stem)
 }
 
+spec fn Vocabulary.may_offer(
+  self,
+  word: Str,
+  stem: Str,
+  recorded: Tally,
+  secrets: Secrets,
+) -> Bool {
+  (@printed.has(word) or recorded.counts.has(word))
+    and word.starts_with(stem)
+    and not secrets.known.has(without_case(word))
+    and not secrets.typed.contains(word)
+}
+
 // Returns the printed and the recorded words that could finish the stem, best first. Use alone
 // doesn't put a word on offer, since its line may be another prompt's, or in no history at all.
 pub fn Vocabulary.offers(self, stem: Str, recorded: Tally, secrets: Secrets) -> List<Text> {
@@ -107,6 +120,8 @@ pub fn Vocabulary.offers(self, stem: Str, recorded: Tally, secrets: Secrets) -> 
   // A long history has too many words to sort for each Tab, so only the best so far are kept.
   var best = List<Candidate>()
   for word, sightings in @printed {
+    invariant every kept in best { @may_offer(kept.2, stem, recorded, secrets) }
+
     if not finishes(word, stem) { continue }
     candidate: Candidate = (-@uses.count(word), -sightings.count, word)
     if has_place(best, candidate) and not secrets.withhold(word) { place(edit best, candidate) }
@@ -114,6 +129,8 @@ pub fn Vocabulary.offers(self, stem: Str, recorded: Tally, secrets: Secrets) -> 
 
   // Each recorded word has been used. Going by use rules most of them out without a lookup.
   for word, use_count in @uses.counts {
+    invariant every kept in best { @may_offer(kept.2, stem, recorded, secrets) }
+
     candidate: Candidate = (-use_count, 0, word)
     if not (finishes(word, stem) and has_place(best, candidate)) { continue }
     if recorded.counts.has(word) and not @printed.has(word) and not secrets.withhold(word) {
@@ -133,6 +150,8 @@ fn has_place(best: [Candidate], candidate: Candidate) -> Bool {
 
 fn place(edit best: List<Candidate>, candidate: Candidate) {
   from candidate
+
+  claim every kept in best { kept == candidate or (old best).has(kept) }
 
   best.insert(best.partition_point(other => other < candidate), candidate)
   best.truncate(max_offers)
