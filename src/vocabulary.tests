@@ -1,4 +1,5 @@
 import exec
+import random
 
 fn Vocabulary.all(self, stem: Str = "") -> List<Text> { @offers(stem, Tally.new(), Secrets.new()) }
 
@@ -95,4 +96,27 @@ test "offers match a plain model" (steps: List<Step>) {
       )
     )
   expect vocabulary.offers("a", recorded, secrets) == expected.map(word => "{word.name}")
+}
+
+test "a word is only left out for 100 better ones, in whatever order they came" (seed: u8) {
+  var rng = random.new(seed), vocabulary = Vocabulary.new(), recorded = Tally.new()
+  [printed, entered_here, entered_elsewhere] = List.filled_by(
+    3,
+    _ => List.filled_by(rng.below(150), _ => "w{rng.below(200)}"),
+  ) else panic("three were made")
+  entered = entered_elsewhere + entered_here
+  vocabulary.read("{printed.join(" ")} ")
+  vocabulary.note_use(entered.join(" "))
+  recorded.add(entered_here.join(" "))
+  ranked = Set.of(printed + entered_here)
+    .map(
+      word => (
+        -entered.count(other => other == word),
+        -printed.count(other => other == word),
+        "{word}",
+      )
+    )
+    .sorted()
+  expect vocabulary.offers("w", recorded, Secrets.new())
+    == ranked.first_items(100).map(((_, _, word)) => word)
 }
