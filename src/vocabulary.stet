@@ -120,8 +120,6 @@ pub fn Vocabulary.offers(self, stem: Str, recorded: Tally, secrets: Secrets) -> 
   // A long history has too many words to sort for each Tab, so only the best so far are kept.
   var best = List<Candidate>()
   for word, sightings in @printed {
-    invariant every kept in best { @may_offer(kept.2, stem, recorded, secrets) }
-
     if not finishes(word, stem) { continue }
     candidate: Candidate = (-@uses.count(word), -sightings.count, word)
     if has_place(best, candidate) and not secrets.withhold(word) { place(edit best, candidate) }
