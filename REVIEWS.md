@@ -84,3 +84,93 @@ I saw each of these. All but the first follow from README.md or NOTES.md, but co
   runs `[Babc`. SPEC.md's "exactly the line shown" has no such exception.
 - **A line can't be forgotten from a history file that is a symbolic link,** though lines are saved
   through it. Ctrl-X does say `forgotten for this run only`.
+
+## 2027-01-07, at 5b2c81b
+I looked where the review above didn't: output from background jobs, pastes without marks, resizing,
+job control, what the child inherits, options, and text that isn't Latin. I ran the built program
+in tmux 3.3a and on plain pseudo-terminals, around dash, bash, ed, cat and a small console. The code is
+as it was for that review, so its five bugs still stand.
+
+These were right: Ctrl-Z, `bg` and `fg` with a line half typed, also from a launcher script; the
+child's limits, signals, descriptors and environment; odd options and arguments; a state folder that's
+a link; search with undo; and wrapped lines of Hindi, Thai and flags. 50 MB of text, 20 MB of random
+bytes and a 30 MB line were each printed in under 3 seconds. A paste of 80,000 lines, each at its own
+prompt, took 30 seconds. The time for one pasted line grows faster than its size, to 27 seconds at
+4 MB, which I don't count as a line that anyone would enter.
+
+### Bugs, worst first
+Each starts with no history, in an 80 by 24 tmux window. "In dash" is `PS1='$ ' bareline dash`.
+
+**1. Output that closely follows a prompt loses that prompt, so a pasted password is shown and
+saved.** In dash, enter `echo one` and `(sleep 0.02; echo done) &`. The screen has `$ done`. Press Up.
+Then paste these two lines, each with its line break:
+
+    bash -c 'read -rsp Password: p; echo; echo got ${#p}'
+    hunter2
+
+- Right: Up draws `$ ` again with the last command, and `hunter2` is neither shown nor saved. dash is
+  waiting at a prompt that has been answered twice, and README.md says that each line of a paste waits
+  for its own prompt. All of that happens with `sleep 0.2`.
+- Seen: no prompt is drawn, and Up gives nothing. `hunter2` is on the screen at once, and is a line of
+  `dash.history`. A plain `/bin/echo done &` did the same, three times of three. No Ctrl-D is needed,
+  as it is for bug 1 above.
+
+**2. A paste without marks loses its tabs, and the program gets other data.** In dash, enter `cat >f`.
+Paste two rows with `tmux paste-buffer` and no `-p`, as a terminal with no bracketed paste would send
+them, and press Ctrl-D. The rows are `1<Tab>Ann<Tab>30` and `2<Tab>Bob<Tab>41`, each with its line
+break.
+- Right: `f` has the tabs, as it does with `-p`. NOTES.md says that "Tab inserts a tab in a paste", and
+  that a read that has an Enter among other keys is a paste.
+- Seen: `f` has `1Ann30` and `2Bob41`, with no warning.
+- A tab can add text too. After `echo order1`, a pasted `echo a<Tab>b or<Tab>c` and its line break
+  run as `echo ab order1c`, with no chance to see that first.
+
+**3. A progress line takes the place of the prompt and of its history.** In dash, enter `echo one` and
+`(sleep 2; printf '\rbackup: 45%%') &`. Type `echo two`, wait for the output, and press Up and Enter.
+- Right: `$ echo two` is drawn beneath `backup: 45%`, Up recalls `$ `'s lines, and the line is saved
+  under `$ `. That's SPEC.md's redrawing and rule 5. NOTES.md says that an answered prompt doesn't give
+  way to a progress bar.
+- Seen: the screen has `backup: 45%echo two` and no prompt, and Up gives nothing. `echo two` is saved
+  under another prompt, so Up at `$ ` doesn't find it.
+
+**4. A long paste into a program with no prompt stalls for 10 seconds, and most of it isn't
+recorded.** In `bareline sh -c 'cat >out'`, paste with marks the 3,000 lines of
+`seq -f 'row %g of the pasted text, with a few words' 0 2999`.
+- Right: it all goes at once and is recorded, as 300 such lines are in 0.1 s. NOTES.md has a paste wait
+  only after a line that answers a prompt, and `cat` prints nothing here.
+- Seen: 10.1 s in eight runs of eight, and in one of two with 1,000 lines. `out` was right, but only 94
+  to 640 of the lines were in the history. In the three runs where I looked, one of those was under a
+  prompt of its own.
+
+**5. Resizing the window erases the prompt and output.** In dash, enter `seq 30`, and type `echo ` and
+33 `x`s, which ends at column 40. Make the window 40 columns wide.
+- Right: `30`, and beneath it `$ echo xxx…`, as at 39 or 41 columns.
+- Seen: the one row `30echo xxx…`. The prompt is gone, and the line is drawn on the output's row.
+  Narrowing the window a column at a time, as dragging its edge does, hits this as it passes the cursor.
+- With 10 rows, type `abcdefghi ` 100 times after `seq 30`, and widen the window to 120. The prompt and
+  the row `30` are erased, and aren't in the scrollback.
+
+**6. Typing after an emoji erases rows of output.** In dash, enter `seq 30`. Type `echo ⚠️ ⚠️ ⚠️ `,
+where each sign is U+26A0 U+FE0F, and then 80 `x`s one at a time.
+- Right: the output stays. Rule 9 says that typing never erases it, and makes no exception for this.
+- Seen: the prompt and the rows `28`, `29` and `30` are gone, and the line starts at `27echo`. One sign
+  costs one row. In a window of 40 columns, a line with 14 `❤️`s erased all the output on the screen.
+- It depends on the terminal: this tmux gives each of those emoji one column.
+
+**7. Started in the background, the session is unusable after `fg`.** At an interactive bash, enter
+`bareline dash &` and then `fg`. Enter `echo hi`, and press Ctrl-D.
+- Right: `hi`, and dash ends, as after `dash &` and `fg`.
+- Seen: `$ ` and nothing more. No key is shown, and neither Enter nor Ctrl-D does anything. In a small
+  console, Ctrl-J then gave the program `abc` and a carriage return for the line `abc`. Ctrl-C ended it.
+
+### For the owner to decide
+I saw each of these. All but the last follow from README.md or NOTES.md, but could hurt a user.
+- **Typing ahead can cut the front off a command.** In `bareline bash`, type `echo ` during `sleep 1`,
+  and enter `touch made` once the prompt is back. bash runs `touch made`, where on a bare terminal it
+  would only echo it. The `echo ` turns up later, in front of the next line that's typed into `cat`.
+- **Ctrl-X on a recalled line loses the one that you were typing.** Type a line, and press Up and
+  Ctrl-X. Neither Down nor Ctrl-_ brings it back, though it isn't the line that was forgotten.
+- **Output with no last line break makes a new prompt.** After `printf 42` in dash, Up at `42$ ` gives
+  nothing, and the line that's entered there can't be recalled at `$ `.
+- **A script with no `#!` line can't be run,** though a shell runs it. The exit code is 126, and the
+  message only says `the path or the operation is invalid`.
