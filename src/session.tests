@@ -1859,3 +1859,13 @@ test "Tab's offers match a plain model" (moves: Moves) {
     rig.press("\u{15}")
   }
 }
+
+test "the echo of Ctrl-C isn't part of a word, but a ^C that the child prints is" {
+  var rig = Rig("db> ")
+  rig.press("\u{3}")
+  rig.print("Interrupted\ndb> ")
+  expect rig.tab_through("In", 1) == ["Interrupted"]
+  expect rig.complete("C") == ["no completions"]
+  rig.enter("\u{15}go", "^Cat\ndb> ")
+  expect rig.tab_through("Ca", 1) == ["Cat"]
+}

@@ -1,0 +1,59 @@
+"""Programs to run bareline around, and what a user does at them."""
+import glob, hashlib
+from harness import Terminal, python
+
+UP, CLEAR, CTRL_C, CTRL_D = "\x1b[A", "\x15", "\x03", "\x04"
+
+CONSOLE = """
+import getpass
+while True:
+    try:
+        print("db> ", end="")
+        line = input()
+        print("read", repr(line))
+        if line == "login":
+            print("password is right:", getpass.getpass() == "hunter2")
+    except KeyboardInterrupt:
+        print("Interrupted")
+    except EOFError:
+        break
+"""
+
+
+def start(prompt, *command):
+    terminal = Terminal(*command)
+    terminal.expect(prompt)
+    return terminal
+
+
+def console():
+    return start("db> ", *python(CONSOLE))
+
+
+def dash():
+    terminal = start("$ ", "env", "PS1=$ ", "dash")
+    enter(terminal, "echo one", "one\r\n$ ")
+    return terminal
+
+
+def enter(terminal, line, answer=""):
+    terminal.type(line + "\r")
+    terminal.expect(line + "\r\n" + answer)
+
+
+def press(terminal, keys, shown):
+    terminal.type(keys)
+    terminal.expect(shown)
+
+
+def leave(terminal):
+    terminal.type(CLEAR + CTRL_D)
+    terminal.until(lambda: terminal.process.poll() is not None, "exit")
+
+
+def saved(terminal, prompt):
+    """The lines that were saved under a prompt that has no digits."""
+    [path] = glob.glob(terminal.state + "/bareline/*")
+    wanted = hashlib.sha256(prompt.strip().encode()).hexdigest()[:16]
+    entries = [entry.split(" ", 1) for entry in open(path).read().splitlines()]
+    return [line for key, line in entries if key == wanted]
