@@ -19,6 +19,7 @@ type Rig {
   keyboard: Keyboard = Keyboard.new(),
   modes: TerminalModes = TerminalModes {},
   received: Text = "",
+  is_echo_by_hand: Bool = false,  // the test prints it, to choose where the reads end
   now: Duration = 0s,
 }
 
@@ -47,8 +48,13 @@ fn Rig.round(edit self, printed: [u8], read: [u8]) {
   _ = @pane.push(@session.take_for_screen())
   sent = @session.take_for_child().utf8_lossy()
   @received.add(sent)
-  if @modes.has(:echo) and not sent.is_empty() { @print(sent.replace("\u{3}", "^C")) }
+  if @modes.has(:echo) and not sent.is_empty() and not @is_echo_by_hand { @print(@echo_of(sent)) }
   if @session.patience() == 0s { @round([], []) }
+}
+
+fn Rig.echo_of(self, sent: Str) -> Text {
+  if not @modes.has(:echoctl) { return sent }
+  sent.replace("\u{3}", "^C").replace("\u{1a}", "^Z").replace("\u{1c}", "^\\")
 }
 
 fn Rig.print(edit self, text: Str) { @round(text.replace("\n", "\r\n"), []) }
@@ -1868,4 +1874,53 @@ test "the echo of Ctrl-C isn't part of a word, but a ^C that the child prints is
   expect rig.complete("C") == ["no completions"]
   rig.enter("\u{15}go", "^Cat\ndb> ")
   expect rig.tab_through("Ca", 1) == ["Cat"]
+}
+
+fn Rig.print_in_pieces(edit self, text: Str, size: Extent) {
+  for piece in text.replace("\n", "\r\n").bytes.chunks(size) { @round(piece, []) }
+}
+
+table Remark | text: Str     | word: Str? {
+  nothing    | ""            | none
+  plain      | "Interrupted" | "Interrupted"
+  capital    | "Closed"      | "Closed"
+  like_echo  | "^Cat"        | "Cat"
+  like_stop  | "^Zoo"        | "Zoo"
+}
+
+data Outburst {
+  key: Interruption,
+  is_repeated: Bool,  // at once, so that the terminal drops the first echo
+  wants_keys: Bool,
+  shows_controls: Bool,
+  is_busy: Bool,  // a word is on its way as the key is pressed
+  remark: Remark,
+  read_size: Extent,
+}
+
+type Outbursts = List<Outburst> where it.size <= 4
+
+test "whatever keys the terminal echoes, Tab offers just the printed words" (outbursts: Outbursts) {
+  var rig = Rig("ready\n> "), printed = Set<Text>()
+  printed.add("ready")
+  rig.is_echo_by_hand = true
+  for outburst in outbursts {
+    rig.modes.set([:icanon], not outburst.wants_keys)
+    rig.modes.set([:echoctl], outburst.shows_controls)
+    rig.press(outburst.key.bytes.repeat(if outburst.is_repeated { 2 } else { 1 }))
+    if outburst.is_busy and outburst.key != :nothing {
+      rig.print("busy")
+      printed.add("busy")
+    }
+
+    // Until a line is entered, nothing says that a second echo won't come.
+    remark = outburst.remark.text
+    (at_once, later) = if outburst.is_repeated { ("", remark) } else { (remark, "") }
+    rig.print_in_pieces("{rig.echo_of(outburst.key.bytes)}{at_once}\n> ", outburst.read_size)
+    rig.modes = TerminalModes {}
+    rig.enter("", "\n{later}\n> ")
+    if outburst.remark.word is some(word) { printed.add(word) }
+  }
+
+  expect Set.of(rig.complete("x ")) == printed
 }
