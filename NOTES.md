@@ -117,7 +117,8 @@ Forgetting and trimming
 
 Completion
 - A word is letters, digits and `_-./@`, up to 256 bytes. The echo of what the user entered doesn't
-  count as printed. Tab offers the best 100 of the printed words and the history's, each once.
+  count as printed, and nor does a signal key's, such as `^C`. Tab offers the best 100 of the printed
+  words and the history's, each once.
 - A word's use is how often the user has entered it at any prompt, saved history included. Ties go to
   the word that the child has printed more often, and then by bytes.
 - A pasted line that gave up waiting counts as a use of its words, but doesn't put them on offer.

@@ -50,10 +50,7 @@ lines `user1@example.com` to `user10000@example.com`, and quit. Enter
   that wants single keys, and then 150,000 such rows, it took 44 s.
 
 **4. Tab offers words that the program never printed and that are in no history.** Rule 15, which is
-the ticket's first "must hold", rules out each of these.
-- In `bareline dash`, press Ctrl-C and then Shift-Tab. Right: `no completions`. Seen: `C`.
-- At a console that answers Ctrl-C by printing `Interrupted`, press Ctrl-C. Right: `In` and Tab gives
-  `Interrupted`. Seen: `no completions`, while `C` and Tab gives `CInterrupted`.
+the ticket's first "must hold", rules this out.
 - In `bareline --never tok dash`, enter `bash -c "read -n 20 -p code: x"` and answer `token77`, which
   only the terminal echoes. Then type `to` and Tab. Right: `no completions`. Seen: `token77`.
 

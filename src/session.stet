@@ -6,6 +6,7 @@ import ./handover
 import ./history { Entry, Filter, Forgetting, History }
 import ./hold { Hold, pause }
 import ./kernel_model
+import ./key_echoes { KeyEchoes }
 import ./keys { Key }
 import ./layout { Hint, Window }
 import ./line { Line }
@@ -62,6 +63,7 @@ pub type Session {
   has_begun_secret: Bool = false,    // with a key that was read since echo went off
   secrets: Secrets = Secrets.new(),
   has_typed_unseen: Bool = false,  // a key has been pressed since echo went off
+  key_echoes: KeyEchoes = KeyEchoes.new(),
   vocabulary: Vocabulary = Vocabulary.new(),
   offered_at: PromptId? = none,  // the prompt that an open completion's words are for
   pub readonly for_child: List<u8> = [],
@@ -146,7 +148,10 @@ pub fn Session.patience(self) -> Duration {
 
 pub fn Session.resize(edit self, window: Window) { @screen.resize(window) }
 
-pub fn Session.suspend(edit self) { @screen.leave() }
+pub fn Session.suspend(edit self) {
+  @screen.leave()
+  @key_echoes = KeyEchoes.new()  // The key that stopped the child never reached its terminal.
+}
 
 pub fn Session.resume(edit self) {
   @screen.resume()
@@ -280,6 +285,7 @@ pub fn Session.advance(edit self, round: Round) {
       @for_child.append(replace(edit @secret_line, []))
       typed = replace(edit @backlog, [])
       if not round.modes.has(:echo) { @note_unseen(typed, round.modes) }
+      @key_echoes.note_keys(typed, round.modes)
       if takes_marks_out { @is_pasting = keys.is_pasting_after(typed, @is_pasting) }
       @for_child.append(if takes_marks_out { keys.without_paste_marks(typed) } else { typed })
       @screen.mark_pastes(@is_pasting)
@@ -297,8 +303,22 @@ fn Session.has_paste_left(self, at: Size = 0) -> Bool {
 }
 
 fn Session.print(edit self, printed: [u8]) {
-  @screen.print(printed)
   if edit @hold is some(waiting) { waiting.has_output = true }
+  var rest = printed
+  while @key_echoes.next_in(rest) is some((start, end)) {
+    @print_own(rest[..start])
+    @screen.print(rest[start..end])
+    @vocabulary.end_word()
+    rest = rest[end..]
+  }
+
+  @print_own(rest)
+}
+
+// Shows output that isn't the echo of a key.
+fn Session.print_own(edit self, printed: [u8]) {
+  if printed.is_empty() { return }
+  @screen.print(printed)
 
   // A child that has turned echo off may be echoing the keys itself, in any form.
   if @has_typed_unseen { @vocabulary.skip(printed) } else { @vocabulary.read(printed) }
@@ -493,7 +513,11 @@ fn Session.pass_on_control(edit self, byte: u8, modes: TerminalModes) -> Bool {
   claim @editor.line == (old @editor).line or handover.is_signal(modes, byte)
 
   is_signal = handover.is_signal(modes, byte)
-  if is_signal { @is_pasting = false }  // A way out, should a paste's end mark be dropped or lost.
+  if is_signal {
+    @is_pasting = false  // A way out, should a paste's end mark be dropped or lost.
+    @key_echoes.note_keys([byte], modes)
+  }
+
   if is_signal and handover.is_one_of(modes, byte, [:susp]) {
     @suspend_key = byte
     return true
@@ -601,6 +625,7 @@ fn Session.enter(edit self, modes: TerminalModes) {
   if not line.is_blank() { @last_entered = line }
   @record(line)
   @vocabulary.expect_echo(line)
+  @key_echoes.note_line()
   @screen.answer()
   @end_line()
 }

@@ -56,7 +56,7 @@ fn Vocabulary.read_text(edit self, text: Str) {
   }
 }
 
-fn Vocabulary.end_word(edit self) {
+pub fn Vocabulary.end_word(edit self) {
   run = replace(edit @unfinished_word, "") else return
   word = words.in_run(run) else return
   if edit @echoes.get(word) is some(count) {
