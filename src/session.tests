@@ -1924,3 +1924,59 @@ test "whatever keys the terminal echoes, Tab offers just the printed words" (out
 
   expect Set.of(rig.complete("x ")) == printed
 }
+
+// Pastes a command and the password that it asks for, and expects that to stay a secret.
+fn Rig.paste_login(edit self, has_marks: Bool = true, printed_first: Str = "") {
+  @received = ""
+  @paste_lines(["ask", "hunter2"], has_marks)
+  @print(printed_first)
+  @work(2s, shows_progress: false)
+  expect @received == "ask\n"
+  @ask("Password:", echoes: false)
+  expect @received == "ask\nhunter2\r"
+  expect not @picture().contains("hunter2") and not @recorded().has("hunter2")
+}
+
+fn Rig.history_at(self, prompt: Str) -> List<Text> { copy @session.history.at(prompts.id(prompt)) }
+
+test "a pasted password waits after Ctrl-D has ended a command's input" {
+  var rig = Rig("$ ")
+  rig.enter("cat", "")
+  rig.enter("note", "")
+  rig.press("\u{4}")
+  rig.print("$ ")
+  expect rig.recallable() == ["cat"]
+  rig.paste_login()
+  expect rig.history_at("$ ") == ["cat", "ask"]
+}
+
+fn at_inner_prompt() -> Rig {
+  var rig = Rig("db> ")
+  rig.enter("select one", "db> ")
+  rig.enter("admin", "admin> ")
+  rig.enter("grant root", "admin> ")
+  rig
+}
+
+test "the prompt that's printed after Ctrl-D or Ctrl-C counts, even on the old one's row" {
+  (key, echo) = each(("\u{4}", ""), ("\u{3}", "^C"))
+  var rig = at_inner_prompt()
+  rig.press(key)
+  rig.print("db> ")
+  rig.press(up)
+  expect rig.picture().ends_with("\nadmin> {echo}db> admin|")
+  expect rig.tab_through("se", 1) == ["select"]
+  rig.enter("\u{15}select two", "db> ")
+  rig.enter("admin", "admin> ")
+  expect rig.recallable() == ["grant root"]
+  expect rig.history_at("db> ") == ["select one", "admin", "select two", "admin"]
+}
+
+test "a prompt stays if none is printed after Ctrl-D or Ctrl-C" {
+  (key, echo) = each(("\u{4}", ""), ("\u{3}", "^C"), ("\u{1c}", "^\\"))
+  var rig = at_inner_prompt()
+  rig.press(key)
+  rig.wait()
+  rig.press(up)
+  expect rig.picture().ends_with("\n{"admin> {echo}".trim_end()}\nadmin> grant root|")
+}

@@ -4,6 +4,8 @@ from harness import Terminal, python
 
 UP, CLEAR, CTRL_C, CTRL_D = "\x1b[A", "\x15", "\x03", "\x04"
 
+ASK = "bash -c 'read -rsp Password: p; echo; echo got ${#p}'"
+
 CONSOLE = """
 import getpass
 while True:
@@ -44,6 +46,10 @@ def enter(terminal, line, answer=""):
 def press(terminal, keys, shown):
     terminal.type(keys)
     terminal.expect(shown)
+
+
+def paste(terminal, text, has_marks=True):
+    terminal.type(f"\x1b[200~{text}\x1b[201~" if has_marks else text)
 
 
 def leave(terminal):

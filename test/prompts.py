@@ -1,7 +1,8 @@
 #!/usr/bin/env python3
 """Prompts are followed through Ctrl-C, Ctrl-D and background output, around real programs."""
-from children import CLEAR, CTRL_C, console, dash, enter, leave, press
-from harness import run_tests
+from children import ASK, CLEAR, CTRL_C, CTRL_D, UP
+from children import console, dash, enter, leave, paste, press, saved, start
+from harness import python, run_tests
 
 
 def test_the_echo_of_ctrl_c_is_no_word():
@@ -15,6 +16,75 @@ def test_the_echo_of_ctrl_c_is_no_word():
     press(terminal, CTRL_C, "$ ")
     enter(terminal, r"printf '^%sat\n' C", "^Cat\r\n$ ")
     press(terminal, "Ca\t", "Cat")
+    leave(terminal)
+
+
+def paste_login(terminal, command=ASK):
+    terminal.type(CLEAR)
+    paste(terminal, command + "\rhunter2\r")
+    terminal.expect("got 7\r\n$ ")
+    leave(terminal)
+    assert b"hunter2" not in terminal.output
+    assert saved(terminal, "$ ")[-1] == command
+    assert "hunter2" not in saved(terminal, "$ ") + saved(terminal, "")
+
+
+def test_a_pasted_password_after_ctrl_d():
+    terminal = dash()
+    enter(terminal, "cat >/dev/null")
+    enter(terminal, "note")
+    press(terminal, CTRL_D, "$ ")
+    press(terminal, UP, "cat >/dev/null")
+    paste_login(terminal)
+
+
+NESTED = """while printf "db> "; read -r l; do
+  [ "$l" = admin ] && while printf "admin> "; read -r l; do :; done; done"""
+
+INTERRUPTIBLE = """
+import signal, sys
+signal.signal(signal.SIGINT, signal.%s)
+prompt = "db> "
+while True:
+    try:
+        print(prompt, end="")
+        if input() == "admin":
+            prompt = "admin> "
+    except KeyboardInterrupt:
+        prompt = "db> "
+"""
+
+
+def at_inner_prompt(*command):
+    terminal = start("db> ", *command)
+    enter(terminal, "select one", "db> ")
+    enter(terminal, "admin", "admin> ")
+    enter(terminal, "grant root", "admin> ")
+    return terminal
+
+
+def test_leaving_an_inner_prompt():
+    for key, command in [
+        (CTRL_D, ["sh", "-c", NESTED]), (CTRL_C, python(INTERRUPTIBLE % "default_int_handler")),
+    ]:
+        terminal = at_inner_prompt(*command)
+        press(terminal, key, "db> ")
+        press(terminal, UP, "admin")
+        press(terminal, CLEAR + "se\t", "select")
+        terminal.type(CLEAR)
+        enter(terminal, "select two", "db> ")
+        enter(terminal, "admin", "admin> ")
+        press(terminal, UP, "grant root")
+        press(terminal, CLEAR + key, "db> ")
+        leave(terminal)
+        assert saved(terminal, "db> ") == ["select one", "admin", "select two", "admin"]
+        assert saved(terminal, "admin> ") == ["grant root"]
+
+
+def test_a_prompt_that_ignores_ctrl_c():
+    terminal = at_inner_prompt(*python(INTERRUPTIBLE % "SIG_IGN"))
+    press(terminal, CTRL_C, "^C")
+    press(terminal, UP, "admin> grant root")
     leave(terminal)
 
 
