@@ -1980,3 +1980,66 @@ test "a prompt stays if none is printed after Ctrl-D or Ctrl-C" {
   rig.press(up)
   expect rig.picture().ends_with("\n{"admin> {echo}".trim_end()}\nadmin> grant root|")
 }
+
+data Farewell {
+  demand: handover.Demand,
+  asks: Bool,  // the command has a prompt of its own
+  key: Interruption,
+  is_long: Bool,  // it prints more than a prompt could be, with no line break
+  scraps: Scraps,
+  has_marks: Bool,
+}
+
+test "a pasted password waits at my prompt, whatever ended the command before" (end: Farewell) {
+  var rig = Rig("$ ")
+  rig.enter("run", if end.asks { "in: " } else { "" })
+  rig.want(end.demand)
+  rig.press(end.key.bytes)
+  if end.is_long { rig.print("x".repeat(4095)) }
+  rig.round(end.scraps.map(((scrap, _)) => scrap.text).join(""), [])
+  rig.want(:lines)
+  rig.print("$ ")
+  rig.paste_login(end.has_marks)
+}
+
+data Trip {
+  to: Asker,
+  key: Interruption,  // leaves the prompt before, or is ignored there if no prompt is printed
+  prompts: Bool,
+  passes_through: handover.Demand,  // a question that the key is pressed at, unless that's `lines`
+  starts_row: Bool,
+  read_size: Extent,
+}
+
+type Trips = List<Trip> where it.size <= 8
+
+test "whatever key leaves a prompt, the next has its own history and no other" (trips: Trips) {
+  var rig = Rig("db> "), prompt = "db> ", entered = List<(Text, Text)>()
+  for index, trip in trips {
+    rig.enter("line {index}", prompt)
+    entered.push((prompt, "line {index}"))
+    if trip.key is :nothing | :enter { continue }
+    if trip.prompts and trip.passes_through != :lines {
+      rig.enter("", "Code: ")
+      rig.want(trip.passes_through)
+    }
+
+    rig.is_echo_by_hand = true
+    rig.press(trip.key.bytes)
+    rig.is_echo_by_hand = false
+    var printed = if rig.modes.has(:echo) { rig.echo_of(trip.key.bytes) } else { "" }
+    if trip.starts_row { printed.add("\n") }
+    if trip.prompts {
+      prompt = "{trip.to.prompt}"
+      printed.add(prompt)
+    }
+
+    rig.want(:lines)
+    rig.print_in_pieces(printed, trip.read_size)
+    rig.wait()
+    if index % 2 == 1 { rig.print("alert\n") }
+    lines = entered.filter(((at, _)) => at == prompt).map(((_, line)) => line)
+    expect rig.recallable() == lines.reversed()
+    expect rig.picture().ends_with("{prompt}|")
+  }
+}
