@@ -78,8 +78,10 @@ Pastes
 Prompts and history
 - A prompt is the unfinished last line of the child's output, if it ends in a space or a symbol, and
   not in a full stop. Exactly `... ` is one too, but `Loading... ` isn't.
-- Output takes a prompt's place only if a line has been entered at that prompt in this run. Any other
-  might be output, so it stays, and is copied beneath the output with the line.
+- After Ctrl-D or a signal key, a prompt may also begin where the cursor is, after the key's echo. If
+  none is printed, the old one stays.
+- Output takes a prompt's place only if it begins its row, and a line has been entered at it in this
+  run. Any other stays, and is copied beneath the output with the line.
 - If output after a prompt pauses on what looks like another, that becomes the one to draw again. But
   a prompt that has been answered, or is short and ends in `>`, `$`, `#`, `❯` or `»`, only gives way
   to another such, and not to a progress bar.

@@ -13,34 +13,6 @@ while another saved 100.
 ### Bugs, worst first
 Each starts with no history.
 
-**1. After Ctrl-D ends a command's input, a pasted password is shown and saved.** In `bareline dash`,
-enter `echo one`, `cat >/dev/null` and `note`, and press Ctrl-D. At the `$ ` that comes back, paste
-these two lines, each with its line break:
-
-    bash -c 'read -rsp Password: p; echo; echo got ${#p}'
-    hunter2
-
-- Right: `hunter2` waits for `Password:`, and is neither shown nor saved. README.md says so under
-  "Pasting several lines", and NOTES.md says that a pasted password is safe if the line before it was
-  entered at a prompt. That's what happens without the `cat`.
-- Seen: `hunter2` is on the screen at once, and is a line of `dash.history`. In the next run, at
-  `cat`, `hu` and Tab gives `hunter2`.
-
-**2. After Ctrl-D or Ctrl-C leaves an inner prompt, the outer one gets the inner one's history.** Run
-this, enter `select one`, `admin` and `grant root`, and press Ctrl-D. The program is now at `db> `.
-
-    bareline sh -c 'while printf "db> "; read -r l; do
-      [ "$l" = admin ] && while printf "admin> "; read -r l; do :; done; done'
-
-- Right: Up gives `admin`, `se` and Tab gives `select`, and the next line is saved under `db> `.
-  SPEC.md gives each prompt its own history, and rule 6 says that one never shows another's.
-- Seen: Up draws `admin> grant root` beneath `db> `. So the user is shown the wrong prompt too, and
-  what they enter there goes to `db> `. `se` and Tab says `no completions`. `select two`, entered
-  there, is saved under `admin> `, and Up at `db> ` doesn't find it.
-- Ctrl-C does the same, if the program prints no line break before its prompt.
-- It also happens to a prompt on a row of its own. After the Ctrl-D of bug 1, Up at `$ ` gives the
-  text that was typed into `cat`, and a command entered there is missing from `$ `'s history.
-
 **3. Tab can freeze the session for many seconds.** In `bareline dash`, start `vi`, paste the 10,000
 lines `user1@example.com` to `user10000@example.com`, and quit. Enter
 `seq -f order_%06g 100000 -1 1`, which is like a query that lists the newest first. Type `or` and Tab.

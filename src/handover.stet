@@ -57,6 +57,11 @@ pub fn find_signal(modes: TerminalModes, typed: [u8]) -> Size? {
   typed.find_where(byte => is_signal(modes, byte))
 }
 
+// Whether one of these keys may make a child leave its prompt, even if it reads them for itself.
+pub fn may_interrupt(modes: TerminalModes, typed: [u8]) -> Bool {
+  typed.any(byte => is_one_of(modes, byte, [:intr, :quit, :susp, :eof]))
+}
+
 pub fn is_flow_control(modes: TerminalModes, byte: u8) -> Bool {
   modes.has(:ixon) and is_one_of(modes, byte, [:start, :stop])
 }

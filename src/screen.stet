@@ -14,12 +14,18 @@ const plain_style = "\u{1b}[0m"
 // What the wrapper has added to the screen.
 type Drawing { line: Line, hint: Hint?, cursor: Spot, has_more_rows: Bool }
 
+// Why the open prompt is taken to be waiting.
+type Footing =
+  | seen  // the child stopped there
+  | left  // a key such as Ctrl-C was pressed there, and no other prompt has come
+
 pub type Screen {
   window: Window,
   tail: Tail = Tail {},
-  saved_tail: Tail = Tail {},       // where the child last told the terminal to save its cursor
-  is_paused: Bool = false,          // the child has been seen to stop where the tail ends
-  open_prompt: Prompt? = none,      // not answered yet, though output may have come since
+  saved_tail: Tail = Tail {},   // where the child last told the terminal to save its cursor
+  is_paused: Bool = false,      // the child has been seen to stop where the tail ends
+  open_prompt: Prompt? = none,  // not answered yet, though output may have come since
+  footing: Footing = :seen,
   answered: Set<PromptId> = Set(),  // the prompts at which a line has been entered
   drawing: Drawing? = none,
   // The start of a character or a sequence. Drawing in the middle of one would break it, so while
@@ -65,8 +71,14 @@ pub fn Screen.notice_pause(edit self) {
 
   prompt = @tail.prompt() else return
   @is_paused = true
-  if @open_prompt is some(open) and @is_sure_of(open) and not @is_sure_of(prompt) { return }
+  is_sure = @footing == :seen and @open_prompt is some(open) and @is_sure_of(open)
+  if is_sure and not @is_sure_of(prompt) { return }
+  @open(prompt, :seen)
+}
+
+fn Screen.open(edit self, take prompt: Prompt?, footing: Footing) {
   @open_prompt = prompt
+  @footing = footing
 }
 
 // Shows the child's output.
@@ -87,6 +99,14 @@ pub fn Screen.print(edit self, bytes: [u8]) {
     @unfinished_shown = start.size
     @unfinished = start
   }
+}
+
+// Shows the terminal's echo of a key such as Ctrl-C, which is no part of any prompt.
+pub fn Screen.print_echo(edit self, bytes: [u8]) {
+  prompt = @prompt()
+  @print(bytes)
+  @open(prompt, :left)
+  @restart()
 }
 
 fn Screen.show_unfinished(edit self) {
@@ -118,7 +138,7 @@ fn Screen.follow(edit self, bytes: [u8]) -> Size {
 // Erases the prompt, so that output can take its place. One that has never been answered may be the
 // start of a line of output, however it looks, so it stays where it is.
 fn Screen.lift_prompt(edit self) {
-  if @tail.is_over_text() { return }
+  if @tail.is_over_text() or not @tail.starts_row { return }
   if @tail.prompt() is not some(prompt) or not @is_answered(prompt) { return }
   @move_up(@tail.end.row, 0)
   @unwritten.extend(if @tail.end.row > 0 { erase_below } else { erase_row })
@@ -238,7 +258,7 @@ fn Screen.move_up(edit self, rows: Int, column: Int) {
 }
 
 // Erases the line and leaves its prompt, after which the child's terminal is about to echo.
-pub fn Screen.hand_over(edit self) {
+fn Screen.hand_over(edit self) {
   @erase()
   lead_in = @lead_in()
   @unwritten.extend(lead_in)
@@ -252,6 +272,17 @@ pub fn Screen.answer(edit self) {
   @hand_over()
   @open_prompt = none
 }
+
+// Like `hand_over`, for a key such as Ctrl-C. The prompt stays unless the child prints another.
+pub fn Screen.interrupt(edit self) {
+  prompt = @prompt()
+  @hand_over()
+  @open(prompt, :left)
+  @restart()
+}
+
+// What the child prints next may be a prompt by itself, even on this row.
+pub fn Screen.restart(edit self) { @tail.restart() }
 
 // Takes what looked like a prompt for output, so that the next line doesn't answer it.
 pub fn Screen.forget_prompt(edit self) {
@@ -280,7 +311,7 @@ pub fn Screen.resume(edit self) {
 
 // The prompt and the line have gone from the screen, so the next draw has to bring back both.
 fn Screen.start_again(edit self) {
-  @open_prompt = @prompt()
+  if @tail.prompt() is some(prompt) { @open(prompt, :seen) }
   @drawing = none
   @tail.jump(0)
 }

@@ -286,6 +286,7 @@ pub fn Session.advance(edit self, round: Round) {
       typed = replace(edit @backlog, [])
       if not round.modes.has(:echo) { @note_unseen(typed, round.modes) }
       @key_echoes.note_keys(typed, round.modes)
+      if handover.may_interrupt(round.modes, typed) { @screen.restart() }
       if takes_marks_out { @is_pasting = keys.is_pasting_after(typed, @is_pasting) }
       @for_child.append(if takes_marks_out { keys.without_paste_marks(typed) } else { typed })
       @screen.mark_pastes(@is_pasting)
@@ -307,7 +308,7 @@ fn Session.print(edit self, printed: [u8]) {
   var rest = printed
   while @key_echoes.next_in(rest) is some((start, end)) {
     @print_own(rest[..start])
-    @screen.print(rest[start..end])
+    @screen.print_echo(rest[start..end])
     @vocabulary.end_word()
     rest = rest[end..]
   }
@@ -385,6 +386,7 @@ fn Session.hold_rest_of_paste(edit self, now: Duration) {
 // gives up on it, half of a secret would otherwise go in front of the next line that's edited.
 fn Session.pass_on_secret(edit self, typed: [u8], modes: TerminalModes) {
   @is_pasting = keys.is_pasting_after(typed, @is_pasting)
+  if handover.may_interrupt(modes, typed) { @screen.restart() }
   for byte in typed {
     if handover.is_flow_control(modes, byte) {
       @for_child.push(byte)
@@ -526,7 +528,7 @@ fn Session.pass_on_control(edit self, byte: u8, modes: TerminalModes) -> Bool {
   is_end = @editor.line.is_empty() and handover.push_byte(modes) == byte
   if not (is_signal or is_end or handover.is_flow_control(modes, byte)) { return false }
   if is_signal or is_end {
-    @screen.hand_over()
+    @screen.interrupt()
     @end_line()
   }
 

@@ -2043,3 +2043,20 @@ test "whatever key leaves a prompt, the next has its own history and no other" (
     expect rig.picture().ends_with("{prompt}|")
   }
 }
+
+test "output doesn't take the place of a prompt that shares its row" {
+  var rig = at_inner_prompt()
+  rig.press("\u{3}")
+  rig.print("db> ")
+  rig.press("x")
+  rig.print("alert\n")
+  expect rig.picture().ends_with("\nadmin> ^Cdb> alert\ndb> x|")
+}
+
+test "a child may rub out the echo of Ctrl-C before it prompts" {
+  var rig = at_inner_prompt()
+  rig.press("\u{3}")
+  rig.print("\u{8}\u{8}db> ")
+  rig.press(up)
+  expect rig.picture().ends_with("\nadmin> db> admin|")
+}

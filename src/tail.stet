@@ -51,6 +51,7 @@ fn Ink.erase(edit self, from: Int, to: Int) {
 pub data Tail {
   end: Spot = Spot {},
   line: Prompt? = Prompt {},  // none once it's not known in full, or has been answered
+  starts_row: Bool = true,    // otherwise `line` is only the end of what's on the row
   ink: Ink = Ink {},          // of the cursor's row
   pen: Text = "",             // the sequences that have set the current colors
 }
@@ -104,7 +105,13 @@ pub fn Tail.jump(edit self, column: Int) {
 
 fn Tail.move_along(edit self, column: Int) {
   @end = Spot { column }
-  @line = if column == 0 { Prompt { styled: @pen } } else { none }
+  if column == 0 { @restart() } else { @line = none }
+}
+
+// Starts a new line at the cursor, whatever is before it on the row.
+pub fn Tail.restart(edit self) {
+  @line = Prompt { styled: @pen }
+  @starts_row = @end == Spot {}
 }
 
 fn Tail.add_text(edit self, text: Str, columns: Columns) {
@@ -135,6 +142,7 @@ fn Tail.back_up(edit self) {
   if @end.column == 0 { return }
   @end.column -= 1
   edit line = @line else return
+  if line.plain.is_empty() { return }
   if line.plain.pop() is not some(last)
       or line.styled.pop() != last
       or unicode.char_width(last) != 1 {
@@ -156,7 +164,7 @@ fn Tail.set_style(edit self, parameters: Str) {
 // Terminals wrap their lines again when their width changes.
 pub fn Tail.resize(edit self, columns: Columns) {
   was_over_text = @is_over_text()
-  @end = if @line is some(line) {
+  @end = if @line is some(line) and @starts_row {
     Spot {}.after(line.plain, columns)
   } else {
     Spot { column: min(@end.column, columns) }
