@@ -63,6 +63,8 @@ Pastes
 - A line break in a paste is Enter. If that answers a prompt, the rest waits up to 10 seconds for the
   next one, after a password too, and Ctrl-C drops it. A prompt that hasn't been answered in this run
   then has half a second to turn echo off.
+- Once any prompt has been answered, a paste also waits after a line that's entered on a row where a
+  prompt can't be made out: one of over 4,096 bytes, or along which the child has moved its cursor.
 - Slow output that looks like a prompt for half a second, such as `Connecting: `, is one for a paste.
   So a password that's next in the paste is shown and saved.
 - A child that reads lines, has turned echo off since the last pasted line went, and is then quiet for

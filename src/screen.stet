@@ -27,6 +27,7 @@ pub type Screen {
   open_prompt: Prompt? = none,  // not answered yet, though output may have come since
   footing: Footing = :seen,
   answered: Set<PromptId> = Set(),  // the prompts at which a line has been entered
+  unechoed_lines: Size = 0,         // entered, and not yet ended on the screen
   drawing: Drawing? = none,
   // The start of a character or a sequence. Drawing in the middle of one would break it, so while
   // lines are edited it's held back until the rest comes.
@@ -46,6 +47,12 @@ pub fn Screen.take_unwritten(edit self) -> List<u8> { replace(edit @unwritten, [
 pub fn Screen.prompt(self) -> Prompt? { @tail.prompt() else @open_prompt }
 
 pub fn Screen.prompt_id(self) -> PromptId { prompts.id(@prompt()?.plain else "") }
+
+// Whether a line would answer a prompt. One that has been answered may be at the end of a row that
+// couldn't be followed, because it's too long or the cursor has moved along it.
+pub fn Screen.may_be_at_prompt(self) -> Bool {
+  @prompt() is not none or @tail.line is none and @unechoed_lines == 0 and not @answered.is_empty()
+}
 
 pub fn Screen.ending(self) -> Ending {
   prompt = @tail.prompt() else return :no_prompt
@@ -105,6 +112,7 @@ pub fn Screen.print(edit self, bytes: [u8]) {
 pub fn Screen.print_echo(edit self, bytes: [u8]) {
   prompt = @prompt()
   @print(bytes)
+  @unechoed_lines = 0  // A signal drops the echo that came before it.
   @open(prompt, :left)
   @restart()
 }
@@ -123,6 +131,7 @@ fn Screen.follow(edit self, bytes: [u8]) -> Size {
       @marks_pastes = is_on
     }
 
+    if piece is :control('\n') and @unechoed_lines > 0 { @unechoed_lines -= 1 }
     match piece {
       :short_command('7') | :command("", 's') | :command("?1049", 'h') => @saved_tail = @tail
       :short_command('8') | :command("", 'u') | :command("?1049", 'l') => @tail = @saved_tail
@@ -150,6 +159,7 @@ pub fn Screen.step_aside(edit self) {
   @erase()
   @show_unfinished()
   @open_prompt = none
+  @unechoed_lines = 0
 }
 
 // Has the terminal mark pastes for as long as either the wrapper or the child wants that. Call this
@@ -271,6 +281,7 @@ pub fn Screen.answer(edit self) {
   if @prompt() is some(prompt) { @answered.add(prompts.id(prompt.plain)) }
   @hand_over()
   @open_prompt = none
+  @unechoed_lines += 1
 }
 
 // Like `hand_over`, for a key such as Ctrl-C. The prompt stays unless the child prints another.
@@ -288,7 +299,7 @@ pub fn Screen.restart(edit self) { @tail.restart() }
 pub fn Screen.forget_prompt(edit self) {
   @erase()
   @open_prompt = none
-  @tail.line = none
+  @restart()
 }
 
 pub fn Screen.clear(edit self) {

@@ -446,7 +446,7 @@ fn Session.edit_lines(edit self, modes: TerminalModes, now: Duration, new_size: 
         and (old @hold is not none or @has_paste_given_up or enter_count(@backlog[at..]) == 0)
     }
 
-    expects_prompt = key == :enter and @screen.prompt() is not none
+    expects_prompt = key == :enter and @screen.may_be_at_prompt()
     is_control = key is not :text(_) and size == 1
     follows_forget = @notice.take() is not none
     if not (is_control and @pass_on_control(@backlog[at], modes)) {

@@ -2060,3 +2060,10 @@ test "a child may rub out the echo of Ctrl-C before it prompts" {
   rig.press(up)
   expect rig.picture().ends_with("\nadmin> db> admin|")
 }
+
+test "lines that are pasted into a command with no prompt all go at once" {
+  var rig = Rig("$ ")
+  rig.enter("cat", "")
+  rig.paste_lines(["one", "two", "three"], has_marks: each(true, false))
+  expect (rig.received, rig.history_at("")) == ("cat\none\ntwo\nthree\n", ["one", "two", "three"])
+}
