@@ -2067,3 +2067,32 @@ test "lines that are pasted into a command with no prompt all go at once" {
   rig.paste_lines(["one", "two", "three"], has_marks: each(true, false))
   expect (rig.received, rig.history_at("")) == ("cat\none\ntwo\nthree\n", ["one", "two", "three"])
 }
+
+test "a prompt is still waiting when output comes straight after it" {
+  var rig = Rig("$ ")
+  rig.enter("job &", "$ done\n")
+  rig.wait()
+  rig.press(up)
+  expect rig.picture() == "$ job &\n$ done\n$ job &|"
+  rig.press("\u{15}")
+  rig.paste_login(each(true, false), printed_first: each("", "$ make\n", "$ make", "$ make: "))
+  expect rig.history_at("$ ") == ["job &", "ask"]
+}
+
+test "a prompt that goes on from the last one is a prompt of its own" {
+  var rig = Rig("app> ")
+  rig.paste_lines(["users", "list"], has_marks: true)
+  rig.print("app> users> ")
+  rig.wait(500ms)
+  rig.print("app> users> ")
+  rig.wait()
+  rig.print("alert\n")
+  expect rig.recallable() == ["list"]
+}
+
+test "the echo of a line that begins with my prompt isn't a prompt" {
+  var rig = Rig("$ ")
+  rig.enter("cat", "")
+  for _ in 0..2 { rig.paste_lines(["$ one", "$ two"], has_marks: true) }
+  expect rig.history_at("") == ["$ one", "$ two", "$ one", "$ two"]
+}

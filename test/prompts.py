@@ -88,4 +88,19 @@ def test_a_prompt_that_ignores_ctrl_c():
     leave(terminal)
 
 
+def test_output_straight_after_the_prompt():
+    for job, command in [
+        ("(sleep 0.02; echo done) &", ASK),
+        ("/bin/echo done &", ASK),
+        ("/bin/echo done &", "echo '$ make'; sleep 2; " + ASK),
+    ]:
+        terminal = dash()
+        enter(terminal, job)
+        terminal.expect("done\r\n")
+        terminal.until(lambda: terminal.output.count(b"$ ") >= 3, "prompt")
+        press(terminal, UP, job)
+        assert terminal.output[:terminal.matched].endswith(f"$ {job}".encode())
+        paste_login(terminal, command)
+
+
 run_tests(globals())
