@@ -2096,3 +2096,50 @@ test "the echo of a line that begins with my prompt isn't a prompt" {
   for _ in 0..2 { rig.paste_lines(["$ one", "$ two"], has_marks: true) }
   expect rig.history_at("") == ["$ one", "$ two", "$ one", "$ two"]
 }
+
+table Aside | text: Str {
+  row       | "done\n"
+  rows      | "one\ntwo\n"
+  unended   | "done"
+  colored   | "\u{1b}[32mdone\u{1b}[0m\n"
+  long_row  | "a row that is long enough to be wrapped by the terminal\n"
+}
+
+// `count` is a number in the prompt, which may have more digits the next time.
+data Race { asker: Asker, count: Extent?, is_bold: Bool, aside: Aside, read_size: Extent? }
+
+fn Race.prompt(self, step: Int) -> Text {
+  counter = @count.map(count => "[{count + step}] ") else ""
+  "{counter}{@asker.prompt}"
+}
+
+test "however soon output follows my prompt, it stays and the prompt is still mine" (race: Race) {
+  var rig = Rig(race.prompt(0)), bare = terminals.new_pane(40, 12)
+  prompt = if race.is_bold { "\u{1b}[1m{race.prompt(1)}\u{1b}[0m" } else { race.prompt(1) }
+  printed = prompt + race.aside.text
+  rig.press("job\r")
+  if race.read_size is some(size) { rig.print_in_pieces(printed, size) } else { rig.print(printed) }
+  _ = bare.push("{race.prompt(0)}job\n{printed}".replace("\n", "\r\n"))
+  expect rig.recallable() == ["job"]
+  expect rig.picture() == "{terminals.picture(bare).trim_suffix("|").trim_end()}\n{race.prompt(1)}|"
+
+  // The same output doesn't let the rest of a paste go.
+  rig.paste_login(printed_first: printed)
+  expect rig.history_at(race.prompt(0)) == ["job", "ask"]
+}
+
+test "a prompt that's only known from a row of output gives way to any other, or to a line" {
+  var rig = Rig("$ ")
+  rig.enter("run", "$ make\n")
+  if each(true, false) {
+    rig.print("Name: ")
+    rig.wait()
+    rig.print("alert\n")
+    rig.press(up)
+    expect rig.picture().ends_with("alert\nName: |")
+  } else {
+    rig.enter("", "")
+    rig.press(up)
+    expect rig.picture().ends_with("$ make\n$\n|")
+  }
+}
