@@ -87,6 +87,10 @@ Prompts and history
 - If output after a prompt pauses on what looks like another, that becomes the one to draw again. But
   a prompt that has been answered, or is short and ends in `>`, `$`, `#`, `❯` or `»`, only gives way
   to another such, and not to a progress bar.
+- A row of output that begins with the prompt that was last answered means that it's waiting, until
+  another comes or a line is entered. The row stays, and the echo of a line doesn't count as one.
+- If such a row goes on to look like a prompt, as `$ Sure? ` does, it is one while it's the last output.
+  It only lets a waiting paste go if it has been answered, or is short and ends as above.
 - If the child has left text to the right of its cursor, the prompt and the line go on the next row.
 - Until a key is pressed, output is left as the child wrote it.
 - Prompts that differ only in color, or in numbers that don't follow a letter, are one prompt. So

@@ -70,20 +70,6 @@ prompt, took 30 seconds. The time for one pasted line grows faster than its size
 ### Bugs, worst first
 Each starts with no history, in an 80 by 24 tmux window. "In dash" is `PS1='$ ' bareline dash`.
 
-**1. Output that closely follows a prompt loses that prompt, so a pasted password is shown and
-saved.** In dash, enter `echo one` and `(sleep 0.02; echo done) &`. The screen has `$ done`. Press Up.
-Then paste these two lines, each with its line break:
-
-    bash -c 'read -rsp Password: p; echo; echo got ${#p}'
-    hunter2
-
-- Right: Up draws `$ ` again with the last command, and `hunter2` is neither shown nor saved. dash is
-  waiting at a prompt that has been answered twice, and README.md says that each line of a paste waits
-  for its own prompt. All of that happens with `sleep 0.2`.
-- Seen: no prompt is drawn, and Up gives nothing. `hunter2` is on the screen at once, and is a line of
-  `dash.history`. A plain `/bin/echo done &` did the same, three times of three. No Ctrl-D is needed,
-  as it is for bug 1 above.
-
 **2. A paste without marks loses its tabs, and the program gets other data.** In dash, enter `cat >f`.
 Paste two rows with `tmux paste-buffer` and no `-p`, as a terminal with no bracketed paste would send
 them, and press Ctrl-D. The rows are `1<Tab>Ann<Tab>30` and `2<Tab>Bob<Tab>41`, each with its line

@@ -4,6 +4,7 @@ import sha256
 import unicode
 
 const max_unmistakable_width = 40
+const digits = ascii_set("0123456789")
 
 // A hash of a prompt's name, since a prompt's own text may have something private in it.
 pub type PromptId = distinct Text
@@ -23,6 +24,26 @@ fn name(prompt: Str) -> Text {
   }
 
   name
+}
+
+pub fn are_one(prompt: Str, other: Str) -> Bool { name(prompt) == name(other) }
+
+pub type Match = ends_at(Size) | too_short | differs
+
+// Whether a row begins with this prompt, or with the same one at another count or time.
+pub fn match_start(row: Str, prompt: Str) -> Match {
+  var at = 0
+  for byte in prompt.bytes {
+    if byte.is_digit() {
+      at = row.bytes.skip(at, digits)
+      continue
+    }
+
+    if (row.get(at) else return :too_short) != byte { return :differs }
+    at += 1
+  }
+
+  if are_one(row[..at], prompt) { :ends_at(at) } else { :differs }
 }
 
 // Whether this looks so much like a prompt that, even before anyone has answered it, it's the one

@@ -8,3 +8,12 @@ expect not is_unmistakable("Total: ")
 expect not is_unmistakable("<td>")
 expect is_unmistakable("router(config)#")
 expect not is_unmistakable("Copying #")
+
+test match_start {
+  "$ done", "$ "            => :ends_at(2)
+  "$5.00", "$ "             => :differs
+  "In [10]: hi", "In [9]: " => :ends_at(9)
+  "In [1", "In [9]: "       => :too_short
+  "In []: ", "In [9]: "     => :differs
+  "node2> hi", "node1> "    => :differs
+}

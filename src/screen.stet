@@ -16,8 +16,9 @@ type Drawing { line: Line, hint: Hint?, cursor: Spot, has_more_rows: Bool }
 
 // Why the open prompt is taken to be waiting.
 type Footing =
-  | seen  // the child stopped there
-  | left  // a key such as Ctrl-C was pressed there, and no other prompt has come
+  | seen     // the child stopped there
+  | guessed  // it's the last that was answered, and a row of output has begun with it
+  | left     // a key such as Ctrl-C was pressed there, and no other prompt has come
 
 pub type Screen {
   window: Window,
@@ -27,7 +28,8 @@ pub type Screen {
   open_prompt: Prompt? = none,  // not answered yet, though output may have come since
   footing: Footing = :seen,
   answered: Set<PromptId> = Set(),  // the prompts at which a line has been entered
-  unechoed_lines: Size = 0,         // entered, and not yet ended on the screen
+  last_answered: Text? = none,
+  unechoed_lines: Size = 0,  // entered, and not yet ended on the screen
   drawing: Drawing? = none,
   // The start of a character or a sequence. Drawing in the middle of one would break it, so while
   // lines are edited it's held back until the rest comes.
@@ -51,11 +53,13 @@ pub fn Screen.prompt_id(self) -> PromptId { prompts.id(@prompt()?.plain else "")
 // Whether a line would answer a prompt. One that has been answered may be at the end of a row that
 // couldn't be followed, because it's too long or the cursor has moved along it.
 pub fn Screen.may_be_at_prompt(self) -> Bool {
-  @prompt() is not none or @tail.line is none and @unechoed_lines == 0 and not @answered.is_empty()
+  @prompt() is not none
+    or @tail.line is none and @unechoed_lines == 0 and @last_answered is not none
 }
 
 pub fn Screen.ending(self) -> Ending {
   prompt = @tail.prompt() else return :no_prompt
+  if @may_be_output_after_prompt(prompt) { return :no_prompt }
   if @is_answered(prompt) { :answered_prompt } else { :new_prompt }
 }
 
@@ -70,6 +74,13 @@ fn Screen.is_sure_of(self, prompt: Prompt) -> Bool {
   prompts.is_unmistakable(prompt.plain) or @is_answered(prompt)
 }
 
+// As in "$ copying: ", though "app> users> " is a prompt of its own.
+fn Screen.may_be_output_after_prompt(self, row: Prompt) -> Bool {
+  @last_answered is some(last)
+    and prompts.match_start(row.plain, last) is :ends_at(_)
+    and not @is_sure_of(row)
+}
+
 pub fn Screen.is_watching_for_pause(self) -> Bool { not @is_paused and @tail.prompt() is not none }
 
 // Until the child stops printing, what looks like a prompt may be just where a read ended.
@@ -79,7 +90,7 @@ pub fn Screen.notice_pause(edit self) {
   prompt = @tail.prompt() else return
   @is_paused = true
   is_sure = @footing == :seen and @open_prompt is some(open) and @is_sure_of(open)
-  if is_sure and not @is_sure_of(prompt) { return }
+  if is_sure and not @is_sure_of(prompt) or @may_be_output_after_prompt(prompt) { return }
   @open(prompt, :seen)
 }
 
@@ -131,6 +142,7 @@ fn Screen.follow(edit self, bytes: [u8]) -> Size {
       @marks_pastes = is_on
     }
 
+    if piece is :text(text) { @guess_prompt(text) }
     if piece is :control('\n') and @unechoed_lines > 0 { @unechoed_lines -= 1 }
     match piece {
       :short_command('7') | :command("", 's') | :command("?1049", 'h') => @saved_tail = @tail
@@ -142,6 +154,18 @@ fn Screen.follow(edit self, bytes: [u8]) -> Size {
   }
 
   at
+}
+
+// Call this before adding text to the tail. If that makes the row begin with the prompt that was
+// last answered, it's waiting, though more output may follow before the child is seen to stop.
+fn Screen.guess_prompt(edit self, text: Str) {
+  (some(last), some(line)) = (@last_answered, @tail.line) else return
+  if @unechoed_lines > 0 or prompts.match_start(line.plain, last) != :too_short { return }
+  :ends_at(size) = prompts.match_start(line.plain + text, last) else return
+  rest = text[..size - line.plain.size]
+  prompt = Prompt { plain: line.plain + rest, styled: line.styled + rest + plain_style }
+  is_seen = @footing == :seen and @open_prompt is some(open) and prompts.are_one(open.plain, last)
+  if not is_seen { @open(prompt, :guessed) }
 }
 
 // Erases the prompt, so that output can take its place. One that has never been answered may be the
@@ -278,8 +302,13 @@ fn Screen.hand_over(edit self) {
 
 // Like `hand_over`, for a line that answers the prompt.
 pub fn Screen.answer(edit self) {
-  if @prompt() is some(prompt) { @answered.add(prompts.id(prompt.plain)) }
+  prompt = @prompt()
   @hand_over()
+  if prompt is some(answered) {
+    @answered.add(prompts.id(answered.plain))
+    @last_answered = answered.plain
+  }
+
   @open_prompt = none
   @unechoed_lines += 1
 }

@@ -1933,6 +1933,9 @@ fn Rig.paste_login(edit self, has_marks: Bool = true, printed_first: Str = "") {
   @work(2s, shows_progress: false)
   expect @received == "ask\n"
   @ask("Password:", echoes: false)
+
+  // On a row that begins with my prompt, it's only being quiet with echo off that lets it go.
+  if printed_first != "" and not printed_first.ends_with("\n") { @wait(450ms) }
   expect @received == "ask\nhunter2\r"
   expect not @picture().contains("hunter2") and not @recorded().has("hunter2")
 }
@@ -2109,8 +2112,9 @@ table Aside | text: Str {
 data Race { asker: Asker, count: Extent?, is_bold: Bool, aside: Aside, read_size: Extent? }
 
 fn Race.prompt(self, step: Int) -> Text {
-  counter = @count.map(count => "[{count + step}] ") else ""
-  "{counter}{@asker.prompt}"
+  // With anything before it, "... " isn't a prompt.
+  if @count is some(count) and @asker != :continued { return "[{count + step}] {@asker.prompt}" }
+  "{@asker.prompt}"
 }
 
 test "however soon output follows my prompt, it stays and the prompt is still mine" (race: Race) {
@@ -2142,4 +2146,18 @@ test "a prompt that's only known from a row of output gives way to any other, or
     rig.press(up)
     expect rig.picture().ends_with("$ make\n$\n|")
   }
+}
+
+test "output that pauses on my prompt's row doesn't take its place for good" {
+  var rig = Rig("$ ")
+  rig.enter("job &", "$ copying: ")
+  rig.wait()
+  rig.print("{"x".repeat(each(1, 5000))}\n")
+  expect rig.recallable() == ["job &"]
+}
+
+test "a prompt is still waiting when a very long row comes straight after it" {
+  var rig = Rig("$ ")
+  rig.enter("job &", "$ {"x".repeat(5000)}\n")
+  expect rig.recallable() == ["job &"]
 }

@@ -22,7 +22,8 @@ def test_the_echo_of_ctrl_c_is_no_word():
 def paste_login(terminal, command=ASK):
     terminal.type(CLEAR)
     paste(terminal, command + "\rhunter2\r")
-    terminal.expect("got 7\r\n$ ")
+    terminal.expect("got 7\r\n")
+    terminal.expect("$ ")
     leave(terminal)
     assert b"hunter2" not in terminal.output
     assert saved(terminal, "$ ")[-1] == command
@@ -99,7 +100,8 @@ def test_output_straight_after_the_prompt():
         terminal.expect("done\r\n")
         terminal.until(lambda: terminal.output.count(b"$ ") >= 3, "prompt")
         press(terminal, UP, job)
-        assert terminal.output[:terminal.matched].endswith(f"$ {job}".encode())
+        drawn = terminal.output[:terminal.matched].replace(b"\x1b[0m", b"")
+        assert drawn.endswith(f"$ {job}".encode())
         paste_login(terminal, command)
 
 
