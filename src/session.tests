@@ -2161,3 +2161,24 @@ test "a prompt is still waiting when a very long row comes straight after it" {
   rig.enter("job &", "$ {"x".repeat(5000)}\n")
   expect rig.recallable() == ["job &"]
 }
+
+test "a progress line doesn't take the place of a prompt that I've answered" {
+  var rig = Rig("$ ")
+  rig.enter("job &", "$ ")
+  rig.press("echo two")
+  progress = each("backup: 45%", "[####   ]")
+  rig.print(each("\r", "") + progress)
+  rig.wait()
+  expect rig.picture() == "$ job &\n{progress}\n$ echo two|"
+  rig.enter("", "two\n$ ")
+  expect rig.picture() == "$ job &\n{progress}\n$ echo two\ntwo\n$ |"
+  expect rig.recallable() == ["echo two", "job &"]
+}
+
+test "a question does take its place, and so does a progress line if I haven't answered it" {
+  (is_answered, printed) = each((true, "Sure? "), (true, "45% "), (false, "45%"))
+  var rig = if is_answered { Rig.at_answered("$ ") } else { Rig("$ ") }
+  rig.press("echo two")
+  rig.print("\r{printed}")
+  expect rig.picture() == "{printed}echo two|"
+}

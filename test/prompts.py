@@ -105,4 +105,23 @@ def test_output_straight_after_the_prompt():
         paste_login(terminal, command)
 
 
+def test_a_progress_line():
+    for printed, shown in [
+        (r"\rbackup: 45%%", "backup: 45%"), ("backup: 45%%", "backup: 45%"), ("[####   ]", "[####   ]"),
+    ]:
+        terminal = dash()
+        job = f"(until [ -e go ]; do sleep 0.05; done; rm go; printf '{printed}') &"
+        enter(terminal, job, "$ ")
+        press(terminal, "echo two", "echo two")
+        open("go", "w").close()
+        terminal.expect(shown + "\r\n")
+        terminal.expect("$ ")
+        terminal.expect("echo two")
+        press(terminal, "\r", "echo two\r\ntwo\r\n")
+        terminal.expect("$ ")
+        press(terminal, UP, "echo two")
+        leave(terminal)
+        assert saved(terminal, "$ ") == ["echo one", job, "echo two"]
+
+
 run_tests(globals())
