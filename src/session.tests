@@ -2182,3 +2182,57 @@ test "a question does take its place, and so does a progress line if I haven't a
   rig.print("\r{printed}")
   expect rig.picture() == "{printed}echo two|"
 }
+
+table Meter | text: Str {
+  percent   | "backup: 45%"
+  bar       | "[####   ]"
+  colored   | "\u{1b}[32m100%\u{1b}[0m"
+  counted   | "copying [3/10]"
+}
+
+// How the prompt came to be waiting.
+type Lead = paused | raced | ignored_interrupt
+
+// What comes before each update of a progress line.
+table Opening | text: Str {
+  nothing     | ""
+  same_row    | "\r"
+  wiped_row   | "\r\u{1b}[K"
+  next_row    | "\n"
+}
+
+type Updates = List<(Opening, Meter, Bool)> where it.size <= 5
+
+test "whatever progress is shown, my prompt, line and history are beneath it" (
+  asker: Asker?,
+  lead: Lead,
+  updates: Updates,
+) {
+  prompt = asker?.prompt else "[db]"
+  var rig = Rig(prompt, rows: 24)
+  rig.enter("job", if lead == :raced { "{prompt}done\n" } else { prompt })
+  rig.wait()
+  if lead == :ignored_interrupt { rig.press("\u{3}") }
+  rig.press("two")
+  for (opening, meter, pauses) in updates {
+    rig.print(opening.text + meter.text)
+    if pauses { rig.wait() }
+    expect rig.picture().ends_with("\n{prompt}two|")
+  }
+
+  rig.enter("", prompt)
+  expect rig.recallable() == ["two", "job"]
+}
+
+test "a prompt that ends as a progress line does still counts after Enter, Ctrl-C or Ctrl-D" {
+  outer = each("host%", "[db]")
+  (is_answered, is_typed_at) = each((true, true), (true, false), (false, false))
+  var rig = Rig(if is_answered { outer } else { "" })
+  rig.enter("admin", "admin> ")
+  rig.enter("grant root", "admin> ")
+  rig.press(each("\r", "\u{3}", "\u{4}"))
+  if is_typed_at { rig.press("x\u{15}") }
+  rig.print(outer)
+  rig.press(up)
+  expect rig.picture().ends_with(if is_answered { "{outer}admin|" } else { "{outer}|" })
+}
