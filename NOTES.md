@@ -91,6 +91,9 @@ Prompts and history
   another comes or a line is entered. The row stays, and the echo of a line doesn't count as one.
 - If such a row goes on to look like a prompt, as `$ Sure? ` does, it is one while it's the last output.
   It only lets a waiting paste go if it has been answered, or is short and ends as above.
+- While an answered prompt is waiting, output that ends in `%` or `]` isn't a prompt, unless it's the
+  same one. After Ctrl-D or a signal key it is, until the next key. Where the waiting prompt is only
+  known from a row of output, or has been typed at since such a key, one that has been answered is too.
 - If the child has left text to the right of its cursor, the prompt and the line go on the next row.
 - Until a key is pressed, output is left as the child wrote it.
 - Prompts that differ only in color, or in numbers that don't follow a letter, are one prompt. So

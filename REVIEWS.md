@@ -80,14 +80,6 @@ break.
 - A tab can add text too. After `echo order1`, a pasted `echo a<Tab>b or<Tab>c` and its line break
   run as `echo ab order1c`, with no chance to see that first.
 
-**3. A progress line takes the place of the prompt and of its history.** In dash, enter `echo one` and
-`(sleep 2; printf '\rbackup: 45%%') &`. Type `echo two`, wait for the output, and press Up and Enter.
-- Right: `$ echo two` is drawn beneath `backup: 45%`, Up recalls `$ `'s lines, and the line is saved
-  under `$ `. That's SPEC.md's redrawing and rule 5. NOTES.md says that an answered prompt doesn't give
-  way to a progress bar.
-- Seen: the screen has `backup: 45%echo two` and no prompt, and Up gives nothing. `echo two` is saved
-  under another prompt, so Up at `$ ` doesn't find it.
-
 **4. A long paste into a program with no prompt stalls for 10 seconds, and most of it isn't
 recorded.** In `bareline sh -c 'cat >out'`, paste with marks the 3,000 lines of
 `seq -f 'row %g of the pasted text, with a few words' 0 2999`.

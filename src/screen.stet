@@ -17,7 +17,7 @@ type Drawing { line: Line, hint: Hint?, cursor: Spot, has_more_rows: Bool }
 // Why the open prompt is taken to be waiting.
 type Footing =
   | seen     // the child stopped there
-  | guessed  // it's the last that was answered, and a row of output has begun with it
+  | guessed  // a row of output has begun with it, or it was `left` and then typed at again
   | left     // a key such as Ctrl-C was pressed there, and no other prompt has come
 
 pub type Screen {
@@ -46,7 +46,26 @@ pub fn Screen.new(window: Window) -> Screen { Screen { window } }
 pub fn Screen.take_unwritten(edit self) -> List<u8> { replace(edit @unwritten, []) }
 
 // The prompt that a line would be typed at now.
-pub fn Screen.prompt(self) -> Prompt? { @tail.prompt() else @open_prompt }
+pub fn Screen.prompt(self) -> Prompt? { @tail_prompt() else @open_prompt }
+
+// The prompt that the output ends in.
+fn Screen.tail_prompt(self) -> Prompt? {
+  prompt = try @tail.prompt()
+  if @is_progress(prompt) { none } else { prompt }
+}
+
+// Whether this is only a progress line, over an answered prompt that's waiting. Some prompts end in
+// the same way, so the less sure that is, the more of them count.
+fn Screen.is_progress(self, row: Prompt) -> Bool {
+  open = @open_prompt else return false
+  if row.plain.bytes.last() is not some('%' | ']') { return false }
+  if prompts.are_one(row.plain, open.plain) or not @is_answered(open) { return false }
+  match @footing {
+    :seen => true
+    :guessed => not @is_answered(row)
+    :left => false
+  }
+}
 
 pub fn Screen.prompt_id(self) -> PromptId { prompts.id(@prompt()?.plain else "") }
 
@@ -58,14 +77,14 @@ pub fn Screen.may_be_at_prompt(self) -> Bool {
 }
 
 pub fn Screen.ending(self) -> Ending {
-  prompt = @tail.prompt() else return :no_prompt
+  prompt = @tail_prompt() else return :no_prompt
   if @may_be_output_after_prompt(prompt) { return :no_prompt }
   if @is_answered(prompt) { :answered_prompt } else { :new_prompt }
 }
 
 // The prompt that has to be drawn again, because there's output after it.
 fn Screen.displaced_prompt(self) -> Prompt? {
-  if @tail.prompt() is none or @tail.is_over_text() { @prompt() } else { none }
+  if @tail_prompt() is none or @tail.is_over_text() { @prompt() } else { none }
 }
 
 fn Screen.is_answered(self, prompt: Prompt) -> Bool { @answered.has(prompts.id(prompt.plain)) }
@@ -81,13 +100,13 @@ fn Screen.may_be_output_after_prompt(self, row: Prompt) -> Bool {
     and not @is_sure_of(row)
 }
 
-pub fn Screen.is_watching_for_pause(self) -> Bool { not @is_paused and @tail.prompt() is not none }
+pub fn Screen.is_watching_for_pause(self) -> Bool { not @is_paused and @tail_prompt() is not none }
 
 // Until the child stops printing, what looks like a prompt may be just where a read ended.
 pub fn Screen.notice_pause(edit self) {
   claim @ending() == (old self).ending()
 
-  prompt = @tail.prompt() else return
+  prompt = @tail_prompt() else return
   @is_paused = true
   is_sure = @footing == :seen and @open_prompt is some(open) and @is_sure_of(open)
   if is_sure and not @is_sure_of(prompt) or @may_be_output_after_prompt(prompt) { return }
@@ -172,7 +191,7 @@ fn Screen.guess_prompt(edit self, text: Str) {
 // start of a line of output, however it looks, so it stays where it is.
 fn Screen.lift_prompt(edit self) {
   if @tail.is_over_text() or not @tail.starts_row { return }
-  if @tail.prompt() is not some(prompt) or not @is_answered(prompt) { return }
+  if @tail_prompt() is not some(prompt) or not @is_answered(prompt) { return }
   @move_up(@tail.end.row, 0)
   @unwritten.extend(if @tail.end.row > 0 { erase_below } else { erase_row })
   @tail.jump(0)
@@ -214,6 +233,7 @@ pub spec fn Screen.shows(self, line: Line) -> Bool {
 pub fn Screen.draw(edit self, line: Line, hint: Hint? = none) {
   claim @shows(line)
 
+  if @footing == :left and @tail_prompt() is none { @footing = :guessed }
   if @drawing is some(drawing) and drawing.line == line and drawing.hint == hint { return }
   @erase()
 
@@ -351,7 +371,7 @@ pub fn Screen.resume(edit self) {
 
 // The prompt and the line have gone from the screen, so the next draw has to bring back both.
 fn Screen.start_again(edit self) {
-  if @tail.prompt() is some(prompt) { @open(prompt, :seen) }
+  if @tail_prompt() is some(prompt) { @open(prompt, :seen) }
   @drawing = none
   @tail.jump(0)
 }
