@@ -2236,3 +2236,59 @@ test "a prompt that ends as a progress line does still counts after Enter, Ctrl-
   rig.press(up)
   expect rig.picture().ends_with(if is_answered { "{outer}admin|" } else { "{outer}|" })
 }
+
+fn marked(text: Str, has_marks: Bool) -> Text {
+  if has_marks { "\u{1b}[200~{text}\u{1b}[201~" } else { "{text}" }
+}
+
+test "CR LF in a paste is one line break, so its password isn't saved" {
+  var rig = Rig("db> ")
+  rig.enter("one", "db> ")
+  rig.press(marked("login\r\nhunter2\r\ntwo\r\n", each(true, false)))
+  rig.ask("Password: ", echoes: false)
+  rig.ask("\ndb> ", echoes: true)
+  rig.print("db> ")
+  rig.wait(10s)
+  expect rig.received == "one\nlogin\nhunter2\rtwo\n"
+  expect rig.recorded() == ["one", "login", "two"]
+}
+
+test "an empty line in a paste is still a line" {
+  var rig = Rig()
+  rig.press(marked(each("a\r\n\r\nb\r\n", "a\r\rb\r", "a\n\rb\n"), each(true, false)))
+  for _ in 0..6 { rig.print("> ") }
+  expect rig.received == "a\n\nb\n"
+}
+
+test "a typed Enter and Ctrl-J are two lines, even behind a paste" {
+  var rig = Rig()
+  rig.paste(each("", "one\n", "one\ntwo\n"))
+  rig.type_slowly("\r\n")
+  for _ in 0..4 { rig.print("> ") }
+  expect rig.received.replace("one\n", "").replace("two\n", "") == "\n\n"
+}
+
+test "a child that wants single keys gets both bytes of CR LF" {
+  var rig = Rig()
+  has_marks = each(true, false)
+  rig.press(marked("edit\r\na\r\nb\r\n", has_marks))
+  rig.want(:keys)
+  rig.wait()
+  rig.press("c\r")
+  rig.press("\nd\r\n")
+  expect rig.received == "edit\na\r\nb\r\nc\r\nd\r\n"
+}
+
+test "a secret keeps the LF of a CR LF if the terminal needs that to end it" {
+  var rig = Rig("Password: ")
+  rig.want(:secret)
+  if each(true, false) { rig.modes.set([:igncr], true) } else { rig.modes.set([:icrnl], false) }
+  if each(true, false) {
+    rig.press("hunter2\r\n")
+  } else {
+    rig.press("hunter2\r")
+    rig.press("\n")
+  }
+
+  expect rig.received == "hunter2\r\n"
+}
