@@ -2292,3 +2292,77 @@ test "a secret keeps the LF of a CR LF if the terminal needs that to end it" {
 
   expect rig.received == "hunter2\r\n"
 }
+
+table Break | bytes: Str {
+  cr        | "\r"
+  lf        | "\n"
+  cr_lf     | "\r\n"
+}
+
+table Content | text: Str {
+  word        | "word"
+  words       | "two words"
+  empty       | ""
+}
+
+// `arrival` is when the LF of a CR LF comes, along with what follows it.
+data Pasted { content: Content, is_secret: Bool, ending: Break, arrival: Arrival }
+type Paste = List<Pasted> where 1 <= it.size <= 6
+
+fn Pasted.line(self, index: Int) -> Text {
+  if @is_secret { "hunter{index}" } else { "{@content.text}" }
+}
+
+// Whether the lines are one paste by the rules in NOTES.md, and none is meant to go early.
+fn is_one_paste(lines: [Pasted], reads: [Text]) -> Bool {
+  for index in 1..lines.size {
+    before = lines[index - 1]
+    line = lines[index]
+
+    // These would be one CR LF.
+    if before.ending == :cr and line.line(index) == "" and line.ending == :lf { return false }
+
+    // Lines that come while echo is off all go at once.
+    comes_unseen = before.ending == :cr_lf and before.arrival == :after_prompt and line.is_secret
+    is_split = line.ending == :cr_lf and line.arrival != :with_last
+    if comes_unseen and not is_split and index < lines.size - 1 { return false }
+  }
+
+  reads[0].size > 1
+}
+
+test "each pasted line reaches the child once and as it was, however it ends" (
+  lines: Paste,
+  has_marks: Bool,
+) {
+  var reads: List<Text> = [""]
+  if has_marks { reads[0].add("\u{1b}[200~") }
+  for index, line in lines {
+    reads[reads.size - 1].add(line.line(index) + line.ending.bytes)
+    if line.ending == :cr_lf and line.arrival != :with_last {
+      _ = reads[reads.size - 1].pop()
+      reads.push("\n")
+    }
+  }
+
+  if has_marks { reads[reads.size - 1].add("\u{1b}[201~") }
+  if lines[0].is_secret or not is_one_paste(lines, reads) { return }
+  var rig = Rig(rows: 20), expected = ""
+  rig.press(reads.remove(0))
+  for index, line in lines {
+    expected.add("{line.line(index)}\n")
+    expect rig.received.replace("\r", "\n") == expected
+    rig.want(:lines)
+    rig.print("\n")
+    if line.ending == :cr_lf and line.arrival == :before_prompt { rig.press(reads.remove(0)) }
+    expect rig.received.replace("\r", "\n") == expected
+    asks_secret = lines.get(index + 1)?.is_secret else false
+    rig.ask(if asks_secret { "Password: " } else { "> " }, echoes: not asks_secret)
+    if line.ending == :cr_lf and line.arrival == :after_prompt { rig.press(reads.remove(0)) }
+  }
+
+  rig.wait(10s)
+  expect rig.received.replace("\r", "\n") == expected
+  expect not rig.picture().contains("hunter")
+  expect rig.recorded().all(line => not line.contains("hunter"))
+}
