@@ -63,6 +63,9 @@ Pastes
 - A line break in a paste is Enter. If that answers a prompt, the rest waits up to 10 seconds for the
   next one, after a password too, and Ctrl-C drops it. A prompt that hasn't been answered in this run
   then has half a second to turn echo off.
+- CR LF in a paste is one line break, even if only one half is in a read that counts as a paste. So a
+  Ctrl-J straight after a paste with no marks that ends in CR is ignored. What follows a late LF waits
+  as the rest of the paste. A secret keeps both bytes if CR alone wouldn't end it (igncr, -icrnl).
 - Once any prompt has been answered, a paste also waits after a line that's entered on a row where a
   prompt can't be made out: one of over 4,096 bytes, or along which the child has moved its cursor.
 - Slow output that looks like a prompt for half a second, such as `Connecting: `, is one for a paste.

@@ -32,10 +32,7 @@ the ticket's first "must hold", rules this out.
 - Seen: `no completions`. `der` and Tab gives the scrap `der_it`.
 
 ### For the owner to decide
-I saw each of these. All but the first follow from README.md or NOTES.md, but could hurt a user.
-- **A paste with Windows line ends saves its password.** CR LF counts as two Enters. With `login` and
-  `hunter2` pasted at `db> `, the password's prompt gets an empty line, and `hunter2` is then shown,
-  run as a command and saved. Should CR LF in a paste be one line break?
+I saw each of these. They follow from README.md or NOTES.md, but could hurt a user.
 - **A password that comes early is saved.** `login` and `hunter2`, typed or pasted while a slow command
   runs, both go in the history file. So does a pasted password if `Connecting: ` stands for a second
   before its prompt. A bare terminal would show it, but wouldn't keep it.

@@ -70,6 +70,11 @@ pub fn ends_line(modes: TerminalModes, byte: u8) -> Bool {
   byte is '\r' | '\n' or is_one_of(modes, byte, [:eof, :eol, :eol2]) or is_signal(modes, byte)
 }
 
+// Otherwise the child can't read a line until it gets an LF.
+pub fn ends_line_at_return(modes: TerminalModes) -> Bool {
+  modes.has(:icrnl) and not modes.has(:igncr)
+}
+
 fn is_taken_first(modes: TerminalModes, byte: u8) -> Bool {
   byte == '\r' or is_one_of(modes, byte, editing_characters)
 }

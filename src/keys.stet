@@ -78,6 +78,11 @@ pub fn is_pasting_after(bytes: [u8], was_pasting: Bool) -> Bool {
 
 pub fn has_enter(bytes: [u8]) -> Bool { bytes.any(byte => byte is '\r' | '\n') }
 
+// How many bytes a paste's line break takes, or another byte that ends a line.
+pub fn break_size(pasted: [u8]) -> Size {
+  if pasted.starts_with("\r\n") { 2 } else { 1 }
+}
+
 // Where the last sign of a paste in one read ends. That's a mark, or an Enter among other keys.
 pub fn find_end_of_pasted(read: [u8]) -> Size? {
   claim if result is some(end) { 1 <= end <= read.size }

@@ -41,6 +41,9 @@ spec fn line_count(handed: [Handed]) -> Int { handed.count(piece => piece.line i
 
 spec fn enter_count(typed: [u8]) -> Int { typed.count(byte => byte is '\r' | '\n') }
 
+// A CR that has been acted on, and may be half of a CR LF. It's `prompted` if it answered a prompt.
+type Return = prompted | unprompted
+
 pub type Session {
   screen: Screen,
   history: History = History.new(),
@@ -59,6 +62,7 @@ pub type Session {
   hold: Hold? = none,                // the backlog is waiting for a prompt
   typed_since_paste: Int = 0,        // how many bytes have come since the last pasted one
   has_paste_given_up: Bool = false,  // a wait has run out, and some of that paste is left
+  last_return: Return? = none,       // nothing has been read since
   secret_line: List<u8> = [],        // typed while echo was off, and not yet ended
   has_begun_secret: Bool = false,    // with a key that was read since echo went off
   secrets: Secrets = Secrets.new(),
@@ -247,12 +251,7 @@ pub fn Session.advance(edit self, round: Round) {
     @screen.notice_pause()
   }
 
-  @backlog.extend(round.typed)
-  @typed_since_paste = match keys.find_end_of_pasted(round.typed) {
-    some(end) => round.typed.size - end
-    none => @typed_since_paste + round.typed.size
-  }
-
+  first_half = @receive(round.typed)
   if round.modes.has(:echo) {
     @secret_line.clear()
     @has_begun_secret = false
@@ -263,6 +262,7 @@ pub fn Session.advance(edit self, round: Round) {
   match handover.demand(round.modes) {
     :lines => {
       @screen.mark_pastes(true)
+      if first_half is some(half) { @join_halves(half, round.now) }
       if @hold is not none { @drop_backlog_at_signal(round) }
       if not @has_paste_left() { @hold = none }
       if @hold is some(waiting) { @wait_for_prompt(waiting, round) }
@@ -274,7 +274,7 @@ pub fn Session.advance(edit self, round: Round) {
       if @hold is some(waiting) and round.typed.is_empty() {
         @pass_on_pasted_secret(waiting, round)
       } else {
-        @pass_on_typed_secret(round)
+        @pass_on_typed_secret(round, starts_in_break: first_half is not none)
       }
 
       if @hold is none { @screen.mark_pastes(@is_pasting) }
@@ -285,6 +285,7 @@ pub fn Session.advance(edit self, round: Round) {
       @for_child.append(replace(edit @secret_line, []))
       typed = replace(edit @backlog, [])
       if not round.modes.has(:echo) { @note_unseen(typed, round.modes) }
+      if typed.last() == '\r' { @last_return = :unprompted }
       @key_echoes.note_keys(typed, round.modes)
       if handover.may_interrupt(round.modes, typed) { @screen.restart() }
       if takes_marks_out { @is_pasting = keys.is_pasting_after(typed, @is_pasting) }
@@ -294,6 +295,28 @@ pub fn Session.advance(edit self, round: Round) {
   }
 
   if not @has_paste_left() { @has_paste_given_up = false }
+}
+
+// Adds keys to the backlog. If they begin with the LF of a pasted CR LF whose CR has been acted on,
+// returns that CR.
+fn Session.receive(edit self, typed: [u8]) -> Return? {
+  first = try typed.first()
+  follows_paste = @typed_since_paste == 0
+  @backlog.extend(typed)
+  @typed_since_paste = match keys.find_end_of_pasted(typed) {
+    some(end) => typed.size - end
+    none => @typed_since_paste + typed.size
+  }
+
+  last_return = @last_return.take()
+  if first == '\n' and (follows_paste or @has_paste_left()) { last_return } else { none }
+}
+
+// Drops the LF. In a paste with no marks, it's the first sign that more was to come and has to
+// wait.
+fn Session.join_halves(edit self, first_half: Return, now: Duration) {
+  _ = @backlog.remove(0)
+  if first_half == :prompted and not @is_pasting { @hold = Hold { since: now, has_output: true } }
 }
 
 // Whether any of a paste is in the backlog from here on, or has yet to arrive.
@@ -340,9 +363,10 @@ fn Session.note_unseen(edit self, typed: [u8], modes: TerminalModes) {
 }
 
 // Keys that come while echo is off mustn't wait for the editor, so neither can those ahead of them.
-fn Session.pass_on_typed_secret(edit self, round: Round) {
+fn Session.pass_on_typed_secret(edit self, round: Round, starts_in_break: Bool) {
   @note_unseen(@backlog, round.modes)
   if not @has_begun_secret and not round.typed.is_empty() { @begin_secret(round.typed) }
+  if starts_in_break { _ = @backlog.remove(0) }
   if @hold is not none { @drop_backlog_at_signal(round) }
   @pass_on_secret(replace(edit @backlog, []), round.modes)
   @hold_rest_of_paste(round.now)
@@ -363,10 +387,10 @@ fn Session.pass_on_pasted_secret(edit self, waiting: Hold, round: Round) {
   if outcome == :waiting { return }
   if outcome == :run_out { @has_paste_given_up = true }
   var size = @backlog.size
-  if @backlog.find_where(byte => handover.ends_line(round.modes, byte)) is some(end)
-      and not keys.without_paste_marks(@backlog[end + 1..]).is_empty()
+  if @backlog.find_where(byte => handover.ends_line(round.modes, byte)) is some(at)
       and not (waiting.follows_secret and outcome == :run_out) {
-    size = end + 1
+    end = at + keys.break_size(@backlog[at..])
+    if not keys.without_paste_marks(@backlog[end..]).is_empty() { size = end }
   }
 
   secret = copy @backlog[..size]
@@ -387,7 +411,10 @@ fn Session.hold_rest_of_paste(edit self, now: Duration) {
 fn Session.pass_on_secret(edit self, typed: [u8], modes: TerminalModes) {
   @is_pasting = keys.is_pasting_after(typed, @is_pasting)
   if handover.may_interrupt(modes, typed) { @screen.restart() }
-  for byte in typed {
+  ends_at_return = handover.ends_line_at_return(modes)
+  if ends_at_return and typed.last() == '\r' and @backlog.is_empty() { @last_return = :prompted }
+  for at, byte in typed {
+    if ends_at_return and typed[..=at].ends_with("\r\n") { continue }
     if handover.is_flow_control(modes, byte) {
       @for_child.push(byte)
       continue
@@ -447,18 +474,24 @@ fn Session.edit_lines(edit self, modes: TerminalModes, now: Duration, new_size: 
     }
 
     expects_prompt = key == :enter and @screen.may_be_at_prompt()
+    is_pasted = @has_paste_left(at)
     is_control = key is not :text(_) and size == 1
     follows_forget = @notice.take() is not none
     if not (is_control and @pass_on_control(@backlog[at], modes)) {
       @press(key, modes)
-      if key == :forget and not @has_paste_left(at) { @ask_to_forget(follows_forget) }
+      if key == :forget and not is_pasted { @ask_to_forget(follows_forget) }
     }
 
-    at += size
+    has_answered = expects_prompt and not @is_editing
+    if @backlog[at..] == "\r".bytes {
+      @last_return = if has_answered { :prompted } else { :unprompted }
+    }
+
+    at += if key == :enter and is_pasted { keys.break_size(@backlog[at..]) } else { size }
     if @to_forget is not none { break }
     has_more = @has_paste_left(at)
     if key == :enter and not has_more { @has_paste_given_up = false }
-    if not expects_prompt or @is_editing or not has_more { continue }
+    if not (has_answered and has_more) { continue }
 
     // A signal never waits, and drops the keys that would have.
     from = max(at, @backlog.size - new_size)
