@@ -2366,3 +2366,15 @@ test "each pasted line reaches the child once and as it was, however it ends" (
   expect not rig.picture().contains("hunter")
   expect rig.recorded().all(line => not line.contains("hunter"))
 }
+
+test "a paste without marks keeps its tabs, and a typed Tab still completes" {
+  var rig = Rig("$ ")
+  rig.enter("cat", "")
+  rig.press("1\tAnn\t30\r2\tBob\t41\r")
+  rig.press("\u{4}")
+  rig.print("order1\n$ ")
+  rig.press("echo \"a\tb or\tc\"\r")
+  expect rig.received == "cat\n1\tAnn\t30\n2\tBob\t41\n\u{4}echo \"a\tb or\tc\"\n"
+  rig.print("$ ")
+  expect rig.tab_through("ord", 1) == ["order1"]
+}

@@ -1,6 +1,6 @@
 #!/usr/bin/env python3
 """A pasted line reaches a real program once, and as it was."""
-from children import console, enter, leave, paste, saved
+from children import CTRL_D, console, dash, enter, leave, paste, press, saved
 from harness import run_tests
 
 
@@ -29,6 +29,20 @@ def test_an_empty_line_in_a_paste():
         terminal.expect("read 'b'\r\ndb> ")
         leave(terminal)
         assert lines_read(terminal) == ["'a'", "''", "'b'"]
+
+
+def test_tabs_in_a_paste_without_marks():
+    terminal = dash()
+    enter(terminal, "cat >f")
+    paste(terminal, "1\tAnn\t30\r2\tBob\t41\r", has_marks=False)
+    terminal.expect("41\r\n")
+    press(terminal, CTRL_D, "$ ")
+    assert open("f").read() == "1\tAnn\t30\n2\tBob\t41\n"
+
+    enter(terminal, "echo order1", "order1\r\n$ ")
+    enter(terminal, 'echo "a\tb or\tc"', "a\tb or\tc\r\n$ ")
+    press(terminal, "or\t", "order1")
+    leave(terminal)
 
 
 run_tests(globals())
