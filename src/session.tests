@@ -2303,6 +2303,9 @@ table Content | text: Str {
   word        | "word"
   words       | "two words"
   empty       | ""
+  columns     | "1\tAnn\t30"
+  stem        | "wo\t"
+  indented    | "\t\tword"
 }
 
 // `arrival` is when the LF of a CR LF comes, along with what follows it.
@@ -2347,7 +2350,7 @@ test "each pasted line reaches the child once and as it was, however it ends" (
 
   if has_marks { reads[reads.size - 1].add("\u{1b}[201~") }
   if lines[0].is_secret or not is_one_paste(lines, reads) { return }
-  var rig = Rig(rows: 20), expected = ""
+  var rig = Rig("words to complete\n> ", rows: 20), expected = ""
   rig.press(reads.remove(0))
   for index, line in lines {
     expected.add("{line.line(index)}\n")
@@ -2377,4 +2380,12 @@ test "a paste without marks keeps its tabs, and a typed Tab still completes" {
   expect rig.received == "cat\n1\tAnn\t30\n2\tBob\t41\n\u{4}echo \"a\tb or\tc\"\n"
   rig.print("$ ")
   expect rig.tab_through("ord", 1) == ["order1"]
+}
+
+test "a tab after a paste's last line break is a tab, and one that's typed behind it completes" {
+  var rig = Rig("alpha\n> ")
+  rig.press(marked("one\ral\tx", each(true, false)))
+  rig.type_slowly(" al\t")
+  rig.print("> ")
+  expect rig.line() == "al\tx alpha"
 }
