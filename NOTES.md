@@ -54,7 +54,8 @@ Editing
 - Unbound keys, other control characters and bytes that aren't UTF-8 are ignored. Esc is only a
   prefix, so Esc and then b is Alt-B.
 - A run of typing, of Backspace and Delete, of recalls or of completions is undone as one.
-- Tab inserts a tab in a paste, or if only blanks are before the cursor.
+- Tab inserts a tab in a paste with or without marks, between two pastes that have joined, or if only
+  blanks are before the cursor. Other keys, such as arrows, still edit in a paste with no marks.
 - An accent with no letter, or another character with no width, is shown on a blank of its own.
 - A line that's taller than the screen is shown around its cursor.
 

@@ -67,16 +67,6 @@ prompt, took 30 seconds. The time for one pasted line grows faster than its size
 ### Bugs, worst first
 Each starts with no history, in an 80 by 24 tmux window. "In dash" is `PS1='$ ' bareline dash`.
 
-**2. A paste without marks loses its tabs, and the program gets other data.** In dash, enter `cat >f`.
-Paste two rows with `tmux paste-buffer` and no `-p`, as a terminal with no bracketed paste would send
-them, and press Ctrl-D. The rows are `1<Tab>Ann<Tab>30` and `2<Tab>Bob<Tab>41`, each with its line
-break.
-- Right: `f` has the tabs, as it does with `-p`. NOTES.md says that "Tab inserts a tab in a paste", and
-  that a read that has an Enter among other keys is a paste.
-- Seen: `f` has `1Ann30` and `2Bob41`, with no warning.
-- A tab can add text too. After `echo order1`, a pasted `echo a<Tab>b or<Tab>c` and its line break
-  run as `echo ab order1c`, with no chance to see that first.
-
 **4. A long paste into a program with no prompt stalls for 10 seconds, and most of it isn't
 recorded.** In `bareline sh -c 'cat >out'`, paste with marks the 3,000 lines of
 `seq -f 'row %g of the pasted text, with a few words' 0 2999`.

@@ -478,7 +478,7 @@ fn Session.edit_lines(edit self, modes: TerminalModes, now: Duration, new_size: 
     is_control = key is not :text(_) and size == 1
     follows_forget = @notice.take() is not none
     if not (is_control and @pass_on_control(@backlog[at], modes)) {
-      @press(key, modes)
+      @press(if is_pasted and key == :next_offer { key.as_pasted() } else { key }, modes)
       if key == :forget and not is_pasted { @ask_to_forget(follows_forget) }
     }
 

@@ -484,7 +484,7 @@ test "Tab offers the child's words and mine, with the most used first" {
   rig.enter("stop stpo", "> ")
   rig.press("st\t")
   expect rig.picture().ends_with("> stop|\nstop  stpo  start  status")
-  rig.press("\t\t\r")
+  rig.type_slowly("\t\t\r")
   expect rig.picture().ends_with("> start\n|")
   expect rig.received == "stop stpo\nstart\n"
 }
@@ -1019,7 +1019,7 @@ test "no whole line of a paste that gave up is recorded, however late it arrives
 test "a pasted tab isn't a request to complete" {
   var rig = Rig("alpha\n> ")
   rig.paste("a\tb")
-  rig.press(" a\t\r")
+  rig.type_slowly(" a\t\r")
   expect rig.received == "a\tb alpha\n"
 }
 

@@ -92,6 +92,13 @@ def enter(terminal, keys, line):
     terminal.expect("db> ")
 
 
+def complete(terminal, keys, line):
+    """Enter has a read of its own, since a tab in the same one would be pasted."""
+    terminal.type(keys)
+    terminal.expect(line)
+    enter(terminal, "", line)
+
+
 def leave(terminal):
     terminal.type("\x04")
     terminal.finish(5)
@@ -171,14 +178,14 @@ def test_a_corrected_password_that_is_printed_back():
     terminal.type("hunter3 x\x17\x7f\x7f2\r")
     terminal.expect("hungry hunter2")
     terminal.expect("db> ")
-    enter(terminal, "hu\t\t", "hu")
+    complete(terminal, "hu\t\t", "hu")
     leave(terminal)
 
 
 def test_completion():
     terminal = console("print('commands: restart resume')")
     enter(terminal, "resume resumr", "resume resumr")
-    enter(terminal, "re\t re\t\t re\t\t\t re\t\t\t\t", "resume resumr restart re")
+    complete(terminal, "re\t re\t\t re\t\t\t re\t\t\t\t", "resume resumr restart re")
     leave(terminal)
 
 
@@ -188,19 +195,19 @@ def test_completion_from_history():
         enter(first, line, line)
     first.type("\x18")
     first.expect("forgotten")
-    enter(first, "cu\t cu\t\t", "customer_id cu")
+    complete(first, "cu\t cu\t\t", "customer_id cu")
     leave(first)
 
     second = console("", "--keep", "2", state=first.state)
-    enter(second, "select cu\t", "select customer_id")
-    enter(second, "tr\t", "tr")
+    complete(second, "select cu\t", "select customer_id")
+    complete(second, "tr\t", "tr")
     leave(second)
 
     third = console("", "--no-save", state=first.state)
     third.type("cu\t")
     third.expect("no completions")
     enter(third, "rsor", "cursor")
-    enter(third, "cu\t", "cursor")
+    complete(third, "cu\t", "cursor")
     leave(third)
 
 
