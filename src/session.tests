@@ -2389,3 +2389,31 @@ test "a tab after a paste's last line break is a tab, and one that's typed behin
   rig.print("> ")
   expect rig.line() == "al\tx alpha"
 }
+
+// Puts a folder in the history file's place, or puts the file back.
+fn set_file_broken(is_broken: Bool) {
+  path: Path = "/home/.local/state/bareline/console.history"
+  if is_broken {
+    io.rename(path, "/home/moved")
+    io.make_folders(path)
+  } else {
+    io.remove(path)
+    io.rename("/home/moved", path)
+  }
+}
+
+test "Ctrl-X straight after one that failed tries the same line again" {
+  var rig = after_entering(["one", "token abc"])
+  set_file_broken(true)
+  expect rig.forget() == "forgotten for this run only"
+  if each(true, false) {
+    expect rig.forget() == "forgotten for this run only"
+  } else {
+    rig.press("token abc")
+    for _ in 0..2 { expect rig.forget() == "can't read the history file" }
+  }
+
+  set_file_broken(false)
+  expect (rig.forget(), rig.line(), rig.saved()) == ("forgotten", "", ["one"])
+  expect (rig.forget(), rig.saved()) == ("nothing to forget", ["one"])
+}

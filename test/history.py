@@ -261,4 +261,23 @@ def test_a_pasted_pin_with_no_prompt():
     assert saved(terminal) == ["pin", "two"]
 
 
+def test_trying_to_forget_again():
+    for keys, answer in [("", "forgotten for this run only"), ("token abc", "can't read the history file")]:
+        terminal = console()
+        enter(terminal, "one", "token abc")
+        [path] = files(terminal)
+        os.rename(path, terminal.state + "/moved")
+        os.mkdir(path)
+        forget(terminal, answer="forgotten for this run only")
+        forget(terminal, keys, answer)
+        forget(terminal, answer=answer)
+
+        os.rmdir(path)
+        os.rename(terminal.state + "/moved", path)
+        forget(terminal)
+        forget(terminal, answer="nothing to forget")
+        leave(terminal)
+        assert saved(terminal) == ["one"]
+
+
 run_tests(globals())
