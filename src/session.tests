@@ -2417,3 +2417,49 @@ test "Ctrl-X straight after one that failed tries the same line again" {
   expect (rig.forget(), rig.line(), rig.saved()) == ("forgotten", "", ["one"])
   expect (rig.forget(), rig.saved()) == ("nothing to forget", ["one"])
 }
+
+type Try = forget | type_line(Command) | break_or_mend_file
+type Tries = List<Try> where it.size <= 16
+
+test "Ctrl-X says what became of the line, however often it's tried and the file comes and goes" (
+  tries: Tries,
+  began_without_file: Bool,
+) {
+  var file: List<Text> = ["one", "two", "token"]
+  var rig = after_entering(file), remembered = copy file
+  if began_without_file { rig.store = :unusable("console") }
+  var is_broken = false, meant = "token", said = ""
+  for attempt in tries {
+    match attempt {
+      :type_line(command) => {
+        rig.press("\u{15}{command.name}")
+        (meant, said) = ("{command.name}", "")
+      }
+      :break_or_mend_file => {
+        is_broken = not is_broken
+        set_file_broken(is_broken)
+      }
+      :forget => {
+        said = if said is "forgotten" | "nothing to forget" {
+          "nothing to forget"
+        } else if remembered.has(meant) and began_without_file {
+          "forgotten for this run only"
+        } else if remembered.has(meant) or said == "forgotten for this run only" {
+          if is_broken { "forgotten for this run only" } else { "forgotten" }
+        } else if is_broken {
+          "can't read the history file"
+        } else {
+          if file.has(meant) { "forgotten" } else { "nothing to forget" }
+        }
+
+        expect rig.forget() == said
+        if said.starts_with("forgotten") { remembered.retain(line => line != meant) }
+        if said == "forgotten" { file.retain(line => line != meant) }
+        if said == "nothing to forget" { expect not file.has(meant) }
+      }
+    }
+
+    expect rig.history_at("db> ") == remembered
+    if not is_broken { expect rig.saved() == file }
+  }
+}
