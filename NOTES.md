@@ -116,6 +116,8 @@ Prompts and history
 Forgetting and trimming
 - Ctrl-X on an empty line means the last line entered even if that wasn't recorded, or is already
   forgotten. It never goes on to the line before.
+- A Ctrl-X that tries again after `forgotten for this run only` says that or `forgotten`, even if the
+  file can't be read or has no copy. Any other key in between makes it a new Ctrl-X.
 - A forgotten line's immediate repeats stop counting as uses too.
 - If a run of any history in the folder has lines that it couldn't save, Ctrl-X waits 2 seconds for it
   to save them. Otherwise it changes the file, but says `forgotten for this run only`.
@@ -126,7 +128,7 @@ Forgetting and trimming
   pastes that have joined. If the child has made it a signal, flow control or end-of-input key, it
   stays that.
 - Forgetting and trimming wait up to 2 seconds for their turn at the file. Neither is tried again
-  later, and a run whose trimming failed offers the whole history.
+  by itself, and a run whose trimming failed offers the whole history.
 - `--keep` trims nothing when the program runs with no wrapper.
 - A history file that is a symbolic link counts as one that can't be changed.
 

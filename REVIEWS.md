@@ -36,10 +36,6 @@ I saw each of these. They follow from README.md or NOTES.md, but could hurt a us
 - **A password that comes early is saved.** `login` and `hunter2`, typed or pasted while a slow command
   runs, both go in the history file. So does a pasted password if `Connecting: ` stands for a second
   before its prompt. A bare terminal would show it, but wouldn't keep it.
-- **`nothing to forget` can be said of a line that's in the file.** In the ticket's case 7, put the
-  file back and press Ctrl-X without pressing Left first. It says `nothing to forget`, and `token abc`
-  is still saved. That's the rule for two in a row, but it's the obvious way to try again, and the
-  ticket objects to just this false comfort.
 - **Two hosts share a history.** Up at `10.0.0.2> ` recalls what was entered at `10.0.0.1> `.
 - **Typing ahead hides lines from Up.** A line that's entered during a slow command goes in the history
   for no prompt. If it prints nothing, the screen has `db> db> `, which counts as a new prompt with no

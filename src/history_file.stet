@@ -48,14 +48,24 @@ pub fn Store.patience(self) -> Duration {
   if self is :open(file) and not file.unsaved.is_empty() { retry_interval } else { forever }
 }
 
-pub fn Store.forget(edit self, line: Str, is_in_memory: Bool) -> Forgetting {
+// A line `was_in_memory` if it has just been forgotten for this run only. It's then known to have a
+// copy, so the answer is that again or else :everywhere.
+pub fn Store.forget(
+  edit self,
+  line: Str,
+  is_in_memory: Bool,
+  was_in_memory: Bool = false,
+) -> Forgetting {
   match edit self {
-    :open(file) => file.forget(line, is_in_memory)
+    :open(file) => file.forget(line, is_in_memory or was_in_memory)
     :unwanted => if is_in_memory { :everywhere } else { :no_copy }
     :unusable(_) if is_in_memory => :this_run_only
     :unusable(name_or_path) => {
-      var file = locate(name_or_path) catch _ { return :unreadable }
-      file.forget(line, is_in_memory)
+      var file = locate(name_or_path) catch _ {
+        return if was_in_memory { :this_run_only } else { :unreadable }
+      }
+
+      file.forget(line, was_in_memory)
     }
   }
 }

@@ -44,6 +44,13 @@ spec fn enter_count(typed: [u8]) -> Int { typed.count(byte => byte is '\r' | '\n
 // A CR that has been acted on, and may be half of a CR LF. It's `prompted` if it answered a prompt.
 type Return = prompted | unprompted
 
+// A line to forget. It `was_in_memory` if the try just before took it from there, but not from the
+// file.
+pub data Request { line: Text, was_in_memory: Bool = false }
+
+// What came of a Ctrl-X, and what another straight after it would try again.
+data Notice { outcome: Forgetting, retry: Request? = none }
+
 pub type Session {
   screen: Screen,
   history: History = History.new(),
@@ -51,8 +58,8 @@ pub type Session {
   repeats: Map<Text, Int> = Map(),
   filter: Filter,
   last_entered: Text? = none,  // the last line that wasn't blank, even if it wasn't recorded
-  to_forget: Text? = none,
-  notice: Forgetting? = none,  // what came of the last key, if that was Ctrl-X
+  to_forget: Request? = none,
+  notice: Notice? = none,  // if the last key was Ctrl-X
   editor: Editor = Editor.new(),
   is_editing: Bool = false,    // a key has been pressed since the last line was handed over
   is_set_aside: Bool = false,  // the line was taken off the screen, and isn't back yet
@@ -105,7 +112,7 @@ pub fn Session.take_for_history_file(edit self) -> List<Entry> {
 
 // Returns the line that Ctrl-X was pressed for. Only the file knows if another run has saved a
 // copy, so the round ends at that key. Call `finish_forgetting` before the next one.
-pub fn Session.take_line_to_forget(edit self) -> Text? { @to_forget.take() }
+pub fn Session.take_line_to_forget(edit self) -> Request? { @to_forget.take() }
 
 pub fn Session.remembers(self, line: Str) -> Bool { @history.count(line) > 0 }
 
@@ -128,12 +135,18 @@ pub fn Session.finish_forgetting(edit self, line: Str, outcome: Forgetting) {
     @editor = Editor.new()
   }
 
-  @notice = outcome
+  retry: Request? = match outcome {
+    :this_run_only => Request { line, was_in_memory: true }
+    :unreadable => Request { line }
+    :everywhere | :no_copy => none
+  }
+
+  @notice = Notice { outcome, retry }
   @screen.draw(@editor.line, @hint())
 }
 
 fn Session.hint(self) -> Hint? {
-  if @notice is some(notice) { Hint { items: [notice.message] } } else { @editor.hint() }
+  if @notice is some(notice) { Hint { items: [notice.outcome.message] } } else { @editor.hint() }
 }
 
 pub fn Session.take_for_child(edit self) -> List<u8> { replace(edit @for_child, []) }
@@ -476,10 +489,10 @@ fn Session.edit_lines(edit self, modes: TerminalModes, now: Duration, new_size: 
     expects_prompt = key == :enter and @screen.may_be_at_prompt()
     is_pasted = @has_paste_left(at)
     is_control = key is not :text(_) and size == 1
-    follows_forget = @notice.take() is not none
+    last_notice = @notice.take()
     if not (is_control and @pass_on_control(@backlog[at], modes)) {
       @press(if is_pasted and key == :next_offer { key.as_pasted() } else { key }, modes)
-      if key == :forget and not is_pasted { @ask_to_forget(follows_forget) }
+      if key == :forget and not is_pasted { @ask_to_forget(last_notice) }
     }
 
     has_answered = expects_prompt and not @is_editing
@@ -615,11 +628,17 @@ fn Session.renew_offers(edit self) {
   @editor.renew_offers(stem => @vocabulary.offers(stem, @history.words_at(prompt), @secrets))
 }
 
-fn Session.ask_to_forget(edit self, follows_forget: Bool) {
+fn Session.ask_to_forget(edit self, last_notice: Notice?) {
   // The screen shows an empty line and the editor has another, so either might be meant.
   if @is_set_aside { return @screen.ring_bell() }
   line = if @editor.line.is_empty() { @last_entered } else { @editor.line.text() }
-  if follows_forget or line is none { @notice = :no_copy } else { @to_forget = line }
+  @to_forget = if last_notice is some(notice) {
+    notice.retry
+  } else {
+    line.map(text => Request { line: text })
+  }
+
+  if @to_forget is none { @notice = Notice { outcome: :no_copy } }
 }
 
 fn Session.enter(edit self, modes: TerminalModes) {
