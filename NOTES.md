@@ -1,10 +1,5 @@
 # Notes
 
-## Open questions about the spec
-- **Does Tab offer the words of another prompt's history?** The ticket says "my history", and rule 6
-  says that one prompt never shows another's. Taken as no: Tab has the words of this prompt's lines,
-  beside all the printed ones.
-
 ## Rules that must always hold
 1. The child gets exactly the line that I saw when I pressed Enter, and nothing of it before then.
 2. What I type while the child has echo off never turns up in history or in a completion.
@@ -28,6 +23,12 @@
     my history.
 16. Words from my history never keep Tab from offering a printed one, unless 100 better ones come
     first.
+17. If I paste a command and its password at a prompt that I've answered, and the password is asked
+    for next and in time, it's neither shown nor saved, whatever ended the command before.
+18. A pasted line reaches the child once, with its tabs, and with no line added.
+
+README.md has the limits on telling which prompt is waiting and what's a paste, which 6, 17 and 18
+rest on.
 
 ## Other rules
 Stepping aside
@@ -136,6 +137,7 @@ Completion
 - A word is letters, digits and `_-./@`, up to 256 bytes. The echo of what the user entered doesn't
   count as printed, and nor does a signal key's, such as `^C`. Tab offers the best 100 of the printed
   words and the history's, each once.
+- Tab offers no words from another prompt's history.
 - A word's use is how often the user has entered it at any prompt, saved history included. Ties go to
   the word that the child has printed more often, and then by bytes.
 - A pasted line that gave up waiting counts as a use of its words, but doesn't put them on offer.
