@@ -91,7 +91,8 @@ Prompts and history
   run. Any other stays, and is copied beneath the output with the line.
 - If output after a prompt pauses on what looks like another, that becomes the one to draw again. But
   a prompt that has been answered, or is short and ends in `>`, `$`, `#`, `❯` or `»`, only gives way
-  to another such, and not to a progress bar.
+  to another such, and not to a progress bar. It gives way to any after Ctrl-D or a signal key, or if
+  it's only known from a row of output.
 - A row of output that begins with the prompt that was last answered means that it's waiting, until
   another comes or a line is entered. The row stays, and the echo of a line doesn't count as one.
 - If such a row goes on to look like a prompt, as `$ Sure? ` does, it is one while it's the last output.

@@ -1,5 +1,7 @@
 # Reviews
 
+What has been fixed is taken out, and the other bugs keep their numbers.
+
 ## 2027-01-06, at bee4027
 I ran the built program in tmux and on plain pseudo-terminals, around dash, less, vi, a small console
 and itself. I tried nested prompts, Ctrl-C and Ctrl-D, typing ahead, pasted passwords, colored output,
@@ -50,8 +52,7 @@ I saw each of these. They follow from README.md or NOTES.md, but could hurt a us
 ## 2027-01-07, at 5b2c81b
 I looked where the review above didn't: output from background jobs, pastes without marks, resizing,
 job control, what the child inherits, options, and text that isn't Latin. I ran the built program
-in tmux 3.3a and on plain pseudo-terminals, around dash, bash, ed, cat and a small console. The code is
-as it was for that review, so its five bugs still stand.
+in tmux 3.3a and on plain pseudo-terminals, around dash, bash, ed, cat and a small console.
 
 These were right: Ctrl-Z, `bg` and `fg` with a line half typed, also from a launcher script; the
 child's limits, signals, descriptors and environment; odd options and arguments; a state folder that's

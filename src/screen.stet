@@ -46,7 +46,7 @@ pub fn Screen.new(window: Window) -> Screen { Screen { window } }
 pub fn Screen.take_unwritten(edit self) -> List<u8> { replace(edit @unwritten, []) }
 
 // The prompt that a line would be typed at now.
-pub fn Screen.prompt(self) -> Prompt? { @tail_prompt() else @open_prompt }
+fn Screen.prompt(self) -> Prompt? { @tail_prompt() else @open_prompt }
 
 // The prompt that the output ends in.
 fn Screen.tail_prompt(self) -> Prompt? {
