@@ -6,12 +6,21 @@ UP, CLEAR, CTRL_C, CTRL_D = "\x1b[A", "\x15", "\x03", "\x04"
 
 ASK = "bash -c 'read -rsp Password: p; echo; echo got ${#p}'"
 
-CONSOLE = """
+# Python can miss a signal that comes just before it blocks, so this never does for long.
+READ_LINE = """
+import select
+def read_line():
+    while not select.select([0], [], [], 0.05)[0]:
+        pass
+    return input()
+"""
+
+CONSOLE = READ_LINE + """
 import getpass
 while True:
     try:
         print("db> ", end="")
-        line = input()
+        line = read_line()
         print("read", repr(line))
         if line == "login":
             print("password is right:", getpass.getpass() == "hunter2")

@@ -1,6 +1,6 @@
 #!/usr/bin/env python3
 """Prompts are followed through Ctrl-C, Ctrl-D and background output, around real programs."""
-from children import ASK, CLEAR, CTRL_C, CTRL_D, UP
+from children import ASK, CLEAR, CTRL_C, CTRL_D, READ_LINE, UP
 from children import console, dash, enter, leave, paste, press, saved, start
 from harness import python, run_tests
 
@@ -42,14 +42,14 @@ def test_a_pasted_password_after_ctrl_d():
 NESTED = """while printf "db> "; read -r l; do
   [ "$l" = admin ] && while printf "admin> "; read -r l; do :; done; done"""
 
-INTERRUPTIBLE = """
-import signal, sys
+INTERRUPTIBLE = READ_LINE + """
+import signal
 signal.signal(signal.SIGINT, signal.%s)
 prompt = "db> "
 while True:
     try:
         print(prompt, end="")
-        if input() == "admin":
+        if read_line() == "admin":
             prompt = "admin> "
     except KeyboardInterrupt:
         prompt = "db> "
