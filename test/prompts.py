@@ -1,40 +1,43 @@
 #!/usr/bin/env python3
 """Prompts are followed through Ctrl-C, Ctrl-D and background output, around real programs."""
-from children import ASK, CLEAR, CTRL_C, CTRL_D, READ_LINE, UP
-from children import console, dash, enter, leave, paste, press, saved, start
+from children import READ_LINE, console, dash, start
 from harness import python, run_tests
+from user import UP, ctrl, has_leaked, leave, paste, press, run, saved
+
+ASK = "bash -c 'read -rsp Password: p; echo; echo got ${#p}'"
 
 
 def test_the_echo_of_ctrl_c_is_no_word():
     terminal = console()
-    press(terminal, CTRL_C, "Interrupted\r\ndb> ")
+    press(terminal, ctrl("C"), "Interrupted\r\ndb> ")
     press(terminal, "In\t", "Interrupted")
-    press(terminal, CLEAR + "C\t", "no completions")
+    press(terminal, ctrl("U") + "C\t", "no completions")
+    terminal.type(ctrl("U"))
     leave(terminal)
 
     terminal = dash()
-    press(terminal, CTRL_C, "$ ")
-    enter(terminal, r"printf '^%sat\n' C", "^Cat\r\n$ ")
+    press(terminal, ctrl("C"), "$ ")
+    run(terminal, r"printf '^%sat\n' C", "^Cat\r\n$ ")
     press(terminal, "Ca\t", "Cat")
-    leave(terminal)
+    terminal.type(ctrl("U"))
+    leave(terminal, code=0)
 
 
 def paste_login(terminal, command=ASK):
-    terminal.type(CLEAR)
+    terminal.type(ctrl("U"))
     paste(terminal, command + "\rhunter2\r")
     terminal.expect("got 7\r\n")
     terminal.expect("$ ")
-    leave(terminal)
-    assert b"hunter2" not in terminal.output
+    leave(terminal, code=0)
+    assert not has_leaked(terminal, "hunter2")
     assert saved(terminal, "$ ")[-1] == command
-    assert "hunter2" not in saved(terminal, "$ ") + saved(terminal, "")
 
 
 def test_a_pasted_password_after_ctrl_d():
     terminal = dash()
-    enter(terminal, "cat >/dev/null")
-    enter(terminal, "note")
-    press(terminal, CTRL_D, "$ ")
+    run(terminal, "cat >/dev/null")
+    run(terminal, "note")
+    press(terminal, ctrl("D"), "$ ")
     press(terminal, UP, "cat >/dev/null")
     paste_login(terminal)
 
@@ -49,7 +52,7 @@ prompt = "db> "
 while True:
     try:
         print(prompt, end="")
-        if read_line() == "admin":
+        if (read_line() or sys.exit()) == "admin\\n":
             prompt = "admin> "
     except KeyboardInterrupt:
         prompt = "db> "
@@ -58,35 +61,36 @@ while True:
 
 def at_inner_prompt(*command):
     terminal = start("db> ", *command)
-    enter(terminal, "select one", "db> ")
-    enter(terminal, "admin", "admin> ")
-    enter(terminal, "grant root", "admin> ")
+    run(terminal, "select one", "db> ")
+    run(terminal, "admin", "admin> ")
+    run(terminal, "grant root", "admin> ")
     return terminal
 
 
 def test_leaving_an_inner_prompt():
     for key, command in [
-        (CTRL_D, ["sh", "-c", NESTED]), (CTRL_C, python(INTERRUPTIBLE % "default_int_handler")),
+        (ctrl("D"), ["sh", "-c", NESTED]), (ctrl("C"), python(INTERRUPTIBLE % "default_int_handler")),
     ]:
         terminal = at_inner_prompt(*command)
         press(terminal, key, "db> ")
         press(terminal, UP, "admin")
-        press(terminal, CLEAR + "se\t", "select")
-        terminal.type(CLEAR)
-        enter(terminal, "select two", "db> ")
-        enter(terminal, "admin", "admin> ")
+        press(terminal, ctrl("U") + "se\t", "select")
+        terminal.type(ctrl("U"))
+        run(terminal, "select two", "db> ")
+        run(terminal, "admin", "admin> ")
         press(terminal, UP, "grant root")
-        press(terminal, CLEAR + key, "db> ")
-        leave(terminal)
+        press(terminal, ctrl("U") + key, "db> ")
+        leave(terminal, code=0)
         assert saved(terminal, "db> ") == ["select one", "admin", "select two", "admin"]
         assert saved(terminal, "admin> ") == ["grant root"]
 
 
 def test_a_prompt_that_ignores_ctrl_c():
     terminal = at_inner_prompt(*python(INTERRUPTIBLE % "SIG_IGN"))
-    press(terminal, CTRL_C, "^C")
+    press(terminal, ctrl("C"), "^C")
     press(terminal, UP, "admin> grant root")
-    leave(terminal)
+    terminal.type(ctrl("U"))
+    leave(terminal, code=0)
 
 
 def test_output_straight_after_the_prompt():
@@ -96,7 +100,7 @@ def test_output_straight_after_the_prompt():
         ("/bin/echo done &", "echo '$ make'; sleep 2; " + ASK),
     ]:
         terminal = dash()
-        enter(terminal, job)
+        run(terminal, job)
         terminal.expect("done\r\n")
         terminal.until(lambda: terminal.output.count(b"$ ") >= 3, "prompt")
         press(terminal, UP, job)
@@ -111,7 +115,7 @@ def test_a_progress_line():
     ]:
         terminal = dash()
         job = f"(until [ -e go ]; do sleep 0.05; done; rm go; printf '{printed}') &"
-        enter(terminal, job, "$ ")
+        run(terminal, job, "$ ")
         press(terminal, "echo two", "echo two")
         open("go", "w").close()
         terminal.expect(shown + "\r\n")
@@ -120,7 +124,8 @@ def test_a_progress_line():
         press(terminal, "\r", "echo two\r\ntwo\r\n")
         terminal.expect("$ ")
         press(terminal, UP, "echo two")
-        leave(terminal)
+        terminal.type(ctrl("U"))
+        leave(terminal, code=0)
         assert saved(terminal, "$ ") == ["echo one", job, "echo two"]
 
 
