@@ -1,60 +1,37 @@
 #!/usr/bin/env python3
 """Edited lines get through a real kernel's terminal exactly."""
-import glob, hashlib, os, signal, time
+import hashlib, os, signal, time
+from children import console, got, start
 from harness import Terminal, python, run_tests
-
-LEFT, HOME, UP = "\x1b[D", "\x1b[H", "\x1b[A"
-
-CONSOLE = """
-import hashlib, sys
-while True:
-    print("db> ", end="")
-    line = sys.stdin.buffer.readline()
-    if not line:
-        sys.exit(5)
-    print("got", hashlib.md5(line).hexdigest())
-"""
-
-
-def got(line):
-    return "got " + hashlib.md5(line.encode() + b"\n").hexdigest()
-
-
-def console(setup="", *options, prompt="db> ", **more):
-    terminal = Terminal(*options, *python(setup + CONSOLE), **more)
-    terminal.expect(prompt)
-    return terminal
+from user import BACKSPACE, DOWN, HOME, LEFT, UP, add_saved, ctrl, enter, expect_read, forget
+from user import has_leaked, history_file, leave, paste, press, press_enter, saved
 
 
 def test_editing():
     terminal = console()
-    terminal.type(f"elect 語é{LEFT}\x7f{HOME}s\r")
-    terminal.expect(got("select é"))
-    terminal.type("\x04")
-    terminal.finish(5)
+    press_enter(terminal, "select é", after=f"elect 語é{LEFT}{BACKSPACE}{HOME}s")
+    leave(terminal)
 
 
 def test_interrupt():
     terminal = Terminal("sh", "-c", "printf 'db> '; exec cat")
     terminal.expect("db> ")
-    terminal.type("half a line\x03")
+    terminal.type("half a line" + ctrl("C"))
     terminal.finish(130)
 
 
 def test_lines_longer_than_the_kernel_holds():
     terminal = console()
     for line in ["x" * size for size in (4094, 4095, 4096, 8190, 8191)] + ["語é" * 40_000]:
-        terminal.type(line + "\r")
-        terminal.expect(got(line))
-    terminal.type("\x04")
-    terminal.finish(5)
+        press(terminal, line + "\r", got(line))
+    leave(terminal)
 
 
 def test_single_keys_that_were_not_read_stay_ahead_of_the_next_line():
     """This is the limit on the exact line that README.md gives. A bare terminal does the same."""
     terminal = Terminal("bash", "-c", 'read -rsn1 -p "key: "; read -rp "db> " line; echo "got $line."')
     terminal.expect("key: ")
-    terminal.type("\x1b[B")
+    terminal.type(DOWN)
     terminal.expect("db> ")
     terminal.type("abc\r")
     terminal.expect("got [Babc.")
@@ -70,53 +47,39 @@ def test_a_long_line_that_is_read_a_byte_at_a_time():
 
 
 def test_printable_control_characters():
-    terminal = console("import os; os.system('stty erase \\\\# kill @ eol ?')")
+    terminal = console(setup="import os; os.system('stty erase \\\\# kill @ eol ?')")
     terminal.type("a#b@c?d\r")
     terminal.expect(got("a#b@c?d"))
-    terminal.type("\x04")
-    terminal.finish(5)
+    leave(terminal)
 
 
 def test_many_lines_for_a_child_that_is_slow_to_read():
     lines = "".join(f"line {number}\n" for number in range(20_000))
     terminal = Terminal("sh", "-c", "echo ready; sleep 0.5; md5sum")
     terminal.expect("ready")
-    terminal.type(lines.replace("\n", "\r") + "\x04")
+    terminal.type(lines.replace("\n", "\r") + ctrl("D"))
     terminal.expect(hashlib.md5(lines.encode()).hexdigest())
     terminal.finish()
 
 
-def enter(terminal, keys, line):
-    terminal.type(keys + "\r")
-    terminal.expect(got(line))
-    terminal.expect("db> ")
-
-
 def complete(terminal, keys, line):
     """Enter has a read of its own, since a tab in the same one would be pasted."""
-    terminal.type(keys)
-    terminal.expect(line)
-    enter(terminal, "", line)
-
-
-def leave(terminal):
-    terminal.type("\x04")
-    terminal.finish(5)
+    press(terminal, keys, line)
+    press_enter(terminal, line)
 
 
 def test_history_outlives_a_run_and_is_private():
     first = console()
-    enter(first, "one", "one")
+    enter(first, "one")
     leave(first)
-    [path] = glob.glob(first.state + "/bareline/*")
-    assert os.stat(path).st_mode & 0o777 == 0o600
+    assert os.stat(history_file(first)).st_mode & 0o777 == 0o600
 
-    unsaved = console("", "--no-save", state=first.state)
-    enter(unsaved, UP + "two", "two")
+    unsaved = console("--no-save", state=first.state)
+    press_enter(unsaved, "two", after=UP + "two")
     leave(unsaved)
 
     last = console(state=first.state)
-    enter(last, UP, "one")
+    press_enter(last, "one", after=UP)
     leave(last)
 
 
@@ -127,112 +90,98 @@ def test_runs_at_the_same_time_share_a_history_file():
     for index, line in enumerate(lines):
         terminals[index % 4].type(line + "\r")
     for terminal, line in zip(terminals, lines[-4:]):
-        terminal.expect(got(line))
+        expect_read(terminal, line)
         leave(terminal)
-    [path] = glob.glob(first.state + "/bareline/*")
-    assert sorted(saved.split(" ", 1)[1] for saved in open(path).read().splitlines()) == sorted(lines)
+    assert sorted(saved(first)) == sorted(lines)
 
 
 def test_a_history_line_that_was_cut_short():
     first = console()
-    enter(first, "one", "one")
-    enter(first, "delete from t where id = 17", "delete from t where id = 17")
+    enter(first, "one")
+    enter(first, "delete from t where id = 17")
     leave(first)
-    [path] = glob.glob(first.state + "/bareline/*")
+    path = history_file(first)
     os.truncate(path, open(path, "rb").read().index(b" where"))
 
     second = console(state=first.state)
-    enter(second, UP, "one")
-    enter(second, "two", "two")
+    press_enter(second, "one", after=UP)
+    enter(second, "two")
     leave(second)
 
     third = console(state=first.state)
-    third.type("\x12delete")
-    third.expect("no match: delete")
-    enter(third, "\x07" + UP + UP, "one")
+    press(third, ctrl("R") + "delete", "no match: delete")
+    press_enter(third, "one", after=ctrl("G") + UP + UP)
     leave(third)
 
 
 def test_a_history_file_that_cannot_be_used():
     terminal = console(state="/dev/null")
     assert b"history won't be saved" in terminal.output
-    enter(terminal, "one", "one")
-    enter(terminal, UP, "one")
+    enter(terminal, "one")
+    press_enter(terminal, "one", after=UP)
     leave(terminal)
 
 
 def test_a_password():
-    terminal = Terminal(*python("import getpass; print(len(getpass.getpass()), 'letters')" + CONSOLE))
-    terminal.expect("Password: ")
-    terminal.type("hunx\x7fter2\r")
-    terminal.expect("7 letters")
+    terminal = console(setup="import getpass; print(len(getpass.getpass()), 'letters')", prompt="Password: ")
+    press(terminal, f"hunx{BACKSPACE}ter2\r", "7 letters")
     terminal.expect("db> ")
-    enter(terminal, UP + "one", "one")
+    press_enter(terminal, "one", after=UP + "one")
     leave(terminal)
-    [path] = glob.glob(terminal.state + "/bareline/*")
-    assert b"hun" not in terminal.output + open(path, "rb").read()
+    assert not has_leaked(terminal, "hun")
 
 
 def test_a_corrected_password_that_is_printed_back():
-    terminal = console("import getpass; print('hungry', getpass.getpass())", prompt="Password: ")
-    terminal.type("hunter3 x\x17\x7f\x7f2\r")
-    terminal.expect("hungry hunter2")
+    terminal = console(setup="import getpass; print('hungry', getpass.getpass())", prompt="Password: ")
+    press(terminal, "hunter3 x" + ctrl("W") + BACKSPACE * 2 + "2\r", "hungry hunter2")
     terminal.expect("db> ")
     complete(terminal, "hu\t\t", "hu")
     leave(terminal)
 
 
 def test_completion():
-    terminal = console("print('commands: restart resume')")
-    enter(terminal, "resume resumr", "resume resumr")
+    terminal = console(setup="print('commands: restart resume')")
+    enter(terminal, "resume resumr")
     complete(terminal, "re\t re\t\t re\t\t\t re\t\t\t\t", "resume resumr restart re")
     leave(terminal)
 
 
 def test_completion_from_history():
     first = console()
-    for line in ["trimmed", "select customer_id from t", "show custmer_id"]:
-        enter(first, line, line)
-    first.type("\x18")
-    first.expect("forgotten")
+    enter(first, "trimmed", "select customer_id from t", "show custmer_id")
+    forget(first)
     complete(first, "cu\t cu\t\t", "customer_id cu")
     leave(first)
 
-    second = console("", "--keep", "2", state=first.state)
+    second = console("--keep", "2", state=first.state)
     complete(second, "select cu\t", "select customer_id")
     complete(second, "tr\t", "tr")
     leave(second)
 
-    third = console("", "--no-save", state=first.state)
-    third.type("cu\t")
-    third.expect("no completions")
-    enter(third, "rsor", "cursor")
+    third = console("--no-save", state=first.state)
+    press(third, "cu\t", "no completions")
+    press_enter(third, "cursor", after="rsor")
     complete(third, "cu\t", "cursor")
     leave(third)
 
 
 def test_completion_is_quick_with_a_long_history():
     first = console()
-    enter(first, "select column_77777", "select column_77777")
+    enter(first, "select column_77777")
     leave(first)
-    [path] = glob.glob(first.state + "/bareline/*")
-    prompt = open(path).read().split()[0]
-    with open(path, "a") as file:
-        for row in range(100_000):
-            file.write(f"{prompt} select column_{row} from city_{100_000 - row} where id = {row}\n")
+    add_saved(first, [f"select column_{row} from city_{100_000 - row} where id = {row}" for row in range(100_000)])
 
     second = console(state=first.state)
     for typed, line in [("x ", "x select"), ("c", "column_77777"), ("ci", "city_1")]:
-        start = time.monotonic()
-        second.type(typed + "\t")
-        second.expect(line)
-        assert time.monotonic() - start < 0.25
-        enter(second, "", line)
+        began = time.monotonic()
+        press(second, typed + "\t", line)
+        assert time.monotonic() - began < 0.25
+        press_enter(second, line)
     leave(second)
 
 
 def test_output_in_the_middle_of_editing():
-    terminal = console("""
+    terminal = console(setup="""
 import signal, threading
 signal.pthread_sigmask(signal.SIG_BLOCK, [signal.SIGUSR1])
 threading.Thread(target=lambda: signal.sigwait([signal.SIGUSR1]) and print("alert")).start()
@@ -243,7 +192,7 @@ threading.Thread(target=lambda: signal.sigwait([signal.SIGUSR1]) and print("aler
     terminal.expect("alert")
     terminal.expect("\r\n")
     terminal.expect("db> sel")
-    enter(terminal, "ect", "select")
+    press_enter(terminal, "select", after="ect")
     leave(terminal)
 
 
@@ -259,36 +208,31 @@ def test_editing_during_a_flood_of_output():
 
 
 def test_a_pasted_password():
-    terminal = Terminal(*python(
+    terminal = start("user: ", *python(
         "import getpass; input('user: '); print(len(getpass.getpass()), 'letters')"))
-    terminal.expect("user: ")
-    terminal.type("\x1b[200~ann\rhunter2\r\x1b[201~")
+    paste(terminal, "ann\rhunter2\r")
     terminal.expect("7 letters")
     terminal.finish()
-    [path] = glob.glob(terminal.state + "/bareline/*")
-    assert b"hun" not in terminal.output + open(path, "rb").read()
+    assert not has_leaked(terminal, "hun")
 
 
 def test_a_paste_goes_on_after_a_password():
     """getpass throws away unread input, both as it turns echo off and as it turns it on again."""
-    for start, end in [("", ""), ("\x1b[200~", "\x1b[201~")]:
-        terminal = Terminal(*python("""
+    for has_marks in [False, True]:
+        terminal = console(setup="""
 import getpass, time
 input("db> ")
 old = getpass.getpass()
 time.sleep(0.7)
 print(len(old), "and", len(getpass.getpass("New: ")), "letters")
-""" + CONSOLE))
-        terminal.expect("db> ")
-        terminal.type(f"{start}login\rhunter2\rhunter33\rlist users\r{end}")
+""")
+        paste(terminal, "login\rhunter2\rhunter33\rlist users\r", has_marks)
         terminal.expect("7 and 8 letters")
         terminal.expect("list users")
-        terminal.expect(got("list users"))
+        expect_read(terminal, "list users")
         leave(terminal)
-        [path] = glob.glob(terminal.state + "/bareline/*")
-        saved = open(path).read().splitlines()
-        assert [entry.split(" ", 1)[1] for entry in saved] == ["login", "list users"]
-        assert b"hun" not in terminal.output
+        assert saved(terminal) == ["login", "list users"]
+        assert not has_leaked(terminal, "hun")
 
 
 run_tests(globals())

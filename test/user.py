@@ -42,6 +42,11 @@ def enter(terminal, *lines):
         press_enter(terminal, line, after=line)
 
 
+def forget(terminal, keys="", answer="forgotten"):
+    """Presses the keys and then Ctrl-X, which has to give just this answer."""
+    press(terminal, keys + ctrl("X"), answer + ESC)
+
+
 def leave(terminal, code=CONSOLE_EXIT_CODE):
     """Ends the input, and checks the exit code and that the terminal is as it was."""
     terminal.type(ctrl("D"))
@@ -69,6 +74,13 @@ def saved(terminal, prompt=None):
     assert os.stat(path).st_mode & 0o777 == 0o600
     entries = [entry.split(" ", 1) for entry in open(path).read().splitlines()]
     return [line for key, line in entries if prompt is None or key == prompt_id(prompt)]
+
+
+def add_saved(terminal, lines):
+    """Adds lines to the history file, under the console's prompt."""
+    key = prompt_id("db> ")
+    with open(history_file(terminal), "a") as file:
+        file.writelines(f"{key} {line}\n" for line in lines)
 
 
 def has_leaked(terminal, secret):
