@@ -1,75 +1,29 @@
 #!/usr/bin/env python3
 """The user is in charge of what a history holds, with real runs and real files."""
-import fcntl, os, time
-from harness import Terminal, python, run_tests
-
-UP, LEFT, FORGET = "\x1b[A", "\x1b[D", "\x18"
-
-CONSOLE = """
-import sys, termios, time
-prompt = "db> "
-while print(prompt, end="") or (line := sys.stdin.readline()):
-    line = line[:-1]
-    if line == "use cfg":
-        prompt = "cfg> "
-    if line.startswith("slow "):
-        time.sleep(int(line[5:]))
-    if line == "pin":
-        print("Enter your PIN")
-        modes = termios.tcgetattr(0)
-        termios.tcsetattr(0, termios.TCSAFLUSH, [*modes[:3], modes[3] & ~termios.ECHO, *modes[4:]])
-        print("right" if input() == "4711" else "wrong")
-        termios.tcsetattr(0, termios.TCSAFLUSH, modes)
-    print(f"read [{line}]")
-"""
+import contextlib, fcntl, os, time
+from children import CONSOLE_EXIT_CODE, console, lines_read, start
+from harness import Terminal, run_tests
+from user import ESC, LEFT, UP, add_saved, ctrl, enter, expect_read, forget, has_leaked
+from user import history_file, history_files, leave, paste, press, press_enter, saved
 
 
-def console(*options, state=None):
-    terminal = Terminal(*options, *python(CONSOLE), state=state)
-    terminal.expect("db> ")
-    return terminal
+@contextlib.contextmanager
+def unreadable_history(terminal):
+    """Has a folder stand in the history file's place."""
+    path, moved = history_file(terminal), terminal.state + "/moved"
+    os.rename(path, moved)
+    os.mkdir(path)
+    yield
+    os.rmdir(path)
+    os.rename(moved, path)
 
 
-def expect_read(terminal, *lines):
-    for line in lines:
-        terminal.expect(f"read [{line}]")
-        terminal.expect("> ")
-
-
-def enter(terminal, *lines):
-    for line in lines:
-        terminal.type(line + "\r")
-        expect_read(terminal, line)
-
-
-def recall(terminal, depth, line):
-    terminal.type(UP * depth + "\r")
-    expect_read(terminal, line)
-
-
-def paste(terminal, *lines):
-    terminal.type("\x1b[200~" + "".join(line + "\r" for line in lines) + "\x1b[201~")
-
-
-def forget(terminal, keys="", answer="forgotten"):
-    terminal.type(keys + FORGET)
-    terminal.expect(answer + "\x1b")
-
-
-def leave(terminal):
-    terminal.type("\x04")
-    terminal.finish()
-
-
-def files(terminal):
-    """Every file in the histories' folder, hidden or not."""
-    return [entry.path for entry in os.scandir(terminal.state + "/bareline")]
-
-
-def saved(terminal):
-    [path] = files(terminal)
-    assert os.stat(path).st_mode & 0o777 == 0o600
-    return [entry.split(" ", 1)[1] for entry in open(path).read().splitlines()]
+@contextlib.contextmanager
+def locked_history(terminal):
+    """Keeps every run waiting for its turn at the history file."""
+    with open(history_file(terminal)) as file:
+        fcntl.flock(file, fcntl.LOCK_EX)
+        yield
 
 
 def test_a_named_history():
@@ -78,15 +32,14 @@ def test_a_named_history():
     leave(staging)
     for options in [["--name", "live"], []]:
         other = console(*options, state=staging.state)
-        recall(other, 1, "")
+        press_enter(other, "", after=UP)
         leave(other)
 
     script = 'while printf "db> "; read -r line; do echo "read [$line]"; done'
-    shell = Terminal("--name", "staging", "sh", "-c", script, state=staging.state)
-    shell.expect("db> ")
-    recall(shell, 1, "drop table x")
-    leave(shell)
-    assert files(shell) == [shell.state + "/bareline/staging.history"]
+    shell = start("db> ", "--name", "staging", "sh", "-c", script, state=staging.state)
+    press(shell, UP + "\r", "read [drop table x]\r\ndb> ")
+    leave(shell, code=0)
+    assert history_files(shell) == [shell.state + "/bareline/staging.history"]
     assert saved(shell) == ["drop table x"]
 
 
@@ -110,7 +63,7 @@ def test_options_after_the_program_are_its_own():
 def test_lines_that_are_kept_out():
     terminal = console("--never", "password", "--never", "token ", "--never", "--key")
     lines = ["one", "SET PASSWORD x", "tokens", "get --key=1", "token abc"]
-    paste(terminal, *lines)
+    paste(terminal, "\r".join(lines) + "\r")
     expect_read(terminal, *lines)
     leave(terminal)
     assert saved(terminal) == ["one", "tokens"]
@@ -118,20 +71,19 @@ def test_lines_that_are_kept_out():
 
 def test_trimming():
     first = console("--keep", "1")
-    assert files(first) == []
+    assert history_files(first) == []
     enter(first, "a", "b", "c", "use cfg", "x")
     leave(first)
     leave(console("--no-save", "--keep", "1", state=first.state))
     assert saved(first) == ["a", "b", "c", "use cfg", "x"]
 
-    os.chmod(files(first)[0], 0o644)
+    os.chmod(history_file(first), 0o644)
     second = console("--keep", "2", state=first.state)
     assert saved(second) == ["c", "use cfg", "x"]
     enter(second, "d")
     for line in ["d", "use cfg"]:
-        second.type(UP)
-        second.expect(line)
-    recall(second, 2, "c")
+        press(second, UP, line)
+    press_enter(second, "c", after=UP * 2)
     leave(second)
 
 
@@ -139,11 +91,10 @@ def test_trimming_that_fails():
     first = console()
     enter(first, "a", "b")
     leave(first)
-    with open(files(first)[0]) as file:
-        fcntl.flock(file, fcntl.LOCK_EX)
+    with locked_history(first):
         second = console("--keep", "1", state=first.state)
     assert b"history wasn't trimmed" in second.output
-    recall(second, 2, "a")
+    press_enter(second, "a", after=UP * 2)
     leave(second)
     assert saved(second) == ["a", "b", "a"]
 
@@ -151,12 +102,11 @@ def test_trimming_that_fails():
 def test_a_run_that_ends_during_a_slow_rewrite_loses_nothing():
     terminal = console()
     enter(terminal, "a")
-    with open(files(terminal)[0]) as file:
-        fcntl.flock(file, fcntl.LOCK_EX)
+    with locked_history(terminal):
         enter(terminal, "b")
-        terminal.type("\x04")
+        terminal.type(ctrl("D"))
         time.sleep(1)
-    terminal.finish()
+    terminal.finish(CONSOLE_EXIT_CODE)
     assert saved(terminal) == ["a", "b"]
 
 
@@ -177,8 +127,7 @@ def test_a_run_that_was_kept_from_saving_a_line_does_not_bring_it_back():
     first = console()
     enter(first, "oops")
     second = console(state=first.state)
-    with open(files(first)[0]) as file:
-        fcntl.flock(file, fcntl.LOCK_EX)
+    with locked_history(first):
         enter(second, "oops", "two")
         forget(first, answer="forgotten for this run only")
     forget(first, "oops")
@@ -191,24 +140,21 @@ def test_a_run_that_was_kept_from_saving_a_line_does_not_bring_it_back():
 def test_a_run_that_is_killed_as_it_rewrites_the_largest_history():
     first = console()
     enter(first, "one", "oops", "token")
-    [path] = files(first)
     lines = [f"line {number}" for number in range(999_998)]
-    prompt = open(path).read().split()[0]
-    with open(path, "a") as file:
-        file.writelines(f"{prompt} {line}\n" for line in lines)
+    add_saved(first, lines)
 
     killed = console("--keep", "1000000", state=first.state)
-    killed.type("oops" + FORGET)
-    while len(files(first)) == 1 and b"forg" not in killed.output and killed.process.poll() is None:
+    killed.type("oops" + ctrl("X"))
+    while len(history_files(first)) == 1 and b"forg" not in killed.output and killed.process.poll() is None:
         killed.read(0)
     killed.process.kill()
     killed.process.wait()
 
     second = console(state=first.state)
-    first.type(FORGET)
+    first.type(ctrl("X"))
     enter(second, "two", "three")
     leave(second)
-    first.expect("forgotten\x1b")
+    first.expect("forgotten" + ESC)
     leave(first)
     assert [line for line in saved(first) if line != "oops"] == lines + ["two", "three"]
 
@@ -216,19 +162,15 @@ def test_a_run_that_is_killed_as_it_rewrites_the_largest_history():
 def test_forgetting_while_the_file_cannot_be_read():
     first = console()
     enter(first, "one", "token abc")
-    [path] = files(first)
-    os.rename(path, first.state + "/moved")
-    os.mkdir(path)
-    forget(first, answer="forgotten for this run only")
-    forget(first, "token abc", "can't read the history file")
+    with unreadable_history(first):
+        forget(first, answer="forgotten for this run only")
+        forget(first, "token abc", "can't read the history file")
 
-    second = console(state=first.state)
-    forget(second, "token abc", "can't read the history file")
-    recall(second, 0, "token abc")
-    leave(second)
+        second = console(state=first.state)
+        forget(second, "token abc", "can't read the history file")
+        press_enter(second, "token abc")
+        leave(second)
 
-    os.rmdir(path)
-    os.rename(first.state + "/moved", path)
     forget(first, LEFT)
     leave(first)
     assert saved(first) == ["one"]
@@ -240,24 +182,24 @@ def test_forgetting_with_no_save():
     leave(first)
     second = console("--no-save", state=first.state)
     forget(second, "oops", "nothing to forget")
-    recall(second, 0, "oops")
+    press_enter(second, "oops")
     forget(second)
-    forget(second, "a" + FORGET + "b", "nothing to forget")
+    forget(second, "a" + ctrl("X") + "b", "nothing to forget")
     second.expect("ab")
-    recall(second, 1, "ab")
+    press_enter(second, "ab", after=UP)
     leave(second)
     assert saved(first) == ["oops"]
 
 
 def test_a_pasted_pin_with_no_prompt():
     terminal = console()
-    start = time.monotonic()
-    paste(terminal, "pin", "4711", "two")
-    terminal.expect("right")
+    began = time.monotonic()
+    paste(terminal, "pin\r4711\rtwo\r")
     expect_read(terminal, "pin", "two")
-    assert time.monotonic() - start < 3
+    assert time.monotonic() - began < 3
     leave(terminal)
-    assert b"4711" not in terminal.output
+    assert lines_read(terminal) == ["pin", "secret 4711", "two"]
+    assert not has_leaked(terminal, "4711")
     assert saved(terminal) == ["pin", "two"]
 
 
@@ -265,15 +207,11 @@ def test_trying_to_forget_again():
     for keys, answer in [("", "forgotten for this run only"), ("token abc", "can't read the history file")]:
         terminal = console()
         enter(terminal, "one", "token abc")
-        [path] = files(terminal)
-        os.rename(path, terminal.state + "/moved")
-        os.mkdir(path)
-        forget(terminal, answer="forgotten for this run only")
-        forget(terminal, keys, answer)
-        forget(terminal, answer=answer)
+        with unreadable_history(terminal):
+            forget(terminal, answer="forgotten for this run only")
+            forget(terminal, keys, answer)
+            forget(terminal, answer=answer)
 
-        os.rmdir(path)
-        os.rename(terminal.state + "/moved", path)
         forget(terminal)
         forget(terminal, answer="nothing to forget")
         leave(terminal)
