@@ -1,29 +1,74 @@
 #!/usr/bin/env python3
-"""The user is in charge of what a history holds, with real runs and real files."""
-import contextlib, fcntl, os, time
-from children import CONSOLE_EXIT_CODE, console, lines_read, start
+"""What a history holds and how the options change that, with real runs and real files."""
+import os, time
+from children import CONSOLE_EXIT_CODE, console, start
 from harness import Terminal, run_tests
-from user import ESC, LEFT, UP, add_saved, ctrl, enter, expect_read, forget, has_leaked
-from user import history_file, history_files, leave, paste, press, press_enter, saved
+from user import BACKSPACE, UP, ctrl, enter, expect_read, has_leaked, history_file, history_files
+from user import leave, locked_history, paste, press, press_enter, saved
 
 
-@contextlib.contextmanager
-def unreadable_history(terminal):
-    """Has a folder stand in the history file's place."""
-    path, moved = history_file(terminal), terminal.state + "/moved"
-    os.rename(path, moved)
-    os.mkdir(path)
-    yield
-    os.rmdir(path)
-    os.rename(moved, path)
+def test_history_outlives_a_run_and_is_private():
+    first = console()
+    enter(first, "one")
+    leave(first)
+    assert os.stat(history_file(first)).st_mode & 0o777 == 0o600
+
+    unsaved = console("--no-save", state=first.state)
+    press_enter(unsaved, "two", after=UP + "two")
+    leave(unsaved)
+
+    last = console(state=first.state)
+    press_enter(last, "one", after=UP)
+    leave(last)
 
 
-@contextlib.contextmanager
-def locked_history(terminal):
-    """Keeps every run waiting for its turn at the history file."""
-    with open(history_file(terminal)) as file:
-        fcntl.flock(file, fcntl.LOCK_EX)
-        yield
+def test_runs_at_the_same_time_share_a_history_file():
+    first = console()
+    terminals = [first] + [console(state=first.state) for _ in range(3)]
+    lines = [f"run {run} line {number}" for number in range(20) for run in range(4)]
+    for index, line in enumerate(lines):
+        terminals[index % 4].type(line + "\r")
+    for terminal, line in zip(terminals, lines[-4:]):
+        expect_read(terminal, line)
+        leave(terminal)
+    assert sorted(saved(first)) == sorted(lines)
+
+
+def test_a_history_line_that_was_cut_short():
+    first = console()
+    enter(first, "one")
+    enter(first, "delete from t where id = 17")
+    leave(first)
+    path = history_file(first)
+    os.truncate(path, open(path, "rb").read().index(b" where"))
+
+    second = console(state=first.state)
+    press_enter(second, "one", after=UP)
+    enter(second, "two")
+    leave(second)
+
+    third = console(state=first.state)
+    press(third, ctrl("R") + "delete", "no match: delete")
+    press_enter(third, "one", after=ctrl("G") + UP + UP)
+    leave(third)
+
+
+def test_a_history_file_that_cannot_be_used():
+    terminal = console(state="/dev/null")
+    assert b"history won't be saved" in terminal.output
+    enter(terminal, "one")
+    press_enter(terminal, "one", after=UP)
+    leave(terminal)
+
+
+def test_a_password():
+    ask = "import getpass; print(len(getpass.getpass()), 'letters')"
+    terminal = console(setup=ask, prompt="Password: ")
+    press(terminal, f"hunx{BACKSPACE}ter2\r", "7 letters")
+    terminal.expect("db> ")
+    press_enter(terminal, "one", after=UP + "one")
+    leave(terminal)
+    assert not has_leaked(terminal, "hun")
 
 
 def test_a_named_history():
@@ -108,114 +153,6 @@ def test_a_run_that_ends_during_a_slow_rewrite_loses_nothing():
         time.sleep(1)
     terminal.finish(CONSOLE_EXIT_CODE)
     assert saved(terminal) == ["a", "b"]
-
-
-def test_forgetting_while_another_run_is_open():
-    first = console()
-    enter(first, "one", "oops")
-    second = console(state=first.state)
-    enter(second, "two", "oops")
-    forget(first)
-    enter(second, "three")
-    enter(first, "four")
-    leave(first)
-    leave(second)
-    assert saved(first) == ["one", "two", "three", "four"]
-
-
-def test_a_run_that_was_kept_from_saving_a_line_does_not_bring_it_back():
-    first = console()
-    enter(first, "oops")
-    second = console(state=first.state)
-    with locked_history(first):
-        enter(second, "oops", "two")
-        forget(first, answer="forgotten for this run only")
-    forget(first, "oops")
-    enter(second, "three")
-    leave(first)
-    leave(second)
-    assert saved(first) == ["two", "three"]
-
-
-def test_a_run_that_is_killed_as_it_rewrites_the_largest_history():
-    first = console()
-    enter(first, "one", "oops", "token")
-    lines = [f"line {number}" for number in range(999_998)]
-    add_saved(first, lines)
-
-    killed = console("--keep", "1000000", state=first.state)
-    killed.type("oops" + ctrl("X"))
-    while len(history_files(first)) == 1 and b"forg" not in killed.output and killed.process.poll() is None:
-        killed.read(0)
-    killed.process.kill()
-    killed.process.wait()
-
-    second = console(state=first.state)
-    first.type(ctrl("X"))
-    enter(second, "two", "three")
-    leave(second)
-    first.expect("forgotten" + ESC)
-    leave(first)
-    assert [line for line in saved(first) if line != "oops"] == lines + ["two", "three"]
-
-
-def test_forgetting_while_the_file_cannot_be_read():
-    first = console()
-    enter(first, "one", "token abc")
-    with unreadable_history(first):
-        forget(first, answer="forgotten for this run only")
-        forget(first, "token abc", "can't read the history file")
-
-        second = console(state=first.state)
-        forget(second, "token abc", "can't read the history file")
-        press_enter(second, "token abc")
-        leave(second)
-
-    forget(first, LEFT)
-    leave(first)
-    assert saved(first) == ["one"]
-
-
-def test_forgetting_with_no_save():
-    first = console()
-    enter(first, "oops")
-    leave(first)
-    second = console("--no-save", state=first.state)
-    forget(second, "oops", "nothing to forget")
-    press_enter(second, "oops")
-    forget(second)
-    forget(second, "a" + ctrl("X") + "b", "nothing to forget")
-    second.expect("ab")
-    press_enter(second, "ab", after=UP)
-    leave(second)
-    assert saved(first) == ["oops"]
-
-
-def test_a_pasted_pin_with_no_prompt():
-    terminal = console()
-    began = time.monotonic()
-    paste(terminal, "pin\r4711\rtwo\r")
-    expect_read(terminal, "pin", "two")
-    assert time.monotonic() - began < 3
-    leave(terminal)
-    assert lines_read(terminal) == ["pin", "secret 4711", "two"]
-    assert not has_leaked(terminal, "4711")
-    assert saved(terminal) == ["pin", "two"]
-
-
-def test_trying_to_forget_again():
-    for keys, answer in [("", "forgotten for this run only"), ("token abc", "can't read the history file")]:
-        terminal = console()
-        enter(terminal, "one", "token abc")
-        with unreadable_history(terminal):
-            forget(terminal, answer="forgotten for this run only")
-            forget(terminal, keys, answer)
-            forget(terminal, answer=answer)
-
-        forget(terminal)
-        forget(terminal, answer="nothing to forget")
-        leave(terminal)
-        assert saved(terminal) == ["one"]
 
 
 run_tests(globals())

@@ -1,7 +1,8 @@
 #!/usr/bin/env python3
-"""A pasted line reaches a real program once, and as it was."""
-from children import console, dash, lines_read
-from harness import run_tests
+"""A pasted line reaches a real program once and as it was, and a pasted password stays secret."""
+import time
+from children import console, dash, lines_read, start
+from harness import python, run_tests
 from user import ctrl, enter, expect_read, has_leaked, leave, paste, press, run, saved
 
 
@@ -39,6 +40,46 @@ def test_tabs_in_a_paste_without_marks():
     press(terminal, "or\t", "order1")
     terminal.type(ctrl("U"))
     leave(terminal, code=0)
+
+
+def test_a_pasted_password():
+    terminal = start("user: ", *python(
+        "import getpass; input('user: '); print(len(getpass.getpass()), 'letters')"))
+    paste(terminal, "ann\rhunter2\r")
+    terminal.expect("7 letters")
+    terminal.finish()
+    assert not has_leaked(terminal, "hun")
+
+
+def test_a_paste_goes_on_after_a_password():
+    """getpass throws away unread input, both as it turns echo off and as it turns it on again."""
+    for has_marks in [False, True]:
+        terminal = console(setup="""
+import getpass, time
+input("db> ")
+old = getpass.getpass()
+time.sleep(0.7)
+print(len(old), "and", len(getpass.getpass("New: ")), "letters")
+""")
+        paste(terminal, "login\rhunter2\rhunter33\rlist users\r", has_marks)
+        terminal.expect("7 and 8 letters")
+        terminal.expect("list users")
+        expect_read(terminal, "list users")
+        leave(terminal)
+        assert saved(terminal) == ["login", "list users"]
+        assert not has_leaked(terminal, "hun")
+
+
+def test_a_pasted_pin_with_no_prompt():
+    terminal = console()
+    began = time.monotonic()
+    paste(terminal, "pin\r4711\rtwo\r")
+    expect_read(terminal, "pin", "two")
+    assert time.monotonic() - began < 3
+    leave(terminal)
+    assert lines_read(terminal) == ["pin", "secret 4711", "two"]
+    assert not has_leaked(terminal, "4711")
+    assert saved(terminal) == ["pin", "two"]
 
 
 run_tests(globals())

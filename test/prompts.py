@@ -1,26 +1,10 @@
 #!/usr/bin/env python3
 """Prompts are followed through Ctrl-C, Ctrl-D and background output, around real programs."""
-from children import READ_LINE, console, dash, start
+from children import READ_LINE, dash, start
 from harness import python, run_tests
 from user import UP, ctrl, has_leaked, leave, paste, press, run, saved
 
 ASK = "bash -c 'read -rsp Password: p; echo; echo got ${#p}'"
-
-
-def test_the_echo_of_ctrl_c_is_no_word():
-    terminal = console()
-    press(terminal, ctrl("C"), "Interrupted\r\ndb> ")
-    press(terminal, "In\t", "Interrupted")
-    press(terminal, ctrl("U") + "C\t", "no completions")
-    terminal.type(ctrl("U"))
-    leave(terminal)
-
-    terminal = dash()
-    press(terminal, ctrl("C"), "$ ")
-    run(terminal, r"printf '^%sat\n' C", "^Cat\r\n$ ")
-    press(terminal, "Ca\t", "Cat")
-    terminal.type(ctrl("U"))
-    leave(terminal, code=0)
 
 
 def paste_login(terminal, command=ASK):

@@ -1,5 +1,5 @@
 """What a user does at a terminal, and what they find in the history file afterward."""
-import hashlib, os
+import contextlib, fcntl, hashlib, os
 from children import CONSOLE_EXIT_CODE, got
 
 UP, DOWN, LEFT, HOME = "\x1b[A", "\x1b[B", "\x1b[D", "\x1b[H"
@@ -86,3 +86,22 @@ def add_saved(terminal, lines):
 def has_leaked(terminal, secret):
     """Whether this has been on the screen, or is in the history file."""
     return secret.encode() in terminal.output + open(history_file(terminal), "rb").read()
+
+
+@contextlib.contextmanager
+def unreadable_history(terminal):
+    """Has a folder stand in the history file's place."""
+    path, moved = history_file(terminal), terminal.state + "/moved"
+    os.rename(path, moved)
+    os.mkdir(path)
+    yield
+    os.rmdir(path)
+    os.rename(moved, path)
+
+
+@contextlib.contextmanager
+def locked_history(terminal):
+    """Keeps every run waiting for its turn at the history file."""
+    with open(history_file(terminal)) as file:
+        fcntl.flock(file, fcntl.LOCK_EX)
+        yield
