@@ -11,6 +11,9 @@ def read_line():
     return sys.stdin.buffer.readline().decode()
 """
 
+# The least that a console can be, for sh.
+LOOP = 'while printf "db> "; read -r l; do echo "got $l"; done'
+
 CONSOLE_EXIT_CODE = 5
 
 # It answers a line with a hash, so that none of the line's words counts as printed. Its commands:
@@ -76,6 +79,10 @@ def console(*options, setup="", prompt="db> ", state=None):
     terminal = start(prompt, *options, *python(setup + CONSOLE), log, state=state)
     terminal.log = log
     return terminal
+
+
+def shell_loop(*options, **more):
+    return start("db> ", *options, "sh", "-c", LOOP, **more)
 
 
 def dash():

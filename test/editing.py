@@ -1,15 +1,38 @@
 #!/usr/bin/env python3
 """Edited lines get through a real kernel's terminal exactly."""
 import hashlib, signal
-from children import console, got
+from children import console, got, shell_loop
 from harness import Terminal, run_tests
-from user import BACKSPACE, DOWN, HOME, LEFT, ctrl, leave, press, press_enter
+from user import BACKSPACE, CTRL_LEFT, DOWN, ESC, HOME, LEFT, ctrl, leave, press, press_enter, run
 
 
 def test_editing():
     terminal = console()
     press_enter(terminal, "select é", after=f"elect 語é{LEFT}{BACKSPACE}{HOME}s")
     leave(terminal)
+
+
+def test_keys_for_words_and_history():
+    terminal = shell_loop()
+    press(terminal, "one two three", "one two three")
+    terminal.type(ctrl("A") + ESC + "f" + ESC + "d" + ctrl("E") + CTRL_LEFT + ctrl("K"))
+    press(terminal, "four\r", "got one four\r\ndb> ")
+    run(terminal, "five", "got five\r\ndb> ")
+    press(terminal, ctrl("P") * 2, "one four")
+    press(terminal, ctrl("N"), "five")
+    press(terminal, "\r", "got five\r\ndb> ")
+    leave(terminal, code=0)
+
+
+def test_search_is_case_sensitive():
+    terminal = shell_loop()
+    for line in ["Show x", "show y"]:
+        run(terminal, line, f"got {line}\r\ndb> ")
+    for keys, hint in [(ctrl("R") + "S", "search: S"), ("H", "no match: SH")]:
+        press(terminal, keys, "Show x\r\n")
+        terminal.expect(hint + ESC)
+    press(terminal, "\r", "got Show x\r\ndb> ")
+    leave(terminal, code=0)
 
 
 def test_interrupt():

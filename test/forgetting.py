@@ -1,9 +1,10 @@
 #!/usr/bin/env python3
 """Ctrl-X takes a line out of real history files, while other runs use them."""
-from children import console
+import os
+from children import LOOP, console, shell_loop, start
 from harness import run_tests
-from user import ESC, LEFT, UP, add_saved, ctrl, enter, forget, history_files, leave
-from user import locked_history, press_enter, saved, unreadable_history
+from user import ESC, LEFT, UP, add_saved, ctrl, enter, forget, history_files, leave, lines_in
+from user import locked_history, press, press_enter, run, saved, unreadable_history
 
 
 def test_forgetting_while_another_run_is_open():
@@ -100,6 +101,31 @@ def test_forgetting_with_no_save():
     press_enter(second, "ab", after=UP)
     leave(second)
     assert saved(first) == ["oops"]
+
+
+def test_ctrl_x_stays_a_signal_key():
+    terminal = start("db> ", "sh", "-c", "stty intr ^X; " + LOOP)
+    run(terminal, "one", "got one\r\ndb> ")
+    terminal.type(ctrl("X"))
+    terminal.finish(130)
+    assert b"forg" not in terminal.output
+    assert saved(terminal) == ["one"]
+
+
+def test_a_history_file_that_is_a_link_is_not_changed():
+    first = shell_loop()
+    run(first, "one", "got one\r\ndb> ")
+    leave(first, code=0)
+    link, real = first.state + "/bareline/sh.history", first.state + "/bareline/real"
+    os.rename(link, real)
+    os.symlink("real", link)
+
+    second = shell_loop(state=first.state)
+    press(second, UP, "one")
+    forget(second, answer="forgotten for this run only")
+    leave(second, code=0)
+    assert os.path.islink(link)
+    assert lines_in(real) == ["one"]
 
 
 run_tests(globals())

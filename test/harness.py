@@ -14,7 +14,8 @@ def python(source):
 
 
 class Terminal:
-    def __init__(self, *arguments, state=None, program=PROGRAM, **options):
+    def __init__(self, *arguments, state=None, program=PROGRAM, variables={}, **options):
+        """`variables` changes the environment, and one that's None is taken out of it."""
         self.master, self.slave = os.openpty()
         os.set_blocking(self.master, False)
         self.resize(24, 80)
@@ -23,10 +24,12 @@ class Terminal:
         self.output = bytearray()
         self.matched = 0
         self.marks_pastes = False
+        self.has_marked_pastes = False
+        env = {**os.environ, "TERM": "xterm", "XDG_STATE_HOME": self.state, **variables}
         streams = {"stdin": self.slave, "stdout": self.slave, "stderr": self.slave}
         self.process = subprocess.Popen(
             [program, *arguments],
-            env={**os.environ, "TERM": "xterm", "XDG_STATE_HOME": self.state},
+            env={name: value for name, value in env.items() if value is not None},
             start_new_session=True,
             preexec_fn=lambda: fcntl.ioctl(0, termios.TIOCSCTTY, 0),
             **{**streams, **options},
@@ -42,6 +45,7 @@ class Terminal:
         self.output += os.read(self.master, 1 << 16)
         for switch in PASTE_MODE.findall(self.output[start:]):
             self.marks_pastes = switch == b"h"
+            self.has_marked_pastes |= self.marks_pastes
         self.output[start:] = PASTE_MODE.sub(b"", self.output[start:])
         return True
 

@@ -1,10 +1,10 @@
 #!/usr/bin/env python3
 """What a history holds and how the options change that, with real runs and real files."""
-import os, time
-from children import CONSOLE_EXIT_CODE, console, start
+import os, tempfile, time
+from children import CONSOLE_EXIT_CODE, LOOP, console, shell_loop, start
 from harness import Terminal, run_tests
 from user import BACKSPACE, UP, ctrl, enter, expect_read, has_leaked, history_file, history_files
-from user import leave, locked_history, paste, press, press_enter, saved
+from user import leave, locked_history, paste, press, press_enter, run, saved
 
 
 def test_history_outlives_a_run_and_is_private():
@@ -20,6 +20,20 @@ def test_history_outlives_a_run_and_is_private():
     last = console(state=first.state)
     press_enter(last, "one", after=UP)
     leave(last)
+
+
+def test_history_is_under_home_and_named_after_the_program():
+    home = tempfile.mkdtemp(dir=os.getcwd())
+    options = {"state": home + "/.local/state", "variables": {"HOME": home, "XDG_STATE_HOME": None}}
+    first = start("db> ", "/bin/sh", "-c", LOOP, **options)
+    run(first, "one", "got one\r\ndb> ")
+    leave(first, code=0)
+    assert history_file(first) == home + "/.local/state/bareline/sh.history"
+    assert saved(first) == ["one"]
+
+    second = shell_loop(**options)
+    press(second, UP + "\r", "got one\r\ndb> ")
+    leave(second, code=0)
 
 
 def test_runs_at_the_same_time_share_a_history_file():
@@ -80,9 +94,8 @@ def test_a_named_history():
         press_enter(other, "", after=UP)
         leave(other)
 
-    script = 'while printf "db> "; read -r line; do echo "read [$line]"; done'
-    shell = start("db> ", "--name", "staging", "sh", "-c", script, state=staging.state)
-    press(shell, UP + "\r", "read [drop table x]\r\ndb> ")
+    shell = shell_loop("--name", "staging", state=staging.state)
+    press(shell, UP + "\r", "got drop table x\r\ndb> ")
     leave(shell, code=0)
     assert history_files(shell) == [shell.state + "/bareline/staging.history"]
     assert saved(shell) == ["drop table x"]
@@ -130,6 +143,19 @@ def test_trimming():
         press(second, UP, line)
     press_enter(second, "c", after=UP * 2)
     leave(second)
+
+
+def test_a_dumb_terminal_has_no_editing_and_no_trimming():
+    first = shell_loop()
+    for line in ["a", "b", "c"]:
+        run(first, line, f"got {line}\r\ndb> ")
+    leave(first, code=0)
+
+    dumb = shell_loop("--keep", "1", state=first.state, variables={"TERM": "dumb"})
+    press(dumb, UP + "\r", f"got {UP}\r\ndb> ")
+    leave(dumb, code=0)
+    assert first.has_marked_pastes and not dumb.has_marked_pastes
+    assert saved(first) == ["a", "b", "c"]
 
 
 def test_trimming_that_fails():

@@ -1,7 +1,9 @@
 #!/usr/bin/env python3
 """Wrapping a program doesn't change how it starts, runs or ends."""
-import hashlib, os, signal, subprocess, termios
+import hashlib, os, signal, subprocess, termios, time
+from children import start
 from harness import PROGRAM, Terminal, python, run_tests
+from user import ctrl, marked
 
 
 def test_exit_code():
@@ -62,7 +64,7 @@ def test_a_large_paste_has_no_marks_for_a_child_that_went_raw_quietly():
         terminal.until(lambda: terminal.marks_pastes, "request for marks")
         open("go", "w").close()
         terminal.until(lambda: not os.path.exists("go"), "raw mode")
-        terminal.type("\x1b[200~" + "x" * size + "\x1b[201~!")
+        terminal.type(marked("x" * size) + "!")
         terminal.expect(hashlib.md5(b"x" * size + b"!").hexdigest())
         terminal.finish()
 
@@ -81,18 +83,29 @@ def test_window_size():
     terminal.finish()
 
 
+def idler(trap):
+    return start("ready", "sh", "-c", f"trap {trap}; echo ready; while :; do sleep 0.05; done")
+
+
 def test_signals_reach_the_child():
-    terminal = Terminal("sh", "-c", "trap 'exit 9' TERM; echo ready; while :; do sleep 0.05; done")
-    terminal.expect("ready")
-    terminal.process.send_signal(signal.SIGTERM)
-    terminal.finish(9)
+    for name in ["TERM", "USR1", "USR2", "HUP", "INT", "QUIT"]:
+        terminal = idler(f"'exit 9' {name}")
+        terminal.process.send_signal(signal.Signals["SIG" + name])
+        terminal.finish(9)
 
 
 def test_closing_the_terminal_hangs_up_the_child():
-    terminal = Terminal("sh", "-c", "trap 'exit 9' HUP; echo ready; while :; do sleep 0.05; done")
-    terminal.expect("ready")
+    terminal = idler("'exit 9' HUP")
     os.close(terminal.master)
     assert terminal.process.wait(30) == 9
+
+
+def test_a_child_that_ignores_the_hang_up_is_killed_after_5_seconds():
+    terminal = idler("'' HUP")
+    began = time.monotonic()
+    os.close(terminal.master)
+    assert terminal.process.wait(30) == 137
+    assert time.monotonic() - began >= 5
 
 
 def test_a_child_that_closes_its_terminal():
@@ -139,7 +152,7 @@ def suspended_job():
     shell = Terminal("--norc", "--noediting", "-b", "+o", "history", program="bash")
     shell.type('PS1="shell$((6*7)) "; "$PROGRAM" sh console\n')
     shell.expect("db> ")
-    shell.type("hal\x1a")
+    shell.type("hal" + ctrl("Z"))
     shell.expect("Stopped")
     shell.expect("shell42 ")
     assert termios.tcgetattr(shell.slave) == shell.first_modes
@@ -168,7 +181,7 @@ def test_killing_a_suspended_job():
 def test_suspending_with_no_shell_to_return_to():
     terminal = Terminal("sh", "-c", 'printf "db> "; read -r line; echo "got $line"')
     terminal.expect("db> ")
-    terminal.type("hal\x1a")
+    terminal.type("hal" + ctrl("Z"))
     terminal.expect("db> hal")
     terminal.type("f\r")
     terminal.expect("got half")

@@ -3,7 +3,7 @@ import contextlib, fcntl, hashlib, os
 from children import CONSOLE_EXIT_CODE, got
 
 UP, DOWN, LEFT, HOME = "\x1b[A", "\x1b[B", "\x1b[D", "\x1b[H"
-ESC, BACKSPACE = "\x1b", "\x7f"
+CTRL_LEFT, ESC, BACKSPACE = "\x1b[1;5D", "\x1b", "\x7f"
 
 
 def ctrl(letter):
@@ -15,8 +15,12 @@ def press(terminal, keys, shown):
     terminal.expect(shown)
 
 
+def marked(text):
+    return f"\x1b[200~{text}\x1b[201~"
+
+
 def paste(terminal, text, has_marks=True):
-    terminal.type(f"\x1b[200~{text}\x1b[201~" if has_marks else text)
+    terminal.type(marked(text) if has_marks else text)
 
 
 def run(terminal, command, printed=""):
@@ -68,12 +72,15 @@ def prompt_id(prompt):
     return hashlib.sha256(prompt.strip().encode()).hexdigest()[:16]
 
 
-def saved(terminal, prompt=None):
-    """The lines in the history file, or just one prompt's. Only its owner may be able to read it."""
-    path = history_file(terminal)
+def lines_in(path, prompt=None):
+    """The lines in a history file, or just one prompt's. Only its owner may be able to read it."""
     assert os.stat(path).st_mode & 0o777 == 0o600
     entries = [entry.split(" ", 1) for entry in open(path).read().splitlines()]
     return [line for key, line in entries if prompt is None or key == prompt_id(prompt)]
+
+
+def saved(terminal, prompt=None):
+    return lines_in(history_file(terminal), prompt)
 
 
 def add_saved(terminal, lines):
