@@ -3,7 +3,7 @@
 pub const escape: u8 = 0x1b
 
 // A terminal that has been asked to puts these around a paste.
-const paste_start = "\u{1b}[200~"
+pub const paste_start = "\u{1b}[200~"
 pub const paste_end = "\u{1b}[201~"
 
 pub type Motion = left | right | word_left | word_right | start | end
@@ -52,15 +52,6 @@ pub fn decode(bytes: [u8]) -> (Key, Size)? {
 
 pub fn is_control(character: Char) -> Bool { character is '\u{0}'..='\u{1f}' | '\u{7f}'..='\u{9f}' }
 
-// What a key means inside a paste, which is text and never a command.
-pub fn Key.as_pasted(self) -> Key {
-  match self {
-    :text(_) | :enter | :end_paste => self
-    :next_offer => :text("\t")
-    else => :unbound
-  }
-}
-
 pub fn has_paste_mark(bytes: [u8]) -> Bool {
   bytes.contains(paste_start) or bytes.contains(paste_end)
 }
@@ -77,24 +68,6 @@ pub fn is_pasting_after(bytes: [u8], was_pasting: Bool) -> Bool {
 }
 
 pub fn has_enter(bytes: [u8]) -> Bool { bytes.any(byte => byte is '\r' | '\n') }
-
-// How many bytes a paste's line break takes, or another byte that ends a line.
-pub fn break_size(pasted: [u8]) -> Size {
-  if pasted.starts_with("\r\n") { 2 } else { 1 }
-}
-
-// Where the last sign of a paste in one read ends. That's a mark, or an Enter among other keys.
-pub fn find_end_of_pasted(read: [u8]) -> Size? {
-  claim if result is some(end) { 1 <= end <= read.size }
-
-  end = max(end_of_last(read, paste_start), end_of_last(read, paste_end))
-  if read.size - end > 1 and has_enter(read[end..]) { return read.size }
-  if end > 0 { end } else { none }
-}
-
-fn end_of_last(read: [u8], mark: Str) -> Size {
-  if read.find_last_bytes(mark) is some(at) { at + mark.size } else { 0 }
-}
 
 pub fn without_paste_marks(take bytes: List<u8>) -> List<u8> {
   claim if not has_paste_mark(bytes) { result == bytes }

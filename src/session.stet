@@ -1,10 +1,11 @@
 // Decides what each key and each piece of output leads to. It uses no port: the wrapper tells it
 // what has happened, and then writes what it has queued for the screen and for the child.
 import exec { TerminalModes }
+import ./backlog { Backlog }
 import ./editor { Editor }
 import ./handover
 import ./history { Entry, Filter, Forgetting, History }
-import ./hold { Hold, pause }
+import ./hold { pause }
 import ./kernel_model
 import ./key_echoes { KeyEchoes }
 import ./keys { Key }
@@ -14,6 +15,7 @@ import ./prompts { PromptId }
 import ./screen { Screen }
 import ./secrets { Secrets }
 import ./vocabulary { Vocabulary }
+import ./rounds { Round }
 
 // Nothing announces a change of modes, so they're read this often while a line is unfinished.
 const poll_interval = 50ms
@@ -41,9 +43,6 @@ spec fn line_count(handed: [Handed]) -> Int { handed.count(piece => piece.line i
 
 spec fn enter_count(typed: [u8]) -> Int { typed.count(byte => byte is '\r' | '\n') }
 
-// A CR that has been acted on, and may be half of a CR LF. It's `prompted` if it answered a prompt.
-type Return = prompted | unprompted
-
 // A line to forget. It `was_in_memory` if the try just before took it from there, but not from the
 // file.
 pub data Request { line: Text, was_in_memory: Bool = false }
@@ -63,15 +62,10 @@ pub type Session {
   editor: Editor = Editor.new(),
   is_editing: Bool = false,    // a key has been pressed since the last line was handed over
   is_set_aside: Bool = false,  // the line was taken off the screen, and isn't back yet
-  is_pasting: Bool = false,    // a paste's start mark has been taken out, and its end mark hasn't
   last_printed: Duration = 0s,
-  backlog: List<u8> = [],            // typed, and not yet acted on
-  hold: Hold? = none,                // the backlog is waiting for a prompt
-  typed_since_paste: Int = 0,        // how many bytes have come since the last pasted one
-  has_paste_given_up: Bool = false,  // a wait has run out, and some of that paste is left
-  last_return: Return? = none,       // nothing has been read since
-  secret_line: List<u8> = [],        // typed while echo was off, and not yet ended
-  has_begun_secret: Bool = false,    // with a key that was read since echo went off
+  backlog: Backlog = Backlog.new(),
+  secret_line: List<u8> = [],      // typed while echo was off, and not yet ended
+  has_begun_secret: Bool = false,  // with a key that was read since echo went off
   secrets: Secrets = Secrets.new(),
   has_typed_unseen: Bool = false,  // a key has been pressed since echo went off
   key_echoes: KeyEchoes = KeyEchoes.new(),
@@ -86,14 +80,6 @@ pub type Session {
 
   // A line that's kept out is never on its way to the disk.
   claim every entry in @for_history_file { not @filter.keeps_out(entry.line) }
-
-// What has happened since the last round. The modes are read last, so they're the newest.
-pub data Round {
-  now: Duration,  // since the session began
-  printed: List<u8> = [],
-  typed: List<u8> = [],
-  modes: TerminalModes,
-}
 
 pub fn Session.new(window: Window, saved: [Entry] = [], filter: Filter = Filter {}) -> Session {
   var session = Session { screen: Screen.new(window), filter }
@@ -158,8 +144,8 @@ pub fn Session.take_for_screen(edit self) -> List<u8> { @screen.take_unwritten()
 
 // How long the wrapper may wait for something to happen before it starts a round anyway.
 pub fn Session.patience(self) -> Duration {
-  if @hold is none and keys.decode(@backlog) is not none { return 0s }  // It came behind a Ctrl-X.
-  if not @editor.line.is_empty() or @hold is not none { return poll_interval }
+  if @backlog.is_ready() { return 0s }  // It came behind a Ctrl-X.
+  if not @editor.line.is_empty() or @backlog.hold is not none { return poll_interval }
   if @screen.is_watching_for_pause() { pause } else { forever }
 }
 
@@ -187,31 +173,33 @@ pub fn Session.advance(edit self, round: Round) {
   // the terminal acts on. What's left of the line is on the screen when the round ends.
   claim if handover.demand(round.modes) == :lines {
     @for_child == old @for_child + bytes_of(@handed)
-      and every piece in @handed { is_faithful(piece, round.modes, old @backlog + round.typed) }
-      and line_count(@handed) <= enter_count(old @backlog + round.typed)
+      and every piece in @handed {
+        is_faithful(piece, round.modes, old @backlog.bytes + round.typed)
+      }
+      and line_count(@handed) <= enter_count(old @backlog.bytes + round.typed)
       and (@editor.line.is_empty() or @screen.shows(@editor.line))
   }
 
   // So an Enter on its own sends the line that the round before it showed, or else nothing.
-  claim if handover.demand(round.modes) == :lines and old @backlog + round.typed == ['\r'] {
+  claim if handover.demand(round.modes) == :lines and old @backlog.bytes + round.typed == ['\r'] {
     sends_only(@handed, (old @editor).line)
   }
 
   // With the usual control keys it isn't refused, unless it has to wait or the line was put away.
   claim if handover.demand(round.modes) == :lines
       and handover.has_usual_keys(round.modes)
-      and old @backlog + round.typed == ['\r'] {
-    old @hold is not none or old @is_set_aside or line_count(@handed) == 1
+      and old @backlog.bytes + round.typed == ['\r'] {
+    old @backlog.hold is not none or old @is_set_aside or line_count(@handed) == 1
   }
 
   // While a paste waits at a child that has printed no prompt, none of it is sent for 10 seconds,
   // and none of it is recorded even then.
-  claim if old @hold is some(waiting)
+  claim if old @backlog.hold is some(waiting)
       and (old @screen).ending() == :no_prompt
       and round.printed.is_empty()
       and round.typed.is_empty()
-      and old @typed_since_paste == 0
-      and (old self).has_paste_left()
+      and old @backlog.typed_since_paste == 0
+      and (old @backlog).has_paste_left()
       and handover.demand(round.modes) == :lines {
     (round.now >= waiting.since + 10s or @for_child == old @for_child)
       and identical(@history, old @history)
@@ -224,15 +212,17 @@ pub fn Session.advance(edit self, round: Round) {
     identical(@editor, old @editor)
       and identical(@history, old @history)
       and @for_history_file == old @for_history_file
-      and (old @backlog).ends_with(@backlog)
-      and (@backlog.is_empty() or round.typed.is_empty() and old @hold is not none)
+      and (old @backlog.bytes).ends_with(@backlog.bytes)
+      and (@backlog.bytes.is_empty() or round.typed.is_empty() and old @backlog.hold is not none)
   }
 
   // It's all remembered, in order and for good, and no completion is a part of what's remembered.
   claim @secrets.typed.starts_with(old @secrets.typed)
   claim if not round.modes.has(:echo) {
     @secrets.typed
-      == old @secrets.typed + (old @backlog)[..(old @backlog).size - @backlog.size] + round.typed
+      == old @secrets.typed
+        + (old @backlog.bytes)[..(old @backlog.bytes).size - @backlog.bytes.size]
+        + round.typed
   }
 
   claim before Vocabulary.offers(_, _, _, secrets) { secrets.typed == old @secrets.typed }
@@ -243,15 +233,14 @@ pub fn Session.advance(edit self, round: Round) {
   // A child that wants single keys gets all that has been typed, at once and unchanged, apart from
   // the marks on a paste if it was the wrapper that asked for them.
   claim if not round.modes.has(:icanon) {
-    if not (old @is_pasting or old @screen.has_own_marks())
-        or not keys.has_paste_mark(old @backlog + round.typed) {
+    if not (old @backlog.is_in_marks or old @screen.has_own_marks())
+        or not keys.has_paste_mark(old @backlog.bytes + round.typed) {
       unended = if round.modes.has(:echo) { [] } else { old @secret_line }
-      @for_child == old @for_child + unended + old @backlog + round.typed
+      @for_child == old @for_child + unended + old @backlog.bytes + round.typed
     }
   }
 
-  // The marks stay on until a paste has ended, or a terminal such as tmux would never end it.
-  takes_marks_out = @is_pasting or @screen.has_own_marks()
+  had_own_marks = @screen.has_own_marks()
   if round.modes.has(:echo) and @has_typed_unseen {
     @has_typed_unseen = false
     @editor.drop_offers()  // They were chosen before the secret was known.
@@ -264,83 +253,50 @@ pub fn Session.advance(edit self, round: Round) {
     @screen.notice_pause()
   }
 
-  first_half = @receive(round.typed)
+  first_half = @backlog.receive(round.typed)
   if round.modes.has(:echo) {
     @secret_line.clear()
     @has_begun_secret = false
-    if @backlog.is_empty() { @secrets.pause() } else { @secrets.finish() }
+    if @backlog.bytes.is_empty() { @secrets.pause() } else { @secrets.finish() }
   }
 
-  if edit @hold is some(waiting) { waiting.note_echo(round.modes.has(:echo), round.now) }
+  @backlog.note_echo(round.modes.has(:echo), round.now)
   match handover.demand(round.modes) {
     :lines => {
       @screen.mark_pastes(true)
-      if first_half is some(half) { @join_halves(half, round.now) }
-      if @hold is not none { @drop_backlog_at_signal(round) }
-      if not @has_paste_left() { @hold = none }
-      if @hold is some(waiting) { @wait_for_prompt(waiting, round) }
+      if first_half is some(half) { @backlog.join_halves(half, round.now) }
+      @backlog.drop_at_signal(round)
+      has_run_out = @backlog.wait_for_prompt(@child(round), round.now)
+      if has_run_out and keys.has_enter(@backlog.bytes) { @screen.forget_prompt() }
       @renew_offers()
-      @edit_lines(round.modes, round.now, round.typed.size)
+      @edit_lines(round)
     }
     :secret => {
       @step_aside()
-      if @hold is some(waiting) and round.typed.is_empty() {
-        @pass_on_pasted_secret(waiting, round)
+      if @backlog.hold is not none and round.typed.is_empty() {
+        @pass_on_pasted_secret(round)
       } else {
         @pass_on_typed_secret(round, starts_in_break: first_half is not none)
       }
 
-      if @hold is none { @screen.mark_pastes(@is_pasting) }
+      if @backlog.hold is none { @screen.mark_pastes(@backlog.is_in_marks) }
     }
     :keys => {
       @step_aside()
-      @hold = none
+      if not round.modes.has(:echo) { @note_unseen(@backlog.bytes, round.modes) }
+      @key_echoes.note_keys(@backlog.bytes, round.modes)
+      if handover.may_interrupt(round.modes, @backlog.bytes) { @screen.restart() }
       @for_child.append(replace(edit @secret_line, []))
-      typed = replace(edit @backlog, [])
-      if not round.modes.has(:echo) { @note_unseen(typed, round.modes) }
-      if typed.last() == '\r' { @last_return = :unprompted }
-      @key_echoes.note_keys(typed, round.modes)
-      if handover.may_interrupt(round.modes, typed) { @screen.restart() }
-      if takes_marks_out { @is_pasting = keys.is_pasting_after(typed, @is_pasting) }
-      @for_child.append(if takes_marks_out { keys.without_paste_marks(typed) } else { typed })
-      @screen.mark_pastes(@is_pasting)
+      @for_child.append(@backlog.take_single_keys(had_own_marks))
+      @screen.mark_pastes(@backlog.is_in_marks)
     }
   }
 
-  if not @has_paste_left() { @has_paste_given_up = false }
-}
-
-// Adds keys to the backlog. If they begin with the LF of a pasted CR LF whose CR has been acted on,
-// returns that CR.
-fn Session.receive(edit self, typed: [u8]) -> Return? {
-  first = try typed.first()
-  follows_paste = @typed_since_paste == 0
-  @backlog.extend(typed)
-  @typed_since_paste = match keys.find_end_of_pasted(typed) {
-    some(end) => typed.size - end
-    none => @typed_since_paste + typed.size
-  }
-
-  last_return = @last_return.take()
-  if first == '\n' and (follows_paste or @has_paste_left()) { last_return } else { none }
-}
-
-// Drops the LF. In a paste with no marks, it's the first sign that more was to come and has to
-// wait.
-fn Session.join_halves(edit self, first_half: Return, now: Duration) {
-  _ = @backlog.remove(0)
-  if first_half == :prompted and not @is_pasting { @hold = Hold { since: now, has_output: true } }
-}
-
-// Whether any of a paste is in the backlog from here on, or has yet to arrive.
-fn Session.has_paste_left(self, at: Size = 0) -> Bool {
-  pasted_size = @backlog.size - @typed_since_paste - at
-  if @backlog[at..].starts_with(keys.paste_end) { return pasted_size > keys.paste_end.size }
-  @is_pasting or pasted_size > 0
+  @backlog.end_round()
 }
 
 fn Session.print(edit self, printed: [u8]) {
-  if edit @hold is some(waiting) { waiting.has_output = true }
+  @backlog.note_output()
   var rest = printed
   while @key_echoes.next_in(rest) is some((start, end)) {
     @print_own(rest[..start])
@@ -364,7 +320,7 @@ fn Session.print_own(edit self, printed: [u8]) {
 // An unfinished line wasn't meant for whatever the child wants now, so it's kept for later.
 fn Session.step_aside(edit self) {
   @screen.step_aside()
-  if not @backlog.is_empty() { @notice = none }
+  if not @backlog.bytes.is_empty() { @notice = none }
   @is_set_aside = not @editor.line.is_empty()
   @is_editing = @is_set_aside
 }
@@ -375,66 +331,37 @@ fn Session.note_unseen(edit self, typed: [u8], modes: TerminalModes) {
   @has_typed_unseen = true
 }
 
-// Keys that come while echo is off mustn't wait for the editor, so neither can those ahead of them.
 fn Session.pass_on_typed_secret(edit self, round: Round, starts_in_break: Bool) {
-  @note_unseen(@backlog, round.modes)
-  if not @has_begun_secret and not round.typed.is_empty() { @begin_secret(round.typed) }
-  if starts_in_break { _ = @backlog.remove(0) }
-  if @hold is not none { @drop_backlog_at_signal(round) }
-  @pass_on_secret(replace(edit @backlog, []), round.modes)
-  @hold_rest_of_paste(round.now)
-}
+  @note_unseen(@backlog.bytes, round.modes)
 
-// An Esc from before echo went off isn't part of the secret. It's kept until these keys, which end
-// the backlog, since the child might have been on its way to wanting single keys.
-fn Session.begin_secret(edit self, typed: [u8]) {
-  earlier = concat([replace(edit @secret_line, []), @backlog[..@backlog.size - typed.size]])
-  @backlog = concat([keys.without_half_keys(earlier, next: typed), typed])
-  @has_begun_secret = true
-}
-
-// One line of a paste answers a password's prompt, and the rest waits for the prompt after that. If
-// none comes and echo stays off, the secret has several lines.
-fn Session.pass_on_pasted_secret(edit self, waiting: Hold, round: Round) {
-  outcome = @outcome(waiting, round)
-  if outcome == :waiting { return }
-  if outcome == :run_out { @has_paste_given_up = true }
-  var size = @backlog.size
-  if @backlog.find_where(byte => handover.ends_line(round.modes, byte)) is some(at)
-      and not (waiting.follows_secret and outcome == :run_out) {
-    end = at + keys.break_size(@backlog[at..])
-    if not keys.without_paste_marks(@backlog[end..]).is_empty() { size = end }
+  // Half of a key is kept until now, since the child might have been on its way to single keys.
+  if not @has_begun_secret and not round.typed.is_empty() {
+    @backlog.drop_half_keys(replace(edit @secret_line, []), round.typed)
+    @has_begun_secret = true
   }
 
-  secret = copy @backlog[..size]
-  @backlog.remove_range(0, size)
-  @note_unseen(secret, round.modes)
-  @pass_on_secret(keys.without_half_keys(secret), round.modes)
-  @hold_rest_of_paste(round.now)
+  if starts_in_break { @backlog.drop_late_feed() }
+  @pass_on_secret(@backlog.take_typed_secret(round), round)
 }
 
-// What follows a secret in a paste waits for the next prompt, even if it has yet to arrive.
-fn Session.hold_rest_of_paste(edit self, now: Duration) {
-  has_more = not @backlog.is_empty() or @is_pasting
-  @hold = if has_more { Hold { since: now, follows_secret: true, echo: :still_off } } else { none }
+fn Session.pass_on_pasted_secret(edit self, round: Round) {
+  secret = @backlog.take_pasted_secret(@child(round), round) else return
+  @note_unseen(secret, round.modes)
+  @pass_on_secret(keys.without_half_keys(secret), round)
 }
 
 // The child can't read a line until it ends, so it waits here and not in the kernel. If the child
 // gives up on it, half of a secret would otherwise go in front of the next line that's edited.
-fn Session.pass_on_secret(edit self, typed: [u8], modes: TerminalModes) {
-  @is_pasting = keys.is_pasting_after(typed, @is_pasting)
-  if handover.may_interrupt(modes, typed) { @screen.restart() }
-  ends_at_return = handover.ends_line_at_return(modes)
-  if ends_at_return and typed.last() == '\r' and @backlog.is_empty() { @last_return = :prompted }
-  for at, byte in typed {
-    if ends_at_return and typed[..=at].ends_with("\r\n") { continue }
-    if handover.is_flow_control(modes, byte) {
+fn Session.pass_on_secret(edit self, secret: [u8], round: Round) {
+  if handover.may_interrupt(round.modes, secret) { @screen.restart() }
+  for byte in @backlog.pass_secret(secret, round) {
+    if handover.is_flow_control(round.modes, byte) {
       @for_child.push(byte)
       continue
     }
 
     @secret_line.push(byte)
-    if handover.ends_line(modes, byte) {
+    if handover.ends_line(round.modes, byte) {
       @for_child.append(keys.without_paste_marks(replace(edit @secret_line, [])))
     }
   }
@@ -442,107 +369,78 @@ fn Session.pass_on_secret(edit self, typed: [u8], modes: TerminalModes) {
   @secret_line = keys.without_paste_marks(replace(edit @secret_line, []))
 }
 
-// Keys that arrive along with an Enter, or in the same paste, were typed before the child could
-// answer it. They wait for its next prompt, so that a pasted line gets the right history, and a
-// pasted password gets none. The last `new_size` bytes of the backlog came in this round.
-fn Session.edit_lines(edit self, modes: TerminalModes, now: Duration, new_size: Size) {
+fn Session.edit_lines(edit self, round: Round) {
   claim @for_child == old @for_child + bytes_of(@handed)
-  claim every piece in @handed { is_faithful(piece, modes, old @backlog) }
-  claim line_count(@handed) <= enter_count(old @backlog)
+  claim every piece in @handed { is_faithful(piece, round.modes, old @backlog.bytes) }
+  claim line_count(@handed) <= enter_count(old @backlog.bytes)
   claim @editor.line.is_empty() or @screen.shows(@editor.line)
-  claim if old @backlog == ['\r'] and old @hold is none {
+  claim if old @backlog.bytes == ['\r'] and old @backlog.hold is none {
     sends_only(@handed, (old @editor).line)
-      and (not handover.has_usual_keys(modes) or old @is_set_aside or line_count(@handed) == 1)
+      and (not handover.has_usual_keys(round.modes)
+        or old @is_set_aside
+        or line_count(@handed) == 1)
   }
 
-  claim if old @hold is not none { @handed.is_empty() }
-  claim if old @hold is not none or old @has_paste_given_up and old @typed_since_paste == 0 {
+  claim if old @backlog.hold is not none { @handed.is_empty() }
+  claim if old @backlog.hold is not none
+      or old @backlog.has_given_up and old @backlog.typed_since_paste == 0 {
     identical(@history, old @history) and @for_history_file == old @for_history_file
   }
 
   @handed = proof_only([])
   var at = 0
-  while @hold is none and keys.decode(@backlog[at..]) is some((key, size)) {
+  while @backlog.stroke_at(at) is some(stroke) {
     // The claims hold of the keys so far.
     invariant @for_child == old @for_child + bytes_of(@handed)
-    invariant line_count(@handed) <= enter_count(@backlog[..at])
+    invariant line_count(@handed) <= enter_count(@backlog.bytes[..at])
     invariant if at == 0 {
       @handed.is_empty()
         and @editor.line == (old @editor).line
         and @is_set_aside == old @is_set_aside
-        and @hold == old @hold
+        and @backlog.hold == old @backlog.hold
     } else {
-      old @hold is none
+      old @backlog.hold is none
     }
 
-    invariant if @backlog == ['\r'] and at > 0 {
+    invariant if @backlog.bytes == ['\r'] and at > 0 {
       sends_only(@handed, (old @editor).line)
-        and (not handover.has_usual_keys(modes) or old @is_set_aside or line_count(@handed) == 1)
+        and (not handover.has_usual_keys(round.modes)
+          or old @is_set_aside
+          or line_count(@handed) == 1)
     }
 
-    invariant if old @hold is not none or old @has_paste_given_up and old @typed_since_paste == 0 {
+    invariant if old @backlog.hold is not none
+        or old @backlog.has_given_up and old @backlog.typed_since_paste == 0 {
       identical(@history, old @history)
         and @for_history_file == old @for_history_file
-        and (old @hold is not none or @has_paste_given_up or enter_count(@backlog[at..]) == 0)
+        and (old @backlog.hold is not none
+          or @backlog.has_given_up
+          or enter_count(@backlog.bytes[at..]) == 0)
     }
 
-    expects_prompt = key == :enter and @screen.may_be_at_prompt()
-    is_pasted = @has_paste_left(at)
-    is_control = key is not :text(_) and size == 1
+    expects_prompt = stroke.key == :enter and @screen.may_be_at_prompt()
     last_notice = @notice.take()
-    if not (is_control and @pass_on_control(@backlog[at], modes)) {
-      @press(if is_pasted and key == :next_offer { key.as_pasted() } else { key }, modes)
-      if key == :forget and not is_pasted { @ask_to_forget(last_notice) }
+    if not (stroke.control is some(byte) and @pass_on_control(byte, round.modes)) {
+      @press(stroke.key, round.modes)
+      if stroke.key == :forget { @ask_to_forget(last_notice) }
     }
 
-    has_answered = expects_prompt and not @is_editing
-    if @backlog[at..] == "\r".bytes {
-      @last_return = if has_answered { :prompted } else { :unprompted }
-    }
-
-    at += if key == :enter and is_pasted { keys.break_size(@backlog[at..]) } else { size }
+    at = @backlog.pass(stroke, at, has_answered: expects_prompt and not @is_editing, round)
     if @to_forget is not none { break }
-    has_more = @has_paste_left(at)
-    if key == :enter and not has_more { @has_paste_given_up = false }
-    if not (has_answered and has_more) { continue }
-
-    // A signal never waits, and drops the keys that would have.
-    from = max(at, @backlog.size - new_size)
-    match handover.find_signal(modes, @backlog[from..]) {
-      some(offset) => at = from + offset
-      none => @hold = Hold { since: now }
-    }
   }
 
-  @backlog.remove_range(0, at)
+  @backlog.drop_before(at)
   if @is_editing { @screen.draw(@editor.line, @hint()) }
   @is_set_aside = false
 }
 
-// As on a bare terminal, Ctrl-C drops whatever was typed ahead.
-fn Session.drop_backlog_at_signal(edit self, round: Round) {
-  at = handover.find_signal(round.modes, round.typed) else return
-  @backlog = copy round.typed[at..]
-  @is_pasting = false
-  @hold = none
-}
-
-fn Session.wait_for_prompt(edit self, waiting: Hold, round: Round) {
-  match @outcome(waiting, round) {
-    :waiting => {}
-    :prompted => @hold = none
-    :run_out => {
-      @hold = none
-      @has_paste_given_up = true
-      if keys.has_enter(@backlog) { @screen.forget_prompt() }
-    }
+// What a waiting paste goes by.
+fn Session.child(self, round: Round) -> hold.Child {
+  hold.Child {
+    ending: @screen.ending(),
+    echoes: round.modes.has(:echo),
+    last_printed: @last_printed,
   }
-}
-
-fn Session.outcome(self, waiting: Hold, round: Round) -> hold.Outcome {
-  echoes = round.modes.has(:echo)
-  child = hold.Child { ending: @screen.ending(), echoes, last_printed: @last_printed }
-  waiting.outcome(child, round.now)
 }
 
 // Passes on a byte that the child's terminal gives a meaning to, and returns whether it is one.
@@ -562,7 +460,7 @@ fn Session.pass_on_control(edit self, byte: u8, modes: TerminalModes) -> Bool {
 
   is_signal = handover.is_signal(modes, byte)
   if is_signal {
-    @is_pasting = false  // A way out, should a paste's end mark be dropped or lost.
+    @backlog.note_mark(is_start: false)
     @key_echoes.note_keys([byte], modes)
   }
 
@@ -595,19 +493,14 @@ fn Session.press(edit self, key: Key, modes: TerminalModes) {
     identical(recorded, (old @history).words_at((old @screen).prompt_id()))
   }
 
-  meant = if @is_pasting { key.as_pasted() } else { key }
-  if meant is :start_paste | :end_paste {
-    @is_pasting = meant == :start_paste
-    return
-  }
-
+  if key is :start_paste | :end_paste { return @backlog.note_mark(is_start: key == :start_paste) }
   @is_editing = true
-  if meant == :enter { return @enter(modes) }
-  if meant == :clear_screen { return @screen.clear() }
+  if key == :enter { return @enter(modes) }
+  if key == :clear_screen { return @screen.clear() }
   prompt = @screen.prompt_id()
   @offered_at = prompt
   @editor.press(
-    meant,
+    key,
     @history.at(prompt),
     stem => @vocabulary.offers(stem, @history.words_at(prompt), @secrets),
   )
@@ -655,7 +548,7 @@ fn Session.enter(edit self, modes: TerminalModes) {
 
   claim if handover.has_usual_keys(modes) and not old @is_set_aside { @for_child != old @for_child }
 
-  claim if old @has_paste_given_up or @filter.keeps_out((old @editor).line.text()) {
+  claim if old @backlog.has_given_up or @filter.keeps_out((old @editor).line.text()) {
     identical(@history, old @history) and @for_history_file == old @for_history_file
   }
 
@@ -689,7 +582,7 @@ fn Session.record(edit self, line: Str) {
   @vocabulary.note_use(line)
 
   // A line that gave up on its prompt may have been meant for a password's.
-  if @has_paste_given_up { return }
+  if @backlog.has_given_up { return }
   prompt = @screen.prompt_id()
   if @history.add(prompt, line) {
     @for_history_file.push(Entry { prompt, line })

@@ -12,7 +12,8 @@ import ./history_file { Store }
 import ./keyboard { Keyboard }
 import ./layout { Window }
 import ./outbox { Outbox }
-import ./session { Round, Session }
+import ./rounds { Round }
+import ./session { Session }
 
 const chunk_bytes = 64 << 10
 
