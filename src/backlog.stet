@@ -7,8 +7,8 @@
 // pasted line the right history, and a pasted password none.
 //
 // CR LF in a paste is one line break:
-// - If the halves come together, `stroke_at` takes them for one Enter and `secret_size` for one end
-//   of a secret, from which `pass_secret` drops the LF.
+// - If the halves come together, `keypress_at` takes them for one Enter and `secret_size` for one
+//   end of a secret, from which `pass_secret` drops the LF.
 // - If they come apart, the CR is acted on at once and kept in `last_return`. `receive` then
 //   recognizes the late LF, which `join_halves` or `drop_late_feed` takes out.
 // - A child that wants single keys gets both.
@@ -32,9 +32,15 @@ pub type Backlog {
 
 pub fn Backlog.new() -> Backlog { Backlog {} }
 
-// Adds the keys of one read. If they begin with the LF of a pasted CR LF whose CR has been acted
-// on, returns that CR.
-pub fn Backlog.receive(edit self, typed: [u8]) -> Return? {
+// Call this as each round begins. If its keys start with the LF of a pasted CR LF whose CR has been
+// acted on, returns that CR.
+pub fn Backlog.receive(edit self, round: Round) -> Return? {
+  if edit @hold is some(waiting) {
+    if not round.printed.is_empty() { waiting.has_output = true }
+    waiting.note_echo(round.modes.has(:echo), round.now)
+  }
+
+  typed = round.typed
   first = try typed.first()
   follows_paste = @typed_since_paste == 0
   @bytes.extend(typed)
@@ -78,20 +84,12 @@ pub fn Backlog.has_paste_left(self, at: Size = 0) -> Bool {
 // Whether there's a key to act on without waiting for anything.
 pub fn Backlog.is_ready(self) -> Bool { @hold is none and keys.decode(@bytes) is not none }
 
-// Call this at the end of each round.
+// Call this as each round ends.
 pub fn Backlog.end_round(edit self) {
   if not @has_paste_left() { @has_given_up = false }
 }
 
 // Waiting for a prompt
-
-pub fn Backlog.note_output(edit self) {
-  if edit @hold is some(waiting) { waiting.has_output = true }
-}
-
-pub fn Backlog.note_echo(edit self, echoes: Bool, now: Duration) {
-  if edit @hold is some(waiting) { waiting.note_echo(echoes, now) }
-}
 
 // As on a bare terminal, Ctrl-C among the keys just typed drops whatever was waiting ahead of it.
 pub fn Backlog.drop_at_signal(edit self, round: Round) {
@@ -115,7 +113,7 @@ pub fn Backlog.wait_for_prompt(edit self, child: Child, now: Duration) -> Bool {
 // Keys for the editor
 
 // A key as it was meant. `control` is its byte, if the child's terminal might give that a meaning.
-pub data Stroke { key: Key, size: Size, control: u8? }
+pub data Keypress { key: Key, size: Size, control: u8? }
 
 type Source = typed | unmarked_paste | marked_paste
 
@@ -135,11 +133,11 @@ fn Backlog.source_at(self, at: Size) -> Source {
 }
 
 // Returns the key that starts here, unless it has to wait or its last byte hasn't arrived.
-pub fn Backlog.stroke_at(self, at: Size) -> Stroke? {
+pub fn Backlog.keypress_at(self, at: Size) -> Keypress? {
   if @hold is not none { return none }
   (key, size) = try keys.decode(@bytes[at..])
   source = @source_at(at)
-  Stroke {
+  Keypress {
     key: meaning(key, source),
     size: if key == :enter and source != :typed { break_size(@bytes[at..]) } else { size },
     control: if key is not :text(_) and size == 1 { @bytes[at] } else { none },
@@ -151,14 +149,20 @@ pub fn Backlog.note_mark(edit self, is_start: Bool) { @is_in_marks = is_start }
 
 // Moves past a key that has been acted on, and returns where the next one starts. If it has
 // answered a prompt, the rest of its paste waits for the next. `typed` is what came in this round.
-pub fn Backlog.pass(edit self, stroke: Stroke, at: Size, has_answered: Bool, round: Round) -> Size {
+pub fn Backlog.pass(
+  edit self,
+  keypress: Keypress,
+  at: Size,
+  has_answered: Bool,
+  round: Round,
+) -> Size {
   if @bytes[at..] == "\r".bytes {
     @last_return = if has_answered { :prompted } else { :unprompted }
   }
 
-  next = at + stroke.size
+  next = at + keypress.size
   has_more = @has_paste_left(next)
-  if stroke.key == :enter and not has_more { @has_given_up = false }
+  if keypress.key == :enter and not has_more { @has_given_up = false }
   if not (has_answered and has_more) { return next }
 
   // A signal that has just come never waits, and drops the keys that would have.

@@ -1,7 +1,7 @@
 // Decides what each key and each piece of output leads to. It uses no port: the wrapper tells it
 // what has happened, and then writes what it has queued for the screen and for the child.
 import exec { TerminalModes }
-import ./backlog { Backlog }
+import ./backlog { Backlog, Return, Keypress }
 import ./editor { Editor }
 import ./handover
 import ./history { Entry, Filter, Forgetting, History }
@@ -240,63 +240,31 @@ pub fn Session.advance(edit self, round: Round) {
     }
   }
 
-  had_own_marks = @screen.has_own_marks()
-  if round.modes.has(:echo) and @has_typed_unseen {
-    @has_typed_unseen = false
-    @editor.drop_offers()  // They were chosen before the secret was known.
+  had_own_marks = @screen.has_own_marks()  // The keys came before this round's output is shown.
+  first_half = @backlog.receive(round)
+  if round.modes.has(:echo) { @end_secret() }
+  @follow_output(round)
+  match handover.demand(round.modes) {
+    :lines => @serve_lines(round, first_half)
+    :secret => @serve_secret(round, first_half)
+    :keys => @serve_single_keys(round, had_own_marks)
   }
 
+  @backlog.end_round()
+}
+
+// Output
+
+fn Session.follow_output(edit self, round: Round) {
   if not round.printed.is_empty() {
     @print(round.printed)
     @last_printed = round.now
   } else if not round.typed.is_empty() or round.now - @last_printed >= pause {
     @screen.notice_pause()
   }
-
-  first_half = @backlog.receive(round.typed)
-  if round.modes.has(:echo) {
-    @secret_line.clear()
-    @has_begun_secret = false
-    if @backlog.bytes.is_empty() { @secrets.pause() } else { @secrets.finish() }
-  }
-
-  @backlog.note_echo(round.modes.has(:echo), round.now)
-  match handover.demand(round.modes) {
-    :lines => {
-      @screen.mark_pastes(true)
-      if first_half is some(half) { @backlog.join_halves(half, round.now) }
-      @backlog.drop_at_signal(round)
-      has_run_out = @backlog.wait_for_prompt(@child(round), round.now)
-      if has_run_out and keys.has_enter(@backlog.bytes) { @screen.forget_prompt() }
-      @renew_offers()
-      @edit_lines(round)
-    }
-    :secret => {
-      @step_aside()
-      if @backlog.hold is not none and round.typed.is_empty() {
-        @pass_on_pasted_secret(round)
-      } else {
-        @pass_on_typed_secret(round, starts_in_break: first_half is not none)
-      }
-
-      if @backlog.hold is none { @screen.mark_pastes(@backlog.is_in_marks) }
-    }
-    :keys => {
-      @step_aside()
-      if not round.modes.has(:echo) { @note_unseen(@backlog.bytes, round.modes) }
-      @key_echoes.note_keys(@backlog.bytes, round.modes)
-      if handover.may_interrupt(round.modes, @backlog.bytes) { @screen.restart() }
-      @for_child.append(replace(edit @secret_line, []))
-      @for_child.append(@backlog.take_single_keys(had_own_marks))
-      @screen.mark_pastes(@backlog.is_in_marks)
-    }
-  }
-
-  @backlog.end_round()
 }
 
 fn Session.print(edit self, printed: [u8]) {
-  @backlog.note_output()
   var rest = printed
   while @key_echoes.next_in(rest) is some((start, end)) {
     @print_own(rest[..start])
@@ -317,6 +285,40 @@ fn Session.print_own(edit self, printed: [u8]) {
   if @has_typed_unseen { @vocabulary.skip(printed) } else { @vocabulary.read(printed) }
 }
 
+// What a waiting paste goes by.
+fn Session.child(self, round: Round) -> hold.Child {
+  hold.Child {
+    ending: @screen.ending(),
+    echoes: round.modes.has(:echo),
+    last_printed: @last_printed,
+  }
+}
+
+// A child that wants single keys or a secret
+
+fn Session.serve_single_keys(edit self, round: Round, had_own_marks: Bool) {
+  @step_aside()
+  if not round.modes.has(:echo) { @note_unseen(@backlog.bytes, round.modes) }
+  @key_echoes.note_keys(@backlog.bytes, round.modes)
+  if handover.may_interrupt(round.modes, @backlog.bytes) { @screen.restart() }
+  @for_child.append(replace(edit @secret_line, []))
+  @for_child.append(@backlog.take_single_keys(had_own_marks))
+
+  // The marks stay on until a paste has ended, or a terminal such as tmux would never end it.
+  @screen.mark_pastes(@backlog.is_in_marks)
+}
+
+fn Session.serve_secret(edit self, round: Round, first_half: Return?) {
+  @step_aside()
+  if @backlog.hold is not none and round.typed.is_empty() {
+    @pass_on_pasted_secret(round)
+  } else {
+    @pass_on_typed_secret(round, first_half)
+  }
+
+  if @backlog.hold is none { @screen.mark_pastes(@backlog.is_in_marks) }
+}
+
 // An unfinished line wasn't meant for whatever the child wants now, so it's kept for later.
 fn Session.step_aside(edit self) {
   @screen.step_aside()
@@ -331,7 +333,7 @@ fn Session.note_unseen(edit self, typed: [u8], modes: TerminalModes) {
   @has_typed_unseen = true
 }
 
-fn Session.pass_on_typed_secret(edit self, round: Round, starts_in_break: Bool) {
+fn Session.pass_on_typed_secret(edit self, round: Round, first_half: Return?) {
   @note_unseen(@backlog.bytes, round.modes)
 
   // Half of a key is kept until now, since the child might have been on its way to single keys.
@@ -340,7 +342,7 @@ fn Session.pass_on_typed_secret(edit self, round: Round, starts_in_break: Bool) 
     @has_begun_secret = true
   }
 
-  if starts_in_break { @backlog.drop_late_feed() }
+  if first_half is not none { @backlog.drop_late_feed() }
   @pass_on_secret(@backlog.take_typed_secret(round), round)
 }
 
@@ -369,6 +371,28 @@ fn Session.pass_on_secret(edit self, secret: [u8], round: Round) {
   @secret_line = keys.without_paste_marks(replace(edit @secret_line, []))
 }
 
+// Call this in each round that has echo on.
+fn Session.end_secret(edit self) {
+  if @has_typed_unseen { @editor.drop_offers() }  // They were chosen before the secret was known.
+  @has_typed_unseen = false
+  @has_begun_secret = false
+  @secret_line.clear()
+  if @backlog.bytes.is_empty() { @secrets.pause() } else { @secrets.finish() }
+}
+
+// A child that reads lines
+
+fn Session.serve_lines(edit self, round: Round, first_half: Return?) {
+  @screen.mark_pastes(true)
+  if first_half is some(half) { @backlog.join_halves(half, round.now) }
+  @backlog.drop_at_signal(round)
+  has_run_out = @backlog.wait_for_prompt(@child(round), round.now)
+  if has_run_out and keys.has_enter(@backlog.bytes) { @screen.forget_prompt() }
+  @renew_offers()
+  @edit_lines(round)
+}
+
+// Acts on keys until the rest have to wait, for a prompt or for the answer to a Ctrl-X.
 fn Session.edit_lines(edit self, round: Round) {
   claim @for_child == old @for_child + bytes_of(@handed)
   claim every piece in @handed { is_faithful(piece, round.modes, old @backlog.bytes) }
@@ -389,7 +413,7 @@ fn Session.edit_lines(edit self, round: Round) {
 
   @handed = proof_only([])
   var at = 0
-  while @backlog.stroke_at(at) is some(stroke) {
+  while @backlog.keypress_at(at) is some(keypress) {
     // The claims hold of the keys so far.
     invariant @for_child == old @for_child + bytes_of(@handed)
     invariant line_count(@handed) <= enter_count(@backlog.bytes[..at])
@@ -418,14 +442,8 @@ fn Session.edit_lines(edit self, round: Round) {
           or enter_count(@backlog.bytes[at..]) == 0)
     }
 
-    expects_prompt = stroke.key == :enter and @screen.may_be_at_prompt()
-    last_notice = @notice.take()
-    if not (stroke.control is some(byte) and @pass_on_control(byte, round.modes)) {
-      @press(stroke.key, round.modes)
-      if stroke.key == :forget { @ask_to_forget(last_notice) }
-    }
-
-    at = @backlog.pass(stroke, at, has_answered: expects_prompt and not @is_editing, round)
+    has_answered = @act_on(keypress, round.modes)
+    at = @backlog.pass(keypress, at, has_answered, round)
     if @to_forget is not none { break }
   }
 
@@ -434,13 +452,16 @@ fn Session.edit_lines(edit self, round: Round) {
   @is_set_aside = false
 }
 
-// What a waiting paste goes by.
-fn Session.child(self, round: Round) -> hold.Child {
-  hold.Child {
-    ending: @screen.ending(),
-    echoes: round.modes.has(:echo),
-    last_printed: @last_printed,
+// Gives a key to the child's terminal or to the editor, and returns whether it answered a prompt.
+fn Session.act_on(edit self, keypress: Keypress, modes: TerminalModes) -> Bool {
+  expects_prompt = keypress.key == :enter and @screen.may_be_at_prompt()
+  last_notice = @notice.take()
+  if not (keypress.control is some(byte) and @pass_on_control(byte, modes)) {
+    @press(keypress.key, modes)
+    if keypress.key == :forget { @ask_to_forget(last_notice) }
   }
+
+  expects_prompt and not @is_editing
 }
 
 // Passes on a byte that the child's terminal gives a meaning to, and returns whether it is one.
