@@ -23,9 +23,9 @@ pub data Hold {
 }
 
 // What the child's output ends in.
-pub type Ending = no_prompt | new_prompt | answered_prompt
+pub type OutputEnd = no_prompt | new_prompt | answered_prompt
 
-pub data Child { ending: Ending, echoes: Bool, last_printed: Duration }
+pub data Child { output_end: OutputEnd, echoes: Bool, last_printed: Duration }
 
 pub type Outcome = waiting | prompted | run_out
 
@@ -43,7 +43,7 @@ pub fn Hold.outcome(self, child: Child, now: Duration) -> Outcome {
 
   // Otherwise the child has its full 10 seconds, and with no prompt it has no more.
   claim if result == :run_out { now >= @since + 10s }
-  claim if not asks_quietly and (child.ending == :no_prompt or not @has_output) {
+  claim if not asks_quietly and (child.output_end == :no_prompt or not @has_output) {
     result == if now >= @since + 10s { :run_out } else { :waiting }
   }
 
@@ -54,8 +54,8 @@ pub fn Hold.outcome(self, child: Child, now: Duration) -> Outcome {
   }
 
   deadline = @since + prompt_wait
-  if @has_output and child.ending == :answered_prompt and child.echoes { return :prompted }
-  if not @has_output or child.ending == :no_prompt or child.last_printed >= deadline {
+  if @has_output and child.output_end == :answered_prompt and child.echoes { return :prompted }
+  if not @has_output or child.output_end == :no_prompt or child.last_printed >= deadline {
     return if now >= deadline { :run_out } else { :waiting }
   }
 

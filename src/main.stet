@@ -55,7 +55,7 @@ fn main() -> u8 {
 
   var store = opened
   filter = Filter { texts: options.kept_out.map(text => system.raw_name_bytes(text.text())) }
-  ending = wrapper.run(command, saved, filter, edit store) catch e {
+  exit = wrapper.run(command, saved, filter, edit store) catch e {
     return match e {
       wrapper.NotStarted(failure) => report_not_started(name, failure.reason)
       else => io.report(125, "bareline: {e}")
@@ -63,7 +63,7 @@ fn main() -> u8 {
   }
 
   if edit store is :open(file) { close_history(edit file) }
-  match ending {
+  match exit {
     :exited(code) => u8(code)
     :killed(signal) => u8(128 + signal)
   }

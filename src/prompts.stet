@@ -52,12 +52,12 @@ pub fn is_unmistakable(prompt: Str) -> Bool {
   var rest = prompt.trim_end()
   rest.next_back() is some('>' | '$' | '#' | '❯' | '»')
     and not prompt.has('<')
-    and not may_be_progress(prompt)
+    and not has_stray_sign(prompt)
     and unicode.display_width(prompt) <= max_unmistakable_width
 }
 
 // A prompt's sign has a space after it or a name before it, unlike those of "Copying #" and "[==>".
-fn may_be_progress(prompt: Str) -> Bool {
+fn has_stray_sign(prompt: Str) -> Bool {
   if prompt.contains("##") { return true }
   var rest = prompt
   if rest.next_back() == ' ' { return false }

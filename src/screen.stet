@@ -1,6 +1,6 @@
 // Shares the user's screen between the child's output and the line being edited. The line is drawn
 // after the output, and is erased again before any more output is shown.
-import ./hold { Ending }
+import ./hold { OutputEnd }
 import ./layout { Hint, Layout, Window }
 import ./line { Line }
 import ./output
@@ -51,12 +51,12 @@ fn Screen.prompt(self) -> Prompt? { @tail_prompt() else @open_prompt }
 // The prompt that the output ends in.
 fn Screen.tail_prompt(self) -> Prompt? {
   prompt = try @tail.prompt()
-  if @is_progress(prompt) { none } else { prompt }
+  if @is_progress_line(prompt) { none } else { prompt }
 }
 
 // Whether this is only a progress line, over an answered prompt that's waiting. Some prompts end in
 // the same way, so the less sure that is, the more of them count.
-fn Screen.is_progress(self, row: Prompt) -> Bool {
+fn Screen.is_progress_line(self, row: Prompt) -> Bool {
   open = @open_prompt else return false
   if row.plain.bytes.last() is not some('%' | ']') { return false }
   if prompts.are_one(row.plain, open.plain) or not @is_answered(open) { return false }
@@ -76,7 +76,7 @@ pub fn Screen.may_be_at_prompt(self) -> Bool {
     or @tail.line is none and @unechoed_lines == 0 and @last_answered is not none
 }
 
-pub fn Screen.ending(self) -> Ending {
+pub fn Screen.output_end(self) -> OutputEnd {
   prompt = @tail_prompt() else return :no_prompt
   if @may_be_output_after_prompt(prompt) { return :no_prompt }
   if @is_answered(prompt) { :answered_prompt } else { :new_prompt }
@@ -104,7 +104,7 @@ pub fn Screen.is_watching_for_pause(self) -> Bool { not @is_paused and @tail_pro
 
 // Until the child stops printing, what looks like a prompt may be just where a read ended.
 pub fn Screen.notice_pause(edit self) {
-  claim @ending() == (old self).ending()
+  claim @output_end() == (old self).output_end()
 
   prompt = @tail_prompt() else return
   @is_paused = true
@@ -208,7 +208,7 @@ pub fn Screen.step_aside(edit self) {
 // Has the terminal mark pastes for as long as either the wrapper or the child wants that. Call this
 // in every round, since the switch has to wait while the terminal has half of a piece of output.
 pub fn Screen.mark_pastes(edit self, is_wanted: Bool) {
-  claim @ending() == (old self).ending()
+  claim @output_end() == (old self).output_end()
 
   if @unfinished_shown == 0 { @switch_marks(is_wanted) }
 }

@@ -195,7 +195,7 @@ pub fn Session.advance(edit self, round: Round) {
   // While a paste waits at a child that has printed no prompt, none of it is sent for 10 seconds,
   // and none of it is recorded even then.
   claim if old @backlog.hold is some(waiting)
-      and (old @screen).ending() == :no_prompt
+      and (old @screen).output_end() == :no_prompt
       and round.printed.is_empty()
       and round.typed.is_empty()
       and old @backlog.typed_since_paste == 0
@@ -288,7 +288,7 @@ fn Session.print_own(edit self, printed: [u8]) {
 // What a waiting paste goes by.
 fn Session.child(self, round: Round) -> hold.Child {
   hold.Child {
-    ending: @screen.ending(),
+    output_end: @screen.output_end(),
     echoes: round.modes.has(:echo),
     last_printed: @last_printed,
   }

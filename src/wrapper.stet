@@ -29,7 +29,7 @@ const stop_grace = 5s
 
 const forwarded_signals: List<unix.SignalKind> = [:hup, :int, :quit, :term, :usr1, :usr2]
 
-pub type Ending = exited(Int) | killed(Int)
+pub type Exit = exited(Int) | killed(Int)
 pub data NotStarted { reason: system.FsError }
 pub data TerminalError { reason: system.FsError }
 
@@ -46,7 +46,7 @@ type Wrapper {
   outbox: Outbox = Outbox.new(),
 }
 
-pub fn run(command: exec.Command, saved: [Entry], filter: Filter, edit store: Store) -> Ending {
+pub fn run(command: exec.Command, saved: [Entry], filter: Filter, edit store: Store) -> Exit {
   // Nothing else writes to the child, and only Ctrl-Z joins what the session has queued for it.
   claim never uses Net.write except [Wrapper.send]
   claim never uses Outbox.add except [Wrapper.send, Wrapper.stop_foreground_job]
@@ -59,11 +59,11 @@ pub fn run(command: exec.Command, saved: [Entry], filter: Filter, edit store: St
   sockets.receive_signals(forwarded_signals + [:winch, :cont], signals => {
     var wrapper = Wrapper.start(command, saved, filter)
     if Terminal.set_input_mode(:raw) is :failed(reason) { fail TerminalError { reason } }
-    ending = wrapper.relay(signals, edit store)
+    exit = wrapper.relay(signals, edit store)
 
     // This fails if the terminal has gone, and then there's nothing to restore.
     _ = Terminal.set_input_mode(:normal)
-    ending
+    exit
   })
 }
 
@@ -111,7 +111,7 @@ fn Wrapper.start(command: exec.Command, saved: [Entry], filter: Filter) -> Wrapp
   Wrapper { child, pty, session: Session.new(window, saved, filter) }
 }
 
-fn Wrapper.relay(edit self, signals: sockets.SignalQueue, edit store: Store) -> Ending {
+fn Wrapper.relay(edit self, signals: sockets.SignalQueue, edit store: Store) -> Exit {
   start = Clock.monotonic()
   loop {
     patience = min(@patience(), store.patience())
@@ -125,7 +125,7 @@ fn Wrapper.relay(edit self, signals: sockets.SignalQueue, edit store: Store) -> 
     match status {
       :exited(code) => return @finish(:exited(code))
       :killed(number) => return @finish(:killed(number))
-      :stopped(_) => if @suspend(signals) is some(ending) { return ending }
+      :stopped(_) => if @suspend(signals) is some(exit) { return exit }
       :timed_out | :canceled => {}
       :closed | :malformed => panic("the child is only waited for here")
     }
@@ -241,7 +241,7 @@ fn Wrapper.stop_foreground_job(edit self, key: u8) {
 
 // The child has stopped, so the wrapper stops too, which gives the user their shell back. Returns
 // how the child ended, if the job was killed meanwhile.
-fn Wrapper.suspend(edit self, signals: sockets.SignalQueue) -> Ending? {
+fn Wrapper.suspend(edit self, signals: sockets.SignalQueue) -> Exit? {
   @session.suspend()
   io.write_stdout(@session.take_for_screen()) catch _ { return @hang_up() }
 
@@ -265,7 +265,7 @@ fn Wrapper.resume(edit self) {
 }
 
 // Shows what the child printed just before it ended.
-fn Wrapper.finish(edit self, ending: Ending) -> Ending {
+fn Wrapper.finish(edit self, exit: Exit) -> Exit {
   var printed = List<u8>()
   while printed.size < max_last_output_bytes {
     more = @read_output()
@@ -275,16 +275,16 @@ fn Wrapper.finish(edit self, ending: Ending) -> Ending {
 
   @session.finish(printed)
   io.write_stdout(@session.take_for_screen()) catch _ {}  // The terminal has gone.
-  ending
+  exit
 }
 
 // The user's terminal has gone, so the child's goes too.
-fn Wrapper.hang_up(edit self) -> Ending {
+fn Wrapper.hang_up(edit self) -> Exit {
   Net.close(@pty)
   @stop_child(:hup)
 }
 
-fn Wrapper.stop_child(self, signal: unix.SignalKind) -> Ending {
+fn Wrapper.stop_child(self, signal: unix.SignalKind) -> Exit {
   match exec.stop(@child, signal, stop_grace) {
     :exited(code) => :exited(code)
     :killed(number) => :killed(number)
