@@ -1,35 +1,25 @@
 // Shares the user's screen between the child's output and the line being edited. The line is drawn
-// after the output, and is erased again before any more output is shown.
+// after the output, and is erased again before any more output is shown. Which prompt it's drawn at
+// is up to prompt_watch.stet.
 import ./hold { OutputEnd }
 import ./layout { Hint, Layout, Window }
 import ./line { Line }
 import ./output
+import ./prompt_watch { PromptWatch }
 import ./prompts { PromptId }
-import ./tail { Ink, Prompt, Spot, Tail }
+import ./tail { Ink, Prompt, Spot, Tail, plain_style }
 
 const erase_row = "\u{1b}[K"
 const erase_below = "\u{1b}[J"
-const plain_style = "\u{1b}[0m"
 
 // What the wrapper has added to the screen.
 type Drawing { line: Line, hint: Hint?, cursor: Spot, has_more_rows: Bool }
 
-// Why the open prompt is taken to be waiting.
-type Footing =
-  | seen     // the child stopped there
-  | guessed  // a row of output has begun with it, or it was `left` and then typed at again
-  | left     // a key such as Ctrl-C was pressed there, and no other prompt has come
-
 pub type Screen {
   window: Window,
   tail: Tail = Tail {},
-  saved_tail: Tail = Tail {},   // where the child last told the terminal to save its cursor
-  is_paused: Bool = false,      // the child has been seen to stop where the tail ends
-  open_prompt: Prompt? = none,  // not answered yet, though output may have come since
-  footing: Footing = :seen,
-  answered: Set<PromptId> = Set(),  // the prompts at which a line has been entered
-  last_answered: Text? = none,
-  unechoed_lines: Size = 0,  // entered, and not yet ended on the screen
+  saved_tail: Tail = Tail {},  // where the child last told the terminal to save its cursor
+  watch: PromptWatch = PromptWatch.new(),
   drawing: Drawing? = none,
   // The start of a character or a sequence. Drawing in the middle of one would break it, so while
   // lines are edited it's held back until the rest comes.
@@ -45,78 +35,27 @@ pub fn Screen.new(window: Window) -> Screen { Screen { window } }
 // Returns what has to be written to the terminal since the last call.
 pub fn Screen.take_unwritten(edit self) -> List<u8> { replace(edit @unwritten, []) }
 
-// The prompt that a line would be typed at now.
-fn Screen.prompt(self) -> Prompt? { @tail_prompt() else @open_prompt }
+// The waiting prompt. PromptWatch has the rules, and these only give it the tail.
 
-// The prompt that the output ends in.
-fn Screen.tail_prompt(self) -> Prompt? {
-  prompt = try @tail.prompt()
-  if @is_progress_line(prompt) { none } else { prompt }
-}
-
-// Whether this is only a progress line, over an answered prompt that's waiting. Some prompts end in
-// the same way, so the less sure that is, the more of them count.
-fn Screen.is_progress_line(self, row: Prompt) -> Bool {
-  open = @open_prompt else return false
-  if row.plain.bytes.last() is not some('%' | ']') { return false }
-  if prompts.are_one(row.plain, open.plain) or not @is_answered(open) { return false }
-  match @footing {
-    :seen => true
-    :guessed => not @is_answered(row)
-    :left => false
-  }
-}
+fn Screen.prompt(self) -> Prompt? { @watch.waiting(@tail) }
 
 pub fn Screen.prompt_id(self) -> PromptId { prompts.id(@prompt()?.plain else "") }
 
-// Whether a line would answer a prompt. One that has been answered may be at the end of a row that
-// couldn't be followed, because it's too long or the cursor has moved along it.
-pub fn Screen.may_be_at_prompt(self) -> Bool {
-  @prompt() is not none
-    or @tail.line is none and @unechoed_lines == 0 and @last_answered is not none
-}
+pub fn Screen.may_be_at_prompt(self) -> Bool { @watch.may_be_at_prompt(@tail) }
 
-pub fn Screen.output_end(self) -> OutputEnd {
-  prompt = @tail_prompt() else return :no_prompt
-  if @may_be_output_after_prompt(prompt) { return :no_prompt }
-  if @is_answered(prompt) { :answered_prompt } else { :new_prompt }
-}
+pub fn Screen.output_end(self) -> OutputEnd { @watch.output_end(@tail) }
 
-// The prompt that has to be drawn again, because there's output after it.
-fn Screen.displaced_prompt(self) -> Prompt? {
-  if @tail_prompt() is none or @tail.is_over_text() { @prompt() } else { none }
-}
+pub fn Screen.is_watching_for_pause(self) -> Bool { @watch.is_watching_for_pause(@tail) }
 
-fn Screen.is_answered(self, prompt: Prompt) -> Bool { @answered.has(prompts.id(prompt.plain)) }
-
-fn Screen.is_sure_of(self, prompt: Prompt) -> Bool {
-  prompts.is_unmistakable(prompt.plain) or @is_answered(prompt)
-}
-
-// As in "$ copying: ", though "app> users> " is a prompt of its own.
-fn Screen.may_be_output_after_prompt(self, row: Prompt) -> Bool {
-  @last_answered is some(last)
-    and prompts.match_start(row.plain, last) is :ends_at(_)
-    and not @is_sure_of(row)
-}
-
-pub fn Screen.is_watching_for_pause(self) -> Bool { not @is_paused and @tail_prompt() is not none }
-
-// Until the child stops printing, what looks like a prompt may be just where a read ended.
-pub fn Screen.notice_pause(edit self) {
+pub fn Screen.note_pause(edit self) {
   claim @output_end() == (old self).output_end()
 
-  prompt = @tail_prompt() else return
-  @is_paused = true
-  is_sure = @footing == :seen and @open_prompt is some(open) and @is_sure_of(open)
-  if is_sure and not @is_sure_of(prompt) or @may_be_output_after_prompt(prompt) { return }
-  @open(prompt, :seen)
+  @watch.note_pause(@tail)
 }
 
-fn Screen.open(edit self, take prompt: Prompt?, footing: Footing) {
-  @open_prompt = prompt
-  @footing = footing
-}
+pub fn Screen.note_editing(edit self) { @watch.note_editing(@tail) }
+
+// Output
 
 // Shows the child's output.
 pub fn Screen.print(edit self, bytes: [u8]) {
@@ -124,8 +63,8 @@ pub fn Screen.print(edit self, bytes: [u8]) {
   @erase()
 
   // Output that starts its own line has allowed for the prompt already.
-  if was_editing and @is_paused and bytes.first() is not some('\r' | '\n') { @lift_prompt() }
-  @is_paused = false
+  if was_editing and @watch.is_paused and bytes.first() is not some('\r' | '\n') { @lift_prompt() }
+  @watch.note_output()
   @unfinished.extend(bytes)
   at = @follow(copy @unfinished)
   @unwritten.extend(@unfinished[min(@unfinished_shown, at)..at])
@@ -142,9 +81,8 @@ pub fn Screen.print(edit self, bytes: [u8]) {
 pub fn Screen.print_echo(edit self, bytes: [u8]) {
   prompt = @prompt()
   @print(bytes)
-  @unechoed_lines = 0  // A signal drops the echo that came before it.
-  @open(prompt, :left)
-  @restart()
+  @watch.note_signal()
+  @stay_at(prompt)
 }
 
 fn Screen.show_unfinished(edit self) {
@@ -161,8 +99,8 @@ fn Screen.follow(edit self, bytes: [u8]) -> Size {
       @marks_pastes = is_on
     }
 
-    if piece is :text(text) { @guess_prompt(text) }
-    if piece is :control('\n') and @unechoed_lines > 0 { @unechoed_lines -= 1 }
+    if piece is :text(text) { @watch.note_text(@tail, text) }
+    if piece is :control('\n') { @watch.note_line_feed() }
     match piece {
       :short_command('7') | :command("", 's') | :command("?1049", 'h') => @saved_tail = @tail
       :short_command('8') | :command("", 'u') | :command("?1049", 'l') => @tail = @saved_tail
@@ -175,23 +113,11 @@ fn Screen.follow(edit self, bytes: [u8]) -> Size {
   at
 }
 
-// Call this before adding text to the tail. If that makes the row begin with the prompt that was
-// last answered, it's waiting, though more output may follow before the child is seen to stop.
-fn Screen.guess_prompt(edit self, text: Str) {
-  (some(last), some(line)) = (@last_answered, @tail.line) else return
-  if @unechoed_lines > 0 or prompts.match_start(line.plain, last) != :too_short { return }
-  :ends_at(size) = prompts.match_start(line.plain + text, last) else return
-  rest = text[..size - line.plain.size]
-  prompt = Prompt { plain: line.plain + rest, styled: line.styled + rest + plain_style }
-  is_seen = @footing == :seen and @open_prompt is some(open) and prompts.are_one(open.plain, last)
-  if not is_seen { @open(prompt, :guessed) }
-}
-
 // Erases the prompt, so that output can take its place. One that has never been answered may be the
 // start of a line of output, however it looks, so it stays where it is.
 fn Screen.lift_prompt(edit self) {
   if @tail.is_over_text() or not @tail.starts_row { return }
-  if @tail_prompt() is not some(prompt) or not @is_answered(prompt) { return }
+  if @watch.at_end(@tail) is not some(prompt) or not @watch.is_answered(prompt) { return }
   @move_up(@tail.end.row, 0)
   @unwritten.extend(if @tail.end.row > 0 { erase_below } else { erase_row })
   @tail.jump(0)
@@ -201,9 +127,10 @@ fn Screen.lift_prompt(edit self) {
 pub fn Screen.step_aside(edit self) {
   @erase()
   @show_unfinished()
-  @open_prompt = none
-  @unechoed_lines = 0
+  @watch.step_aside()
 }
+
+// The marks on a paste
 
 // Has the terminal mark pastes for as long as either the wrapper or the child wants that. Call this
 // in every round, since the switch has to wait while the terminal has half of a piece of output.
@@ -222,6 +149,8 @@ fn Screen.switch_marks(edit self, is_wanted: Bool) {
 // Whether a paste would come with marks that the child didn't ask for.
 pub fn Screen.has_own_marks(self) -> Bool { @marks_pastes and not @child_wants_marks }
 
+// Drawing the line
+
 pub fn Screen.ring_bell(edit self) { @unwritten.push(0x07) }
 
 // Whether this is the line that was drawn last, and it hasn't been erased since.
@@ -233,7 +162,6 @@ pub spec fn Screen.shows(self, line: Line) -> Bool {
 pub fn Screen.draw(edit self, line: Line, hint: Hint? = none) {
   claim @shows(line)
 
-  if @footing == :left and @tail_prompt() is none { @footing = :guessed }
   if @drawing is some(drawing) and drawing.line == line and drawing.hint == hint { return }
   @erase()
 
@@ -264,6 +192,11 @@ pub fn Screen.draw(edit self, line: Line, hint: Hint? = none) {
   cursor = Spot { row: start.row + shown.cursor.row, column: shown.cursor.column }
   @move_up(last_row - cursor.row, cursor.column)
   @drawing = Drawing { line, hint, cursor, has_more_rows: last_row > @tail.end.row }
+}
+
+// The prompt that has to be drawn again, because there's output after it.
+fn Screen.displaced_prompt(self) -> Prompt? {
+  if @watch.at_end(@tail) is none or @tail.is_over_text() { @prompt() } else { none }
 }
 
 // Whether the tail's row has no place for the line.
@@ -311,33 +244,35 @@ fn Screen.move_up(edit self, rows: Int, column: Int) {
   if column > 0 { @unwritten.extend("\u{1b}[{column}C") }
 }
 
-// Erases the line and leaves its prompt, after which the child's terminal is about to echo.
-fn Screen.hand_over(edit self) {
+// Leaving a line
+
+// Erases the line and leaves its prompt, after which the child's terminal is about to echo. Returns
+// that prompt.
+fn Screen.hand_over(edit self) -> Prompt? {
+  prompt = @prompt()
   @erase()
   lead_in = @lead_in()
   @unwritten.extend(lead_in)
   _ = @follow(lead_in)
   @tail.line = none
+  prompt
 }
 
-// Like `hand_over`, for a line that answers the prompt.
+// Call this when a line is sent.
 pub fn Screen.answer(edit self) {
-  prompt = @prompt()
-  @hand_over()
-  if prompt is some(answered) {
-    @answered.add(prompts.id(answered.plain))
-    @last_answered = answered.plain
-  }
-
-  @open_prompt = none
-  @unechoed_lines += 1
+  prompt = @hand_over()
+  @watch.note_answer(prompt)
 }
 
-// Like `hand_over`, for a key such as Ctrl-C. The prompt stays unless the child prints another.
+// Call this when a key such as Ctrl-C is sent.
 pub fn Screen.interrupt(edit self) {
-  prompt = @prompt()
-  @hand_over()
-  @open(prompt, :left)
+  prompt = @hand_over()
+  @stay_at(prompt)
+}
+
+// Keeps a prompt that has been interrupted, unless the child prints another.
+fn Screen.stay_at(edit self, take prompt: Prompt?) {
+  @watch.note_interruption(prompt)
   @restart()
 }
 
@@ -347,9 +282,11 @@ pub fn Screen.restart(edit self) { @tail.restart() }
 // Takes what looked like a prompt for output, so that the next line doesn't answer it.
 pub fn Screen.forget_prompt(edit self) {
   @erase()
-  @open_prompt = none
+  @watch.forget_prompt()
   @restart()
 }
+
+// The whole screen
 
 pub fn Screen.clear(edit self) {
   @unwritten.extend("\u{1b}[H\u{1b}[2J")
@@ -371,7 +308,7 @@ pub fn Screen.resume(edit self) {
 
 // The prompt and the line have gone from the screen, so the next draw has to bring back both.
 fn Screen.start_again(edit self) {
-  if @tail_prompt() is some(prompt) { @open(prompt, :seen) }
+  @watch.keep_prompt(@tail)
   @drawing = none
   @tail.jump(0)
 }

@@ -260,7 +260,7 @@ fn Session.follow_output(edit self, round: Round) {
     @print(round.printed)
     @last_printed = round.now
   } else if not round.typed.is_empty() or round.now - @last_printed >= pause {
-    @screen.notice_pause()
+    @screen.note_pause()
   }
 }
 
@@ -448,8 +448,11 @@ fn Session.edit_lines(edit self, round: Round) {
   }
 
   @backlog.drop_before(at)
-  if @is_editing { @screen.draw(@editor.line, @hint()) }
   @is_set_aside = false
+  if @is_editing {
+    @screen.note_editing()
+    @screen.draw(@editor.line, @hint())
+  }
 }
 
 // Gives a key to the child's terminal or to the editor, and returns whether it answered a prompt.

@@ -7,6 +7,8 @@ import ./output { Piece }
 const max_prompt_bytes = 4096
 const max_pen_bytes = 256
 
+pub const plain_style = "\u{1b}[0m"
+
 pub type Columns = Int where it >= 1
 
 // A place on the screen. Rows count from the one where the tail starts. When a row has just been
