@@ -20,14 +20,6 @@ pub fn newest(entries: [Entry], limit: Limit) -> List<Entry> {
   kept
 }
 
-// What came of asking to forget a line.
-pub table Forgetting | has_found_copy: Bool | message: Str {
-  everywhere         | true                 | "forgotten"
-  this_run_only      | true                 | "forgotten for this run only"
-  no_copy            | false                | "nothing to forget"
-  unreadable         | false                | "can't read the history file"
-}
-
 pub fn without(entries: [Entry], line: Str) -> List<Entry> {
   claim every entry in result { entry.line != line }
   claim every entry in entries { entry.line == line or result.has(entry) }

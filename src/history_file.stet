@@ -4,7 +4,8 @@
 import file_changes
 import io
 import settings
-import ./history { Entry, Forgetting, Limit }
+import ./forgetting { Copies, Outcome }
+import ./history { Entry, Limit }
 import ./prompts { PromptId }
 
 // Keys aren't handled while another run has the file, so give up soon, and try again later.
@@ -48,24 +49,20 @@ pub fn Store.patience(self) -> Duration {
   if self is :open(file) and not file.unsaved.is_empty() { retry_interval } else { forever }
 }
 
-// A line `was_in_memory` if it has just been forgotten for this run only. It's then known to have a
-// copy, so the answer is that again or else :everywhere.
-pub fn Store.forget(
-  edit self,
-  line: Str,
-  is_in_memory: Bool,
-  was_in_memory: Bool = false,
-) -> Forgetting {
+// Takes a line out of the file, if this run has one, and returns what to tell the user.
+pub fn Store.forget(edit self, line: Str, copies: Copies) -> Outcome {
   match edit self {
-    :open(file) => file.forget(line, is_in_memory or was_in_memory)
-    :unwanted => if is_in_memory { :everywhere } else { :no_copy }
-    :unusable(_) if is_in_memory => :this_run_only
+    :open(file) => file.forget(line, copies)
+    :unwanted => if copies == :in_memory { :everywhere } else { :no_copy }
+
+    // A run that began without its file only goes there for a line that it doesn't have itself.
+    :unusable(_) if copies == :in_memory => :this_run_only
     :unusable(name_or_path) => {
       var file = locate(name_or_path) catch _ {
-        return if was_in_memory { :this_run_only } else { :unreadable }
+        return if copies == :unknown { :unreadable } else { :this_run_only }
       }
 
-      file.forget(line, was_in_memory)
+      file.forget(line, copies)
     }
   }
 }
@@ -155,15 +152,15 @@ pub fn HistoryFile.trim(self, limit: Limit) -> List<Entry> {
   @rewrite(entries => history.newest(entries, limit))
 }
 
-// Removes every copy of the line, whichever run saved it. If this run remembers one, the file is
+// Removes every copy of the line, whichever run saved it. If this run knows of one, the file is
 // rewritten even if it has none, since a damaged line or a leftover file may have the text.
-fn HistoryFile.forget(edit self, line: Str, is_in_memory: Bool) -> Forgetting {
+fn HistoryFile.forget(edit self, line: Str, copies: Copies) -> Outcome {
   // A line is only said to be gone once the file has been replaced, and it isn't saved afterward.
   claim if result == :everywhere {
     file_changes.remove_temps returned _ and io.save_private returned _
   }
 
-  claim result is :no_copy | :unreadable and not is_in_memory
+  claim result is :no_copy | :unreadable and copies == :unknown
     or every entry in @unsaved { entry.line != line }
 
   // It's never said that there's no copy in a file that couldn't be read, or that has one.
@@ -173,7 +170,7 @@ fn HistoryFile.forget(edit self, line: Str, is_in_memory: Bool) -> Forgetting {
     }
   }
 
-  if not is_in_memory {
+  if copies == :unknown {
     saved = read(@path) catch _ { return :unreadable }
     if saved.all(entry => entry.line != line) { return :no_copy }
   }

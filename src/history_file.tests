@@ -129,42 +129,43 @@ fn is_on_disk(text: Str) -> Bool {
   io.list_names("/state/bareline").any(name => io.read("/state/bareline/{name}").contains(text))
 }
 
-fn run_forgetting(line: Str, is_in_memory: Bool = true) -> Forgetting {
+fn run_forgetting(line: Str, copies: Copies = :in_memory) -> Outcome {
   var file = open("console").0
-  file.forget(line, is_in_memory)
+  file.forget(line, copies)
 }
 
 test "every exact copy is forgotten, whichever run saved it and under whichever prompt" {
   var first = open("console").0, second = open("console").0
   second.save([entry("oops"), entry("oops "), at_cfg("oops"), at_cfg("Oops")])
-  expect first.forget("oops", is_in_memory: each(true, false)) == :everywhere
+  expect first.forget("oops", each(:in_memory, :unknown)) == :everywhere
   second.save([entry("three")])
   expect run_entering([]) == [entry("oops "), at_cfg("Oops"), entry("three")]
 }
 
 test "with no copy to forget, no file is made or changed" {
-  expect run_forgetting("on", is_in_memory: false) == :no_copy and Fs.files.is_empty()
+  expect run_forgetting("on", :unknown) == :no_copy and Fs.files.is_empty()
   io.save(saved_path, "id one\ndamaged\n")
-  expect run_forgetting("on", is_in_memory: false) == :no_copy
+  expect run_forgetting("on", :unknown) == :no_copy
   expect io.read_text(saved_path) == "id one\ndamaged\n"
 }
 
 test "a run that began without its file still looks there for a line to forget" {
   var store = Store.unusable("console")
-  expect store.forget("oops", is_in_memory: false) == :no_copy and not io.exists("/state")
+  expect store.forget("oops", :unknown) == :no_copy and not io.exists("/state")
   _ = run_entering([entry("one"), entry("oops")])
   Fs.denied = ["/state/bareline/console.history"]
-  expect store.forget("oops", is_in_memory: false) == :unreadable
+  expect store.forget("oops", :unknown) == :unreadable
   Fs.denied = []
-  expect store.forget("other", is_in_memory: false) == :no_copy
-  expect store.forget("oops", is_in_memory: false) == :everywhere
+  expect store.forget("other", :unknown) == :no_copy
+  expect store.forget("oops", :unknown) == :everywhere
   expect run_entering([]) == [entry("one")]
 }
 
 test "a file that there's no HOME to find can't be read" {
   Env.vars.clear()
   var store = Store.unusable("console")
-  expect store.forget("oops", is_in_memory: false) == :unreadable
+  expect store.forget("oops", :unknown) == :unreadable
+  expect store.forget("oops", each(:in_memory, :left_behind)) == :this_run_only
 }
 
 test "a copy that was cut short is forgotten too" {
@@ -179,7 +180,7 @@ test "a line that's forgotten before it could be saved is never saved" {
   file.save([entry("one")])
   Fs.free_bytes = 0
   file.save([entry("oops"), entry("two")])
-  expect file.forget("oops", is_in_memory: true) == :this_run_only
+  expect file.forget("oops", :in_memory) == :this_run_only
   Fs.free_bytes = 1 << 20
   file.close()
   expect run_entering([]) == [entry("one"), entry("two")]
@@ -191,7 +192,7 @@ test "whatever fails in forgetting, other lines stay, and a line that's said to 
   var file = open("console").0
   loses_power = each(true, false)
   if loses_power { Disk.power_loss_after = each(0..12) } else { Fs.failing_changes = [each(0..12)] }
-  outcome = file.forget("oops", is_in_memory: true)
+  outcome = file.forget("oops", :in_memory)
   Disk.restart(each(0..5))
   (Disk.power_loss_after, Fs.failing_changes) = (-1, [])
   offered = run_entering([])
@@ -229,7 +230,7 @@ test "a line isn't said to be gone while another run has yet to save it" {
   Fs.free_bytes = 1 << 20
   expect run_forgetting("oops") == :this_run_only and not is_on_disk("oops")
   other.save([])
-  expect run_forgetting("oops", is_in_memory: false) == :everywhere
+  expect run_forgetting("oops", :unknown) == :everywhere
   other.close()
   expect run_entering([]) == [entry("two")]
 }
@@ -239,6 +240,6 @@ test "a run that forgets its only unsaved line has nothing left to save" {
   Fs.free_bytes = 0
   file.save([entry("oops")])
   Fs.free_bytes = 1 << 20
-  expect file.forget("oops", is_in_memory: true) == :everywhere
+  expect file.forget("oops", :in_memory) == :everywhere
   expect run_forgetting("other") == :everywhere and file.failure is none
 }

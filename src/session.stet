@@ -3,8 +3,9 @@
 import exec { TerminalModes }
 import ./backlog { Backlog, Return, Keypress }
 import ./editor { Editor }
+import ./forgetting { Forgetter }
 import ./handover
-import ./history { Entry, Filter, Forgetting, History }
+import ./history { Entry, Filter, History }
 import ./hold { pause }
 import ./kernel_model
 import ./key_echoes { KeyEchoes }
@@ -43,22 +44,13 @@ spec fn line_count(handed: [Handed]) -> Int { handed.count(piece => piece.line i
 
 spec fn enter_count(typed: [u8]) -> Int { typed.count(byte => byte is '\r' | '\n') }
 
-// A line to forget. It `was_in_memory` if the try just before took it from there, but not from the
-// file.
-pub data Request { line: Text, was_in_memory: Bool = false }
-
-// What came of a Ctrl-X, and what another straight after it would try again.
-data Notice { outcome: Forgetting, retry: Request? = none }
-
 pub type Session {
   screen: Screen,
   history: History = History.new(),
   // uses of each line that weren't recorded, being immediate repeats
   repeats: Map<Text, Int> = Map(),
   filter: Filter,
-  last_entered: Text? = none,  // the last line that wasn't blank, even if it wasn't recorded
-  to_forget: Request? = none,
-  notice: Notice? = none,  // if the last key was Ctrl-X
+  forgetter: Forgetter = Forgetter.new(),
   editor: Editor = Editor.new(),
   is_editing: Bool = false,    // a key has been pressed since the last line was handed over
   is_set_aside: Bool = false,  // the line was taken off the screen, and isn't back yet
@@ -98,11 +90,9 @@ pub fn Session.take_for_history_file(edit self) -> List<Entry> {
 
 // Returns the line that Ctrl-X was pressed for. Only the file knows if another run has saved a
 // copy, so the round ends at that key. Call `finish_forgetting` before the next one.
-pub fn Session.take_line_to_forget(edit self) -> Request? { @to_forget.take() }
+pub fn Session.line_to_forget(self) -> forgetting.Request? { @forgetter.request() }
 
-pub fn Session.remembers(self, line: Str) -> Bool { @history.count(line) > 0 }
-
-pub fn Session.finish_forgetting(edit self, line: Str, outcome: Forgetting) {
+pub fn Session.finish_forgetting(edit self, line: Str, outcome: forgetting.Outcome) {
   // The child gets nothing, and the line that's left is on the screen.
   claim @for_child == old @for_child and @screen.shows(@editor.line)
 
@@ -121,18 +111,12 @@ pub fn Session.finish_forgetting(edit self, line: Str, outcome: Forgetting) {
     @editor = Editor.new()
   }
 
-  retry: Request? = match outcome {
-    :this_run_only => Request { line, was_in_memory: true }
-    :unreadable => Request { line }
-    :everywhere | :no_copy => none
-  }
-
-  @notice = Notice { outcome, retry }
+  @forgetter.answer(line, outcome)
   @screen.draw(@editor.line, @hint())
 }
 
 fn Session.hint(self) -> Hint? {
-  if @notice is some(notice) { Hint { items: [notice.outcome.message] } } else { @editor.hint() }
+  if @forgetter.message() is some(message) { Hint { items: [message] } } else { @editor.hint() }
 }
 
 pub fn Session.take_for_child(edit self) -> List<u8> { replace(edit @for_child, []) }
@@ -322,7 +306,7 @@ fn Session.serve_secret(edit self, round: Round, first_half: Return?) {
 // An unfinished line wasn't meant for whatever the child wants now, so it's kept for later.
 fn Session.step_aside(edit self) {
   @screen.step_aside()
-  if not @backlog.bytes.is_empty() { @notice = none }
+  if not @backlog.bytes.is_empty() { @forgetter.reset() }
   @is_set_aside = not @editor.line.is_empty()
   @is_editing = @is_set_aside
 }
@@ -444,7 +428,7 @@ fn Session.edit_lines(edit self, round: Round) {
 
     has_answered = @act_on(keypress, round.modes)
     at = @backlog.pass(keypress, at, has_answered, round)
-    if @to_forget is not none { break }
+    if @line_to_forget() is not none { break }
   }
 
   @backlog.drop_before(at)
@@ -458,12 +442,9 @@ fn Session.edit_lines(edit self, round: Round) {
 // Gives a key to the child's terminal or to the editor, and returns whether it answered a prompt.
 fn Session.act_on(edit self, keypress: Keypress, modes: TerminalModes) -> Bool {
   expects_prompt = keypress.key == :enter and @screen.may_be_at_prompt()
-  last_notice = @notice.take()
-  if not (keypress.control is some(byte) and @pass_on_control(byte, modes)) {
-    @press(keypress.key, modes)
-    if keypress.key == :forget { @ask_to_forget(last_notice) }
-  }
-
+  is_passed_on = keypress.control is some(byte) and @pass_on_control(byte, modes)
+  if not is_passed_on { @press(keypress.key, modes) }
+  if keypress.key == :forget and not is_passed_on { @ask_to_forget() } else { @forgetter.reset() }
   expects_prompt and not @is_editing
 }
 
@@ -545,17 +526,14 @@ fn Session.renew_offers(edit self) {
   @editor.renew_offers(stem => @vocabulary.offers(stem, @history.words_at(prompt), @secrets))
 }
 
-fn Session.ask_to_forget(edit self, last_notice: Notice?) {
-  // The screen shows an empty line and the editor has another, so either might be meant.
-  if @is_set_aside { return @screen.ring_bell() }
-  line = if @editor.line.is_empty() { @last_entered } else { @editor.line.text() }
-  @to_forget = if last_notice is some(notice) {
-    notice.retry
+fn Session.ask_to_forget(edit self) {
+  if @is_set_aside {
+    // The screen shows an empty line and the editor has another, so either might be meant.
+    @screen.ring_bell()
+    @forgetter.reset()
   } else {
-    line.map(text => Request { line: text })
+    @forgetter.ask(@editor.line.text(), @history)
   }
-
-  if @to_forget is none { @notice = Notice { outcome: :no_copy } }
 }
 
 fn Session.enter(edit self, modes: TerminalModes) {
@@ -593,7 +571,7 @@ fn Session.enter(edit self, modes: TerminalModes) {
   @handed = proof_only(@handed + [Handed { bytes, line: line.bytes }])
   @for_child.append(bytes)
 
-  if not line.is_blank() { @last_entered = line }
+  @forgetter.note_entered(line)
   @record(line)
   @vocabulary.expect_echo(line)
   @key_echoes.note_line()

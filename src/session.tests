@@ -44,7 +44,7 @@ fn Rig.at_answered(prompt: Str) -> Rig {
 fn Rig.round(edit self, printed: [u8], read: [u8]) {
   typed = @keyboard.push(read, @now)
   @session.advance(Round { now: @now, printed, typed, modes: @modes })
-  if @session.to_forget is not none { wrapper.update_history(edit @session, edit @store) }
+  if @session.line_to_forget() is not none { wrapper.update_history(edit @session, edit @store) }
   _ = @pane.push(@session.take_for_screen())
   sent = @session.take_for_child().utf8_lossy()
   @received.add(sent)

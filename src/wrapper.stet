@@ -155,9 +155,8 @@ fn Wrapper.relay(edit self, signals: sockets.SignalQueue, edit store: Store) -> 
 pub fn update_history(edit session: Session, edit store: Store) {
   entries = session.take_for_history_file()
   if edit store is :open(file) { file.save(entries) }
-  request = session.take_line_to_forget() else return
-  outcome = store.forget(request.line, session.remembers(request.line), request.was_in_memory)
-  session.finish_forgetting(request.line, outcome)
+  request = session.line_to_forget() else return
+  session.finish_forgetting(request.line, store.forget(request.line, request.copies))
 }
 
 // How long to wait for something to happen before starting a round anyway.
