@@ -134,6 +134,12 @@ fn Backlog.source_at(self, at: Size) -> Source {
 
 // Returns the key that starts here, unless it has to wait or its last byte hasn't arrived.
 pub fn Backlog.keypress_at(self, at: Size) -> Keypress? {
+  claim if result is some(keypress) {
+    1 <= keypress.size <= @bytes.size - at
+      and (keypress.key != :enter or @bytes[at] is '\r' | '\n')
+      and (keypress.control is none or keypress.control == @bytes[at])
+  }
+
   if @hold is not none { return none }
   (key, size) = try keys.decode(@bytes[at..])
   source = @source_at(at)

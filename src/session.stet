@@ -1,7 +1,7 @@
 // Decides what each key and each piece of output leads to. It uses no port: the wrapper tells it
 // what has happened, and then writes what it has queued for the screen and for the child.
 import exec { TerminalModes }
-import ./backlog { Backlog, Return, Keypress }
+import ./backlog { Backlog, Keypress, Return }
 import ./editor { Editor }
 import ./forgetting { Forgetter }
 import ./handover
@@ -13,10 +13,10 @@ import ./keys { Key }
 import ./layout { Hint, Window }
 import ./line { Line }
 import ./prompts { PromptId }
+import ./rounds { Round }
 import ./screen { Screen }
 import ./secrets { Secrets }
 import ./vocabulary { Vocabulary }
-import ./rounds { Round }
 
 // Nothing announces a change of modes, so they're read this often while a line is unfinished.
 const poll_interval = 50ms
@@ -441,6 +441,20 @@ fn Session.edit_lines(edit self, round: Round) {
 
 // Gives a key to the child's terminal or to the editor, and returns whether it answered a prompt.
 fn Session.act_on(edit self, keypress: Keypress, modes: TerminalModes) -> Bool {
+  // At most one piece is queued: the editor's line for Enter, or else the key's own byte.
+  claim @for_child == old @for_child and @handed == old @handed
+    or @handed.last() is some(piece)
+      and @handed == old @handed + [piece]
+      and @for_child == old @for_child + piece.bytes
+      and match piece.line {
+        some(line) => keypress.key == :enter
+          and line == (old @editor).line.before.bytes + (old @editor).line.after.bytes
+          and kernel_model.reads_exactly(modes, piece.bytes, line + ['\n'])
+        none => keypress.control is some(byte)
+          and piece.bytes == [byte]
+          and kernel_model.is_command(modes, byte)
+      }
+
   expects_prompt = keypress.key == :enter and @screen.may_be_at_prompt()
   is_passed_on = keypress.control is some(byte) and @pass_on_control(byte, modes)
   if not is_passed_on { @press(keypress.key, modes) }
