@@ -352,7 +352,7 @@ test "every prompt gets its pasted line, and is drawn again after output" {
   first = each(Asker.all).prompt
   second = each(Asker.all).prompt
   var rig = Rig(first)
-  rig.paste("one\ntwo\n")
+  rig.paste("one\rtwo\r")
   expect rig.received == "one\n"
   rig.print(second)
   rig.wait(500ms)
@@ -440,19 +440,19 @@ const half_keys: List<Text> = ["\u{1b}", "\u{1b}[", "\u{1b}O", "\u{1b}[1;"]
 test "a typed password is read exactly, whatever half of a key came before its prompt" {
   password = each("hunter22", "[Abc", "Open", "[200", "é語", "\u{1b}x", "")
   var rig = Rig()
-  pasted = each("login\n", "login\nold\n", "login\nbegun")
+  pasted = each("login\r", "login\rold\r", "login\rbegun")
   rig.paste(pasted)
   rig.type_slowly(each(half_keys).repeat(each(1, 2)))
   rig.want(:secret)
   if each(true, false) { rig.ask("Password: ", echoes: false) }
   typed = each("{password}\r", "\u{1b}[200~{password}\r\u{1b}[201~")
   if each(true, false) { rig.type_slowly(typed) } else { rig.press(typed) }
-  expect rig.received.replace("\r", "\n") == "{pasted}{password}\n"
+  expect rig.received.replace("\r", "\n") == "{pasted}{password}\r".replace("\r", "\n")
 }
 
 test "a pasted password is read exactly if Esc is pressed while it waits" {
   var rig = Rig()
-  rig.paste("login\nhunter22")
+  rig.paste("login\rhunter22")
   rig.type_slowly("\u{1b}\r")
   rig.ask("Password: ", echoes: false)
   expect rig.received == "login\nhunter22\r"
@@ -546,7 +546,7 @@ test "a secret isn't offered by a completion that was open before it was typed" 
 
 test "pasted lines wait for their prompts, so a pasted password stays out of history" {
   var rig = Rig()
-  rig.press("one\rlogin\rhunter2\r")
+  rig.paste("one\rlogin\rhunter2\r", has_marks: false)
   expect rig.received == "one\n"
   rig.print("> ")
   expect rig.received == "one\nlogin\n"
@@ -559,14 +559,14 @@ test "pasted lines wait for their prompts, so a pasted password stays out of his
 
 test "pasted lines go on if no prompt comes" {
   var rig = Rig()
-  rig.press("one\rtwo\rthree\r")
+  rig.paste("one\rtwo\rthree\r", has_marks: false)
   rig.wait(10s)
   expect rig.received == "one\ntwo\nthree\n"
 }
 
 test "Ctrl-C drops pasted lines that are waiting" {
   var rig = Rig()
-  rig.press("one\rtwo\r")
+  rig.paste("one\rtwo\r", has_marks: false)
   rig.press("\u{3}")
   rig.wait()
   expect rig.received == "one\n\u{3}"
@@ -591,8 +591,11 @@ test "a signal stops the rest of a paste at once, wherever the reads end" {
   expect rig.received == expected
 }
 
-// Pastes as the user's terminal would, with marks if they have been asked for.
-fn Rig.paste(edit self, text: Str) { @round([], @pane.encode_event(:paste(text), 0, 0)) }
+// Pastes in one read. A terminal that `has_marks` only uses them if it has been asked to.
+fn Rig.paste(edit self, text: Str, has_marks: Bool = true) {
+  is_marked = has_marks and terminals.marks_pastes(@pane)
+  @press(if is_marked { "\u{1b}[200~{text}\u{1b}[201~" } else { "{text}" })
+}
 
 // Has the child turn echo on or off, print this and wait.
 fn Rig.ask(edit self, prompt: Str, echoes: Bool) {
@@ -606,7 +609,7 @@ fn Rig.recorded(self) -> List<Text> { @session.for_history_file.map(entry => ent
 // A paste whose first line has led to a password, and whose second line has answered that.
 fn logged_in_by_paste(rest: Str) -> Rig {
   var rig = Rig()
-  rig.paste("login\nhunter2\n{rest}")
+  rig.paste("login\rhunter2\r{rest}")
   rig.ask("Password: ", echoes: false)
   expect replace(edit rig.received, "") == "login\nhunter2\r"
   rig
@@ -621,7 +624,7 @@ test "a pasted password stays out of history if it comes in a read of its own" {
 }
 
 test "the rest of a paste waits for the prompt after a password" {
-  var rig = logged_in_by_paste("list\tusers\n")
+  var rig = logged_in_by_paste("list\tusers\r")
   rig.modes.set([:echo], each(true, false))
   rig.wait(3s)
   expect rig.received == ""
@@ -631,7 +634,7 @@ test "the rest of a paste waits for the prompt after a password" {
 }
 
 test "after a password, a prompt that's new has half a second to turn echo off" {
-  var rig = logged_in_by_paste("next\n")
+  var rig = logged_in_by_paste("next\r")
   rig.wait(3s)
   rig.ask("\nNew: ", echoes: true)
   expect rig.received == ""
@@ -643,7 +646,7 @@ test "after a password, a prompt that's new has half a second to turn echo off" 
 }
 
 test "the rest of a paste goes on if no prompt comes after a password" {
-  var rig = logged_in_by_paste("a\nb\n")
+  var rig = logged_in_by_paste("a\rb\r")
   echoes = each(true, false)
   rig.modes.set([:echo], echoes)
   rig.print("\n")
@@ -653,21 +656,21 @@ test "the rest of a paste goes on if no prompt comes after a password" {
 }
 
 test "Ctrl-C drops the rest of a paste while a password is checked" {
-  var rig = logged_in_by_paste("drop all\n")
+  var rig = logged_in_by_paste("drop all\r")
   rig.press("\u{3}")
   rig.ask("\n> ", echoes: true)
   expect rig.received == "\u{3}"
 }
 
 test "keys that are typed with echo off don't wait behind a paste for the editor" {
-  var rig = logged_in_by_paste("one\n")
+  var rig = logged_in_by_paste("one\r")
   rig.press("hunter3\r")
   rig.ask("\n> ", echoes: true)
   expect (rig.received, rig.recorded()) == ("one\rhunter3\r", ["login"])
 }
 
 test "the rest of a paste goes at once, without its mark, to a child that wants single keys" {
-  var rig = logged_in_by_paste("one\n")
+  var rig = logged_in_by_paste("one\r")
   rig.modes.set([:icanon], false)
   rig.print("")
   expect rig.received == "one\r"
@@ -675,7 +678,7 @@ test "the rest of a paste goes at once, without its mark, to a child that wants 
 
 test "keys are commands again after a paste that ended inside a password" {
   var rig = Rig()
-  rig.paste("login\nhunter2")
+  rig.paste("login\rhunter2")
   rig.press("\rab{left}c\r")
   rig.ask("Password: ", echoes: false)
   rig.ask("\n> ", echoes: true)
@@ -684,7 +687,7 @@ test "keys are commands again after a paste that ended inside a password" {
 
 test "keys are commands again after Ctrl-Z has dropped the rest of a paste" {
   var rig = Rig()
-  rig.paste("slow\ndropped\n")
+  rig.paste("slow\rdropped\r")
   rig.press("\u{1a}")
   rig.press("abx\u{7f}c\r")
   expect rig.received == "slow\nabc\n"
@@ -701,7 +704,7 @@ table Interruption | bytes: Str {
 
 test "whatever comes between a paste and its prompts, keys are commands afterward" {
   var rig = Rig()
-  rig.paste("line\n".repeat(each(1..=4)))
+  rig.paste("line\r".repeat(each(1..=4)))
   rig.modes.set([:icanon], each(true, false))
   rig.ask(each("", "\n> "), echoes: each(true, false))
   rig.press(each(Interruption.all).bytes)
@@ -721,8 +724,7 @@ test "each pasted line answers its own prompt, and only those with echo on are r
 ) {
   var rig = Rig(), recorded: List<Text> = ["start"]
   lines = List.filled_by(questions.size, index => "line {index}")
-  text = "start\r{lines.map(line => "{line}\r").join("")}"
-  if has_marks { rig.paste(text) } else { rig.press(text) }
+  rig.paste((recorded + lines).join("\r") + "\r", has_marks)
   expect replace(edit rig.received, "") == "start\n"
   for index, question in questions {
     for _ in 0..question.delay { rig.wait(50ms) }
@@ -787,18 +789,13 @@ test "however a paste is split into reads, no line that answers a secret is show
   expect rig.recorded().all(line => not line.contains("hunter"))
 }
 
-fn Rig.paste_lines(edit self, lines: [Text], has_marks: Bool) {
-  text = lines.map(line => "{line}\r").join("")
-  if has_marks { @paste(text) } else { @press(text) }
-}
-
 fn Rig.type_slowly(edit self, typed: Str) {
   for byte in typed.bytes { @round([], [byte]) }
 }
 
 test "a pasted password waits for a slow command, and for its own slow prompt" {
   var rig = Rig("db> ")
-  rig.paste_lines(["slow 1", "login 2 0", "hunter22", "two"], has_marks: each(true, false))
+  rig.paste("slow 1\rlogin 2 0\rhunter22\rtwo\r", has_marks: each(true, false))
   rig.wait(1s)
   rig.print("db> ")
   rig.wait(2s)
@@ -812,7 +809,7 @@ test "a pasted password waits for a slow command, and for its own slow prompt" {
 
 test "a pasted password waits while an earlier one is slowly checked" {
   var rig = Rig("db> ")
-  rig.paste_lines(["login 0 6", "hunter22", "login 0 0", "swordfish", "two"], each(true, false))
+  rig.paste("login 0 6\rhunter22\rlogin 0 0\rswordfish\rtwo\r", has_marks: each(true, false))
   for check in [6s, 0s] {
     rig.ask("Password: ", echoes: false)
     rig.ask("\n", echoes: true)
@@ -827,7 +824,7 @@ test "a pasted password waits while an earlier one is slowly checked" {
 
 test "pasted lines that give up after 10 seconds are sent, and not recorded" {
   var rig = Rig("db> ")
-  rig.paste_lines(["slow 12", "two", "three"], has_marks: each(true, false))
+  rig.paste("slow 12\rtwo\rthree\r", has_marks: each(true, false))
   rig.wait(9999ms)
   expect (rig.received, rig.picture()) == ("slow 12\n", "db> slow 12\n|")
   rig.wait(1ms)
@@ -842,7 +839,7 @@ test "pasted lines that give up after 10 seconds are sent, and not recorded" {
 
 test "keys show at once when nothing of a paste is left" {
   var rig = Rig("db> ")
-  rig.paste_lines(["slow 5"], has_marks: each(true, false))
+  rig.paste("slow 5\r", has_marks: each(true, false))
   rig.wait(each(0s, 1s))
   rig.press("ab")
   expect rig.picture() == "db> slow 5\nab|"
@@ -853,7 +850,7 @@ test "keys show at once when nothing of a paste is left" {
 
 test "a paste that gave up while echo was off goes on by prompts, and isn't recorded" {
   var rig = Rig()
-  rig.paste_lines(["login", "hunter2", "su", "hunter3", "two"], has_marks: each(true, false))
+  rig.paste("login\rhunter2\rsu\rhunter3\rtwo\r", has_marks: each(true, false))
   rig.want(:secret)
   rig.wait(10s)
   rig.ask("\n> ", echoes: true)
@@ -864,7 +861,7 @@ test "a paste that gave up while echo was off goes on by prompts, and isn't reco
 
 test "a pasted PIN needs no prompt, and the lines after it are recorded" {
   var rig = Rig("db> ")
-  rig.paste_lines(["pin", "4711", "two"], has_marks: each(true, false))
+  rig.paste("pin\r4711\rtwo\r", has_marks: each(true, false))
   rig.want(:secret)
   rig.print(each("Enter your PIN\n", "PIN", ""))
   rig.wait(499ms)
@@ -878,7 +875,7 @@ test "a pasted PIN needs no prompt, and the lines after it are recorded" {
 
 test "output, or echo coming back on, starts a PIN's half second again" {
   var rig = Rig()
-  rig.paste("pin\n4711\n")
+  rig.paste("pin\r4711\r")
   rig.wait(3s)
   rig.ask("", echoes: false)
   rig.wait(400ms)
@@ -897,7 +894,7 @@ test "output, or echo coming back on, starts a PIN's half second again" {
 }
 
 test "after a password, a PIN only goes once echo has been turned off anew" {
-  var rig = logged_in_by_paste("4711\ntwo\n")
+  var rig = logged_in_by_paste("4711\rtwo\r")
   rig.print("\nchecking\n")
   rig.work(3s, shows_progress: false)
   expect rig.received == ""
@@ -909,7 +906,7 @@ test "after a password, a PIN only goes once echo has been turned off anew" {
 
 test "a pasted line that gave up isn't recorded if its Enter was typed while it waited" {
   var rig = Rig()
-  if each(true, false) { rig.paste("login\nhunter2") } else { rig.press("login\rhunter2") }
+  rig.paste("login\rhunter2", has_marks: each(true, false))
   rig.press("\r")
   rig.wait(10s)
   expect (rig.received, rig.recorded()) == ("login\nhunter2\n", ["login"])
@@ -917,7 +914,7 @@ test "a pasted line that gave up isn't recorded if its Enter was typed while it 
 
 test "pasted lines wait their turn at a continuation prompt, which has its own history" {
   var rig = Rig(">>> ")
-  rig.paste_lines(["if x:", "a", "b", "", "go"], has_marks: each(true, false))
+  rig.paste("if x:\ra\rb\r\rgo\r", has_marks: each(true, false))
   rig.print("... ")
   rig.wait(500ms)
   for prompt in ["... ", "... ", ">>> ", ">>> "] { rig.print(prompt) }
@@ -959,7 +956,7 @@ test "however slow the child, a pasted line answers its own prompt or is in no h
 ) {
   var rig = Rig(rows: 40), recorded: List<Text> = ["start"]
   lines = List.filled_by(turns.size, index => "line {index}")
-  rig.paste_lines(recorded + lines, has_marks)
+  rig.paste((recorded + lines).join("\r") + "\r", has_marks)
   expect replace(edit rig.received, "") == "start\n"
   if types_behind { rig.type_slowly("typed\r") }
   typed = if types_behind { "typed\n" } else { "" }
@@ -1026,7 +1023,7 @@ test "a pasted tab isn't a request to complete" {
 test "a pasted tab is still a tab after the child has reset the terminal" {
   var rig = Rig("")
   rig.print("\u{1b}calpha\n> ")
-  rig.paste("a\tb\n")
+  rig.paste("a\tb\r")
   expect rig.received == "a\tb\n"
 }
 
@@ -1049,12 +1046,7 @@ test "pastes are marked at a line prompt, and otherwise as on a bare terminal" (
     rig.want(if wants_lines { :lines } else { :keys })
     rig.print(switch.text)
     _ = bare.push(switch.text)
-    expect rig.pane.encode_event(:paste("a"), 0, 0)
-      == if wants_lines {
-        copy "\u{1b}[200~a\u{1b}[201~".bytes
-      } else {
-        bare.encode_event(:paste("a"), 0, 0)
-      }
+    expect terminals.marks_pastes(rig.pane) == (wants_lines or terminals.marks_pastes(bare))
   }
 }
 
@@ -1070,7 +1062,7 @@ test "a child that didn't ask for marks on a paste never gets them" {
 test "the mark after a pasted password doesn't reach a child that then wants single keys" {
   var rig = Rig("Password: ")
   rig.modes.set([:echo], false)
-  rig.paste("hunter2\n")
+  rig.paste("hunter2\r")
   rig.modes.set([:icanon], false)
   rig.print("")
   expect rig.received == "hunter2\r"
@@ -1105,7 +1097,7 @@ test "no part of a mark is taken for text, however a paste is split and the mode
   rig.press(rest[at..])
   rig.want(:keys)
   rig.wait()
-  expect rig.pane.encode_event(:paste("a"), 0, 0) == "a".bytes
+  expect not terminals.marks_pastes(rig.pane)
   rig.want(:lines)
   rig.press("y\u{7f}")
 
@@ -1169,7 +1161,7 @@ test "the terminal stops marking pastes at the end" {
   var rig = Rig()
   rig.session.finish("")
   _ = rig.pane.push(rig.session.take_for_screen())
-  expect rig.pane.encode_event(:paste("a"), 0, 0) == "a".bytes
+  expect not terminals.marks_pastes(rig.pane)
 }
 
 test "Ctrl-L clears the screen, and keeps the prompt and the line" {
@@ -1446,7 +1438,7 @@ fn Rig.recallable(edit self) -> List<Text> {
 test "lines that are kept out are sent, and not recorded" {
   var rig = Rig("db> ", kept_out: ["password", "token "])
   rig.open_file()
-  rig.paste_lines(["one", "SET PASSWORD x", "tokens", "token abc"], has_marks: each(true, false))
+  rig.paste("one\rSET PASSWORD x\rtokens\rtoken abc\r", has_marks: each(true, false))
   for _ in 0..4 { rig.print("db> ") }
   expect rig.received == "one\nSET PASSWORD x\ntokens\ntoken abc\n"
   expect rig.forget() == "nothing to forget"
@@ -1582,7 +1574,7 @@ test "keys that come along with Ctrl-X act on the line that it leaves" {
 
 test "Ctrl-X is ignored in a paste, and waits behind one" {
   var rig = Rig()
-  rig.paste_lines(["one", "{ctrl_x}one{ctrl_x}s", "oops"], has_marks: each(true, false))
+  rig.paste("one\r{ctrl_x}one{ctrl_x}s\roops\r", has_marks: each(true, false))
   rig.press(ctrl_x)
   for _ in 0..3 { rig.print("> ") }
   expect (rig.recallable(), rig.received) == (["ones", "one"], "one\nones\noops\n")
@@ -1699,7 +1691,7 @@ test "my words are offered up to 256 bytes" {
 
 test "the words of a pasted line that gave up are used, but not offered" {
   var rig = Rig("hum hut\n> ")
-  rig.paste_lines(["login", "hunter2 hut"], has_marks: each(true, false))
+  rig.paste("login\rhunter2 hut\r", has_marks: each(true, false))
   rig.wait(10s)
   rig.print(each("> ", ""))
   expect rig.complete("hu") == ["hut", "hum"]
@@ -1831,7 +1823,7 @@ test "Tab's offers match a plain model" (moves: Moves) {
         }
       }
       :give_up(phrase) => {
-        rig.paste("\n{line_of(phrase)}\n")
+        rig.paste("\r{line_of(phrase)}\r")
         rig.wait(10s)
         rig.print(memory.prompt)
         if not phrase.has(:token) { given_up.push(line_of(phrase)) }
@@ -1928,7 +1920,7 @@ test "whatever keys the terminal echoes, Tab offers just the printed words" (out
 // Pastes a command and the password that it asks for, and expects that to stay a secret.
 fn Rig.paste_login(edit self, has_marks: Bool = true, printed_first: Str = "") {
   @received = ""
-  @paste_lines(["ask", "hunter2"], has_marks)
+  @paste("ask\rhunter2\r", has_marks)
   @print(printed_first)
   @work(2s, shows_progress: false)
   expect @received == "ask\n"
@@ -2067,7 +2059,7 @@ test "a child may rub out the echo of Ctrl-C before it prompts" {
 test "lines that are pasted into a command with no prompt all go at once" {
   var rig = Rig("$ ")
   rig.enter("cat", "")
-  rig.paste_lines(["one", "two", "three"], has_marks: each(true, false))
+  rig.paste("one\rtwo\rthree\r", has_marks: each(true, false))
   expect (rig.received, rig.history_at("")) == ("cat\none\ntwo\nthree\n", ["one", "two", "three"])
 }
 
@@ -2084,7 +2076,7 @@ test "a prompt is still waiting when output comes straight after it" {
 
 test "a prompt that goes on from the last one is a prompt of its own" {
   var rig = Rig("app> ")
-  rig.paste_lines(["users", "list"], has_marks: true)
+  rig.paste("users\rlist\r")
   rig.print("app> users> ")
   rig.wait(500ms)
   rig.print("app> users> ")
@@ -2096,7 +2088,7 @@ test "a prompt that goes on from the last one is a prompt of its own" {
 test "the echo of a line that begins with my prompt isn't a prompt" {
   var rig = Rig("$ ")
   rig.enter("cat", "")
-  for _ in 0..2 { rig.paste_lines(["$ one", "$ two"], has_marks: true) }
+  for _ in 0..2 { rig.paste("$ one\r$ two\r") }
   expect rig.history_at("") == ["$ one", "$ two", "$ one", "$ two"]
 }
 
@@ -2237,14 +2229,10 @@ test "a prompt that ends as a progress line does still counts after Enter, Ctrl-
   expect rig.picture().ends_with(if is_answered { "{outer}admin|" } else { "{outer}|" })
 }
 
-fn marked(text: Str, has_marks: Bool) -> Text {
-  if has_marks { "\u{1b}[200~{text}\u{1b}[201~" } else { "{text}" }
-}
-
 test "CR LF in a paste is one line break, so its password isn't saved" {
   var rig = Rig("db> ")
   rig.enter("one", "db> ")
-  rig.press(marked("login\r\nhunter2\r\ntwo\r\n", each(true, false)))
+  rig.paste("login\r\nhunter2\r\ntwo\r\n", has_marks: each(true, false))
   rig.ask("Password: ", echoes: false)
   rig.ask("\ndb> ", echoes: true)
   rig.print("db> ")
@@ -2255,14 +2243,14 @@ test "CR LF in a paste is one line break, so its password isn't saved" {
 
 test "an empty line in a paste is still a line" {
   var rig = Rig()
-  rig.press(marked(each("a\r\n\r\nb\r\n", "a\r\rb\r", "a\n\rb\n"), each(true, false)))
+  rig.paste(each("a\r\n\r\nb\r\n", "a\r\rb\r", "a\n\rb\n"), has_marks: each(true, false))
   for _ in 0..6 { rig.print("> ") }
   expect rig.received == "a\n\nb\n"
 }
 
 test "a typed Enter and Ctrl-J are two lines, even behind a paste" {
   var rig = Rig()
-  rig.paste(each("", "one\n", "one\ntwo\n"))
+  rig.paste(each("", "one\r", "one\rtwo\r"))
   rig.type_slowly("\r\n")
   for _ in 0..4 { rig.print("> ") }
   expect rig.received.replace("one\n", "").replace("two\n", "") == "\n\n"
@@ -2270,8 +2258,7 @@ test "a typed Enter and Ctrl-J are two lines, even behind a paste" {
 
 test "a child that wants single keys gets both bytes of CR LF" {
   var rig = Rig()
-  has_marks = each(true, false)
-  rig.press(marked("edit\r\na\r\nb\r\n", has_marks))
+  rig.paste("edit\r\na\r\nb\r\n", has_marks: each(true, false))
   rig.want(:keys)
   rig.wait()
   rig.press("c\r")
@@ -2373,7 +2360,7 @@ test "each pasted line reaches the child once and as it was, however it ends" (
 test "a paste without marks keeps its tabs, and a typed Tab still completes" {
   var rig = Rig("$ ")
   rig.enter("cat", "")
-  rig.press("1\tAnn\t30\r2\tBob\t41\r")
+  rig.paste("1\tAnn\t30\r2\tBob\t41\r", has_marks: false)
   rig.press("\u{4}")
   rig.print("order1\n$ ")
   rig.press("echo \"a\tb or\tc\"\r")
@@ -2384,7 +2371,7 @@ test "a paste without marks keeps its tabs, and a typed Tab still completes" {
 
 test "a tab after a paste's last line break is a tab, and one that's typed behind it completes" {
   var rig = Rig("alpha\n> ")
-  rig.press(marked("one\ral\tx", each(true, false)))
+  rig.paste("one\ral\tx", has_marks: each(true, false))
   rig.type_slowly(" al\t")
   rig.print("> ")
   expect rig.line() == "al\tx alpha"
