@@ -41,6 +41,15 @@ fn Rig.at_answered(prompt: Str) -> Rig {
   rig
 }
 
+// Starts at "db> ", with these lines entered there and saved.
+fn Rig.after_entering(lines: [Text]) -> Rig {
+  var rig = Rig("db> ")
+  rig.open_file()
+  for line in lines { rig.enter(line, "db> ") }
+  expect rig.saved() == lines
+  rig
+}
+
 fn Rig.round(edit self, printed: [u8], read: [u8]) {
   typed = @keyboard.push(read, @now)
   @session.advance(Round { now: @now, printed, typed, modes: @modes })
@@ -57,19 +66,145 @@ fn Rig.echo_of(self, sent: Str) -> Text {
   sent.replace("\u{3}", "^C").replace("\u{1a}", "^Z").replace("\u{1c}", "^\\")
 }
 
+// What the child does
+
 fn Rig.print(edit self, text: Str) { @round(text.replace("\n", "\r\n"), []) }
 
-fn Rig.press(edit self, typed: Str) { @round([], typed) }
+fn Rig.print_in_pieces(edit self, text: Str, size: Extent) {
+  for piece in text.replace("\n", "\r\n").bytes.chunks(size) { @round(piece, []) }
+}
+
+// Has the child want this, without printing anything.
+fn Rig.want(edit self, demand: handover.Demand) {
+  @modes.set([:icanon], demand != :keys)
+  @modes.set([:echo], demand == :lines)
+}
+
+// Has the child turn echo on or off, print this and wait.
+fn Rig.ask(edit self, prompt: Str, echoes: Bool) {
+  @modes.set([:echo], echoes)
+  @print(prompt)
+  @wait(pause)
+}
 
 fn Rig.wait(edit self, time: Duration = 1s) {
   @now += time
   @round([], [])
 }
 
-fn Rig.picture(self) -> Text { terminals.picture(@pane) }
+// Has the child work for this long without prompting.
+fn Rig.work(edit self, time: Duration, shows_progress: Bool) {
+  end = @now + time
+  while @now < end {
+    if shows_progress { @print("#") }
+    @wait(min(end - @now, 400ms))
+  }
+}
+
+// What the user does
 
 const up = "\u{1b}[A"
 const left = "\u{1b}[D"
+
+const ctrl_x = "\u{18}"
+
+fn Rig.press(edit self, typed: Str) { @round([], typed) }
+
+fn Rig.type_slowly(edit self, typed: Str) {
+  for byte in typed.bytes { @round([], [byte]) }
+}
+
+// Pastes in one read. A terminal that `has_marks` only uses them if it has been asked to.
+fn Rig.paste(edit self, text: Str, has_marks: Bool = true) {
+  is_marked = has_marks and terminals.marks_pastes(@pane)
+  @press(if is_marked { "\u{1b}[200~{text}\u{1b}[201~" } else { "{text}" })
+}
+
+// Enters a line, after which the child prints this.
+fn Rig.enter(edit self, line: Str, answer: Str) {
+  @press("{line}\r")
+  @print(answer)
+}
+
+// What Up gives, each time until it goes no further.
+fn Rig.recallable(edit self) -> List<Text> {
+  var lines = List<Text>()
+  loop {
+    @press(up)
+    if @line() == (lines.last() else "") { break }
+    lines.push(@line())
+  }
+
+  @press("\u{1b}[B".repeat(lines.size))
+  lines
+}
+
+// Presses Ctrl-X, and returns what's shown beneath the line.
+fn Rig.forget(edit self) -> Text {
+  @press(ctrl_x)
+  @picture().cut_last('\n').1 else panic("nothing is shown")
+}
+
+// Types the stem and Tab on an empty line, and returns what's listed beneath it.
+fn Rig.complete(edit self, stem: Str) -> List<Text> {
+  @press("\u{15}{stem}\t")
+  @listed() else panic("nothing is listed")
+}
+
+// What the line is after each of this many Tabs.
+fn Rig.tab_through(edit self, stem: Str, count: Size) -> List<Text> {
+  @press("\u{15}{stem}")
+  List.filled_by(count, _ => {
+    @press("\t")
+    @line()
+  })
+}
+
+// What there is to see
+
+fn Rig.picture(self) -> Text { terminals.picture(@pane) }
+
+fn Rig.line(self) -> Text { @session.editor.line.text() }
+
+fn Rig.line_and_cursor(self) -> Line { @session.editor.line }
+
+// What's listed beneath the line.
+fn Rig.listed(self) -> List<Text>? { @session.hint()?.items }
+
+fn Rig.history_at(self, prompt: Str) -> List<Text> { copy @session.history.at(prompts.id(prompt)) }
+
+// The lines that are on their way to the history file.
+fn Rig.recorded(self) -> List<Text> { @session.for_history_file.map(entry => entry.line) }
+
+// Whether those lines, under their prompts, are just what the history has.
+fn Rig.has_recorded_its_history(self) -> Bool {
+  var history = History.new()
+  for entry in @session.for_history_file { _ = history.add(entry.prompt, entry.line) }
+  @session.history == history
+}
+
+// The history file
+
+const history_path: Path = "/home/.local/state/bareline/console.history"
+
+fn Rig.open_file(edit self) { @store = :open(history_file.open("console").0) }
+
+// Saves what has been recorded, and returns the lines in the file.
+fn Rig.saved(edit self) -> List<Text> {
+  wrapper.update_history(edit @session, edit @store)
+  history_file.open("console").1.map(entry => entry.line)
+}
+
+// Puts a folder in the history file's place, or puts the file back.
+fn set_file_broken(is_broken: Bool) {
+  if is_broken {
+    io.rename(history_path, "/home/moved")
+    io.make_folders(history_path)
+  } else {
+    io.remove(history_path)
+    io.rename("/home/moved", history_path)
+  }
+}
 
 test "the child gets nothing until Enter, and then the edited line" {
   var rig = Rig()
@@ -83,7 +218,7 @@ test "the child gets nothing until Enter, and then the edited line" {
 
 test "keys may arrive a byte at a time" {
   var rig = Rig()
-  for byte in "é😀{left}語\u{7f}x\r".bytes { rig.round([], [byte]) }
+  rig.type_slowly("é😀{left}語\u{7f}x\r")
   expect rig.received == "éx😀\n"
 }
 
@@ -115,7 +250,7 @@ test "an unfinished line is kept while the child wants single keys or a secret" 
   expect rig.picture() == "> |"
   rig.press("q\r")
   expect rig.received == "q\r"
-  rig.modes = TerminalModes {}
+  rig.want(:lines)
   rig.print("\n> ")
   expect rig.picture().ends_with("\n> abc|")
 }
@@ -123,9 +258,9 @@ test "an unfinished line is kept while the child wants single keys or a secret" 
 test "Enter doesn't send a line that isn't back on the screen yet" {
   var rig = Rig()
   rig.press("drop all")
-  rig.modes.set([:echo], false)
+  rig.want(:secret)
   rig.print("")
-  rig.modes = TerminalModes {}
+  rig.want(:lines)
   rig.press("\r")
   expect (rig.received, rig.picture()) == ("", "> drop all|")
 }
@@ -289,14 +424,6 @@ test "my prompt is drawn again beneath a progress bar, and only moves if I've an
   expect rig.picture() == "db> {if is_answered { "go\n" } else { "" }}{bar}5\ndb> ab|"
 }
 
-// Enters a line, after which the child prints this.
-fn Rig.enter(edit self, line: Str, answer: Str) {
-  @press("{line}\r")
-  @print(answer)
-}
-
-fn Rig.line(self) -> Text { @session.editor.line.text() }
-
 test "each prompt has its own history" {
   var rig = Rig("db[1]> ")
   rig.enter("add user", "Name: ")
@@ -327,8 +454,7 @@ test "each prompt recalls just its own lines, in this run and the next" (visits:
   for index, (asker, is_interrupted, restarts) in visits {
     if restarts {
       saved.append(rig.session.take_for_history_file())
-      rig = Rig("")
-      rig.session = Session.new(Window { columns: 40, rows: 12 }, saved)
+      rig = Rig("", saved: saved)
     }
 
     rig.print(asker.prompt)
@@ -369,7 +495,7 @@ test "a prompt keeps its history when output comes after it" {
   rig.print("alert\n")
   rig.enter("two", "db> ")
   expect rig.picture() == "db> one\ndb> alert\ndb> two\ndb> |"
-  expect rig.session.history.at(prompts.id("db> ")) == ["one", "two"]
+  expect rig.history_at("db> ") == ["one", "two"]
 }
 
 test "a child with no prompt has a history too, without blank lines or repeats" {
@@ -394,22 +520,21 @@ test "a search is shown beneath the line that it has found, and Enter sends that
 
 test "a secret isn't shown or remembered" {
   var rig = Rig("Password: ")
-  rig.modes.set([:echo], false)
-  rig.modes.set([:icanon], each(true, false))
+  rig.want(each(:secret, :keys))
   rig.press("hunx\u{7f}ter2\r")
   expect rig.received == "hunx\u{7f}ter2\r"
-  rig.modes = TerminalModes {}
+  rig.want(:lines)
   rig.print("\nPassword: ")
   rig.press("{up}\u{1f}\u{12}h")
   expect rig.picture() == "Password:\nPassword: |\nno match: h"
-  expect rig.session.take_for_history_file() == []
+  expect rig.recorded() == []
 }
 
 test "a secret that the child gave up on doesn't join the next line" {
   var rig = Rig("Password: ")
-  rig.modes.set([:echo], false)
+  rig.want(:secret)
   rig.press("hunt")
-  rig.modes = TerminalModes {}
+  rig.want(:lines)
   rig.print("too slow\n> ")
   rig.press("help\r")
   expect rig.received == "help\n"
@@ -417,7 +542,7 @@ test "a secret that the child gave up on doesn't join the next line" {
 
 test "a secret that the child gave up on isn't shown when it wants single keys with echo" {
   var rig = Rig("Password: ")
-  rig.modes.set([:echo], false)
+  rig.want(:secret)
   rig.press("hunt")
   rig.modes.set([:echo], true)
   rig.modes.set([:icanon], false)
@@ -499,11 +624,10 @@ test "the chosen offer is always in view" {
 
 test "a secret that the child prints back isn't offered" {
   var rig = Rig("hungry\nPassword: ")
-  rig.modes.set([:echo], false)
-  rig.modes.set([:icanon], each(true, false))
+  rig.want(each(:secret, :keys))
   rig.press("hunter2\r")
   if each(true, false) { rig.print("hun\u{1b}[1mTER2 hunter2\n") }
-  rig.modes = TerminalModes {}
+  rig.want(:lines)
   rig.print("hunter2 is wrong, and so is hunter2-x. hunk\n> ")
   rig.press("hu\t")
   expect rig.picture().ends_with("> hungry|\nhungry  hunk")
@@ -511,9 +635,9 @@ test "a secret that the child prints back isn't offered" {
 
 test "a secret isn't offered if the child shows it in capitals as it turns echo on" {
   var rig = Rig("HUNGRY\nLicense key: ")
-  rig.modes.set([:echo, :icanon], false)
+  rig.want(:keys)
   rig.press("hunter2\r")
-  rig.modes = TerminalModes {}
+  rig.want(:lines)
   rig.print("HUNTER2\n> ")
   rig.press("HU\t")
   expect rig.picture().ends_with("> HUNGRY|\nHUNGRY")
@@ -522,9 +646,9 @@ test "a secret isn't offered if the child shows it in capitals as it turns echo 
 test "a secret isn't offered if echo came on between its keys, as in a loop of bash's read -sn1" {
   var rig = Rig("hungry\nPassword: ")
   for byte in "hunter2\r".bytes {
-    rig.modes.set([:echo, :icanon], false)
+    rig.want(:keys)
     rig.round([], [byte])
-    rig.modes = TerminalModes {}
+    rig.want(:lines)
     rig.print("*")
   }
 
@@ -551,10 +675,10 @@ test "pasted lines wait for their prompts, so a pasted password stays out of his
   rig.print("> ")
   expect rig.received == "one\nlogin\n"
   rig.print("Password: ")
-  rig.modes.set([:echo], false)
+  rig.want(:secret)
   rig.wait(pause)
   expect rig.received == "one\nlogin\nhunter2\r"
-  expect rig.session.take_for_history_file().map(entry => entry.line) == ["one", "login"]
+  expect rig.recorded() == ["one", "login"]
 }
 
 test "pasted lines go on if no prompt comes" {
@@ -590,21 +714,6 @@ test "a signal stops the rest of a paste at once, wherever the reads end" {
   rig.wait(10s)
   expect rig.received == expected
 }
-
-// Pastes in one read. A terminal that `has_marks` only uses them if it has been asked to.
-fn Rig.paste(edit self, text: Str, has_marks: Bool = true) {
-  is_marked = has_marks and terminals.marks_pastes(@pane)
-  @press(if is_marked { "\u{1b}[200~{text}\u{1b}[201~" } else { "{text}" })
-}
-
-// Has the child turn echo on or off, print this and wait.
-fn Rig.ask(edit self, prompt: Str, echoes: Bool) {
-  @modes.set([:echo], echoes)
-  @print(prompt)
-  @wait(pause)
-}
-
-fn Rig.recorded(self) -> List<Text> { @session.for_history_file.map(entry => entry.line) }
 
 // A paste whose first line has led to a password, and whose second line has answered that.
 fn logged_in_by_paste(rest: Str) -> Rig {
@@ -671,7 +780,7 @@ test "keys that are typed with echo off don't wait behind a paste for the editor
 
 test "the rest of a paste goes at once, without its mark, to a child that wants single keys" {
   var rig = logged_in_by_paste("one\r")
-  rig.modes.set([:icanon], false)
+  rig.want(:keys)
   rig.print("")
   expect rig.received == "one\r"
 }
@@ -708,7 +817,7 @@ test "whatever comes between a paste and its prompts, keys are commands afterwar
   rig.modes.set([:icanon], each(true, false))
   rig.ask(each("", "\n> "), echoes: each(true, false))
   rig.press(each(Interruption.all).bytes)
-  rig.modes = TerminalModes {}
+  rig.want(:lines)
   for _ in 0..4 { rig.wait(10s) }  // Each line may wait for a prompt.
   rig.press("abx\u{7f}c")
   expect rig.line() == "abc"
@@ -736,7 +845,7 @@ test "each pasted line answers its own prompt, and only those with echo on are r
     expect rig.received == ""
     if question.is_secret {
       rig.print("[sudo] ")
-      rig.modes.set([:echo], false)
+      rig.want(:secret)
       rig.print("password: ")
       expect rig.received == ""
     } else {
@@ -789,10 +898,6 @@ test "however a paste is split into reads, no line that answers a secret is show
   expect rig.recorded().all(line => not line.contains("hunter"))
 }
 
-fn Rig.type_slowly(edit self, typed: Str) {
-  for byte in typed.bytes { @round([], [byte]) }
-}
-
 test "a pasted password waits for a slow command, and for its own slow prompt" {
   var rig = Rig("db> ")
   rig.paste("slow 1\rlogin 2 0\rhunter22\rtwo\r", has_marks: each(true, false))
@@ -804,7 +909,7 @@ test "a pasted password waits for a slow command, and for its own slow prompt" {
   expect rig.received == "slow 1\nlogin 2 0\nhunter22\rtwo\n"
   expect rig.picture() == "db> slow 1\ndb> login 2 0\nPassword:\ndb> two\n|"
   expect rig.recorded() == ["slow 1", "login 2 0", "two"]
-  expect rig.session.history.at(prompts.id("db> ")) == rig.recorded()
+  expect rig.history_at("db> ") == rig.recorded()
 }
 
 test "a pasted password waits while an earlier one is slowly checked" {
@@ -940,15 +1045,6 @@ table Lag  | time: Duration {
 data Turn { lag: Lag, shows_progress: Bool, is_secret: Bool, is_familiar: Bool }
 type Turns = List<Turn> where it.size <= 6
 
-// Has the child work for this long without prompting.
-fn Rig.work(edit self, time: Duration, shows_progress: Bool) {
-  end = @now + time
-  while @now < end {
-    if shows_progress { @print("#") }
-    @wait(min(end - @now, 400ms))
-  }
-}
-
 test "however slow the child, a pasted line answers its own prompt or is in no history" (
   turns: Turns,
   has_marks: Bool,
@@ -991,9 +1087,7 @@ test "however slow the child, a pasted line answers its own prompt or is in no h
   rig.press("\r")
   if types_behind { recorded.push("typed") }
   expect rig.recorded() == recorded + ["after"]
-  var history = History.new()
-  for entry in rig.session.for_history_file { _ = history.add(entry.prompt, entry.line) }
-  expect rig.session.history == history
+  expect rig.has_recorded_its_history()
 }
 
 test "no whole line of a paste that gave up is recorded, however late it arrives" {
@@ -1061,17 +1155,11 @@ test "a child that didn't ask for marks on a paste never gets them" {
 
 test "the mark after a pasted password doesn't reach a child that then wants single keys" {
   var rig = Rig("Password: ")
-  rig.modes.set([:echo], false)
+  rig.want(:secret)
   rig.paste("hunter2\r")
-  rig.modes.set([:icanon], false)
+  rig.want(:keys)
   rig.print("")
   expect rig.received == "hunter2\r"
-}
-
-// Has the child want this, without printing anything.
-fn Rig.want(edit self, demand: handover.Demand) {
-  @modes.set([:icanon], demand != :keys)
-  @modes.set([:echo], demand == :lines)
 }
 
 type Reads = List<(Extent, handover.Demand)> where it.size <= 8
@@ -1109,7 +1197,7 @@ test "no part of a mark is taken for text, however a paste is split and the mode
 
 test "a child that asked for marks gets them" {
   var rig = Rig("\u{1b}[?2004h")
-  rig.modes.set([:echo, :icanon], false)
+  rig.want(:keys)
   rig.print("")
   rig.paste("a")
   expect rig.received == "\u{1b}[200~a\u{1b}[201~"
@@ -1117,7 +1205,7 @@ test "a child that asked for marks gets them" {
 
 test "a character isn't split when the child goes to single keys" {
   var rig = Rig("")
-  rig.modes.set([:echo, :icanon], false)
+  rig.want(:keys)
   rig.round("a─b".bytes[..2], [])
   rig.round("a─b".bytes[2..], [])
   expect rig.picture() == "a─b|"
@@ -1236,7 +1324,7 @@ fn picture_of(before: Str, after: Str) -> Text {
 // The screen from the last prompt on, without the hint's row.
 fn Rig.line_on_screen(self) -> Text {
   var rows = @picture().cut_last_text("db>").1?.lines() else panic("no prompt is shown")
-  if @session.hint() is not none { _ = rows.pop() }
+  if @listed() is not none { _ = rows.pop() }
   "db>{rows.join("\n")}".trim_end()
 }
 
@@ -1260,7 +1348,7 @@ test "the child gets the line that was on the screen" (actions: Actions) {
       }
     }
 
-    line = rig.session.editor.line
+    line = rig.line_and_cursor()
     expect rig.line_on_screen() == picture_of(line.before, line.after)
     expect rig.received == ""
   }
@@ -1357,11 +1445,10 @@ fn Attempt.keys(self) -> Text {
 
 fn Rig.type_secret(edit self, attempt: Attempt) {
   for piece in attempt.keys().bytes.chunks(attempt.read_size) {
-    @modes.set([:echo], false)
-    @modes.set([:icanon], attempt.reader == :terminal)
+    @want(if attempt.reader == :terminal { :secret } else { :keys })
     @round([], piece)
     if attempt.reader == :key_by_key {
-      @modes = TerminalModes {}
+      @want(:lines)
       @print("*")
     }
   }
@@ -1372,9 +1459,9 @@ fn Rig.type_secret(edit self, attempt: Attempt) {
 fn Rig.print_back(edit self, attempt: Attempt) {
   secret = attempt.parts.map(((glyph, _)) => glyph.text).join("")
   is_long_word = secret.size >= 3 and attempt.parts.all(((glyph, _)) => glyph.is_letter)
-  as_typed = "\r\n[{secret}] {if is_long_word { "key-{secret}" } else { "" }}\r\n"
+  as_typed = "\n[{secret}] {if is_long_word { "key-{secret}" } else { "" }}\n"
   printed = as_typed + unicode.upper(as_typed) + unicode.lower(as_typed)
-  for piece in printed.bytes.chunks(attempt.read_size) { @round(piece, []) }
+  @print_in_pieces(printed, attempt.read_size)
 }
 
 type Attempts = List<Attempt> where it.size <= 4
@@ -1388,12 +1475,12 @@ test "a secret that's printed back is in no history, file or completion" (attemp
     if attempt.has_unfinished_line { rig.press("draft") }
     rig.type_secret(attempt)
     if attempt.is_repeated_unseen { rig.print_back(attempt) }
-    rig.modes = TerminalModes {}
+    rig.want(:lines)
     rig.print_back(attempt)
     rig.print("denied\n> ")
 
     rig.press("\u{15}\u{1b}[Z")
-    offers = rig.session.editor.hint()?.items else panic("nothing was offered")
+    offers = rig.listed() else panic("nothing was offered")
     expect offers.has("denied")
     for glyph in Glyph.all.filter(glyph => glyph.is_letter) {
       expect offers.all(offer => not unicode.upper(offer).contains(unicode.upper(glyph.text)))
@@ -1410,29 +1497,11 @@ test "a secret that's printed back is in no history, file or completion" (attemp
     file.save(rig.session.take_for_history_file())
   }
 
-  expect rig.session.history.at(prompts.id("> ")) == entered
-  expect rig.session.history.at(prompts.id("Password: ")).is_empty()
+  expect rig.history_at("> ") == entered
+  expect rig.history_at("Password: ").is_empty()
   id = Text(prompts.id("> "))
-  saved = io.read_text(
-    "/home/.local/state/bareline/console.history"
-  ) catch io.Error { reason: :missing, .. } {
-    ""
-  }
-
+  saved = io.read_text(history_path) catch io.Error { reason: :missing, .. } { "" }
   expect saved == entered.map(line => "{id} {line}\n").join("")
-}
-
-// What Up gives, each time until it goes no further.
-fn Rig.recallable(edit self) -> List<Text> {
-  var lines = List<Text>()
-  loop {
-    @press(up)
-    if @line() == (lines.last() else "") { break }
-    lines.push(@line())
-  }
-
-  @press("\u{1b}[B".repeat(lines.size))
-  lines
 }
 
 test "lines that are kept out are sent, and not recorded" {
@@ -1463,21 +1532,6 @@ test "a line that was saved before it was kept out stays" {
   var rig = Rig(saved: [Entry { prompt: prompts.id("> "), line: "token a" }], kept_out: ["token"])
   rig.enter("token b", "> ")
   expect rig.recallable() == ["token a"]
-}
-
-const ctrl_x = "\u{18}"
-
-// Presses Ctrl-X, and returns what's shown beneath the line.
-fn Rig.forget(edit self) -> Text {
-  @press(ctrl_x)
-  @picture().cut_last('\n').1 else panic("nothing is shown")
-}
-
-fn Rig.open_file(edit self) { @store = :open(history_file.open("console").0) }
-
-fn Rig.saved(edit self) -> List<Text> {
-  wrapper.update_history(edit @session, edit @store)
-  history_file.open("console").1.map(entry => entry.line)
 }
 
 test "Ctrl-X forgets the line that's shown, under every prompt" {
@@ -1539,20 +1593,15 @@ test "with no file, Ctrl-X says whether there might be one" {
 }
 
 test "Ctrl-X says when it can't read the file, and the line stays" {
-  var rig = Rig("db> ")
-  rig.open_file()
-  for line in ["one", "token abc"] { rig.enter(line, "db> ") }
-  expect rig.saved() == ["one", "token abc"]
-  path: Path = "/home/.local/state/bareline/console.history"
-  io.rename(path, "/home/moved")
-  io.make_folders(path)
+  var rig = Rig.after_entering(["one", "token abc"])
+  set_file_broken(true)
   expect rig.forget() == "forgotten for this run only"
   rig.press("token abc")
   expect (rig.forget(), rig.line()) == ("can't read the history file", "token abc")
-  io.remove(path)
+  io.remove(history_path)
   rig.press(left)
   expect (rig.forget(), rig.line()) == ("nothing to forget", "token abc")
-  io.rename("/home/moved", path)
+  set_file_broken(false)
   rig.press(left)
   expect (rig.forget(), rig.line(), rig.saved()) == ("forgotten", "", ["one"])
 }
@@ -1607,31 +1656,8 @@ test "a forgotten line's words are no longer used, however often it was repeated
   expect rig.picture().ends_with("> stay|\nstay  start  stop")
 }
 
-// Types the stem and Tab on an empty line, and returns what's listed beneath it.
-fn Rig.complete(edit self, stem: Str) -> List<Text> {
-  @press("\u{15}{stem}\t")
-  @session.hint()?.items else panic("nothing is listed")
-}
-
-// What the line is after each of this many Tabs.
-fn Rig.tab_through(edit self, stem: Str, count: Size) -> List<Text> {
-  @press("\u{15}{stem}")
-  List.filled_by(count, _ => {
-    @press("\t")
-    @line()
-  })
-}
-
-fn after_entering(lines: [Text]) -> Rig {
-  var rig = Rig("db> ")
-  rig.open_file()
-  for line in lines { rig.enter(line, "db> ") }
-  expect rig.saved() == lines
-  rig
-}
-
 test "Tab offers a word that I've entered, in this run or an earlier one" {
-  var rig = after_entering(["select customer_id from t"])
+  var rig = Rig.after_entering(["select customer_id from t"])
   expect rig.tab_through("cu", 1) == ["customer_id"]
 
   rig = Rig("db> ", saved: history_file.open("console").1)
@@ -1655,7 +1681,7 @@ test "my words and the printed ones are ranked together" {
 }
 
 test "my words are split and matched as printed ones are" {
-  var rig = after_entering(["load /var/log/app.log, café."])
+  var rig = Rig.after_entering(["load /var/log/app.log, café."])
   expect rig.tab_through("/v", 1) == ["/var/log/app.log"]
   expect rig.tab_through("ca", 1) == ["café"]
   rig.press("\u{1f}")
@@ -1664,7 +1690,7 @@ test "my words are split and matched as printed ones are" {
 }
 
 test "a forgotten line's typo is no longer offered" {
-  var rig = after_entering(["show custmer_id", "show customer_id"])
+  var rig = Rig.after_entering(["show custmer_id", "show customer_id"])
   rig.press("{up}{up}{ctrl_x}")
   expect rig.tab_through("cu", 2) == ["customer_id", "cu"]
   expect rig.tab_through("sh", 1) == ["show"]
@@ -1678,13 +1704,13 @@ test "a forgotten line's typo is still offered if the child has printed it" {
 }
 
 test "a trimmed line's words aren't offered" {
-  _ = after_entering(["alpha", "alps", "albedo"])
+  _ = Rig.after_entering(["alpha", "alps", "albedo"])
   var rig = Rig("db> ", saved: history_file.open("console").0.trim(2))
   expect rig.tab_through("al", 3) == ["albedo", "alps", "al"]
 }
 
 test "my words are offered up to 256 bytes" {
-  var rig = after_entering(["{"x".repeat(256)} {"y".repeat(257)}", "é".repeat(129)])
+  var rig = Rig.after_entering(["{"x".repeat(256)} {"y".repeat(257)}", "é".repeat(129)])
   expect rig.tab_through("x", 1) == ["x".repeat(256)]
   expect rig.complete(each("y", "é")) == ["no completions"]
 }
@@ -1698,7 +1724,7 @@ test "the words of a pasted line that gave up are used, but not offered" {
 }
 
 test "a word of my history is withheld once it has been typed as a secret" {
-  var rig = after_entering(["hunter2 hungry hunter2-x"])
+  var rig = Rig.after_entering(["hunter2 hungry hunter2-x"])
   rig.ask("\nPassword: ", echoes: false)
   rig.press("hunter2\r")
   rig.ask("\ndb> ", echoes: true)
@@ -1728,7 +1754,7 @@ test "a completion that's open as the prompt changes offers the new prompt's wor
 }
 
 test "output leaves an open completion as it is, if the prompt is the same" {
-  var rig = after_entering(["stop stuff"])
+  var rig = Rig.after_entering(["stop stuff"])
   rig.press("st\t")
   rig.print("stalled\n{each("", "db> ")}")
   rig.press("\t")
@@ -1781,7 +1807,7 @@ test "two runs that enter, keep out and forget lines match a plain model" (deeds
 
     wrapper.update_history(edit rig.session, edit rig.store)
     expect history_file.open("console").1 == file
-    expect rig.session.history.at(prompts.id(memory.prompt)) == memory.lines()
+    expect rig.history_at(memory.prompt) == memory.lines()
 
     // Each line is one word, and the child prints only its prompts.
     expect Set.of(rig.complete("x ").filter(word => word is not "db" | "cfg"))
@@ -1868,10 +1894,6 @@ test "the echo of Ctrl-C isn't part of a word, but a ^C that the child prints is
   expect rig.tab_through("Ca", 1) == ["Cat"]
 }
 
-fn Rig.print_in_pieces(edit self, text: Str, size: Extent) {
-  for piece in text.replace("\n", "\r\n").bytes.chunks(size) { @round(piece, []) }
-}
-
 table Remark | text: Str     | word: Str? {
   nothing    | ""            | none
   plain      | "Interrupted" | "Interrupted"
@@ -1931,8 +1953,6 @@ fn Rig.paste_login(edit self, has_marks: Bool = true, printed_first: Str = "") {
   expect @received == "ask\nhunter2\r"
   expect not @picture().contains("hunter2") and not @recorded().has("hunter2")
 }
-
-fn Rig.history_at(self, prompt: Str) -> List<Text> { copy @session.history.at(prompts.id(prompt)) }
 
 test "a pasted password waits after Ctrl-D has ended a command's input" {
   var rig = Rig("$ ")
@@ -2377,20 +2397,8 @@ test "a tab after a paste's last line break is a tab, and one that's typed behin
   expect rig.line() == "al\tx alpha"
 }
 
-// Puts a folder in the history file's place, or puts the file back.
-fn set_file_broken(is_broken: Bool) {
-  path: Path = "/home/.local/state/bareline/console.history"
-  if is_broken {
-    io.rename(path, "/home/moved")
-    io.make_folders(path)
-  } else {
-    io.remove(path)
-    io.rename("/home/moved", path)
-  }
-}
-
 test "Ctrl-X straight after one that failed tries the same line again" {
-  var rig = after_entering(["one", "token abc"])
+  var rig = Rig.after_entering(["one", "token abc"])
   set_file_broken(true)
   expect rig.forget() == "forgotten for this run only"
   if each(true, false) {
@@ -2413,7 +2421,7 @@ test "Ctrl-X says what became of the line, however often it's tried and the file
   began_without_file: Bool,
 ) {
   var file: List<Text> = ["one", "two", "token"]
-  var rig = after_entering(file), remembered = copy file
+  var rig = Rig.after_entering(file), remembered = copy file
   if began_without_file { rig.store = :unusable("console") }
   var is_broken = false, meant = "token", said = ""
   for attempt in tries {
