@@ -6,6 +6,11 @@ import ./history_file
 import ./keyboard { Keyboard }
 import ./prompts
 import ./terminals
+import ./typing {
+  alt_b, backspace, ctrl_a, ctrl_backslash, ctrl_c, ctrl_d, ctrl_f, ctrl_g, ctrl_l, ctrl_q, ctrl_r,
+  ctrl_s, ctrl_space, ctrl_u, ctrl_underscore, ctrl_w, ctrl_x, ctrl_z, delete, down, esc, left,
+  paste_end, paste_start, right, shift_tab, up,
+}
 import ./wrapper
 
 with Fs, Disk, FileInfo, FileControl = FakeDisk.new(),
@@ -63,7 +68,7 @@ fn Rig.round(edit self, printed: [u8], read: [u8]) {
 
 fn Rig.echo_of(self, sent: Str) -> Text {
   if not @modes.has(:echoctl) { return sent }
-  sent.replace("\u{3}", "^C").replace("\u{1a}", "^Z").replace("\u{1c}", "^\\")
+  sent.replace(ctrl_c, "^C").replace(ctrl_z, "^Z").replace(ctrl_backslash, "^\\")
 }
 
 // What the child does
@@ -103,11 +108,6 @@ fn Rig.work(edit self, time: Duration, shows_progress: Bool) {
 
 // What the user does
 
-const up = "\u{1b}[A"
-const left = "\u{1b}[D"
-
-const ctrl_x = "\u{18}"
-
 fn Rig.press(edit self, typed: Str) { @round([], typed) }
 
 fn Rig.type_slowly(edit self, typed: Str) {
@@ -117,7 +117,7 @@ fn Rig.type_slowly(edit self, typed: Str) {
 // Pastes in one read. A terminal that `has_marks` only uses them if it has been asked to.
 fn Rig.paste(edit self, text: Str, has_marks: Bool = true) {
   is_marked = has_marks and terminals.marks_pastes(@pane)
-  @press(if is_marked { "\u{1b}[200~{text}\u{1b}[201~" } else { "{text}" })
+  @press(if is_marked { "{paste_start}{text}{paste_end}" } else { "{text}" })
 }
 
 // Enters a line, after which the child prints this.
@@ -135,7 +135,7 @@ fn Rig.recallable(edit self) -> List<Text> {
     lines.push(@line())
   }
 
-  @press("\u{1b}[B".repeat(lines.size))
+  @press(down.repeat(lines.size))
   lines
 }
 
@@ -147,13 +147,13 @@ fn Rig.forget(edit self) -> Text {
 
 // Types the stem and Tab on an empty line, and returns what's listed beneath it.
 fn Rig.complete(edit self, stem: Str) -> List<Text> {
-  @press("\u{15}{stem}\t")
+  @press("{ctrl_u}{stem}\t")
   @listed() else panic("nothing is listed")
 }
 
 // What the line is after each of this many Tabs.
 fn Rig.tab_through(edit self, stem: Str, count: Size) -> List<Text> {
-  @press("\u{15}{stem}")
+  @press("{ctrl_u}{stem}")
   List.filled_by(count, _ => {
     @press("\t")
     @line()
@@ -208,7 +208,7 @@ fn set_file_broken(is_broken: Bool) {
 
 test "the child gets nothing until Enter, and then the edited line" {
   var rig = Rig()
-  rig.press("slect 語x{left}{left}\u{4}\u{1}\u{6}e")
+  rig.press("slect 語x{left}{left}{ctrl_d}{ctrl_a}{ctrl_f}e")
   expect rig.picture() == "> se|lect x"
   expect rig.received == ""
   rig.press("\r")
@@ -218,27 +218,27 @@ test "the child gets nothing until Enter, and then the edited line" {
 
 test "keys may arrive a byte at a time" {
   var rig = Rig()
-  rig.type_slowly("é😀{left}語\u{7f}x\r")
+  rig.type_slowly("é😀{left}語{backspace}x\r")
   expect rig.received == "éx😀\n"
 }
 
 test "Ctrl-C drops the line, and Ctrl-D ends the input only if the line is empty" {
   var rig = Rig()
-  rig.press("abc\u{4}\u{3}\u{4}")
-  expect rig.received == "\u{3}\u{4}"
+  rig.press("abc{ctrl_d}{ctrl_c}{ctrl_d}")
+  expect rig.received == "{ctrl_c}{ctrl_d}"
 }
 
 test "Ctrl-S and Ctrl-Q go at once, Ctrl-Z is left to the wrapper, and none of them sends the line" {
   var rig = Rig()
-  rig.press("a\u{13}b\u{11}\u{1a}c")
-  expect (rig.received, rig.line()) == ("\u{13}\u{11}", "abc")
-  expect rig.session.take_suspend_key() == 0x1a
+  rig.press("a{ctrl_s}b{ctrl_q}{ctrl_z}c")
+  expect (rig.received, rig.line()) == ("{ctrl_s}{ctrl_q}", "abc")
+  expect rig.session.take_suspend_key() == ctrl_z[0]
 }
 
 test "Ctrl-D isn't passed on if the terminal would take it to quote the next line" {
   var rig = Rig()
   rig.modes.set_character(:lnext, 4)
-  rig.press("\u{4}")
+  rig.press(ctrl_d)
   expect rig.received == ""
 }
 
@@ -360,7 +360,7 @@ test "however output is split, it's all shown above the line" (
     at += piece.size
     if waits { rig.wait() }
     line = "y".repeat(length) + "x"
-    rig.press("\u{15}{line}")
+    rig.press("{ctrl_u}{line}")
   }
 
   rig.round(output.bytes[at..], [])
@@ -470,7 +470,7 @@ test "each prompt recalls just its own lines, in this run and the next" (visits:
 
     rig.press(up)
     expect rig.line() == recalled
-    rig.press("\u{15}line {index}\r")
+    rig.press("{ctrl_u}line {index}\r")
   }
 }
 
@@ -508,7 +508,7 @@ test "a search is shown beneath the line that it has found, and Enter sends that
   var rig = Rig()
   rig.enter("show users", "> ")
   rig.enter("quit", "> ")
-  rig.press("\u{12}use")
+  rig.press("{ctrl_r}use")
   rig.print("alert\n")
   expect rig.picture() == "> show users\n> quit\nalert\n> show |users\nsearch: use"
   rig.press("z")
@@ -521,11 +521,11 @@ test "a search is shown beneath the line that it has found, and Enter sends that
 test "a secret isn't shown or remembered" {
   var rig = Rig("Password: ")
   rig.want(each(:secret, :keys))
-  rig.press("hunx\u{7f}ter2\r")
-  expect rig.received == "hunx\u{7f}ter2\r"
+  rig.press("hunx{backspace}ter2\r")
+  expect rig.received == "hunx{backspace}ter2\r"
   rig.want(:lines)
   rig.print("\nPassword: ")
-  rig.press("{up}\u{1f}\u{12}h")
+  rig.press("{up}{ctrl_underscore}{ctrl_r}h")
   expect rig.picture() == "Password:\nPassword: |\nno match: h"
   expect rig.recorded() == []
 }
@@ -554,23 +554,23 @@ test "a secret that the child gave up on isn't shown when it wants single keys w
 test "an Esc from before a password's prompt isn't part of the password" {
   var rig = Rig("db> ")
   rig.press("login 1 0\r")
-  rig.press("\u{1b}")
+  rig.press(esc)
   rig.ask("Password: ", echoes: false)
   rig.type_slowly("hunter22\r")
   expect rig.received == "login 1 0\nhunter22\r"
 }
 
-const half_keys: List<Text> = ["\u{1b}", "\u{1b}[", "\u{1b}O", "\u{1b}[1;"]
+const half_keys: List<Text> = [esc, "{esc}[", "{esc}O", "{esc}[1;"]
 
 test "a typed password is read exactly, whatever half of a key came before its prompt" {
-  password = each("hunter22", "[Abc", "Open", "[200", "é語", "\u{1b}x", "")
+  password = each("hunter22", "[Abc", "Open", "[200", "é語", "{esc}x", "")
   var rig = Rig()
   pasted = each("login\r", "login\rold\r", "login\rbegun")
   rig.paste(pasted)
   rig.type_slowly(each(half_keys).repeat(each(1, 2)))
   rig.want(:secret)
   if each(true, false) { rig.ask("Password: ", echoes: false) }
-  typed = each("{password}\r", "\u{1b}[200~{password}\r\u{1b}[201~")
+  typed = each("{password}\r", "{paste_start}{password}\r{paste_end}")
   if each(true, false) { rig.type_slowly(typed) } else { rig.press(typed) }
   expect rig.received.replace("\r", "\n") == "{pasted}{password}\r".replace("\r", "\n")
 }
@@ -578,13 +578,13 @@ test "a typed password is read exactly, whatever half of a key came before its p
 test "a pasted password is read exactly if Esc is pressed while it waits" {
   var rig = Rig()
   rig.paste("login\rhunter22")
-  rig.type_slowly("\u{1b}\r")
+  rig.type_slowly("{esc}\r")
   rig.ask("Password: ", echoes: false)
   expect rig.received == "login\nhunter22\r"
 }
 
 test "a character or a paste's mark isn't split by echo going off" {
-  (first, rest) = each(("語", "\r"), ("\u{1b}[200~", "語\r\u{1b}[201~"))
+  (first, rest) = each(("語", "\r"), (paste_start, "語\r{paste_end}"))
   typed = first + rest
   at = each(1..first.size)
   var rig = Rig("")
@@ -691,20 +691,20 @@ test "pasted lines go on if no prompt comes" {
 test "Ctrl-C drops pasted lines that are waiting" {
   var rig = Rig()
   rig.paste("one\rtwo\r", has_marks: false)
-  rig.press("\u{3}")
+  rig.press(ctrl_c)
   rig.wait()
-  expect rig.received == "one\n\u{3}"
+  expect rig.received == "one\n{ctrl_c}"
 }
 
 test "Ctrl-C drops pasted lines that arrive along with it" {
   var rig = Rig()
-  rig.press("one\rtwo\r\u{3}")
-  expect rig.received == "one\n\u{3}"
+  rig.press("one\rtwo\r{ctrl_c}")
+  expect rig.received == "one\n{ctrl_c}"
 }
 
 test "a signal stops the rest of a paste at once, wherever the reads end" {
   key = each(Interruption.interrupt, Interruption.quit, Interruption.suspend)
-  typed = "\u{1b}[200~one\rtwo\rthree\r\u{1b}[201~{key.bytes}"
+  typed = "{paste_start}one\rtwo\rthree\r{paste_end}{key.bytes}"
   at = each(0..typed.size)
   var rig = Rig()
   rig.press(typed[..at])
@@ -726,8 +726,8 @@ fn logged_in_by_paste(rest: Str) -> Rig {
 
 test "a pasted password stays out of history if it comes in a read of its own" {
   var rig = Rig()
-  rig.press("\u{1b}[200~login\r")
-  rig.press("hunter2\r\u{1b}[201~")
+  rig.press("{paste_start}login\r")
+  rig.press("hunter2\r{paste_end}")
   rig.ask("Password: ", echoes: false)
   expect (rig.received, rig.recorded()) == ("login\nhunter2\r", ["login"])
 }
@@ -766,9 +766,9 @@ test "the rest of a paste goes on if no prompt comes after a password" {
 
 test "Ctrl-C drops the rest of a paste while a password is checked" {
   var rig = logged_in_by_paste("drop all\r")
-  rig.press("\u{3}")
+  rig.press(ctrl_c)
   rig.ask("\n> ", echoes: true)
-  expect rig.received == "\u{3}"
+  expect rig.received == ctrl_c
 }
 
 test "keys that are typed with echo off don't wait behind a paste for the editor" {
@@ -797,17 +797,17 @@ test "keys are commands again after a paste that ended inside a password" {
 test "keys are commands again after Ctrl-Z has dropped the rest of a paste" {
   var rig = Rig()
   rig.paste("slow\rdropped\r")
-  rig.press("\u{1a}")
-  rig.press("abx\u{7f}c\r")
+  rig.press(ctrl_z)
+  rig.press("abx{backspace}c\r")
   expect rig.received == "slow\nabc\n"
 }
 
 table Interruption | bytes: Str {
   nothing          | ""
-  interrupt        | "\u{3}"
-  suspend          | "\u{1a}"
-  quit             | "\u{1c}"
-  end_of_input     | "\u{4}"
+  interrupt        | ctrl_c
+  suspend          | ctrl_z
+  quit             | ctrl_backslash
+  end_of_input     | ctrl_d
   enter            | "\r"
 }
 
@@ -819,7 +819,7 @@ test "whatever comes between a paste and its prompts, keys are commands afterwar
   rig.press(each(Interruption.all).bytes)
   rig.want(:lines)
   for _ in 0..4 { rig.wait(10s) }  // Each line may wait for a prompt.
-  rig.press("abx\u{7f}c")
+  rig.press("abx{backspace}c")
   expect rig.line() == "abc"
 }
 
@@ -876,13 +876,13 @@ test "however a paste is split into reads, no line that answers a secret is show
     if answers[index - 1] == (true, :after_prompt) and answers[index].1 == :with_last { return }
   }
 
-  var reads: List<Text> = ["\u{1b}[200~start\r"]
+  var reads: List<Text> = ["{paste_start}start\r"]
   for index, (is_secret, arrival) in answers {
     if arrival != :with_last { reads.push("") }
     reads[reads.size - 1].add(if is_secret { "hunter{index}\r" } else { "line{index}\r" })
   }
 
-  reads[reads.size - 1].add("\u{1b}[201~")
+  reads[reads.size - 1].add(paste_end)
   var rig = Rig()
   rig.press(reads.remove(0))
   for (is_secret, arrival) in answers {
@@ -1091,13 +1091,13 @@ test "however slow the child, a pasted line answers its own prompt or is in no h
 }
 
 test "no whole line of a paste that gave up is recorded, however late it arrives" {
-  rest = "two\rthree\rfo\u{1b}[201~"
+  rest = "two\rthree\rfo{paste_end}"
   at = each(0..=rest.size)
   var rig = Rig()
-  rig.press("\u{1b}[200~one\r{rest[..at]}")
+  rig.press("{paste_start}one\r{rest[..at]}")
 
   // Only half a second is allowed for the rest of a mark.
-  is_in_mark = rest[..at].contains("\u{1b}")
+  is_in_mark = rest[..at].contains(esc)
   if is_in_mark { rig.press(rest[at..]) }
   rig.wait(10s)
   rig.print(each("", "> "))
@@ -1171,8 +1171,8 @@ test "no part of a mark is taken for text, however a paste is split and the mode
 ) {
   var rig = Rig()
   rig.want(first)
-  rig.press("\u{1b}[200~x")
-  rest = "xxxxxxxx\u{1b}[201~"
+  rig.press("{paste_start}x")
+  rest = "xxxxxxxx{paste_end}"
   var at = 0
   for (size, demand) in reads {
     piece = rest.bytes[at..].first_items(size)
@@ -1187,7 +1187,7 @@ test "no part of a mark is taken for text, however a paste is split and the mode
   rig.wait()
   expect not terminals.marks_pastes(rig.pane)
   rig.want(:lines)
-  rig.press("y\u{7f}")
+  rig.press("y{backspace}")
 
   // Half of a secret may be dropped.
   text = rig.received + rig.line()
@@ -1200,7 +1200,7 @@ test "a child that asked for marks gets them" {
   rig.want(:keys)
   rig.print("")
   rig.paste("a")
-  expect rig.received == "\u{1b}[200~a\u{1b}[201~"
+  expect rig.received == "{paste_start}a{paste_end}"
 }
 
 test "a character isn't split when the child goes to single keys" {
@@ -1254,7 +1254,7 @@ test "the terminal stops marking pastes at the end" {
 
 test "Ctrl-L clears the screen, and keeps the prompt and the line" {
   var rig = Rig("hello\ndb> ")
-  rig.press("sel\u{c}")
+  rig.press("sel{ctrl_l}")
   expect rig.picture() == "db> sel|"
   rig.press("\r")
   expect rig.picture() == "db> sel\n|"
@@ -1267,22 +1267,22 @@ table Stroke | bytes: Str {
   combining  | "o\u{301}"
   space      | " "
   phrase     | "a phrase that's long enough to wrap"
-  left       | "\u{1b}[D"
-  right      | "\u{1b}[C"
-  word_left  | "\u{1b}b"
-  home       | "\u{1}"
-  backspace  | "\u{7f}"
-  delete     | "\u{1b}[3~"
-  erase_word | "\u{17}"
-  undo       | "\u{1f}"
-  up         | "\u{1b}[A"
-  down       | "\u{1b}[B"
-  search     | "\u{12}"
-  cancel     | "\u{7}"
+  left       | left
+  right      | right
+  word_left  | alt_b
+  home       | ctrl_a
+  backspace  | backspace
+  delete     | delete
+  erase_word | ctrl_w
+  undo       | ctrl_underscore
+  up         | up
+  down       | down
+  search     | ctrl_r
+  cancel     | ctrl_g
   tab        | "\t"
-  back_tab   | "\u{1b}[Z"
-  clear      | "\u{c}"
-  forget     | "\u{18}"
+  back_tab   | shift_tab
+  clear      | ctrl_l
+  forget     | ctrl_x
 }
 
 table Clip | text: Str {
@@ -1338,7 +1338,7 @@ test "the child gets the line that was on the screen" (actions: Actions) {
       :paste(clip) => rig.paste(clip.text)
       :alert => {
         rig.print("alert\n")
-        rig.press("\u{0}")
+        rig.press(ctrl_space)
       }
       :enter => {
         shown = rig.line()
@@ -1389,7 +1389,7 @@ test "no output, keys or window can crash a session" (first: Extent, mishaps: Li
 test "a window of one column can't crash a session" {
   var session = Session.new(Window { columns: 1, rows: 1 }), modes = TerminalModes {}
   session.advance(Round { now: 0s, printed: copy "語＞".bytes, modes })
-  session.advance(Round { now: 0s, typed: copy "語\u{c}\u{12}".bytes, modes })
+  session.advance(Round { now: 0s, typed: copy "語{ctrl_l}{ctrl_r}".bytes, modes })
   session.advance(Round { now: 0s, printed: copy "語\t\u{8}x".bytes, modes })
   session.advance(Round { now: 0s, typed: ['\r'], modes })
   expect session.take_for_child() == "語\n".bytes
@@ -1430,13 +1430,13 @@ fn Attempt.keys(self) -> Text {
     secret.add(glyph.text)
     typed.add(match detour {
       :direct => glyph.text
-      :typo => "語\u{7f}{glyph.text}"
-      :extra_word => " zz\u{17}\u{7f}{glyph.text}"
-      :arrow if @reader == :terminal => "{left}\u{7f}\u{7f}\u{7f}{glyph.text}"
-      :arrow => "7{left}{glyph.text}\u{1b}[3~"
-      :start_again => "q\u{15}{secret}"
-      :pasted => "\u{1b}[200~{glyph.text}\u{1b}[201~"
-      :paused => "\u{13}\u{11}{glyph.text}"
+      :typo => "語{backspace}{glyph.text}"
+      :extra_word => " zz{ctrl_w}{backspace}{glyph.text}"
+      :arrow if @reader == :terminal => "{left}{backspace}{backspace}{backspace}{glyph.text}"
+      :arrow => "7{left}{glyph.text}{delete}"
+      :start_again => "q{ctrl_u}{secret}"
+      :pasted => "{paste_start}{glyph.text}{paste_end}"
+      :paused => "{ctrl_s}{ctrl_q}{glyph.text}"
     })
   }
 
@@ -1479,7 +1479,7 @@ test "a secret that's printed back is in no history, file or completion" (attemp
     rig.print_back(attempt)
     rig.print("denied\n> ")
 
-    rig.press("\u{15}\u{1b}[Z")
+    rig.press("{ctrl_u}{shift_tab}")
     offers = rig.listed() else panic("nothing was offered")
     expect offers.has("denied")
     for glyph in Glyph.all.filter(glyph => glyph.is_letter) {
@@ -1488,11 +1488,11 @@ test "a secret that's printed back is in no history, file or completion" (attemp
 
     // Undo only goes back through what was typed with echo on.
     for _ in 0..3 {
-      rig.press("\u{1f}")
+      rig.press(ctrl_underscore)
       expect rig.line() is "" | "draft"
     }
 
-    rig.press("\u{3}")
+    rig.press(ctrl_c)
     rig.print("\n> ")
     file.save(rig.session.take_for_history_file())
   }
@@ -1540,11 +1540,11 @@ test "Ctrl-X forgets the line that's shown, under every prompt" {
   for line in ["token abc", "one", "token abc"] { rig.enter(line, "db> ") }
   for line in ["use cfg", "token abc", "token abcd"] { rig.enter(line, "cfg> ") }
   rig.received = ""
-  rig.press(each("{up}{up}", "\u{12}abc\u{12}", "token abc{left}"))
+  rig.press(each("{up}{up}", "{ctrl_r}abc{ctrl_r}", "token abc{left}"))
   rig.press(ctrl_x)
   expect rig.picture().ends_with("abcd\ncfg> |\nforgotten") and rig.received == ""
   expect rig.saved() == ["one", "use cfg", "token abcd"]
-  rig.press(each("\u{1f}", "\u{7}", "\u{1b}[B"))
+  rig.press(each(ctrl_underscore, ctrl_g, down))
   expect rig.picture().ends_with("abcd\ncfg> |")
   expect rig.recallable() == ["token abcd"]
   rig.enter("", "db> ")
@@ -1579,7 +1579,7 @@ test "Ctrl-X finds a copy that only another run has, but not straight after Ctrl
   other.enter("oops", "> ")
   expect other.saved() == ["oops"]
   expect rig.forget() == "nothing to forget"
-  rig.press(each("oops", "\u{11}"))
+  rig.press(each("oops", ctrl_q))
   expect (rig.forget(), rig.saved()) == ("forgotten", [])
 }
 
@@ -1666,7 +1666,7 @@ test "Tab offers a word that I've entered, in this run or an earlier one" {
 
   rig = Rig("db> ")
   expect rig.complete("cu") == ["no completions"]
-  rig.enter("\u{15}cursor", "db> ")
+  rig.enter("{ctrl_u}cursor", "db> ")
   expect rig.tab_through("cu", 1) == ["cursor"]
 }
 
@@ -1684,7 +1684,7 @@ test "my words are split and matched as printed ones are" {
   var rig = Rig.after_entering(["load /var/log/app.log, café."])
   expect rig.tab_through("/v", 1) == ["/var/log/app.log"]
   expect rig.tab_through("ca", 1) == ["café"]
-  rig.press("\u{1f}")
+  rig.press(ctrl_underscore)
   expect rig.line() == "ca"
   expect rig.complete("CA") == ["no completions"]
 }
@@ -1735,7 +1735,7 @@ test "the words of another prompt's history are used, but not offered" {
   var rig = Rig("start stop\ndb> ")
   rig.enter("stop stuff", "cfg> ")
   expect rig.complete("st") == ["stop", "start"]
-  rig.enter("\u{15}", "db> ")
+  rig.enter(ctrl_u, "db> ")
   expect rig.complete("st") == ["stop", "stuff", "start"]
 }
 
@@ -1749,7 +1749,7 @@ test "a completion that's open as the prompt changes offers the new prompt's wor
   rig.press("\t")
   expect rig.line() == "style"
   rig.press("\t")
-  rig.round("\r\ndb> ", "\u{1b}[Z")
+  rig.round("\r\ndb> ", shift_tab)
   expect rig.picture().ends_with("db> stuff|\nstop  stuff  start")
 }
 
@@ -1795,7 +1795,7 @@ test "two runs that enter, keep out and forget lines match a plain model" (deeds
         if deed is :forget(_) { rig.press(line) }
         has_copy = (memory.entries + file).any(entry => entry.line == line)
         expect rig.forget() == if has_copy { "forgotten" } else { "nothing to forget" }
-        rig.press("\u{15}")
+        rig.press(ctrl_u)
         memory.entries.retain(entry => entry.line != line)
         file.retain(entry => entry.line != line)
       }
@@ -1812,7 +1812,7 @@ test "two runs that enter, keep out and forget lines match a plain model" (deeds
     // Each line is one word, and the child prints only its prompts.
     expect Set.of(rig.complete("x ").filter(word => word is not "db" | "cfg"))
       == Set.of(memory.lines())
-    rig.press("\u{15}")
+    rig.press(ctrl_u)
   }
 }
 
@@ -1880,17 +1880,17 @@ test "Tab's offers match a plain model" (moves: Moves) {
       .filter(word => count_in(printed + memory.lines(), word) > 0)
       .sorted_by(word => (-count_in(used, word), -count_in(printed, word), word[..]))
     expect rig.complete("x ") == if expected.is_empty() { ["no completions"] } else { expected }
-    rig.press("\u{15}")
+    rig.press(ctrl_u)
   }
 }
 
 test "the echo of Ctrl-C isn't part of a word, but a ^C that the child prints is" {
   var rig = Rig("db> ")
-  rig.press("\u{3}")
+  rig.press(ctrl_c)
   rig.print("Interrupted\ndb> ")
   expect rig.tab_through("In", 1) == ["Interrupted"]
   expect rig.complete("C") == ["no completions"]
-  rig.enter("\u{15}go", "^Cat\ndb> ")
+  rig.enter("{ctrl_u}go", "^Cat\ndb> ")
   expect rig.tab_through("Ca", 1) == ["Cat"]
 }
 
@@ -1958,7 +1958,7 @@ test "a pasted password waits after Ctrl-D has ended a command's input" {
   var rig = Rig("$ ")
   rig.enter("cat", "")
   rig.enter("note", "")
-  rig.press("\u{4}")
+  rig.press(ctrl_d)
   rig.print("$ ")
   expect rig.recallable() == ["cat"]
   rig.paste_login()
@@ -1974,21 +1974,21 @@ fn at_inner_prompt() -> Rig {
 }
 
 test "the prompt that's printed after Ctrl-D or Ctrl-C counts, even on the old one's row" {
-  (key, echo) = each(("\u{4}", ""), ("\u{3}", "^C"))
+  (key, echo) = each((ctrl_d, ""), (ctrl_c, "^C"))
   var rig = at_inner_prompt()
   rig.press(key)
   rig.print("db> ")
   rig.press(up)
   expect rig.picture().ends_with("\nadmin> {echo}db> admin|")
   expect rig.tab_through("se", 1) == ["select"]
-  rig.enter("\u{15}select two", "db> ")
+  rig.enter("{ctrl_u}select two", "db> ")
   rig.enter("admin", "admin> ")
   expect rig.recallable() == ["grant root"]
   expect rig.history_at("db> ") == ["select one", "admin", "select two", "admin"]
 }
 
 test "a prompt stays if none is printed after Ctrl-D or Ctrl-C" {
-  (key, echo) = each(("\u{4}", ""), ("\u{3}", "^C"), ("\u{1c}", "^\\"))
+  (key, echo) = each((ctrl_d, ""), (ctrl_c, "^C"), (ctrl_backslash, "^\\"))
   var rig = at_inner_prompt()
   rig.press(key)
   rig.wait()
@@ -2061,7 +2061,7 @@ test "whatever key leaves a prompt, the next has its own history and no other" (
 
 test "output doesn't take the place of a prompt that shares its row" {
   var rig = at_inner_prompt()
-  rig.press("\u{3}")
+  rig.press(ctrl_c)
   rig.print("db> ")
   rig.press("x")
   rig.print("alert\n")
@@ -2070,7 +2070,7 @@ test "output doesn't take the place of a prompt that shares its row" {
 
 test "a child may rub out the echo of Ctrl-C before it prompts" {
   var rig = at_inner_prompt()
-  rig.press("\u{3}")
+  rig.press(ctrl_c)
   rig.print("\u{8}\u{8}db> ")
   rig.press(up)
   expect rig.picture().ends_with("\nadmin> db> admin|")
@@ -2089,7 +2089,7 @@ test "a prompt is still waiting when output comes straight after it" {
   rig.wait()
   rig.press(up)
   expect rig.picture() == "$ job &\n$ done\n$ job &|"
-  rig.press("\u{15}")
+  rig.press(ctrl_u)
   rig.paste_login(each(true, false), printed_first: each("", "$ make\n", "$ make", "$ make: "))
   expect rig.history_at("$ ") == ["job &", "ask"]
 }
@@ -2224,7 +2224,7 @@ test "whatever progress is shown, my prompt, line and history are beneath it" (
   var rig = Rig(prompt, rows: 24)
   rig.enter("job", if lead == :raced { "{prompt}done\n" } else { prompt })
   rig.wait()
-  if lead == :ignored_interrupt { rig.press("\u{3}") }
+  if lead == :ignored_interrupt { rig.press(ctrl_c) }
   rig.press("two")
   for (opening, meter, pauses) in updates {
     rig.print(opening.text + meter.text)
@@ -2242,8 +2242,8 @@ test "a prompt that ends as a progress line does still counts after Enter, Ctrl-
   var rig = Rig(if is_answered { outer } else { "" })
   rig.enter("admin", "admin> ")
   rig.enter("grant root", "admin> ")
-  rig.press(each("\r", "\u{3}", "\u{4}"))
-  if is_typed_at { rig.press("x\u{15}") }
+  rig.press(each("\r", ctrl_c, ctrl_d))
+  if is_typed_at { rig.press("x{ctrl_u}") }
   rig.print(outer)
   rig.press(up)
   expect rig.picture().ends_with(if is_answered { "{outer}admin|" } else { "{outer}|" })
@@ -2346,7 +2346,7 @@ test "each pasted line reaches the child once and as it was, however it ends" (
   has_marks: Bool,
 ) {
   var reads: List<Text> = [""]
-  if has_marks { reads[0].add("\u{1b}[200~") }
+  if has_marks { reads[0].add(paste_start) }
   for index, line in lines {
     reads[reads.size - 1].add(line.line(index) + line.ending.bytes)
     if line.ending == :cr_lf and line.arrival != :with_last {
@@ -2355,7 +2355,7 @@ test "each pasted line reaches the child once and as it was, however it ends" (
     }
   }
 
-  if has_marks { reads[reads.size - 1].add("\u{1b}[201~") }
+  if has_marks { reads[reads.size - 1].add(paste_end) }
   if lines[0].is_secret or not is_one_paste(lines, reads) { return }
   var rig = Rig("words to complete\n> ", rows: 20), expected = ""
   rig.press(reads.remove(0))
@@ -2381,10 +2381,10 @@ test "a paste without marks keeps its tabs, and a typed Tab still completes" {
   var rig = Rig("$ ")
   rig.enter("cat", "")
   rig.paste("1\tAnn\t30\r2\tBob\t41\r", has_marks: false)
-  rig.press("\u{4}")
+  rig.press(ctrl_d)
   rig.print("order1\n$ ")
   rig.press("echo \"a\tb or\tc\"\r")
-  expect rig.received == "cat\n1\tAnn\t30\n2\tBob\t41\n\u{4}echo \"a\tb or\tc\"\n"
+  expect rig.received == "cat\n1\tAnn\t30\n2\tBob\t41\n{ctrl_d}echo \"a\tb or\tc\"\n"
   rig.print("$ ")
   expect rig.tab_through("ord", 1) == ["order1"]
 }
@@ -2427,7 +2427,7 @@ test "Ctrl-X says what became of the line, however often it's tried and the file
   for attempt in tries {
     match attempt {
       :type_line(command) => {
-        rig.press("\u{15}{command.name}")
+        rig.press("{ctrl_u}{command.name}")
         (meant, said) = ("{command.name}", "")
       }
       :break_or_mend_file => {
