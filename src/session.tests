@@ -75,7 +75,7 @@ fn Rig.echo_of(self, sent: Str) -> Text {
 
 fn Rig.print(edit self, text: Str) { @round(text.replace("\n", "\r\n"), []) }
 
-fn Rig.print_in_pieces(edit self, text: Str, size: Extent) {
+fn Rig.print_in_pieces(edit self, text: Str, size: SmallSize) {
   for piece in text.replace("\n", "\r\n").bytes.chunks(size) { @round(piece, []) }
 }
 
@@ -369,36 +369,36 @@ test "however output is split, it's all shown above the line" (
   expect rig.picture().starts_with("{kept}{"né: 語 ok\n".repeat(8)}db> ")
 }
 
-table Scrap   | text: Str {
-  word        | "Copying"
-  blank       | " "
-  hash        | "#"
-  angle       | ">"
-  dollar      | "$"
-  chevron     | "❯"
-  quote       | "»"
-  colon       | ": "
-  dots        | "..."
-  new_line    | "\r\n"
-  to_start    | "\r"
-  back        | "\u{8}"
-  tab         | "\t"
-  left        | "\u{1b}[3D"
-  right       | "\u{1b}[2C"
-  to_column   | "\u{1b}[3G"
-  erase_right | "\u{1b}[K"
-  erase_left  | "\u{1b}[1K"
+table OutputBit | text: Str {
+  word          | "Copying"
+  blank         | " "
+  hash          | "#"
+  angle         | ">"
+  dollar        | "$"
+  chevron       | "❯"
+  quote         | "»"
+  colon         | ": "
+  dots          | "..."
+  new_line      | "\r\n"
+  to_start      | "\r"
+  back          | "\u{8}"
+  tab           | "\t"
+  left          | "\u{1b}[3D"
+  right         | "\u{1b}[2C"
+  to_column     | "\u{1b}[3G"
+  erase_right   | "\u{1b}[K"
+  erase_left    | "\u{1b}[1K"
 }
 
-type Scraps = List<(Scrap, Bool)> where it.size <= 12
+type OutputBits = List<(OutputBit, Bool)> where it.size <= 12
 
-test "typing leaves output as on a bare terminal, wherever the child pauses" (scraps: Scraps) {
+test "typing leaves output as on a bare terminal, wherever the child pauses" (bits: OutputBits) {
   var rig = Rig("db> ", rows: 20), bare = terminals.new_pane(40, 20)
   rig.press("go\r")
   _ = bare.push("db> go\r\n")
-  for index, (scrap, is_typed_at) in scraps {
+  for index, (bit, is_typed_at) in bits {
     // No row is filled, which is the one case where drawing shows.
-    printed = if index is 4 | 8 { "\r\n{scrap.text}" } else { scrap.text }
+    printed = if index is 4 | 8 { "\r\n{bit.text}" } else { bit.text }
     rig.round(printed, [])
     _ = bare.push(printed)
     if is_typed_at { rig.press("x") } else { rig.wait() }
@@ -437,32 +437,32 @@ test "each prompt has its own history" {
   expect rig.line() == "ann"
 }
 
-table Asker  | prompt: Str {
-  user       | "db> "
-  root       | "db# "
-  name       | "Name: "
-  node       | "node1> "
-  other_node | "node2> "
-  python     | ">>> "
-  continued  | "... "
+table SamplePrompt | prompt: Str {
+  user             | "db> "
+  root             | "db# "
+  name             | "Name: "
+  node             | "node1> "
+  other_node       | "node2> "
+  python           | ">>> "
+  continued        | "... "
 }
 
-type Visits = List<(Asker, Bool, Bool)> where it.size <= 16
+type PromptVisits = List<(SamplePrompt, Bool, Bool)> where it.size <= 16
 
-test "each prompt recalls just its own lines, in this run and the next" (visits: Visits) {
+test "each prompt recalls just its own lines, in this run and the next" (visits: PromptVisits) {
   var rig = Rig(""), saved = List<Entry>()
-  for index, (asker, is_interrupted, restarts) in visits {
+  for index, (sample, is_interrupted, restarts) in visits {
     if restarts {
       saved.append(rig.session.take_for_history_file())
       rig = Rig("", saved: saved)
     }
 
-    rig.print(asker.prompt)
+    rig.print(sample.prompt)
     rig.wait()
     if is_interrupted { rig.print("alert\n") }
     var recalled = ""
     for earlier in reverse 0..index {
-      if visits[earlier].0 != asker { continue }
+      if visits[earlier].0 != sample { continue }
       rig.press(up)
       recalled = "line {earlier}"
       expect rig.line() == recalled
@@ -475,8 +475,8 @@ test "each prompt recalls just its own lines, in this run and the next" (visits:
 }
 
 test "every prompt gets its pasted line, and is drawn again after output" {
-  first = each(Asker.all).prompt
-  second = each(Asker.all).prompt
+  first = each(SamplePrompt.all).prompt
+  second = each(SamplePrompt.all).prompt
   var rig = Rig(first)
   rig.paste("one\rtwo\r")
   expect rig.received == "one\n"
@@ -703,7 +703,7 @@ test "Ctrl-C drops pasted lines that arrive along with it" {
 }
 
 test "a signal stops the rest of a paste at once, wherever the reads end" {
-  key = each(Interruption.interrupt, Interruption.quit, Interruption.suspend)
+  key = each(InterruptingKey.interrupt, InterruptingKey.quit, InterruptingKey.suspend)
   typed = "{paste_start}one\rtwo\rthree\r{paste_end}{key.bytes}"
   at = each(0..typed.size)
   var rig = Rig()
@@ -802,13 +802,13 @@ test "keys are commands again after Ctrl-Z has dropped the rest of a paste" {
   expect rig.received == "slow\nabc\n"
 }
 
-table Interruption | bytes: Str {
-  nothing          | ""
-  interrupt        | ctrl_c
-  suspend          | ctrl_z
-  quit             | ctrl_backslash
-  end_of_input     | ctrl_d
-  enter            | "\r"
+table InterruptingKey | bytes: Str {
+  nothing             | ""
+  interrupt           | ctrl_c
+  suspend             | ctrl_z
+  quit                | ctrl_backslash
+  end_of_input        | ctrl_d
+  enter               | "\r"
 }
 
 test "whatever comes between a paste and its prompts, keys are commands afterward" {
@@ -816,7 +816,7 @@ test "whatever comes between a paste and its prompts, keys are commands afterwar
   rig.paste("line\r".repeat(each(1..=4)))
   rig.modes.set([:icanon], each(true, false))
   rig.ask(each("", "\n> "), echoes: each(true, false))
-  rig.press(each(Interruption.all).bytes)
+  rig.press(each(InterruptingKey.all).bytes)
   rig.want(:lines)
   for _ in 0..4 { rig.wait(10s) }  // Each line may wait for a prompt.
   rig.press("abx{backspace}c")
@@ -1042,39 +1042,39 @@ table Lag  | time: Duration {
   too_late | 11s
 }
 
-data Turn { lag: Lag, shows_progress: Bool, is_secret: Bool, is_familiar: Bool }
-type Turns = List<Turn> where it.size <= 6
+data SlowQuestion { lag: Lag, shows_progress: Bool, is_secret: Bool, is_familiar: Bool }
+type SlowQuestions = List<SlowQuestion> where it.size <= 6
 
 test "however slow the child, a pasted line answers its own prompt or is in no history" (
-  turns: Turns,
+  questions: SlowQuestions,
   has_marks: Bool,
   types_behind: Bool,
 ) {
   var rig = Rig(rows: 40), recorded: List<Text> = ["start"]
-  lines = List.filled_by(turns.size, index => "line {index}")
+  lines = List.filled_by(questions.size, index => "line {index}")
   rig.paste((recorded + lines).join("\r") + "\r", has_marks)
   expect replace(edit rig.received, "") == "start\n"
   if types_behind { rig.type_slowly("typed\r") }
   typed = if types_behind { "typed\n" } else { "" }
-  for index, turn in turns {
+  for index, question in questions {
     rig.want(:lines)
-    rig.work(turn.lag.time, turn.shows_progress)
-    if turn.lag == :too_late {
+    rig.work(question.lag.time, question.shows_progress)
+    if question.lag == :too_late {
       expect rig.received == lines[index..].join("\n") + "\n" + typed
       break
     }
 
     expect rig.received == "" and not rig.picture().contains(lines[index])
-    rig.modes.set([:echo], not turn.is_secret)
-    if turn.is_secret {
+    rig.modes.set([:echo], not question.is_secret)
+    if question.is_secret {
       rig.print("\nPassword: ")
       rig.wait(50ms)
       expect replace(edit rig.received, "") == "{lines[index]}\r"
       expect not rig.picture().contains(lines[index])
     } else {
-      rig.print(if turn.is_familiar { "\n> " } else { "\nstep{index}: " })
-      if not turn.is_familiar { rig.wait(500ms) }
-      behind = if index == turns.size - 1 { typed } else { "" }
+      rig.print(if question.is_familiar { "\n> " } else { "\nstep{index}: " })
+      if not question.is_familiar { rig.wait(500ms) }
+      behind = if index == questions.size - 1 { typed } else { "" }
       expect replace(edit rig.received, "") == "{lines[index]}\n{behind}"
       recorded.push(lines[index])
     }
@@ -1121,19 +1121,19 @@ test "a pasted tab is still a tab after the child has reset the terminal" {
   expect rig.received == "a\tb\n"
 }
 
-table Switch | text: Str {
-  on         | "\u{1b}[?2004h"
-  off        | "\u{1b}[?2004l"
-  on_with    | "\u{1b}[?25;2004h"
-  off_with   | "\u{1b}[?2004;1000l"
-  other      | "\u{1b}[?20040h"
-  reset      | "\u{1b}c"
+table MarkSwitch | text: Str {
+  on             | "\u{1b}[?2004h"
+  off            | "\u{1b}[?2004l"
+  on_with        | "\u{1b}[?25;2004h"
+  off_with       | "\u{1b}[?2004;1000l"
+  other          | "\u{1b}[?20040h"
+  reset          | "\u{1b}c"
 }
 
-type Switches = List<(Switch, Bool)> where it.size <= 8
+type MarkSwitches = List<(MarkSwitch, Bool)> where it.size <= 8
 
 test "pastes are marked at a line prompt, and otherwise as on a bare terminal" (
-  switches: Switches,
+  switches: MarkSwitches,
 ) {
   var rig = Rig(), bare = terminals.new_pane(40, 12)
   for (switch, wants_lines) in switches {
@@ -1162,7 +1162,7 @@ test "the mark after a pasted password doesn't reach a child that then wants sin
   expect rig.received == "hunter2\r"
 }
 
-type Reads = List<(Extent, handover.Demand)> where it.size <= 8
+type Reads = List<(SmallSize, handover.Demand)> where it.size <= 8
 
 test "no part of a mark is taken for text, however a paste is split and the modes change" (
   first: handover.Demand,
@@ -1211,10 +1211,10 @@ test "a character isn't split when the child goes to single keys" {
   expect rig.picture() == "a─b|"
 }
 
-type Ink = letters | box | color | title | image | new_line
-type Inks = List<Ink> where it.size <= 12
+type OutputKind = letters | box | color | title | image | new_line
+type OutputKinds = List<OutputKind> where it.size <= 12
 
-fn Ink.text(self) -> Text {
+fn OutputKind.text(self) -> Text {
   match self {
     :letters => "abc"
     :box => "─語"
@@ -1226,10 +1226,10 @@ fn Ink.text(self) -> Text {
 }
 
 test "with no key pressed, output looks as on a bare terminal, whatever the modes do" (
-  inks: Inks,
+  kinds: OutputKinds,
   reads: List<(Length, Bool, Bool, Bool)>,
 ) {
-  printed = inks.map(ink => ink.text()).join("")
+  printed = kinds.map(kind => kind.text()).join("")
   var rig = Rig(""), at = 0
   for (size, is_large, is_canonical, echoes) in reads {
     piece = printed.bytes[at..].first_items(if is_large { 4096 - size } else { size % 8 })
@@ -1260,39 +1260,39 @@ test "Ctrl-L clears the screen, and keeps the prompt and the line" {
   expect rig.picture() == "db> sel\n|"
 }
 
-table Stroke | bytes: Str {
-  letter     | "s"
-  accented   | "é"
-  wide       | "語"
-  combining  | "o\u{301}"
-  space      | " "
-  phrase     | "a phrase that's long enough to wrap"
-  left       | left
-  right      | right
-  word_left  | alt_b
-  home       | ctrl_a
-  backspace  | backspace
-  delete     | delete
-  erase_word | ctrl_w
-  undo       | ctrl_underscore
-  up         | up
-  down       | down
-  search     | ctrl_r
-  cancel     | ctrl_g
-  tab        | "\t"
-  back_tab   | shift_tab
-  clear      | ctrl_l
-  forget     | ctrl_x
+table EditingKey | bytes: Str {
+  letter         | "s"
+  accented       | "é"
+  wide           | "語"
+  combining      | "o\u{301}"
+  space          | " "
+  phrase         | "a phrase that's long enough to wrap"
+  left           | left
+  right          | right
+  word_left      | alt_b
+  home           | ctrl_a
+  backspace      | backspace
+  delete         | delete
+  erase_word     | ctrl_w
+  undo           | ctrl_underscore
+  up             | up
+  down           | down
+  search         | ctrl_r
+  cancel         | ctrl_g
+  tab            | "\t"
+  back_tab       | shift_tab
+  clear          | ctrl_l
+  forget         | ctrl_x
 }
 
-table Clip | text: Str {
-  blanks   | "  two  blanks "
-  tabs     | "\ta\tb\t"
-  wide     | "é\t語語語語語語語語語語語語語語語語語"
-  accent   | "\u{301}"
+table PastedText | text: Str {
+  blanks         | "  two  blanks "
+  tabs           | "\ta\tb\t"
+  wide           | "é\t語語語語語語語語語語語語語語語語語"
+  accent         | "\u{301}"
 }
 
-type Action = press(Stroke) | paste(Clip) | alert | enter
+type Action = press(EditingKey) | paste(PastedText) | alert | enter
 type Actions = List<Action> where it.size <= 48
 
 // The emulator, like a real terminal, only has room for so many accents on one letter.
@@ -1334,8 +1334,8 @@ test "the child gets the line that was on the screen" (actions: Actions) {
   rig.wait()
   for action in actions + [:enter] {
     match action {
-      :press(stroke) => rig.press(stroke.bytes)
-      :paste(clip) => rig.paste(clip.text)
+      :press(key) => rig.press(key.bytes)
+      :paste(pasted) => rig.paste(pasted.text)
       :alert => {
         rig.print("alert\n")
         rig.press(ctrl_space)
@@ -1354,26 +1354,26 @@ test "the child gets the line that was on the screen" (actions: Actions) {
   }
 }
 
-type Extent = Int where 1 <= it <= 12
+type SmallSize = Int where 1 <= it <= 12
 
-type Mishap =
+type AnyEvent =
   | print(List<u8>)
   | print_prompt
   | type_bytes(List<u8>)
-  | press(Stroke)
-  | resize(Extent, Extent)
+  | press(EditingKey)
+  | resize(SmallSize, SmallSize)
   | set_modes(Bool, Bool)
   | resume
 
-test "no output, keys or window can crash a session" (first: Extent, mishaps: List<Mishap>) {
+test "no output, keys or window can crash a session" (first: SmallSize, events: List<AnyEvent>) {
   var session = Session.new(Window { columns: first, rows: first }), modes = TerminalModes {}
-  for index, mishap in mishaps {
+  for index, event in events {
     var round = Round { now: 30ms * index, modes }
-    match mishap {
+    match event {
       :print(bytes) => round.printed = bytes
       :print_prompt => round.printed = copy "\r\n>\t語❯".bytes
       :type_bytes(bytes) => round.typed = bytes
-      :press(stroke) => round.typed = copy stroke.bytes.bytes
+      :press(key) => round.typed = copy key.bytes.bytes
       :resize(columns, rows) => session.resize(Window { columns, rows })
       :set_modes(is_canonical, echoes) => {
         modes.set([:icanon], is_canonical)
@@ -1396,54 +1396,55 @@ test "a window of one column can't crash a session" {
 }
 
 // Nothing but a secret has these letters, so any of them in a completion is a leak.
-table Glyph | text: Str | is_letter: Bool {
-  letter    | "q"       | true
-  other     | "z"       | true
-  capital   | "Q"       | true
-  digit     | "7"       | true
-  accented  | "é"       | true
-  wide      | "語"      | true
-  hyphen    | "-"       | false
-  full_stop | "."       | false
-  bang      | "!"       | false
-  space     | " "       | false
+table SecretCharacter | text: Str | is_letter: Bool {
+  letter              | "q"       | true
+  other               | "z"       | true
+  capital             | "Q"       | true
+  digit               | "7"       | true
+  accented            | "é"       | true
+  wide                | "語"      | true
+  hyphen              | "-"       | false
+  full_stop           | "."       | false
+  bang                | "!"       | false
+  space               | " "       | false
 }
 
 // Who reads a secret, and so who applies its corrections.
-type Reader = terminal | own_editor | key_by_key
+type SecretReader = terminal | own_editor | key_by_key
 
-type Detour = direct | typo | extra_word | arrow | start_again | pasted | paused
+type Correction = direct | typo | extra_word | arrow | start_again | pasted | paused
 
-data Attempt {
-  parts: List<(Glyph, Detour)>,
-  reader: Reader,
-  read_size: Extent,
+data TypedSecret {
+  parts: List<(SecretCharacter, Correction)>,
+  reader: SecretReader,
+  read_size: SmallSize,
   has_enter: Bool,
   has_unfinished_line: Bool,
-  is_repeated_unseen: Bool,  // the child prints it back before it turns echo on, as well as after
+  // the child prints it back before it turns echo on, as well as after
+  is_repeated_unseen: Bool,
 } where parts.size <= 10
 
-// The keys that leave the reader with the attempt's glyphs, whatever detours they take.
-fn Attempt.keys(self) -> Text {
+// The keys that leave the reader with the attempt's characters, whatever corrections they take.
+fn TypedSecret.keys(self) -> Text {
   var typed = "", secret = ""
-  for (glyph, detour) in @parts {
-    secret.add(glyph.text)
-    typed.add(match detour {
-      :direct => glyph.text
-      :typo => "語{backspace}{glyph.text}"
-      :extra_word => " zz{ctrl_w}{backspace}{glyph.text}"
-      :arrow if @reader == :terminal => "{left}{backspace}{backspace}{backspace}{glyph.text}"
-      :arrow => "7{left}{glyph.text}{delete}"
+  for (character, correction) in @parts {
+    secret.add(character.text)
+    typed.add(match correction {
+      :direct => character.text
+      :typo => "語{backspace}{character.text}"
+      :extra_word => " zz{ctrl_w}{backspace}{character.text}"
+      :arrow if @reader == :terminal => "{left}{backspace}{backspace}{backspace}{character.text}"
+      :arrow => "7{left}{character.text}{delete}"
       :start_again => "q{ctrl_u}{secret}"
-      :pasted => "{paste_start}{glyph.text}{paste_end}"
-      :paused => "{ctrl_s}{ctrl_q}{glyph.text}"
+      :pasted => "{paste_start}{character.text}{paste_end}"
+      :paused => "{ctrl_s}{ctrl_q}{character.text}"
     })
   }
 
   if @has_enter { typed + "\r" } else { typed }
 }
 
-fn Rig.type_secret(edit self, attempt: Attempt) {
+fn Rig.type_secret(edit self, attempt: TypedSecret) {
   for piece in attempt.keys().bytes.chunks(attempt.read_size) {
     @want(if attempt.reader == :terminal { :secret } else { :keys })
     @round([], piece)
@@ -1456,17 +1457,17 @@ fn Rig.type_secret(edit self, attempt: Attempt) {
 
 // Prints the secret in each case, alone and inside a longer word if it's long enough to be withheld
 // there too.
-fn Rig.print_back(edit self, attempt: Attempt) {
-  secret = attempt.parts.map(((glyph, _)) => glyph.text).join("")
-  is_long_word = secret.size >= 3 and attempt.parts.all(((glyph, _)) => glyph.is_letter)
+fn Rig.print_back(edit self, attempt: TypedSecret) {
+  secret = attempt.parts.map(((character, _)) => character.text).join("")
+  is_long_word = secret.size >= 3 and attempt.parts.all(((character, _)) => character.is_letter)
   as_typed = "\n[{secret}] {if is_long_word { "key-{secret}" } else { "" }}\n"
   printed = as_typed + unicode.upper(as_typed) + unicode.lower(as_typed)
   @print_in_pieces(printed, attempt.read_size)
 }
 
-type Attempts = List<Attempt> where it.size <= 4
+type TypedSecrets = List<TypedSecret> where it.size <= 4
 
-test "a secret that's printed back is in no history, file or completion" (attempts: Attempts) {
+test "a secret that's printed back is in no history, file or completion" (attempts: TypedSecrets) {
   var rig = Rig(), entered = List<Text>()
   var file = history_file.open("console").0
   for index, attempt in attempts {
@@ -1482,8 +1483,8 @@ test "a secret that's printed back is in no history, file or completion" (attemp
     rig.press("{ctrl_u}{shift_tab}")
     offers = rig.listed() else panic("nothing was offered")
     expect offers.has("denied")
-    for glyph in Glyph.all.filter(glyph => glyph.is_letter) {
-      expect offers.all(offer => not unicode.upper(offer).contains(unicode.upper(glyph.text)))
+    for character in SecretCharacter.all.filter(character => character.is_letter) {
+      expect offers.all(offer => not unicode.upper(offer).contains(unicode.upper(character.text)))
     }
 
     // Undo only goes back through what was typed with echo on.
@@ -1761,72 +1762,72 @@ test "output leaves an open completion as it is, if the prompt is the same" {
   expect rig.picture().ends_with("db> stuff|\nstop  stuff")
 }
 
-type Command = one | ones | two | token
-type Deed = enter(Command) | forget(Command) | forget_last | switch_prompt
-type Deeds = List<(Bool, Deed)> where it.size <= 24
+type Word = one | ones | two | token
+type HistoryStep = enter(Word) | forget(Word) | forget_last | switch_prompt
+type HistorySteps = List<(Bool, HistoryStep)> where it.size <= 24
 
 // What one run ought to know.
-data Memory { prompt: Text = "db> ", entries: List<Entry> = [], last: Text = "" }
+data RunModel { prompt: Text = "db> ", entries: List<Entry> = [], last: Text = "" }
 
-fn Memory.lines(self) -> List<Text> {
+fn RunModel.lines(self) -> List<Text> {
   @entries.filter(entry => entry.prompt == prompts.id(@prompt)).map(entry => entry.line)
 }
 
-test "two runs that enter, keep out and forget lines match a plain model" (deeds: Deeds) {
+test "two runs that enter, keep out and forget lines match a plain model" (steps: HistorySteps) {
   var rigs = List.filled_by(2, _ => Rig("db> ", kept_out: ["OKE"]))
-  var memories = List.filled(2, Memory {}), file = List<Entry>()
+  var models = List.filled(2, RunModel {}), file = List<Entry>()
   for edit rig in rigs { rig.open_file() }
-  for (is_first, deed) in deeds {
+  for (is_first, step) in steps {
     run = if is_first { 0 } else { 1 }
     edit rig = rigs[run]
-    edit memory = memories[run]
-    match deed {
-      :enter(command) => {
-        rig.enter(command.name, memory.prompt)
-        memory.last = "{command.name}"
-        if command != :token and memory.lines().last() != memory.last {
-          entry = Entry { prompt: prompts.id(memory.prompt), line: memory.last }
-          memory.entries.push(entry)
+    edit model = models[run]
+    match step {
+      :enter(word) => {
+        rig.enter(word.name, model.prompt)
+        model.last = "{word.name}"
+        if word != :token and model.lines().last() != model.last {
+          entry = Entry { prompt: prompts.id(model.prompt), line: model.last }
+          model.entries.push(entry)
           file.push(entry)
         }
       }
       :forget(_) | :forget_last => {
-        line = if deed is :forget(command) { "{command.name}" } else { memory.last }
-        if deed is :forget(_) { rig.press(line) }
-        has_copy = (memory.entries + file).any(entry => entry.line == line)
+        line = if step is :forget(word) { "{word.name}" } else { model.last }
+        if step is :forget(_) { rig.press(line) }
+        has_copy = (model.entries + file).any(entry => entry.line == line)
         expect rig.forget() == if has_copy { "forgotten" } else { "nothing to forget" }
         rig.press(ctrl_u)
-        memory.entries.retain(entry => entry.line != line)
+        model.entries.retain(entry => entry.line != line)
         file.retain(entry => entry.line != line)
       }
       :switch_prompt => {
-        memory.prompt = if memory.prompt == "db> " { "cfg> " } else { "db> " }
-        rig.enter("", memory.prompt)
+        model.prompt = if model.prompt == "db> " { "cfg> " } else { "db> " }
+        rig.enter("", model.prompt)
       }
     }
 
     wrapper.update_history(edit rig.session, edit rig.store)
     expect history_file.open("console").1 == file
-    expect rig.history_at(memory.prompt) == memory.lines()
+    expect rig.history_at(model.prompt) == model.lines()
 
     // Each line is one word, and the child prints only its prompts.
     expect Set.of(rig.complete("x ").filter(word => word is not "db" | "cfg"))
-      == Set.of(memory.lines())
+      == Set.of(model.lines())
     rig.press(ctrl_u)
   }
 }
 
-type Phrase = List<Command> where 1 <= it.size <= 3
+type Phrase = List<Word> where 1 <= it.size <= 3
 
-type Move =
+type WordStep =
   | enter(Phrase)
   | give_up(Phrase)
   | print(Phrase)
-  | forget(Extent)
+  | forget(SmallSize)
   | switch_prompt
   | restart
 
-type Moves = List<Move> where it.size <= 20
+type WordSteps = List<WordStep> where it.size <= 20
 
 fn line_of(phrase: Phrase) -> Text { phrase.map(word => word.name).join(" ") }
 
@@ -1834,50 +1835,50 @@ fn count_in(lines: [Text], word: Str) -> Int {
   lines.sum(line => line.split(' ').list().count(other => other == word))
 }
 
-test "Tab's offers match a plain model" (moves: Moves) {
-  var rig = Rig("> ", kept_out: ["token"]), memory = Memory { prompt: "> " }
+test "Tab's offers match a plain model" (steps: WordSteps) {
+  var rig = Rig("> ", kept_out: ["token"]), model = RunModel { prompt: "> " }
   var printed = List<Text>(), repeated = List<Text>(), given_up = List<Text>()
-  for move in moves {
-    match move {
+  for step in steps {
+    match step {
       :enter(phrase) => {
         line = line_of(phrase)
-        rig.enter(line, memory.prompt)
-        if memory.lines().last() == line {
+        rig.enter(line, model.prompt)
+        if model.lines().last() == line {
           repeated.push(line)
         } else if not phrase.has(:token) {
-          memory.entries.push(Entry { prompt: prompts.id(memory.prompt), line })
+          model.entries.push(Entry { prompt: prompts.id(model.prompt), line })
         }
       }
       :give_up(phrase) => {
         rig.paste("\r{line_of(phrase)}\r")
         rig.wait(10s)
-        rig.print(memory.prompt)
+        rig.print(model.prompt)
         if not phrase.has(:token) { given_up.push(line_of(phrase)) }
       }
       :print(phrase) => {
-        rig.enter("", "{line_of(phrase)}\n{memory.prompt}")
+        rig.enter("", "{line_of(phrase)}\n{model.prompt}")
         printed.push(line_of(phrase))
       }
-      :forget(number) => if not memory.entries.is_empty() {
-        line = memory.entries[number % memory.entries.size].line
+      :forget(number) => if not model.entries.is_empty() {
+        line = model.entries[number % model.entries.size].line
         rig.press("{line}{ctrl_x}")
-        memory.entries.retain(entry => entry.line != line)
+        model.entries.retain(entry => entry.line != line)
         repeated.retain(other => other != line)
       }
       :switch_prompt => {
-        memory.prompt = if memory.prompt == "> " { "$ " } else { "> " }
-        rig.enter("", memory.prompt)
+        model.prompt = if model.prompt == "> " { "$ " } else { "> " }
+        rig.enter("", model.prompt)
       }
       :restart => {
-        rig = Rig(memory.prompt, saved: memory.entries, kept_out: ["token"])
+        rig = Rig(model.prompt, saved: model.entries, kept_out: ["token"])
         (printed, repeated, given_up) = ([], [], [])
       }
     }
 
-    used = memory.entries.map(entry => entry.line) + repeated + given_up
-    expected = Command.all
+    used = model.entries.map(entry => entry.line) + repeated + given_up
+    expected = Word.all
       .map(word => "{word.name}")
-      .filter(word => count_in(printed + memory.lines(), word) > 0)
+      .filter(word => count_in(printed + model.lines(), word) > 0)
       .sorted_by(word => (-count_in(used, word), -count_in(printed, word), word[..]))
     expect rig.complete("x ") == if expected.is_empty() { ["no completions"] } else { expected }
     rig.press(ctrl_u)
@@ -1894,46 +1895,48 @@ test "the echo of Ctrl-C isn't part of a word, but a ^C that the child prints is
   expect rig.tab_through("Ca", 1) == ["Cat"]
 }
 
-table Remark | text: Str     | word: Str? {
-  nothing    | ""            | none
-  plain      | "Interrupted" | "Interrupted"
-  capital    | "Closed"      | "Closed"
-  like_echo  | "^Cat"        | "Cat"
-  like_stop  | "^Zoo"        | "Zoo"
+table TextAfterEcho | text: Str     | word: Str? {
+  nothing           | ""            | none
+  plain             | "Interrupted" | "Interrupted"
+  capital           | "Closed"      | "Closed"
+  like_echo         | "^Cat"        | "Cat"
+  like_stop         | "^Zoo"        | "Zoo"
 }
 
-data Outburst {
-  key: Interruption,
+data EchoedKey {
+  key: InterruptingKey,
   is_repeated: Bool,  // at once, so that the terminal drops the first echo
   wants_keys: Bool,
   shows_controls: Bool,
   is_busy: Bool,  // a word is on its way as the key is pressed
-  remark: Remark,
-  read_size: Extent,
+  text_after: TextAfterEcho,
+  read_size: SmallSize,
 }
 
-type Outbursts = List<Outburst> where it.size <= 4
+type EchoedKeys = List<EchoedKey> where it.size <= 4
 
-test "whatever keys the terminal echoes, Tab offers just the printed words" (outbursts: Outbursts) {
+test "whatever keys the terminal echoes, Tab offers just the printed words" (
+  echoed_keys: EchoedKeys,
+) {
   var rig = Rig("ready\n> "), printed = Set<Text>()
   printed.add("ready")
   rig.is_echo_by_hand = true
-  for outburst in outbursts {
-    rig.modes.set([:icanon], not outburst.wants_keys)
-    rig.modes.set([:echoctl], outburst.shows_controls)
-    rig.press(outburst.key.bytes.repeat(if outburst.is_repeated { 2 } else { 1 }))
-    if outburst.is_busy and outburst.key != :nothing {
+  for echoed in echoed_keys {
+    rig.modes.set([:icanon], not echoed.wants_keys)
+    rig.modes.set([:echoctl], echoed.shows_controls)
+    rig.press(echoed.key.bytes.repeat(if echoed.is_repeated { 2 } else { 1 }))
+    if echoed.is_busy and echoed.key != :nothing {
       rig.print("busy")
       printed.add("busy")
     }
 
     // Until a line is entered, nothing says that a second echo won't come.
-    remark = outburst.remark.text
-    (at_once, later) = if outburst.is_repeated { ("", remark) } else { (remark, "") }
-    rig.print_in_pieces("{rig.echo_of(outburst.key.bytes)}{at_once}\n> ", outburst.read_size)
+    text_after = echoed.text_after.text
+    (at_once, later) = if echoed.is_repeated { ("", text_after) } else { (text_after, "") }
+    rig.print_in_pieces("{rig.echo_of(echoed.key.bytes)}{at_once}\n> ", echoed.read_size)
     rig.modes = TerminalModes {}
     rig.enter("", "\n{later}\n> ")
-    if outburst.remark.word is some(word) { printed.add(word) }
+    if echoed.text_after.word is some(word) { printed.add(word) }
   }
 
   expect Set.of(rig.complete("x ")) == printed
@@ -1996,61 +1999,63 @@ test "a prompt stays if none is printed after Ctrl-D or Ctrl-C" {
   expect rig.picture().ends_with("\n{"admin> {echo}".trim_end()}\nadmin> grant root|")
 }
 
-data Farewell {
+data CommandEnd {
   demand: handover.Demand,
   asks: Bool,  // the command has a prompt of its own
-  key: Interruption,
+  key: InterruptingKey,
   is_long: Bool,  // it prints more than a prompt could be, with no line break
-  scraps: Scraps,
+  bits: OutputBits,
   has_marks: Bool,
 }
 
-test "a pasted password waits at my prompt, whatever ended the command before" (end: Farewell) {
+test "a pasted password waits at my prompt, whatever ended the command before" (end: CommandEnd) {
   var rig = Rig("$ ")
   rig.enter("run", if end.asks { "in: " } else { "" })
   rig.want(end.demand)
   rig.press(end.key.bytes)
   if end.is_long { rig.print("x".repeat(4095)) }
-  rig.round(end.scraps.map(((scrap, _)) => scrap.text).join(""), [])
+  rig.round(end.bits.map(((bit, _)) => bit.text).join(""), [])
   rig.want(:lines)
   rig.print("$ ")
   rig.paste_login(end.has_marks)
 }
 
-data Trip {
-  to: Asker,
-  key: Interruption,  // leaves the prompt before, or is ignored there if no prompt is printed
+data PromptChange {
+  to: SamplePrompt,
+  key: InterruptingKey,  // leaves the prompt before, or is ignored there if no prompt is printed
   prompts: Bool,
   passes_through: handover.Demand,  // a question that the key is pressed at, unless that's `lines`
   starts_row: Bool,
-  read_size: Extent,
+  read_size: SmallSize,
 }
 
-type Trips = List<Trip> where it.size <= 8
+type PromptChanges = List<PromptChange> where it.size <= 8
 
-test "whatever key leaves a prompt, the next has its own history and no other" (trips: Trips) {
+test "whatever key leaves a prompt, the next has its own history and no other" (
+  changes: PromptChanges,
+) {
   var rig = Rig("db> "), prompt = "db> ", entered = List<(Text, Text)>()
-  for index, trip in trips {
+  for index, change in changes {
     rig.enter("line {index}", prompt)
     entered.push((prompt, "line {index}"))
-    if trip.key is :nothing | :enter { continue }
-    if trip.prompts and trip.passes_through != :lines {
+    if change.key is :nothing | :enter { continue }
+    if change.prompts and change.passes_through != :lines {
       rig.enter("", "Code: ")
-      rig.want(trip.passes_through)
+      rig.want(change.passes_through)
     }
 
     rig.is_echo_by_hand = true
-    rig.press(trip.key.bytes)
+    rig.press(change.key.bytes)
     rig.is_echo_by_hand = false
-    var printed = if rig.modes.has(:echo) { rig.echo_of(trip.key.bytes) } else { "" }
-    if trip.starts_row { printed.add("\n") }
-    if trip.prompts {
-      prompt = "{trip.to.prompt}"
+    var printed = if rig.modes.has(:echo) { rig.echo_of(change.key.bytes) } else { "" }
+    if change.starts_row { printed.add("\n") }
+    if change.prompts {
+      prompt = "{change.to.prompt}"
       printed.add(prompt)
     }
 
     rig.want(:lines)
-    rig.print_in_pieces(printed, trip.read_size)
+    rig.print_in_pieces(printed, change.read_size)
     rig.wait()
     if index % 2 == 1 { rig.print("alert\n") }
     lines = entered.filter(((at, _)) => at == prompt).map(((_, line)) => line)
@@ -2112,27 +2117,35 @@ test "the echo of a line that begins with my prompt isn't a prompt" {
   expect rig.history_at("") == ["$ one", "$ two", "$ one", "$ two"]
 }
 
-table Aside | text: Str {
-  row       | "done\n"
-  rows      | "one\ntwo\n"
-  unended   | "done"
-  colored   | "\u{1b}[32mdone\u{1b}[0m\n"
-  long_row  | "a row that is long enough to be wrapped by the terminal\n"
+table RacingOutput | text: Str {
+  row              | "done\n"
+  rows             | "one\ntwo\n"
+  unended          | "done"
+  colored          | "\u{1b}[32mdone\u{1b}[0m\n"
+  long_row         | "a row that is long enough to be wrapped by the terminal\n"
 }
 
 // `count` is a number in the prompt, which may have more digits the next time.
-data Race { asker: Asker, count: Extent?, is_bold: Bool, aside: Aside, read_size: Extent? }
-
-fn Race.prompt(self, step: Int) -> Text {
-  // With anything before it, "... " isn't a prompt.
-  if @count is some(count) and @asker != :continued { return "[{count + step}] {@asker.prompt}" }
-  "{@asker.prompt}"
+data RacedPrompt {
+  sample: SamplePrompt,
+  count: SmallSize?,
+  is_bold: Bool,
+  output: RacingOutput,
+  read_size: SmallSize?,
 }
 
-test "however soon output follows my prompt, it stays and the prompt is still mine" (race: Race) {
+fn RacedPrompt.prompt(self, step: Int) -> Text {
+  // With anything before it, "... " isn't a prompt.
+  if @count is some(count) and @sample != :continued { return "[{count + step}] {@sample.prompt}" }
+  "{@sample.prompt}"
+}
+
+test "however soon output follows my prompt, it stays and the prompt is still mine" (
+  race: RacedPrompt,
+) {
   var rig = Rig(race.prompt(0)), bare = terminals.new_pane(40, 12)
   prompt = if race.is_bold { "\u{1b}[1m{race.prompt(1)}\u{1b}[0m" } else { race.prompt(1) }
-  printed = prompt + race.aside.text
+  printed = prompt + race.output.text
   rig.press("job\r")
   if race.read_size is some(size) { rig.print_in_pieces(printed, size) } else { rig.print(printed) }
   _ = bare.push("{race.prompt(0)}job\n{printed}".replace("\n", "\r\n"))
@@ -2195,39 +2208,39 @@ test "a question does take its place, and so does a progress line if I haven't a
   expect rig.picture() == "{printed}echo two|"
 }
 
-table Meter | text: Str {
-  percent   | "backup: 45%"
-  bar       | "[####   ]"
-  colored   | "\u{1b}[32m100%\u{1b}[0m"
-  counted   | "copying [3/10]"
+table ProgressLine | text: Str {
+  percent          | "backup: 45%"
+  bar              | "[####   ]"
+  colored          | "\u{1b}[32m100%\u{1b}[0m"
+  counted          | "copying [3/10]"
 }
 
 // How the prompt came to be waiting.
-type Lead = paused | raced | ignored_interrupt
+type WayToWait = paused | raced | ignored_interrupt
 
 // What comes before each update of a progress line.
-table Opening | text: Str {
-  nothing     | ""
-  same_row    | "\r"
-  wiped_row   | "\r\u{1b}[K"
-  next_row    | "\n"
+table BeforeUpdate | text: Str {
+  nothing          | ""
+  same_row         | "\r"
+  wiped_row        | "\r\u{1b}[K"
+  next_row         | "\n"
 }
 
-type Updates = List<(Opening, Meter, Bool)> where it.size <= 5
+type Updates = List<(BeforeUpdate, ProgressLine, Bool)> where it.size <= 5
 
 test "whatever progress is shown, my prompt, line and history are beneath it" (
-  asker: Asker?,
-  lead: Lead,
+  sample: SamplePrompt?,
+  way: WayToWait,
   updates: Updates,
 ) {
-  prompt = asker?.prompt else "[db]"
+  prompt = sample?.prompt else "[db]"
   var rig = Rig(prompt, rows: 24)
-  rig.enter("job", if lead == :raced { "{prompt}done\n" } else { prompt })
+  rig.enter("job", if way == :raced { "{prompt}done\n" } else { prompt })
   rig.wait()
-  if lead == :ignored_interrupt { rig.press(ctrl_c) }
+  if way == :ignored_interrupt { rig.press(ctrl_c) }
   rig.press("two")
-  for (opening, meter, pauses) in updates {
-    rig.print(opening.text + meter.text)
+  for (before, progress, pauses) in updates {
+    rig.print(before.text + progress.text)
     if pauses { rig.wait() }
     expect rig.picture().ends_with("\n{prompt}two|")
   }
@@ -2300,31 +2313,31 @@ test "a secret keeps the LF of a CR LF if the terminal needs that to end it" {
   expect rig.received == "hunter2\r\n"
 }
 
-table Break | bytes: Str {
-  cr        | "\r"
-  lf        | "\n"
-  cr_lf     | "\r\n"
+table LineBreak | bytes: Str {
+  cr            | "\r"
+  lf            | "\n"
+  cr_lf         | "\r\n"
 }
 
-table Content | text: Str {
-  word        | "word"
-  words       | "two words"
-  empty       | ""
-  columns     | "1\tAnn\t30"
-  stem        | "wo\t"
-  indented    | "\t\tword"
+table LineContent | text: Str {
+  word            | "word"
+  words           | "two words"
+  empty           | ""
+  columns         | "1\tAnn\t30"
+  stem            | "wo\t"
+  indented        | "\t\tword"
 }
 
 // `arrival` is when the LF of a CR LF comes, along with what follows it.
-data Pasted { content: Content, is_secret: Bool, ending: Break, arrival: Arrival }
-type Paste = List<Pasted> where 1 <= it.size <= 6
+data PastedLine { content: LineContent, is_secret: Bool, ending: LineBreak, arrival: Arrival }
+type PastedLines = List<PastedLine> where 1 <= it.size <= 6
 
-fn Pasted.line(self, index: Int) -> Text {
+fn PastedLine.line(self, index: Int) -> Text {
   if @is_secret { "hunter{index}" } else { "{@content.text}" }
 }
 
 // Whether the lines are one paste by the rules in NOTES.md, and none is meant to go early.
-fn is_one_paste(lines: [Pasted], reads: [Text]) -> Bool {
+fn is_one_paste(lines: [PastedLine], reads: [Text]) -> Bool {
   for index in 1..lines.size {
     before = lines[index - 1]
     line = lines[index]
@@ -2342,7 +2355,7 @@ fn is_one_paste(lines: [Pasted], reads: [Text]) -> Bool {
 }
 
 test "each pasted line reaches the child once and as it was, however it ends" (
-  lines: Paste,
+  lines: PastedLines,
   has_marks: Bool,
 ) {
   var reads: List<Text> = [""]
@@ -2413,22 +2426,22 @@ test "Ctrl-X straight after one that failed tries the same line again" {
   expect (rig.forget(), rig.saved()) == ("nothing to forget", ["one"])
 }
 
-type Try = forget | type_line(Command) | break_or_mend_file
-type Tries = List<Try> where it.size <= 16
+type ForgettingStep = forget | type_line(Word) | break_or_mend_file
+type ForgettingSteps = List<ForgettingStep> where it.size <= 16
 
 test "Ctrl-X says what became of the line, however often it's tried and the file comes and goes" (
-  tries: Tries,
+  steps: ForgettingSteps,
   began_without_file: Bool,
 ) {
   var file: List<Text> = ["one", "two", "token"]
   var rig = Rig.after_entering(file), remembered = copy file
   if began_without_file { rig.store = :unusable("console") }
   var is_broken = false, meant = "token", said = ""
-  for attempt in tries {
-    match attempt {
-      :type_line(command) => {
-        rig.press("{ctrl_u}{command.name}")
-        (meant, said) = ("{command.name}", "")
+  for step in steps {
+    match step {
+      :type_line(word) => {
+        rig.press("{ctrl_u}{word.name}")
+        (meant, said) = ("{word.name}", "")
       }
       :break_or_mend_file => {
         is_broken = not is_broken
