@@ -154,7 +154,7 @@ pub fn Backlog.keypress_at(self, at: Size) -> Keypress? {
 pub fn Backlog.note_mark(edit self, is_start: Bool) { @is_in_marks = is_start }
 
 // Moves past a key that has been acted on, and returns where the next one starts. If it has
-// answered a prompt, the rest of its paste waits for the next. `typed` is what came in this round.
+// answered a prompt, the rest of its paste waits for the next.
 pub fn Backlog.pass(
   edit self,
   keypress: Keypress,

@@ -370,10 +370,15 @@ fn Session.serve_lines(edit self, round: Round, first_half: Return?) {
   @screen.mark_pastes(true)
   if first_half is some(half) { @backlog.join_halves(half, round.now) }
   @backlog.drop_at_signal(round)
-  has_run_out = @backlog.wait_for_prompt(@child(round), round.now)
-  if has_run_out and keys.has_enter(@backlog.bytes) { @screen.forget_prompt() }
+  if @backlog.hold is not none { @wait_for_prompt(round) }
   @renew_offers()
   @edit_lines(round)
+}
+
+// Lines that have given up on a prompt don't answer whatever looked like one.
+fn Session.wait_for_prompt(edit self, round: Round) {
+  has_run_out = @backlog.wait_for_prompt(@child(round), round.now)
+  if has_run_out and keys.has_enter(@backlog.bytes) { @screen.forget_prompt() }
 }
 
 // Acts on keys until the rest have to wait, for a prompt or for the answer to a Ctrl-X.
