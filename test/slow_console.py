@@ -1,5 +1,5 @@
 #!/usr/bin/env python3
-"""Pastes wait for a slow child in real time. The exact limits are tested in src/session.tests."""
+"""Pastes wait for a slow child in real time. src/session/paste_waits.tests has the exact limits."""
 import time
 from children import console, lines_read
 from harness import run_tests

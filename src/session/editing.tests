@@ -5,8 +5,9 @@ import ../layout { Window }
 import ../rounds { Round }
 import ../session { Rig, Session, SmallSize }
 import ../typing {
-  alt_b, backspace, ctrl_a, ctrl_c, ctrl_d, ctrl_f, ctrl_g, ctrl_l, ctrl_q, ctrl_r, ctrl_s,
-  ctrl_space, ctrl_underscore, ctrl_w, ctrl_x, ctrl_z, delete, down, left, right, shift_tab, up,
+  alt_b, alt_d, alt_f, backspace, ctrl_a, ctrl_c, ctrl_d, ctrl_e, ctrl_f, ctrl_g, ctrl_k, ctrl_l,
+  ctrl_left, ctrl_n, ctrl_p, ctrl_q, ctrl_r, ctrl_s, ctrl_space, ctrl_underscore, ctrl_w, ctrl_x,
+  ctrl_z, delete, down, left, right, shift_tab, up,
 }
 
 with session
@@ -19,6 +20,19 @@ test "the child gets nothing until Enter, and then the edited line" {
   rig.press("\r")
   expect rig.received == "select x\n"
   expect rig.picture() == "> select x\n|"
+}
+
+test "there are keys that move and erase by words, and that stand in for Up and Down" {
+  var rig = Rig("db> ")
+  rig.press("one two three{ctrl_a}{alt_f}{alt_d}")
+  expect rig.picture() == "db> one| three"
+  rig.enter("{ctrl_e}{ctrl_left}{ctrl_k}four", "db> ")
+  rig.enter("five", "db> ")
+  expect rig.received == "one four\nfive\n"
+  rig.press(ctrl_p.repeat(2))
+  expect rig.line() == "one four"
+  rig.press(ctrl_n)
+  expect rig.line() == "five"
 }
 
 test "keys may arrive a byte at a time" {
@@ -90,6 +104,15 @@ test "a search is shown beneath the line that it has found, and Enter sends that
   rig.press("\r")
   expect rig.picture().ends_with("alert\n> show users\n|")
   expect rig.received == "show users\nquit\nshow users\n"
+}
+
+test "search is case-sensitive, and keeps the last line that it found" {
+  var rig = Rig("db> ")
+  for line in ["Show x", "show y"] { rig.enter(line, "db> ") }
+  rig.press("{ctrl_r}S")
+  expect rig.picture().ends_with("\ndb> |Show x\nsearch: S")
+  rig.press("H")
+  expect rig.picture().ends_with("\ndb> |Show x\nno match: SH")
 }
 
 test "Ctrl-L clears the screen, and keeps the prompt and the line" {
