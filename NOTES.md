@@ -63,15 +63,16 @@ Editing
 Pastes
 - The rest of a paste only waits after a line that answers a prompt or is a password. Once any prompt
   has been answered, a row on which a prompt can't be made out counts as one.
-- A prompt that has been answered with echo on gets the next line at once, so a password isn't safe
-  there. Any other first has half a second to turn echo off.
+- A prompt that has been answered in this run gets the next line at once. Any other first has half a
+  second to turn echo off.
 - A child that reads lines, has turned echo off since the last pasted line went, and is then quiet for
   half a second with it off, gets the next line as a secret, prompt or no prompt. That isn't giving
   up. After a password, echo has to be seen on first, and it's looked at every 50 ms.
 - If echo is off when a wait runs out, one line goes as a secret and the rest waits again, but after
   a password it all goes.
-- Keys that are typed meanwhile wait behind the paste, and are recorded as usual. A second paste joins
-  it, and a Tab or a Ctrl-X between the two counts as pasted.
+- Keys that are typed meanwhile wait behind the paste. A second paste joins it, and a Tab or a Ctrl-X
+  between the two counts as pasted. When nothing of the paste is left, nothing waits, and typed lines
+  are recorded as usual.
 - Nothing waits once a key comes while echo is off. So the lines that are pasted at a password's own
   prompt all go at once, unseen and unrecorded.
 - In a paste with no marks, keys other than Tab and Ctrl-X, such as arrows, still edit.
@@ -95,7 +96,8 @@ Prompts
 - A row of output that begins with the prompt that was last answered means that it's waiting, until
   another comes or a line is entered. The row stays, and doesn't let a paste go on. The echo of a line
   isn't such a row. One that goes on to look like a prompt, as `$ Sure? ` does, is a prompt of its own
-  while it's the last output, and lets a paste go on once it has been answered.
+  while it's the last output. It lets a paste go on if it has been answered, or is short and ends as
+  above.
 - While an answered prompt is waiting, output that ends in `%` or `]` is a progress line, unless it's
   that same prompt. After Ctrl-D or a signal key it's a prompt, until the next key. Where the waiting
   prompt is only known from a row of output, or has been typed at since such a key, one that has been
